@@ -1,0 +1,7 @@
+// Types that many routes read or reply with.
+import json { Json }
+import sql { Row }
+
+pub type Name = Text where 1 <= it.char_count() <= 200 and not it.is_blank()
+
+pub data Added is Json, Row { id: Int }
