@@ -23,4 +23,14 @@ pub fn sign_in(request: http.SignInRequest, admin_token: keys.Key) -> auth.SignI
 pub type Funds {}
 Funds is tables.Shared { name = "fund" }
 
+pub fn funds(_: SignedIn<Text>) -> sql.Rows<Funds> { Funds.rows().read_only() }
 pub fn funds_to_edit(_: SignedIn<Text>) -> sql.Writable<Funds, sql.Everyone> { Funds.rows() }
+
+pub type Employees {}
+Employees is tables.Shared { name = "employee" }
+
+pub fn employees(_: SignedIn<Text>) -> sql.Rows<Employees> { Employees.rows().read_only() }
+
+pub fn employees_to_edit(_: SignedIn<Text>) -> sql.Writable<Employees, sql.Everyone> {
+  Employees.rows()
+}

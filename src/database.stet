@@ -15,5 +15,15 @@ pub Migrations is db.Schema {
       "create_fund",
       "create table fund (id bigserial primary key, name text not null unique)",
     ),
+    db.step(
+      "create_employee",
+      """
+        create table employee (
+          id bigserial primary key,
+          payroll_number text not null unique,
+          name text not null,
+          fund_id bigint not null references fund)
+        """,
+    ),
   ]
 }

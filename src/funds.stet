@@ -1,13 +1,23 @@
 // The funds that contributions are paid to.
 import error
 import json { Json }
-import server/db { Tx }
+import sql { Row }
+import server/db { Page, Tx }
 import server/http { Created, SignedIn }
 import server/verbs { Verbs }
 import ./access
-import ./api { Added, Name }
+import ./api { Added, Name, Paging }
 
-pub fn add_routes(edit router: http.Router<Text>) { router.change("POST /funds", add_fund) }
+pub fn add_routes(edit router: http.Router<Text>) {
+  router.read("GET /funds", list_funds)
+  router.change("POST /funds", add_fund)
+}
+
+data Fund is Json, Row { id: Int, name: Text }
+
+fn list_funds(caller: SignedIn<Text>, paging: Paging) -> Page<Fund> {
+  db.page<Fund>(access.funds(caller), "id", paging.page())
+}
 
 data NewFund is Json { name: Name }
 
@@ -17,4 +27,10 @@ fn add_fund(caller: SignedIn<Text>, edit tx: Tx, new: NewFund) -> Created<Added>
     on conflict (name) do nothing returning id
     """)
   Created(added else fail error.conflict("Another fund has that name.", code: "name_taken"))
+}
+
+pub fn must_exist(edit tx: Tx, caller: SignedIn<Text>, id: Int) {
+  if tx.find<Fund>(access.funds(caller), id) is none {
+    fail error.new(422, "There's no fund {id}.", code: "unknown_fund")
+  }
 }

@@ -10,5 +10,6 @@ test "a fund needs a name of its own, and a caller who is signed in" {
     expect admin().post("/funds", `{"name":"Wattle Super"}`).text_at("code") == "name_taken"
     expect admin().post("/funds", `{"name":" "}`).status() == 400
     expect anonymous().post("/funds", `{"name":"Gum Super"}`).status() == 401
+    expect admin().get("/funds").json_at("items") == `[{"id":1,"name":"Wattle Super"}]`
   })
 }

@@ -10,10 +10,12 @@ import server/db { Db }
 import server/http
 import ./access
 import ./database
+import ./employees
 import ./funds
 
 fn add_routes(edit router: http.Router<Text>) {
   funds.add_routes(edit router)
+  employees.add_routes(edit router)
   router.health("/healthz", () => true)
 }
 

@@ -26,3 +26,8 @@ pub fn admin() -> TestClient { with_token("admin", admin_token) }
 pub fn new_fund(name: Str) -> Int {
   admin().post("/funds", json.object().put("name", name).finish()).int_at("id")
 }
+
+pub fn new_employee(name: Str, fund_id: Int) -> Int {
+  body = json.object().put("payroll_number", name).put("name", name).put("fund_id", fund_id)
+  admin().post("/employees", body.finish()).int_at("id")
+}

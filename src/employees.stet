@@ -1,0 +1,44 @@
+// The employer's workers, and the fund that each has chosen.
+import error
+import json { Json }
+import sql { Row }
+import server/db { Page, Tx }
+import server/http { Created, SignedIn }
+import server/verbs { Verbs }
+import ./access
+import ./api { Added, Name, Paging }
+import ./funds
+
+pub fn add_routes(edit router: http.Router<Text>) {
+  router.read("GET /employees", list_employees)
+  router.change("POST /employees", add_employee)
+  router.change("PUT /employees/:id", change_employee)
+}
+
+pub data Employee is Json, Row { id: Int, payroll_number: Text, name: Text, fund_id: Int }
+
+fn list_employees(caller: SignedIn<Text>, paging: Paging) -> Page<Employee> {
+  db.page<Employee>(access.employees(caller), "id", paging.page())
+}
+
+data Details is Json { payroll_number: Name, name: Name, fund_id: Int }
+
+fn add_employee(caller: SignedIn<Text>, edit tx: Tx, new: Details) -> Created<Added> {
+  funds.must_exist(edit tx, caller, new.fund_id)
+  added = tx.execute_one<Added>("""
+    insert into {access.employees_to_edit(caller)} (payroll_number, name, fund_id)
+    values ({new.payroll_number}, {new.name}, {new.fund_id})
+    on conflict (payroll_number) do nothing returning id
+    """)
+  Created(added else fail error.conflict("That payroll number is taken.", code: "number_taken"))
+}
+
+// A new fund only applies to pay runs that are entered afterward.
+fn change_employee(caller: SignedIn<Text>, edit tx: Tx, id: Int, new: Details) {
+  funds.must_exist(edit tx, caller, new.fund_id)
+  tx.must_change("""
+    update {access.employees_to_edit(caller)}
+    set payroll_number = {new.payroll_number}, name = {new.name}, fund_id = {new.fund_id}
+    where id = {id}
+    """)
+}
