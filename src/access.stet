@@ -1,36 +1,68 @@
 // Who is calling, and which rows they may reach. A statement can only take a table from one of
 // these functions, so a handler can't forget whose rows it may see.
 
+import json { Json }
 import keys
-import sql
+import sql { Row }
 import server/auth
-import server/http { SignedIn }
+import server/http
 import server/tables
+import server/verbs
 
 // ## Callers
 
-// The admin's token is a setting.
+// In order of rank, since the library knows a role by its number. A manager reads everything, a
+// clerk also keeps the records, and an admin also hands out accounts.
+pub type Role = employee | manager | clerk | admin
+pub Role is Json
+pub Role is Row
+
+// Each of these admits its role and those above it.
+pub type Manager = verbs.HasRole<Text, 1>
+pub type Clerk = verbs.HasRole<Text, 2>
+pub type Admin = verbs.HasRole<Text, 3>
+
+expect (Int(Role.manager), Int(Role.clerk), Int(Role.admin)) == (1, 2, 3)
+
+data TokenOwner is Row { id: Int, role: Role }
+
+// The first admin's token is a setting. Every other is stored, as its hash.
 pub fn sign_in(request: http.SignInRequest, admin_token: keys.Key) -> auth.SignIn<Text> {
   proof = auth.verify_key("ADMIN_TOKEN", request.bearer(), admin_token) catch e {
     return auth.key_unavailable(e)
   }
 
-  auth.by_proof_lookup(proof, _ => :found("admin", 0))
+  if proof is not none {
+    return auth.by_proof_lookup(proof, _ => :found("admin", Int(Role.admin)))
+  }
+
+  auth.by_hash(request.bearer(), hash => {
+    owner = Accounts.whole().find_by_token<TokenOwner>("token_hash", hash) else return :unknown
+    :found("{owner.id}", Int(owner.role))
+  })
 }
 
 // ## Tables
 
+type Editable<T> = sql.Writable<T, sql.Everyone>
+
+pub type Accounts {}
+
+Accounts is tables.Shared {
+  name = "account"
+  fixed = ["role", "employee_id"]
+}
+
+pub fn accounts_to_edit(_: Admin) -> Editable<Accounts> { Accounts.rows() }
+
 pub type Funds {}
 Funds is tables.Shared { name = "fund" }
 
-pub fn funds(_: SignedIn<Text>) -> sql.Rows<Funds> { Funds.rows().read_only() }
-pub fn funds_to_edit(_: SignedIn<Text>) -> sql.Writable<Funds, sql.Everyone> { Funds.rows() }
+pub fn funds(_: Manager) -> sql.Rows<Funds> { Funds.rows().read_only() }
+pub fn funds_to_edit(_: Clerk) -> Editable<Funds> { Funds.rows() }
 
 pub type Employees {}
 Employees is tables.Shared { name = "employee" }
 
-pub fn employees(_: SignedIn<Text>) -> sql.Rows<Employees> { Employees.rows().read_only() }
-
-pub fn employees_to_edit(_: SignedIn<Text>) -> sql.Writable<Employees, sql.Everyone> {
-  Employees.rows()
-}
+pub fn employees(_: Manager) -> sql.Rows<Employees> { Employees.rows().read_only() }
+pub fn employees_to_edit(_: Clerk) -> Editable<Employees> { Employees.rows() }

@@ -25,5 +25,17 @@ pub Migrations is db.Schema {
           fund_id bigint not null references fund)
         """,
     ),
+    db.step(
+      "create_account",
+      """
+        create table account (
+          id bigserial primary key,
+          name text not null,
+          role text not null,
+          employee_id bigint references employee,
+          token_hash bytea unique,
+          check ((role = 'employee') = (employee_id is not null)))
+        """,
+    ),
   ]
 }

@@ -3,9 +3,9 @@ import error
 import json { Json }
 import sql { Row }
 import server/db { Page, Tx }
-import server/http { Created, SignedIn }
+import server/http { Created }
 import server/verbs { Verbs }
-import ./access
+import ./access { Clerk, Manager }
 import ./api { Added, Name, Paging }
 import ./funds
 
@@ -17,16 +17,16 @@ pub fn add_routes(edit router: http.Router<Text>) {
 
 pub data Employee is Json, Row { id: Int, payroll_number: Text, name: Text, fund_id: Int }
 
-fn list_employees(caller: SignedIn<Text>, paging: Paging) -> Page<Employee> {
-  db.page<Employee>(access.employees(caller), "id", paging.page())
+fn list_employees(manager: Manager, paging: Paging) -> Page<Employee> {
+  db.page<Employee>(access.employees(manager), "id", paging.page())
 }
 
 data Details is Json { payroll_number: Name, name: Name, fund_id: Int }
 
-fn add_employee(caller: SignedIn<Text>, edit tx: Tx, new: Details) -> Created<Added> {
-  funds.must_exist(edit tx, caller, new.fund_id)
+fn add_employee(clerk: Clerk, edit tx: Tx, new: Details) -> Created<Added> {
+  funds.must_exist(edit tx, clerk, new.fund_id)
   added = tx.execute_one<Added>("""
-    insert into {access.employees_to_edit(caller)} (payroll_number, name, fund_id)
+    insert into {access.employees_to_edit(clerk)} (payroll_number, name, fund_id)
     values ({new.payroll_number}, {new.name}, {new.fund_id})
     on conflict (payroll_number) do nothing returning id
     """)
@@ -34,10 +34,10 @@ fn add_employee(caller: SignedIn<Text>, edit tx: Tx, new: Details) -> Created<Ad
 }
 
 // A new fund only applies to pay runs that are entered afterward.
-fn change_employee(caller: SignedIn<Text>, edit tx: Tx, id: Int, new: Details) {
-  funds.must_exist(edit tx, caller, new.fund_id)
+fn change_employee(clerk: Clerk, edit tx: Tx, id: Int, new: Details) {
+  funds.must_exist(edit tx, clerk, new.fund_id)
   tx.must_change("""
-    update {access.employees_to_edit(caller)}
+    update {access.employees_to_edit(clerk)}
     set payroll_number = {new.payroll_number}, name = {new.name}, fund_id = {new.fund_id}
     where id = {id}
     """)

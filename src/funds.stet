@@ -3,9 +3,9 @@ import error
 import json { Json }
 import sql { Row }
 import server/db { Page, Tx }
-import server/http { Created, SignedIn }
+import server/http { Created }
 import server/verbs { Verbs }
-import ./access
+import ./access { Clerk, Manager }
 import ./api { Added, Name, Paging }
 
 pub fn add_routes(edit router: http.Router<Text>) {
@@ -15,22 +15,22 @@ pub fn add_routes(edit router: http.Router<Text>) {
 
 data Fund is Json, Row { id: Int, name: Text }
 
-fn list_funds(caller: SignedIn<Text>, paging: Paging) -> Page<Fund> {
-  db.page<Fund>(access.funds(caller), "id", paging.page())
+fn list_funds(manager: Manager, paging: Paging) -> Page<Fund> {
+  db.page<Fund>(access.funds(manager), "id", paging.page())
 }
 
 data NewFund is Json { name: Name }
 
-fn add_fund(caller: SignedIn<Text>, edit tx: Tx, new: NewFund) -> Created<Added> {
+fn add_fund(clerk: Clerk, edit tx: Tx, new: NewFund) -> Created<Added> {
   added = tx.execute_one<Added>("""
-    insert into {access.funds_to_edit(caller)} (name) values ({new.name})
+    insert into {access.funds_to_edit(clerk)} (name) values ({new.name})
     on conflict (name) do nothing returning id
     """)
   Created(added else fail error.conflict("Another fund has that name.", code: "name_taken"))
 }
 
-pub fn must_exist(edit tx: Tx, caller: SignedIn<Text>, id: Int) {
-  if tx.find<Fund>(access.funds(caller), id) is none {
+pub fn must_exist(edit tx: Tx, clerk: Clerk, id: Int) {
+  if tx.find<Fund>(access.funds_to_edit(clerk), id) is none {
     fail error.new(422, "There's no fund {id}.", code: "unknown_fund")
   }
 }

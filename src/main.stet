@@ -9,6 +9,7 @@ import server/config
 import server/db { Db }
 import server/http
 import ./access
+import ./accounts
 import ./database
 import ./employees
 import ./funds
@@ -16,6 +17,7 @@ import ./funds
 fn add_routes(edit router: http.Router<Text>) {
   funds.add_routes(edit router)
   employees.add_routes(edit router)
+  accounts.add_routes(edit router)
   router.health("/healthz", () => true)
 }
 

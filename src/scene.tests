@@ -5,6 +5,7 @@ import keys { FakeKeys }
 import server/db { Schema }
 import server/scenarios { TestClient, as_user }
 import server/test_db
+import ./access { Role }
 import ./database
 import ./main
 
@@ -30,4 +31,10 @@ pub fn new_fund(name: Str) -> Int {
 pub fn new_employee(name: Str, fund_id: Int) -> Int {
   body = json.object().put("payroll_number", name).put("name", name).put("fund_id", fund_id)
   admin().post("/employees", body.finish()).int_at("id")
+}
+
+pub fn new_account(name: Str, role: Role, employee_id: Int? = none) -> TestClient {
+  body = json.object().put("name", name).put("role", role).put("employee_id", employee_id)
+  id = admin().post("/accounts", body.finish()).int_at("id")
+  with_token(name, admin().post("/accounts/{id}/token", "").text_at("token"))
 }
