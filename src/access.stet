@@ -66,3 +66,15 @@ Employees is tables.Shared { name = "employee" }
 
 pub fn employees(_: Manager) -> sql.Rows<Employees> { Employees.rows().read_only() }
 pub fn employees_to_edit(_: Clerk) -> Editable<Employees> { Employees.rows() }
+
+pub type RuleSets {}
+RuleSets is tables.Shared { name = "rule_set" }
+
+pub fn rule_sets(_: Manager) -> sql.Rows<RuleSets> { RuleSets.rows().read_only() }
+pub fn rule_sets_to_edit(_: Clerk) -> Editable<RuleSets> { RuleSets.rows() }
+
+pub type HolidayRows {}
+HolidayRows is tables.Shared { name = "holiday" }
+
+pub fn holidays(_: Manager) -> sql.Rows<HolidayRows> { HolidayRows.rows().read_only() }
+pub fn holidays_to_edit(_: Clerk) -> Editable<HolidayRows> { HolidayRows.rows() }

@@ -66,7 +66,12 @@ pub data Deadline {
 }
 
 pub Deadline is Json
-pub Deadline is Row
+
+pub Deadline is Row {
+  days as "deadline_days"
+  counting as "deadline_counting"
+  after as "deadline_after"
+}
 
 // Each is a `Date.day_number`.
 pub type Holidays = Set<Int>

@@ -1,4 +1,4 @@
-pub fn on(text: Str) -> Day { Date.read(text) else panic("that's a date") }
+import ./samples { on }
 
 fn period_around(span: Span, day: Str) -> Text {
   period = span.period_of(on(day))

@@ -37,5 +37,22 @@ pub Migrations is db.Schema {
           check ((role = 'employee') = (employee_id is not null)))
         """,
     ),
+    db.step(
+      "create_rules",
+      """
+        create table rule_set (
+          starts_on date primary key,
+          rate_percent numeric(7, 4) not null check (rate_percent between 0 and 100),
+          eligible_kinds text[] not null,
+          excluded_kinds text[] not null check (not excluded_kinds && eligible_kinds),
+          cap_amount numeric(12, 2) check (cap_amount >= 0),
+          cap_per text check ((cap_per is null) = (cap_amount is null)),
+          deadline_days int not null check (deadline_days between 0 and 366),
+          deadline_counting text not null,
+          deadline_after text not null,
+          moves_to_business_day boolean not null);
+        create table holiday (day date primary key)
+        """,
+    ),
   ]
 }

@@ -13,11 +13,13 @@ import ./accounts
 import ./database
 import ./employees
 import ./funds
+import ./rulebook
 
 fn add_routes(edit router: http.Router<Text>) {
   funds.add_routes(edit router)
   employees.add_routes(edit router)
   accounts.add_routes(edit router)
+  rulebook.add_routes(edit router)
   router.health("/healthz", () => true)
 }
 

@@ -1,5 +1,7 @@
+import ./samples { on }
+
 fn pay(day: Str, eligible: Money, cap: Cap?, rate: Percent = 12) -> Pay {
-  Pay { paid_on: Date.read(day) else panic("that's a date"), eligible, rate, cap }
+  Pay { paid_on: on(day), eligible, rate, cap }
 }
 
 const yearly = Cap { amount: 1000, per: :financial_year }

@@ -38,3 +38,9 @@ pub fn new_account(name: Str, role: Role, employee_id: Int? = none) -> TestClien
   id = admin().post("/accounts", body.finish()).int_at("id")
   with_token(name, admin().post("/accounts/{id}/token", "").text_at("token"))
 }
+
+pub const usual_rules: Str = """
+  \{"rate_percent": 12, "eligible_kinds": ["ordinary", "bonus"], "excluded_kinds": ["overtime"],
+   "cap": \{"amount": 10000, "per": "financial_year"},
+   "deadline": \{"days": 7, "counting": "business_days", "after": "pay_day"}}
+  """

@@ -1,0 +1,41 @@
+import keys
+import server/scenarios
+import ./scene { admin, usual_rules, with_server }
+
+with scenarios, Keys, keys.KeyChecks = scene.test_keys()
+
+test "rules are kept by their first day, and can be replaced or removed" {
+  with_server(() => {
+    expect admin().put("/rules/2026-07-01", usual_rules).status() == 204
+    expect admin().put("/rules/2025-07-01", usual_rules).status() == 204
+    expect admin().put("/rules/2025-07-01", usual_rules.replace("12", "11.5")).status() == 204
+    listed = admin().get("/rules")
+    expect listed.int_at("items.size") == 2 and listed.text_at("items.0.starts_on") == "2025-07-01"
+    expect listed.json_at("items.0.rules.rate_percent") == "11.5000"
+    expect json.decode<Rules>(listed.json_at("items.1.rules")) == json.decode<Rules>(usual_rules)
+    expect admin().delete("/rules/2025-07-01").status() == 204
+    expect admin().delete("/rules/2025-07-01").status() == 404
+  })
+}
+
+test "rules that make no sense are refused" {
+  with_server(() => {
+    for (good, bad) in [("12", "101"), ("12", "-1"), ("overtime", "bonus"), ("10000", "0.001")] {
+      expect admin().put("/rules/2026-07-01", usual_rules.replace(good, bad)).status() == 400
+    }
+
+    expect admin().put("/rules/0026-07-01", usual_rules).status() == 404
+  })
+}
+
+test "a holiday is listed once" {
+  with_server(() => {
+    for _ in 0..2 {
+      expect admin().put("/holidays/2027-01-26", "").status() == 204
+    }
+
+    expect admin().get("/holidays").json_at("items") == `["2027-01-26"]`
+    expect admin().delete("/holidays/2027-01-26").status() == 204
+    expect admin().get("/holidays").int_at("items.size") == 0
+  })
+}

@@ -1,0 +1,46 @@
+// The rules that the clerk enters, and which of them apply to a pay day.
+import json { Json }
+import time { Date }
+import ./api { Name }
+import ./calendar { Deadline }
+import ./money { Amount, Money, Percent }
+import ./obligation { Cap }
+
+// Every kind of pay has to be in one of the two lists, so that a misspelled kind is refused and
+// isn't quietly left out of what's owed.
+pub data Rules {
+  rate_percent: Percent,
+  eligible_kinds: List<Name>,
+  excluded_kinds: List<Name> = [],
+  cap: Cap? = none,
+  deadline: Deadline,
+}
+
+pub Rules is Json
+
+// Rules apply from their first day until the next ones start.
+pub data Dated { starts_on: Date, rules: Rules }
+pub Dated is Json
+
+pub fn in_force(all: [Dated], day: Date) -> Dated? {
+  claim (result is none) == every dated in all { dated.starts_on > day }
+  claim if result is some(found) {
+    all.has(found)
+      and found.starts_on <= day
+      and every dated in all { not (found.starts_on < dated.starts_on <= day) }
+  }
+
+  all.filter(dated => dated.starts_on <= day).max_by(dated => dated.starts_on)
+}
+
+pub fn Rules.knows(self, kind: Str) -> Bool {
+  @eligible_kinds.any(each => each == kind) or @excluded_kinds.any(each => each == kind)
+}
+
+// One line of a payslip.
+pub data Earning { kind: Name, amount: Amount }
+pub Earning is Json
+
+pub fn Rules.eligible_part(self, earnings: [Earning]) -> Money {
+  earnings.sum(earning => if @eligible_kinds.has(earning.kind) { earning.amount } else { 0 })
+}
