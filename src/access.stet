@@ -78,3 +78,24 @@ HolidayRows is tables.Shared { name = "holiday" }
 
 pub fn holidays(_: Manager) -> sql.Rows<HolidayRows> { HolidayRows.rows().read_only() }
 pub fn holidays_to_edit(_: Clerk) -> Editable<HolidayRows> { HolidayRows.rows() }
+
+// A pay run's `kinds` lists the kinds of pay on its payslips.
+pub type PayRuns {}
+
+PayRuns is tables.Shared {
+  name = "pay_run"
+  fixed = ["reference", "paid_on", "kinds"]
+}
+
+pub fn pay_runs(_: Manager) -> sql.Rows<PayRuns> { PayRuns.rows().read_only() }
+pub fn pay_runs_to_edit(_: Clerk) -> Editable<PayRuns> { PayRuns.rows() }
+
+pub type Payslips {}
+
+Payslips is tables.Shared {
+  name = "payslip"
+  fixed = ["pay_run_id", "employee_id", "earnings"]
+}
+
+pub fn payslips(_: Manager) -> sql.Rows<Payslips> { Payslips.rows().read_only() }
+pub fn payslips_to_edit(_: Clerk) -> Editable<Payslips> { Payslips.rows() }

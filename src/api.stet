@@ -1,6 +1,7 @@
 // Types that many routes read or reply with.
 import json { Json }
 import sql { Row }
+import server/http
 import server/owned
 
 pub type Name = Text where 1 <= it.char_count() <= 200 and not it.is_blank()
@@ -9,3 +10,8 @@ pub data Added is Json, Row { id: Int }
 
 // Reads a list's `after` and `limit` from the query string.
 pub type Paging = owned.Wanted<1000>
+
+pub data Voiding is Json { reason: Name }
+
+// For a request or a reply that has a line for every worker.
+pub const bulk = http.Options { max_body: 10 << 20, cpu: 5s }

@@ -54,5 +54,24 @@ pub Migrations is db.Schema {
         create table holiday (day date primary key)
         """,
     ),
+    db.step(
+      "create_pay_run",
+      """
+        create table pay_run (
+          id bigserial primary key,
+          reference text not null,
+          paid_on date not null,
+          kinds text[] not null,
+          void_reason text);
+        create unique index pay_run_entered_once on pay_run (reference) where void_reason is null;
+        create table payslip (
+          pay_run_id bigint not null references pay_run,
+          employee_id bigint not null references employee,
+          fund_id bigint not null references fund,
+          earnings jsonb not null,
+          primary key (pay_run_id, employee_id));
+        create index payslip_by_employee on payslip (employee_id)
+        """,
+    ),
   ]
 }

@@ -42,3 +42,18 @@ fn change_employee(clerk: Clerk, edit tx: Tx, id: Int, new: Details) {
     where id = {id}
     """)
 }
+
+data Choice is Row { id: Int, fund_id: Int }
+
+// Returns each employee's fund, and fails if one of them doesn't exist.
+pub fn funds_of(edit tx: Tx, clerk: Clerk, ids: [Int]) -> Map<Int, Int> {
+  choices = tx.all<Choice>(
+    "select id, fund_id from {access.employees_to_edit(clerk)} where id = any({ids})"
+  )
+  chosen = Map.of(choices, choice => (choice.id, choice.fund_id))
+  if ids.first_where(id => not chosen.has(id)) is some(id) {
+    fail error.new(422, "There's no employee {id}.", code: "unknown_employee")
+  }
+
+  chosen
+}

@@ -13,6 +13,7 @@ import ./accounts
 import ./database
 import ./employees
 import ./funds
+import ./pay_runs
 import ./rulebook
 
 fn add_routes(edit router: http.Router<Text>) {
@@ -20,6 +21,7 @@ fn add_routes(edit router: http.Router<Text>) {
   employees.add_routes(edit router)
   accounts.add_routes(edit router)
   rulebook.add_routes(edit router)
+  pay_runs.add_routes(edit router)
   router.health("/healthz", () => true)
 }
 

@@ -39,7 +39,7 @@ pub fn Rules.knows(self, kind: Str) -> Bool {
 
 // One line of a payslip.
 pub data Earning { kind: Name, amount: Amount }
-pub Earning is Json
+pub Earning is Json { is_saved = true }
 
 pub fn Rules.eligible_part(self, earnings: [Earning]) -> Money {
   earnings.sum(earning => if @eligible_kinds.has(earning.kind) { earning.amount } else { 0 })

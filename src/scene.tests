@@ -3,7 +3,7 @@
 import json
 import keys { FakeKeys }
 import server/db { Schema }
-import server/scenarios { TestClient, as_user }
+import server/scenarios { Reply, TestClient, as_user }
 import server/test_db
 import ./access { Role }
 import ./database
@@ -44,3 +44,22 @@ pub const usual_rules: Str = """
    "cap": \{"amount": 10000, "per": "financial_year"},
    "deadline": \{"days": 7, "counting": "business_days", "after": "pay_day"}}
   """
+
+// Runs a scene with the usual rules, funds 1 and 2, and two employees who are both in fund 1.
+pub fn with_two_workers(scene: fn(Int, Int)) {
+  with_server(() => {
+    (wattle, _) = (new_fund("Wattle Super"), new_fund("Gum Super"))
+    expect admin().put("/rules/2026-07-01", usual_rules).status() == 204
+    scene(new_employee("ann", wattle), new_employee("bo", wattle))
+  })
+}
+
+// Each payslip is an employee's id and an amount.
+pub fn pay_run(reference: Str, day: Str, payslips: [(Int, Str)], kind: Str = "ordinary") -> Reply {
+  lines = payslips.map(((id, amount)) => {
+    "\{\"employee_id\":{id},\"earnings\":[\{\"kind\":\"{kind}\",\"amount\":{amount}}]}"
+  })
+
+  body = json.object().put("reference", reference).put("paid_on", day)
+  admin().post("/pay-runs", body.raw("payslips", "[{lines.join(",")}]").finish())
+}

@@ -1,0 +1,125 @@
+// Pay runs and their payslips. A pay run's amounts never change. A wrong one is voided, which keeps
+// it on record, and entered again.
+import error
+import json { AsText, Json }
+import sql { Row }
+import time { Date }
+import server/db { Page, Tx }
+import server/http { Created }
+import server/verbs { Verbs }
+import ./access { Clerk, Manager }
+import ./api { Added, Name, Paging, Voiding }
+import ./calendar { Day }
+import ./employees
+import ./funds
+import ./rulebook
+import ./rules { Earning }
+
+pub fn add_routes(edit router: http.Router<Text>) {
+  router.read("GET /pay-runs", list_pay_runs)
+  router.change("POST /pay-runs/:id/void", void_pay_run)
+  router.change("PUT /pay-runs/:id/payslips/:employee_id/fund", move_payslip)
+  router.with(api.bulk, group => {
+    group.change("POST /pay-runs", add_pay_run)
+    group.query("GET /pay-runs/:id", show_pay_run)
+  })
+}
+
+type Earnings = List<Earning> where 1 <= it.size <= 100
+
+// The fund is the employee's present one, unless it's given.
+data NewPayslip is Json { employee_id: Int, fund_id: Int? = none, earnings: Earnings }
+
+type NewPayslips = List<NewPayslip> where not it.is_empty(), "can't be empty"
+data NewPayRun is Json { reference: Name, paid_on: Day, payslips: NewPayslips }
+
+data PayslipRow is Row {
+  pay_run_id: Int,
+  employee_id: Int,
+  fund_id: Int,
+  earnings: AsText<List<Earning>>,
+}
+
+fn add_pay_run(clerk: Clerk, edit tx: Tx, new: NewPayRun) -> Created<Added> {
+  check_kinds(edit tx, clerk, new)
+  employee_ids = new.payslips.map(payslip => payslip.employee_id)
+  if Set.of(employee_ids).size < employee_ids.size {
+    fail error.bad_request("An employee can only have one payslip in a pay run.")
+  }
+
+  chosen_funds = employees.funds_of(edit tx, clerk, employee_ids)
+  for fund_id in Set.of(new.payslips.filter_map(payslip => payslip.fund_id)) {
+    funds.must_exist(edit tx, clerk, fund_id)
+  }
+
+  kinds = Set.of(new.payslips.flat_map(payslip => payslip.earnings.map(earning => earning.kind)))
+  added = tx.execute_one<Added>("""
+    insert into {access.pay_runs_to_edit(clerk)} (reference, paid_on, kinds)
+    values ({new.reference}, {new.paid_on}, {kinds}::text[])
+    on conflict do nothing returning id
+    """)
+    else fail error.conflict("Another pay run has that reference.", code: "reference_taken")
+
+  rows = new.payslips.map(payslip => PayslipRow {
+    pay_run_id: added.id,
+    employee_id: payslip.employee_id,
+    fund_id: payslip.fund_id else chosen_funds[payslip.employee_id],
+    earnings: AsText(payslip.earnings),
+  })
+
+  _ = tx.insert_all(access.payslips_to_edit(clerk), rows)
+  Created(added)
+}
+
+fn check_kinds(edit tx: Tx, clerk: Clerk, new: NewPayRun) {
+  all = rulebook.read_rules(edit tx, access.rule_sets_to_edit(clerk).read_only())
+  dated = rules.in_force(all, new.paid_on)
+    else fail error.new(422, "No rules are in force on that pay day.", code: "no_rules")
+
+  for at, payslip in new.payslips {
+    if payslip.earnings.find_where(earning => not dated.rules.knows(earning.kind)) is some(line) {
+      refusal = error.new(422, "The rules don't list that kind of pay.", code: "unknown_kind")
+      fail error.with_field(refusal, "payslips[{at}].earnings[{line}].kind")
+    }
+  }
+}
+
+data PayRun is Json, Row { id: Int, reference: Text, paid_on: Date, void_reason: Text? }
+
+fn list_pay_runs(manager: Manager, paging: Paging) -> Page<PayRun> {
+  db.page<PayRun>(access.pay_runs(manager), "paid_on, id", paging.page())
+}
+
+data Payslip is Json { employee_id: Int, fund_id: Int, earnings: List<Earning> }
+data WholePayRun is Json { pay_run: PayRun, payslips: List<Payslip> }
+
+fn show_pay_run(manager: Manager, edit tx: Tx, id: Int) -> WholePayRun {
+  pay_run = error.found(tx.find<PayRun>(access.pay_runs(manager), id))
+  rows = tx.all<PayslipRow>(
+    "select * from {access.payslips(manager)} where pay_run_id = {id} order by employee_id"
+  )
+  payslips = rows.map(row => {
+    Payslip { employee_id: row.employee_id, fund_id: row.fund_id, earnings: row.earnings.value }
+  })
+
+  WholePayRun { pay_run, payslips }
+}
+
+// Voiding it again keeps the first reason.
+fn void_pay_run(clerk: Clerk, edit tx: Tx, id: Int, voiding: Voiding) {
+  tx.must_change("""
+    update {access.pay_runs_to_edit(clerk)}
+    set void_reason = coalesce(void_reason, {voiding.reason}) where id = {id}
+    """)
+}
+
+data NewFund is Json { fund_id: Int }
+
+// For when a fund has returned a payment, and it has to be paid to another.
+fn move_payslip(clerk: Clerk, edit tx: Tx, id: Int, employee_id: Int, new: NewFund) {
+  funds.must_exist(edit tx, clerk, new.fund_id)
+  tx.must_change("""
+    update {access.payslips_to_edit(clerk)} set fund_id = {new.fund_id}
+    where pay_run_id = {id} and employee_id = {employee_id}
+    """)
+}

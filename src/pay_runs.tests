@@ -1,0 +1,72 @@
+import keys
+import tasks
+import server/scenarios
+import ./scene { admin, pay_run, usual_rules, with_two_workers }
+
+with scenarios, Keys, keys.KeyChecks = scene.test_keys()
+
+test "a payslip keeps the fund that its employee had, until it's moved" {
+  with_two_workers((ann, bo) => {
+    id = pay_run("r1", "2027-01-06", [(ann, "1000"), (bo, "0.10")]).int_at("id")
+    _ = admin().put("/employees/{ann}", `{"payroll_number":"ann","name":"ann","fund_id":2}`)
+    expect admin().get("/pay-runs/{id}").json_at("payslips.0")
+      == `{"employee_id":1,"fund_id":1,"earnings":[{"kind":"ordinary","amount":1000.00}]}`
+
+    expect admin().put("/pay-runs/{id}/payslips/{ann}/fund", `{"fund_id":3}`).status() == 422
+    expect admin().put("/pay-runs/{id}/payslips/{ann}/fund", `{"fund_id":2}`).status() == 204
+    shown = admin().get("/pay-runs/{id}")
+    expect shown.int_at("payslips.0.fund_id") == 2 and shown.int_at("payslips.1.fund_id") == 1
+  })
+}
+
+test "a pay run with a mistake is refused whole" {
+  with_two_workers((ann, bo) => {
+    expect pay_run("r", "2026-06-30", [(ann, "1")]).text_at("code") == "no_rules"
+    expect pay_run("r", "2027-01-06", [(ann, "1"), (9, "1")]).text_at("code") == "unknown_employee"
+    expect pay_run("r", "2027-01-06", [(ann, "1"), (ann, "1")]).status() == 400
+    expect pay_run("r", "2027-01-06", []).status() == 400
+    for amount in ["-1", "1.001", "1000000000.01"] {
+      expect pay_run("r", "2027-01-06", [(ann, "1"), (bo, amount)]).status() == 400
+    }
+
+    misspelled = pay_run("r", "2027-01-06", [(ann, "1")], kind: "ordnary")
+    expect misspelled.status() == 422
+    expect misspelled.text_at("field") == "payslips[0].earnings[0].kind"
+    expect admin().get("/pay-runs").int_at("items.size") == 0
+  })
+}
+
+test "a reference is used once, even by two clerks at once, until its pay run is voided" {
+  with_two_workers((ann, _) => {
+    replies = tasks.map_index(2, _ => pay_run("r1", "2027-01-06", [(ann, "1000")]).status())
+    expect replies.sorted() == [201, 409]
+    id = admin().get("/pay-runs").int_at("items.0.id")
+    expect admin().post("/pay-runs/{id}/void", `{"reason":"wrong hours"}`).status() == 204
+    expect pay_run("r1", "2027-01-06", [(ann, "900")]).status() == 201
+    expect admin().get("/pay-runs").text_at("items.0.void_reason") == "wrong hours"
+  })
+}
+
+test "the rules can't be changed so that they leave out pay that has been entered" {
+  with_two_workers((ann, _) => {
+    id = pay_run("r1", "2027-01-06", [(ann, "1000")], kind: "bonus").int_at("id")
+    without_bonus = usual_rules.replace("bonus", "leave")
+    expect admin().delete("/rules/2026-07-01").text_at("code") == "rules_needed"
+    expect admin().put("/rules/2027-01-06", without_bonus).text_at("code") == "rules_needed"
+    expect admin().put("/rules/2027-01-07", without_bonus).status() == 204
+
+    _ = admin().post("/pay-runs/{id}/void", `{"reason":"not paid"}`)
+    expect admin().delete("/rules/2026-07-01").status() == 204
+  })
+}
+
+test "a pay run and the removal of its rules can't both succeed" {
+  with_two_workers((ann, _) => {
+    statuses = simulate(only: [], () => tasks.map_index(2, who => {
+      if who == 0 { return pay_run("r1", "2027-01-06", [(ann, "1000")]).status() }
+      admin().delete("/rules/2026-07-01").status()
+    }))
+
+    expect statuses == [201, 409] or statuses == [422, 204]
+  })
+}
