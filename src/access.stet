@@ -99,3 +99,23 @@ Payslips is tables.Shared {
 
 pub fn payslips(_: Manager) -> sql.Rows<Payslips> { Payslips.rows().read_only() }
 pub fn payslips_to_edit(_: Clerk) -> Editable<Payslips> { Payslips.rows() }
+
+pub type Receipts {}
+
+Receipts is tables.Shared {
+  name = "receipt"
+  fixed = ["fund_id", "reference", "received_on"]
+}
+
+pub fn receipts(_: Manager) -> sql.Rows<Receipts> { Receipts.rows().read_only() }
+pub fn receipts_to_edit(_: Clerk) -> Editable<Receipts> { Receipts.rows() }
+
+pub type ReceiptLines {}
+
+ReceiptLines is tables.Shared {
+  name = "receipt_line"
+  fixed = ["receipt_id", "line", "employee_id", "amount", "first_pay_day", "last_pay_day"]
+}
+
+pub fn receipt_lines(_: Manager) -> sql.Rows<ReceiptLines> { ReceiptLines.rows().read_only() }
+pub fn receipt_lines_to_edit(_: Clerk) -> Editable<ReceiptLines> { ReceiptLines.rows() }

@@ -6,6 +6,12 @@ import time { Date, YearMonth }
 // The range catches a mistyped year, and leaves room to count to any deadline.
 pub type Day = Date where 1990 <= it.year <= 2999
 
+// Both ends are included.
+pub data Days { from: Day, to: Day } where from <= to
+pub Days is Json
+
+pub fn Days.has(self, day: Date) -> Bool { @from <= day <= @to }
+
 // ## Periods
 
 pub table Span   | months: Int {

@@ -73,5 +73,31 @@ pub Migrations is db.Schema {
         create index payslip_by_employee on payslip (employee_id)
         """,
     ),
+    db.step(
+      "create_receipt",
+      """
+        create table receipt (
+          id bigserial primary key,
+          fund_id bigint not null references fund,
+          reference text not null,
+          received_on date not null,
+          void_reason text);
+        create unique index receipt_entered_once on receipt (fund_id, reference)
+          where void_reason is null;
+        create table receipt_line (
+          receipt_id bigint not null references receipt,
+          line int not null,
+          employee_id bigint not null references employee,
+          amount numeric(12, 2) not null check (amount > 0),
+          first_pay_day date,
+          last_pay_day date check (last_pay_day >= first_pay_day),
+          returned numeric(12, 2) not null check (returned between 0 and amount),
+          returned_on date check ((returned_on is null) = (returned = 0)),
+          return_reason text,
+          check ((first_pay_day is null) = (last_pay_day is null)),
+          primary key (receipt_id, line));
+        create index receipt_line_by_employee on receipt_line (employee_id)
+        """,
+    ),
   ]
 }

@@ -14,7 +14,9 @@ import ./database
 import ./employees
 import ./funds
 import ./pay_runs
+import ./receipts
 import ./rulebook
+import ./today
 
 fn add_routes(edit router: http.Router<Text>) {
   funds.add_routes(edit router)
@@ -22,6 +24,7 @@ fn add_routes(edit router: http.Router<Text>) {
   accounts.add_routes(edit router)
   rulebook.add_routes(edit router)
   pay_runs.add_routes(edit router)
+  receipts.add_routes(edit router)
   router.health("/healthz", () => true)
 }
 
@@ -35,6 +38,7 @@ fn main() {
     fail config.invalid("ADMIN_TOKEN", "it's under 16 bytes, so it could be guessed")
   }
 
+  time_zone = today.zone_from_settings()
   http_config = http.Config { max_body: 65_536 }
 
   // Check the settings first, since a migration can't be undone.
@@ -48,7 +52,7 @@ fn main() {
   // Up to four cores serve requests. They share what's created above, and the database's
   // connections.
   cores.each(config.core_count(port), _ => {
-    with Db = opened {
+    with Db = opened, settings.Given = settings.give(time_zone) {
       http.serve(
         host,
         port,

@@ -57,9 +57,28 @@ pub fn with_two_workers(scene: fn(Int, Int)) {
 // Each payslip is an employee's id and an amount.
 pub fn pay_run(reference: Str, day: Str, payslips: [(Int, Str)], kind: Str = "ordinary") -> Reply {
   lines = payslips.map(((id, amount)) => {
-    "\{\"employee_id\":{id},\"earnings\":[\{\"kind\":\"{kind}\",\"amount\":{amount}}]}"
+    earning = json.object().put("kind", kind).raw("amount", amount).finish()
+    json.object().put("employee_id", id).raw("earnings", "[{earning}]").finish()
   })
 
   body = json.object().put("reference", reference).put("paid_on", day)
   admin().post("/pay-runs", body.raw("payslips", "[{lines.join(",")}]").finish())
+}
+
+// Each line is an employee's id and an amount.
+pub fn receipt(
+  reference: Str,
+  day: Str,
+  lines: [(Int, Str)],
+  fund_id: Int = 1,
+  for_pay_days: (Str, Str)? = none,
+) -> Reply {
+  days = for_pay_days.map(((from, to)) => json.object().put("from", from).put("to", to).finish())
+  written = lines.map(((id, amount)) => {
+    line = json.object().put("employee_id", id).raw("amount", amount)
+    line.raw("for_pay_days", days else "null").finish()
+  })
+
+  body = json.object().put("fund_id", fund_id).put("reference", reference).put("received_on", day)
+  admin().post("/receipts", body.raw("lines", "[{written.join(",")}]").finish())
 }

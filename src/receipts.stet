@@ -1,0 +1,169 @@
+// What funds have received, and what they've sent back. Like a pay run, a wrong receipt is voided
+// and entered again.
+import error
+import json { Json }
+import sql { Row }
+import time { Date }
+import server/db { Page, Tx }
+import server/http { Created }
+import server/verbs { Verbs }
+import ./access { Clerk, Manager }
+import ./api { Added, Name, Paging, Voiding }
+import ./calendar { Day, Days }
+import ./employees
+import ./funds
+import ./money { Amount }
+import ./today
+
+pub fn add_routes(edit router: http.Router<Text>) {
+  router.read("GET /receipts", list_receipts)
+  router.change("POST /receipts/:id/void", void_receipt)
+  router.change("PUT /receipts/:id/return", return_receipt)
+  router.change("PUT /receipts/:id/lines/:line/return", return_line)
+  router.change("DELETE /receipts/:id/lines/:line/return", undo_return)
+  router.with(api.bulk, group => {
+    group.change("POST /receipts", add_receipt)
+    group.query("GET /receipts/:id", show_receipt)
+  })
+}
+
+type Paid = Amount where it > 0
+
+data NewLine is Json { employee_id: Int, amount: Paid, for_pay_days: Days? = none }
+
+type NewLines = List<NewLine> where not it.is_empty(), "can't be empty"
+data NewReceipt is Json { fund_id: Int, reference: Name, received_on: Day, lines: NewLines }
+
+// A receipt's lines are numbered from 1.
+pub data Line is Json, Row {
+  receipt_id: Int,
+  line: Int,
+  employee_id: Int,
+  amount: Amount,
+  first_pay_day: Day?,
+  last_pay_day: Day?,
+  returned: Amount = 0,
+  returned_on: Date? = none,
+  return_reason: Text? = none,
+}
+
+fn add_receipt(clerk: Clerk, edit tx: Tx, new: NewReceipt) -> Created<Added> {
+  check_has_happened(new.received_on)
+  funds.must_exist(edit tx, clerk, new.fund_id)
+  _ = employees.funds_of(edit tx, clerk, new.lines.map(line => line.employee_id))
+
+  added = tx.execute_one<Added>("""
+    insert into {access.receipts_to_edit(clerk)} (fund_id, reference, received_on)
+    values ({new.fund_id}, {new.reference}, {new.received_on})
+    on conflict do nothing returning id
+    """)
+    else fail error.conflict(
+      "That fund has a receipt with that reference.",
+      code: "reference_taken",
+    )
+
+  rows = List.filled_by(new.lines.size, at => Line {
+    receipt_id: added.id,
+    line: at + 1,
+    employee_id: new.lines[at].employee_id,
+    amount: new.lines[at].amount,
+    first_pay_day: new.lines[at].for_pay_days?.from,
+    last_pay_day: new.lines[at].for_pay_days?.to,
+  })
+
+  _ = tx.insert_all(access.receipt_lines_to_edit(clerk), rows)
+  Created(added)
+}
+
+fn check_has_happened(day: Date) {
+  if day > today.date() {
+    fail error.new(422, "That day hasn't come yet.", code: "future_day")
+  }
+}
+
+data Receipt is Json, Row {
+  id: Int,
+  fund_id: Int,
+  reference: Text,
+  received_on: Date,
+  void_reason: Text?,
+}
+
+fn list_receipts(manager: Manager, paging: Paging) -> Page<Receipt> {
+  db.page<Receipt>(access.receipts(manager), "received_on, id", paging.page())
+}
+
+data WholeReceipt is Json { receipt: Receipt, lines: List<Line> }
+
+fn show_receipt(manager: Manager, edit tx: Tx, id: Int) -> WholeReceipt {
+  receipt = error.found(tx.find<Receipt>(access.receipts(manager), id))
+  lines = tx.all<Line>(
+    "select * from {access.receipt_lines(manager)} where receipt_id = {id} order by line"
+  )
+  WholeReceipt { receipt, lines }
+}
+
+// Voiding it again keeps the first reason.
+fn void_receipt(clerk: Clerk, edit tx: Tx, id: Int, voiding: Voiding) {
+  tx.must_change("""
+    update {access.receipts_to_edit(clerk)}
+    set void_reason = coalesce(void_reason, {voiding.reason}) where id = {id}
+    """)
+}
+
+// ## Returns
+
+data WholeReturn is Json { returned_on: Day, reason: Name }
+
+// A line that has already come back in full keeps its own day and reason.
+fn return_receipt(clerk: Clerk, edit tx: Tx, id: Int, new: WholeReturn) {
+  check_can_return(edit tx, clerk, id, new.returned_on)
+  tx.execute("""
+    update {access.receipt_lines_to_edit(clerk)}
+    set returned = amount, returned_on = {new.returned_on}, return_reason = {new.reason}
+    where receipt_id = {id} and returned < amount
+    """)
+}
+
+// The amount is all that has come back so far, so sending it twice does no harm. If it's left out,
+// it's the whole line.
+data LineReturn is Json { returned_on: Day, reason: Name, amount: Paid? = none }
+
+fn return_line(clerk: Clerk, edit tx: Tx, id: Int, line: Int, new: LineReturn) {
+  check_can_return(edit tx, clerk, id, new.returned_on)
+  lines = access.receipt_lines_to_edit(clerk)
+  paid = error.found(
+    tx.one<Amount>("select amount from {lines} where receipt_id = {id} and line = {line}")
+  )
+  returned: Amount = new.amount else paid
+  if returned > paid {
+    fail error.new(422, "That's more than was paid.", code: "more_than_paid")
+  }
+
+  tx.must_change("""
+    update {lines}
+    set returned = {returned}, returned_on = {new.returned_on}, return_reason = {new.reason}
+    where receipt_id = {id} and line = {line}
+    """)
+}
+
+// For a return that was entered by mistake. Money that's paid again is a new receipt.
+fn undo_return(clerk: Clerk, edit tx: Tx, id: Int, line: Int) {
+  tx.must_change("""
+    update {access.receipt_lines_to_edit(clerk)}
+    set returned = 0, returned_on = null, return_reason = null
+    where receipt_id = {id} and line = {line}
+    """)
+}
+
+fn check_can_return(edit tx: Tx, clerk: Clerk, id: Int, day: Date) {
+  receipt = error.found(tx.find<Receipt>(access.receipts_to_edit(clerk), id))
+
+  // The return would be lost here, while the receipt that replaced this one counted as paid.
+  if receipt.void_reason is not none { fail error.conflict("That receipt is void.", code: "void") }
+
+  check_has_happened(day)
+  if day < receipt.received_on {
+    fail error.new(422, "That's before the fund received it.", code: "before_receipt")
+  }
+}

@@ -1,0 +1,78 @@
+import keys
+import tasks
+import server/scenarios { wait }
+import ./scene { admin, receipt, with_two_workers }
+
+with scenarios, Keys, keys.KeyChecks = scene.test_keys()
+
+test "a receipt with a mistake is refused whole" {
+  with_two_workers((ann, bo) => {
+    expect receipt("a", "2027-01-07", [(ann, "1")], fund_id: 3).text_at("code") == "unknown_fund"
+    expect receipt("a", "2027-01-07", [(ann, "1"), (9, "1")]).text_at("code") == "unknown_employee"
+    expect receipt("a", "2027-01-07", [(ann, "1"), (bo, "0")]).status() == 400
+    expect receipt("a", "2027-01-07", []).status() == 400
+    backward = ("2027-01-06", "2027-01-05")
+    expect receipt("a", "2027-01-07", [(ann, "1")], for_pay_days: backward).status() == 400
+    expect admin().get("/receipts").int_at("items.size") == 0
+  })
+}
+
+test "money can't arrive tomorrow, which begins at midnight in Sydney" {
+  with_two_workers((ann, _) => {
+    expect receipt("a", "2027-03-02", [(ann, "1")]).text_at("code") == "future_day"
+    wait(4h)
+    expect receipt("a", "2027-03-02", [(ann, "1")]).status() == 201
+  })
+}
+
+test "a fund's reference is used once, even by two clerks at once, until its receipt is voided" {
+  with_two_workers((ann, _) => {
+    replies = tasks.map_index(2, _ => receipt("a", "2027-01-07", [(ann, "1")]).status())
+    expect replies.sorted() == [201, 409]
+    id = admin().get("/receipts").int_at("items.0.id")
+    expect receipt("a", "2027-01-07", [(ann, "1")], fund_id: 2).status() == 201
+    expect admin().post("/receipts/{id}/void", `{"reason":"wrong day"}`).status() == 204
+    expect receipt("a", "2027-01-08", [(ann, "1")]).status() == 201
+
+    bounced = `{"returned_on":"2027-01-09","reason":"bounced"}`
+    expect admin().put("/receipts/{id}/return", bounced).text_at("code") == "void"
+  })
+}
+
+test "a retry enters one receipt, even if a reply is lost" {
+  with_two_workers((_, _) => {
+    clerk = admin().with_header("idempotency-key", "k")
+    body = `{"fund_id":1,"reference":"a","received_on":"2027-01-07","lines":[{"employee_id":1,"amount":5}]}`
+    _ = simulate(only: [:lost_reply], () => clerk.post("/receipts", body))
+    id = clerk.post("/receipts", body).int_at("id")
+    expect admin().get("/receipts").int_at("items.size") == 1
+    expect admin().get("/receipts/{id}").int_at("lines.size") == 1
+  })
+}
+
+fn returned(id: Int) -> List<Text> {
+  shown = admin().get("/receipts/{id}")
+  [0, 1].map(at => shown.json_at("lines.{at}.returned"))
+}
+
+test "part of a line, a whole line or a whole receipt can be returned" {
+  with_two_workers((ann, bo) => {
+    id = receipt("a", "2027-01-07", [(ann, "120"), (bo, "60")]).int_at("id")
+    first = "/receipts/{id}/lines/1/return"
+    part = `{"returned_on":"2027-01-09","reason":"too much","amount":20}`
+    all = `{"returned_on":"2027-01-09","reason":"account closed"}`
+
+    for _ in 0..2 { expect admin().put(first, part).status() == 204 }
+    expect returned(id) == ["20.00", "0.00"]
+    expect admin().put(first, all).status() == 204 and returned(id) == ["120.00", "0.00"]
+    expect admin().delete(first).status() == 204 and returned(id) == ["0.00", "0.00"]
+
+    expect admin().put(first, part.replace(":20", ":120.01")).text_at("code") == "more_than_paid"
+    expect admin().put(first, all.replace("01-09", "01-06")).text_at("code") == "before_receipt"
+    expect admin().put(first, all.replace("01-09", "03-09")).text_at("code") == "future_day"
+    expect admin().put("/receipts/{id}/lines/3/return", all).status() == 404
+
+    expect admin().put("/receipts/{id}/return", all).status() == 204
+    expect returned(id) == ["120.00", "60.00"]
+  })
+}
