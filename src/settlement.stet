@@ -1,0 +1,183 @@
+// Matches what one fund received for one worker against what it was owed for them.
+import time { Date }
+import ./calendar { Days }
+import ./money { Amount, Money }
+
+// What's owed on one payslip, and how much of that has been paid.
+pub data Debt {
+  pay_day: Date,
+  due_on: Date,
+  owed: Money,
+  on_time: Money = 0,
+  late: Money = 0,
+  last_paid_on: Date? = none,
+} where on_time <= owed and late <= owed - on_time
+
+pub fn Debt.unpaid(self) -> Money { @owed - @on_time - @late }
+
+pub data Payment {
+  received_on: Date,
+  amount: Amount,
+  returned: Amount = 0,
+  for_pay_days: Days? = none,
+} where returned <= amount
+
+// Takes the debts in the order that they fall due, and the payments in the order that they arrived.
+// Each payment goes first to the pay days that it names, and then to whatever falls due first.
+// Returns what's left over.
+pub fn settle(edit debts: List<Debt>, payments: [Payment]) -> Money {
+  claim are_same_debts(debts, old debts)
+
+  // Every cent that the fund kept either pays a debt or is left over, and none that it returned.
+  claim total_paid(debts) + result.units == total_paid(old debts) + total_kept(payments)
+  claim result == 0 or are_paid(debts)
+
+  // Only money that had arrived by a deadline is on time for it, and only later money is late.
+  claim every day: Date {
+    on_time_by(debts, day) <= on_time_by(old debts, day) + kept_by(payments, day)
+  }
+
+  claim every day: Date {
+    late_from(debts, day) <= late_from(old debts, day) + kept_after(payments, day)
+  }
+
+  var left_over: Money = 0, first_open = 0
+  for at, payment in payments {
+    invariant are_same_debts(debts, old debts)
+    invariant 0 <= first_open <= debts.size and are_paid(debts[..first_open])
+    invariant total_paid(debts) + left_over.units
+      == total_paid(old debts) + total_kept(payments[..at])
+    invariant left_over == 0 or are_paid(debts)
+    invariant every day: Date {
+      on_time_by(debts, day) <= on_time_by(old debts, day) + kept_by(payments[..at], day)
+    }
+
+    invariant every day: Date {
+      late_from(debts, day) <= late_from(old debts, day) + kept_after(payments[..at], day)
+    }
+
+    var left: Money = payment.amount - payment.returned
+    if payment.for_pay_days is not none {
+      left = pay_in_order(edit debts, first_open, left, payment.received_on, payment.for_pay_days)
+    }
+
+    left_over += pay_in_order(edit debts, first_open, left, payment.received_on, only: none)
+    while first_open < debts.size and debts[first_open].unpaid() == 0 { first_open += 1 }
+  }
+
+  left_over
+}
+
+// Pays the debts from `start` on, and returns what's left of the amount.
+fn pay_in_order(
+  edit debts: List<Debt>,
+  start: Size,
+  amount: Money,
+  on: Date,
+  only: Days?,
+) -> Money {
+  claim has_paid(debts, old debts, amount.units - result.units, on)
+  claim if only is none and result > 0 {
+    every at in start..debts.size { is_paid(debts[at]) }
+  }
+
+  var left = amount
+  for at in start..debts.size {
+    invariant has_paid(debts, old debts, amount.units - left.units, on)
+    invariant if only is none and left > 0 {
+      every done in start..at { is_paid(debts[done]) }
+    }
+
+    if left == 0 { break }
+    if only is some(days) and not days.has(debts[at].pay_day) { continue }
+    part = min(left, debts[at].unpaid())
+    if part == 0 { continue }
+
+    spec before = debts
+    pay_one(edit debts, at, part, on)
+    proof payments_add_up(debts, before, old debts, part.units, amount.units - left.units, on)
+    left -= part
+  }
+
+  left
+}
+
+fn pay_one(edit debts: List<Debt>, at: Size, part: Money, on: Date) {
+  require at < debts.size and part <= debts[at].unpaid()
+
+  claim has_paid(debts, old debts, part.units, on)
+  claim is_paid(debts[at]) == (part == (old debts)[at].unpaid())
+
+  edit debt = debts[at]
+  if on <= debt.due_on { debt.on_time += part } else { debt.late += part }
+  debt.last_paid_on = on
+}
+
+// ## Terms for the claims, in cents
+
+pub spec fn are_same_debts(now: [Debt], before: [Debt]) -> Bool {
+  now.size == before.size and every at in 0..now.size {
+    now[at].pay_day == before[at].pay_day
+      and now[at].due_on == before[at].due_on
+      and now[at].owed == before[at].owed
+  }
+}
+
+spec fn is_paid(debt: Debt) -> Bool { debt.on_time.units + debt.late.units == debt.owed.units }
+
+pub spec fn are_paid(debts: [Debt]) -> Bool {
+  every debt in debts { is_paid(debt) }
+}
+
+// The debts have changed just by `cents` that arrived on this day.
+spec fn has_paid(now: [Debt], before: [Debt], cents: Int, on: Date) -> Bool {
+  are_same_debts(now, before)
+    and cents >= 0
+    and total_paid(now) == total_paid(before) + cents
+    and every at in 0..now.size {
+      if is_paid(before[at]) { is_paid(now[at]) }
+    }
+    and every day: Date {
+      on_time_by(now, day) <= on_time_by(before, day) + if on <= day { cents } else { 0 }
+    }
+    and every day: Date {
+      late_from(now, day) <= late_from(before, day) + if on > day { cents } else { 0 }
+    }
+}
+
+proof fn payments_add_up(
+  now: [Debt],
+  middle: [Debt],
+  first: [Debt],
+  more: Int,
+  cents: Int,
+  on: Date,
+) {
+  require has_paid(middle, first, cents, on) and has_paid(now, middle, more, on)
+
+  claim has_paid(now, first, cents + more, on)
+}
+
+pub spec fn total_paid(debts: [Debt]) -> Int {
+  debts.sum(debt => debt.on_time.units + debt.late.units)
+}
+
+spec fn on_time_by(debts: [Debt], day: Date) -> Int {
+  debts.sum(debt => if debt.due_on <= day { debt.on_time.units } else { 0 })
+}
+
+spec fn late_from(debts: [Debt], day: Date) -> Int {
+  debts.sum(debt => if debt.due_on >= day { debt.late.units } else { 0 })
+}
+
+pub spec fn kept(payment: Payment) -> Int { payment.amount.units - payment.returned.units }
+
+pub spec fn total_kept(payments: [Payment]) -> Int { payments.sum(payment => kept(payment)) }
+
+spec fn kept_by(payments: [Payment], day: Date) -> Int {
+  payments.sum(payment => if payment.received_on <= day { kept(payment) } else { 0 })
+}
+
+spec fn kept_after(payments: [Payment], day: Date) -> Int {
+  payments.sum(payment => if payment.received_on > day { kept(payment) } else { 0 })
+}
