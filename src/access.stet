@@ -5,9 +5,12 @@ import json { Json }
 import keys
 import sql { Row }
 import server/auth
-import server/http
+import server/db { Tx }
+import server/http { SignedIn }
+import server/row
 import server/tables
 import server/verbs
+import ./calendar { Day }
 
 // ## Callers
 
@@ -23,6 +26,22 @@ pub type Clerk = verbs.HasRole<Text, 2>
 pub type Admin = verbs.HasRole<Text, 3>
 
 expect (Int(Role.manager), Int(Role.clerk), Int(Role.admin)) == (1, 2, 3)
+
+// Anyone who is signed in. An employee sees just their own records, and the others see everyone's.
+pub check Viewer { pub readonly employee_id: Int? }
+
+pub Viewer is verbs.Caller<Text> {
+  checks = ["viewer"]
+
+  fn admit(take by: SignedIn<Text>, _given: (), edit tx: Tx) -> Viewer {
+    if by.role >= Int(Role.manager) { return Viewer { employee_id: none } }
+    account_id = by.id.to_int() else panic("an employee signs in with an account")
+    employee_id = row.required(
+      tx.one<Int?>("select employee_id from {Accounts.rows()} where id = {account_id}")
+    )
+    Viewer { employee_id: some(employee_id else panic("an employee's account names them")) }
+  }
+}
 
 data TokenOwner is Row { id: Int, role: Role }
 
@@ -58,7 +77,7 @@ pub fn accounts_to_edit(_: Admin) -> Editable<Accounts> { Accounts.rows() }
 pub type Funds {}
 Funds is tables.Shared { name = "fund" }
 
-pub fn funds(_: Manager) -> sql.Rows<Funds> { Funds.rows().read_only() }
+pub fn funds(_: Viewer) -> sql.Rows<Funds> { Funds.rows().read_only() }
 pub fn funds_to_edit(_: Clerk) -> Editable<Funds> { Funds.rows() }
 
 pub type Employees {}
@@ -67,16 +86,21 @@ Employees is tables.Shared { name = "employee" }
 pub fn employees(_: Manager) -> sql.Rows<Employees> { Employees.rows().read_only() }
 pub fn employees_to_edit(_: Clerk) -> Editable<Employees> { Employees.rows() }
 
+pub fn employees_seen_by(viewer: Viewer) -> sql.Rows<Employees> {
+  rows = Employees.rows().read_only()
+  if viewer.employee_id is some(own) { rows.where("id = {own}") } else { rows }
+}
+
 pub type RuleSets {}
 RuleSets is tables.Shared { name = "rule_set" }
 
-pub fn rule_sets(_: Manager) -> sql.Rows<RuleSets> { RuleSets.rows().read_only() }
+pub fn rule_sets(_: Viewer) -> sql.Rows<RuleSets> { RuleSets.rows().read_only() }
 pub fn rule_sets_to_edit(_: Clerk) -> Editable<RuleSets> { RuleSets.rows() }
 
 pub type HolidayRows {}
 HolidayRows is tables.Shared { name = "holiday" }
 
-pub fn holidays(_: Manager) -> sql.Rows<HolidayRows> { HolidayRows.rows().read_only() }
+pub fn holidays(_: Viewer) -> sql.Rows<HolidayRows> { HolidayRows.rows().read_only() }
 pub fn holidays_to_edit(_: Clerk) -> Editable<HolidayRows> { HolidayRows.rows() }
 
 // A pay run's `kinds` lists the kinds of pay on its payslips.
@@ -90,6 +114,13 @@ PayRuns is tables.Shared {
 pub fn pay_runs(_: Manager) -> sql.Rows<PayRuns> { PayRuns.rows().read_only() }
 pub fn pay_runs_to_edit(_: Clerk) -> Editable<PayRuns> { PayRuns.rows() }
 
+pub data PayDay is Row { id: Int, paid_on: Day }
+
+// What anyone may know of the pay runs that aren't void.
+pub fn pay_days(_: Viewer) -> sql.Rows<PayDay> {
+  "select id, paid_on from {PayRuns.rows()} where void_reason is null"
+}
+
 pub type Payslips {}
 
 Payslips is tables.Shared {
@@ -99,6 +130,11 @@ Payslips is tables.Shared {
 
 pub fn payslips(_: Manager) -> sql.Rows<Payslips> { Payslips.rows().read_only() }
 pub fn payslips_to_edit(_: Clerk) -> Editable<Payslips> { Payslips.rows() }
+
+pub fn payslips_seen_by(viewer: Viewer) -> sql.Rows<Payslips> {
+  rows = Payslips.rows().read_only()
+  if viewer.employee_id is some(own) { rows.where("employee_id = {own}") } else { rows }
+}
 
 pub type Receipts {}
 
@@ -110,6 +146,13 @@ Receipts is tables.Shared {
 pub fn receipts(_: Manager) -> sql.Rows<Receipts> { Receipts.rows().read_only() }
 pub fn receipts_to_edit(_: Clerk) -> Editable<Receipts> { Receipts.rows() }
 
+pub data ReceiptDay is Row { id: Int, fund_id: Int, received_on: Day }
+
+// What anyone may know of the receipts that aren't void.
+pub fn receipt_days(_: Viewer) -> sql.Rows<ReceiptDay> {
+  "select id, fund_id, received_on from {Receipts.rows()} where void_reason is null"
+}
+
 pub type ReceiptLines {}
 
 ReceiptLines is tables.Shared {
@@ -119,3 +162,8 @@ ReceiptLines is tables.Shared {
 
 pub fn receipt_lines(_: Manager) -> sql.Rows<ReceiptLines> { ReceiptLines.rows().read_only() }
 pub fn receipt_lines_to_edit(_: Clerk) -> Editable<ReceiptLines> { ReceiptLines.rows() }
+
+pub fn receipt_lines_seen_by(viewer: Viewer) -> sql.Rows<ReceiptLines> {
+  rows = ReceiptLines.rows().read_only()
+  if viewer.employee_id is some(own) { rows.where("employee_id = {own}") } else { rows }
+}

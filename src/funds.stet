@@ -5,18 +5,18 @@ import sql { Row }
 import server/db { Page, Tx }
 import server/http { Created }
 import server/verbs { Verbs }
-import ./access { Clerk, Manager }
+import ./access { Clerk, Viewer }
 import ./api { Added, Name, Paging }
 
 pub fn add_routes(edit router: http.Router<Text>) {
-  router.read("GET /funds", list_funds)
+  router.query("GET /funds", list_funds)
   router.change("POST /funds", add_fund)
 }
 
 data Fund is Json, Row { id: Int, name: Text }
 
-fn list_funds(manager: Manager, paging: Paging) -> Page<Fund> {
-  db.page<Fund>(access.funds(manager), "id", paging.page())
+fn list_funds(viewer: Viewer, edit tx: Tx, paging: Paging) -> Page<Fund> {
+  tx.page<Fund>(access.funds(viewer), "id", paging.page())
 }
 
 data NewFund is Json { name: Name }

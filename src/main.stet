@@ -16,6 +16,7 @@ import ./funds
 import ./pay_runs
 import ./receipts
 import ./rulebook
+import ./statements
 import ./today
 
 fn add_routes(edit router: http.Router<Text>) {
@@ -25,6 +26,7 @@ fn add_routes(edit router: http.Router<Text>) {
   rulebook.add_routes(edit router)
   pay_runs.add_routes(edit router)
   receipts.add_routes(edit router)
+  statements.add_routes(edit router)
   router.health("/healthz", () => true)
 }
 

@@ -6,7 +6,7 @@ import time { Date }
 import server/db { Tx }
 import server/http
 import server/verbs { Verbs }
-import ./access { Clerk, HolidayRows, Manager, RuleSets }
+import ./access { Clerk, HolidayRows, RuleSets, Viewer }
 import ./api { Name }
 import ./calendar { Day, Deadline, Span }
 import ./money { Amount, Percent }
@@ -64,8 +64,8 @@ pub fn read_rules(edit tx: Tx, rows: sql.Rows<RuleSets>) -> List<Dated> {
 data Listed<T> { items: List<T> }
 Listed<T: Json> is Json
 
-fn list_rules(manager: Manager, edit tx: Tx) -> Listed<Dated> {
-  Listed { items: read_rules(edit tx, access.rule_sets(manager)) }
+fn list_rules(viewer: Viewer, edit tx: Tx) -> Listed<Dated> {
+  Listed { items: read_rules(edit tx, access.rule_sets(viewer)) }
 }
 
 fn set_rules(clerk: Clerk, edit tx: Tx, starts_on: Day, new: Rules) {
@@ -109,8 +109,8 @@ pub fn read_holidays(edit tx: Tx, rows: sql.Rows<HolidayRows>) -> List<Date> {
   tx.all<Date>("select day from {rows} order by day")
 }
 
-fn list_holidays(manager: Manager, edit tx: Tx) -> Listed<Date> {
-  Listed { items: read_holidays(edit tx, access.holidays(manager)) }
+fn list_holidays(viewer: Viewer, edit tx: Tx) -> Listed<Date> {
+  Listed { items: read_holidays(edit tx, access.holidays(viewer)) }
 }
 
 fn add_holiday(clerk: Clerk, edit tx: Tx, day: Day) {

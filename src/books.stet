@@ -1,0 +1,111 @@
+// Reads the records that a viewer may see, and turns them into workers' ledgers.
+import json { AsText, Json }
+import sql { Row }
+import time { Date }
+import server/db { Tx }
+import ./access { PayDay, Viewer }
+import ./calendar { Day, Days }
+import ./ledger { Contribution, Ledger, Payslip }
+import ./money { Amount }
+import ./obligation { Pay }
+import ./rulebook
+import ./rules { Earning, Rules }
+import ./settlement { Payment }
+
+// What's the same for every payslip in a pay run.
+pub data Terms { paid_on: Date, due_on: Date, rules: Rules }
+
+// The terms of each pay run that isn't void, by its id.
+pub type Books { terms: Map<Int, Terms> }
+
+pub fn open(edit tx: Tx, viewer: Viewer) -> Books {
+  all_rules = rulebook.read_rules(edit tx, access.rule_sets(viewer))
+  days_off = rulebook.read_holidays(edit tx, access.holidays(viewer))
+  holidays = Set.of(days_off.map(day => Int(day.day_number())))
+  pay_days = tx.all<PayDay>("select id, paid_on from {access.pay_days(viewer)} run")
+
+  Books {
+    terms: Map.of(pay_days, run => {
+      dated = rules.in_force(all_rules, run.paid_on) else panic("every pay run has rules")
+      due_on = dated.rules.deadline.due_on(run.paid_on, holidays)
+      (run.id, Terms { paid_on: run.paid_on, due_on, rules: dated.rules })
+    }),
+  }
+}
+
+pub data StoredPayslip is Row {
+  employee_id: Int,
+  pay_run_id: Int,
+  fund_id: Int,
+  earnings: AsText<List<Earning>>,
+}
+
+pub data Received is Json, Row {
+  receipt_id: Int,
+  line: Int,
+  employee_id: Int,
+  fund_id: Int,
+  received_on: Date,
+  amount: Amount,
+  first_pay_day: Day?,
+  last_pay_day: Day?,
+  returned: Amount,
+  returned_on: Date?,
+}
+
+// All of one worker's records that aren't void.
+pub data Records { payslips: List<StoredPayslip> = [], received: List<Received> = [] }
+
+// Returns the records of each of these employees.
+pub fn read_records(edit tx: Tx, viewer: Viewer, ids: [Int]) -> Map<Int, Records> {
+  var records = Map.of(ids, id => (id, Records {}))
+  payslips = tx.all<StoredPayslip>("""
+    select employee_id, pay_run_id, fund_id, earnings
+    from {access.payslips_seen_by(viewer)} join {access.pay_days(viewer)} run on run.id = pay_run_id
+    where employee_id = any({ids}) order by paid_on, pay_run_id
+    """)
+  for payslip in take payslips { records[payslip.employee_id].payslips.push(payslip) }
+
+  received = tx.all<Received>("""
+    select receipt_id, line, employee_id, fund_id, received_on, amount,
+      first_pay_day, last_pay_day, returned, returned_on
+    from {access.receipt_lines_seen_by(viewer)}
+    join {access.receipt_days(viewer)} receipt on receipt.id = receipt_id
+    where employee_id = any({ids}) order by received_on, receipt_id, line
+    """)
+  for line in take received { records[line.employee_id].received.push(line) }
+
+  records
+}
+
+pub fn Books.ledger_of(self, employee_id: Int, records: Records, as_of: Date) -> Ledger {
+  payslips = records.payslips.map(stored => @payslip(stored))
+  ledger.of_worker(employee_id, payslips, records.received.map(each => each.contribution()), as_of)
+}
+
+fn Books.payslip(self, stored: StoredPayslip) -> Payslip {
+  terms = @terms[stored.pay_run_id]
+  pay = Pay {
+    paid_on: terms.paid_on,
+    eligible: terms.rules.eligible_part(stored.earnings.value),
+    rate: terms.rules.rate_percent,
+    cap: terms.rules.cap,
+  }
+
+  Payslip { pay_run_id: stored.pay_run_id, fund_id: stored.fund_id, due_on: terms.due_on, pay }
+}
+
+fn Received.contribution(self) -> Contribution {
+  for_pay_days = @first_pay_day.map(from => {
+    Days { from, to: @last_pay_day else panic("pay days have both ends") }
+  })
+
+  payment = Payment {
+    received_on: @received_on,
+    amount: @amount,
+    returned: @returned,
+    for_pay_days,
+  }
+
+  Contribution { employee_id: @employee_id, fund_id: @fund_id, payment }
+}

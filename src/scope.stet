@@ -1,0 +1,35 @@
+// The part of the query string that every report takes.
+import error
+import time { Date }
+import server/http
+import ./calendar { Day }
+import ./ledger { Ledger }
+import ./today
+
+// `from` and `to` are the first and last pay days to show.
+pub data Scope is http.Query {
+  as_of: Day? = none,
+  from: Day? = none,
+  to: Day? = none,
+  fund_id: Int? = none,
+}
+
+// Returns the day that the report is for, or fails if the scope makes no sense.
+pub fn Scope.day(self) -> Date {
+  if @from is some(from) and @to is some(to) and from > to {
+    fail error.bad_request("`from` is after `to`.")
+  }
+
+  @as_of else today.date()
+}
+
+pub fn Scope.has_fund(self, id: Int) -> Bool { @fund_id is none or @fund_id == id }
+
+fn Scope.has_pay_day(self, day: Date) -> Bool { (@from else day) <= day <= (@to else day) }
+
+// A ledger is narrowed only after it's worked out, since earlier pay counts toward the cap.
+pub fn Scope.narrow(self, take ledger: Ledger) -> Ledger {
+  ledger.lines.retain(line => @has_fund(line.fund_id) and @has_pay_day(line.pay_day))
+  ledger.overpayments.retain(each => @has_fund(each.fund_id))
+  ledger
+}

@@ -1,0 +1,78 @@
+import keys
+import server/scenarios
+import ./scene { admin, new_account, pay_run, receipt, usual_rules, with_two_workers }
+
+with scenarios, Keys, keys.KeyChecks = scene.test_keys()
+
+fn statement_of(id: Int, query: Str = "") -> List<Line> {
+  json.decode<Statement>(admin().get("/employees/{id}/statement?{query}").body).payslips
+}
+
+fn owed(id: Int, query: Str = "") -> Text {
+  statement_of(id, query).map(line => "{line.figures.owed}").join(" ")
+}
+
+test "an employee sees their own statement, and nobody else's" {
+  with_two_workers((ann, bo) => {
+    _ = pay_run("r1", "2027-01-06", [(ann, "1000"), (bo, "2000")])
+    _ = receipt("a", "2027-01-18", [(ann, "100"), (bo, "300")])
+    client = new_account("ann", :employee, ann)
+    own = client.get("/statement")
+    expect own.json_at("total")
+      == `{"owed":120.00,"paid_on_time":0.00,"paid_late":100.00,"short":20.00,"not_yet_due":0.00}`
+    expect own.text_at("payslips.0.due_on") == "2027-01-15" and own.int_at("received.size") == 1
+    expect client.get("/employees/{ann}/statement").body == own.body
+    expect client.get("/employees/{bo}/statement").status() == 404
+    expect new_account("mia", :manager).get("/employees/{ann}/statement").body == own.body
+    expect admin().get("/statement").status() == 404
+  })
+}
+
+test "a backdated or a voided pay run moves where the cap falls" {
+  with_two_workers((ann, _) => {
+    _ = pay_run("feb", "2027-02-03", [(ann, "6000")])
+    _ = pay_run("extra", "2027-01-20", [(ann, "9000")], kind: "overtime")
+    january = pay_run("jan", "2027-01-06", [(ann, "7000")]).int_at("id")
+    expect owed(ann) == "840.00 0.00 360.00"
+    expect owed(ann, "from=2027-02-03") == "360.00" and owed(ann, "to=2027-01-06") == "840.00"
+    expect owed(ann, "as_of=2027-01-19") == "840.00" and owed(ann, "fund_id=2") == ""
+
+    _ = admin().post("/pay-runs/{january}/void", `{"reason":"never paid"}`)
+    expect owed(ann) == "0.00 720.00"
+  })
+}
+
+test "new rules and holidays apply to pay that has already been entered" {
+  with_two_workers((ann, _) => {
+    for day in ["2027-01-06", "2027-01-20"] { _ = pay_run(day, day, [(ann, "1000")]) }
+    _ = admin().put("/rules/2027-01-20", usual_rules.replace("12", "12.5"))
+    _ = admin().put("/holidays/2027-01-26", "")
+    expect owed(ann) == "120.00 125.00"
+    expect statement_of(ann).map(line => "{line.due_on}") == ["2027-01-15", "2027-02-01"]
+  })
+}
+
+test "a returned payment is unpaid, until it's paid again at the fund that the payslip moves to" {
+  with_two_workers((ann, _) => {
+    run = pay_run("r1", "2027-01-06", [(ann, "1000")]).int_at("id")
+    id = receipt("a", "2027-01-07", [(ann, "120")]).int_at("id")
+    expect statement_of(ann)[0].figures == Figures { owed: 120, paid_on_time: 120 }
+
+    _ = admin().put("/receipts/{id}/return", `{"returned_on":"2027-01-20","reason":"closed"}`)
+    _ = receipt("b", "2027-01-22", [(ann, "120")], fund_id: 2)
+    expect statement_of(ann)[0].figures == Figures { owed: 120, short: 120 }
+    expect statement_of(ann, "as_of=2027-01-18")[0].figures == Figures { owed: 120, short: 120 }
+
+    _ = admin().put("/pay-runs/{run}/payslips/{ann}/fund", `{"fund_id":2}`)
+    expect statement_of(ann)[0].figures == Figures { owed: 120, paid_late: 120 }
+  })
+}
+
+test "a voided receipt pays nothing" {
+  with_two_workers((ann, _) => {
+    _ = pay_run("r1", "2027-01-06", [(ann, "1000")])
+    id = receipt("a", "2027-01-07", [(ann, "120")]).int_at("id")
+    _ = admin().post("/receipts/{id}/void", `{"reason":"another employer's"}`)
+    expect statement_of(ann)[0].figures == Figures { owed: 120, short: 120 }
+  })
+}
