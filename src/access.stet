@@ -43,6 +43,8 @@ pub Viewer is verbs.Caller<Text> {
   }
 }
 
+pub fn as_viewer(_: Manager) -> Viewer { Viewer { employee_id: none } }
+
 data TokenOwner is Row { id: Int, role: Role }
 
 // The first admin's token is a setting. Every other is stored, as its hash.

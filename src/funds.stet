@@ -34,3 +34,7 @@ pub fn must_exist(edit tx: Tx, clerk: Clerk, id: Int) {
     fail error.new(422, "There's no fund {id}.", code: "unknown_fund")
   }
 }
+
+pub fn names(edit tx: Tx, viewer: Viewer) -> Map<Int, Text> {
+  Map.of(tx.all<Fund>("select * from {access.funds(viewer)}"), fund => (fund.id, fund.name))
+}

@@ -1,8 +1,11 @@
 // The part of the query string that every report takes.
 import error
 import time { Date }
+import server/db { Tx }
 import server/http
+import ./access { Viewer }
 import ./calendar { Day }
+import ./funds
 import ./ledger { Ledger }
 import ./today
 
@@ -14,10 +17,15 @@ pub data Scope is http.Query {
   fund_id: Int? = none,
 }
 
-// Returns the day that the report is for, or fails if the scope makes no sense.
-pub fn Scope.day(self) -> Date {
+// Returns the day that the report is for, or fails if the scope makes no sense. An empty report
+// for a mistyped fund would look like good news.
+pub fn Scope.checked_day(self, edit tx: Tx, viewer: Viewer) -> Date {
   if @from is some(from) and @to is some(to) and from > to {
     fail error.bad_request("`from` is after `to`.")
+  }
+
+  if @fund_id is some(id) and not funds.names(edit tx, viewer).has(id) {
+    fail error.not_found("There's no fund {id}.")
   }
 
   @as_of else today.date()

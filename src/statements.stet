@@ -34,7 +34,7 @@ fn show_own(viewer: Viewer, edit tx: Tx, wanted: Scope) -> Statement {
 // Someone else's gets 404, as if they didn't exist.
 fn show(viewer: Viewer, edit tx: Tx, id: Int, wanted: Scope) -> Statement {
   employee = error.found(tx.find<Employee>(access.employees_seen_by(viewer), id))
-  as_of = wanted.day()
+  as_of = wanted.checked_day(edit tx, viewer)
   records = books.read_records(edit tx, viewer, [id])[id]
   shown = wanted.narrow(books.open(edit tx, viewer).ledger_of(id, records, as_of))
 

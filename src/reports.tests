@@ -1,0 +1,53 @@
+import keys
+import server/scenarios
+import ./money { Aud }
+import ./scene { admin, new_account, new_employee, pay_run, receipt, with_two_workers }
+
+with scenarios, Keys, keys.KeyChecks = scene.test_keys()
+
+fn totals_for(query: Str) -> TotalsReport {
+  json.decode<TotalsReport>(admin().get("/totals?{query}").body)
+}
+
+test "one worker's overpayment doesn't hide another's shortfall in the same fund" {
+  with_two_workers((ann, bo) => {
+    _ = pay_run("r1", "2027-01-06", [(ann, "1000"), (bo, "1000")])
+    _ = receipt("a", "2027-01-07", [(ann, "170"), (bo, "70")])
+    report = totals_for("")
+    expect report.total == Figures { owed: 240, paid_on_time: 190, short: 50 }
+    expect report.by_fund == [NamedTotal { id: 1, name: "Wattle Super", figures: report.total }]
+    expect report.by_employee.map(each => each.figures.short) == [0, 50]
+    expect report.overpayments == [Overpayment { employee_id: ann, fund_id: 1, amount: 50 }]
+    expect new_account("ann", :employee, ann).get("/totals").status() == 403
+  })
+}
+
+test "totals can be grouped by any kind of period, and narrowed" {
+  with_two_workers((ann, _) => {
+    cy = new_employee("cy", 2)
+    for day in ["2026-12-31", "2027-01-01", "2027-02-26"] {
+      _ = pay_run(day, day, [(ann, "100.04"), (cy, "0.04")])
+    }
+
+    periods = totals_for("").by_period.map(each => "{each.from} {each.to} {each.figures.owed}")
+    expect periods == ["2026-10-01 2026-12-31 12.00", "2027-01-01 2027-03-31 24.00"]
+    expect totals_for("period=month").by_period.size == 3
+    expect totals_for("period=financial_year").by_period.size == 1
+    expect totals_for("from=2027-01-01").total == Figures { owed: 24, short: 12, not_yet_due: 12 }
+    expect totals_for("fund_id=2").by_employee.map(each => each.id) == [cy]
+    expect totals_for("employee_id={ann}").by_fund.map(each => each.id) == [1]
+    expect admin().get("/totals?employee_id=99").status() == 404
+    expect admin().get("/totals?fund_id=99").status() == 404
+    expect admin().get("/totals?from=2027-01-02&to=2027-01-01").status() == 400
+  })
+}
+
+test "every worker is counted once, when there are more than a batch of them" {
+  with_two_workers((_, _) => {
+    ids = List.filled_by(batch_size + 1, n => new_employee("worker {n}", 1))
+    _ = pay_run("r1", "2027-01-06", ids.map(id => (id, "100")))
+    report = totals_for("")
+    expect report.by_employee.map(each => each.id) == ids
+      and report.total.short == Aud(12) * ids.size
+  })
+}
