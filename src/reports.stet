@@ -11,13 +11,17 @@ import ./calendar { Span }
 import ./employees { Employee }
 import ./figures { Figures }
 import ./funds
-import ./ledger { Ledger, Overpayment }
+import ./ledger { Ledger, Line, Overpayment }
+import ./money { Money }
+import ./ranking { Limit, Ranking }
 import ./scope { Scope }
 import ./totals { Groups, Totals }
 
 pub fn add_routes(edit router: http.Router<Text>) {
   router.with(http.Options { cpu: 60s, time_limit: 120s }, group => {
     group.query("GET /totals", show_totals)
+    group.query("GET /shortfalls", list_shortfalls)
+    group.query("GET /late-payments", list_late_payments)
   })
 }
 
@@ -33,14 +37,14 @@ fn each_ledger(
   workers: [Employee],
   wanted: Scope,
   as_of: Date,
-  visit: fn(Employee, Ledger),
+  visit: fn(Ledger),
 ) {
   viewer = access.as_viewer(manager)
   opened = books.open(edit tx, viewer)
   for batch in workers.chunks(batch_size) {
     records = books.read_records(edit tx, viewer, batch.map(worker => worker.id))
     for worker in batch {
-      visit(worker, wanted.narrow(opened.ledger_of(worker.id, records[worker.id], as_of)))
+      visit(wanted.narrow(opened.ledger_of(worker.id, records[worker.id], as_of)))
     }
   }
 }
@@ -50,6 +54,8 @@ fn read_workers(edit tx: Tx, manager: Manager, whose: Whose) -> List<Employee> {
   id = whose.employee_id else return tx.all<Employee>("select * from {rows} order by id")
   [error.found(tx.find<Employee>(rows, id))]
 }
+
+fn names_of(workers: [Employee]) -> Map<Int, Text> { Map.of(workers, each => (each.id, each.name)) }
 
 // ## Totals
 
@@ -78,7 +84,7 @@ fn show_totals(
   as_of = wanted.checked_day(edit tx, access.as_viewer(manager))
   workers = read_workers(edit tx, manager, whose)
   var sums = Totals(by.period), overpayments = List<Overpayment>()
-  each_ledger(edit tx, manager, workers, wanted, as_of, (_, ledger) => {
+  each_ledger(edit tx, manager, workers, wanted, as_of, ledger => {
     for line in ledger.lines { sums.add(line) }
     overpayments.extend(ledger.overpayments)
   })
@@ -90,7 +96,7 @@ fn show_totals(
   TotalsReport {
     as_of,
     total: sums.all,
-    by_employee: named(sums.by_employee, Map.of(workers, worker => (worker.id, worker.name))),
+    by_employee: named(sums.by_employee, names_of(workers)),
     by_fund: named(sums.by_fund, funds.names(edit tx, access.as_viewer(manager))),
     by_period: by_period.sorted_by(each => each.from),
     overpayments,
@@ -101,4 +107,89 @@ fn named(groups: Groups, names: Map<Int, Text>) -> List<NamedTotal> {
   groups
     .map((id, figures) => NamedTotal { id, name: names[id], figures })
     .sorted_by(each => each.id)
+}
+
+// ## Shortfalls and late payments
+
+type Trouble = short | late
+
+fn Trouble.amount(self, line: Line) -> Money {
+  match self {
+    :short => line.figures.short
+    :late => line.figures.paid_late
+  }
+}
+
+fn Trouble.days_overdue(self, line: Line, as_of: Date) -> Int {
+  until = match self {
+    :short => as_of
+    :late => line.last_paid_on else panic("a late payment has a day")
+  }
+
+  time.days_between(line.due_on, until)
+}
+
+data PageWanted is http.Query { after: Text? = none, limit: Limit = 1000 }
+
+data Item is Json { employee: Text, fund: Text, amount: Money, days_overdue: Int, payslip: Line }
+
+// The count and the amount are of all the pages.
+data Ranked is Json { as_of: Date, count: Int, amount: Money, items: List<Item>, next: Text? }
+
+fn list_shortfalls(
+  manager: Manager,
+  edit tx: Tx,
+  wanted: Scope,
+  whose: Whose,
+  page: PageWanted,
+) -> Ranked {
+  rank(:short, manager, edit tx, wanted, whose, page)
+}
+
+fn list_late_payments(
+  manager: Manager,
+  edit tx: Tx,
+  wanted: Scope,
+  whose: Whose,
+  page: PageWanted,
+) -> Ranked {
+  rank(:late, manager, edit tx, wanted, whose, page)
+}
+
+fn rank(
+  trouble: Trouble,
+  manager: Manager,
+  edit tx: Tx,
+  wanted: Scope,
+  whose: Whose,
+  page: PageWanted,
+) -> Ranked {
+  after = page.after.map(text => {
+    ranking.read_cursor(text) else fail error.bad_request("`after` has to be a page's `next`.")
+  })
+
+  as_of = wanted.checked_day(edit tx, access.as_viewer(manager))
+  workers = read_workers(edit tx, manager, whose)
+
+  var oldest = Ranking(after, page.limit), count = 0, amount: Money = 0
+  each_ledger(edit tx, manager, workers, wanted, as_of, ledger => {
+    for line in ledger.lines {
+      if trouble.amount(line) == 0 { continue }
+      oldest.offer(line)
+      count += 1
+      amount += trouble.amount(line)
+    }
+  })
+
+  (lines, next) = oldest.finish()
+  (worker_names, fund_names) = (names_of(workers), funds.names(edit tx, access.as_viewer(manager)))
+  items = lines.map(line => Item {
+    employee: worker_names[line.employee_id],
+    fund: fund_names[line.fund_id],
+    amount: trouble.amount(line),
+    days_overdue: trouble.days_overdue(line, as_of),
+    payslip: line,
+  })
+
+  Ranked { as_of, count, amount, items, next }
 }

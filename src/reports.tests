@@ -51,3 +51,43 @@ test "every worker is counted once, when there are more than a batch of them" {
       and report.total.short == Aud(12) * ids.size
   })
 }
+
+fn ranked(path: Str) -> Ranked { json.decode<Ranked>(admin().get(path).body) }
+
+fn Ranked.summary(self) -> List<Text> {
+  @items.map(item => "{item.employee} {item.amount} {item.days_overdue}")
+}
+
+test "shortfalls are ranked by age, and leave out what's paid or not yet due" {
+  with_two_workers((ann, bo) => {
+    _ = pay_run("feb", "2027-02-03", [(ann, "5000"), (bo, "100")])
+    _ = pay_run("jan", "2027-01-06", [(ann, "1000"), (bo, "1000")])
+    _ = pay_run("latest", "2027-02-18", [(ann, "1000")])  // It's due today.
+    _ = receipt("a", "2027-01-15", [(ann, "120"), (bo, "119.99")])
+    expect ranked("/shortfalls").summary() == ["bo 0.01 45", "ann 600.00 17", "bo 12.00 17"]
+    expect ranked("/shortfalls?as_of=2027-03-02").count == 4
+    expect ranked("/late-payments").count == 0
+
+    first = ranked("/shortfalls?limit=2")
+    expect first.items.size == 2 and first.count == 3 and first.amount == 612.01
+    rest = ranked("/shortfalls?limit=2&after={first.next else ""}")
+    expect rest.summary() == ["bo 12.00 17"] and rest.next is none
+    expect admin().get("/shortfalls?after=soon").status() == 400
+  })
+}
+
+test "a returned payment leaves its own pay day short, and is late once it's paid again" {
+  with_two_workers((ann, _) => {
+    for day in ["2027-01-06", "2027-02-03"] {
+      _ = pay_run(day, day, [(ann, "1000")])
+      _ = receipt(day, day, [(ann, "120")], for_pay_days: (day, day))
+    }
+
+    _ = admin().put("/receipts/1/return", `{"returned_on":"2027-02-10","reason":"bounced"}`)
+    expect ranked("/shortfalls").summary() == ["ann 120.00 45"]
+
+    _ = receipt("again", "2027-02-15", [(ann, "120")])
+    expect ranked("/shortfalls").count == 0
+    expect ranked("/late-payments").summary() == ["ann 120.00 31"]
+  })
+}

@@ -1,0 +1,37 @@
+import ./figures { Figures }
+import ./samples { on }
+
+type Few = Int where 1 <= it <= 4
+
+fn line_for(day: Few, employee_id: Few, pay_run_id: Int) -> Line {
+  Line {
+    employee_id,
+    fund_id: 1,
+    pay_run_id,
+    pay_day: on("2027-01-01"),
+    eligible: 0,
+    running_eligible: 0,
+    under_cap: 0,
+    rate_percent: 0,
+    due_on: on("2027-01-0{day}"),
+    figures: Figures {},
+    last_paid_on: none,
+  }
+}
+
+test "the pages have every payslip once, oldest first" (drawn: List<(Few, Few)>, limit: Few) {
+  some_drawn = drawn.first_items(100)
+  lines = List.filled_by(some_drawn.size, at => line_for(some_drawn[at].0, some_drawn[at].1, at))
+  var seen = List<Line>(), after: Rank? = none
+  loop {
+    var ranking = Ranking(after, limit)
+    for line in lines { ranking.offer(line) }
+    (page, next) = ranking.finish()
+    expect page.size == min(limit, lines.size - seen.size)
+    seen.extend(page)
+    expect (next is none) == (seen.size == lines.size)
+    after = read_cursor(next else break)
+  }
+
+  expect seen == lines.sorted_by(line => (line.due_on, line.employee_id))
+}
