@@ -1,0 +1,42 @@
+"""Starts the built program for a script, and calls it as the admin."""
+import contextlib
+import json
+import os
+import secrets
+import subprocess
+import time
+import urllib.error
+import urllib.request
+from decimal import Decimal
+
+TOKEN = secrets.token_hex(16)
+
+
+def call(method, path, body=None):
+    """Returns the reply's JSON with exact numbers, and raises unless its status is 2xx."""
+    data = None if body is None else json.dumps(body, separators=(",", ":")).encode()
+    headers = {"authorization": f"Bearer {TOKEN}", "content-type": "application/json"}
+    request = urllib.request.Request(os.environ["URL"] + path, data, headers, method=method)
+    try:
+        with urllib.request.urlopen(request, timeout=150) as reply:
+            return json.loads(reply.read() or "null", parse_float=Decimal)
+    except urllib.error.HTTPError as refusal:
+        raise AssertionError(f"{method} {path}: {refusal.code} {refusal.read()}") from None
+
+
+@contextlib.contextmanager
+def running():
+    server = subprocess.Popen([os.environ["PROGRAM"]], env={**os.environ, "ADMIN_TOKEN": TOKEN})
+    try:
+        deadline = time.monotonic() + 60
+        while True:
+            try:
+                urllib.request.urlopen(os.environ["URL"] + "/healthz", timeout=5).close()
+                break
+            except OSError:
+                assert server.poll() is None and time.monotonic() < deadline, "it didn't start"
+                time.sleep(0.1)
+        yield server
+    finally:
+        server.terminate()
+        server.wait()
