@@ -15,3 +15,6 @@ pub data Voiding is Json { reason: Name }
 
 // For a request or a reply that has a line for every worker.
 pub const bulk = http.Options { max_body: 10 << 20, cpu: 5s }
+
+// For a report, which reads the whole history of each worker in it.
+pub const report = http.Options { cpu: 60s, time_limit: 120s }

@@ -6,6 +6,7 @@ import server/db { Tx }
 import server/http
 import server/verbs { Verbs }
 import ./access { Manager }
+import ./api
 import ./books
 import ./calendar { Span }
 import ./employees { Employee }
@@ -18,7 +19,7 @@ import ./scope { Scope }
 import ./totals { Groups, Totals }
 
 pub fn add_routes(edit router: http.Router<Text>) {
-  router.with(http.Options { cpu: 60s, time_limit: 120s }, group => {
+  router.with(api.report, group => {
     group.query("GET /totals", show_totals)
     group.query("GET /shortfalls", list_shortfalls)
     group.query("GET /late-payments", list_late_payments)

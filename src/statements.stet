@@ -6,6 +6,7 @@ import server/db { Tx }
 import server/http
 import server/verbs { Verbs }
 import ./access { Viewer }
+import ./api
 import ./books { Received }
 import ./employees { Employee }
 import ./figures { Figures }
@@ -13,8 +14,10 @@ import ./ledger { Line, Overpayment }
 import ./scope { Scope }
 
 pub fn add_routes(edit router: http.Router<Text>) {
-  router.query("GET /statement", show_own)
-  router.query("GET /employees/:id/statement", show)
+  router.with(api.report, group => {
+    group.query("GET /statement", show_own)
+    group.query("GET /employees/:id/statement", show)
+  })
 }
 
 data Statement is Json {

@@ -36,7 +36,7 @@ def running():
             except OSError:
                 assert server.poll() is None and time.monotonic() < deadline, "it didn't start"
                 time.sleep(0.1)
-        yield server
+        yield
     finally:
         server.terminate()
         server.wait()
