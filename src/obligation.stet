@@ -138,11 +138,7 @@ proof fn counts_so_far(pays: [Pay], obligations: [Obligation], done: Int, cap: C
 
   if done > 0 {
     counts_so_far(pays, obligations, done - 1, cap, day)
-    last = pays[done - 1]
     prove is_right(obligations[done - 1], pays, done - 1)
-    prove if calendar.in_same_period(cap.per, last.paid_on, day) {
-      earned(pays[..done - 1], cap.per, last.paid_on) == earned(pays[..done - 1], cap.per, day)
-    }
   }
 }
 

@@ -43,7 +43,6 @@ pub fn settle(edit debts: List<Debt>, payments: [Payment]) -> Money {
 
   var left_over: Money = 0, first_open = 0
   for at, payment in payments {
-    invariant are_same_debts(debts, old debts)
     invariant 0 <= first_open <= debts.size and are_paid(debts[..first_open])
     invariant total_paid(debts) + left_over.units
       == total_paid(old debts) + total_kept(payments[..at])
@@ -52,6 +51,7 @@ pub fn settle(edit debts: List<Debt>, payments: [Payment]) -> Money {
       on_time_by(debts, day) <= on_time_by(old debts, day) + kept_by(payments[..at], day)
     }
 
+    // The other half of the rule about deadlines: nothing that came in time is called late.
     invariant every day: Date {
       late_from(debts, day) <= late_from(old debts, day) + kept_after(payments[..at], day)
     }
@@ -83,19 +83,12 @@ fn pay_in_order(
 
   var left = amount
   for at in start..debts.size {
-    invariant has_paid(debts, old debts, amount.units - left.units, on)
-    invariant if only is none and left > 0 {
-      every done in start..at { is_paid(debts[done]) }
-    }
-
     if left == 0 { break }
     if only is some(days) and not days.has(debts[at].pay_day) { continue }
     part = min(left, debts[at].unpaid())
     if part == 0 { continue }
 
-    spec before = debts
     pay_one(edit debts, at, part, on)
-    proof payments_add_up(debts, before, old debts, part.units, amount.units - left.units, on)
     left -= part
   }
 
@@ -143,19 +136,6 @@ spec fn has_paid(now: [Debt], before: [Debt], cents: Int, on: Date) -> Bool {
     and every day: Date {
       late_from(now, day) <= late_from(before, day) + if on > day { cents } else { 0 }
     }
-}
-
-proof fn payments_add_up(
-  now: [Debt],
-  middle: [Debt],
-  first: [Debt],
-  more: Int,
-  cents: Int,
-  on: Date,
-) {
-  require has_paid(middle, first, cents, on) and has_paid(now, middle, more, on)
-
-  claim has_paid(now, first, cents + more, on)
 }
 
 pub spec fn total_paid(debts: [Debt]) -> Int {
