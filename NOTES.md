@@ -4,10 +4,12 @@
 The spec leaves these open. Each says what the service does until the owner decides.
 
 - **Does money at the wrong fund count?** No. It shows as overpaid at that fund, and the right fund
-  stays short, until the clerk moves the payslip to the fund that took the money.
-- **Which payslip does a payment pay?** The one in the pay run that it names. The rest, or all of it
-  if it names none, pays the worker's debts at that fund in the order that they fall due, and is
-  then held for later payslips, with no time limit.
+  stays short, until the clerk moves the payslip to the fund that took the money. One payslip can't
+  be split between funds.
+- **Which payslip does a payment pay?** First those of the pay days that it names, if they've been
+  entered. The rest, or all of it if it names none, pays the worker's debts at that fund in the order
+  that they fall due, and is then held for later payslips, with no time limit. So if payments name no
+  pay days, one that's missed makes the later ones late until it's made up.
 - **Did a payment count before it was returned?** No, not even in a report as of an earlier day.
 - **Can earnings be negative?** No. To take pay back, void the pay run and enter it again.
 - **Are the ATO's charge, its interest, or a longer deadline for a new worker wanted?** None is
@@ -23,3 +25,26 @@ The spec leaves these open. Each says what the service does until the owner deci
 5. Totals by fund, by employee and by period agree to the cent.
 6. No other employee sees my statement, and only a clerk or an admin changes the records.
 7. No pay drops out of a report for want of a rule, and no pay run or receipt is entered twice.
+
+## Other rules
+- Pay belongs to the period of its pay day. Payslips on one day reach the cap in the order that their
+  pay runs were entered.
+- Each payslip's contribution is rounded by itself, and half a cent goes up.
+- The cap covers a worker's pay across all funds. If it changes partway through a period, what was
+  earned earlier in that period counts toward the new one. With no cap, the running total is the
+  financial year's.
+- A change to the rules or the holidays also applies to pay that has already been entered. A report
+  as of an earlier day uses all that's known now.
+- Every kind of pay has to be listed as eligible or excluded, spelled exactly, or its pay run is
+  refused. A pay run has one payslip for each worker, of up to 100 lines.
+- A payslip keeps the fund that its worker had when it was entered.
+- A pay run may be entered ahead, and shows from its pay day. Money that was sent for it shows as an
+  overpayment until then. A receipt or a return can't be dated after today.
+- References are compared exactly. A receipt's only has to be unique within its fund, and a void pay
+  run's or receipt's may be used again.
+- A line's returned amount is its total so far, so a new one replaces the last. A void receipt can't
+  be returned.
+- A late payment's days overdue run to the last payment on that payslip.
+- `from` and `to` narrow the payslips in a report, but not its payments or overpayments.
+- An amount is at most $1,000,000,000, a date is in the years 1990 to 2999, and a deadline is at most
+  366 days.
