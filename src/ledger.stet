@@ -40,30 +40,29 @@ pub fn of_worker(
   contributions: [Contribution],
   as_of: Date,
 ) -> Ledger {
+  // Each payslip up to `as_of` is shown once, with its own obligation and fund, and no other is.
+  claim every id: Int {
+    result.lines.count(line => line.pay_run_id == id)
+      == payslips.count(payslip => payslip.pay_run_id == id and payslip.pay.paid_on <= as_of)
+  }
+
+  claim every line in result.lines { is_one_of(line, employee_id, payslips, as_of) }
+
   obligations = obligation.assess(payslips.map(payslip => payslip.pay))
-  fund_ids = payslips.map(each => each.fund_id) + contributions.map(each => each.fund_id)
+  fund_ids = Set.of(payslips.map(each => each.fund_id) + contributions.map(each => each.fund_id))
 
   var ledger = Ledger {}
-  for fund_id in Set.of(fund_ids) {
-    positions = positions_by_due_date(payslips, fund_id)
-    var debts = positions.map(at => {
-      Debt {
-        pay_day: payslips[at].pay.paid_on,
-        due_on: payslips[at].due_on,
-        owed: obligations[at].owed,
-      }
-    })
-
-    var overpaid = settle_account(edit debts, employee_id, fund_id, contributions, as_of)
-    for rank, debt in debts {
-      at = positions[rank]
-      if debt.pay_day > as_of {
-        overpaid += debt.on_time + debt.late
-      } else {
-        ledger.lines.push(Line.of(employee_id, payslips[at], obligations[at], debt, as_of))
-      }
+  for fund_id in fund_ids {
+    invariant every id: Int {
+      ledger.lines.count(line => line.pay_run_id == id) == payslips.count(payslip => {
+        payslip.pay_run_id == id and payslip.pay.paid_on <= as_of and not _rest.has(payslip.fund_id)
+      })
     }
 
+    invariant every line in ledger.lines { is_one_of(line, employee_id, payslips, as_of) }
+
+    (lines, overpaid) = at_fund(employee_id, fund_id, payslips, obligations, contributions, as_of)
+    ledger.lines.append(lines)
     if overpaid > 0 {
       ledger.overpayments.push(Overpayment { employee_id, fund_id, amount: overpaid })
     }
@@ -73,9 +72,74 @@ pub fn of_worker(
   ledger
 }
 
+// Returns the worker's lines at one fund, and what it holds for them beyond those.
+fn at_fund(
+  employee_id: Int,
+  fund_id: Int,
+  payslips: [Payslip],
+  obligations: [Obligation],
+  contributions: [Contribution],
+  as_of: Date,
+) -> (List<Line>, Money) {
+  proved require are_obligations_of(obligations, payslips)
+
+  claim every id: Int {
+    result.0.count(line => line.pay_run_id == id) == payslips.count(payslip => {
+      payslip.pay_run_id == id and payslip.pay.paid_on <= as_of and payslip.fund_id == fund_id
+    })
+  }
+
+  claim every line in result.0 { is_one_of(line, employee_id, payslips, as_of) }
+
+  positions = positions_by_due_date(payslips, fund_id)
+  var debts = positions.map(at => {
+    Debt {
+      pay_day: payslips[at].pay.paid_on,
+      due_on: payslips[at].due_on,
+      owed: obligations[at].owed,
+    }
+  })
+
+  var overpaid = settle_account(edit debts, employee_id, fund_id, contributions, as_of)
+  var lines = List<Line>()
+  for rank, debt in debts {
+    invariant every id: Int {
+      lines.count(line => line.pay_run_id == id)
+        == positions[..rank].count(at => is_run_paid_by(payslips, at, id, as_of))
+    }
+
+    invariant every line in lines { is_one_of(line, employee_id, payslips, as_of) }
+
+    at = positions[rank]
+    if debt.pay_day > as_of {
+      overpaid += debt.on_time + debt.late
+    } else {
+      line = Line.of(employee_id, payslips[at], obligations[at], debt, as_of)
+      prove shows(line, payslips, at, as_of)
+      lines.push(line)
+    }
+  }
+
+  (lines, overpaid)
+}
+
 fn positions_by_due_date(payslips: [Payslip], fund_id: Int) -> List<Int> {
+  claim every at in result { 0 <= at < payslips.size and payslips[at].fund_id == fund_id }
+  claim every id: Int, as_of: Date {
+    result.count(at => is_run_paid_by(payslips, at, id, as_of)) == payslips.count(payslip => {
+      payslip.pay_run_id == id and payslip.pay.paid_on <= as_of and payslip.fund_id == fund_id
+    })
+  }
+
   var positions = List<Int>()
   for at, payslip in payslips {
+    invariant every id: Int, as_of: Date {
+      positions.count(each => is_run_paid_by(payslips, each, id, as_of))
+        == payslips[..at].count(each => {
+          each.pay_run_id == id and each.pay.paid_on <= as_of and each.fund_id == fund_id
+        })
+    }
+
     if payslip.fund_id == fund_id { positions.push(at) }
   }
 
@@ -139,4 +203,47 @@ fn Line.of(
     figures: Figures.of(debt, as_of),
     last_paid_on: debt.last_paid_on,
   }
+}
+
+// ## Terms for the claims
+
+spec fn is_run_paid_by(payslips: [Payslip], at: Int, pay_run_id: Int, as_of: Date) -> Bool {
+  payslips.get(at) is some(payslip)
+    and payslip.pay_run_id == pay_run_id
+    and payslip.pay.paid_on <= as_of
+}
+
+spec fn pays_of(payslips: [Payslip]) -> [Pay] { payslips.map(payslip => payslip.pay) }
+
+spec fn are_obligations_of(obligations: [Obligation], payslips: [Payslip]) -> Bool {
+  obligations.size == payslips.size
+    and every at in 0..payslips.size { obligation.is_right(obligations[at], pays_of(payslips), at) }
+}
+
+spec fn is_one_of(line: Line, employee_id: Int, payslips: [Payslip], as_of: Date) -> Bool {
+  line.employee_id == employee_id
+    and any at in 0..payslips.size { shows(line, payslips, at, as_of) }
+}
+
+// The line has that payslip's details, and what it's owed after all the earlier ones at any fund.
+spec fn shows(line: Line, payslips: [Payslip], at: Int, as_of: Date) -> Bool {
+  payslip = payslips.get(at) else return false
+  figures = line.figures
+  assessed = Obligation {
+    running: line.running_eligible,
+    counted: line.under_cap,
+    owed: figures.owed,
+  }
+
+  unpaid = figures.owed.units - figures.paid_on_time.units - figures.paid_late.units
+
+  line.pay_run_id == payslip.pay_run_id
+    and line.fund_id == payslip.fund_id
+    and line.pay_day == payslip.pay.paid_on
+    and line.due_on == payslip.due_on
+    and line.eligible == payslip.pay.eligible
+    and line.rate_percent == payslip.pay.rate
+    and obligation.is_right(assessed, pays_of(payslips), at)
+    and figures.short.units == (if as_of > payslip.due_on { unpaid } else { 0 })
+    and figures.not_yet_due.units == (if as_of > payslip.due_on { 0 } else { unpaid })
 }

@@ -42,6 +42,13 @@ test "the cap follows a worker to a new fund" {
   expect lines.map(line => (line.fund_id, line.figures.owed)) == [(1, 100), (2, 50)]
 }
 
+test "a line has the running earnings, and the part of its own that's under the cap" {
+  payslips = ["01", "02", "03"].map(month => payslip("2027-{month}-01", "2027-{month}-08"))
+  lines = of_worker(ann, payslips, [], on("2027-03-01")).lines
+  expect lines.map(line => (line.eligible, line.running_eligible, line.under_cap))
+    == [(1000, 1000, 1000), (1000, 2000, 500), (1000, 3000, 0)]
+}
+
 test "the debt that's due first is paid first, even if its pay day is later" {
   payslips = [payslip("2027-01-01", "2027-04-28"), payslip("2027-02-01", "2027-02-08")]
   lines = of_worker(ann, payslips, [paid("2027-02-02", 50)], on("2027-03-01")).lines
