@@ -48,6 +48,20 @@ pub fn of_worker(
 
   claim every line in result.lines { is_one_of(line, employee_id, payslips, as_of) }
 
+  // At each fund, what's shown as paid and as overpaid adds up to what it kept for this worker.
+  claim every fund_id: Int {
+    paid_at(result.lines, fund_id) + overpaid_at(result.overpayments, fund_id)
+      == own_money(contributions, employee_id, fund_id, as_of)
+  }
+
+  // Nothing is called overpaid while it could pay a line, unless a later payslip may have taken it.
+  claim every over in result.overpayments {
+    over.employee_id == employee_id
+      and over.amount > 0
+      and (is_settled_at(result.lines, over.fund_id)
+        or has_later_pay(payslips, over.fund_id, as_of))
+  }
+
   obligations = obligation.assess(payslips.map(payslip => payslip.pay))
   fund_ids = Set.of(payslips.map(each => each.fund_id) + contributions.map(each => each.fund_id))
 
@@ -60,6 +74,20 @@ pub fn of_worker(
     }
 
     invariant every line in ledger.lines { is_one_of(line, employee_id, payslips, as_of) }
+    invariant every id: Int {
+      paid_at(ledger.lines, id) + overpaid_at(ledger.overpayments, id)
+        == if _rest.has(id) { 0 } else { own_money(contributions, employee_id, id, as_of) }
+    }
+
+    invariant every over in ledger.overpayments {
+      over.employee_id == employee_id
+        and over.amount > 0
+        and not _rest.has(over.fund_id)
+        and (is_settled_at(ledger.lines, over.fund_id)
+          or has_later_pay(payslips, over.fund_id, as_of))
+    }
+
+    invariant every line in ledger.lines { not _rest.has(line.fund_id) }
 
     (lines, overpaid) = at_fund(employee_id, fund_id, payslips, obligations, contributions, as_of)
     ledger.lines.append(lines)
@@ -89,7 +117,13 @@ fn at_fund(
     })
   }
 
-  claim every line in result.0 { is_one_of(line, employee_id, payslips, as_of) }
+  claim every line in result.0 {
+    line.fund_id == fund_id and is_one_of(line, employee_id, payslips, as_of)
+  }
+
+  claim paid_at(result.0, fund_id) + result.1.units
+    == own_money(contributions, employee_id, fund_id, as_of)
+  claim result.1 == 0 or is_settled_at(result.0, fund_id) or has_later_pay(payslips, fund_id, as_of)
 
   positions = positions_by_due_date(payslips, fund_id)
   var debts = positions.map(at => {
@@ -108,7 +142,16 @@ fn at_fund(
         == positions[..rank].count(at => is_run_paid_by(payslips, at, id, as_of))
     }
 
-    invariant every line in lines { is_one_of(line, employee_id, payslips, as_of) }
+    invariant every line in lines {
+      line.fund_id == fund_id and is_one_of(line, employee_id, payslips, as_of)
+    }
+
+    invariant paid_at(lines, fund_id) + overpaid.units + settlement.total_paid(debts[rank..])
+      == own_money(contributions, employee_id, fund_id, as_of)
+    invariant overpaid == 0
+      or (settlement.are_paid(debts) and is_settled_at(lines, fund_id))
+      or has_later_pay(payslips, fund_id, as_of)
+    invariant if settlement.are_paid(debts) { is_settled_at(lines, fund_id) }
 
     at = positions[rank]
     if debt.pay_day > as_of {
@@ -246,4 +289,28 @@ spec fn shows(line: Line, payslips: [Payslip], at: Int, as_of: Date) -> Bool {
     and obligation.is_right(assessed, pays_of(payslips), at)
     and figures.short.units == (if as_of > payslip.due_on { unpaid } else { 0 })
     and figures.not_yet_due.units == (if as_of > payslip.due_on { 0 } else { unpaid })
+}
+
+spec fn paid_at(lines: [Line], fund_id: Int) -> Int {
+  lines.sum(line => {
+    if line.fund_id == fund_id {
+      line.figures.paid_on_time.units + line.figures.paid_late.units
+    } else {
+      0
+    }
+  })
+}
+
+spec fn overpaid_at(overpayments: [Overpayment], fund_id: Int) -> Int {
+  overpayments.sum(over => if over.fund_id == fund_id { over.amount.units } else { 0 })
+}
+
+spec fn is_settled_at(lines: [Line], fund_id: Int) -> Bool {
+  every line in lines {
+    if line.fund_id == fund_id { line.figures.short == 0 and line.figures.not_yet_due == 0 }
+  }
+}
+
+spec fn has_later_pay(payslips: [Payslip], fund_id: Int, as_of: Date) -> Bool {
+  any payslip in payslips { payslip.fund_id == fund_id and payslip.pay.paid_on > as_of }
 }
