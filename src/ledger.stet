@@ -5,7 +5,7 @@ import time { Date }
 import ./figures { Figures }
 import ./money { Money, Percent }
 import ./obligation { Obligation, Pay }
-import ./settlement { Debt, Payment }
+import ./settlement { Debt, Payment, kept_after, kept_by }
 
 pub data Payslip { pay_run_id: Int, fund_id: Int, due_on: Date, pay: Pay }
 
@@ -62,6 +62,18 @@ pub fn of_worker(
         or has_later_pay(payslips, over.fund_id, as_of))
   }
 
+  // Only money that had arrived by a deadline is shown as on time for it, and only later money as
+  // late.
+  claim every fund_id: Int, day: Date {
+    on_time_by(result.lines, fund_id, day)
+      <= kept_by(own_payments(contributions, employee_id, fund_id, as_of), day)
+  }
+
+  claim every fund_id: Int, day: Date {
+    late_from(result.lines, fund_id, day)
+      <= kept_after(own_payments(contributions, employee_id, fund_id, as_of), day)
+  }
+
   obligations = obligation.assess(payslips.map(payslip => payslip.pay))
   fund_ids = Set.of(payslips.map(each => each.fund_id) + contributions.map(each => each.fund_id))
 
@@ -88,6 +100,15 @@ pub fn of_worker(
     }
 
     invariant every line in ledger.lines { not _rest.has(line.fund_id) }
+    invariant every id: Int, day: Date {
+      on_time_by(ledger.lines, id, day)
+        <= kept_by(own_payments(contributions, employee_id, id, as_of), day)
+    }
+
+    invariant every id: Int, day: Date {
+      late_from(ledger.lines, id, day)
+        <= kept_after(own_payments(contributions, employee_id, id, as_of), day)
+    }
 
     (lines, overpaid) = at_fund(employee_id, fund_id, payslips, obligations, contributions, as_of)
     ledger.lines.append(lines)
@@ -124,6 +145,15 @@ fn at_fund(
   claim paid_at(result.0, fund_id) + result.1.units
     == own_money(contributions, employee_id, fund_id, as_of)
   claim result.1 == 0 or is_settled_at(result.0, fund_id) or has_later_pay(payslips, fund_id, as_of)
+  claim every day: Date {
+    on_time_by(result.0, fund_id, day)
+      <= kept_by(own_payments(contributions, employee_id, fund_id, as_of), day)
+  }
+
+  claim every day: Date {
+    late_from(result.0, fund_id, day)
+      <= kept_after(own_payments(contributions, employee_id, fund_id, as_of), day)
+  }
 
   positions = positions_by_due_date(payslips, fund_id)
   var debts = positions.map(at => {
@@ -134,7 +164,17 @@ fn at_fund(
     }
   })
 
+  prove every debt in debts { debt.on_time == 0 and debt.late == 0 }
+  prove every day: Date {
+    settlement.late_from(debts, day) == 0 and settlement.on_time_by(debts, day) == 0
+  }
+
   var overpaid = settle_account(edit debts, employee_id, fund_id, contributions, as_of)
+  prove every day: Date {
+    settlement.late_from(debts, day)
+      <= kept_after(own_payments(contributions, employee_id, fund_id, as_of), day)
+  }
+
   var lines = List<Line>()
   for rank, debt in debts {
     invariant every id: Int {
@@ -152,6 +192,13 @@ fn at_fund(
       or (settlement.are_paid(debts) and is_settled_at(lines, fund_id))
       or has_later_pay(payslips, fund_id, as_of)
     invariant if settlement.are_paid(debts) { is_settled_at(lines, fund_id) }
+    invariant every day: Date {
+      on_time_by(lines, fund_id, day) <= settlement.on_time_by(debts[..rank], day)
+    }
+
+    invariant every day: Date {
+      late_from(lines, fund_id, day) <= settlement.late_from(debts[..rank], day)
+    }
 
     at = positions[rank]
     if debt.pay_day > as_of {
@@ -202,6 +249,17 @@ fn settle_account(
   claim settlement.total_paid(debts) + result.units
     == settlement.total_paid(old debts) + own_money(contributions, employee_id, fund_id, as_of)
   claim settlement.are_same_debts(debts, old debts) and (result == 0 or settlement.are_paid(debts))
+  claim every day: Date {
+    settlement.on_time_by(debts, day)
+      <= settlement.on_time_by(old debts, day)
+        + kept_by(own_payments(contributions, employee_id, fund_id, as_of), day)
+  }
+
+  claim every day: Date {
+    settlement.late_from(debts, day)
+      <= settlement.late_from(old debts, day)
+        + kept_after(own_payments(contributions, employee_id, fund_id, as_of), day)
+  }
 
   var payments = List<Payment>()
   for each in contributions {
@@ -209,6 +267,7 @@ fn settle_account(
     if is_own and each.payment.received_on <= as_of { payments.push(each.payment) }
   }
 
+  prove payments == own_payments(contributions, employee_id, fund_id, as_of)
   payments.sort_by(payment => payment.received_on)
   settlement.settle(edit debts, payments)
 }
@@ -224,6 +283,21 @@ spec fn own_money(contributions: [Contribution], employee_id: Int, fund_id: Int,
       each.payment.amount.units - each.payment.returned.units
     }
   })
+}
+
+spec fn own_payments(
+  contributions: [Contribution],
+  employee_id: Int,
+  fund_id: Int,
+  as_of: Date,
+) -> [Payment] {
+  contributions
+    .filter(
+      each => each.employee_id == employee_id
+        and each.fund_id == fund_id
+        and each.payment.received_on <= as_of
+    )
+    .map(each => each.payment)
 }
 
 fn Line.of(
@@ -298,6 +372,22 @@ spec fn paid_at(lines: [Line], fund_id: Int) -> Int {
     } else {
       0
     }
+  })
+}
+
+spec fn on_time_by(lines: [Line], fund_id: Int, day: Date) -> Int {
+  lines.sum(line => if line.fund_id == fund_id and line.due_on <= day {
+    line.figures.paid_on_time.units
+  } else {
+    0
+  })
+}
+
+spec fn late_from(lines: [Line], fund_id: Int, day: Date) -> Int {
+  lines.sum(line => if line.fund_id == fund_id and line.due_on >= day {
+    line.figures.paid_late.units
+  } else {
+    0
   })
 }
 

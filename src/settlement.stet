@@ -142,11 +142,11 @@ pub spec fn total_paid(debts: [Debt]) -> Int {
   debts.sum(debt => debt.on_time.units + debt.late.units)
 }
 
-spec fn on_time_by(debts: [Debt], day: Date) -> Int {
+pub spec fn on_time_by(debts: [Debt], day: Date) -> Int {
   debts.sum(debt => if debt.due_on <= day { debt.on_time.units } else { 0 })
 }
 
-spec fn late_from(debts: [Debt], day: Date) -> Int {
+pub spec fn late_from(debts: [Debt], day: Date) -> Int {
   debts.sum(debt => if debt.due_on >= day { debt.late.units } else { 0 })
 }
 
@@ -154,10 +154,10 @@ pub spec fn kept(payment: Payment) -> Int { payment.amount.units - payment.retur
 
 pub spec fn total_kept(payments: [Payment]) -> Int { payments.sum(payment => kept(payment)) }
 
-spec fn kept_by(payments: [Payment], day: Date) -> Int {
+pub spec fn kept_by(payments: [Payment], day: Date) -> Int {
   payments.sum(payment => if payment.received_on <= day { kept(payment) } else { 0 })
 }
 
-spec fn kept_after(payments: [Payment], day: Date) -> Int {
+pub spec fn kept_after(payments: [Payment], day: Date) -> Int {
   payments.sum(payment => if payment.received_on > day { kept(payment) } else { 0 })
 }
