@@ -74,6 +74,14 @@ pub fn of_worker(
       <= kept_after(own_payments(contributions, employee_id, fund_id, as_of), day)
   }
 
+  // A line's `last_paid_on` is a day that its fund kept money, and none of the line was paid after
+  // it.
+  claim every line in result.lines { has_real_last_day(line, contributions, as_of) }
+  claim every fund_id: Int, day: Date {
+    last_paid_by(result.lines, fund_id, day)
+      <= kept_by(own_payments(contributions, employee_id, fund_id, as_of), day)
+  }
+
   obligations = obligation.assess(payslips.map(payslip => payslip.pay))
   fund_ids = Set.of(payslips.map(each => each.fund_id) + contributions.map(each => each.fund_id))
 
@@ -100,6 +108,12 @@ pub fn of_worker(
     }
 
     invariant every line in ledger.lines { not _rest.has(line.fund_id) }
+    invariant every line in ledger.lines { has_real_last_day(line, contributions, as_of) }
+    invariant every id: Int, day: Date {
+      last_paid_by(ledger.lines, id, day)
+        <= kept_by(own_payments(contributions, employee_id, id, as_of), day)
+    }
+
     invariant every id: Int, day: Date {
       on_time_by(ledger.lines, id, day)
         <= kept_by(own_payments(contributions, employee_id, id, as_of), day)
@@ -155,6 +169,12 @@ fn at_fund(
       <= kept_after(own_payments(contributions, employee_id, fund_id, as_of), day)
   }
 
+  claim every line in result.0 { has_real_last_day(line, contributions, as_of) }
+  claim every day: Date {
+    last_paid_by(result.0, fund_id, day)
+      <= kept_by(own_payments(contributions, employee_id, fund_id, as_of), day)
+  }
+
   positions = positions_by_due_date(payslips, fund_id)
   var debts = positions.map(at => {
     Debt {
@@ -169,10 +189,16 @@ fn at_fund(
     settlement.late_from(debts, day) == 0 and settlement.on_time_by(debts, day) == 0
   }
 
+  prove settlement.total_paid(debts) == 0
   var overpaid = settle_account(edit debts, employee_id, fund_id, contributions, as_of)
   prove every day: Date {
     settlement.late_from(debts, day)
       <= kept_after(own_payments(contributions, employee_id, fund_id, as_of), day)
+  }
+
+  prove every day: Date {
+    settlement.last_paid_by(debts, day)
+      <= kept_by(own_payments(contributions, employee_id, fund_id, as_of), day)
   }
 
   var lines = List<Line>()
@@ -192,6 +218,11 @@ fn at_fund(
       or (settlement.are_paid(debts) and is_settled_at(lines, fund_id))
       or has_later_pay(payslips, fund_id, as_of)
     invariant if settlement.are_paid(debts) { is_settled_at(lines, fund_id) }
+    invariant every line in lines { has_real_last_day(line, contributions, as_of) }
+    invariant every day: Date {
+      last_paid_by(lines, fund_id, day) <= settlement.last_paid_by(debts[..rank], day)
+    }
+
     invariant every day: Date {
       on_time_by(lines, fund_id, day) <= settlement.on_time_by(debts[..rank], day)
     }
@@ -259,6 +290,20 @@ fn settle_account(
     settlement.late_from(debts, day)
       <= settlement.late_from(old debts, day)
         + kept_after(own_payments(contributions, employee_id, fund_id, as_of), day)
+  }
+
+  claim every at in 0..debts.size {
+    debts[at].last_paid_on == (old debts)[at].last_paid_on
+      or settlement.is_day_of_money(
+        debts[at].last_paid_on,
+        own_payments(contributions, employee_id, fund_id, as_of),
+      )
+  }
+
+  claim every day: Date {
+    settlement.last_paid_by(debts, day)
+      <= settlement.total_paid(old debts)
+        + kept_by(own_payments(contributions, employee_id, fund_id, as_of), day)
   }
 
   var payments = List<Payment>()
@@ -389,6 +434,19 @@ spec fn late_from(lines: [Line], fund_id: Int, day: Date) -> Int {
   } else {
     0
   })
+}
+
+spec fn last_paid_by(lines: [Line], fund_id: Int, day: Date) -> Int {
+  lines.sum(line => if line.fund_id == fund_id and (line.last_paid_on else day) <= day {
+    line.figures.paid_on_time.units + line.figures.paid_late.units
+  } else {
+    0
+  })
+}
+
+spec fn has_real_last_day(line: Line, contributions: [Contribution], as_of: Date) -> Bool {
+  payments = own_payments(contributions, line.employee_id, line.fund_id, as_of)
+  line.last_paid_on is none or settlement.is_day_of_money(line.last_paid_on, payments)
 }
 
 spec fn overpaid_at(overpayments: [Overpayment], fund_id: Int) -> Int {

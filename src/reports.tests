@@ -91,3 +91,13 @@ test "a returned payment leaves its own pay day short, and is late once it's pai
     expect ranked("/late-payments").summary() == ["ann 120.00 31"]
   })
 }
+
+test "a payslip that's paid in parts is overdue until the last of them" {
+  with_two_workers((ann, _) => {
+    _ = pay_run("r1", "2027-01-06", [(ann, "1000")])
+    for day in ["2027-01-25", "2027-01-14", "2027-01-18"] { _ = receipt(day, day, [(ann, "40")]) }
+    _ = receipt("surplus", "2027-02-01", [(ann, "5")])
+    expect ranked("/late-payments").summary() == ["ann 80.00 10"]
+    expect ranked("/late-payments?as_of=2027-01-24").summary() == ["ann 40.00 3"]
+  })
+}

@@ -41,6 +41,18 @@ pub fn settle(edit debts: List<Debt>, payments: [Payment]) -> Money {
     late_from(debts, day) <= late_from(old debts, day) + kept_after(payments, day)
   }
 
+  // A debt's `last_paid_on` is a day that money came, and none of the debt was paid after it.
+  claim every at in 0..debts.size {
+    debts[at].last_paid_on == (old debts)[at].last_paid_on
+      or is_day_of_money(debts[at].last_paid_on, payments)
+  }
+
+  claim every day: Date {
+    if are_in_order(payments) {
+      last_paid_by(debts, day) <= total_paid(old debts) + kept_by(payments, day)
+    }
+  }
+
   var left_over: Money = 0, first_open = 0
   for at, payment in payments {
     invariant 0 <= first_open <= debts.size and are_paid(debts[..first_open])
@@ -56,12 +68,31 @@ pub fn settle(edit debts: List<Debt>, payments: [Payment]) -> Money {
       late_from(debts, day) <= late_from(old debts, day) + kept_after(payments[..at], day)
     }
 
+    invariant are_same_debts(debts, old debts)
+    invariant every each in 0..debts.size {
+      debts[each].last_paid_on == (old debts)[each].last_paid_on
+        or is_day_of_money(debts[each].last_paid_on, payments)
+    }
+
+    invariant every day: Date {
+      if are_in_order(payments) {
+        last_paid_by(debts, day) <= total_paid(old debts) + kept_by(payments[..at], day)
+      }
+    }
+
+    prove every day: Date {
+      if are_in_order(payments) and payment.received_on <= day {
+        kept_by(payments[..at + 1], day) == total_kept(payments[..at + 1])
+      }
+    }
+
     var left: Money = payment.amount - payment.returned
     if payment.for_pay_days is not none {
       left = pay_in_order(edit debts, first_open, left, payment.received_on, payment.for_pay_days)
     }
 
     left_over += pay_in_order(edit debts, first_open, left, payment.received_on, only: none)
+    prove every day: Date { last_paid_by(debts, day) <= total_paid(debts) }
     while first_open < debts.size and debts[first_open].unpaid() == 0 { first_open += 1 }
   }
 
@@ -77,6 +108,8 @@ fn pay_in_order(
   only: Days?,
 ) -> Money {
   claim has_paid(debts, old debts, amount.units - result.units, on)
+  claim are_dated(debts, old debts, on)
+  claim if amount == 0 { debts == old debts }
   claim if only is none and result > 0 {
     every at in start..debts.size { is_paid(debts[at]) }
   }
@@ -99,6 +132,7 @@ fn pay_one(edit debts: List<Debt>, at: Size, part: Money, on: Date) {
   require at < debts.size and part <= debts[at].unpaid()
 
   claim has_paid(debts, old debts, part.units, on)
+  claim if part > 0 { are_dated(debts, old debts, on) }
   claim is_paid(debts[at]) == (part == (old debts)[at].unpaid())
 
   edit debt = debts[at]
@@ -138,6 +172,20 @@ spec fn has_paid(now: [Debt], before: [Debt], cents: Int, on: Date) -> Bool {
     }
 }
 
+// Just the debts that have been paid more now have this as their last day.
+spec fn are_dated(now: [Debt], before: [Debt], on: Date) -> Bool {
+  now.size == before.size
+    and every at in 0..now.size {
+      now[at] == before[at]
+        or (paid_part(now[at]) > paid_part(before[at]) and now[at].last_paid_on == some(on))
+    }
+    and every day: Date {
+      on <= day or last_paid_by(now, day) <= last_paid_by(before, day)
+    }
+}
+
+spec fn paid_part(debt: Debt) -> Int { debt.on_time.units + debt.late.units }
+
 pub spec fn total_paid(debts: [Debt]) -> Int {
   debts.sum(debt => debt.on_time.units + debt.late.units)
 }
@@ -148,6 +196,21 @@ pub spec fn on_time_by(debts: [Debt], day: Date) -> Int {
 
 pub spec fn late_from(debts: [Debt], day: Date) -> Int {
   debts.sum(debt => if debt.due_on >= day { debt.late.units } else { 0 })
+}
+
+// What's been paid on the debts that don't show a payment after that day.
+pub spec fn last_paid_by(debts: [Debt], day: Date) -> Int {
+  debts.sum(debt => if (debt.last_paid_on else day) <= day { paid_part(debt) } else { 0 })
+}
+
+spec fn are_in_order(payments: [Payment]) -> Bool {
+  every later in 0..payments.size {
+    every at in 0..later { payments[at].received_on <= payments[later].received_on }
+  }
+}
+
+pub spec fn is_day_of_money(day: Date?, payments: [Payment]) -> Bool {
+  any payment in payments { day == some(payment.received_on) and kept(payment) > 0 }
 }
 
 pub spec fn kept(payment: Payment) -> Int { payment.amount.units - payment.returned.units }
