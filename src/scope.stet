@@ -37,7 +37,23 @@ fn Scope.has_pay_day(self, day: Date) -> Bool { (@from else day) <= day <= (@to 
 
 // A ledger is narrowed only after it's worked out, since earlier pay counts toward the cap.
 pub fn Scope.narrow(self, take ledger: Ledger) -> Ledger {
+  claim @leaves(result, old ledger)
+
   ledger.lines.retain(line => @has_fund(line.fund_id) and @has_pay_day(line.pay_day))
   ledger.overpayments.retain(each => @has_fund(each.fund_id))
   ledger
+}
+
+// Just what was asked for is kept, unchanged and in order. Pay days don't narrow the overpayments.
+pub spec fn Scope.leaves(self, part: Ledger, whole: Ledger) -> Bool {
+  part.overpayments == whole.overpayments.filter(each => @asks_for_fund(each.fund_id))
+    and part.lines == whole.lines.filter(line => {
+      @asks_for_fund(line.fund_id)
+        and not (@from is some(from) and line.pay_day < from)
+        and not (@to is some(to) and line.pay_day > to)
+    })
+}
+
+pub spec fn Scope.asks_for_fund(self, id: Int) -> Bool {
+  if @fund_id is some(wanted) { id == wanted } else { true }
 }

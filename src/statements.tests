@@ -76,3 +76,20 @@ test "a voided receipt pays nothing" {
     expect statement_of(ann)[0].figures == Figures { owed: 120, short: 120 }
   })
 }
+
+test "a statement's payments and overpayments are narrowed by day and fund, but not by pay day" {
+  with_two_workers((ann, _) => {
+    _ = receipt("a", "2027-01-07", [(ann, "10")])
+    _ = receipt("b", "2027-01-08", [(ann, "20")], fund_id: 2)
+    for (query, amounts) in [
+      ("as_of=2027-01-08", "10.00 20.00"),
+      ("as_of=2027-01-07", "10.00"),
+      ("fund_id=2", "20.00"),
+      ("from=2027-02-01", "10.00 20.00"),
+    ] {
+      shown = json.decode<Statement>(admin().get("/employees/{ann}/statement?{query}").body)
+      expect shown.received.map(each => "{each.amount}").join(" ") == amounts
+      expect shown.overpayments.map(each => "{each.amount}").join(" ") == amounts
+    }
+  })
+}

@@ -36,7 +36,7 @@ fn add_to_group(edit groups: Groups, key: Int, more: Figures) {
   groups[key] = (groups.get(key) else Figures {}).plus(more)
 }
 
-spec fn add_up_to(parts: [Figures], whole: Figures) -> Bool {
+pub spec fn add_up_to(parts: [Figures], whole: Figures) -> Bool {
   parts.sum(part => part.owed.units) == whole.owed.units
     and parts.sum(part => part.paid_on_time.units) == whole.paid_on_time.units
     and parts.sum(part => part.paid_late.units) == whole.paid_late.units
