@@ -23,7 +23,8 @@ The spec leaves these open. Each says what the service does until the owner deci
 4. Money that arrived after the deadline is never called on time, and no cent is counted twice or
    lost.
 5. Totals by fund, by employee and by period agree to the cent.
-6. No other employee sees my statement, and only a clerk or an admin changes the records.
+6. No other employee sees my statement, or can tell anything about my pay, payments or returns from a
+   reply. Only a clerk or an admin changes the records.
 7. No pay drops out of a report for want of a rule, and no pay run or receipt is entered twice.
 
 ## Other rules
@@ -44,6 +45,8 @@ The spec leaves these open. Each says what the service does until the owner deci
   run's or receipt's may be used again.
 - A line's returned amount is its total so far, so a new one replaces the last. A void receipt can't
   be returned.
+- An employee's own statement has no `pay_run_id`, `receipt_id` or `line`, since those count other
+  workers' records too. A manager's copy of it has them.
 - A late payment's days overdue run to the last payment on that payslip.
 - `from` and `to` narrow the payslips in a report, but not its payments or overpayments.
 - An amount is at most $1,000,000,000, a date is in the years 1990 to 2999, and a deadline is at most

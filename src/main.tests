@@ -1,7 +1,8 @@
 // Tests that span the whole server.
 import tasks
 import server/access_test { Customer }
-import server/scenarios { kill, start }
+import server/scenarios { Reply, anonymous, kill, start }
+import server/two_worlds
 import ./scene { admin, new_account, new_employee, new_fund, pay_run, receipt, with_two_workers }
 
 with scenarios, Keys, keys.KeyChecks = scene.test_keys()
@@ -55,6 +56,45 @@ test "each route keeps employees apart, and each role to its job" {
     :shared("/rules/*"),
     :shared("/holidays/*"),
   ])
+}
+
+// Ann's records are the same each time. Bo is in her pay run and ahead of her in her receipt, is
+// paid past the cap, has records of his own before hers, and has money returned.
+fn enter_with_bo(ann: Int, bo: Int) -> Reply {
+  _ = pay_run("bonus", "2027-01-05", [(bo, "9000")], kind: "bonus")
+  _ = receipt("bonus", "2027-01-05", [(bo, "2000")], fund_id: 2)
+  _ = pay_run("january", "2027-01-06", [(bo, "8000"), (ann, "1000")])
+  id = receipt("january", "2027-01-18", [(bo, "500"), (ann, "100")]).int_at("id")
+  _ = admin().put(
+    "/receipts/{id}/lines/1/return",
+    `{"returned_on":"2027-01-20","reason":"closed","amount":7}`,
+  )
+  admin().put("/pay-runs/1/payslips/{bo}/fund", `{"fund_id":2}`)
+}
+
+fn enter_without_bo(ann: Int) -> Reply {
+  _ = pay_run("january", "2027-01-06", [(ann, "1000")])
+  receipt("january", "2027-01-18", [(ann, "100")])
+}
+
+test "no reply to an employee depends on another worker's pay, payments or returns" {
+  set_time_limit(5m)
+  two_worlds.run(with_rules, worlds => {
+    _ = new_fund("Gum Super")
+    (ann_id, bo_id) = (new_employee("ann", 1), new_employee("bo", 1))
+    (ann, bo) = (new_account("ann", :employee, ann_id), new_account("bo", :employee, bo_id))
+    _ = worlds.secretly_either(
+      owner: bo,
+      outsiders: [ann, anonymous()],
+      () => enter_with_bo(ann_id, bo_id),
+      () => enter_without_bo(ann_id),
+    )
+
+    expect ann.get("/statement").json_at("total.short") == "20.00"
+    for query in ["fund_id=1", "fund_id=2", "as_of=2027-01-05", "from=2027-01-05&to=2027-01-05"] {
+      worlds.also_get(["/statement?{query}", "/employees/{bo_id}/statement?{query}"])
+    }
+  })
 }
 
 test "a report that's made while pay runs arrive has each one whole or not at all" {

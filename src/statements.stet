@@ -11,6 +11,7 @@ import ./books { Received }
 import ./employees { Employee }
 import ./figures { Figures }
 import ./ledger { Ledger, Line, Overpayment }
+import ./money { Amount, Money, Percent }
 import ./scope { Scope }
 import ./totals
 
@@ -30,13 +31,22 @@ data Statement is Json {
   overpayments: List<Overpayment>,
 }
 
-fn show_own(viewer: Viewer, edit tx: Tx, wanted: Scope) -> Statement {
+fn show_own(viewer: Viewer, edit tx: Tx, wanted: Scope) -> OwnStatement {
   id = viewer.employee_id else fail error.not_found("Only an employee has a statement.")
-  show(viewer, edit tx, id, wanted)
+  read_statement(viewer, edit tx, id, wanted).without_ids()
+}
+
+fn show(viewer: Viewer, edit tx: Tx, id: Int, wanted: Scope) -> http.Response {
+  statement = read_statement(viewer, edit tx, id, wanted)
+  is_staff = viewer.employee_id is none
+  http.json(
+    200,
+    if is_staff { json.encode(statement) } else { json.encode(statement.without_ids()) },
+  )
 }
 
 // Someone else's gets 404, as if they didn't exist.
-fn show(viewer: Viewer, edit tx: Tx, id: Int, wanted: Scope) -> Statement {
+fn read_statement(viewer: Viewer, edit tx: Tx, id: Int, wanted: Scope) -> Statement {
   employee = error.found(tx.find<Employee>(access.employees_seen_by(viewer), id))
   as_of = wanted.checked_day(edit tx, viewer)
   records = books.read_records(edit tx, viewer, [id])[id]
@@ -75,5 +85,77 @@ fn Statement.of(
       each.received_on <= as_of and wanted.has_fund(each.fund_id)
     }),
     overpayments: shown.overpayments,
+  }
+}
+
+// ## What an employee is sent
+
+// Pay runs, receipts and their lines are numbered across all workers, so those numbers would tell
+// an employee that someone else was paid, or was left out. These records have the other fields.
+data OwnStatement is Json {
+  employee: Employee,
+  as_of: Date,
+  total: Figures,
+  payslips: List<OwnPayslip>,
+  received: List<OwnPayment>,
+  overpayments: List<Overpayment>,
+}
+
+data OwnPayslip is Json {
+  employee_id: Int,
+  fund_id: Int,
+  pay_day: Date,
+  eligible: Money,
+  running_eligible: Money,
+  under_cap: Money,
+  rate_percent: Percent,
+  due_on: Date,
+  figures: Figures,
+  last_paid_on: Date?,
+}
+
+data OwnPayment is Json {
+  employee_id: Int,
+  fund_id: Int,
+  received_on: Date,
+  amount: Amount,
+  first_pay_day: Date?,
+  last_pay_day: Date?,
+  returned: Amount,
+  returned_on: Date?,
+}
+
+fn Statement.without_ids(self) -> OwnStatement {
+  payslips = @payslips.map(line => OwnPayslip {
+    employee_id: line.employee_id,
+    fund_id: line.fund_id,
+    pay_day: line.pay_day,
+    eligible: line.eligible,
+    running_eligible: line.running_eligible,
+    under_cap: line.under_cap,
+    rate_percent: line.rate_percent,
+    due_on: line.due_on,
+    figures: line.figures,
+    last_paid_on: line.last_paid_on,
+  })
+
+  received = @received.map(each => OwnPayment {
+    employee_id: each.employee_id,
+    fund_id: each.fund_id,
+    received_on: each.received_on,
+    amount: each.amount,
+    first_pay_day: each.first_pay_day,
+    last_pay_day: each.last_pay_day,
+    returned: each.returned,
+    returned_on: each.returned_on,
+  })
+
+  OwnStatement {
+    employee: @employee,
+    as_of: @as_of,
+    total: @total,
+    payslips,
+    received,
+    overpayments: @overpayments,
   }
 }

@@ -23,7 +23,11 @@ test "an employee sees their own statement, and nobody else's" {
     expect own.text_at("payslips.0.due_on") == "2027-01-15" and own.int_at("received.size") == 1
     expect client.get("/employees/{ann}/statement").body == own.body
     expect client.get("/employees/{bo}/statement").status() == 404
-    expect new_account("mia", :manager).get("/employees/{ann}/statement").body == own.body
+
+    with_ids = own.body
+      .replace(`"pay_day"`, `"pay_run_id":1,"pay_day"`)
+      .replace(`"received":[{`, `"received":[{"receipt_id":1,"line":1,`)
+    expect new_account("mia", :manager).get("/employees/{ann}/statement").body == with_ids
     expect admin().get("/statement").status() == 404
   })
 }

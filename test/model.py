@@ -7,7 +7,7 @@ from datetime import date, timedelta
 from decimal import Decimal
 from urllib.parse import urlencode
 
-from service import call, running
+from service import TOKEN, call, running
 
 COLUMNS = ["owed", "paid_on_time", "paid_late", "short", "not_yet_due"]
 KINDS = ["ordinary", "bonus", "overtime"]
@@ -217,8 +217,8 @@ def narrow(scope, lines, overpaid, payments):
     )
 
 
-def get(path, query):
-    reply = call("GET", f"{path}?{urlencode(query)}")
+def get(path, query, token=TOKEN):
+    reply = call("GET", f"{path}?{urlencode(query)}", token=token)
     reply.get("overpayments", []).sort(key=lambda each: (each["employee_id"], each["fund_id"]))  # in no set order
     return reply
 
@@ -271,14 +271,26 @@ def compare_ranked(path, column, scope, lines):
 
 
 def compare_statement(who, scope, lines, overpaid, payments):
-    expect_same(get(f"/employees/{who}/statement", scope), {
+    expected = {
         "employee": {"id": who, **employees[who]},
         "as_of": str(scope["as_of"]),
         "total": figures(lines),
         "payslips": [shown_payslip(line) for line in lines],
         "received": [shown_payment(payment) for payment in payments],
         "overpayments": shown_overpayments(overpaid),
-    }, f"{who}'s statement {scope}")
+    }
+    expect_same(get(f"/employees/{who}/statement", scope), expected, f"{who}'s statement {scope}")
+
+    for each in expected["payslips"]:
+        del each["pay_run_id"]
+    for each in expected["received"]:
+        del each["receipt_id"], each["line"]
+    expect_same(get("/statement", scope, tokens[who]), expected, f"{who}'s own statement {scope}")
+
+
+def new_token(who):
+    account = call("POST", "/accounts", {"name": "w", "role": "employee", "employee_id": who})
+    return call("POST", f"/accounts/{account['id']}/token")["token"]
 
 
 def compare(scope, *books):
@@ -296,6 +308,7 @@ with running():
     funds = {call("POST", "/funds", {"name": name})["id"]: name for name in ["Wattle", "Gum"]}
     people = [{"payroll_number": str(n), "name": f"w{n}", "fund_id": rng.choice(list(funds))} for n in range(60)]
     employees = {call("POST", "/employees", person)["id"]: person for person in people}
+    tokens = {who: new_token(who) for who in employees}
     holidays = {some_day() for _ in range(60)}
     for holiday in holidays:
         call("PUT", f"/holidays/{holiday}")

@@ -1,4 +1,4 @@
-"""Starts the built program for a script, and calls it as the admin."""
+"""Starts the built program for a script, and calls it, by default as the admin."""
 import contextlib
 import json
 import os
@@ -12,10 +12,10 @@ from decimal import Decimal
 TOKEN = secrets.token_hex(16)
 
 
-def call(method, path, body=None):
+def call(method, path, body=None, token=TOKEN):
     """Returns the reply's JSON with exact numbers, and raises unless its status is 2xx."""
     data = None if body is None else json.dumps(body, separators=(",", ":")).encode()
-    headers = {"authorization": f"Bearer {TOKEN}", "content-type": "application/json"}
+    headers = {"authorization": f"Bearer {token}", "content-type": "application/json"}
     request = urllib.request.Request(os.environ["URL"] + path, data, headers, method=method)
     try:
         with urllib.request.urlopen(request, timeout=150) as reply:
