@@ -79,6 +79,19 @@ pub fn read_records(edit tx: Tx, viewer: Viewer, ids: [Int]) -> Map<Int, Records
 }
 
 pub fn Books.ledger_of(self, employee_id: Int, records: Records, as_of: Date) -> Ledger {
+  // The ledger accounts for each stored payment that had arrived, less all that was ever returned.
+  claim every fund_id: Int {
+    ledger.paid_at(result.lines, fund_id) + ledger.overpaid_at(result.overpayments, fund_id)
+      == records.received.sum(each => {
+        is_own = each.employee_id == employee_id and each.fund_id == fund_id
+        if is_own and each.received_on <= as_of {
+          each.amount.units - each.returned.units
+        } else {
+          0
+        }
+      })
+  }
+
   payslips = records.payslips.map(stored => @payslip(stored))
   ledger.of_worker(employee_id, payslips, records.received.map(each => each.contribution()), as_of)
 }

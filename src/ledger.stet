@@ -9,6 +9,8 @@ import ./settlement { Debt, Payment, kept_after, kept_by }
 
 pub data Payslip { pay_run_id: Int, fund_id: Int, due_on: Date, pay: Pay }
 
+fn Payslip.order(self) -> (Date, Int) { (@pay.paid_on, @pay_run_id) }
+
 // One line of a fund's receipt.
 pub data Contribution { employee_id: Int, fund_id: Int, payment: Payment }
 
@@ -40,6 +42,9 @@ pub fn of_worker(
   contributions: [Contribution],
   as_of: Date,
 ) -> Ledger {
+  // In any other order, the cap would fall on the wrong payslip.
+  require every at in 1..payslips.size { payslips[at - 1].order() <= payslips[at].order() }
+
   // Each payslip up to `as_of` is shown once, with its own obligation and fund, and no other is.
   claim every id: Int {
     result.lines.count(line => line.pay_run_id == id)
@@ -410,7 +415,7 @@ spec fn shows(line: Line, payslips: [Payslip], at: Int, as_of: Date) -> Bool {
     and figures.not_yet_due.units == (if as_of > payslip.due_on { 0 } else { unpaid })
 }
 
-spec fn paid_at(lines: [Line], fund_id: Int) -> Int {
+pub spec fn paid_at(lines: [Line], fund_id: Int) -> Int {
   lines.sum(line => {
     if line.fund_id == fund_id {
       line.figures.paid_on_time.units + line.figures.paid_late.units
@@ -449,7 +454,7 @@ spec fn has_real_last_day(line: Line, contributions: [Contribution], as_of: Date
   line.last_paid_on is none or settlement.is_day_of_money(line.last_paid_on, payments)
 }
 
-spec fn overpaid_at(overpayments: [Overpayment], fund_id: Int) -> Int {
+pub spec fn overpaid_at(overpayments: [Overpayment], fund_id: Int) -> Int {
   overpayments.sum(over => if over.fund_id == fund_id { over.amount.units } else { 0 })
 }
 

@@ -42,5 +42,9 @@ pub data Earning { kind: Name, amount: Amount }
 pub Earning is Json { is_saved = true }
 
 pub fn Rules.eligible_part(self, earnings: [Earning]) -> Money {
+  claim result.units == earnings
+    .filter(earning => @eligible_kinds.has(earning.kind))
+    .sum(earning => earning.amount.units)
+
   earnings.sum(earning => if @eligible_kinds.has(earning.kind) { earning.amount } else { 0 })
 }

@@ -46,6 +46,15 @@ test "a backdated or a voided pay run moves where the cap falls" {
   })
 }
 
+test "payslips on one day reach the cap in the order that they were entered, at any fund" {
+  with_two_workers((ann, _) => {
+    first = pay_run("z", "2027-01-06", [(ann, "7000")]).int_at("id")
+    _ = pay_run("a", "2027-01-06", [(ann, "6000")])
+    _ = admin().put("/pay-runs/{first}/payslips/{ann}/fund", `{"fund_id":2}`)
+    expect owed(ann) == "840.00 360.00" and owed(ann, "fund_id=1") == "360.00"
+  })
+}
+
 test "new rules and holidays apply to pay that has already been entered" {
   with_two_workers((ann, _) => {
     for day in ["2027-01-06", "2027-01-20"] { _ = pay_run(day, day, [(ann, "1000")]) }
