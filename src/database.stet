@@ -1,5 +1,6 @@
 // The tables.
 import server/db
+import server/db_rules
 import server/idempotency_sql
 
 pub type Migrations {}
@@ -99,5 +100,16 @@ pub Migrations is db.Schema {
         create index receipt_line_by_employee on receipt_line (employee_id)
         """,
     ),
+    // A report can't be made if a pay run has no rules, and would owe nothing on a kind of pay that
+    // they don't list. The handlers refuse both with a reason, and this covers any other write.
+    db_rules.always(
+      "pay_is_covered",
+      "pay_run",
+      """
+        void_reason is not null or kinds <@ (
+          select eligible_kinds || excluded_kinds from rule_set
+          where starts_on <= pay_run.paid_on order by starts_on desc limit 1)
+        """,
+    ).ignorable(),
   ]
 }

@@ -60,6 +60,23 @@ test "the rules can't be changed so that they leave out pay that has been entere
   })
 }
 
+test "every line of every payslip needs a rule, when it's entered and afterward" {
+  with_two_workers((_, _) => {
+    body = """
+      \{"reference": "r1", "paid_on": "2027-01-06", "payslips": [
+        \{"employee_id": 1, "earnings": [\{"kind": "ordinary", "amount": 1}]},
+        \{"employee_id": 2, "earnings": [
+          \{"kind": "ordinary", "amount": 1}, \{"kind": "bonus", "amount": 1}]}]}
+      """
+    misspelled = admin().post("/pay-runs", body.replace("bonus", "bonis"))
+    expect misspelled.text_at("field") == "payslips[1].earnings[1].kind"
+    expect admin().post("/pay-runs", body).status() == 201
+
+    without_bonus = usual_rules.replace("bonus", "leave")
+    expect admin().put("/rules/2026-07-01", without_bonus).text_at("code") == "rules_needed"
+  })
+}
+
 test "a pay run and the removal of its rules can't both succeed" {
   with_two_workers((ann, _) => {
     statuses = simulate(only: [], () => tasks.map_index(2, who => {
