@@ -1,6 +1,7 @@
 #!/usr/bin/env python3
-"""Enters two muddled years of payroll, in no order, and compares every field of every report with a
-slow model that's written from README.md and NOTES.md. The model's amounts are whole cents."""
+"""Enters two muddled years of payroll, in no order, and corrects them. Then it compares every field
+of every record and report with a slow model that's written from README.md and NOTES.md. The model's
+amounts are whole cents."""
 import random
 from collections import Counter, defaultdict
 from datetime import date, timedelta
@@ -12,6 +13,7 @@ from service import TOKEN, call, running
 COLUMNS = ["owed", "paid_on_time", "paid_late", "short", "not_yet_due"]
 KINDS = ["ordinary", "bonus", "overtime"]
 SPANS = ["month", "quarter", "financial_year"]
+NOT_RETURNED = {"returned": 0, "returned_on": None, "reason": None}
 START = date(2023, 5, 1)
 rng = random.Random(1)
 
@@ -49,7 +51,8 @@ def due_on(day, deadline, holidays):
 
 def enter_rules():
     rules = {}
-    for starts_on in [START] + [some_day() for _ in range(9)]:
+    starts = [START] + [some_day() for _ in range(12)]
+    for starts_on in starts + rng.sample(starts, 3):  # Those that are repeated are replaced.
         eligible = rng.randint(1, 3)
         per = rng.choice(SPANS + [None])
         rules[starts_on] = {
@@ -65,60 +68,91 @@ def enter_rules():
             },
         }
         call("PUT", f"/rules/{starts_on}", rules[starts_on])
+    for starts_on in rng.sample(sorted(rules)[1:], 3):
+        call("DELETE", f"/rules/{starts_on}")
+        del rules[starts_on]
     return rules
 
 
-def is_voided(path):
-    voided = rng.random() < 0.1
-    if voided:
-        call("POST", f"{path}/void", {"reason": "a mistake"})
-    return voided
+def enter_holidays():
+    days = list(dict.fromkeys(some_day() for _ in range(80)))
+    for day in days:
+        call("PUT", f"/holidays/{day}")
+    for day in days[:20]:
+        call("DELETE", f"/holidays/{day}")
+    return set(days[20:])
 
 
-def enter_pay_runs(employees, funds):
-    payslips = []
-    for number in range(80):
-        day = some_day()
-        slips = [
-            {"employee": who, "fund": rng.choice(funds), "day": day,
-             "earnings": {kind: rng.randrange(200_000) for kind in KINDS}}
-            for who in rng.sample(employees, len(employees) * 3 // 4)
-        ]
-        body = [
-            {"employee_id": slip["employee"], "fund_id": slip["fund"],
-             "earnings": [{"kind": k, "amount": c / 100} for k, c in slip["earnings"].items()]}
-            for slip in slips
-        ]
-        new = {"reference": f"run {number}", "paid_on": str(day), "payslips": body}
-        run = call("POST", "/pay-runs", new)["id"]
-        if not is_voided(f"/pay-runs/{run}"):
-            payslips += [{**slip, "run": run} for slip in slips]
-    return sorted(payslips, key=lambda slip: (slip["day"], slip["run"]))
+def enter_pay_run(reference):
+    day, slips, body = some_day(), [], []
+    for who in rng.sample(list(employees), len(employees) * 3 // 4):
+        fund = rng.choice([None, *funds])
+        earnings = {kind: rng.randrange(200_000) for kind in KINDS}
+        slips.append({"employee": who, "fund": fund or employees[who]["fund_id"], "day": day, "earnings": earnings})
+        body.append({"employee_id": who, "fund_id": fund,
+                     "earnings": [{"kind": k, "amount": c / 100} for k, c in earnings.items()]})
+    run = call("POST", "/pay-runs", {"reference": reference, "paid_on": str(day), "payslips": body})["id"]
+    record = {"id": run, "reference": reference, "paid_on": str(day)}
+    return record, [{**slip, "run": run} for slip in slips]
 
 
-def enter_receipts(employees, funds):
-    payments = []
-    for number in range(80):
-        day, fund, lines, body = some_day(), rng.choice(funds), [], []
-        for who in rng.choices(employees, k=len(employees) // 2):
-            first = day - timedelta(rng.randrange(-10, 60))
-            named = rng.choice([None, (first, first + timedelta(rng.randrange(40)))])
-            cents = rng.randint(1, 30_000)
-            lines.append({"employee": who, "fund": fund, "day": day, "named": named, "paid": cents,
-                          "line": len(lines) + 1, "returned": 0, "returned_on": None})
-            body.append({"employee_id": who, "amount": cents / 100,
-                         "for_pay_days": named and {"from": str(named[0]), "to": str(named[1])}})
-        new = {"fund_id": fund, "reference": f"r{number}", "received_on": str(day), "lines": body}
-        receipt = call("POST", "/receipts", new)["id"]
-        path = f"/receipts/{receipt}"
-        for line in rng.sample(lines, 3):
-            back = rng.choice([line["paid"], rng.randint(1, line["paid"])])
-            line.update(returned=back, returned_on=day + timedelta(9))
-            returned = {"returned_on": str(line["returned_on"]), "reason": "no", "amount": back / 100}
-            call("PUT", f"{path}/lines/{line['line']}/return", returned)
-        if not is_voided(path):
-            payments += [{**line, "receipt": receipt} for line in lines]
-    return sorted(payments, key=lambda payment: payment["day"])
+def enter_receipt(reference):
+    day, fund, lines, body = some_day(), rng.choice(list(funds)), [], []
+    for who in rng.choices(list(employees), k=len(employees) // 2):
+        first = day - timedelta(rng.randrange(-10, 60))
+        named = rng.choice([None, (first, first + timedelta(rng.randrange(40)))])
+        cents = rng.randint(1, 30_000)
+        lines.append({"employee": who, "fund": fund, "day": day, "named": named, "paid": cents,
+                      "line": len(lines) + 1, **NOT_RETURNED})
+        body.append({"employee_id": who, "amount": cents / 100,
+                     "for_pay_days": named and {"from": str(named[0]), "to": str(named[1])}})
+    record = {"fund_id": fund, "reference": reference, "received_on": str(day)}
+    record["id"] = call("POST", "/receipts", {**record, "lines": body})["id"]
+    return record, [{**line, "receipt": record["id"]} for line in lines]
+
+
+def change_an_employee():
+    who = rng.choice(list(employees))
+    employees[who].update(name=f"w{rng.randrange(1000)}", fund_id=rng.choice(list(funds)))
+    call("PUT", f"/employees/{who}", employees[who])
+
+
+def move_a_payslip():
+    slip = rng.choice(rng.choice(pay_runs)[1])
+    slip["fund"] = rng.choice(list(funds))
+    call("PUT", f"/pay-runs/{slip['run']}/payslips/{slip['employee']}/fund", {"fund_id": slip["fund"]})
+
+
+def change_a_return(reason):
+    receipt, lines = rng.choice(receipts)
+    line = rng.choice(lines[:6])  # so that a line is often changed again
+    path = f"/receipts/{receipt['id']}/lines/{line['line']}/return"
+    returned = {"returned_on": line["day"] + timedelta(rng.randrange(10)), "reason": reason}
+    body = {**returned, "returned_on": str(returned["returned_on"])}
+    [kind] = rng.choices(["part", "line", "undo", "receipt"], weights=[30, 20, 20, 1])
+    if kind == "part":
+        line.update(returned, returned=rng.randint(1, line["paid"]))
+        call("PUT", path, {**body, "amount": line["returned"] / 100})
+    elif kind == "line":
+        line.update(returned, returned=line["paid"])
+        call("PUT", path, body)
+    elif kind == "undo":
+        line.update(NOT_RETURNED)
+        call("DELETE", path)
+    else:
+        for each in lines:
+            if each["returned"] < each["paid"]:
+                each.update(returned, returned=each["paid"])
+        call("PUT", f"/receipts/{receipt['id']}/return", body)
+
+
+def void_some(path, records):
+    """Returns the payslips or lines of the others."""
+    for record, _ in rng.sample(records, len(records) // 10):
+        record["void_reason"] = "a mistake"
+        for reason in ["a mistake", "again"]:
+            call("POST", f"{path}/{record['id']}/void", {"reason": reason})
+    return [part for record, parts in records if "void_reason" not in record for part in parts]
 
 
 def assess(payslips, rules, holidays):
@@ -235,6 +269,23 @@ def expect_same(shown, expected, where):
         assert shown == expected, f"{where}: {str(shown)[:500]}, and not {str(expected)[:500]}"
 
 
+def compare_records():
+    def entered(slip):
+        earnings = [{"kind": kind, "amount": dollars(cents)} for kind, cents in slip["earnings"].items()]
+        return {"employee_id": slip["employee"], "fund_id": slip["fund"], "earnings": earnings}
+
+    def received(line):
+        fields = {name: value for name, value in shown_payment(line).items() if name not in receipt}
+        return {**fields, "return_reason": line["reason"]} if line["reason"] else fields
+
+    for run, slips in pay_runs:
+        path, in_order = f"/pay-runs/{run['id']}", sorted(slips, key=lambda slip: slip["employee"])
+        expect_same(call("GET", path), {"pay_run": run, "payslips": list(map(entered, in_order))}, path)
+    for receipt, lines in receipts:
+        path = f"/receipts/{receipt['id']}"
+        expect_same(call("GET", path), {"receipt": receipt, "lines": list(map(received, lines))}, path)
+
+
 def compare_totals(scope, span, lines, overpaid):
     def named(by, names):
         return [{"id": key, "name": names[key], "figures": sums}
@@ -309,12 +360,18 @@ with running():
     people = [{"payroll_number": str(n), "name": f"w{n}", "fund_id": rng.choice(list(funds))} for n in range(60)]
     employees = {call("POST", "/employees", person)["id"]: person for person in people}
     tokens = {who: new_token(who) for who in employees}
-    holidays = {some_day() for _ in range(60)}
-    for holiday in holidays:
-        call("PUT", f"/holidays/{holiday}")
-    rules = enter_rules()
-    payslips = enter_pay_runs(list(employees), list(funds))
-    payments = enter_receipts(list(employees), list(funds))
+    holidays, rules, pay_runs, receipts = enter_holidays(), enter_rules(), [], []
+    for number in range(80):
+        pay_runs.append(enter_pay_run(f"run {number}"))
+        receipts.append(enter_receipt(f"r{number}"))
+        change_an_employee()
+    for number in range(600):
+        move_a_payslip()
+        change_a_return(f"reason {number}")
+
+    payslips = sorted(void_some("/pay-runs", pay_runs), key=lambda slip: (slip["day"], slip["run"]))
+    payments = sorted(void_some("/receipts", receipts), key=lambda payment: payment["day"])
+    compare_records()
     assess(payslips, rules, holidays)
 
     # A day that something happened on is the likeliest to be put on the wrong side of a limit.
