@@ -17,11 +17,11 @@ test "each role can do its own job and no more" {
 
 test "a token ends when it's replaced or revoked" {
   with_server(() => {
-    first = new_account("mia", :manager)
+    (first, other) = (new_account("mia", :manager), new_account("cal", :clerk))
     second = scene.with_token("mia", admin().post("/accounts/1/token", "").text_at("token"))
     expect first.get("/funds").status() == 401 and second.get("/funds").status() == 200
     expect admin().delete("/accounts/1/token").status() == 204
-    expect second.get("/funds").status() == 401
+    expect second.get("/funds").status() == 401 and other.get("/funds").status() == 200
     expect admin().get("/accounts").json_at("items.0.has_token") == "false"
   })
 }

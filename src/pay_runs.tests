@@ -36,6 +36,24 @@ test "a pay run with a mistake is refused whole" {
   })
 }
 
+test "a payslip can have 100 lines and no more, and can only name a fund that exists" {
+  with_two_workers((_, _) => {
+    outcomes = [(101, 1), (1, 3), (100, 2)].map(((lines, fund_id)) => {
+      earnings = List.filled(lines, `{"kind":"ordinary","amount":1}`).join(",")
+      payslip = json.object()
+        .put("employee_id", 1)
+        .put("fund_id", fund_id)
+        .raw("earnings", "[{earnings}]")
+        .finish()
+      body = json.object().put("reference", "r").put("paid_on", "2027-01-06")
+      admin().post("/pay-runs", body.raw("payslips", "[{payslip}]").finish()).status()
+    })
+
+    expect outcomes == [400, 422, 201]
+    expect admin().get("/totals?fund_id=2").json_at("total.owed") == "12.00"
+  })
+}
+
 test "a reference is used once, even by two clerks at once, until its pay run is voided" {
   with_two_workers((ann, _) => {
     replies = tasks.map_index(2, _ => pay_run("r1", "2027-01-06", [(ann, "1000")]).status())
