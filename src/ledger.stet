@@ -67,25 +67,17 @@ pub fn of_worker(
         or has_later_pay(payslips, over.fund_id, as_of))
   }
 
-  // Only money that had arrived by a deadline is shown as on time for it, and only later money as
-  // late.
+  // What's shown as on time, as late and as last paid fits the days that the worker's money came.
   claim every fund_id: Int, day: Date {
-    on_time_by(result.lines, fund_id, day)
-      <= kept_by(own_payments(contributions, employee_id, fund_id, as_of), day)
+    fits_payments(
+      result.lines,
+      fund_id,
+      own_payments(contributions, employee_id, fund_id, as_of),
+      day,
+    )
   }
 
-  claim every fund_id: Int, day: Date {
-    late_from(result.lines, fund_id, day)
-      <= kept_after(own_payments(contributions, employee_id, fund_id, as_of), day)
-  }
-
-  // A line's `last_paid_on` is a day that its fund kept money, and none of the line was paid after
-  // it.
   claim every line in result.lines { has_real_last_day(line, contributions, as_of) }
-  claim every fund_id: Int, day: Date {
-    last_paid_by(result.lines, fund_id, day)
-      <= kept_by(own_payments(contributions, employee_id, fund_id, as_of), day)
-  }
 
   obligations = obligation.assess(payslips.map(payslip => payslip.pay))
   fund_ids = Set.of(payslips.map(each => each.fund_id) + contributions.map(each => each.fund_id))
@@ -115,21 +107,12 @@ pub fn of_worker(
     invariant every line in ledger.lines { not _rest.has(line.fund_id) }
     invariant every line in ledger.lines { has_real_last_day(line, contributions, as_of) }
     invariant every id: Int, day: Date {
-      last_paid_by(ledger.lines, id, day)
-        <= kept_by(own_payments(contributions, employee_id, id, as_of), day)
-    }
-
-    invariant every id: Int, day: Date {
-      on_time_by(ledger.lines, id, day)
-        <= kept_by(own_payments(contributions, employee_id, id, as_of), day)
-    }
-
-    invariant every id: Int, day: Date {
-      late_from(ledger.lines, id, day)
-        <= kept_after(own_payments(contributions, employee_id, id, as_of), day)
+      fits_payments(ledger.lines, id, own_payments(contributions, employee_id, id, as_of), day)
     }
 
     (lines, overpaid) = at_fund(employee_id, fund_id, payslips, obligations, contributions, as_of)
+    prove every day: Date { is_unpaid_at(ledger.lines, fund_id, day) }
+    prove every id: Int, day: Date { id == fund_id or is_unpaid_at(lines, id, day) }
     ledger.lines.append(lines)
     if overpaid > 0 {
       ledger.overpayments.push(Overpayment { employee_id, fund_id, amount: overpaid })
@@ -164,20 +147,9 @@ fn at_fund(
   claim paid_at(result.0, fund_id) + result.1.units
     == own_money(contributions, employee_id, fund_id, as_of)
   claim result.1 == 0 or is_settled_at(result.0, fund_id) or has_later_pay(payslips, fund_id, as_of)
-  claim every day: Date {
-    on_time_by(result.0, fund_id, day)
-      <= kept_by(own_payments(contributions, employee_id, fund_id, as_of), day)
-  }
-
-  claim every day: Date {
-    late_from(result.0, fund_id, day)
-      <= kept_after(own_payments(contributions, employee_id, fund_id, as_of), day)
-  }
-
   claim every line in result.0 { has_real_last_day(line, contributions, as_of) }
   claim every day: Date {
-    last_paid_by(result.0, fund_id, day)
-      <= kept_by(own_payments(contributions, employee_id, fund_id, as_of), day)
+    fits_payments(result.0, fund_id, own_payments(contributions, employee_id, fund_id, as_of), day)
   }
 
   positions = positions_by_due_date(payslips, fund_id)
@@ -190,22 +162,12 @@ fn at_fund(
   })
 
   prove every debt in debts { debt.on_time == 0 and debt.late == 0 }
+  prove settlement.total_paid(debts) == 0
   prove every day: Date {
     settlement.late_from(debts, day) == 0 and settlement.on_time_by(debts, day) == 0
   }
 
-  prove settlement.total_paid(debts) == 0
   var overpaid = settle_account(edit debts, employee_id, fund_id, contributions, as_of)
-  prove every day: Date {
-    settlement.late_from(debts, day)
-      <= kept_after(own_payments(contributions, employee_id, fund_id, as_of), day)
-  }
-
-  prove every day: Date {
-    settlement.last_paid_by(debts, day)
-      <= kept_by(own_payments(contributions, employee_id, fund_id, as_of), day)
-  }
-
   var lines = List<Line>()
   for rank, debt in debts {
     invariant every id: Int {
@@ -225,15 +187,9 @@ fn at_fund(
     invariant if settlement.are_paid(debts) { is_settled_at(lines, fund_id) }
     invariant every line in lines { has_real_last_day(line, contributions, as_of) }
     invariant every day: Date {
-      last_paid_by(lines, fund_id, day) <= settlement.last_paid_by(debts[..rank], day)
-    }
-
-    invariant every day: Date {
       on_time_by(lines, fund_id, day) <= settlement.on_time_by(debts[..rank], day)
-    }
-
-    invariant every day: Date {
-      late_from(lines, fund_id, day) <= settlement.late_from(debts[..rank], day)
+        and late_from(lines, fund_id, day) <= settlement.late_from(debts[..rank], day)
+        and last_paid_by(lines, fund_id, day) <= settlement.last_paid_by(debts[..rank], day)
     }
 
     at = positions[rank]
@@ -285,30 +241,19 @@ fn settle_account(
   claim settlement.total_paid(debts) + result.units
     == settlement.total_paid(old debts) + own_money(contributions, employee_id, fund_id, as_of)
   claim settlement.are_same_debts(debts, old debts) and (result == 0 or settlement.are_paid(debts))
-  claim every day: Date {
-    settlement.on_time_by(debts, day)
-      <= settlement.on_time_by(old debts, day)
-        + kept_by(own_payments(contributions, employee_id, fund_id, as_of), day)
-  }
 
+  spec own = own_payments(contributions, employee_id, fund_id, as_of)
   claim every day: Date {
-    settlement.late_from(debts, day)
-      <= settlement.late_from(old debts, day)
-        + kept_after(own_payments(contributions, employee_id, fund_id, as_of), day)
+    settlement.on_time_by(debts, day) <= settlement.on_time_by(old debts, day) + kept_by(own, day)
+      and settlement.late_from(debts, day)
+        <= settlement.late_from(old debts, day) + kept_after(own, day)
+      and settlement.last_paid_by(debts, day)
+        <= settlement.total_paid(old debts) + kept_by(own, day)
   }
 
   claim every at in 0..debts.size {
     debts[at].last_paid_on == (old debts)[at].last_paid_on
-      or settlement.is_day_of_money(
-        debts[at].last_paid_on,
-        own_payments(contributions, employee_id, fund_id, as_of),
-      )
-  }
-
-  claim every day: Date {
-    settlement.last_paid_by(debts, day)
-      <= settlement.total_paid(old debts)
-        + kept_by(own_payments(contributions, employee_id, fund_id, as_of), day)
+      or settlement.is_day_of_money(debts[at].last_paid_on, own)
   }
 
   var payments = List<Payment>()
@@ -317,7 +262,7 @@ fn settle_account(
     if is_own and each.payment.received_on <= as_of { payments.push(each.payment) }
   }
 
-  prove payments == own_payments(contributions, employee_id, fund_id, as_of)
+  prove payments == own
   payments.sort_by(payment => payment.received_on)
   settlement.settle(edit debts, payments)
 }
@@ -423,6 +368,20 @@ pub spec fn paid_at(lines: [Line], fund_id: Int) -> Int {
       0
     }
   })
+}
+
+// Only money that had arrived by this day is on time for the deadlines up to it, and only later
+// money is late for those from it on. The lines that were last paid by then hold no later money.
+spec fn fits_payments(lines: [Line], fund_id: Int, payments: [Payment], day: Date) -> Bool {
+  on_time_by(lines, fund_id, day) <= kept_by(payments, day)
+    and late_from(lines, fund_id, day) <= kept_after(payments, day)
+    and last_paid_by(lines, fund_id, day) <= kept_by(payments, day)
+}
+
+spec fn is_unpaid_at(lines: [Line], fund_id: Int, day: Date) -> Bool {
+  on_time_by(lines, fund_id, day) == 0
+    and late_from(lines, fund_id, day) == 0
+    and last_paid_by(lines, fund_id, day) == 0
 }
 
 spec fn on_time_by(lines: [Line], fund_id: Int, day: Date) -> Int {

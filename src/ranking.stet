@@ -44,11 +44,6 @@ fn Ranking.keep_oldest(edit self) {
 
   @lines.sort_by(line => rank_of(line))
   prove every rank: Rank { count_up_to(@lines, rank) == count_up_to(old @lines, rank) }
-  prove every rank: Rank {
-    count_up_to(@lines[..min(@limit, @lines.size)], rank) == min(count_up_to(@lines, rank), @limit)
-  } by {
-    oldest_come_first(@lines, min(@limit, @lines.size), rank)
-  }
 
   if @lines.size > @limit { @has_more = true }
   @lines.truncate(@limit)
@@ -76,20 +71,3 @@ spec fn is_oldest_first(lines: [Line]) -> Bool {
 }
 
 spec fn count_up_to(lines: [Line], rank: Rank) -> Int { lines.count(line => rank_of(line) <= rank) }
-
-proof fn oldest_come_first(lines: [Line], size: Int, rank: Rank) {
-  require is_oldest_first(lines) and 0 <= size <= lines.size
-
-  claim count_up_to(lines[..size], rank) == min(count_up_to(lines, rank), size)
-
-  prove count_up_to(lines, rank)
-    == count_up_to(lines[..size], rank) + count_up_to(lines[size..], rank)
-
-  if size < lines.size {
-    if rank_of(lines[size]) <= rank {
-      prove every line in lines[..size] { rank_of(line) <= rank }
-    } else {
-      prove every line in lines[size..] { not (rank_of(line) <= rank) }
-    }
-  }
-}

@@ -68,7 +68,6 @@ pub fn settle(edit debts: List<Debt>, payments: [Payment]) -> Money {
       late_from(debts, day) <= late_from(old debts, day) + kept_after(payments[..at], day)
     }
 
-    invariant are_same_debts(debts, old debts)
     invariant every each in 0..debts.size {
       debts[each].last_paid_on == (old debts)[each].last_paid_on
         or is_day_of_money(debts[each].last_paid_on, payments)
@@ -77,12 +76,6 @@ pub fn settle(edit debts: List<Debt>, payments: [Payment]) -> Money {
     invariant every day: Date {
       if are_in_order(payments) {
         last_paid_by(debts, day) <= total_paid(old debts) + kept_by(payments[..at], day)
-      }
-    }
-
-    prove every day: Date {
-      if are_in_order(payments) and payment.received_on <= day {
-        kept_by(payments[..at + 1], day) == total_kept(payments[..at + 1])
       }
     }
 
