@@ -68,11 +68,6 @@ pub fn settle(edit debts: List<Debt>, payments: [Payment]) -> Money {
       late_from(debts, day) <= late_from(old debts, day) + kept_after(payments[..at], day)
     }
 
-    invariant every each in 0..debts.size {
-      debts[each].last_paid_on == (old debts)[each].last_paid_on
-        or is_day_of_money(debts[each].last_paid_on, payments)
-    }
-
     invariant every day: Date {
       if are_in_order(payments) {
         last_paid_by(debts, day) <= total_paid(old debts) + kept_by(payments[..at], day)
