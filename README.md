@@ -43,7 +43,7 @@ Amounts are JSON numbers of dollars, with up to two places. A write may have an 
 
 | Role | Route | |
 |-|-|-|
-| employee | `GET /statement`, `GET /employees/:id/statement` | Each payslip with its running eligible earnings, and each payment. An employee gets only their own |
+| employee | `GET /statement`, `GET /employees/:id/statement` | Each payslip with its running eligible earnings, and each payment. An employee gets only their own, without the ids of pay runs, receipts and lines |
 | | `GET /funds`, `/rules`, `/holidays` | |
 | manager | `GET /shortfalls` | What's unpaid and overdue, oldest deadline first |
 | | `GET /late-payments` | What was paid after its deadline, in the same order |
@@ -71,29 +71,49 @@ Amounts are JSON numbers of dollars, with up to two places. A write may have an 
   report and 10 ms for a statement, and the server stayed near 200 MB.
 
 ## What's proved, and what's tested
-These are proved of the arithmetic, for every input:
+These are proved of the arithmetic, for every input. The proofs don't rule out an overflow, which
+would fail that request.
+- A payslip's eligible earnings are the sum of its lines whose kind the rules call eligible.
 - A payslip is owed the rate, to the nearest cent, on the part of its eligible earnings that's under
   the cap. While a period has one cap, all of its eligible pay counts up to that cap, and none above.
 - The rules that are picked for a pay day are the latest to have started by then.
-- A worker's debts at a fund are paid only by what that fund received for that worker, less what it
-  returned. Every cent of that either pays a debt or is left over, and none is left over while one of
-  those debts is unpaid.
+- A worker's ledger, which every report is made from, shows each payslip up to `as_of` once, and no
+  other. Each has its own fund, deadline, rate, running earnings, part under the cap and amount owed.
+  What's unpaid is short from the day after its deadline.
+- At each fund, the ledger's paid amounts and overpayments add up to what that fund had received for
+  that worker by `as_of`, less all that it has returned. So nobody else's money pays their debts.
+  Nothing is overpaid while a payslip there is unpaid, unless they have one there after `as_of`.
 - No more is called on time for the deadlines up to a day than had arrived by that day, and no more is
-  called late for the deadlines from a day on than arrived after it. What's unpaid is short from the
-  day after its deadline.
+  called late for the deadlines from a day on than arrived after it.
+- A payslip's `last_paid_on` is a day on which its fund received money for that worker and kept some.
+  The payslips that were last paid by a day hold no more than had arrived by then.
+- `fund_id` keeps just that fund's payslips and overpayments, and `from` and `to` just those pay days.
+- A statement lists just the payments that had arrived by `as_of`, at the fund if one is given, and its
+  total is the sum of its payslips.
 - Totals by employee, by fund and by period each add up to the overall total in every column, and a
   payslip that's added goes to its own employee, fund and period.
+- A page of shortfalls or late payments is in order of deadline, and a payslip that's offered to it is
+  left off only if it's before the cursor, or the page is full of ones that rank ahead of it.
 
-The rest is only tested:
-- Which kinds of pay are eligible, counting to a deadline, which debt a payment pays first, and the
-  ranking by age.
-- Reading the records, passing them through the proved arithmetic, and writing the replies.
-  test/model.py compares the built server's reports with a separate slow model, and test/largest.py
-  sends the largest requests.
+These are checked as the service runs:
+- The database refuses any write that repeats a reference, returns more than was paid, or leaves a pay
+  run with no rules, or with a kind of pay that they don't list. For that last one it goes by the list
+  of kinds that's saved with the pay run, and making that list is only tested.
+- A report fails if a worker's payslips weren't read in the order that they were paid.
+
+The proofs start from the rows that were read, and stop before the reply is written. The rest is only
+tested:
+- Counting to a deadline, and which debt a payment pays first.
+- Saving, correcting and reading the records, and giving each payslip its pay run's rules.
+- Passing each worker's ledger to the totals and the ranking, a ranked list's `count`, `amount`,
+  `days_overdue` and `next`, and writing the replies. test/model.py enters and corrects two years of
+  payroll on the built server, and compares every field of its pay runs, receipts and reports with a
+  separate slow model. test/largest.py sends the largest requests.
 - Who may see and change what, on every route.
-- That pay which no rule covers is refused, as is a change of rules that would leave any.
-- That a reference is entered once, even with races, lost replies and crashes. The database also
-  checks that on every write, and that no more is returned than was paid.
+- That an employee gets the same bytes from every route, refusals included, with and without another
+  worker's pay, payments and returns. How long a reply takes isn't compared.
+- That a pay run or a receipt is entered once, even with races and lost replies, and a pay run with
+  crashes too.
 
 ## The code
 In src/, calendar, rules, obligation, settlement, ledger, figures, totals and ranking are the
