@@ -101,3 +101,23 @@ test "a payslip that's paid in parts is overdue until the last of them" {
     expect ranked("/late-payments?as_of=2027-01-24").summary() == ["ann 40.00 3"]
   })
 }
+
+test "June's payment stays June's when July's pay falls due before it" {
+  with_two_workers((ann, _) => {
+    quarterly = scene.usual_rules
+      .replace(`"days": 7`, `"days": 28`)
+      .replace("business_days", "calendar_days")
+      .replace("pay_day", "quarter_end")
+    expect admin().put("/rules/2025-07-01", quarterly).status() == 204
+
+    _ = pay_run("june", "2026-06-17", [(ann, "1000")])  // It's due on 28 July.
+    _ = receipt("june", "2026-06-18", [(ann, "120")])
+    _ = pay_run("july", "2026-07-01", [(ann, "1000")])  // It's due on 10 July.
+    _ = receipt("july", "2026-07-24", [(ann, "120")])
+
+    expect ranked("/shortfalls?as_of=2026-07-20").summary() == ["ann 120.00 10"]
+    expect ranked("/late-payments").summary() == ["ann 120.00 14"]
+    in_june = totals_for("as_of=2026-06-30")
+    expect in_june.total == Figures { owed: 120, paid_on_time: 120 } and in_june.overpayments == []
+  })
+}
