@@ -67,6 +67,13 @@ pub fn of_worker(
         or has_later_pay(payslips, over.fund_id, as_of))
   }
 
+  // A later payslip only ever takes money from an unpaid line if that money names a later pay day.
+  claim every fund_id: Int {
+    is_settled_at(result.lines, fund_id)
+      or overpaid_at(result.overpayments, fund_id)
+        <= settlement.sent_ahead(own_payments(contributions, employee_id, fund_id, as_of), as_of)
+  }
+
   // What's shown as on time, as late and as last paid fits the days that the worker's money came.
   claim every fund_id: Int, day: Date {
     fits_payments(

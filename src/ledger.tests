@@ -63,3 +63,58 @@ test "money that's sent ahead of a pay day doesn't hide an older shortfall" {
   expect ledger.lines.map(line => line.figures.short) == [100]
   expect ledger.overpayments.map(each => each.amount) == [50]
 }
+
+// ## Drawn histories
+
+// These are small, so that days often tie and a deadline often passes a later payslip's.
+type Offset = Int where 0 <= it <= 12
+type Dollars = Int where 1 <= it <= 150
+
+data DrawnPayslip { day: Offset, days_to_pay: Offset }
+data DrawnPayment { day: Offset, dollars: Dollars, names: (Offset, Offset)? }
+
+fn nth_day(n: Int) -> Date { Date.from_day_number(on("2027-01-01").day_number() + n) }
+
+// Each is owed $100.
+fn payslips_of(drawn: [DrawnPayslip]) -> List<Payslip> {
+  in_order = drawn.sorted_by(each => each.day)
+  List.filled_by(in_order.size, at => {
+    each = in_order[at]
+    pay = Pay { paid_on: nth_day(each.day), eligible: 1000, rate: 10, cap: none }
+    Payslip { pay_run_id: at, fund_id: 1, due_on: nth_day(each.day + each.days_to_pay), pay }
+  })
+}
+
+fn DrawnPayment.contribution(self) -> Contribution {
+  var made = paid("{nth_day(@day)}", Amount(@dollars))
+  made.payment.for_pay_days =
+    @names.map(((a, b)) => { Days { from: nth_day(min(a, b)), to: nth_day(max(a, b)) } })
+
+  made
+}
+
+test "a later pay run doesn't change how a day stood, unless money names a pay day after it" (
+  drawn_payslips: List<DrawnPayslip>,
+  drawn_payments: List<DrawnPayment>,
+) {
+  payslips = payslips_of(drawn_payslips)
+  for as_of in nth_day(0).through(nth_day(12)) {
+    so_far = payslips.filter(each => each.pay.paid_on <= as_of)
+    payments = drawn_payments
+      .map(each => each.contribution())
+      .filter(each => (each.payment.for_pay_days?.to else as_of) <= as_of)
+    expect of_worker(ann, payslips, payments, as_of).lines
+      == of_worker(ann, so_far, payments, as_of).lines
+  }
+}
+
+test "money for a run of pay days pays those that have come before those that haven't" (
+  drawn_payslips: List<DrawnPayslip>,
+  day: Offset,
+  dollars: Dollars,
+) {
+  payment = DrawnPayment { day, dollars, names: (0, 12) }.contribution()
+  lines = of_worker(ann, payslips_of(drawn_payslips), [payment], nth_day(day)).lines
+  expect lines.sum(line => line.figures.paid_on_time + line.figures.paid_late)
+    == min(payment.payment.amount, lines.sum(line => line.figures.owed))
+}

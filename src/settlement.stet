@@ -212,3 +212,10 @@ pub spec fn kept_by(payments: [Payment], day: Date) -> Int {
 pub spec fn kept_after(payments: [Payment], day: Date) -> Int {
   payments.sum(payment => if payment.received_on > day { kept(payment) } else { 0 })
 }
+
+// The money that names a pay day after this one.
+pub spec fn sent_ahead(payments: [Payment], day: Date) -> Int {
+  payments.sum(payment => if names_later(payment.for_pay_days, day) { kept(payment) } else { 0 })
+}
+
+spec fn names_later(named: Days?, day: Date) -> Bool { named is some(days) and days.to > day }

@@ -180,8 +180,10 @@ def settle(payslips, payments, as_of):
     for payment in (each for each in payments if each["day"] <= as_of):
         account, named = (payment["employee"], payment["fund"]), payment["named"]
         left = payment["paid"] - payment["returned"]
-        for line in sorted(accounts[account], key=lambda line: (
-                not (named and named[0] <= line["day"] <= named[1]), line["due"])):
+        owing = [line for line in accounts[account] if line["day"] <= payment["day"]]
+        to_come = [line for line in accounts[account] if line["day"] > payment["day"]]
+        in_turn = sorted(owing, key=lambda line: line["due"]) + to_come
+        for line in sorted(in_turn, key=lambda line: not (named and named[0] <= line["day"] <= named[1])):
             part = min(left, line["unpaid"])
             line["paid_late" if payment["day"] > line["due"] else "paid_on_time"] += part
             line["unpaid"] -= part
