@@ -7,9 +7,10 @@ The spec leaves these open. Each says what the service does until the owner deci
   stays short, until the clerk moves the payslip to the fund that took the money. One payslip can't
   be split between funds.
 - **Which payslip does a payment pay?** First those of the pay days that it names, if they've been
-  entered. The rest, or all of it if it names none, pays the worker's debts at that fund in the order
-  that they fall due, and is then held for later payslips, with no time limit. So if payments name no
-  pay days, one that's missed makes the later ones late until it's made up.
+  entered, and then the worker's others at that fund. Among either, it pays those whose pay day has
+  come, in the order that they fall due. It's then held for later ones in the order of their pay days,
+  with no time limit. So if payments name no pay days, one that's missed makes the later ones late
+  until it's made up.
 - **Did a payment count before it was returned?** No, not even in a report as of an earlier day.
 - **Can earnings be negative?** No. To take pay back, void the pay run and enter it again.
 - **Are the ATO's charge, its interest, or a longer deadline for a new worker wanted?** None is
@@ -26,6 +27,8 @@ The spec leaves these open. Each says what the service does until the owner deci
 6. No other employee sees my statement, or can tell anything about my pay, payments or returns from a
    reply. Only a clerk or an admin changes the records.
 7. No pay drops out of a report for want of a rule, and no pay run or receipt is entered twice.
+8. A later payslip never takes money that an earlier one needed when it arrived, unless that payment
+   names a later pay day.
 
 ## Other rules
 - Pay belongs to the period of its pay day. Payslips on one day reach the cap in the order that their

@@ -111,6 +111,12 @@ pub fn of_worker(
           or has_later_pay(payslips, over.fund_id, as_of))
     }
 
+    invariant every id: Int {
+      is_settled_at(ledger.lines, id)
+        or overpaid_at(ledger.overpayments, id)
+          <= settlement.sent_ahead(own_payments(contributions, employee_id, id, as_of), as_of)
+    }
+
     invariant every line in ledger.lines { not _rest.has(line.fund_id) }
     invariant every line in ledger.lines { has_real_last_day(line, contributions, as_of) }
     invariant every id: Int, day: Date {
@@ -154,6 +160,9 @@ fn at_fund(
   claim paid_at(result.0, fund_id) + result.1.units
     == own_money(contributions, employee_id, fund_id, as_of)
   claim result.1 == 0 or is_settled_at(result.0, fund_id) or has_later_pay(payslips, fund_id, as_of)
+  claim is_settled_at(result.0, fund_id)
+    or result.1.units
+      <= settlement.sent_ahead(own_payments(contributions, employee_id, fund_id, as_of), as_of)
   claim every line in result.0 { has_real_last_day(line, contributions, as_of) }
   claim every day: Date {
     fits_payments(result.0, fund_id, own_payments(contributions, employee_id, fund_id, as_of), day)
@@ -170,6 +179,7 @@ fn at_fund(
 
   prove every debt in debts { debt.on_time == 0 and debt.late == 0 }
   prove settlement.total_paid(debts) == 0
+  prove settlement.paid_for_later(debts, as_of) == 0
   prove every day: Date {
     settlement.late_from(debts, day) == 0 and settlement.on_time_by(debts, day) == 0
   }
@@ -191,7 +201,9 @@ fn at_fund(
     invariant overpaid == 0
       or (settlement.are_paid(debts) and is_settled_at(lines, fund_id))
       or has_later_pay(payslips, fund_id, as_of)
-    invariant if settlement.are_paid(debts) { is_settled_at(lines, fund_id) }
+    invariant if settlement.are_paid_up_to(debts, as_of) { is_settled_at(lines, fund_id) }
+    invariant settlement.are_paid(debts)
+      or overpaid.units == settlement.paid_for_later(debts[..rank], as_of)
     invariant every line in lines { has_real_last_day(line, contributions, as_of) }
     invariant every day: Date {
       on_time_by(lines, fund_id, day) <= settlement.on_time_by(debts[..rank], day)
@@ -258,6 +270,7 @@ fn settle_account(
         <= settlement.total_paid(old debts) + kept_by(own, day)
   }
 
+  claim settlement.pays_earlier_first(debts, old debts, as_of, settlement.sent_ahead(own, as_of))
   claim every at in 0..debts.size {
     debts[at].last_paid_on == (old debts)[at].last_paid_on
       or settlement.is_day_of_money(debts[at].last_paid_on, own)

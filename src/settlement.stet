@@ -23,8 +23,8 @@ pub data Payment {
 } where returned <= amount
 
 // Takes the debts in the order that they fall due, and the payments in the order that they arrived.
-// Each payment goes first to the pay days that it names, and then to whatever falls due first.
-// Returns what's left over.
+// Each payment goes first to the pay days that it names, and then to the other debts. Returns
+// what's left over.
 pub fn settle(edit debts: List<Debt>, payments: [Payment]) -> Money {
   claim are_same_debts(debts, old debts)
 
@@ -53,6 +53,13 @@ pub fn settle(edit debts: List<Debt>, payments: [Payment]) -> Money {
     }
   }
 
+  // Money only passes over an unpaid debt for a pay day that's still to come if it names one.
+  claim every day: Date {
+    if arrived_by(payments, day) {
+      pays_earlier_first(debts, old debts, day, sent_ahead(payments, day))
+    }
+  }
+
   var left_over: Money = 0, first_open = 0
   for at, payment in payments {
     invariant 0 <= first_open <= debts.size and are_paid(debts[..first_open])
@@ -71,6 +78,12 @@ pub fn settle(edit debts: List<Debt>, payments: [Payment]) -> Money {
     invariant every day: Date {
       if are_in_order(payments) {
         last_paid_by(debts, day) <= total_paid(old debts) + kept_by(payments[..at], day)
+      }
+    }
+
+    invariant every day: Date {
+      if arrived_by(payments, day) {
+        pays_earlier_first(debts, old debts, day, sent_ahead(payments[..at], day))
       }
     }
 
@@ -95,6 +108,8 @@ fn pay_in_order(
   on: Date,
   only: Days?,
 ) -> Money {
+  require start <= debts.size
+
   claim has_paid(debts, old debts, amount.units - result.units, on)
   claim are_dated(debts, old debts, on)
   claim if amount == 0 { debts == old debts }
@@ -102,18 +117,75 @@ fn pay_in_order(
     every at in start..debts.size { is_paid(debts[at]) }
   }
 
-  var left = amount
-  for at in start..debts.size {
-    if left == 0 { break }
-    if only is some(days) and not days.has(debts[at].pay_day) { continue }
-    part = min(left, debts[at].unpaid())
-    if part == 0 { continue }
+  claim every day: Date {
+    if only is none and on <= day and are_paid((old debts)[..start]) {
+      pays_earlier_first(debts, old debts, day, 0)
+    }
+  }
 
+  claim every day: Date {
+    if only is some(days) {
+      paid_for_later(debts, day)
+        <= paid_for_later(old debts, day) + if days.to > day { amount.units } else { 0 }
+    }
+  }
+
+  var left = amount
+  while left > 0 {
+    invariant has_paid(debts, old debts, amount.units - left.units, on)
+    invariant are_dated(debts, old debts, on)
+    invariant if amount == 0 { debts == old debts }
+    invariant every day: Date {
+      if only is none and on <= day and are_paid((old debts)[..start]) {
+        pays_earlier_first(debts, old debts, day, 0)
+      }
+    }
+
+    invariant every day: Date {
+      if only is some(days) {
+        paid_for_later(debts, day)
+          <= paid_for_later(old debts, day)
+            + if days.to > day { amount.units - left.units } else { 0 }
+      }
+    }
+
+    at = next_to_pay(debts, start, on, only) else break
+    part = min(left, debts[at].unpaid())
     pay_one(edit debts, at, part, on)
     left -= part
   }
 
   left
+}
+
+// Money pays what's already owed in the order that it falls due. Only then is it held for later pay
+// days, and those take it as they come, whatever their deadlines.
+fn next_to_pay(debts: [Debt], start: Size, on: Date, only: Days?) -> Size? {
+  claim if result is some(at) { start <= at < debts.size and is_payable(debts[at], only) }
+  claim every other in start..debts.size {
+    if is_payable(debts[other], only) {
+      result is some(at) and (debts[at].pay_day <= on or debts[at].pay_day <= debts[other].pay_day)
+    }
+  }
+
+  var soonest: Size? = none
+  for at in start..debts.size {
+    invariant if soonest is some(best) { start <= best < at and is_payable(debts[best], only) }
+    invariant every other in start..at {
+      if is_payable(debts[other], only) {
+        soonest is some(best) and debts[best].pay_day <= debts[other].pay_day
+      }
+    }
+
+    debt = debts[at]
+    if only is some(days) and not days.has(debt.pay_day) { continue }
+    if debt.unpaid() == 0 { continue }
+    if debt.pay_day <= on { return at }
+    if soonest is some(other) and debts[other].pay_day <= debt.pay_day { continue }
+    soonest = at
+  }
+
+  soonest
 }
 
 fn pay_one(edit debts: List<Debt>, at: Size, part: Money, on: Date) {
@@ -122,6 +194,10 @@ fn pay_one(edit debts: List<Debt>, at: Size, part: Money, on: Date) {
   claim has_paid(debts, old debts, part.units, on)
   claim if part > 0 { are_dated(debts, old debts, on) }
   claim is_paid(debts[at]) == (part == (old debts)[at].unpaid())
+  claim every day: Date {
+    paid_for_later(debts, day)
+      == paid_for_later(old debts, day) + if debts[at].pay_day > day { part.units } else { 0 }
+  }
 
   edit debt = debts[at]
   if on <= debt.due_on { debt.on_time += part } else { debt.late += part }
@@ -219,3 +295,24 @@ pub spec fn sent_ahead(payments: [Payment], day: Date) -> Int {
 }
 
 spec fn names_later(named: Days?, day: Date) -> Bool { named is some(days) and days.to > day }
+
+spec fn is_payable(debt: Debt, only: Days?) -> Bool {
+  not is_paid(debt) and if only is some(days) { days.from <= debt.pay_day <= days.to }
+}
+
+spec fn arrived_by(payments: [Payment], day: Date) -> Bool {
+  every payment in payments { payment.received_on <= day }
+}
+
+// Unless all the pay days up to this one are paid, the later ones have had at most `cents` more.
+pub spec fn pays_earlier_first(now: [Debt], before: [Debt], day: Date, cents: Int) -> Bool {
+  are_paid_up_to(now, day) or paid_for_later(now, day) <= paid_for_later(before, day) + cents
+}
+
+pub spec fn are_paid_up_to(debts: [Debt], day: Date) -> Bool {
+  every debt in debts { debt.pay_day > day or is_paid(debt) }
+}
+
+pub spec fn paid_for_later(debts: [Debt], day: Date) -> Int {
+  debts.sum(debt => if debt.pay_day > day { paid_part(debt) } else { 0 })
+}
