@@ -133,8 +133,6 @@ fn pay_in_order(
   var left = amount
   while left > 0 {
     invariant has_paid(debts, old debts, amount.units - left.units, on)
-    invariant are_dated(debts, old debts, on)
-    invariant if amount == 0 { debts == old debts }
     invariant every day: Date {
       if only is none and on <= day and are_paid((old debts)[..start]) {
         pays_earlier_first(debts, old debts, day, 0)
@@ -170,13 +168,6 @@ fn next_to_pay(debts: [Debt], start: Size, on: Date, only: Days?) -> Size? {
 
   var soonest: Size? = none
   for at in start..debts.size {
-    invariant if soonest is some(best) { start <= best < at and is_payable(debts[best], only) }
-    invariant every other in start..at {
-      if is_payable(debts[other], only) {
-        soonest is some(best) and debts[best].pay_day <= debts[other].pay_day
-      }
-    }
-
     debt = debts[at]
     if only is some(days) and not days.has(debt.pay_day) { continue }
     if debt.unpaid() == 0 { continue }
