@@ -27,8 +27,8 @@ The spec leaves these open. Each says what the service does until the owner deci
 6. No other employee sees my statement, or can tell anything about my pay, payments or returns from a
    reply. Only a clerk or an admin changes the records.
 7. No pay drops out of a report for want of a rule, and no pay run or receipt is entered twice.
-8. A later payslip never takes money that an earlier one needed when it arrived, unless that payment
-   names a later pay day.
+8. My money is never held for a pay day that's still to come while I'm already owed some at that
+   fund, unless the payment names that day.
 
 ## Other rules
 - Pay belongs to the period of its pay day. Payslips on one day reach the cap in the order that their
