@@ -19,6 +19,16 @@ test "a payslip keeps the fund that its employee had, until it's moved" {
   })
 }
 
+test "a void pay run's payslip can't be moved" {
+  with_two_workers((ann, _) => {
+    id = pay_run("r1", "2027-01-06", [(ann, "1000")]).int_at("id")
+    _ = admin().post("/pay-runs/{id}/void", `{"reason":"wrong hours"}`)
+    refusal = admin().put("/pay-runs/{id}/payslips/{ann}/fund", `{"fund_id":2}`)
+    expect refusal.status() == 409 and refusal.text_at("code") == "void"
+    expect admin().get("/pay-runs/{id}").int_at("payslips.0.fund_id") == 1
+  })
+}
+
 test "a pay run with a mistake is refused whole" {
   with_two_workers((ann, bo) => {
     expect pay_run("r", "2026-06-30", [(ann, "1")]).text_at("code") == "no_rules"

@@ -76,3 +76,15 @@ test "part of a line, a whole line or a whole receipt can be returned" {
     expect returned(id) == ["120.00", "60.00"]
   })
 }
+
+test "a void receipt's return can't be undone" {
+  with_two_workers((ann, bo) => {
+    id = receipt("a", "2027-01-07", [(ann, "120"), (bo, "60")]).int_at("id")
+    first = "/receipts/{id}/lines/1/return"
+    _ = admin().put(first, `{"returned_on":"2027-01-09","reason":"account closed"}`)
+    _ = admin().post("/receipts/{id}/void", `{"reason":"wrong day"}`)
+    refusal = admin().delete(first)
+    expect refusal.status() == 409 and refusal.text_at("code") == "void"
+    expect returned(id) == ["120.00", "0.00"]
+  })
+}
