@@ -111,5 +111,16 @@ pub Migrations is db.Schema {
           where starts_on <= pay_run.paid_on order by starts_on desc limit 1)
         """,
     ).ignorable(),
+    // A correction to a void record would reach no report, and would rewrite what was entered.
+    db_rules.on_update(
+      "void_payslip_is_final",
+      "payslip",
+      "(select void_reason is null from pay_run where id = new.pay_run_id)",
+    ).ignorable(),
+    db_rules.on_update(
+      "void_line_is_final",
+      "receipt_line",
+      "(select void_reason is null from receipt where id = new.receipt_id)",
+    ).ignorable(),
   ]
 }

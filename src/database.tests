@@ -48,3 +48,21 @@ test "the database refuses a repeated reference, and a return of more than was p
       == "saved"
   })
 }
+
+test "the database refuses a change to a void pay run's payslips or a void receipt's lines" {
+  with_two_workers((ann, _) => {
+    for reference in ["a", "b"] {
+      _ = pay_run(reference, "2027-01-06", [(ann, "1000")])
+      _ = receipt(reference, "2027-01-07", [(ann, "120")])
+    }
+
+    for path in ["/pay-runs/1/void", "/receipts/1/void"] {
+      _ = admin().post(path, `{"reason":"a mistake"}`)
+    }
+
+    expect write_directly("update payslip set fund_id = 2").contains("void_payslip_is_final")
+    expect write_directly("update receipt_line set amount = 1").contains("void_line_is_final")
+    expect write_directly("update payslip set fund_id = 2 where pay_run_id = 2") == "saved"
+    expect write_directly("update receipt_line set amount = 1 where receipt_id = 2") == "saved"
+  })
+}
