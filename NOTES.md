@@ -29,6 +29,8 @@ The spec leaves these open. Each says what the service does until the owner deci
 7. No pay drops out of a report for want of a rule, and no pay run or receipt is entered twice.
 8. My money is never held for a pay day that's still to come while I'm already owed some at that
    fund, unless the payment names that day.
+9. A void pay run or receipt stays as it was. Moving its payslip, or entering or undoing a return on
+   it, is refused.
 
 ## Other rules
 - Pay belongs to the period of its pay day. Payslips on one day reach the cap in the order that their
@@ -46,8 +48,7 @@ The spec leaves these open. Each says what the service does until the owner deci
   overpayment until then. A receipt or a return can't be dated after today.
 - References are compared exactly. A receipt's only has to be unique within its fund, and a void pay
   run's or receipt's may be used again.
-- A line's returned amount is its total so far, so a new one replaces the last. A void receipt can't
-  be returned.
+- A line's returned amount is its total so far, so a new one replaces the last.
 - An employee's own statement has no `pay_run_id`, `receipt_id` or `line`, since those count other
   workers' records too. A manager's copy of it has them.
 - A late payment's days overdue run to the last payment on that payslip.

@@ -100,6 +100,7 @@ These are checked as the service runs:
 - The database refuses any write that repeats a reference, returns more than was paid, or leaves a pay
   run with no rules, or with a kind of pay that they don't list. For that last one it goes by the list
   of kinds that's saved with the pay run, and making that list is only tested.
+- It also refuses an update to a void pay run's payslips or a void receipt's lines.
 - A report fails if a worker's payslips weren't read in the order that they were paid.
 
 The proofs start from the rows that were read, and stop before the reply is written. The rest is only

@@ -118,6 +118,9 @@ data NewFund is Json { fund_id: Int }
 // For when a fund has returned a payment, and it has to be paid to another.
 fn move_payslip(clerk: Clerk, edit tx: Tx, id: Int, employee_id: Int, new: NewFund) {
   funds.must_exist(edit tx, clerk, new.fund_id)
+  pay_run = error.found(tx.find<PayRun>(access.pay_runs_to_edit(clerk), id))
+  if pay_run.void_reason is not none { fail error.conflict("That pay run is void.", code: "void") }
+
   tx.must_change("""
     update {access.payslips_to_edit(clerk)} set fund_id = {new.fund_id}
     where pay_run_id = {id} and employee_id = {employee_id}

@@ -29,6 +29,22 @@ test "a void pay run's payslip can't be moved" {
   })
 }
 
+test "a move that races with voiding its pay run is either made first or refused" {
+  with_two_workers((ann, _) => {
+    id = pay_run("r1", "2027-01-06", [(ann, "1000")]).int_at("id")
+    statuses = simulate(only: [], () => tasks.map_index(2, who => {
+      if who == 0 {
+        return admin().post("/pay-runs/{id}/void", `{"reason":"no"}`).status()
+      }
+
+      admin().put("/pay-runs/{id}/payslips/{ann}/fund", `{"fund_id":2}`).status()
+    }))
+
+    fund_id = admin().get("/pay-runs/{id}").int_at("payslips.0.fund_id")
+    expect (statuses == [204, 204] and fund_id == 2) or (statuses == [204, 409] and fund_id == 1)
+  })
+}
+
 test "a pay run with a mistake is refused whole" {
   with_two_workers((ann, bo) => {
     expect pay_run("r", "2026-06-30", [(ann, "1")]).text_at("code") == "no_rules"

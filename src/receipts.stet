@@ -149,6 +149,7 @@ fn return_line(clerk: Clerk, edit tx: Tx, id: Int, line: Int, new: LineReturn) {
 
 // For a return that was entered by mistake. Money that's paid again is a new receipt.
 fn undo_return(clerk: Clerk, edit tx: Tx, id: Int, line: Int) {
+  _ = receipt_to_correct(edit tx, clerk, id)
   tx.must_change("""
     update {access.receipt_lines_to_edit(clerk)}
     set returned = 0, returned_on = null, return_reason = null
@@ -156,12 +157,15 @@ fn undo_return(clerk: Clerk, edit tx: Tx, id: Int, line: Int) {
     """)
 }
 
-fn check_can_return(edit tx: Tx, clerk: Clerk, id: Int, day: Date) {
+// A correction to a void receipt would be lost, while the one that replaced it stayed as it was.
+fn receipt_to_correct(edit tx: Tx, clerk: Clerk, id: Int) -> Receipt {
   receipt = error.found(tx.find<Receipt>(access.receipts_to_edit(clerk), id))
-
-  // The return would be lost here, while the receipt that replaced this one counted as paid.
   if receipt.void_reason is not none { fail error.conflict("That receipt is void.", code: "void") }
+  receipt
+}
 
+fn check_can_return(edit tx: Tx, clerk: Clerk, id: Int, day: Date) {
+  receipt = receipt_to_correct(edit tx, clerk, id)
   check_has_happened(day)
   if day < receipt.received_on {
     fail error.new(422, "That's before the fund received it.", code: "before_receipt")
