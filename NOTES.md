@@ -3,6 +3,12 @@
 ## Open questions
 The spec leaves these open. Each says what the service does until the owner decides.
 
+- **Should a receipt that's entered again keep the void one's returns?** It doesn't. Until the clerk
+  enters them again, money that was returned counts as paid, and nothing warns of it. The service
+  could instead refuse to void a receipt that has returns, or have a correction that carries them over.
+- **Should a pay run that's entered again keep the void one's funds?** It doesn't. A payslip that names
+  no `fund_id` takes its worker's present fund. So someone who has since changed funds shows as short
+  at the new one, and overpaid at the old.
 - **Does money at the wrong fund count?** No. It shows as overpaid at that fund, and the right fund
   stays short, until the clerk moves the payslip to the fund that took the money. One payslip can't
   be split between funds.
@@ -11,6 +17,9 @@ The spec leaves these open. Each says what the service does until the owner deci
   come, in the order that they fall due. It's then held for later ones in the order of their pay days,
   with no time limit. So if payments name no pay days, one that's missed makes the later ones late
   until it's made up.
+- **Should payments that arrive on one day be matched together?** They're matched one at a time, in the
+  order that they were entered. If two name overlapping pay days, that order can decide which payslip
+  is left short, and one of them may go to an older debt that neither names.
 - **Did a payment count before it was returned?** No, not even in a report as of an earlier day.
 - **Can earnings be negative?** No. To take pay back, void the pay run and enter it again.
 - **Are the ATO's charge, its interest, or a longer deadline for a new worker wanted?** None is

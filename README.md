@@ -62,6 +62,8 @@ Amounts are JSON numbers of dollars, with up to two places. A write may have an 
 - **Rules.** A `cap` is optional, and is `per` month, quarter or financial_year. A deadline counts
   `calendar_days` or `business_days` after `pay_day`, `month_end` or `quarter_end`. With
   `"moves_to_business_day": true`, one that falls on a weekend or a holiday moves to the next.
+- **Entering a record again.** Nothing carries over from the void one. Give each payslip the `fund_id`
+  that it had, and enter a receipt's returns again, or that money counts as paid.
 - **Reports** take `as_of` (today by default), `from` and `to` (pay days), and `fund_id`. A manager's
   also take `employee_id`. Each splits `owed` into `paid_on_time`, `paid_late`, `short` and
   `not_yet_due`. Overpayments are listed apart.
