@@ -84,8 +84,8 @@ would fail that request.
   What's unpaid is short from the day after its deadline.
 - At each fund, the ledger's paid amounts and overpayments add up to what that fund had received for
   that worker by `as_of`, less all that it has returned. So nobody else's money pays their debts.
-- While a worker has an unpaid payslip at a fund, nothing is overpaid there except money that's held
-  for a payslip after `as_of`, and no more of that than the payments that name a later pay day.
+- Nothing is overpaid at a fund while the worker has an unpaid payslip there, unless they also have one
+  there after `as_of`. Even then, it's no more than their payments that name a pay day after `as_of`.
 - No more is called on time for the deadlines up to a day than had arrived by that day, and no more is
   called late for the deadlines from a day on than arrived after it.
 - A payslip's `last_paid_on` is a day on which its fund received money for that worker and kept some.
@@ -107,7 +107,8 @@ These are checked as the service runs:
 
 The proofs start from the rows that were read, and stop before the reply is written. The rest is only
 tested:
-- Counting to a deadline, and the rest of which debt a payment pays first.
+- Counting to a deadline, and the order in which a payment pays the debts, apart from that limit on
+  overpayments.
 - Saving, correcting and reading the records, and giving each payslip its pay run's rules.
 - Passing each worker's ledger to the totals and the ranking, a ranked list's `count`, `amount`,
   `days_overdue` and `next`, and writing the replies. test/model.py enters and corrects two years of
