@@ -1,7 +1,10 @@
 // Tests of fixing a pay run or a receipt that was entered wrongly.
-import json
+import json { Json }
 import keys
-import server/scenarios
+import server/scenarios { Reply }
+import ./figures { Figures }
+import ./ledger { Overpayment }
+import ./money { Aud }
 import ./scene { admin, new_employee, new_fund, pay_run, receipt }
 
 with scenarios, Keys, keys.KeyChecks = scene.test_keys()
@@ -46,5 +49,84 @@ test "voiding a receipt and entering it again doesn't make a returned payment co
     _ = admin().post("/receipts/1/void", `{"reason":"a typo"}`)
     _ = receipt("W-1", "2026-07-10", [(ann, "360"), (bob, "240")])
     expect shortfalls().has("Ann 360.00 at A")
+  })
+}
+
+// These are small, so that a return is often all of its line, or more.
+type Dollars = Int where 1 <= it <= 4
+type Worker = Int where 1 <= it <= 2
+
+data Redone { for_ann: Dollars, for_bob: Dollars, is_bob_first: Bool, is_at_b: Bool }
+
+type ReceiptStep = send_back(Worker, Dollars?) | undo(Worker) | enter_again(Redone)
+type ReceiptSteps = List<ReceiptStep> where it.size <= 10
+
+// What a worker's line is for, and how much of that the fund has sent back.
+data Held { worker: Worker, dollars: Int, returned: Int = 0 }
+
+fn Redone.lines(self) -> List<Held> {
+  lines: List<Held> = [
+    Held { worker: ann, dollars: @for_ann },
+    Held { worker: bob, dollars: @for_bob },
+  ]
+  if @is_bob_first { lines.reversed() } else { lines }
+}
+
+// Returns the lines with the returns that the old ones had, whatever the service made of them.
+fn Redone.in_place_of(self, before: [Held]) -> List<Held> {
+  @lines().map(line => {
+    was = before.first_where(each => each.worker == line.worker) else panic("each has a line")
+    Held { ..line, returned: if was.returned == was.dollars { line.dollars } else { was.returned } }
+  })
+}
+
+fn Redone.send(self, reference: Str) -> Reply {
+  amounts = @lines().map(line => "{line.dollars}")
+  lines = List.filled_by(2, at => (Int(@lines()[at].worker), amounts[at][..]))
+  receipt(reference, "2026-07-10", lines, fund_id: if @is_at_b { 2 } else { 1 })
+}
+
+// All that's counted as paid or as overpaid for the worker, at any fund.
+fn counted_for(worker: Int) -> Aud {
+  report = json.decode<Totals>(admin().get("/totals?employee_id={worker}").body)
+  report.total.paid_on_time + report.total.paid_late + report.overpayments.sum(each => each.amount)
+}
+
+data Totals is Json { total: Figures, overpayments: List<Overpayment> }
+
+test "however a receipt is redone, money that came back isn't counted until its return is undone" (
+  first: Redone,
+  steps: ReceiptSteps,
+) {
+  set_time_limit(5m)
+  with_july(() => {
+    _ = admin().delete("/receipts/1/lines/1/return")
+    _ = admin().post("/receipts/1/void", `{"reason":"a fresh start"}`)
+    var id = first.send("first").int_at("id"), held = first.lines()
+    for number, step in steps {
+      match step {
+        :send_back(worker, part) => {
+          at = held.find_where(line => line.worker == worker) else panic("each has a line")
+          held[at].returned = min(part else held[at].dollars, held[at].dollars)
+          body = in_full.replace("}", ",\"amount\":{held[at].returned}}")
+          expect admin().put("/receipts/{id}/lines/{at + 1}/return", body).status() == 204
+        }
+        :undo(worker) => {
+          at = held.find_where(line => line.worker == worker) else panic("each has a line")
+          held[at].returned = 0
+          expect admin().delete("/receipts/{id}/lines/{at + 1}/return").status() == 204
+        }
+        :enter_again(redone) => {
+          if admin().post("/receipts/{id}/void", `{"reason":"a typo"}`).status() == 204 {
+            id = redone.send("r{number}").int_at("id")
+            held = redone.in_place_of(held)
+          }
+        }
+      }
+
+      for line in held {
+        expect counted_for(line.worker) == Aud(line.dollars - line.returned)
+      }
+    }
   })
 }
