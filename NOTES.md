@@ -3,9 +3,6 @@
 ## Open questions
 The spec leaves these open. Each says what the service does until the owner decides.
 
-- **Should a receipt that's entered again keep the void one's returns?** It doesn't. Until the clerk
-  enters them again, money that was returned counts as paid, and nothing warns of it. The service
-  could instead refuse to void a receipt that has returns, or have a correction that carries them over.
 - **Should a pay run that's entered again keep the void one's funds?** It doesn't. A payslip that names
   no `fund_id` takes its worker's present fund. So someone who has since changed funds shows as short
   at the new one, and overpaid at the old.
@@ -29,7 +26,7 @@ The spec leaves these open. Each says what the service does until the owner deci
 1. I'm owed the rate on my eligible earnings, and nothing on those above the cap, even when the cap
    falls partway through a payslip.
 2. Someone else's overpayment never hides my shortfall.
-3. A payment that was returned counts as unpaid.
+3. A payment that was returned counts as unpaid, until a clerk undoes or drops the return.
 4. Money that arrived after the deadline is never called on time, and no cent is counted twice or
    lost.
 5. Totals by fund, by employee and by period agree to the cent.

@@ -53,7 +53,7 @@ Amounts are JSON numbers of dollars, with up to two places. A write may have an 
 | | `PUT`, `DELETE /rules/:starts_on` | They apply to pay days from then until the next rules start |
 | | `PUT`, `DELETE /holidays/:day` | A weekday that isn't a business day |
 | | `POST /pay-runs`, `POST /receipts` | A payslip may name a `fund_id`. A line's `for_pay_days` is optional |
-| | `POST /pay-runs/:id/void`, `POST /receipts/:id/void` | `{reason}`. To correct one, void it and enter it again |
+| | `POST /pay-runs/:id/void`, `POST /receipts/:id/void` | `{reason}`. A receipt that has a return gets 409 `has_returns`, unless the body has `"drop_returns": true` |
 | | `PUT /pay-runs/:id/payslips/:employee_id/fund` | `{fund_id}`. Moves a payslip's debt to another fund |
 | | `PUT /receipts/:id/return` | `{returned_on, reason}`. The whole receipt came back |
 | | `PUT`, `DELETE /receipts/:id/lines/:line/return` | The same for one line, counted from 1. An `amount` makes it partial |

@@ -11,8 +11,6 @@ pub data Added is Json, Row { id: Int }
 // Reads a list's `after` and `limit` from the query string.
 pub type Paging = owned.Wanted<1000>
 
-pub data Voiding is Json { reason: Name }
-
 // For a request or a reply that has a line for every worker.
 pub const bulk = http.Options { max_body: 10 << 20, cpu: 5s }
 

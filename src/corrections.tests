@@ -1,6 +1,7 @@
 // Tests of fixing a pay run or a receipt that was entered wrongly.
 import json { Json }
 import keys
+import tasks
 import server/scenarios { Reply }
 import ./figures { Figures }
 import ./ledger { Overpayment }
@@ -49,6 +50,41 @@ test "voiding a receipt and entering it again doesn't make a returned payment co
     _ = admin().post("/receipts/1/void", `{"reason":"a typo"}`)
     _ = receipt("W-1", "2026-07-10", [(ann, "360"), (bob, "240")])
     expect shortfalls().has("Ann 360.00 at A")
+  })
+}
+
+test "a receipt that has a return is only voided if the clerk drops its returns" {
+  with_july(() => {
+    for body in [`{"reason":"a typo"}`, `{"reason":"a typo","drop_returns":false}`] {
+      refusal = admin().post("/receipts/1/void", body)
+      expect refusal.status() == 409 and refusal.text_at("code") == "has_returns"
+      expect refusal.text_at("error").contains("POST /receipts/1/correction")
+      expect shortfalls() == ["Ann 360.00 at A", "Bob 36.00 at A"]
+    }
+
+    dropping = `{"reason":"never sent","drop_returns":true}`
+    expect admin().post("/receipts/1/void", dropping).status() == 204
+    expect shortfalls() == ["Ann 360.00 at A", "Bob 240.00 at A"]
+
+    expect admin().post("/receipts/1/void", `{"reason":"again"}`).status() == 204
+    expect admin().get("/receipts/1").text_at("receipt.void_reason") == "never sent"
+    expect admin().post("/receipts/2/void", dropping).status() == 404
+    expect admin().post("/pay-runs/1/void", dropping).status() == 400
+  })
+}
+
+test "a return that races with voiding its receipt either stops the void or is refused" {
+  with_july(() => {
+    _ = admin().delete("/receipts/1/lines/1/return")
+    statuses = simulate(only: [], () => tasks.map_index(2, who => {
+      if who == 0 {
+        return admin().post("/receipts/1/void", `{"reason":"a typo"}`).status()
+      }
+
+      admin().put("/receipts/1/lines/2/return", in_full).status()
+    }))
+
+    expect statuses.sorted() == [204, 409]
   })
 }
 

@@ -8,7 +8,7 @@ import server/db { Page, Tx }
 import server/http { Created }
 import server/verbs { Verbs }
 import ./access { Clerk, Manager }
-import ./api { Added, Name, Paging, Voiding }
+import ./api { Added, Name, Paging }
 import ./calendar { Day }
 import ./employees
 import ./funds
@@ -104,6 +104,8 @@ fn show_pay_run(manager: Manager, edit tx: Tx, id: Int) -> WholePayRun {
 
   WholePayRun { pay_run, payslips }
 }
+
+data Voiding is Json { reason: Name }
 
 // Voiding it again keeps the first reason.
 fn void_pay_run(clerk: Clerk, edit tx: Tx, id: Int, voiding: Voiding) {

@@ -8,7 +8,7 @@ import server/db { Page, Tx }
 import server/http { Created }
 import server/verbs { Verbs }
 import ./access { Clerk, Manager }
-import ./api { Added, Name, Paging, Voiding }
+import ./api { Added, Name, Paging }
 import ./calendar { Day, Days }
 import ./employees
 import ./funds
@@ -103,12 +103,32 @@ fn show_receipt(manager: Manager, edit tx: Tx, id: Int) -> WholeReceipt {
   WholeReceipt { receipt, lines }
 }
 
+data ReceiptVoiding is Json { reason: Name, drop_returns: Bool = false }
+
 // Voiding it again keeps the first reason.
-fn void_receipt(clerk: Clerk, edit tx: Tx, id: Int, voiding: Voiding) {
-  tx.must_change("""
-    update {access.receipts_to_edit(clerk)}
-    set void_reason = coalesce(void_reason, {voiding.reason}) where id = {id}
-    """)
+fn void_receipt(clerk: Clerk, edit tx: Tx, id: Int, voiding: ReceiptVoiding) {
+  receipt = error.found(tx.find<Receipt>(access.receipts_to_edit(clerk), id))
+  if receipt.void_reason is not none { return }
+  if not voiding.drop_returns and has_returns(edit tx, clerk, id) {
+    fail error.conflict(
+      "That receipt has returns. POST /receipts/{id}/correction keeps them, and drop_returns voids it without them.",
+      code: "has_returns",
+    )
+  }
+
+  make_void(edit tx, clerk, id, voiding.reason)
+}
+
+fn has_returns(edit tx: Tx, clerk: Clerk, id: Int) -> Bool {
+  lines = access.receipt_lines_to_edit(clerk)
+  tx.one<Int>("select line from {lines} where receipt_id = {id} and returned > 0 limit 1")
+    is not none
+}
+
+fn make_void(edit tx: Tx, clerk: Clerk, id: Int, reason: Name) {
+  tx.must_change(
+    "update {access.receipts_to_edit(clerk)} set void_reason = {reason} where id = {id}"
+  )
 }
 
 // ## Returns

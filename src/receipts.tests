@@ -82,7 +82,7 @@ test "a void receipt's return can't be undone" {
     id = receipt("a", "2027-01-07", [(ann, "120"), (bo, "60")]).int_at("id")
     first = "/receipts/{id}/lines/1/return"
     _ = admin().put(first, `{"returned_on":"2027-01-09","reason":"account closed"}`)
-    _ = admin().post("/receipts/{id}/void", `{"reason":"wrong day"}`)
+    _ = admin().post("/receipts/{id}/void", `{"reason":"wrong day","drop_returns":true}`)
     refusal = admin().delete(first)
     expect refusal.status() == 409 and refusal.text_at("code") == "void"
     expect returned(id) == ["120.00", "0.00"]

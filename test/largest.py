@@ -45,8 +45,8 @@ def check_largest_requests(employees):
 
     timed("PUT", f"/receipts/{receipt['id']}/return", {"returned_on": "2001-01-05", "reason": "no"})
     assert timed("GET", "/shortfalls")["amount"] == len(payslips) * 12 * MOST
-    for path in [f"/pay-runs/{run['id']}", f"/receipts/{receipt['id']}"]:
-        call("POST", f"{path}/void", {"reason": "a test"})
+    call("POST", f"/pay-runs/{run['id']}/void", {"reason": "a test"})
+    timed("POST", f"/receipts/{receipt['id']}/void", {"reason": "a test", "drop_returns": True})
 
 
 def check_long_history(employees):

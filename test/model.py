@@ -146,12 +146,12 @@ def change_a_return(reason):
         call("PUT", f"/receipts/{receipt['id']}/return", body)
 
 
-def void_some(path, records):
+def void_some(path, records, **options):
     """Returns the payslips or lines of the others."""
     for record, _ in rng.sample(records, len(records) // 10):
         record["void_reason"] = "a mistake"
         for reason in ["a mistake", "again"]:
-            call("POST", f"{path}/{record['id']}/void", {"reason": reason})
+            call("POST", f"{path}/{record['id']}/void", {"reason": reason, **options})
     return [part for record, parts in records if "void_reason" not in record for part in parts]
 
 
@@ -372,7 +372,7 @@ with running():
         change_a_return(f"reason {number}")
 
     payslips = sorted(void_some("/pay-runs", pay_runs), key=lambda slip: (slip["day"], slip["run"]))
-    payments = sorted(void_some("/receipts", receipts), key=lambda payment: payment["day"])
+    payments = sorted(void_some("/receipts", receipts, drop_returns=True), key=lambda payment: payment["day"])
     compare_records()
     assess(payslips, rules, holidays)
 
