@@ -26,7 +26,8 @@ The spec leaves these open. Each says what the service does until the owner deci
 1. I'm owed the rate on my eligible earnings, and nothing on those above the cap, even when the cap
    falls partway through a payslip.
 2. Someone else's overpayment never hides my shortfall.
-3. A payment that was returned counts as unpaid, until a clerk undoes or drops the return.
+3. A payment that was returned counts as unpaid, however often its receipt is corrected, until a
+   clerk undoes or drops the return.
 4. Money that arrived after the deadline is never called on time, and no cent is counted twice or
    lost.
 5. Totals by fund, by employee and by period agree to the cent.
@@ -35,8 +36,9 @@ The spec leaves these open. Each says what the service does until the owner deci
 7. No pay drops out of a report for want of a rule, and no pay run or receipt is entered twice.
 8. My money is never held for a pay day that's still to come while I'm already owed some at that
    fund, unless the payment names that day.
-9. A void pay run or receipt stays as it was. Moving its payslip, or entering or undoing a return on
-   it, is refused.
+9. A void pay run or receipt stays as it was. Correcting it, moving its payslip, or entering or
+   undoing a return on it, is refused.
+10. A correction happens whole or not at all. No report counts both records, or neither.
 
 ## Other rules
 - Pay belongs to the period of its pay day. Payslips on one day reach the cap in the order that their

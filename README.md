@@ -53,6 +53,7 @@ Amounts are JSON numbers of dollars, with up to two places. A write may have an 
 | | `PUT`, `DELETE /rules/:starts_on` | They apply to pay days from then until the next rules start |
 | | `PUT`, `DELETE /holidays/:day` | A weekday that isn't a business day |
 | | `POST /pay-runs`, `POST /receipts` | A payslip may name a `fund_id`. A line's `for_pay_days` is optional |
+| | `POST /receipts/:id/correction` | The whole body of a new record, and a `reason` |
 | | `POST /pay-runs/:id/void`, `POST /receipts/:id/void` | `{reason}`. A receipt that has a return gets 409 `has_returns`, unless the body has `"drop_returns": true` |
 | | `PUT /pay-runs/:id/payslips/:employee_id/fund` | `{fund_id}`. Moves a payslip's debt to another fund |
 | | `PUT /receipts/:id/return` | `{returned_on, reason}`. The whole receipt came back |
@@ -62,8 +63,18 @@ Amounts are JSON numbers of dollars, with up to two places. A write may have an 
 - **Rules.** A `cap` is optional, and is `per` month, quarter or financial_year. A deadline counts
   `calendar_days` or `business_days` after `pay_day`, `month_end` or `quarter_end`. With
   `"moves_to_business_day": true`, one that falls on a weekend or a holiday moves to the next.
-- **Entering a record again.** Nothing carries over from the void one. Give each payslip the `fund_id`
-  that it had, and enter a receipt's returns again, or that money counts as paid.
+- **To fix a record, send a correction.** In one step it voids the old record with your `reason`,
+  enters the new one, and answers 201 with its id. It's checked like any new record, but may keep the
+  old reference. One that's already void gets 409 `void`.
+- **A corrected receipt keeps its returns,** with their days and reasons. A worker's first line matches
+  their first in the new receipt, and so on. A line that was returned in full stays so, whatever its
+  new amount, and a partial return keeps its amount. It gets 422 if a worker who has a return would
+  have a different number of lines (`return_unmatched`), a partial return is more than its line's new
+  amount (`more_than_paid`), or `received_on` is after a return's day (`before_receipt`). If the
+  return is what's wrong, undo it first.
+- **A plain void carries nothing over.** It's for a record that shouldn't be there at all. If you enter
+  that record again, it has no returns, takes each worker's present fund, and is last in the order of
+  entry.
 - **Reports** take `as_of` (today by default), `from` and `to` (pay days), and `fund_id`. A manager's
   also take `employee_id`. Each splits `owed` into `paid_on_time`, `paid_late`, `short` and
   `not_yet_due`. Overpayments are listed apart.

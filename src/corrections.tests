@@ -43,6 +43,12 @@ fn shortfalls() -> List<Text> {
   })
 }
 
+data Totals is Json { total: Figures, overpayments: List<Overpayment> }
+
+fn totals_for(worker: Int) -> Totals {
+  json.decode<Totals>(admin().get("/totals?as_of=2026-08-01&employee_id={worker}").body)
+}
+
 // ## Receipts
 
 test "voiding a receipt and entering it again doesn't make a returned payment count as paid" {
@@ -88,13 +94,144 @@ test "a return that races with voiding its receipt either stops the void or is r
   })
 }
 
+test "a corrected receipt keeps its returns, and the old one stays on record" {
+  with_july(() => {
+    old_lines = admin().get("/receipts/1").json_at("lines")
+    corrected = receipt("W-1", "2026-07-10", [(bob, "240"), (ann, "360")], corrects: 1)
+    expect corrected.status() == 201 and corrected.int_at("id") == 2
+    expect totals_for(bob).total == Figures { owed: 240, paid_on_time: 240 }
+    expect shortfalls() == ["Ann 360.00 at A"]
+    expect admin().get("/shortfalls?as_of=2026-08-01").int_at("items.0.days_overdue") == 17
+
+    new = admin().get("/receipts/2")
+    expect new.json_at("lines.0.returned") == "0.00" and new.json_at("lines.1.returned") == "360.00"
+    expect new.text_at("lines.1.returned_on") == "2026-07-13"
+    expect new.text_at("lines.1.return_reason") == "account closed"
+
+    void = admin().get("/receipts/1")
+    expect void.text_at("receipt.void_reason") == "a typo" and void.json_at("lines") == old_lines
+    again = receipt("W-3", "2026-07-10", [(ann, "360")], corrects: 1)
+    expect again.status() == 409 and again.text_at("code") == "void"
+  })
+}
+
+test "a line that was returned in full stays so, whatever its new amount" {
+  with_july(() => {
+    expect receipt("W-2", "2026-07-10", [(ann, "400"), (bob, "204")], corrects: 1).status() == 201
+    expect totals_for(ann) == Totals { total: Figures { owed: 360, short: 360 }, overpayments: [] }
+  })
+}
+
+test "a partial return keeps its amount, which its line has to cover" {
+  with_july(() => {
+    _ = admin().put("/receipts/1/lines/1/return", in_full.replace("}", `,"amount":100}`))
+    refusal = receipt("W-2", "2026-07-10", [(ann, "90"), (bob, "204")], corrects: 1)
+    expect refusal.status() == 422 and refusal.text_at("code") == "more_than_paid"
+    expect receipt("W-2", "2026-07-10", [(ann, "400"), (bob, "204")], corrects: 1).status() == 201
+    expect totals_for(ann).total == Figures { owed: 360, paid_on_time: 300, short: 60 }
+  })
+}
+
+test "a worker's lines are matched in order, and those with no return are free to change" {
+  with_july(() => {
+    _ = receipt("W-2", "2026-07-10", [(ann, "10"), (bob, "20"), (ann, "30"), (ann, "40")])
+    _ = admin().put("/receipts/2/lines/3/return", in_full)
+    lines: List<(Int, Str)> = [(bob, "1"), (bob, "2"), (ann, "40"), (ann, "10"), (ann, "30")]
+    id = receipt("W-2", "2026-07-13", lines, fund_id: 2, corrects: 2).int_at("id")
+    shown = admin().get("/receipts/{id}")
+    expect List.filled_by(5, at => shown.json_at("lines.{at}.returned"))
+      == ["0.00", "0.00", "0.00", "10.00", "0.00"]
+  })
+}
+
+test "a receipt's correction that's refused changes nothing" {
+  with_july(() => {
+    _ = receipt("taken", "2026-07-10", [(bob, "1")], fund_id: 2)
+    listed = admin().get("/receipts").body
+    same: List<(Int, Str)> = [(ann, "360"), (bob, "204")]
+    refusals = [
+      receipt("W-1", "2026-07-10", [(bob, "204")], corrects: 1),
+      receipt("W-1", "2026-07-10", [(ann, "180"), (ann, "180"), (bob, "204")], corrects: 1),
+      receipt("W-1", "2026-07-14", same, corrects: 1),
+      receipt("W-1", "2027-03-02", same, corrects: 1),
+      receipt("W-1", "2026-07-10", same, fund_id: 3, corrects: 1),
+      receipt("W-1", "2026-07-10", [(ann, "360"), (9, "204")], corrects: 1),
+      receipt("taken", "2026-07-10", same, fund_id: 2, corrects: 1),
+    ]
+    expect refusals.map(each => "{each.status()} {each.text_at("code")}") == [
+      "422 return_unmatched",
+      "422 return_unmatched",
+      "422 before_receipt",
+      "422 future_day",
+      "422 unknown_fund",
+      "422 unknown_employee",
+      "409 reference_taken",
+    ]
+
+    expect receipt("W-1", "2026-07-10", same, corrects: 9).status() == 404
+    body = """
+      \{"reason": "a typo", "fund_id": 1, "reference": "W-1", "received_on": "2026-07-10",
+       "lines": [\{"employee_id": 1, "amount": 360}]}
+      """
+    path = "/receipts/1/correction"
+    expect scene.new_account("manager", :manager).post(path, body).status() == 403
+    expect admin().post(path, body.replace("360", "0")).text_at("field") == "lines[0].amount"
+    expect admin().post(path, body.replace(`"reason": "a typo",`, "")).text_at("field") == "reason"
+    expect admin().post(path, body.replace(`"reason"`, `"why": 1, "reason"`)).status() == 400
+
+    expect admin().get("/receipts").body == listed
+    expect shortfalls() == ["Ann 360.00 at A", "Bob 36.00 at A"]
+  })
+}
+
+fn receipts_not_void() -> Int {
+  listed = admin().get("/receipts")
+  List
+    .filled_by(listed.int_at("items.size"), at => listed.json_at("items.{at}"))
+    .count(each => not each.contains("void_reason"))
+}
+
+test "of two corrections of a receipt at once, one is made, and a report counts just one receipt" {
+  with_july(() => {
+    outcomes = simulate(only: [], () => tasks.map_index(3, who => {
+      if who == 2 { return "{totals_for(bob).total.short}" }
+      reply = receipt("W-{who + 2}", "2026-07-10", [(ann, "360"), (bob, "210")], corrects: 1)
+      if reply.status() == 201 { "201" } else { "{reply.status()} {reply.text_at("code")}" }
+    }))
+
+    expect outcomes[..2].sorted() == ["201", "409 void"] and outcomes[2] is "36.00" | "30.00"
+    expect receipts_not_void() == 1 and shortfalls() == ["Ann 360.00 at A", "Bob 30.00 at A"]
+  })
+}
+
+test "a return that races with a correction is either carried over or refused" {
+  with_july(() => {
+    replies = simulate(only: [], () => tasks.map_index(2, who => {
+      if who == 0 { return admin().put("/receipts/1/lines/2/return", in_full) }
+      receipt("W-1", "2026-07-10", [(bob, "240"), (ann, "360")], corrects: 1)
+    }))
+
+    expect replies[1].status() == 201
+    if replies[0].status() == 204 {
+      expect shortfalls() == ["Ann 360.00 at A", "Bob 240.00 at A"]
+    } else {
+      expect replies[0].text_at("code") == "void" and shortfalls() == ["Ann 360.00 at A"]
+    }
+  })
+}
+
 // These are small, so that a return is often all of its line, or more.
 type Dollars = Int where 1 <= it <= 4
 type Worker = Int where 1 <= it <= 2
 
 data Redone { for_ann: Dollars, for_bob: Dollars, is_bob_first: Bool, is_at_b: Bool }
 
-type ReceiptStep = send_back(Worker, Dollars?) | undo(Worker) | enter_again(Redone)
+type ReceiptStep =
+  | send_back(Worker, Dollars?)
+  | undo(Worker)
+  | enter_again(Redone)
+  | correct(Redone)
+
 type ReceiptSteps = List<ReceiptStep> where it.size <= 10
 
 // What a worker's line is for, and how much of that the fund has sent back.
@@ -116,19 +253,17 @@ fn Redone.in_place_of(self, before: [Held]) -> List<Held> {
   })
 }
 
-fn Redone.send(self, reference: Str) -> Reply {
+fn Redone.send(self, reference: Str, corrects: Int? = none) -> Reply {
   amounts = @lines().map(line => "{line.dollars}")
   lines = List.filled_by(2, at => (Int(@lines()[at].worker), amounts[at][..]))
-  receipt(reference, "2026-07-10", lines, fund_id: if @is_at_b { 2 } else { 1 })
+  receipt(reference, "2026-07-10", lines, fund_id: if @is_at_b { 2 } else { 1 }, corrects: corrects)
 }
 
 // All that's counted as paid or as overpaid for the worker, at any fund.
 fn counted_for(worker: Int) -> Aud {
-  report = json.decode<Totals>(admin().get("/totals?employee_id={worker}").body)
+  report = totals_for(worker)
   report.total.paid_on_time + report.total.paid_late + report.overpayments.sum(each => each.amount)
 }
-
-data Totals is Json { total: Figures, overpayments: List<Overpayment> }
 
 test "however a receipt is redone, money that came back isn't counted until its return is undone" (
   first: Redone,
@@ -155,6 +290,15 @@ test "however a receipt is redone, money that came back isn't counted until its 
         :enter_again(redone) => {
           if admin().post("/receipts/{id}/void", `{"reason":"a typo"}`).status() == 204 {
             id = redone.send("r{number}").int_at("id")
+            held = redone.in_place_of(held)
+          }
+        }
+        :correct(redone) => {
+          reply = redone.send("r{number}", corrects: id)
+          if redone.in_place_of(held).any(line => line.returned > line.dollars) {
+            expect reply.text_at("code") == "more_than_paid"
+          } else {
+            id = reply.int_at("id")
             held = redone.in_place_of(held)
           }
         }

@@ -1,18 +1,20 @@
-// What funds have received, and what they've sent back. Like a pay run, a wrong receipt is voided
-// and entered again.
+// What funds have received, and what they've sent back. Like a pay run, a wrong receipt is voided,
+// and a correction enters another in its place.
 import error
+import format { Flat }
 import json { Json }
 import sql { Row }
 import time { Date }
 import server/db { Page, Tx }
 import server/http { Created }
 import server/verbs { Verbs }
-import ./access { Clerk, Manager }
+import ./access { Clerk, Manager, ReceiptLines }
 import ./api { Added, Name, Paging }
 import ./calendar { Day, Days }
 import ./employees
 import ./funds
 import ./money { Amount }
+import ./returns
 import ./today
 
 pub fn add_routes(edit router: http.Router<Text>) {
@@ -23,6 +25,7 @@ pub fn add_routes(edit router: http.Router<Text>) {
   router.change("DELETE /receipts/:id/lines/:line/return", undo_return)
   router.with(api.bulk, group => {
     group.change("POST /receipts", add_receipt)
+    group.change("POST /receipts/:id/correction", correct_receipt)
     group.query("GET /receipts/:id", show_receipt)
   })
 }
@@ -48,6 +51,19 @@ pub data Line is Json, Row {
 }
 
 fn add_receipt(clerk: Clerk, edit tx: Tx, new: NewReceipt) -> Created<Added> {
+  Created(enter(edit tx, clerk, new))
+}
+
+data Correction is Json { receipt: Flat<NewReceipt>, reason: Name }
+
+// The old one is voided first, which frees its reference. A refusal undoes that.
+fn correct_receipt(clerk: Clerk, edit tx: Tx, id: Int, new: Correction) -> Created<Added> {
+  _ = receipt_to_correct(edit tx, clerk, id)
+  make_void(edit tx, clerk, id, new.reason)
+  Created(enter(edit tx, clerk, new.receipt.value, in_place_of: id))
+}
+
+fn enter(edit tx: Tx, clerk: Clerk, new: NewReceipt, in_place_of: Int? = none) -> Added {
   check_has_happened(new.received_on)
   funds.must_exist(edit tx, clerk, new.fund_id)
   _ = employees.funds_of(edit tx, clerk, new.lines.map(line => line.employee_id))
@@ -62,7 +78,7 @@ fn add_receipt(clerk: Clerk, edit tx: Tx, new: NewReceipt) -> Created<Added> {
       code: "reference_taken",
     )
 
-  rows = List.filled_by(new.lines.size, at => Line {
+  var rows = List.filled_by(new.lines.size, at => Line {
     receipt_id: added.id,
     line: at + 1,
     employee_id: new.lines[at].employee_id,
@@ -71,8 +87,13 @@ fn add_receipt(clerk: Clerk, edit tx: Tx, new: NewReceipt) -> Created<Added> {
     last_pay_day: new.lines[at].for_pay_days?.to,
   })
 
-  _ = tx.insert_all(access.receipt_lines_to_edit(clerk), rows)
-  Created(added)
+  lines = access.receipt_lines_to_edit(clerk)
+  if in_place_of is some(id) {
+    returns.carry_over(read_lines(edit tx, lines.read_only(), id), edit rows, new.received_on)
+  }
+
+  _ = tx.insert_all(lines, rows)
+  added
 }
 
 fn check_has_happened(day: Date) {
@@ -97,10 +118,11 @@ data WholeReceipt is Json { receipt: Receipt, lines: List<Line> }
 
 fn show_receipt(manager: Manager, edit tx: Tx, id: Int) -> WholeReceipt {
   receipt = error.found(tx.find<Receipt>(access.receipts(manager), id))
-  lines = tx.all<Line>(
-    "select * from {access.receipt_lines(manager)} where receipt_id = {id} order by line"
-  )
-  WholeReceipt { receipt, lines }
+  WholeReceipt { receipt, lines: read_lines(edit tx, access.receipt_lines(manager), id) }
+}
+
+fn read_lines(edit tx: Tx, lines: sql.Rows<ReceiptLines>, id: Int) -> List<Line> {
+  tx.all<Line>("select * from {lines} where receipt_id = {id} order by line")
 }
 
 data ReceiptVoiding is Json { reason: Name, drop_returns: Bool = false }
@@ -111,7 +133,7 @@ fn void_receipt(clerk: Clerk, edit tx: Tx, id: Int, voiding: ReceiptVoiding) {
   if receipt.void_reason is not none { return }
   if not voiding.drop_returns and has_returns(edit tx, clerk, id) {
     fail error.conflict(
-      "That receipt has returns. POST /receipts/{id}/correction keeps them, and drop_returns voids it without them.",
+      "That receipt has returns. To keep them, POST /receipts/{id}/correction. Or set drop_returns.",
       code: "has_returns",
     )
   }

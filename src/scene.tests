@@ -74,6 +74,7 @@ pub fn receipt(
   lines: [(Int, Str)],
   fund_id: Int = 1,
   for_pay_days: (Str, Str)? = none,
+  corrects: Int? = none,
 ) -> Reply {
   days = for_pay_days.map(((from, to)) => json.object().put("from", from).put("to", to).finish())
   written = lines.map(((id, amount)) => {
@@ -82,5 +83,11 @@ pub fn receipt(
   })
 
   body = json.object().put("fund_id", fund_id).put("reference", reference).put("received_on", day)
-  admin().post("/receipts", body.raw("lines", "[{written.join(",")}]").finish())
+  enter("/receipts", body.raw("lines", "[{written.join(",")}]"), corrects)
+}
+
+// Sends a new record, or a correction of the one with that id.
+fn enter(path: Str, take body: json.Writer, corrects: Int?) -> Reply {
+  id = corrects else return admin().post(path, body.finish())
+  admin().post("{path}/{id}/correction", body.put("reason", "a typo").finish())
 }
