@@ -65,7 +65,7 @@ Amounts are JSON numbers of dollars, with up to two places. A write may have an 
   `"moves_to_business_day": true`, one that falls on a weekend or a holiday moves to the next.
 - **To fix a record, send a correction.** In one step it voids the old record with your `reason`,
   enters the new one, and answers 201 with its id. It's checked like any new record, but may keep the
-  old reference. One that's already void gets 409 `void`.
+  old reference, and takes the old one's place in the order of entry. One that's already void gets 409 `void`.
 - **A corrected receipt keeps its returns,** with their days and reasons. A worker's first line matches
   their first in the new receipt, and so on. A line that was returned in full stays so, whatever its
   new amount, and a partial return keeps its amount. It gets 422 if a worker who has a return would

@@ -67,6 +67,9 @@ pub fn sign_in(request: http.SignInRequest, admin_token: keys.Key) -> auth.SignI
 
 type Editable<T> = sql.Writable<T, sql.Everyone>
 
+// Where a pay run or a receipt comes in the order of entry, which a correction doesn't change.
+pub const place: Sql = "coalesce(original_id, id)"
+
 pub type Accounts {}
 
 Accounts is tables.Shared {
@@ -142,17 +145,20 @@ pub type Receipts {}
 
 Receipts is tables.Shared {
   name = "receipt"
-  fixed = ["fund_id", "reference", "received_on"]
+  fixed = ["fund_id", "reference", "received_on", "original_id"]
 }
 
 pub fn receipts(_: Manager) -> sql.Rows<Receipts> { Receipts.rows().read_only() }
 pub fn receipts_to_edit(_: Clerk) -> Editable<Receipts> { Receipts.rows() }
 
-pub data ReceiptDay is Row { id: Int, fund_id: Int, received_on: Day }
+pub data ReceiptDay is Row { id: Int, place: Int, fund_id: Int, received_on: Day }
 
 // What anyone may know of the receipts that aren't void.
 pub fn receipt_days(_: Viewer) -> sql.Rows<ReceiptDay> {
-  "select id, fund_id, received_on from {Receipts.rows()} where void_reason is null"
+  """
+    select id, {place} as place, fund_id, received_on from {Receipts.rows()}
+    where void_reason is null
+    """
 }
 
 pub type ReceiptLines {}

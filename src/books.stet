@@ -71,7 +71,7 @@ pub fn read_records(edit tx: Tx, viewer: Viewer, ids: [Int]) -> Map<Int, Records
       first_pay_day, last_pay_day, returned, returned_on
     from {access.receipt_lines_seen_by(viewer)}
     join {access.receipt_days(viewer)} receipt on receipt.id = receipt_id
-    where employee_id = any({ids}) order by received_on, receipt_id, line
+    where employee_id = any({ids}) order by received_on, place, line
     """)
   for line in take received { records[line.employee_id].received.push(line) }
 

@@ -184,6 +184,24 @@ test "a receipt's correction that's refused changes nothing" {
   })
 }
 
+test "a receipt keeps its place among that day's, however often it's corrected" {
+  with_july(() => {
+    for day in ["2026-07-09", "2026-07-10"] { _ = pay_run(day, day, [(ann, "1000")]) }
+
+    // The first pays 9 July, so the second goes to 8 July. The other way round, 10 July is paid.
+    both_days = ("2026-07-09", "2026-07-10")
+    one_day = ("2026-07-09", "2026-07-09")
+    _ = receipt("first", "2026-07-11", [(ann, "120"), (bob, "1")], for_pay_days: both_days)
+    _ = receipt("second", "2026-07-11", [(ann, "120")], for_pay_days: one_day)
+    for id in [2, 4] {
+      lines: List<(Int, Str)> = [(ann, "120"), (bob, "36")]
+      corrected = receipt("first", "2026-07-11", lines, for_pay_days: both_days, corrects: id)
+      expect corrected.status() == 201
+      expect shortfalls() == ["Ann 240.00 at A", "Ann 120.00 at A"]
+    }
+  })
+}
+
 fn receipts_not_void() -> Int {
   listed = admin().get("/receipts")
   List

@@ -122,5 +122,15 @@ pub Migrations is db.Schema {
       "receipt_line",
       "(select void_reason is null from receipt where id = new.receipt_id)",
     ).ignorable(),
+    // A correction has the id of the record that was first entered, however many came between. That
+    // id is its place in the order of entry, and only one record in each place counts.
+    db.step(
+      "add_receipt_original",
+      """
+        alter table receipt add column original_id bigint references receipt;
+        create unique index receipt_counted_once on receipt (coalesce(original_id, id))
+          where void_reason is null
+        """,
+    ),
   ]
 }

@@ -66,3 +66,11 @@ test "the database refuses a change to a void pay run's payslips or a void recei
     expect write_directly("update receipt_line set amount = 1 where receipt_id = 2") == "saved"
   })
 }
+
+test "the database never counts a record beside its correction" {
+  with_two_workers((ann, _) => {
+    _ = receipt("a", "2027-01-07", [(ann, "120")])
+    _ = receipt("b", "2027-01-07", [(ann, "120")], corrects: 1)
+    expect write_directly("update receipt set void_reason = null").contains("receipt_counted_once")
+  })
+}

@@ -68,9 +68,11 @@ fn enter(edit tx: Tx, clerk: Clerk, new: NewReceipt, in_place_of: Int? = none) -
   funds.must_exist(edit tx, clerk, new.fund_id)
   _ = employees.funds_of(edit tx, clerk, new.lines.map(line => line.employee_id))
 
+  receipts = access.receipts_to_edit(clerk)
   added = tx.execute_one<Added>("""
-    insert into {access.receipts_to_edit(clerk)} (fund_id, reference, received_on)
-    values ({new.fund_id}, {new.reference}, {new.received_on})
+    insert into {receipts} (fund_id, reference, received_on, original_id)
+    values ({new.fund_id}, {new.reference}, {new.received_on},
+      (select {access.place} from {receipts} where id = {in_place_of}))
     on conflict do nothing returning id
     """)
     else fail error.conflict(
