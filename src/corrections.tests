@@ -328,3 +328,27 @@ test "however a receipt is redone, money that came back isn't counted until its 
     }
   })
 }
+
+// ## Pay runs
+
+// Fixes a pay run as README.md says to, and returns the new one's id.
+fn fix_pay_run(id: Int, reference: Str, day: Str, payslips: [(Int, Str)]) -> Int {
+  _ = admin().post("/pay-runs/{id}/void", `{"reason":"a typo"}`)
+  pay_run(reference, day, payslips).int_at("id")
+}
+
+fn change_fund(worker: Int, fund_id: Int) {
+  name = if worker == ann { "Ann" } else { "Bob" }
+  body = json.object().put("payroll_number", name).put("name", name).put("fund_id", fund_id)
+  expect admin().put("/employees/{worker}", body.finish()).status() == 204
+}
+
+test "a corrected pay run keeps its funds, and someone who's new to it takes their present one" {
+  with_july(() => {
+    change_fund(bob, 2)
+    cy = new_employee("Cy", 2)
+    _ = fix_pay_run(1, "July", "2026-07-08", [(ann, "3100"), (bob, "2000"), (cy, "1000")])
+    expect shortfalls() == ["Ann 372.00 at A", "Bob 36.00 at A", "Cy 120.00 at B"]
+    expect [ann, bob, cy].all(worker => totals_for(worker).overpayments.is_empty())
+  })
+}
