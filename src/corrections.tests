@@ -352,3 +352,60 @@ test "a corrected pay run keeps its funds, and someone who's new to it takes the
     expect [ann, bob, cy].all(worker => totals_for(worker).overpayments.is_empty())
   })
 }
+
+// ## What a correction leaves alone
+
+// With only three days, records often share one. Two payslips often pass the cap.
+type Nth = Int where 7 <= it <= 9
+type Thousands = Int where 1 <= it <= 4
+
+fn july(day: Nth) -> Text { "2026-07-0{day}" }
+
+// Ann's payslip may have been moved to fund B, and her payment may have come back.
+data DrawnRun { day: Nth, pay: Thousands, is_moved: Bool }
+data DrawnReceipt { day: Nth, pays_for: Thousands, names: (Nth, Nth), is_returned: Bool }
+
+fn DrawnReceipt.send(self, reference: Str, for_bob: Str, corrects: Int? = none) -> Int {
+  (from, to) = (july(min(@names.0, @names.1)), july(max(@names.0, @names.1)))
+  for_ann = "{@pays_for * 120}"
+  lines: List<(Int, Str)> = [(bob, for_bob), (ann, for_ann)]
+  receipt(reference, july(@day), lines, for_pay_days: (from[..], to[..]), corrects: corrects)
+    .int_at("id")
+}
+
+test "correcting Bob's payslips and lines changes nothing on Ann's statement" (
+  runs: [DrawnRun; 3],
+  receipts: [DrawnReceipt; 3],
+  has_changed_funds: Bool,
+) {
+  set_time_limit(5m)
+  with_july(() => {
+    for at, run in runs {
+      id = pay_run("r{at}", july(run.day), [(ann, "{run.pay}000"), (bob, "1000")]).int_at("id")
+      if run.is_moved {
+        _ = admin().put("/pay-runs/{id}/payslips/{ann}/fund", `{"fund_id":2}`)
+      }
+    }
+
+    for at, each in receipts {
+      id = each.send("r{at}", for_bob: "1")
+      if each.is_returned { _ = admin().put("/receipts/{id}/lines/2/return", in_full) }
+    }
+
+    if has_changed_funds { change_fund(ann, 2) }
+    as_ann = scene.new_account("ann", :employee, ann)
+    statement = as_ann.get("/statement").body
+
+    // Each is corrected twice, and the later ones first, so that their ids end up in reverse.
+    for at in reverse 0..3 {
+      var run_id = at + 2, receipt_id = at + 2
+      for for_bob in ["2", "3"] {
+        payslips: List<(Int, Str)> = [(bob, for_bob), (ann, "{runs[at].pay}000")]
+        run_id = fix_pay_run(run_id, "r{at}", july(runs[at].day), payslips)
+        receipt_id = receipts[at].send("r{at}", for_bob, corrects: receipt_id)
+      }
+
+      expect as_ann.get("/statement").body == statement
+    }
+  })
+}
