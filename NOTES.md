@@ -3,9 +3,6 @@
 ## Open questions
 The spec leaves these open. Each says what the service does until the owner decides.
 
-- **Should a pay run that's entered again keep the void one's funds?** It doesn't. A payslip that names
-  no `fund_id` takes its worker's present fund. So someone who has since changed funds shows as short
-  at the new one, and overpaid at the old.
 - **Does money at the wrong fund count?** No. It shows as overpaid at that fund, and the right fund
   stays short, until the clerk moves the payslip to the fund that took the money. One payslip can't
   be split between funds.
@@ -39,6 +36,7 @@ The spec leaves these open. Each says what the service does until the owner deci
 9. A void pay run or receipt stays as it was. Correcting it, moving its payslip, or entering or
    undoing a return on it, is refused.
 10. A correction happens whole or not at all. No report counts both records, or neither.
+11. Correcting only someone else's line or payslip changes none of my figures.
 
 ## Other rules
 - Pay belongs to the period of its pay day. Payslips on one day reach the cap in the order that their
@@ -51,7 +49,8 @@ The spec leaves these open. Each says what the service does until the owner deci
   as of an earlier day uses all that's known now.
 - Every kind of pay has to be listed as eligible or excluded, spelled exactly, or its pay run is
   refused. A pay run has one payslip for each worker, of up to 100 lines.
-- A payslip keeps the fund that its worker had when it was entered.
+- A payslip keeps the fund that its worker had when it was first entered, until it's moved or a
+  correction names another.
 - A pay run may be entered ahead, and shows from its pay day. Money that was sent for it shows as an
   overpayment until then. A receipt or a return can't be dated after today.
 - References are compared exactly. A receipt's only has to be unique within its fund, and a void pay

@@ -53,7 +53,7 @@ Amounts are JSON numbers of dollars, with up to two places. A write may have an 
 | | `PUT`, `DELETE /rules/:starts_on` | They apply to pay days from then until the next rules start |
 | | `PUT`, `DELETE /holidays/:day` | A weekday that isn't a business day |
 | | `POST /pay-runs`, `POST /receipts` | A payslip may name a `fund_id`. A line's `for_pay_days` is optional |
-| | `POST /receipts/:id/correction` | The whole body of a new record, and a `reason` |
+| | `POST /pay-runs/:id/correction`, `POST /receipts/:id/correction` | The whole body of a new record, and a `reason` |
 | | `POST /pay-runs/:id/void`, `POST /receipts/:id/void` | `{reason}`. A receipt that has a return gets 409 `has_returns`, unless the body has `"drop_returns": true` |
 | | `PUT /pay-runs/:id/payslips/:employee_id/fund` | `{fund_id}`. Moves a payslip's debt to another fund |
 | | `PUT /receipts/:id/return` | `{returned_on, reason}`. The whole receipt came back |
@@ -72,6 +72,9 @@ Amounts are JSON numbers of dollars, with up to two places. A write may have an 
   have a different number of lines (`return_unmatched`), a partial return is more than its line's new
   amount (`more_than_paid`), or `received_on` is after a return's day (`before_receipt`). If the
   return is what's wrong, undo it first.
+- **A corrected pay run keeps its funds.** A payslip that names no `fund_id` takes the one that its
+  worker's payslip has in the old run, after any move. A worker who's new to the run takes their
+  present fund.
 - **A plain void carries nothing over.** It's for a record that shouldn't be there at all. If you enter
   that record again, it has no returns, takes each worker's present fund, and is last in the order of
   entry.

@@ -113,17 +113,17 @@ pub type PayRuns {}
 
 PayRuns is tables.Shared {
   name = "pay_run"
-  fixed = ["reference", "paid_on", "kinds"]
+  fixed = ["reference", "paid_on", "kinds", "original_id"]
 }
 
 pub fn pay_runs(_: Manager) -> sql.Rows<PayRuns> { PayRuns.rows().read_only() }
 pub fn pay_runs_to_edit(_: Clerk) -> Editable<PayRuns> { PayRuns.rows() }
 
-pub data PayDay is Row { id: Int, paid_on: Day }
+pub data PayDay is Row { id: Int, place: Int, paid_on: Day }
 
 // What anyone may know of the pay runs that aren't void.
 pub fn pay_days(_: Viewer) -> sql.Rows<PayDay> {
-  "select id, paid_on from {PayRuns.rows()} where void_reason is null"
+  "select id, {place} as place, paid_on from {PayRuns.rows()} where void_reason is null"
 }
 
 pub type Payslips {}

@@ -13,7 +13,7 @@ import ./rules { Earning, Rules }
 import ./settlement { Payment }
 
 // What's the same for every payslip in a pay run.
-pub data Terms { paid_on: Date, due_on: Date, rules: Rules }
+pub data Terms { place: Int, paid_on: Date, due_on: Date, rules: Rules }
 
 // The terms of each pay run that isn't void, by its id.
 pub type Books { terms: Map<Int, Terms> }
@@ -22,13 +22,13 @@ pub fn open(edit tx: Tx, viewer: Viewer) -> Books {
   all_rules = rulebook.read_rules(edit tx, access.rule_sets(viewer))
   days_off = rulebook.read_holidays(edit tx, access.holidays(viewer))
   holidays = Set.of(days_off.map(day => Int(day.day_number())))
-  pay_days = tx.all<PayDay>("select id, paid_on from {access.pay_days(viewer)} run")
+  pay_days = tx.all<PayDay>("select id, place, paid_on from {access.pay_days(viewer)} run")
 
   Books {
     terms: Map.of(pay_days, run => {
       dated = rules.in_force(all_rules, run.paid_on) else panic("every pay run has rules")
       due_on = dated.rules.deadline.due_on(run.paid_on, holidays)
-      (run.id, Terms { paid_on: run.paid_on, due_on, rules: dated.rules })
+      (run.id, Terms { place: run.place, paid_on: run.paid_on, due_on, rules: dated.rules })
     }),
   }
 }
@@ -62,7 +62,7 @@ pub fn read_records(edit tx: Tx, viewer: Viewer, ids: [Int]) -> Map<Int, Records
   payslips = tx.all<StoredPayslip>("""
     select employee_id, pay_run_id, fund_id, earnings
     from {access.payslips_seen_by(viewer)} join {access.pay_days(viewer)} run on run.id = pay_run_id
-    where employee_id = any({ids}) order by paid_on, pay_run_id
+    where employee_id = any({ids}) order by paid_on, place
     """)
   for payslip in take payslips { records[payslip.employee_id].payslips.push(payslip) }
 
@@ -105,7 +105,13 @@ fn Books.payslip(self, stored: StoredPayslip) -> Payslip {
     cap: terms.rules.cap,
   }
 
-  Payslip { pay_run_id: stored.pay_run_id, fund_id: stored.fund_id, due_on: terms.due_on, pay }
+  Payslip {
+    pay_run_id: stored.pay_run_id,
+    place: terms.place,
+    fund_id: stored.fund_id,
+    due_on: terms.due_on,
+    pay,
+  }
 }
 
 fn Received.contribution(self) -> Contribution {

@@ -331,12 +331,6 @@ test "however a receipt is redone, money that came back isn't counted until its 
 
 // ## Pay runs
 
-// Fixes a pay run as README.md says to, and returns the new one's id.
-fn fix_pay_run(id: Int, reference: Str, day: Str, payslips: [(Int, Str)]) -> Int {
-  _ = admin().post("/pay-runs/{id}/void", `{"reason":"a typo"}`)
-  pay_run(reference, day, payslips).int_at("id")
-}
-
 fn change_fund(worker: Int, fund_id: Int) {
   name = if worker == ann { "Ann" } else { "Bob" }
   body = json.object().put("payroll_number", name).put("name", name).put("fund_id", fund_id)
@@ -347,9 +341,84 @@ test "a corrected pay run keeps its funds, and someone who's new to it takes the
   with_july(() => {
     change_fund(bob, 2)
     cy = new_employee("Cy", 2)
-    _ = fix_pay_run(1, "July", "2026-07-08", [(ann, "3100"), (bob, "2000"), (cy, "1000")])
+    payslips: List<(Int, Str)> = [(ann, "3100"), (bob, "2000"), (cy, "1000")]
+    expect pay_run("July", "2026-07-08", payslips, corrects: 1).status() == 201
     expect shortfalls() == ["Ann 372.00 at A", "Bob 36.00 at A", "Cy 120.00 at B"]
     expect [ann, bob, cy].all(worker => totals_for(worker).overpayments.is_empty())
+  })
+}
+
+const with_bob_at_b: Str = """
+  \{"reason": "wrong fund", "reference": "July", "paid_on": "2026-07-08", "payslips": [
+    \{"employee_id": 1, "earnings": [\{"kind": "ordinary", "amount": 3100}]},
+    \{"employee_id": 2, "fund_id": 2, "earnings": [\{"kind": "ordinary", "amount": 2000}]}]}
+  """
+
+test "a corrected payslip that names a fund goes to that fund" {
+  with_july(() => {
+    old_payslips = admin().get("/pay-runs/1").json_at("payslips")
+    expect admin().post("/pay-runs/1/correction", with_bob_at_b).int_at("id") == 2
+    expect shortfalls() == ["Ann 372.00 at A", "Bob 240.00 at B"]
+    expect totals_for(bob).overpayments
+      == [Overpayment { employee_id: bob, fund_id: 1, amount: 204 }]
+
+    void = admin().get("/pay-runs/1")
+    expect void.text_at("pay_run.void_reason") == "wrong fund"
+    expect void.json_at("payslips") == old_payslips
+    again = admin().post("/pay-runs/1/correction", with_bob_at_b)
+    expect again.status() == 409 and again.text_at("code") == "void"
+  })
+}
+
+test "a corrected pay run still reaches the cap before one that was entered after it" {
+  with_july(() => {
+    _ = pay_run("bonus", "2026-07-08", [(ann, "4000")])
+    expect pay_run("July", "2026-07-08", [(ann, "3000"), (bob, "1700")], corrects: 1).status()
+      == 201
+    expect shortfalls() == ["Ann 360.00 at A", "Ann 240.00 at A"]
+    expect totals_for(bob).total == Figures { owed: 204, paid_on_time: 204 }
+  })
+}
+
+test "a pay run's correction that's refused changes nothing" {
+  with_july(() => {
+    _ = pay_run("taken", "2026-07-08", [(bob, "0")])
+    listed = admin().get("/pay-runs").body
+    refusals = [
+      pay_run("July", "2026-06-30", [(ann, "1")], corrects: 1),
+      pay_run("July", "2026-07-08", [(ann, "1")], kind: "tips", corrects: 1),
+      pay_run("July", "2026-07-08", [(9, "1")], corrects: 1),
+      admin().post("/pay-runs/1/correction", with_bob_at_b.replace(`"fund_id": 2`, `"fund_id": 3`)),
+      pay_run("taken", "2026-07-08", [(ann, "1")], corrects: 1),
+    ]
+    expect refusals.map(each => each.text_at("code"))
+      == ["no_rules", "unknown_kind", "unknown_employee", "unknown_fund", "reference_taken"]
+
+    expect pay_run("July", "2026-07-08", [(ann, "1"), (ann, "1")], corrects: 1).status() == 400
+    expect pay_run("July", "2026-07-08", [(ann, "1")], corrects: 9).status() == 404
+    manager = scene.new_account("manager", :manager)
+    expect manager.post("/pay-runs/1/correction", with_bob_at_b).status() == 403
+
+    expect admin().get("/pay-runs").body == listed
+    expect shortfalls() == ["Ann 360.00 at A", "Bob 36.00 at A"]
+  })
+}
+
+test "a move that races with a correction is either carried over or refused" {
+  with_july(() => {
+    seen = simulate(only: [], () => tasks.map_index(3, who => match who {
+      0 => admin().put("/pay-runs/1/payslips/{bob}/fund", `{"fund_id":2}`)
+      1 => pay_run("August", "2026-07-08", [(ann, "3100"), (bob, "2000")], corrects: 1)
+      else => admin().get("/totals")
+    }))
+
+    expect seen[1].status() == 201 and seen[2].json_at("total.owed") is "600.00" | "612.00"
+    if seen[0].status() == 204 {
+      expect shortfalls() == ["Ann 372.00 at A", "Bob 240.00 at B"]
+    } else {
+      expect seen[0].text_at("code") == "void"
+      expect shortfalls() == ["Ann 372.00 at A", "Bob 36.00 at A"]
+    }
   })
 }
 
@@ -401,7 +470,7 @@ test "correcting Bob's payslips and lines changes nothing on Ann's statement" (
       var run_id = at + 2, receipt_id = at + 2
       for for_bob in ["2", "3"] {
         payslips: List<(Int, Str)> = [(bob, for_bob), (ann, "{runs[at].pay}000")]
-        run_id = fix_pay_run(run_id, "r{at}", july(runs[at].day), payslips)
+        run_id = pay_run("r{at}", july(runs[at].day), payslips, corrects: run_id).int_at("id")
         receipt_id = receipts[at].send("r{at}", for_bob, corrects: receipt_id)
       }
 

@@ -132,5 +132,13 @@ pub Migrations is db.Schema {
           where void_reason is null
         """,
     ),
+    db.step(
+      "add_pay_run_original",
+      """
+        alter table pay_run add column original_id bigint references pay_run;
+        create unique index pay_run_counted_once on pay_run (coalesce(original_id, id))
+          where void_reason is null
+        """,
+    ),
   ]
 }

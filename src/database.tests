@@ -72,5 +72,9 @@ test "the database never counts a record beside its correction" {
     _ = receipt("a", "2027-01-07", [(ann, "120")])
     _ = receipt("b", "2027-01-07", [(ann, "120")], corrects: 1)
     expect write_directly("update receipt set void_reason = null").contains("receipt_counted_once")
+
+    _ = pay_run("a", "2027-01-06", [(ann, "1000")])
+    _ = pay_run("b", "2027-01-06", [(ann, "1000")], corrects: 1)
+    expect write_directly("update pay_run set void_reason = null").contains("pay_run_counted_once")
   })
 }

@@ -7,18 +7,20 @@ import ./money { Money, Percent }
 import ./obligation { Obligation, Pay }
 import ./settlement { Debt, Payment, kept_after, kept_by }
 
-pub data Payslip { pay_run_id: Int, fund_id: Int, due_on: Date, pay: Pay }
+// `place` is where its pay run comes in the order of entry.
+pub data Payslip { pay_run_id: Int, place: Int, fund_id: Int, due_on: Date, pay: Pay }
 
-fn Payslip.order(self) -> (Date, Int) { (@pay.paid_on, @pay_run_id) }
+fn Payslip.order(self) -> (Date, Int) { (@pay.paid_on, @place) }
 
 // One line of a fund's receipt.
 pub data Contribution { employee_id: Int, fund_id: Int, payment: Payment }
 
 // How one payslip stands.
-pub data Line is Json {
+pub data Line {
   employee_id: Int,
   fund_id: Int,
   pay_run_id: Int,
+  place: Int = 0,  // The default is for tests that read a reply, which leaves it out.
   pay_day: Date,
   eligible: Money,
   running_eligible: Money,
@@ -28,6 +30,8 @@ pub data Line is Json {
   figures: Figures,
   last_paid_on: Date?,
 }
+
+pub Line is Json { skip place }
 
 // What a fund holds for a worker beyond all that they've been owed there so far.
 pub data Overpayment is Json { employee_id: Int, fund_id: Int, amount: Money }
@@ -132,7 +136,7 @@ pub fn of_worker(
     }
   }
 
-  ledger.lines.sort_by(line => (line.pay_day, line.pay_run_id))
+  ledger.lines.sort_by(line => (line.pay_day, line.place))
   ledger
 }
 
@@ -326,6 +330,7 @@ fn Line.of(
     employee_id,
     fund_id: payslip.fund_id,
     pay_run_id: payslip.pay_run_id,
+    place: payslip.place,
     pay_day: payslip.pay.paid_on,
     eligible: payslip.pay.eligible,
     running_eligible: obligation.running,
@@ -370,6 +375,7 @@ spec fn shows(line: Line, payslips: [Payslip], at: Int, as_of: Date) -> Bool {
   unpaid = figures.owed.units - figures.paid_on_time.units - figures.paid_late.units
 
   line.pay_run_id == payslip.pay_run_id
+    and line.place == payslip.place
     and line.fund_id == payslip.fund_id
     and line.pay_day == payslip.pay.paid_on
     and line.due_on == payslip.due_on

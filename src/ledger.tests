@@ -9,7 +9,7 @@ const ann = 1
 fn payslip(pay_day: Str, due_on: Str, fund_id: Int = 1) -> Payslip {
   cap = Cap { amount: 1500, per: :financial_year }
   pay = Pay { paid_on: on(pay_day), eligible: 1000, rate: 10, cap }
-  Payslip { pay_run_id: 1, fund_id, due_on: on(due_on), pay }
+  Payslip { pay_run_id: 1, place: 1, fund_id, due_on: on(due_on), pay }
 }
 
 fn paid(day: Str, amount: Amount, employee_id: Int = ann, fund_id: Int = 1) -> Contribution {
@@ -81,7 +81,13 @@ fn payslips_of(drawn: [DrawnPayslip]) -> List<Payslip> {
   List.filled_by(in_order.size, at => {
     each = in_order[at]
     pay = Pay { paid_on: nth_day(each.day), eligible: 1000, rate: 10, cap: none }
-    Payslip { pay_run_id: at, fund_id: 1, due_on: nth_day(each.day + each.days_to_pay), pay }
+    Payslip {
+      pay_run_id: at,
+      place: at,
+      fund_id: 1,
+      due_on: nth_day(each.day + each.days_to_pay),
+      pay,
+    }
   })
 }
 

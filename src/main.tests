@@ -18,13 +18,15 @@ fn with_rules(run_scene: fn()) {
 
 fn set_up_employee(name: Str) -> Customer {
   id = new_employee(name, 1)
-  _ = pay_run(name, "2027-01-06", [(id, "1000")])
+  run_id = pay_run(name, "2027-01-06", [(id, "1000")]).int_at("id")
   _ = receipt(name, "2027-01-18", [(id, "100")])
   employee = new_account(name, :employee, id)
   for path in ["/statement", "/employees/{id}/statement"] { _ = employee.get(path) }
   (manager, clerk) = (new_account("manager", :manager), new_account("clerk", :clerk))
   _ = new_account("second admin", :admin)
   for path in ["/shortfalls", "/late-payments"] { _ = manager.get("{path}?after=2027-01-01.1.1") }
+  colleague = new_employee("{name} 2", 1)
+  _ = pay_run(name, "2027-01-06", [(id, "1000"), (colleague, "500")], corrects: run_id)
 
   Customer {
     people: [employee],

@@ -1,6 +1,7 @@
 // Pay runs and their payslips. A pay run's amounts never change. A wrong one is voided, which keeps
-// it on record, and entered again.
+// it on record, and a correction enters another in its place.
 import error
+import format { Flat }
 import json { AsText, Json }
 import sql { Row }
 import time { Date }
@@ -21,13 +22,15 @@ pub fn add_routes(edit router: http.Router<Text>) {
   router.change("PUT /pay-runs/:id/payslips/:employee_id/fund", move_payslip)
   router.with(api.bulk, group => {
     group.change("POST /pay-runs", add_pay_run)
+    group.change("POST /pay-runs/:id/correction", correct_pay_run)
     group.query("GET /pay-runs/:id", show_pay_run)
   })
 }
 
 type Earnings = List<Earning> where 1 <= it.size <= 100
 
-// The fund is the employee's present one, unless it's given.
+// Unless a fund is given, it's the one on the payslip that this corrects, or else the employee's
+// present one.
 data NewPayslip is Json { employee_id: Int, fund_id: Int? = none, earnings: Earnings }
 
 type NewPayslips = List<NewPayslip> where not it.is_empty(), "can't be empty"
@@ -41,21 +44,40 @@ data PayslipRow is Row {
 }
 
 fn add_pay_run(clerk: Clerk, edit tx: Tx, new: NewPayRun) -> Created<Added> {
+  Created(enter(edit tx, clerk, new))
+}
+
+data Correction is Json { pay_run: Flat<NewPayRun>, reason: Name }
+
+// The old one is voided first, which frees its reference. A refusal undoes that.
+fn correct_pay_run(clerk: Clerk, edit tx: Tx, id: Int, new: Correction) -> Created<Added> {
+  check_is_not_void(edit tx, clerk, id)
+  void_pay_run(clerk, edit tx, id, Voiding { reason: new.reason })
+  Created(enter(edit tx, clerk, new.pay_run.value, in_place_of: id))
+}
+
+fn enter(edit tx: Tx, clerk: Clerk, new: NewPayRun, in_place_of: Int? = none) -> Added {
   check_kinds(edit tx, clerk, new)
   employee_ids = new.payslips.map(payslip => payslip.employee_id)
   if Set.of(employee_ids).size < employee_ids.size {
     fail error.bad_request("An employee can only have one payslip in a pay run.")
   }
 
-  chosen_funds = employees.funds_of(edit tx, clerk, employee_ids)
+  var usual_funds = employees.funds_of(edit tx, clerk, employee_ids)
+  if in_place_of is some(id) {
+    for kept in payslip_funds(edit tx, clerk, id) { usual_funds[kept.employee_id] = kept.fund_id }
+  }
+
   for fund_id in Set.of(new.payslips.filter_map(payslip => payslip.fund_id)) {
     funds.must_exist(edit tx, clerk, fund_id)
   }
 
   kinds = Set.of(new.payslips.flat_map(payslip => payslip.earnings.map(earning => earning.kind)))
+  pay_runs = access.pay_runs_to_edit(clerk)
   added = tx.execute_one<Added>("""
-    insert into {access.pay_runs_to_edit(clerk)} (reference, paid_on, kinds)
-    values ({new.reference}, {new.paid_on}, {kinds}::text[])
+    insert into {pay_runs} (reference, paid_on, kinds, original_id)
+    values ({new.reference}, {new.paid_on}, {kinds}::text[],
+      (select {access.place} from {pay_runs} where id = {in_place_of}))
     on conflict do nothing returning id
     """)
     else fail error.conflict("Another pay run has that reference.", code: "reference_taken")
@@ -63,12 +85,20 @@ fn add_pay_run(clerk: Clerk, edit tx: Tx, new: NewPayRun) -> Created<Added> {
   rows = new.payslips.map(payslip => PayslipRow {
     pay_run_id: added.id,
     employee_id: payslip.employee_id,
-    fund_id: payslip.fund_id else chosen_funds[payslip.employee_id],
+    fund_id: payslip.fund_id else usual_funds[payslip.employee_id],
     earnings: AsText(payslip.earnings),
   })
 
   _ = tx.insert_all(access.payslips_to_edit(clerk), rows)
-  Created(added)
+  added
+}
+
+data PayslipFund is Row { employee_id: Int, fund_id: Int }
+
+fn payslip_funds(edit tx: Tx, clerk: Clerk, id: Int) -> List<PayslipFund> {
+  tx.all<PayslipFund>(
+    "select employee_id, fund_id from {access.payslips_to_edit(clerk)} where pay_run_id = {id}"
+  )
 }
 
 fn check_kinds(edit tx: Tx, clerk: Clerk, new: NewPayRun) {
@@ -120,11 +150,14 @@ data NewFund is Json { fund_id: Int }
 // For when a fund has returned a payment, and it has to be paid to another.
 fn move_payslip(clerk: Clerk, edit tx: Tx, id: Int, employee_id: Int, new: NewFund) {
   funds.must_exist(edit tx, clerk, new.fund_id)
-  pay_run = error.found(tx.find<PayRun>(access.pay_runs_to_edit(clerk), id))
-  if pay_run.void_reason is not none { fail error.conflict("That pay run is void.", code: "void") }
-
+  check_is_not_void(edit tx, clerk, id)
   tx.must_change("""
     update {access.payslips_to_edit(clerk)} set fund_id = {new.fund_id}
     where pay_run_id = {id} and employee_id = {employee_id}
     """)
+}
+
+fn check_is_not_void(edit tx: Tx, clerk: Clerk, id: Int) {
+  pay_run = error.found(tx.find<PayRun>(access.pay_runs_to_edit(clerk), id))
+  if pay_run.void_reason is not none { fail error.conflict("That pay run is void.", code: "void") }
 }

@@ -2,17 +2,18 @@
 import time { Date }
 import ./ledger { Line }
 
-// A deadline, an employee and a pay run. No two payslips have the same.
+// A deadline, an employee and a pay run's place in the order of entry. No two payslips have the
+// same.
 pub type Rank = (Date, Int, Int)
 
-fn rank_of(line: Line) -> Rank { (line.due_on, line.employee_id, line.pay_run_id) }
+fn rank_of(line: Line) -> Rank { (line.due_on, line.employee_id, line.place) }
 
 pub fn read_cursor(text: Str) -> Rank? {
-  [due_on, employee_id, pay_run_id] = text.split('.').list() else return none
-  (try Date.read(due_on), try employee_id.to_int(), try pay_run_id.to_int())
+  [due_on, employee_id, place] = text.split('.').list() else return none
+  (try Date.read(due_on), try employee_id.to_int(), try place.to_int())
 }
 
-fn cursor_after(line: Line) -> Text { "{line.due_on}.{line.employee_id}.{line.pay_run_id}" }
+fn cursor_after(line: Line) -> Text { "{line.due_on}.{line.employee_id}.{line.place}" }
 
 pub type Limit = Int where 1 <= it <= 10_000
 

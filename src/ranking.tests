@@ -3,11 +3,12 @@ import ./samples { on }
 
 type Few = Int where 1 <= it <= 4
 
-fn line_for(day: Few, employee_id: Few, pay_run_id: Int) -> Line {
+fn line_for(day: Few, employee_id: Few, place: Int) -> Line {
   Line {
     employee_id,
     fund_id: 1,
-    pay_run_id,
+    pay_run_id: 1000 - place,  // as if the later ones were corrected first
+    place,
     pay_day: on("2027-01-01"),
     eligible: 0,
     running_eligible: 0,

@@ -57,14 +57,20 @@ pub fn with_two_workers(scene: fn(Int, Int)) {
 }
 
 // Each payslip is an employee's id and an amount.
-pub fn pay_run(reference: Str, day: Str, payslips: [(Int, Str)], kind: Str = "ordinary") -> Reply {
+pub fn pay_run(
+  reference: Str,
+  day: Str,
+  payslips: [(Int, Str)],
+  kind: Str = "ordinary",
+  corrects: Int? = none,
+) -> Reply {
   lines = payslips.map(((id, amount)) => {
     earning = json.object().put("kind", kind).raw("amount", amount).finish()
     json.object().put("employee_id", id).raw("earnings", "[{earning}]").finish()
   })
 
   body = json.object().put("reference", reference).put("paid_on", day)
-  admin().post("/pay-runs", body.raw("payslips", "[{lines.join(",")}]").finish())
+  enter("/pay-runs", body.raw("payslips", "[{lines.join(",")}]"), corrects)
 }
 
 // Each line is an employee's id and an amount.
