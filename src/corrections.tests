@@ -23,7 +23,7 @@ const in_full: Str = `{"returned_on":"2026-07-13","reason":"account closed"}`
 
 // Ann and Bob are at fund A. Pay run 1 owes them $360 and $240. Receipt 1 has $360 for Ann, which
 // came back, and $204 for Bob.
-fn with_july(run_scene: fn()) {
+pub fn with_july(run_scene: fn()) {
   scene.with_server(() => {
     expect (new_fund("A"), new_fund("B")) == (1, 2)
     expect admin().put("/rules/2026-07-01", monthly_cap).status() == 204
