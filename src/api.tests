@@ -22,3 +22,50 @@ test "a misspelled query name is refused, and the right ones still work" {
     expect admin().get("{path}&after={first.text_at("next")}").text_at("items.0.employee") == "Bob"
   })
 }
+
+// Each report and list, with the names that README.md gives it.
+const names_taken: List<(Str, Str)> = [
+  ("/statement", "as_of from to fund_id"),
+  ("/employees/1/statement", "as_of from to fund_id"),
+  ("/totals", "as_of from to fund_id employee_id period"),
+  ("/shortfalls", "as_of from to fund_id employee_id limit after"),
+  ("/late-payments", "as_of from to fund_id employee_id limit after"),
+  ("/funds", "limit after"),
+  ("/employees", "limit after"),
+  ("/pay-runs", "limit after"),
+  ("/receipts", "limit after"),
+  ("/accounts", "limit after"),
+  ("/rules", ""),
+  ("/holidays", ""),
+]
+
+const good_values: List<(Str, Str)> = [
+  ("as_of", "2026-08-01"),
+  ("from", "2026-07-01"),
+  ("to", "2026-07-31"),
+  ("fund_id", "1"),
+  ("employee_id", "1"),
+  ("period", "month"),
+  ("limit", "1"),
+  ("after", ""),
+]
+
+type Word = Text where 1 <= it.size <= 30
+
+test "every report and list takes its own query names, and refuses any other" (drawn: Word) {
+  set_time_limit(5m)
+  with_july(() => {
+    ann = scene.new_account("ann", :employee, 1)
+    for (path, names) in names_taken {
+      caller = if path == "/statement" { ann } else { admin() }
+      for (name, value) in good_values + [(drawn[..], "")] {
+        reply = caller.get("{path}?{name.percent_encode()}={value}")
+        if names.words().has(name) {
+          expect reply.status() == 200
+        } else {
+          expect reply.status() == 400 and reply.text_at("field") == name
+        }
+      }
+    }
+  })
+}
