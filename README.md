@@ -82,6 +82,7 @@ Amounts are JSON numbers of dollars, with up to two places. A write may have an 
   also take `employee_id`. Each splits `owed` into `paid_on_time`, `paid_late`, `short` and
   `not_yet_due`. Overpayments are listed apart.
 - **Long lists** take `limit`, and `after`, which is the last page's `next`.
+- **A query name** that a report or a list doesn't take gets 400, with that name in `field`.
 - **Size.** A pay run or a receipt may be 10 MB. Reports are worked out from the whole history each
   time. On four cores, 5,000 workers with seven years of fortnightly pay took 6 s for a manager's
   report and 10 ms for a statement, and the server stayed near 200 MB.

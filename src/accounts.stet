@@ -8,7 +8,7 @@ import server/http { Created }
 import server/row
 import server/verbs { Verbs }
 import ./access { Admin, Role }
-import ./api { Added, Name, Paging }
+import ./api { Added, Name, Only, Paging }
 
 pub fn add_routes(edit router: http.Router<Text>) {
   router.read("GET /accounts", list_accounts)
@@ -21,7 +21,7 @@ pub fn add_routes(edit router: http.Router<Text>) {
 
 data Account is Json, Row { id: Int, name: Text, role: Role, employee_id: Int?, has_token: Bool }
 
-fn list_accounts(admin: Admin, paging: Paging) -> Page<Account> {
+fn list_accounts(admin: Admin, _: Only<Paging>, paging: Paging) -> Page<Account> {
   rows: sql.Rows<Account> = """
     select id, name, role, employee_id, token_hash is not null as has_token
     from {access.accounts_to_edit(admin)}

@@ -6,7 +6,7 @@ import server/db { Page, Tx }
 import server/http { Created }
 import server/verbs { Verbs }
 import ./access { Clerk, Manager }
-import ./api { Added, Name, Paging }
+import ./api { Added, Name, Only, Paging }
 import ./funds
 
 pub fn add_routes(edit router: http.Router<Text>) {
@@ -17,7 +17,7 @@ pub fn add_routes(edit router: http.Router<Text>) {
 
 pub data Employee is Json, Row { id: Int, payroll_number: Text, name: Text, fund_id: Int }
 
-fn list_employees(manager: Manager, paging: Paging) -> Page<Employee> {
+fn list_employees(manager: Manager, _: Only<Paging>, paging: Paging) -> Page<Employee> {
   db.page<Employee>(access.employees(manager), "id", paging.page())
 }
 

@@ -6,7 +6,7 @@ import server/db { Page, Tx }
 import server/http { Created }
 import server/verbs { Verbs }
 import ./access { Clerk, Viewer }
-import ./api { Added, Name, Paging }
+import ./api { Added, Name, Only, Paging }
 
 pub fn add_routes(edit router: http.Router<Text>) {
   router.query("GET /funds", list_funds)
@@ -15,7 +15,7 @@ pub fn add_routes(edit router: http.Router<Text>) {
 
 data Fund is Json, Row { id: Int, name: Text }
 
-fn list_funds(viewer: Viewer, edit tx: Tx, paging: Paging) -> Page<Fund> {
+fn list_funds(viewer: Viewer, edit tx: Tx, _: Only<Paging>, paging: Paging) -> Page<Fund> {
   tx.page<Fund>(access.funds(viewer), "id", paging.page())
 }
 

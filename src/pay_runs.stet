@@ -9,7 +9,7 @@ import server/db { Page, Tx }
 import server/http { Created }
 import server/verbs { Verbs }
 import ./access { Clerk, Manager }
-import ./api { Added, Name, Paging }
+import ./api { Added, Name, Only, Paging }
 import ./calendar { Day }
 import ./employees
 import ./funds
@@ -116,7 +116,7 @@ fn check_kinds(edit tx: Tx, clerk: Clerk, new: NewPayRun) {
 
 data PayRun is Json, Row { id: Int, reference: Text, paid_on: Date, void_reason: Text? }
 
-fn list_pay_runs(manager: Manager, paging: Paging) -> Page<PayRun> {
+fn list_pay_runs(manager: Manager, _: Only<Paging>, paging: Paging) -> Page<PayRun> {
   db.page<PayRun>(access.pay_runs(manager), "paid_on, id", paging.page())
 }
 

@@ -9,7 +9,7 @@ import server/db { Page, Tx }
 import server/http { Created }
 import server/verbs { Verbs }
 import ./access { Clerk, Manager, ReceiptLines }
-import ./api { Added, Name, Paging }
+import ./api { Added, Name, Only, Paging }
 import ./calendar { Day, Days }
 import ./employees
 import ./funds
@@ -112,7 +112,7 @@ data Receipt is Json, Row {
   void_reason: Text?,
 }
 
-fn list_receipts(manager: Manager, paging: Paging) -> Page<Receipt> {
+fn list_receipts(manager: Manager, _: Only<Paging>, paging: Paging) -> Page<Receipt> {
   db.page<Receipt>(access.receipts(manager), "received_on, id", paging.page())
 }
 

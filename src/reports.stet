@@ -6,7 +6,7 @@ import server/db { Tx }
 import server/http
 import server/verbs { Verbs }
 import ./access { Manager }
-import ./api
+import ./api { Only }
 import ./books
 import ./calendar { Span }
 import ./employees { Employee }
@@ -78,6 +78,7 @@ data TotalsReport is Json {
 fn show_totals(
   manager: Manager,
   edit tx: Tx,
+  _: Only<Scope, Whose, Grouping>,
   wanted: Scope,
   whose: Whose,
   by: Grouping,
@@ -140,6 +141,7 @@ data Ranked is Json { as_of: Date, count: Int, amount: Money, items: List<Item>,
 fn list_shortfalls(
   manager: Manager,
   edit tx: Tx,
+  _: Only<Scope, Whose, PageWanted>,
   wanted: Scope,
   whose: Whose,
   page: PageWanted,
@@ -150,6 +152,7 @@ fn list_shortfalls(
 fn list_late_payments(
   manager: Manager,
   edit tx: Tx,
+  _: Only<Scope, Whose, PageWanted>,
   wanted: Scope,
   whose: Whose,
   page: PageWanted,

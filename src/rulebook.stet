@@ -7,7 +7,7 @@ import server/db { Tx }
 import server/http
 import server/verbs { Verbs }
 import ./access { Clerk, HolidayRows, RuleSets, Viewer }
-import ./api { Name }
+import ./api { Name, Only }
 import ./calendar { Day, Deadline, Span }
 import ./money { Amount, Percent }
 import ./obligation { Cap }
@@ -64,7 +64,7 @@ pub fn read_rules(edit tx: Tx, rows: sql.Rows<RuleSets>) -> List<Dated> {
 data Listed<T> { items: List<T> }
 Listed<T: Json> is Json
 
-fn list_rules(viewer: Viewer, edit tx: Tx) -> Listed<Dated> {
+fn list_rules(viewer: Viewer, edit tx: Tx, _: Only) -> Listed<Dated> {
   Listed { items: read_rules(edit tx, access.rule_sets(viewer)) }
 }
 
@@ -109,7 +109,7 @@ pub fn read_holidays(edit tx: Tx, rows: sql.Rows<HolidayRows>) -> List<Date> {
   tx.all<Date>("select day from {rows} order by day")
 }
 
-fn list_holidays(viewer: Viewer, edit tx: Tx) -> Listed<Date> {
+fn list_holidays(viewer: Viewer, edit tx: Tx, _: Only) -> Listed<Date> {
   Listed { items: read_holidays(edit tx, access.holidays(viewer)) }
 }
 

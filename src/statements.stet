@@ -6,7 +6,7 @@ import server/db { Tx }
 import server/http
 import server/verbs { Verbs }
 import ./access { Viewer }
-import ./api
+import ./api { Only }
 import ./books { Received }
 import ./employees { Employee }
 import ./figures { Figures }
@@ -31,12 +31,12 @@ data Statement is Json {
   overpayments: List<Overpayment>,
 }
 
-fn show_own(viewer: Viewer, edit tx: Tx, wanted: Scope) -> OwnStatement {
+fn show_own(viewer: Viewer, edit tx: Tx, _: Only<Scope>, wanted: Scope) -> OwnStatement {
   id = viewer.employee_id else fail error.not_found("Only an employee has a statement.")
   read_statement(viewer, edit tx, id, wanted).without_ids()
 }
 
-fn show(viewer: Viewer, edit tx: Tx, id: Int, wanted: Scope) -> http.Response {
+fn show(viewer: Viewer, edit tx: Tx, id: Int, _: Only<Scope>, wanted: Scope) -> http.Response {
   statement = read_statement(viewer, edit tx, id, wanted)
   is_staff = viewer.employee_id is none
   http.json(
