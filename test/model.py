@@ -83,32 +83,71 @@ def enter_holidays():
     return set(days[20:])
 
 
-def enter_pay_run(reference):
-    day, slips, body = some_day(), [], []
+def enter(path, body, corrects):
+    """Returns the new record's id, and its place in the order of entry."""
+    if not corrects:
+        new = call("POST", path, body)["id"]
+        return new, new
+    record, parts = corrects
+    record["void_reason"] = "corrected"
+    return call("POST", f"{path}/{record['id']}/correction", {**body, "reason": "corrected"})["id"], parts[0]["place"]
+
+
+def enter_pay_run(reference, day, corrects=None):
+    slips, body = [], []
+    usual_funds = {who: each["fund_id"] for who, each in employees.items()}
+    if corrects:
+        usual_funds.update({slip["employee"]: slip["fund"] for slip in corrects[1]})
     for who in rng.sample(list(employees), len(employees) * 3 // 4):
         fund = rng.choice([None, *funds])
         earnings = {kind: rng.randrange(200_000) for kind in KINDS}
-        slips.append({"employee": who, "fund": fund or employees[who]["fund_id"], "day": day, "earnings": earnings})
+        slips.append({"employee": who, "fund": fund or usual_funds[who], "day": day, "earnings": earnings})
         body.append({"employee_id": who, "fund_id": fund,
                      "earnings": [{"kind": k, "amount": c / 100} for k, c in earnings.items()]})
-    run = call("POST", "/pay-runs", {"reference": reference, "paid_on": str(day), "payslips": body})["id"]
-    record = {"id": run, "reference": reference, "paid_on": str(day)}
-    return record, [{**slip, "run": run} for slip in slips]
+    record = {"reference": reference, "paid_on": str(day)}
+    record["id"], place = enter("/pay-runs", {**record, "payslips": body}, corrects)
+    return record, [{**slip, "run": record["id"], "place": place} for slip in slips]
 
 
-def enter_receipt(reference):
-    day, fund, lines, body = some_day(), rng.choice(list(funds)), [], []
-    for who in rng.choices(list(employees), k=len(employees) // 2):
+def enter_receipt(reference, day, corrects=None):
+    fund, lines, body = rng.choice(list(funds)), [], []
+    old_lines = corrects[1] if corrects else []
+    have_returns = {line["employee"] for line in old_lines if line["returned"]}
+    to_match = [line for line in old_lines if line["employee"] in have_returns]
+    workers = [line["employee"] for line in to_match]
+    workers += rng.choices([who for who in employees if who not in have_returns], k=len(employees) // 2 - len(workers))
+    rng.shuffle(workers)
+    for who in workers:
         first = day - timedelta(rng.randrange(-10, 60))
         named = rng.choice([None, (first, first + timedelta(rng.randrange(40)))])
-        cents = rng.randint(1, 30_000)
-        lines.append({"employee": who, "fund": fund, "day": day, "named": named, "paid": cents,
-                      "line": len(lines) + 1, **NOT_RETURNED})
-        body.append({"employee_id": who, "amount": cents / 100,
+        line = {"employee": who, "fund": fund, "day": day, "named": named, "paid": rng.randint(1, 30_000),
+                "line": len(lines) + 1, **NOT_RETURNED}
+        if who in have_returns:
+            was = next(each for each in to_match if each["employee"] == who)
+            to_match.remove(was)
+            line.update({name: was[name] for name in NOT_RETURNED})
+            if was["returned"] == was["paid"]:
+                line["returned"] = line["paid"]
+            line["paid"] = max(line["paid"], line["returned"])
+        lines.append(line)
+        body.append({"employee_id": who, "amount": line["paid"] / 100,
                      "for_pay_days": named and {"from": str(named[0]), "to": str(named[1])}})
     record = {"fund_id": fund, "reference": reference, "received_on": str(day)}
-    record["id"] = call("POST", "/receipts", {**record, "lines": body})["id"]
-    return record, [{**line, "receipt": record["id"]} for line in lines]
+    record["id"], place = enter("/receipts", {**record, "lines": body}, corrects)
+    return record, [{**line, "receipt": record["id"], "place": place} for line in lines]
+
+
+def not_void(records):
+    return [each for each in records if "void_reason" not in each[0]]
+
+
+def correct_one(records, enter_record):
+    """It often moves to another record's day, where their order of entry matters."""
+    record, parts = old = rng.choice(not_void(records))
+    day = rng.choice([parts, rng.choice(not_void(records))[1]])[0]["day"]
+    if any(part.get("returned_on") and part["returned_on"] < day for part in parts):
+        day = parts[0]["day"]
+    records.append(enter_record(record["reference"] + rng.choice(["", "+"]), day, corrects=old))
 
 
 def change_an_employee():
@@ -118,13 +157,13 @@ def change_an_employee():
 
 
 def move_a_payslip():
-    slip = rng.choice(rng.choice(pay_runs)[1])
+    slip = rng.choice(rng.choice(not_void(pay_runs))[1])
     slip["fund"] = rng.choice(list(funds))
     call("PUT", f"/pay-runs/{slip['run']}/payslips/{slip['employee']}/fund", {"fund_id": slip["fund"]})
 
 
 def change_a_return(reason):
-    receipt, lines = rng.choice(receipts)
+    receipt, lines = rng.choice(not_void(receipts))
     line = rng.choice(lines[:6])  # so that a line is often changed again
     path = f"/receipts/{receipt['id']}/lines/{line['line']}/return"
     returned = {"returned_on": line["day"] + timedelta(rng.randrange(10)), "reason": reason}
@@ -148,11 +187,11 @@ def change_a_return(reason):
 
 def void_some(path, records, **options):
     """Returns the payslips or lines of the others."""
-    for record, _ in rng.sample(records, len(records) // 10):
+    for record, _ in rng.sample(not_void(records), len(not_void(records)) // 10):
         record["void_reason"] = "a mistake"
         for reason in ["a mistake", "again"]:
             call("POST", f"{path}/{record['id']}/void", {"reason": reason, **options})
-    return [part for record, parts in records if "void_reason" not in record for part in parts]
+    return [part for _, parts in not_void(records) for part in parts]
 
 
 def assess(payslips, rules, holidays):
@@ -312,7 +351,7 @@ def compare_ranked(path, column, scope, lines):
                 "amount": dollars(line[column]), "days_overdue": (until - line["due"]).days,
                 "payslip": shown_payslip(line)}
 
-    oldest_first = sorted(lines, key=lambda line: (line["due"], line["employee"], line["run"]))
+    oldest_first = sorted(lines, key=lambda line: (line["due"], line["employee"], line["place"]))
     items = [item(line) for line in oldest_first if line[column]]
     whole = {"as_of": str(scope["as_of"]), "count": len(items), "amount": figures(lines)[column]}
     query = {**scope, "limit": 300}
@@ -364,15 +403,20 @@ with running():
     tokens = {who: new_token(who) for who in employees}
     holidays, rules, pay_runs, receipts = enter_holidays(), enter_rules(), [], []
     for number in range(80):
-        pay_runs.append(enter_pay_run(f"run {number}"))
-        receipts.append(enter_receipt(f"r{number}"))
+        pay_runs.append(enter_pay_run(f"run {number}", some_day()))
+        receipts.append(enter_receipt(f"r{number}", some_day()))
         change_an_employee()
     for number in range(600):
         move_a_payslip()
         change_a_return(f"reason {number}")
+        if number % 10 == 0:
+            change_an_employee()
+            correct_one(pay_runs, enter_pay_run)
+            correct_one(receipts, enter_receipt)
 
-    payslips = sorted(void_some("/pay-runs", pay_runs), key=lambda slip: (slip["day"], slip["run"]))
-    payments = sorted(void_some("/receipts", receipts, drop_returns=True), key=lambda payment: payment["day"])
+    payslips = sorted(void_some("/pay-runs", pay_runs), key=lambda slip: (slip["day"], slip["place"]))
+    payments = void_some("/receipts", receipts, drop_returns=True)
+    payments.sort(key=lambda payment: (payment["day"], payment["place"]))
     compare_records()
     assess(payslips, rules, holidays)
 
