@@ -25,8 +25,12 @@ pub fn add_routes(edit router: http.Router<Text>) {
   router.change("DELETE /receipts/:id/lines/:line/return", undo_return)
   router.with(api.bulk, group => {
     group.change("POST /receipts", add_receipt)
-    group.change("POST /receipts/:id/correction", correct_receipt)
     group.query("GET /receipts/:id", show_receipt)
+
+    // Each line of the largest receipt may have the longest reason for its return.
+    group.with(http.Options { memory: 2 << 30 }, roomy => {
+      roomy.change("POST /receipts/:id/correction", correct_receipt)
+    })
   })
 }
 

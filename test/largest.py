@@ -1,6 +1,6 @@
 #!/usr/bin/env python3
-"""Sends a pay run and a receipt that fill the 10 MB limit, and then years of fortnightly payroll,
-through every report. Set WORKERS and YEARS to time a larger employer."""
+"""Sends a pay run and a receipt that fill the 10 MB limit, and their corrections, and then years of
+fortnightly payroll, through every report. Set WORKERS and YEARS to time a larger employer."""
 import os
 import time
 from concurrent.futures import ThreadPoolExecutor
@@ -33,7 +33,9 @@ def add_employee(n):
 def check_largest_requests(employees):
     earnings = [{"kind": "ordinary", "amount": MOST}] * 100
     payslips = [{"employee_id": who, "earnings": earnings} for who in employees[:2590]]
-    run = timed("POST", "/pay-runs", {"reference": "big", "paid_on": "2001-01-03", "payslips": payslips})
+    new = {"reference": "big", "paid_on": "2001-01-03", "payslips": payslips}
+    run = timed("POST", "/pay-runs", new)
+    run = timed("POST", f"/pay-runs/{run['id']}/correction", {**new, "reason": "a test"})
     assert len(timed("GET", f"/pay-runs/{run['id']}")["payslips"]) == len(payslips)
 
     lines = [{"employee_id": employees[0], "amount": 1}] * 360_000
@@ -43,7 +45,9 @@ def check_largest_requests(employees):
     assert timed("GET", f"/employees/{employees[0]}/statement")["total"]["paid_on_time"] == len(lines)
     assert timed("GET", "/totals")["total"]["short"] == len(payslips) * 12 * MOST - len(lines)
 
-    timed("PUT", f"/receipts/{receipt['id']}/return", {"returned_on": "2001-01-05", "reason": "no"})
+    timed("PUT", f"/receipts/{receipt['id']}/return", {"returned_on": "2001-01-05", "reason": "n" * 200})
+    assert timed("GET", "/shortfalls")["amount"] == len(payslips) * 12 * MOST
+    receipt = timed("POST", f"/receipts/{receipt['id']}/correction", {**new, "reason": "a test"})
     assert timed("GET", "/shortfalls")["amount"] == len(payslips) * 12 * MOST
     call("POST", f"/pay-runs/{run['id']}/void", {"reason": "a test"})
     timed("POST", f"/receipts/{receipt['id']}/void", {"reason": "a test", "drop_returns": True})
