@@ -2,7 +2,7 @@
 import json { Json }
 import keys
 import tasks
-import server/scenarios { Reply }
+import server/scenarios { Reply, kill, start }
 import ./figures { Figures }
 import ./ledger { Overpayment }
 import ./money { Aud }
@@ -477,4 +477,29 @@ test "correcting Bob's payslips and lines changes nothing on Ann's statement" (
       expect as_ann.get("/statement").body == statement
     }
   })
+}
+
+test "a correction is whole or not made at all after any failure, and is made once if it's resent" {
+  set_time_limit(5m)
+  with_july(() => {
+    is_receipt = each(true, false)
+    _ = simulate(() => correct_for_bob(is_receipt))
+    kill()
+    start([])
+
+    corrected: List<Text> = ["Ann 360.00 at A"]
+    was_made = shortfalls() == corrected
+    expect was_made or shortfalls() == ["Ann 360.00 at A", "Bob 36.00 at A"]
+    expect correct_for_bob(is_receipt).status() == if was_made { 409 } else { 201 }
+    expect shortfalls() == corrected and totals_for(bob).overpayments.is_empty()
+  })
+}
+
+// Either leaves Bob paid in full.
+fn correct_for_bob(is_receipt: Bool) -> Reply {
+  if is_receipt {
+    return receipt("W-2", "2026-07-10", [(ann, "360"), (bob, "240")], corrects: 1)
+  }
+
+  pay_run("July 2", "2026-07-08", [(ann, "3000"), (bob, "1700")], corrects: 1)
 }
