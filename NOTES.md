@@ -3,21 +3,12 @@
 ## Open questions
 The spec leaves these open. Each says what the service does until the owner decides.
 
-- **Does money at the wrong fund count?** No. It shows as overpaid at that fund, and the right fund
-  stays short, until the clerk moves the payslip to the fund that took the money. One payslip can't
-  be split between funds.
-- **Which payslip does a payment pay?** First those of the pay days that it names, if they've been
-  entered, and then the worker's others at that fund. Among either, it pays those whose pay day has
-  come, in the order that they fall due. It's then held for later ones in the order of their pay days,
-  with no time limit. So if payments name no pay days, one that's missed makes the later ones late
-  until it's made up.
-- **Should payments that arrive on one day be matched together?** They're matched one at a time, in the
-  order that they were entered. If two name overlapping pay days, that order can decide which payslip
-  is left short, and one of them may go to an older debt that neither names.
-- **Did a payment count before it was returned?** No, not even in a report as of an earlier day.
-- **Can earnings be negative?** No. To take pay back, void the pay run and enter it again.
-- **Are the ATO's charge, its interest, or a longer deadline for a new worker wanted?** None is
-  worked out. A deadline is the same for everyone in a pay run.
+- **If a whole receipt came back, has a line that a correction adds come back too?** No. Returns are
+  kept line by line, so a worker who's added counts as paid until the clerk enters their return.
+- **Should a correction be refused if it swaps a worker's lines?** It isn't. They're matched by their
+  order and not by amount, so the return goes to the other payment.
+- **If a correction cuts a line to just its partial return, is that now a return in full?** Yes. So if
+  a later correction raises the line again, all of it counts as returned.
 
 ## Rules that must always hold
 1. I'm owed the rate on my eligible earnings, and nothing on those above the cap, even when the cap
@@ -41,6 +32,20 @@ The spec leaves these open. Each says what the service does until the owner deci
 ## Other rules
 - Pay belongs to the period of its pay day. Payslips on one day reach the cap in the order that their
   pay runs were entered.
+- Money at the wrong fund doesn't count. It shows as overpaid at that fund, and the right fund stays
+  short, until the clerk moves the payslip to the fund that took the money. One payslip can't be split
+  between funds.
+- A payment first pays the payslips of the pay days that it names, if they've been entered, and then
+  the worker's others at that fund. Among either, it pays those whose pay day has come, in the order
+  that they fall due. It's then held for later ones in the order of their pay days, with no time limit.
+  So if payments name no pay days, one that's missed makes the later ones late until it's made up.
+- Payments on one day are matched one at a time, in their order of entry. If two name overlapping pay
+  days, that order can decide which payslip is left short, and one of them may go to an older debt
+  that neither names.
+- A returned payment never counted, even in a report as of an earlier day.
+- Earnings can't be negative. Pay is taken back by a correction.
+- The ATO's charge, its interest and a longer deadline for a new worker aren't worked out. A deadline
+  is the same for everyone in a pay run.
 - Each payslip's contribution is rounded by itself, and half a cent goes up.
 - The cap covers a worker's pay across all funds. If it changes partway through a period, what was
   earned earlier in that period counts toward the new one. With no cap, the running total is the
@@ -55,6 +60,8 @@ The spec leaves these open. Each says what the service does until the owner deci
   overpayment until then. A receipt or a return can't be dated after today.
 - References are compared exactly. A receipt's only has to be unique within its fund, and a void pay
   run's or receipt's may be used again.
+- `GET /pay-runs` and `GET /receipts` list one day's records by id, so there a correction comes last,
+  though every report has it in the old record's place.
 - A line's returned amount is its total so far, so a new one replaces the last.
 - An employee's own statement has no `pay_run_id`, `receipt_id` or `line`, since those count other
   workers' records too. A manager's copy of it has them.

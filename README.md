@@ -4,6 +4,9 @@ An HTTP service on Postgres for one Australian employer. A clerk enters the rule
 receipts. It works out what each worker was owed, and reports what was short or late by employee,
 fund and period. No rate or cap is built in. NOTES.md has the choices made where SPEC.md is silent.
 
+It doesn't work out the ATO's charge on a shortfall, its interest, or a longer deadline for a new
+worker.
+
 ## Run it
 Postgres 14 or later has to be installed. This builds the service and serves it at 127.0.0.1:8080, on
 a development database:
@@ -33,6 +36,9 @@ both late and short:
     api '/shortfalls?as_of=2026-08-01'   # $600 was due on 24 July, so $150 is 8 days overdue
     api /late-payments                   # $450 came 3 days late
     api /totals
+
+    api /receipts/1/correction --json '{"reason": "It was $540", "fund_id": 1, "reference": "W-1",
+      "received_on": "2026-07-27", "lines": [{"employee_id": 1, "amount": 540}]}'   # now $60 short
 
     api /accounts --json '{"name": "Ann", "role": "employee", "employee_id": 1}'
     api /accounts/1/token -X POST        # Ann's bearer token, for GET /statement
@@ -85,7 +91,8 @@ Amounts are JSON numbers of dollars, with up to two places. A write may have an 
 - **A query name** that a report or a list doesn't take gets 400, with that name in `field`.
 - **Size.** A pay run or a receipt may be 10 MB. Reports are worked out from the whole history each
   time. On four cores, 5,000 workers with seven years of fortnightly pay took 6 s for a manager's
-  report and 10 ms for a statement, and the server stayed near 200 MB.
+  report and 10 ms for a statement, and the server stayed near 200 MB. Correcting the largest
+  receipt (360,000 lines) took 8 s, and can take 2 GiB if every line has a return with a long reason.
 
 ## What's proved, and what's tested
 These are proved of the arithmetic, for every input. The proofs don't rule out an overflow, which
@@ -112,19 +119,27 @@ would fail that request.
   payslip that's added goes to its own employee, fund and period.
 - A page of shortfalls or late payments is in order of deadline, and a payslip that's offered to it is
   left off only if it's before the cursor, or the page is full of ones that rank ahead of it.
+- Given a receipt's old lines and its new ones, each return goes to the matching line with its day and
+  reason, in full or in part as described above. Nothing else in the new lines changes, and each worker
+  has as many returns as before. Carrying them over is refused only in the three cases above, and
+  always in those.
 
 These are checked as the service runs:
 - The database refuses any write that repeats a reference, returns more than was paid, or leaves a pay
   run with no rules, or with a kind of pay that they don't list. For that last one it goes by the list
   of kinds that's saved with the pay run, and making that list is only tested.
-- It also refuses an update to a void pay run's payslips or a void receipt's lines.
+- It also refuses an update to a void pay run's payslips or a void receipt's lines, and any write
+  that would have both a record and its correction count.
 - A report fails if a worker's payslips weren't read in the order that they were paid.
 
 The proofs start from the rows that were read, and stop before the reply is written. The rest is only
 tested:
 - Counting to a deadline, and the order in which a payment pays the debts, apart from that limit on
   overpayments.
-- Saving, correcting and reading the records, and giving each payslip its pay run's rules.
+- Saving, correcting and reading the records, and giving each payslip its pay run's rules. That includes
+  a corrected pay run's funds, a correction's place in the order of entry, that it leaves other workers'
+  statements as they were, and refusing to void a receipt that has returns.
+- That each report and list refuses a query name that it doesn't take.
 - Passing each worker's ledger to the totals and the ranking, a ranked list's `count`, `amount`,
   `days_overdue` and `next`, and writing the replies. test/model.py enters and corrects two years of
   payroll on the built server, and compares every field of its pay runs, receipts and reports with a
@@ -133,9 +148,10 @@ tested:
 - That an employee gets the same bytes from every route, refusals included, with and without another
   worker's pay, payments and returns. How long a reply takes isn't compared.
 - That a pay run or a receipt is entered once, even with races and lost replies, and a pay run with
-  crashes too.
+  crashes too. That a correction is made whole or not at all, through all three.
 
 ## The code
 In src/, calendar, rules, obligation, settlement, ledger, figures, totals and ranking are the
-arithmetic, and use no database. books reads the records for it. access says who may reach which rows,
-and database has the tables. Most other files are one group of routes each.
+arithmetic, and use no database. books reads the records for it. returns matches a corrected receipt's
+lines. access says who may reach which rows, and database has the tables. Most other files are one
+group of routes each.
