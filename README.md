@@ -71,7 +71,8 @@ Amounts are JSON numbers of dollars, with up to two places. A write may have an 
   `"moves_to_business_day": true`, one that falls on a weekend or a holiday moves to the next.
 - **To fix a record, send a correction.** In one step it voids the old record with your `reason`,
   enters the new one, and answers 201 with its id. It's checked like any new record, but may keep the
-  old reference, and takes the old one's place in the order of entry. One that's already void gets 409 `void`.
+  old reference, and takes the old one's place in the order of entry. Correcting a void record gets
+  409 `void`.
 - **A corrected receipt keeps its returns,** with their days and reasons. A worker's first line matches
   their first in the new receipt, and so on. A line that was returned in full stays so, whatever its
   new amount, and a partial return keeps its amount. It gets 422 if a worker who has a return would
@@ -128,8 +129,9 @@ These are checked as the service runs:
 - The database refuses any write that repeats a reference, returns more than was paid, or leaves a pay
   run with no rules, or with a kind of pay that they don't list. For that last one it goes by the list
   of kinds that's saved with the pay run, and making that list is only tested.
-- It also refuses an update to a void pay run's payslips or a void receipt's lines, and any write
-  that would have both a record and its correction count.
+- It also refuses an update to a void pay run's payslips or a void receipt's lines.
+- A correction is saved with the id of the record that was first entered, and the database lets only
+  one of those count. Saving the right id is only tested.
 - A report fails if a worker's payslips weren't read in the order that they were paid.
 
 The proofs start from the rows that were read, and stop before the reply is written. The rest is only
