@@ -3,50 +3,53 @@
 ## Open questions
 The spec leaves these open. Each says what the service does until the owner decides.
 
-- **If a whole receipt came back, has a line that a correction adds come back too?** No. Returns are
-  kept line by line, so a worker who's added counts as paid until the clerk enters their return.
-- **Should a correction be refused if it swaps a worker's lines?** It isn't. They're matched by their
-  order and not by amount, so the return goes to the other payment.
-- **If a correction cuts a line to just its partial return, is that now a return in full?** Yes. So if
-  a later correction raises the line again, all of it counts as returned.
+- **May a correction split a line that was returned in full into several types?** No. Say that Ann's
+  $560 came back, and a correction makes it $360 employer and $200 sacrifice. By the ticket's matching
+  only the $360 keeps the return, so $200 that came back would count as paid, against rule 3. So a
+  correction gets 422 `return_unmatched` if it gives a worker more lines, less returned and more paid,
+  all at once. The clerk can undo the return, correct the receipt, and enter each line's return.
 
 ## Rules that must always hold
-1. I'm owed the rate on my eligible earnings, and nothing on those above the cap, even when the cap
-   falls partway through a payslip.
+1. My employer owes the rate on my eligible earnings, and nothing on those above the cap, even when the
+   cap falls partway through a payslip. My sacrifice and after-tax amounts are owed in full, and don't
+   lower my eligible earnings.
 2. Someone else's overpayment never hides my shortfall.
-3. A payment that was returned counts as unpaid, however often its receipt is corrected, until a
-   clerk undoes or drops the return.
+3. A payment that was returned counts as unpaid in its own type, however often its receipt is
+   corrected and however that orders the types, until a clerk undoes or drops the return.
 4. Money that arrived after the deadline is never called on time, and no cent is counted twice or
    lost.
-5. Totals by fund, by employee and by period agree to the cent.
+5. Totals by fund, by employee, by period and by type agree to the cent.
 6. No other employee sees my statement, or can tell anything about my pay, payments or returns from a
    reply. Only a clerk or an admin changes the records.
 7. No pay drops out of a report for want of a rule, and no pay run or receipt is entered twice.
-8. My money is never held for a pay day that's still to come while I'm already owed some at that
-   fund, unless the payment names that day.
+8. My money is never held for a pay day that's still to come while I'm already owed some of its type
+   at that fund, unless the payment names that day.
 9. A void pay run or receipt stays as it was. Correcting it, moving its payslip, or entering or
    undoing a return on it, is refused.
 10. A correction happens whole or not at all. No report counts both records, or neither.
 11. Correcting only someone else's line or payslip changes none of my figures.
+12. Money of one type never pays or hides a debt of another. Entering, changing or returning only one
+    type's amounts changes no other type's figures.
 
 ## Other rules
 - Pay belongs to the period of its pay day. Payslips on one day reach the cap in the order that their
   pay runs were entered.
 - Money at the wrong fund doesn't count. It shows as overpaid at that fund, and the right fund stays
   short, until the clerk moves the payslip to the fund that took the money. One payslip can't be split
-  between funds.
-- A payment first pays the payslips of the pay days that it names, if they've been entered, and then
-  the worker's others at that fund. Among either, it pays those whose pay day has come, in the order
-  that they fall due. It's then held for later ones in the order of their pay days, with no time limit.
-  So if payments name no pay days, one that's missed makes the later ones late until it's made up.
+  between funds, so all of its types move with it.
+- Within its type, a payment first pays the payslips of the pay days that it names, if they've been
+  entered, and then the worker's others at that fund. Among either, it pays those whose pay day has
+  come, in the order that they fall due. It's then held for later ones in the order of their pay days,
+  with no time limit. So if payments name no pay days, one that's missed makes the later ones late
+  until it's made up.
 - Payments on one day are matched one at a time, in their order of entry. If two name overlapping pay
   days, that order can decide which payslip is left short, and one of them may go to an older debt
   that neither names.
 - A returned payment never counted, even in a report as of an earlier day.
 - Earnings can't be negative. Pay is taken back by a correction.
-- The ATO's charge, its interest and a longer deadline for a new worker aren't worked out. A deadline
-  is the same for everyone in a pay run.
-- Each payslip's contribution is rounded by itself, and half a cent goes up.
+- The ATO's charge, its interest and a longer deadline for a new worker aren't worked out. A type's
+  deadline is the same for everyone in a pay run.
+- Each payslip's employer contribution is rounded by itself, and half a cent goes up.
 - The cap covers a worker's pay across all funds. If it changes partway through a period, what was
   earned earlier in that period counts toward the new one. With no cap, the running total is the
   financial year's.
@@ -63,9 +66,17 @@ The spec leaves these open. Each says what the service does until the owner deci
 - `GET /pay-runs` and `GET /receipts` list one day's records by id, so there a correction comes last,
   though every report has it in the old record's place.
 - A line's returned amount is its total so far, so a new one replaces the last.
+- If every line of a receipt was returned in full, a correction can't add a line, since that would
+  count as paid. The clerk can undo the returns first.
+- A correction may swap a worker's lines of one type. They're matched by their order and not by amount,
+  so the return then goes to the other payment.
+- If a correction cuts a line to just its partial return, that's now a return in full. So if a later
+  correction raises the line again, all of it counts as returned.
 - An employee's own statement has no `pay_run_id`, `receipt_id` or `line`, since those count other
   workers' records too. A manager's copy of it has them.
-- A late payment's days overdue run to the last payment on that payslip.
+- A late payment's days overdue run to the last payment on that row.
+- Shortfalls or late payments with one deadline are ranked by employee, then by their pay runs' order
+  of entry, and then by type.
 - `from` and `to` narrow the payslips in a report, but not its payments or overpayments.
 - An amount is at most $1,000,000,000, a date is in the years 1990 to 2999, and a deadline is at most
   366 days.
