@@ -165,7 +165,7 @@ pub type ReceiptLines {}
 
 ReceiptLines is tables.Shared {
   name = "receipt_line"
-  fixed = ["receipt_id", "line", "employee_id", "amount", "first_pay_day", "last_pay_day"]
+  fixed = ["receipt_id", "line", "employee_id", "type", "amount", "first_pay_day", "last_pay_day"]
 }
 
 pub fn receipt_lines(_: Manager) -> sql.Rows<ReceiptLines> { ReceiptLines.rows().read_only() }

@@ -11,6 +11,7 @@ import ./obligation { Pay }
 import ./rulebook
 import ./rules { Earning, Rules }
 import ./settlement { Payment }
+import ./types { Type }
 
 // What's the same for every payslip in a pay run.
 pub data Terms { place: Int, paid_on: Date, due_on: Date, rules: Rules }
@@ -46,6 +47,7 @@ pub data Received is Json, Row {
   employee_id: Int,
   fund_id: Int,
   received_on: Date,
+  type: Type,
   amount: Amount,
   first_pay_day: Day?,
   last_pay_day: Day?,
@@ -67,7 +69,7 @@ pub fn read_records(edit tx: Tx, viewer: Viewer, ids: [Int]) -> Map<Int, Records
   for payslip in take payslips { records[payslip.employee_id].payslips.push(payslip) }
 
   received = tx.all<Received>("""
-    select receipt_id, line, employee_id, fund_id, received_on, amount,
+    select receipt_id, line, employee_id, fund_id, received_on, type, amount,
       first_pay_day, last_pay_day, returned, returned_on
     from {access.receipt_lines_seen_by(viewer)}
     join {access.receipt_days(viewer)} receipt on receipt.id = receipt_id

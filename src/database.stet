@@ -140,5 +140,10 @@ pub Migrations is db.Schema {
           where void_reason is null
         """,
     ),
+    // An older build would count a worker's own money as the employer's, so it must not start.
+    db.step(
+      "add_line_type",
+      "alter table receipt_line add column type text not null default 'employer'",
+    ).block_rollback(),
   ]
 }

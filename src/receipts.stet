@@ -16,6 +16,7 @@ import ./funds
 import ./money { Amount }
 import ./returns
 import ./today
+import ./types { Type }
 
 pub fn add_routes(edit router: http.Router<Text>) {
   router.read("GET /receipts", list_receipts)
@@ -36,7 +37,12 @@ pub fn add_routes(edit router: http.Router<Text>) {
 
 type Paid = Amount where it > 0
 
-data NewLine is Json { employee_id: Int, amount: Paid, for_pay_days: Days? = none }
+data NewLine is Json {
+  employee_id: Int,
+  type: Type = :employer,
+  amount: Paid,
+  for_pay_days: Days? = none,
+}
 
 type NewLines = List<NewLine> where not it.is_empty(), "can't be empty"
 data NewReceipt is Json { fund_id: Int, reference: Name, received_on: Day, lines: NewLines }
@@ -46,6 +52,7 @@ pub data Line is Json, Row {
   receipt_id: Int,
   line: Int,
   employee_id: Int,
+  type: Type,
   amount: Amount,
   first_pay_day: Day?,
   last_pay_day: Day?,
@@ -88,6 +95,7 @@ fn enter(edit tx: Tx, clerk: Clerk, new: NewReceipt, in_place_of: Int? = none) -
     receipt_id: added.id,
     line: at + 1,
     employee_id: new.lines[at].employee_id,
+    type: new.lines[at].type,
     amount: new.lines[at].amount,
     first_pay_day: new.lines[at].for_pay_days?.from,
     last_pay_day: new.lines[at].for_pay_days?.to,

@@ -2,8 +2,14 @@
 import error
 import time { Date }
 import ./receipts { Line }
+import ./types { Type }
 
-// A worker's first line in `before` matches their first in `lines`, and so on.
+// Lines are matched within each worker and type.
+type Key = (Int, Type)
+
+fn key_of(line: Line) -> Key { (line.employee_id, line.type) }
+
+// A worker's first line of a type in `before` matches their first of it in `lines`, and so on.
 pub fn carry_over(before: [Line], edit lines: List<Line>, received_on: Date) {
   claim lines.size == (old lines).size
 
@@ -19,70 +25,70 @@ pub fn carry_over(before: [Line], edit lines: List<Line>, received_on: Date) {
     }
   }
 
-  // Nobody loses a return, or gets someone else's.
-  claim every id: Int {
-    if succeeds and are_as_sent(old lines) { returns_for(lines, id) == returns_for(before, id) }
+  // Nobody loses a return, or gets someone else's or another type's.
+  claim every key: Key {
+    if succeeds and are_as_sent(old lines) { returns_for(lines, key) == returns_for(before, key) }
   }
 
   check_line_counts(before, lines)
-  were = before.group_by(line => line.employee_id)
-  var seen = Map<Int, Int>()
+  were = before.group_by(line => key_of(line))
+  var seen = Map<Key, Int>()
   for at, edit line in lines {
-    invariant every id: Int { (seen.get(id) else 0) == count_for((old lines)[..at], id) }
+    invariant every key: Key { (seen.get(key) else 0) == count_for((old lines)[..at], key) }
     invariant every done in 0..at {
       fits(match_of(before, old lines, done), (old lines)[done], received_on)
     }
 
-    invariant every id: Int {
-      own = before.filter(was => was.employee_id == id)
+    invariant every key: Key {
+      own = before.filter(was => is_for(was, key))
       if are_as_sent(old lines) {
-        returns_for(lines[..at], id)
-          == own.first_items(seen.get(id) else 0).count(was => was.returned > 0)
+        returns_for(lines[..at], key)
+          == own.first_items(seen.get(key) else 0).count(was => was.returned > 0)
       }
     }
 
-    rank = seen.get(line.employee_id) else 0
-    seen[line.employee_id] = rank + 1
-    if were.get(line.employee_id) is some(own) and own.get(rank) is some(was) {
+    rank = seen.get(key_of(line)) else 0
+    seen[key_of(line)] = rank + 1
+    if were.get(key_of(line)) is some(own) and own.get(rank) is some(was) {
       prove match_of(before, old lines, at) == was and line == (old lines)[at]
       keep_return(was, edit line, received_on)
     }
   }
 
-  prove every id: Int {
-    returns_for(before, id) == 0 or count_for(old lines, id) == count_for(before, id)
+  prove every key: Key {
+    returns_for(before, key) == 0 or count_for(old lines, key) == count_for(before, key)
   }
 
-  prove every id: Int {
-    own = before.filter(was => was.employee_id == id)
-    own.count(was => was.returned > 0) == returns_for(before, id)
-      and own.size == count_for(before, id)
+  prove every key: Key {
+    own = before.filter(was => is_for(was, key))
+    own.count(was => was.returned > 0) == returns_for(before, key)
+      and own.size == count_for(before, key)
   }
 }
 
 fn check_line_counts(before: [Line], lines: [Line]) {
   claim succeeds == are_matched(before, lines)
 
-  (had, has) = (count_by_worker(before), count_by_worker(lines))
+  (had, has) = (count_by_key(before), count_by_key(lines))
   for was in before {
-    if was.returned > 0 and (has.get(was.employee_id) else 0) != had[was.employee_id] {
+    if was.returned > 0 and (has.get(key_of(was)) else 0) != had[key_of(was)] {
       fail error.new(
         422,
-        "Employee {was.employee_id} has a return, so needs as many lines as before.",
+        "Employee {was.employee_id} has a return, so needs as many {was.type} lines as before.",
         code: "return_unmatched",
       )
     }
   }
 }
 
-fn count_by_worker(lines: [Line]) -> Map<Int, Int> {
-  claim every id: Int { (result.get(id) else 0) == count_for(lines, id) }
+fn count_by_key(lines: [Line]) -> Map<Key, Int> {
+  claim every key: Key { (result.get(key) else 0) == count_for(lines, key) }
 
-  var counts = Map<Int, Int>()
+  var counts = Map<Key, Int>()
   for at, line in lines {
-    invariant every id: Int { (counts.get(id) else 0) == count_for(lines[..at], id) }
+    invariant every key: Key { (counts.get(key) else 0) == count_for(lines[..at], key) }
 
-    counts.increment(line.employee_id)
+    counts.increment(key_of(line))
   }
 
   counts
@@ -107,24 +113,22 @@ fn keep_return(was: Line, edit line: Line, received_on: Date) {
 
 // ## Terms for the claims
 
-spec fn count_for(lines: [Line], employee_id: Int) -> Int {
-  lines.count(line => line.employee_id == employee_id)
-}
+spec fn is_for(line: Line, key: Key) -> Bool { line.employee_id == key.0 and line.type == key.1 }
+
+spec fn count_for(lines: [Line], key: Key) -> Int { lines.count(line => is_for(line, key)) }
 
 spec fn are_matched(before: [Line], lines: [Line]) -> Bool {
   every was in before {
-    if was.returned > 0 {
-      count_for(lines, was.employee_id) == count_for(before, was.employee_id)
-    }
+    key = (was.employee_id, was.type)
+    if was.returned > 0 { count_for(lines, key) == count_for(before, key) }
   }
 }
 
-// The old line of the same worker that has as many of theirs ahead of it.
+// The old line of the same worker and type that has as many of those ahead of it.
 spec fn match_of(before: [Line], lines: [Line], at: Int) -> Line? {
   line = lines.get(at) else return none
-  before
-    .filter(was => was.employee_id == line.employee_id)
-    .get(count_for(lines[..at], line.employee_id))
+  key = (line.employee_id, line.type)
+  before.filter(was => is_for(was, key)).get(count_for(lines[..at], key))
 }
 
 spec fn fits(matched: Line?, line: Line, received_on: Date) -> Bool {
@@ -153,6 +157,6 @@ spec fn are_as_sent(lines: [Line]) -> Bool {
   every line in lines { line.amount > 0 and line.returned == 0 }
 }
 
-spec fn returns_for(lines: [Line], employee_id: Int) -> Int {
-  lines.count(line => line.employee_id == employee_id and line.returned > 0)
+spec fn returns_for(lines: [Line], key: Key) -> Int {
+  lines.count(line => is_for(line, key) and line.returned > 0)
 }

@@ -93,7 +93,7 @@ pub fn receipt(
 }
 
 // Sends a new record, or a correction of the one with that id.
-fn enter(path: Str, take body: json.Writer, corrects: Int?) -> Reply {
+pub fn enter(path: Str, take body: json.Writer, corrects: Int?) -> Reply {
   id = corrects else return admin().post(path, body.finish())
   admin().post("{path}/{id}/correction", body.put("reason", "a typo").finish())
 }

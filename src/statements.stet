@@ -14,6 +14,7 @@ import ./ledger { Ledger, Line, Overpayment }
 import ./money { Amount, Money, Percent }
 import ./scope { Scope }
 import ./totals
+import ./types { Type }
 
 pub fn add_routes(edit router: http.Router<Text>) {
   router.with(api.report, group => {
@@ -118,6 +119,7 @@ data OwnPayment is Json {
   employee_id: Int,
   fund_id: Int,
   received_on: Date,
+  type: Type,
   amount: Amount,
   first_pay_day: Date?,
   last_pay_day: Date?,
@@ -143,6 +145,7 @@ fn Statement.without_ids(self) -> OwnStatement {
     employee_id: each.employee_id,
     fund_id: each.fund_id,
     received_on: each.received_on,
+    type: each.type,
     amount: each.amount,
     first_pay_day: each.first_pay_day,
     last_pay_day: each.last_pay_day,

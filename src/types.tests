@@ -1,0 +1,87 @@
+// Tests of salary sacrifice and after-tax contributions, beside the employer's.
+import json
+import keys
+import server/scenarios { Reply }
+import ./scene { admin, new_account, new_employee, new_fund }
+
+with scenarios, Keys, keys.KeyChecks = scene.test_keys()
+
+const ann = 1
+const bob = 2
+
+const july_rules: Str = """
+  \{"rate_percent": 12, "eligible_kinds": ["ordinary"], "excluded_kinds": ["overtime"],
+   "cap": \{"amount": 5000, "per": "month"},
+   "deadline": \{"days": 7, "counting": "calendar_days", "after": "pay_day"}}
+  """
+
+// Ann and Bob are at fund A. Pay run 1 was paid on 8 July, and there are no receipts.
+fn with_july(run_scene: fn()) {
+  scene.with_server(() => {
+    expect (new_fund("A"), new_fund("B")) == (1, 2)
+    expect admin().put("/rules/2026-07-01", july_rules).status() == 204
+    expect (new_employee("Ann", 1), new_employee("Bob", 1)) == (ann, bob)
+    expect scene.pay_run("July", "2026-07-08", [(ann, "3000"), (bob, "2000")]).int_at("id") == 1
+    run_scene()
+  })
+}
+
+// A worker, a type and a number of dollars.
+type Sent = (Int, Type, Int)
+
+fn receipt(lines: [Sent], reference: Str = "W-1", corrects: Int? = none) -> Reply {
+  written = lines.map(((id, type, dollars)) => {
+    json.object().put("employee_id", id).put("type", type).put("amount", dollars).finish()
+  })
+
+  body =
+    json.object().put("fund_id", 1).put("reference", reference).put("received_on", "2026-07-10")
+  scene.enter("/receipts", body.raw("lines", "[{written.join(",")}]"), corrects)
+}
+
+const in_full: Str = `{"returned_on":"2026-07-13","reason":"account closed"}`
+
+fn returned(receipt_id: Int) -> List<Text> {
+  shown = admin().get("/receipts/{receipt_id}")
+  List.filled_by(shown.int_at("lines.size"), at => shown.json_at("lines.{at}.returned"))
+}
+
+fn refusal_of(reply: Reply) -> Text { "{reply.status()} {reply.text_at("code")}" }
+
+// ## Receipts
+
+test "a line's type is employer if it's left out, and is shown wherever the line is" {
+  with_july(() => {
+    _ = scene.receipt("W-0", "2026-07-10", [(ann, "360")])
+    _ = receipt([(ann, :after_tax, 50)])
+    expect [1, 2].map(id => admin().get("/receipts/{id}").text_at("lines.0.type"))
+      == ["employer", "after_tax"]
+    for caller in [admin(), new_account("ann", :employee, ann)] {
+      statement = caller.get("/employees/{ann}/statement")
+      expect [0, 1].map(at => statement.text_at("received.{at}.type")) == ["employer", "after_tax"]
+    }
+
+    refusal = admin().post(
+      "/receipts",
+      """
+        \{"fund_id": 1, "reference": "W-2", "received_on": "2026-07-10",
+         "lines": [\{"employee_id": 1, "type": "bonus", "amount": 1}]}
+        """,
+    )
+    expect refusal.status() == 400 and refusal.text_at("field") == "lines[0].type"
+  })
+}
+
+test "a return stays with its own type, while lines of other types are split and reordered" {
+  with_july(() => {
+    _ = receipt([(ann, :employer, 360), (ann, :sacrifice, 200)])
+    _ = admin().put("/receipts/1/lines/2/return", in_full)
+    expect refusal_of(receipt([(ann, :employer, 360), (ann, :employer, 200)], corrects: 1))
+      == "422 return_unmatched"
+
+    split: List<Sent> = [(ann, :sacrifice, 200), (ann, :employer, 300), (ann, :employer, 60)]
+    corrected = receipt(split, corrects: 1)
+    expect corrected.status() == 201
+    expect returned(corrected.int_at("id")) == ["200.00", "0.00", "0.00"]
+  })
+}
