@@ -13,11 +13,14 @@ fn key_of(line: Line) -> Key { (line.employee_id, line.type) }
 pub fn carry_over(before: [Line], edit lines: List<Line>, received_on: Date) {
   claim lines.size == (old lines).size
 
-  // It's refused just when a return would have no line to go to, or wouldn't fit its line.
+  // It's refused just when a return would have no line to go to or wouldn't fit its line, or when
+  // a line is added to a receipt that all came back.
   claim succeeds
-    == (are_matched(before, old lines) and every at in 0..lines.size {
-      fits(match_of(before, old lines, at), (old lines)[at], received_on)
-    })
+    == (are_matched(before, old lines)
+      and not adds_to_returned(before, old lines)
+      and every at in 0..lines.size {
+        fits(match_of(before, old lines, at), (old lines)[at], received_on)
+      })
 
   claim if succeeds {
     every at in 0..lines.size {
@@ -28,6 +31,11 @@ pub fn carry_over(before: [Line], edit lines: List<Line>, received_on: Date) {
   // Nobody loses a return, or gets someone else's or another type's.
   claim every key: Key {
     if succeeds and are_as_sent(old lines) { returns_for(lines, key) == returns_for(before, key) }
+  }
+
+  // If a whole receipt came back, no cent of its correction counts as paid.
+  claim if succeeds and all_came_back(before) and before.all(was => was.amount > 0) {
+    all_came_back(lines)
   }
 
   check_line_counts(before, lines)
@@ -67,7 +75,7 @@ pub fn carry_over(before: [Line], edit lines: List<Line>, received_on: Date) {
 }
 
 fn check_line_counts(before: [Line], lines: [Line]) {
-  claim succeeds == are_matched(before, lines)
+  claim succeeds == (are_matched(before, lines) and not adds_to_returned(before, lines))
 
   (had, has) = (count_by_key(before), count_by_key(lines))
   for was in before {
@@ -78,6 +86,15 @@ fn check_line_counts(before: [Line], lines: [Line]) {
         code: "return_unmatched",
       )
     }
+  }
+
+  is_all_returned = before.all(was => was.returned == was.amount)
+  if is_all_returned and lines.any(line => (had.get(key_of(line)) else 0) == 0) {
+    fail error.new(
+      422,
+      "The whole receipt was returned, so a line that's added would count as paid.",
+      code: "return_unmatched",
+    )
   }
 }
 
@@ -122,6 +139,15 @@ spec fn are_matched(before: [Line], lines: [Line]) -> Bool {
     key = (was.employee_id, was.type)
     if was.returned > 0 { count_for(lines, key) == count_for(before, key) }
   }
+}
+
+spec fn all_came_back(lines: [Line]) -> Bool {
+  every line in lines { line.returned == line.amount }
+}
+
+spec fn adds_to_returned(before: [Line], lines: [Line]) -> Bool {
+  all_came_back(before)
+    and any line in lines { count_for(before, (line.employee_id, line.type)) == 0 }
 }
 
 // The old line of the same worker and type that has as many of those ahead of it.

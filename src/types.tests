@@ -85,3 +85,23 @@ test "a return stays with its own type, while lines of other types are split and
     expect returned(corrected.int_at("id")) == ["200.00", "0.00", "0.00"]
   })
 }
+
+test "a correction can't add a line to a receipt that all came back" {
+  with_july(() => {
+    lines: List<Sent> = [(ann, :employer, 360), (ann, :sacrifice, 200)]
+    _ = receipt(lines)
+    _ = admin().put("/receipts/1/return", in_full)
+    added: List<Sent> = [(bob, :employer, 240), (ann, :after_tax, 50)]
+    for line in added {
+      expect refusal_of(receipt(lines + [line], corrects: 1)) == "422 return_unmatched"
+    }
+
+    id = receipt(lines, "W-2", corrects: 1).int_at("id")
+    expect returned(id) == ["360.00", "200.00"]
+
+    // A cent that the fund kept shows that the receipt didn't come back whole.
+    _ = admin().put("/receipts/{id}/lines/2/return", in_full.replace("}", `,"amount":199.99}`))
+    expect returned(receipt(lines + added, corrects: id).int_at("id"))
+      == ["360.00", "199.99", "0.00", "0.00"]
+  })
+}
