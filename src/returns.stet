@@ -1,6 +1,7 @@
 // How a receipt's returns pass to the receipt that corrects it.
 import error
 import time { Date }
+import ./money { Aud }
 import ./receipts { Line }
 import ./types { Type }
 
@@ -128,6 +129,42 @@ fn keep_return(was: Line, edit line: Line, received_on: Date) {
   line = Line { ..line, returned, returned_on: was.returned_on, return_reason: was.return_reason }
 }
 
+// A return in full shrinks with its line, so any part that's split off into another type would
+// count as paid. This takes the new lines once they have their returns.
+pub fn check_no_return_is_split(before: [Line], lines: [Line]) {
+  claim succeeds == every was in before { not splits_a_return(before, lines, was.employee_id) }
+
+  (had, has) = (tally_by_worker(before), tally_by_worker(lines))
+  for line in before {
+    (was, now) = (had[line.employee_id], has.get(line.employee_id) else Tally {})
+    if now.lines > was.lines and now.returned < was.returned and now.kept > was.kept {
+      fail error.new(
+        422,
+        "Money returned for employee {line.employee_id} would count as paid. Undo the return first.",
+        code: "return_unmatched",
+      )
+    }
+  }
+}
+
+data Tally { lines: Int = 0, returned: Aud = 0, kept: Aud = 0 }
+
+fn tally_by_worker(lines: [Line]) -> Map<Int, Tally> {
+  claim every id: Int { is_tally_of(result.get(id) else Tally {}, lines, id) }
+
+  var tallies = Map<Int, Tally>()
+  for at, line in lines {
+    invariant every id: Int { is_tally_of(tallies.get(id) else Tally {}, lines[..at], id) }
+
+    edit tally = tallies.get_or_insert(line.employee_id, Tally {})
+    tally.lines += 1
+    tally.returned += line.returned
+    tally.kept += Aud(line.amount) - line.returned
+  }
+
+  tallies
+}
+
 // ## Terms for the claims
 
 spec fn is_for(line: Line, key: Key) -> Bool { line.employee_id == key.0 and line.type == key.1 }
@@ -185,4 +222,30 @@ spec fn are_as_sent(lines: [Line]) -> Bool {
 
 spec fn returns_for(lines: [Line], key: Key) -> Int {
   lines.count(line => is_for(line, key) and line.returned > 0)
+}
+
+spec fn lines_of(lines: [Line], id: Int) -> Int { lines.count(line => line.employee_id == id) }
+
+spec fn returned_of(lines: [Line], id: Int) -> Int {
+  lines.sum(line => if line.employee_id == id { line.returned.units } else { 0 })
+}
+
+spec fn kept_of(lines: [Line], id: Int) -> Int {
+  lines.sum(line => if line.employee_id == id {
+    line.amount.units - line.returned.units
+  } else {
+    0
+  })
+}
+
+spec fn is_tally_of(tally: Tally, lines: [Line], id: Int) -> Bool {
+  tally.lines == lines_of(lines, id)
+    and tally.returned.units == returned_of(lines, id)
+    and tally.kept.units == kept_of(lines, id)
+}
+
+spec fn splits_a_return(before: [Line], lines: [Line], id: Int) -> Bool {
+  lines_of(lines, id) > lines_of(before, id)
+    and returned_of(lines, id) < returned_of(before, id)
+    and kept_of(lines, id) > kept_of(before, id)
 }

@@ -105,3 +105,29 @@ test "a correction can't add a line to a receipt that all came back" {
       == ["360.00", "199.99", "0.00", "0.00"]
   })
 }
+
+test "money that came back can't be split off into another type, where it would count as paid" {
+  with_july(() => {
+    _ = receipt([(ann, :employer, 560), (bob, :employer, 240)])
+    _ = admin().put("/receipts/1/lines/1/return", in_full)
+    split: List<Sent> = [(ann, :employer, 360), (ann, :sacrifice, 200), (bob, :employer, 240)]
+    expect refusal_of(receipt(split, corrects: 1)) == "422 return_unmatched"
+
+    _ = admin().delete("/receipts/1/lines/1/return")
+    expect receipt(split, corrects: 1).status() == 201
+  })
+}
+
+test "only more lines, less returned and more paid all at once count as splitting a return" {
+  with_july(() => {
+    _ = receipt([(ann, :employer, 360), (ann, :sacrifice, 200)])
+    _ = admin().put("/receipts/1/lines/2/return", in_full)
+    lines: List<Sent> = each(
+      // The return is whole.
+      [(ann, :sacrifice, 200), (ann, :employer, 360), (ann, :after_tax, 50)],
+      [(ann, :sacrifice, 180), (ann, :employer, 300), (ann, :employer, 60)],  // No more is paid.
+      [(ann, :sacrifice, 180), (ann, :employer, 380)],                        // No line is added.
+    )
+    expect returned(receipt(lines, corrects: 1).int_at("id"))[0] == "{lines[0].2}.00"
+  })
+}
