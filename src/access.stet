@@ -130,7 +130,7 @@ pub type Payslips {}
 
 Payslips is tables.Shared {
   name = "payslip"
-  fixed = ["pay_run_id", "employee_id", "earnings"]
+  fixed = ["pay_run_id", "employee_id", "earnings", "sacrifice", "after_tax"]
 }
 
 pub fn payslips(_: Manager) -> sql.Rows<Payslips> { Payslips.rows().read_only() }

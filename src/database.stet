@@ -145,5 +145,13 @@ pub Migrations is db.Schema {
       "add_line_type",
       "alter table receipt_line add column type text not null default 'employer'",
     ).block_rollback(),
+    db.step(
+      "add_payslip_own_money",
+      """
+        alter table payslip
+          add column sacrifice numeric(12, 2) not null default 0 check (sacrifice >= 0),
+          add column after_tax numeric(12, 2) not null default 0 check (after_tax >= 0)
+        """,
+    ).block_rollback(),
   ]
 }

@@ -13,6 +13,7 @@ import ./api { Added, Name, Only, Paging }
 import ./calendar { Day }
 import ./employees
 import ./funds
+import ./money { Amount, Aud }
 import ./rulebook
 import ./rules { Earning }
 
@@ -31,7 +32,18 @@ type Earnings = List<Earning> where 1 <= it.size <= 100
 
 // Unless a fund is given, it's the one on the payslip that this corrects, or else the employee's
 // present one.
-data NewPayslip is Json { employee_id: Int, fund_id: Int? = none, earnings: Earnings }
+data NewPayslip is Json {
+  employee_id: Int,
+  fund_id: Int? = none,
+  earnings: Earnings,
+  sacrifice: Amount = 0,
+  after_tax: Amount = 0,
+}
+
+// Earnings are entered before the worker's own contributions are taken out of them.
+fn NewPayslip.takes_more_than_earned(self) -> Bool {
+  Aud(@sacrifice) + @after_tax > @earnings.sum(earning => Aud(earning.amount))
+}
 
 type NewPayslips = List<NewPayslip> where not it.is_empty(), "can't be empty"
 data NewPayRun is Json { reference: Name, paid_on: Day, payslips: NewPayslips }
@@ -41,6 +53,8 @@ data PayslipRow is Row {
   employee_id: Int,
   fund_id: Int,
   earnings: AsText<List<Earning>>,
+  sacrifice: Amount,
+  after_tax: Amount,
 }
 
 fn add_pay_run(clerk: Clerk, edit tx: Tx, new: NewPayRun) -> Created<Added> {
@@ -61,6 +75,11 @@ fn enter(edit tx: Tx, clerk: Clerk, new: NewPayRun, in_place_of: Int? = none) ->
   employee_ids = new.payslips.map(payslip => payslip.employee_id)
   if Set.of(employee_ids).size < employee_ids.size {
     fail error.bad_request("An employee can only have one payslip in a pay run.")
+  }
+
+  if new.payslips.find_where(payslip => payslip.takes_more_than_earned()) is some(at) {
+    refusal = error.new(422, "That takes out more than was earned.", code: "more_than_earned")
+    fail error.with_field(refusal, "payslips[{at}]")
   }
 
   var usual_funds = employees.funds_of(edit tx, clerk, employee_ids)
@@ -87,6 +106,8 @@ fn enter(edit tx: Tx, clerk: Clerk, new: NewPayRun, in_place_of: Int? = none) ->
     employee_id: payslip.employee_id,
     fund_id: payslip.fund_id else usual_funds[payslip.employee_id],
     earnings: AsText(payslip.earnings),
+    sacrifice: payslip.sacrifice,
+    after_tax: payslip.after_tax,
   })
 
   _ = tx.insert_all(access.payslips_to_edit(clerk), rows)
@@ -120,7 +141,14 @@ fn list_pay_runs(manager: Manager, _: Only<Paging>, paging: Paging) -> Page<PayR
   db.page<PayRun>(access.pay_runs(manager), "paid_on, id", paging.page())
 }
 
-data Payslip is Json { employee_id: Int, fund_id: Int, earnings: List<Earning> }
+data Payslip is Json {
+  employee_id: Int,
+  fund_id: Int,
+  earnings: List<Earning>,
+  sacrifice: Amount,
+  after_tax: Amount,
+}
+
 data WholePayRun is Json { pay_run: PayRun, payslips: List<Payslip> }
 
 fn show_pay_run(manager: Manager, edit tx: Tx, id: Int) -> WholePayRun {
@@ -128,8 +156,12 @@ fn show_pay_run(manager: Manager, edit tx: Tx, id: Int) -> WholePayRun {
   rows = tx.all<PayslipRow>(
     "select * from {access.payslips(manager)} where pay_run_id = {id} order by employee_id"
   )
-  payslips = rows.map(row => {
-    Payslip { employee_id: row.employee_id, fund_id: row.fund_id, earnings: row.earnings.value }
+  payslips = rows.map(row => Payslip {
+    employee_id: row.employee_id,
+    fund_id: row.fund_id,
+    earnings: row.earnings.value,
+    sacrifice: row.sacrifice,
+    after_tax: row.after_tax,
   })
 
   WholePayRun { pay_run, payslips }

@@ -10,7 +10,8 @@ test "a payslip keeps the fund that its employee had, until it's moved" {
     id = pay_run("r1", "2027-01-06", [(ann, "1000"), (bo, "0.10")]).int_at("id")
     _ = admin().put("/employees/{ann}", `{"payroll_number":"ann","name":"ann","fund_id":2}`)
     expect admin().get("/pay-runs/{id}").json_at("payslips.0")
-      == `{"employee_id":1,"fund_id":1,"earnings":[{"kind":"ordinary","amount":1000.00}]}`
+      == `{"employee_id":1,"fund_id":1,"earnings":[{"kind":"ordinary","amount":1000.00}],`
+        + `"sacrifice":0.00,"after_tax":0.00}`
 
     expect admin().put("/pay-runs/{id}/payslips/{ann}/fund", `{"fund_id":3}`).status() == 422
     expect admin().put("/pay-runs/{id}/payslips/{ann}/fund", `{"fund_id":2}`).status() == 204

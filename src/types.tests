@@ -15,13 +15,29 @@ const july_rules: Str = """
    "deadline": \{"days": 7, "counting": "calendar_days", "after": "pay_day"}}
   """
 
-// Ann and Bob are at fund A. Pay run 1 was paid on 8 July, and there are no receipts.
+// An amount that's none is left out.
+fn payslip(id: Int, ordinary: Int, sacrifice: Int? = none, after_tax: Int? = none) -> Text {
+  earning = json.object().put("kind", "ordinary").put("amount", ordinary).finish()
+  var fields = json.object().put("employee_id", id).raw("earnings", "[{earning}]")
+  if sacrifice is some(dollars) { fields = fields.put("sacrifice", dollars) }
+  if after_tax is some(dollars) { fields = fields.put("after_tax", dollars) }
+  fields.finish()
+}
+
+fn pay_run(reference: Str, day: Str, payslips: [Text], corrects: Int? = none) -> Reply {
+  body = json.object().put("reference", reference).put("paid_on", day)
+  scene.enter("/pay-runs", body.raw("payslips", "[{payslips.join(",")}]"), corrects)
+}
+
+// Ann and Bob are at fund A. Pay run 1 owes Ann $360, with $200 of sacrifice and $50 after tax, and
+// owes Bob $240. There are no receipts.
 fn with_july(run_scene: fn()) {
   scene.with_server(() => {
     expect (new_fund("A"), new_fund("B")) == (1, 2)
     expect admin().put("/rules/2026-07-01", july_rules).status() == 204
     expect (new_employee("Ann", 1), new_employee("Bob", 1)) == (ann, bob)
-    expect scene.pay_run("July", "2026-07-08", [(ann, "3000"), (bob, "2000")]).int_at("id") == 1
+    payslips = [payslip(ann, 3000, sacrifice: 200, after_tax: 50), payslip(bob, 2000)]
+    expect pay_run("July", "2026-07-08", payslips).int_at("id") == 1
     run_scene()
   })
 }
@@ -47,6 +63,45 @@ fn returned(receipt_id: Int) -> List<Text> {
 }
 
 fn refusal_of(reply: Reply) -> Text { "{reply.status()} {reply.text_at("code")}" }
+
+// ## Payslips
+
+fn own_money_in(pay_run_id: Int) -> List<Text> {
+  shown = admin().get("/pay-runs/{pay_run_id}")
+  List.filled_by(shown.int_at("payslips.size"), at => {
+    "{shown.json_at("payslips.{at}.sacrifice")} {shown.json_at("payslips.{at}.after_tax")}"
+  })
+}
+
+test "a payslip's sacrifice and after-tax amounts are 0 if left out, also in a correction" {
+  with_july(() => {
+    expect own_money_in(1) == ["200.00 50.00", "0.00 0.00"]
+    corrected = pay_run("July", "2026-07-08", [payslip(ann, 3000, after_tax: 50)], corrects: 1)
+    expect own_money_in(corrected.int_at("id")) == ["0.00 50.00"]
+  })
+}
+
+test "together they can be all of a payslip's earnings of every kind, and no more" {
+  with_july(() => {
+    all: Text = """
+      \{"employee_id": 1, "sacrifice": 100, "after_tax": 50, "earnings": [
+        \{"kind": "ordinary", "amount": 100}, \{"kind": "overtime", "amount": 50}]}
+      """
+    expect pay_run("all", "2026-07-22", [all]).status() == 201
+
+    too_much = all.replace(`"after_tax": 50`, `"after_tax": 50.01`)
+    refusal = pay_run("more", "2026-07-22", [payslip(bob, 1), too_much])
+    expect refusal_of(refusal) == "422 more_than_earned"
+    expect refusal.text_at("field") == "payslips[1]"
+    expect refusal_of(pay_run("July", "2026-07-08", [too_much], corrects: 1))
+      == "422 more_than_earned"
+    expect not admin().get("/pay-runs/1").contains("void_reason")
+
+    for negative in [payslip(ann, 100, sacrifice: -1), payslip(ann, 100, after_tax: -1)] {
+      expect pay_run("less", "2026-07-22", [negative]).status() == 400
+    }
+  })
+}
 
 // ## Receipts
 
