@@ -153,5 +153,13 @@ pub Migrations is db.Schema {
           add column after_tax numeric(12, 2) not null default 0 check (after_tax >= 0)
         """,
     ).block_rollback(),
+    db.step(
+      "add_own_money_deadlines",
+      """
+        alter table rule_set
+          add column sacrifice_deadline jsonb,
+          add column after_tax_deadline jsonb
+        """,
+    ).block_rollback(),
   ]
 }

@@ -1,6 +1,6 @@
 // The routes for the rules, and for the holidays that aren't business days.
 import error
-import json { Json }
+import json { AsText, Json }
 import sql { Row }
 import time { Date }
 import server/db { Tx }
@@ -30,6 +30,8 @@ data RuleSet is Row {
   cap_amount: Amount?,
   cap_per: Span?,
   deadline: Deadline,
+  sacrifice_deadline: AsText<Deadline>?,
+  after_tax_deadline: AsText<Deadline>?,
 }
 
 fn RuleSet.of(starts_on: Date, rules: Rules) -> RuleSet {
@@ -41,6 +43,8 @@ fn RuleSet.of(starts_on: Date, rules: Rules) -> RuleSet {
     cap_amount: rules.cap?.amount,
     cap_per: rules.cap?.per,
     deadline: rules.deadline,
+    sacrifice_deadline: rules.sacrifice_deadline.map(given => AsText(given)),
+    after_tax_deadline: rules.after_tax_deadline.map(given => AsText(given)),
   }
 }
 
@@ -52,6 +56,8 @@ fn RuleSet.dated(self) -> Dated {
     excluded_kinds: @excluded_kinds,
     cap,
     deadline: @deadline,
+    sacrifice_deadline: @sacrifice_deadline?.value,
+    after_tax_deadline: @after_tax_deadline?.value,
   }
 
   Dated { starts_on: @starts_on, rules }

@@ -18,6 +18,20 @@ test "rules are kept by their first day, and can be replaced or removed" {
   })
 }
 
+test "a deadline for sacrifice or after-tax money is listed only if it was given" {
+  with_server(() => {
+    (name, other) = each(("sacrifice", "after_tax"), ("after_tax", "sacrifice"))
+    deadline =
+      `{"days":28,"counting":"calendar_days","after":"month_end","moves_to_business_day":true}`
+    given = usual_rules.replace(`"cap"`, "\"{name}_deadline\": {deadline}, \"cap\"")
+    expect admin().put("/rules/2026-07-01", given.replace("28", "367")).status() == 400
+    expect admin().put("/rules/2026-07-01", given).status() == 204
+    listed = admin().get("/rules")
+    expect listed.json_at("items.0.rules.{name}_deadline") == deadline
+      and not listed.contains(other)
+  })
+}
+
 test "rules that make no sense are refused" {
   with_server(() => {
     for (good, bad) in [("12", "101"), ("12", "-1"), ("overtime", "bonus"), ("10000", "0.001")] {

@@ -5,6 +5,7 @@ import ./api { Name }
 import ./calendar { Deadline }
 import ./money { Amount, Money, Percent }
 import ./obligation { Cap }
+import ./types { Type }
 
 // Every kind of pay has to be in one of the two lists, so that a misspelled kind is refused and
 // isn't quietly left out of what's owed.
@@ -14,9 +15,19 @@ pub data Rules {
   excluded_kinds: List<Name> = [],
   cap: Cap? = none,
   deadline: Deadline,
+  sacrifice_deadline: Deadline? = none,
+  after_tax_deadline: Deadline? = none,
 }
 
 pub Rules is Json
+
+pub fn Rules.deadline_for(self, type: Type) -> Deadline {
+  match type {
+    :employer => @deadline
+    :sacrifice => @sacrifice_deadline else @deadline
+    :after_tax => @after_tax_deadline else @deadline
+  }
+}
 
 // Rules apply from their first day until the next ones start.
 pub data Dated { starts_on: Date, rules: Rules }

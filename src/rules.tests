@@ -28,3 +28,13 @@ test start_for {
   "2026-06-30" => "2025-07-01"
   "2026-07-01" => "2026-07-01"
 }
+
+test "a type with no deadline of its own follows the employer's" {
+  own = Deadline { days: 28, counting: :calendar_days, after: :month_end }
+  for (given, days) in [
+    (Rules { ..usual, sacrifice_deadline: own }, [7, 28, 7]),
+    (Rules { ..usual, after_tax_deadline: own }, [7, 7, 28]),
+  ] {
+    expect Type.all.map(type => Int(given.deadline_for(type).days)) == days
+  }
+}

@@ -12,7 +12,8 @@ const bob = 2
 const july_rules: Str = """
   \{"rate_percent": 12, "eligible_kinds": ["ordinary"], "excluded_kinds": ["overtime"],
    "cap": \{"amount": 5000, "per": "month"},
-   "deadline": \{"days": 7, "counting": "calendar_days", "after": "pay_day"}}
+   "deadline": \{"days": 7, "counting": "calendar_days", "after": "pay_day"},
+   "after_tax_deadline": \{"days": 28, "counting": "calendar_days", "after": "month_end"}}
   """
 
 // An amount that's none is left out.
