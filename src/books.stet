@@ -4,8 +4,8 @@ import sql { Row }
 import time { Date }
 import server/db { Tx }
 import ./access { PayDay, Viewer }
-import ./calendar { Day, Days }
-import ./ledger { Contribution, Ledger, Payslip }
+import ./calendar { Day, Days, Holidays }
+import ./ledger { Account, Contribution, DueDates, Ledger, Payslip }
 import ./money { Amount }
 import ./obligation { Pay }
 import ./rulebook
@@ -14,7 +14,7 @@ import ./settlement { Payment }
 import ./types { Type }
 
 // What's the same for every payslip in a pay run.
-pub data Terms { place: Int, paid_on: Date, due_on: Date, rules: Rules }
+pub data Terms { place: Int, paid_on: Date, due_on: DueDates, rules: Rules }
 
 // The terms of each pay run that isn't void, by its id.
 pub type Books { terms: Map<Int, Terms> }
@@ -28,9 +28,17 @@ pub fn open(edit tx: Tx, viewer: Viewer) -> Books {
   Books {
     terms: Map.of(pay_days, run => {
       dated = rules.in_force(all_rules, run.paid_on) else panic("every pay run has rules")
-      due_on = dated.rules.deadline.due_on(run.paid_on, holidays)
+      due_on = due_dates(dated.rules, run.paid_on, holidays)
       (run.id, Terms { place: run.place, paid_on: run.paid_on, due_on, rules: dated.rules })
     }),
+  }
+}
+
+fn due_dates(rules: Rules, pay_day: Day, holidays: Holidays) -> DueDates {
+  DueDates {
+    employer: rules.deadline_for(:employer).due_on(pay_day, holidays),
+    sacrifice: rules.deadline_for(:sacrifice).due_on(pay_day, holidays),
+    after_tax: rules.deadline_for(:after_tax).due_on(pay_day, holidays),
   }
 }
 
@@ -39,6 +47,8 @@ pub data StoredPayslip is Row {
   pay_run_id: Int,
   fund_id: Int,
   earnings: AsText<List<Earning>>,
+  sacrifice: Amount,
+  after_tax: Amount,
 }
 
 pub data Received is Json, Row {
@@ -62,7 +72,7 @@ pub data Records { payslips: List<StoredPayslip> = [], received: List<Received> 
 pub fn read_records(edit tx: Tx, viewer: Viewer, ids: [Int]) -> Map<Int, Records> {
   var records = Map.of(ids, id => (id, Records {}))
   payslips = tx.all<StoredPayslip>("""
-    select employee_id, pay_run_id, fund_id, earnings
+    select employee_id, pay_run_id, fund_id, earnings, sacrifice, after_tax
     from {access.payslips_seen_by(viewer)} join {access.pay_days(viewer)} run on run.id = pay_run_id
     where employee_id = any({ids}) order by paid_on, place
     """)
@@ -82,10 +92,12 @@ pub fn read_records(edit tx: Tx, viewer: Viewer, ids: [Int]) -> Map<Int, Records
 
 pub fn Books.ledger_of(self, employee_id: Int, records: Records, as_of: Date) -> Ledger {
   // The ledger accounts for each stored payment that had arrived, less all that was ever returned.
-  claim every fund_id: Int {
-    ledger.paid_at(result.lines, fund_id) + ledger.overpaid_at(result.overpayments, fund_id)
+  claim every account: Account {
+    ledger.paid_at(result.lines, account) + ledger.overpaid_at(result.overpayments, account)
       == records.received.sum(each => {
-        is_own = each.employee_id == employee_id and each.fund_id == fund_id
+        is_own = each.employee_id == employee_id
+          and each.fund_id == account.fund_id
+          and each.type == account.type
         if is_own and each.received_on <= as_of {
           each.amount.units - each.returned.units
         } else {
@@ -113,6 +125,8 @@ fn Books.payslip(self, stored: StoredPayslip) -> Payslip {
     fund_id: stored.fund_id,
     due_on: terms.due_on,
     pay,
+    sacrifice: stored.sacrifice,
+    after_tax: stored.after_tax,
   }
 }
 
@@ -128,5 +142,6 @@ fn Received.contribution(self) -> Contribution {
     for_pay_days,
   }
 
-  Contribution { employee_id: @employee_id, fund_id: @fund_id, payment }
+  account = Account { fund_id: @fund_id, type: @type }
+  Contribution { employee_id: @employee_id, account, payment }
 }

@@ -360,7 +360,7 @@ test "a corrected payslip that names a fund goes to that fund" {
     expect admin().post("/pay-runs/1/correction", with_bob_at_b).int_at("id") == 2
     expect shortfalls() == ["Ann 372.00 at A", "Bob 240.00 at B"]
     expect totals_for(bob).overpayments
-      == [Overpayment { employee_id: bob, fund_id: 1, amount: 204 }]
+      == [Overpayment { employee_id: bob, fund_id: 1, type: :employer, amount: 204 }]
 
     void = admin().get("/pay-runs/1")
     expect void.text_at("pay_run.void_reason") == "wrong fund"

@@ -3,29 +3,69 @@
 import json { Json }
 import time { Date }
 import ./figures { Figures }
-import ./money { Money, Percent }
+import ./money { Amount, Money, Percent }
 import ./obligation { Obligation, Pay }
 import ./settlement { Debt, Payment, kept_after, kept_by }
+import ./types { Type }
+
+// What a fund is owed and holds of one type. Money never passes from one account to another.
+pub data Account { fund_id: Int, type: Type }
+
+pub data DueDates { employer: Date, sacrifice: Date, after_tax: Date }
+
+fn DueDates.of(self, type: Type) -> Date {
+  match type {
+    :employer => @employer
+    :sacrifice => @sacrifice
+    :after_tax => @after_tax
+  }
+}
 
 // `place` is where its pay run comes in the order of entry.
-pub data Payslip { pay_run_id: Int, place: Int, fund_id: Int, due_on: Date, pay: Pay }
+pub data Payslip {
+  pay_run_id: Int,
+  place: Int,
+  fund_id: Int,
+  due_on: DueDates,
+  pay: Pay,
+  sacrifice: Amount = 0,
+  after_tax: Amount = 0,
+}
 
 fn Payslip.order(self) -> (Date, Int) { (@pay.paid_on, @place) }
 
-// One line of a fund's receipt.
-pub data Contribution { employee_id: Int, fund_id: Int, payment: Payment }
+fn Payslip.owed(self, type: Type, obligation: Obligation) -> Money {
+  match type {
+    :employer => obligation.owed
+    :sacrifice => @sacrifice
+    :after_tax => @after_tax
+  }
+}
 
-// How one payslip stands.
+fn Payslip.has_line(self, type: Type) -> Bool {
+  match type {
+    :employer => true
+    :sacrifice => @sacrifice > 0
+    :after_tax => @after_tax > 0
+  }
+}
+
+// One line of a fund's receipt.
+pub data Contribution { employee_id: Int, account: Account, payment: Payment }
+
+// How one type of contribution stands on one payslip. Only the employer's has the earnings and the
+// rate that it was worked out from.
 pub data Line {
   employee_id: Int,
   fund_id: Int,
   pay_run_id: Int,
   place: Int = 0,  // The default is for tests that read a reply, which leaves it out.
   pay_day: Date,
-  eligible: Money,
-  running_eligible: Money,
-  under_cap: Money,
-  rate_percent: Percent,
+  type: Type,
+  eligible: Money? = none,
+  running_eligible: Money? = none,
+  under_cap: Money? = none,
+  rate_percent: Percent? = none,
   due_on: Date,
   figures: Figures,
   last_paid_on: Date?,
@@ -33,8 +73,8 @@ pub data Line {
 
 pub Line is Json { skip place }
 
-// What a fund holds for a worker beyond all that they've been owed there so far.
-pub data Overpayment is Json { employee_id: Int, fund_id: Int, amount: Money }
+// What a fund holds for a worker beyond all of that type that they've been owed there so far.
+pub data Overpayment is Json { employee_id: Int, fund_id: Int, type: Type, amount: Money }
 
 pub data Ledger { lines: List<Line> = [], overpayments: List<Overpayment> = [] }
 
@@ -49,41 +89,45 @@ pub fn of_worker(
   // In any other order, the cap would fall on the wrong payslip.
   require every at in 1..payslips.size { payslips[at - 1].order() <= payslips[at].order() }
 
-  // Each payslip up to `as_of` is shown once, with its own obligation and fund, and no other is.
-  claim every id: Int {
-    result.lines.count(line => line.pay_run_id == id)
-      == payslips.count(payslip => payslip.pay_run_id == id and payslip.pay.paid_on <= as_of)
+  // Each payslip up to `as_of` is shown once for each type that it has, with its own obligation and
+  // fund, and no other is.
+  claim every id: Int, type: Type {
+    result.lines.count(line => line.pay_run_id == id and line.type == type)
+      == payslips.count(payslip => {
+        payslip.pay_run_id == id and payslip.pay.paid_on <= as_of and has_type(payslip, type)
+      })
   }
 
   claim every line in result.lines { is_one_of(line, employee_id, payslips, as_of) }
 
-  // At each fund, what's shown as paid and as overpaid adds up to what it kept for this worker.
-  claim every fund_id: Int {
-    paid_at(result.lines, fund_id) + overpaid_at(result.overpayments, fund_id)
-      == own_money(contributions, employee_id, fund_id, as_of)
+  // At each fund, what's shown as paid and as overpaid of a type adds up to what it kept of that
+  // type for this worker.
+  claim every account: Account {
+    paid_at(result.lines, account) + overpaid_at(result.overpayments, account)
+      == own_money(contributions, employee_id, account, as_of)
   }
 
   // Nothing is called overpaid while it could pay a line, unless a later payslip may have taken it.
   claim every over in result.overpayments {
     over.employee_id == employee_id
       and over.amount > 0
-      and (is_settled_at(result.lines, over.fund_id)
-        or has_later_pay(payslips, over.fund_id, as_of))
+      and (is_settled_at(result.lines, over.account())
+        or has_later_pay(payslips, over.account(), as_of))
   }
 
   // A later payslip only ever takes money from an unpaid line if that money names a later pay day.
-  claim every fund_id: Int {
-    is_settled_at(result.lines, fund_id)
-      or overpaid_at(result.overpayments, fund_id)
-        <= settlement.sent_ahead(own_payments(contributions, employee_id, fund_id, as_of), as_of)
+  claim every account: Account {
+    is_settled_at(result.lines, account)
+      or overpaid_at(result.overpayments, account)
+        <= settlement.sent_ahead(own_payments(contributions, employee_id, account, as_of), as_of)
   }
 
   // What's shown as on time, as late and as last paid fits the days that the worker's money came.
-  claim every fund_id: Int, day: Date {
+  claim every account: Account, day: Date {
     fits_payments(
       result.lines,
-      fund_id,
-      own_payments(contributions, employee_id, fund_id, as_of),
+      account,
+      own_payments(contributions, employee_id, account, as_of),
       day,
     )
   }
@@ -91,59 +135,82 @@ pub fn of_worker(
   claim every line in result.lines { has_real_last_day(line, contributions, as_of) }
 
   obligations = obligation.assess(payslips.map(payslip => payslip.pay))
-  fund_ids = Set.of(payslips.map(each => each.fund_id) + contributions.map(each => each.fund_id))
+  fund_ids =
+    Set.of(payslips.map(each => each.fund_id) + contributions.map(each => each.account.fund_id))
+  accounts = accounts_at(fund_ids)
 
   var ledger = Ledger {}
-  for fund_id in fund_ids {
-    invariant every id: Int {
-      ledger.lines.count(line => line.pay_run_id == id) == payslips.count(payslip => {
-        payslip.pay_run_id == id and payslip.pay.paid_on <= as_of and not _rest.has(payslip.fund_id)
-      })
+  for account in accounts {
+    invariant every id: Int, type: Type {
+      ledger.lines.count(line => line.pay_run_id == id and line.type == type)
+        == payslips.count(payslip => {
+          payslip.pay_run_id == id
+            and payslip.pay.paid_on <= as_of
+            and has_type(payslip, type)
+            and not _rest.has(Account { fund_id: payslip.fund_id, type })
+        })
     }
 
     invariant every line in ledger.lines { is_one_of(line, employee_id, payslips, as_of) }
-    invariant every id: Int {
-      paid_at(ledger.lines, id) + overpaid_at(ledger.overpayments, id)
-        == if _rest.has(id) { 0 } else { own_money(contributions, employee_id, id, as_of) }
+    invariant every each: Account {
+      paid_at(ledger.lines, each) + overpaid_at(ledger.overpayments, each)
+        == if _rest.has(each) { 0 } else { own_money(contributions, employee_id, each, as_of) }
     }
 
     invariant every over in ledger.overpayments {
       over.employee_id == employee_id
         and over.amount > 0
-        and not _rest.has(over.fund_id)
-        and (is_settled_at(ledger.lines, over.fund_id)
-          or has_later_pay(payslips, over.fund_id, as_of))
+        and not _rest.has(over.account())
+        and (is_settled_at(ledger.lines, over.account())
+          or has_later_pay(payslips, over.account(), as_of))
     }
 
-    invariant every id: Int {
-      is_settled_at(ledger.lines, id)
-        or overpaid_at(ledger.overpayments, id)
-          <= settlement.sent_ahead(own_payments(contributions, employee_id, id, as_of), as_of)
+    invariant every each: Account {
+      is_settled_at(ledger.lines, each)
+        or overpaid_at(ledger.overpayments, each)
+          <= settlement.sent_ahead(own_payments(contributions, employee_id, each, as_of), as_of)
     }
 
-    invariant every line in ledger.lines { not _rest.has(line.fund_id) }
+    invariant every line in ledger.lines { not _rest.has(line.account()) }
     invariant every line in ledger.lines { has_real_last_day(line, contributions, as_of) }
-    invariant every id: Int, day: Date {
-      fits_payments(ledger.lines, id, own_payments(contributions, employee_id, id, as_of), day)
+    invariant every each: Account, day: Date {
+      fits_payments(ledger.lines, each, own_payments(contributions, employee_id, each, as_of), day)
     }
 
-    (lines, overpaid) = at_fund(employee_id, fund_id, payslips, obligations, contributions, as_of)
-    prove every day: Date { is_unpaid_at(ledger.lines, fund_id, day) }
-    prove every id: Int, day: Date { id == fund_id or is_unpaid_at(lines, id, day) }
+    (lines, overpaid) =
+      in_account(employee_id, account, payslips, obligations, contributions, as_of)
+    prove every day: Date { is_unpaid_at(ledger.lines, account, day) }
+    prove every each: Account, day: Date { each == account or is_unpaid_at(lines, each, day) }
     ledger.lines.append(lines)
     if overpaid > 0 {
-      ledger.overpayments.push(Overpayment { employee_id, fund_id, amount: overpaid })
+      ledger.overpayments.push(Overpayment {
+        employee_id,
+        fund_id: account.fund_id,
+        type: account.type,
+        amount: overpaid,
+      })
     }
   }
 
-  ledger.lines.sort_by(line => (line.pay_day, line.place))
+  ledger.lines.sort_by(line => (line.pay_day, line.place, Int(line.type)))
   ledger
 }
 
-// Returns the worker's lines at one fund, and what it holds for them beyond those.
-fn at_fund(
+fn accounts_at(fund_ids: Set<Int>) -> Set<Account> {
+  claim every account: Account { result.has(account) == fund_ids.has(account.fund_id) }
+
+  var accounts = Set<Account>()
+  for fund_id in fund_ids {
+    for type in Type.all { accounts.add(Account { fund_id, type }) }
+  }
+
+  accounts
+}
+
+// Returns the worker's lines in one account, and what it holds for them beyond those.
+fn in_account(
   employee_id: Int,
-  fund_id: Int,
+  account: Account,
   payslips: [Payslip],
   obligations: [Obligation],
   contributions: [Contribution],
@@ -153,31 +220,31 @@ fn at_fund(
 
   claim every id: Int {
     result.0.count(line => line.pay_run_id == id) == payslips.count(payslip => {
-      payslip.pay_run_id == id and payslip.pay.paid_on <= as_of and payslip.fund_id == fund_id
+      payslip.pay_run_id == id and payslip.pay.paid_on <= as_of and owes_to(payslip, account)
     })
   }
 
   claim every line in result.0 {
-    line.fund_id == fund_id and is_one_of(line, employee_id, payslips, as_of)
+    line.account() == account and is_one_of(line, employee_id, payslips, as_of)
   }
 
-  claim paid_at(result.0, fund_id) + result.1.units
-    == own_money(contributions, employee_id, fund_id, as_of)
-  claim result.1 == 0 or is_settled_at(result.0, fund_id) or has_later_pay(payslips, fund_id, as_of)
-  claim is_settled_at(result.0, fund_id)
+  claim paid_at(result.0, account) + result.1.units
+    == own_money(contributions, employee_id, account, as_of)
+  claim result.1 == 0 or is_settled_at(result.0, account) or has_later_pay(payslips, account, as_of)
+  claim is_settled_at(result.0, account)
     or result.1.units
-      <= settlement.sent_ahead(own_payments(contributions, employee_id, fund_id, as_of), as_of)
+      <= settlement.sent_ahead(own_payments(contributions, employee_id, account, as_of), as_of)
   claim every line in result.0 { has_real_last_day(line, contributions, as_of) }
   claim every day: Date {
-    fits_payments(result.0, fund_id, own_payments(contributions, employee_id, fund_id, as_of), day)
+    fits_payments(result.0, account, own_payments(contributions, employee_id, account, as_of), day)
   }
 
-  positions = positions_by_due_date(payslips, fund_id)
+  positions = positions_by_due_date(payslips, account)
   var debts = positions.map(at => {
     Debt {
       pay_day: payslips[at].pay.paid_on,
-      due_on: payslips[at].due_on,
-      owed: obligations[at].owed,
+      due_on: payslips[at].due_on.of(account.type),
+      owed: payslips[at].owed(account.type, obligations[at]),
     }
   })
 
@@ -188,7 +255,7 @@ fn at_fund(
     settlement.late_from(debts, day) == 0 and settlement.on_time_by(debts, day) == 0
   }
 
-  var overpaid = settle_account(edit debts, employee_id, fund_id, contributions, as_of)
+  var overpaid = settle_account(edit debts, employee_id, account, contributions, as_of)
   var lines = List<Line>()
   for rank, debt in debts {
     invariant every id: Int {
@@ -197,29 +264,29 @@ fn at_fund(
     }
 
     invariant every line in lines {
-      line.fund_id == fund_id and is_one_of(line, employee_id, payslips, as_of)
+      line.account() == account and is_one_of(line, employee_id, payslips, as_of)
     }
 
-    invariant paid_at(lines, fund_id) + overpaid.units + settlement.total_paid(debts[rank..])
-      == own_money(contributions, employee_id, fund_id, as_of)
+    invariant paid_at(lines, account) + overpaid.units + settlement.total_paid(debts[rank..])
+      == own_money(contributions, employee_id, account, as_of)
     invariant overpaid == 0
-      or (settlement.are_paid(debts) and is_settled_at(lines, fund_id))
-      or has_later_pay(payslips, fund_id, as_of)
-    invariant if settlement.are_paid_up_to(debts, as_of) { is_settled_at(lines, fund_id) }
+      or (settlement.are_paid(debts) and is_settled_at(lines, account))
+      or has_later_pay(payslips, account, as_of)
+    invariant if settlement.are_paid_up_to(debts, as_of) { is_settled_at(lines, account) }
     invariant settlement.are_paid(debts)
       or overpaid.units == settlement.paid_for_later(debts[..rank], as_of)
     invariant every line in lines { has_real_last_day(line, contributions, as_of) }
     invariant every day: Date {
-      on_time_by(lines, fund_id, day) <= settlement.on_time_by(debts[..rank], day)
-        and late_from(lines, fund_id, day) <= settlement.late_from(debts[..rank], day)
-        and last_paid_by(lines, fund_id, day) <= settlement.last_paid_by(debts[..rank], day)
+      on_time_by(lines, account, day) <= settlement.on_time_by(debts[..rank], day)
+        and late_from(lines, account, day) <= settlement.late_from(debts[..rank], day)
+        and last_paid_by(lines, account, day) <= settlement.last_paid_by(debts[..rank], day)
     }
 
     at = positions[rank]
     if debt.pay_day > as_of {
       overpaid += debt.on_time + debt.late
     } else {
-      line = Line.of(employee_id, payslips[at], obligations[at], debt, as_of)
+      line = Line.of(employee_id, account.type, payslips[at], obligations[at], debt, as_of)
       prove shows(line, payslips, at, as_of)
       lines.push(line)
     }
@@ -228,11 +295,11 @@ fn at_fund(
   (lines, overpaid)
 }
 
-fn positions_by_due_date(payslips: [Payslip], fund_id: Int) -> List<Int> {
-  claim every at in result { 0 <= at < payslips.size and payslips[at].fund_id == fund_id }
+fn positions_by_due_date(payslips: [Payslip], account: Account) -> List<Int> {
+  claim every at in result { 0 <= at < payslips.size and owes_to(payslips[at], account) }
   claim every id: Int, as_of: Date {
     result.count(at => is_run_paid_by(payslips, at, id, as_of)) == payslips.count(payslip => {
-      payslip.pay_run_id == id and payslip.pay.paid_on <= as_of and payslip.fund_id == fund_id
+      payslip.pay_run_id == id and payslip.pay.paid_on <= as_of and owes_to(payslip, account)
     })
   }
 
@@ -241,31 +308,31 @@ fn positions_by_due_date(payslips: [Payslip], fund_id: Int) -> List<Int> {
     invariant every id: Int, as_of: Date {
       positions.count(each => is_run_paid_by(payslips, each, id, as_of))
         == payslips[..at].count(each => {
-          each.pay_run_id == id and each.pay.paid_on <= as_of and each.fund_id == fund_id
+          each.pay_run_id == id and each.pay.paid_on <= as_of and owes_to(each, account)
         })
     }
 
-    if payslip.fund_id == fund_id { positions.push(at) }
+    if payslip.fund_id == account.fund_id and payslip.has_line(account.type) { positions.push(at) }
   }
 
-  positions.sort_by(at => payslips[at].due_on)
+  positions.sort_by(at => payslips[at].due_on.of(account.type))
   positions
 }
 
-// Pays one worker's debts at one fund, and returns what's left over.
+// Pays one worker's debts in one account, and returns what's left over.
 fn settle_account(
   edit debts: List<Debt>,
   employee_id: Int,
-  fund_id: Int,
+  account: Account,
   contributions: [Contribution],
   as_of: Date,
 ) -> Money {
-  // Only the worker's own money at this fund pays these debts, and all of it that's needed does.
+  // Only the worker's own money in this account pays these debts, and all of it that's needed does.
   claim settlement.total_paid(debts) + result.units
-    == settlement.total_paid(old debts) + own_money(contributions, employee_id, fund_id, as_of)
+    == settlement.total_paid(old debts) + own_money(contributions, employee_id, account, as_of)
   claim settlement.are_same_debts(debts, old debts) and (result == 0 or settlement.are_paid(debts))
 
-  spec own = own_payments(contributions, employee_id, fund_id, as_of)
+  spec own = own_payments(contributions, employee_id, account, as_of)
   claim every day: Date {
     settlement.on_time_by(debts, day) <= settlement.on_time_by(old debts, day) + kept_by(own, day)
       and settlement.late_from(debts, day)
@@ -282,7 +349,7 @@ fn settle_account(
 
   var payments = List<Payment>()
   for each in contributions {
-    is_own = each.employee_id == employee_id and each.fund_id == fund_id
+    is_own = each.employee_id == employee_id and each.account == account
     if is_own and each.payment.received_on <= as_of { payments.push(each.payment) }
   }
 
@@ -291,11 +358,17 @@ fn settle_account(
   settlement.settle(edit debts, payments)
 }
 
-// The cents that the fund had received for this worker by that day, less any that it has returned.
-spec fn own_money(contributions: [Contribution], employee_id: Int, fund_id: Int, day: Date) -> Int {
+// The cents that the account had received for this worker by that day, less any that it has
+// returned.
+spec fn own_money(
+  contributions: [Contribution],
+  employee_id: Int,
+  account: Account,
+  day: Date,
+) -> Int {
   contributions.sum(each => {
     if each.employee_id != employee_id
-        or each.fund_id != fund_id
+        or each.account != account
         or each.payment.received_on > day {
       0
     } else {
@@ -307,13 +380,13 @@ spec fn own_money(contributions: [Contribution], employee_id: Int, fund_id: Int,
 spec fn own_payments(
   contributions: [Contribution],
   employee_id: Int,
-  fund_id: Int,
+  account: Account,
   as_of: Date,
 ) -> [Payment] {
   contributions
     .filter(
       each => each.employee_id == employee_id
-        and each.fund_id == fund_id
+        and each.account == account
         and each.payment.received_on <= as_of
     )
     .map(each => each.payment)
@@ -321,28 +394,47 @@ spec fn own_payments(
 
 fn Line.of(
   employee_id: Int,
+  type: Type,
   payslip: Payslip,
   obligation: Obligation,
   debt: Debt,
   as_of: Date,
 ) -> Line {
-  Line {
+  line = Line {
     employee_id,
     fund_id: payslip.fund_id,
     pay_run_id: payslip.pay_run_id,
     place: payslip.place,
     pay_day: payslip.pay.paid_on,
+    type,
+    due_on: debt.due_on,
+    figures: Figures.of(debt, as_of),
+    last_paid_on: debt.last_paid_on,
+  }
+
+  if type != :employer { return line }
+  Line {
+    ..line,
     eligible: payslip.pay.eligible,
     running_eligible: obligation.running,
     under_cap: obligation.counted,
     rate_percent: payslip.pay.rate,
-    due_on: payslip.due_on,
-    figures: Figures.of(debt, as_of),
-    last_paid_on: debt.last_paid_on,
   }
 }
 
 // ## Terms for the claims
+
+spec fn Line.account(self) -> Account { Account { fund_id: @fund_id, type: @type } }
+spec fn Overpayment.account(self) -> Account { Account { fund_id: @fund_id, type: @type } }
+
+spec fn has_type(payslip: Payslip, type: Type) -> Bool {
+  not (type == :sacrifice and payslip.sacrifice == 0)
+    and not (type == :after_tax and payslip.after_tax == 0)
+}
+
+spec fn owes_to(payslip: Payslip, account: Account) -> Bool {
+  payslip.fund_id == account.fund_id and has_type(payslip, account.type)
+}
 
 spec fn is_run_paid_by(payslips: [Payslip], at: Int, pay_run_id: Int, as_of: Date) -> Bool {
   payslips.get(at) is some(payslip)
@@ -362,14 +454,14 @@ spec fn is_one_of(line: Line, employee_id: Int, payslips: [Payslip], as_of: Date
     and any at in 0..payslips.size { shows(line, payslips, at, as_of) }
 }
 
-// The line has that payslip's details, and what it's owed after all the earlier ones at any fund.
+// The line has that payslip's details, and what it's owed of the line's type.
 spec fn shows(line: Line, payslips: [Payslip], at: Int, as_of: Date) -> Bool {
   payslip = payslips.get(at) else return false
   figures = line.figures
-  assessed = Obligation {
-    running: line.running_eligible,
-    counted: line.under_cap,
-    owed: figures.owed,
+  (due_on, is_owed) = match line.type {
+    :employer => (payslip.due_on.employer, shows_obligation(line, payslips, at))
+    :sacrifice => (payslip.due_on.sacrifice, shows_in_full(line, payslip.sacrifice))
+    :after_tax => (payslip.due_on.after_tax, shows_in_full(line, payslip.after_tax))
   }
 
   unpaid = figures.owed.units - figures.paid_on_time.units - figures.paid_late.units
@@ -378,17 +470,35 @@ spec fn shows(line: Line, payslips: [Payslip], at: Int, as_of: Date) -> Bool {
     and line.place == payslip.place
     and line.fund_id == payslip.fund_id
     and line.pay_day == payslip.pay.paid_on
-    and line.due_on == payslip.due_on
-    and line.eligible == payslip.pay.eligible
-    and line.rate_percent == payslip.pay.rate
-    and obligation.is_right(assessed, pays_of(payslips), at)
-    and figures.short.units == (if as_of > payslip.due_on { unpaid } else { 0 })
-    and figures.not_yet_due.units == (if as_of > payslip.due_on { 0 } else { unpaid })
+    and line.due_on == due_on
+    and is_owed
+    and figures.short.units == (if as_of > due_on { unpaid } else { 0 })
+    and figures.not_yet_due.units == (if as_of > due_on { 0 } else { unpaid })
 }
 
-pub spec fn paid_at(lines: [Line], fund_id: Int) -> Int {
+// The employer's line is owed what its payslip is, after all the earlier ones at any fund.
+spec fn shows_obligation(line: Line, payslips: [Payslip], at: Int) -> Bool {
+  payslip = payslips.get(at) else return false
+  running = line.running_eligible else return false
+  counted = line.under_cap else return false
+  assessed = Obligation { running, counted, owed: line.figures.owed }
+
+  line.eligible == some(payslip.pay.eligible)
+    and line.rate_percent == some(payslip.pay.rate)
+    and obligation.is_right(assessed, pays_of(payslips), at)
+}
+
+spec fn shows_in_full(line: Line, amount: Amount) -> Bool {
+  line.figures.owed == amount
+    and line.eligible is none
+    and line.running_eligible is none
+    and line.under_cap is none
+    and line.rate_percent is none
+}
+
+pub spec fn paid_at(lines: [Line], account: Account) -> Int {
   lines.sum(line => {
-    if line.fund_id == fund_id {
+    if line.account() == account {
       line.figures.paid_on_time.units + line.figures.paid_late.units
     } else {
       0
@@ -398,36 +508,36 @@ pub spec fn paid_at(lines: [Line], fund_id: Int) -> Int {
 
 // Only money that had arrived by this day is on time for the deadlines up to it, and only later
 // money is late for those from it on. The lines that were last paid by then hold no later money.
-spec fn fits_payments(lines: [Line], fund_id: Int, payments: [Payment], day: Date) -> Bool {
-  on_time_by(lines, fund_id, day) <= kept_by(payments, day)
-    and late_from(lines, fund_id, day) <= kept_after(payments, day)
-    and last_paid_by(lines, fund_id, day) <= kept_by(payments, day)
+spec fn fits_payments(lines: [Line], account: Account, payments: [Payment], day: Date) -> Bool {
+  on_time_by(lines, account, day) <= kept_by(payments, day)
+    and late_from(lines, account, day) <= kept_after(payments, day)
+    and last_paid_by(lines, account, day) <= kept_by(payments, day)
 }
 
-spec fn is_unpaid_at(lines: [Line], fund_id: Int, day: Date) -> Bool {
-  on_time_by(lines, fund_id, day) == 0
-    and late_from(lines, fund_id, day) == 0
-    and last_paid_by(lines, fund_id, day) == 0
+spec fn is_unpaid_at(lines: [Line], account: Account, day: Date) -> Bool {
+  on_time_by(lines, account, day) == 0
+    and late_from(lines, account, day) == 0
+    and last_paid_by(lines, account, day) == 0
 }
 
-spec fn on_time_by(lines: [Line], fund_id: Int, day: Date) -> Int {
-  lines.sum(line => if line.fund_id == fund_id and line.due_on <= day {
+spec fn on_time_by(lines: [Line], account: Account, day: Date) -> Int {
+  lines.sum(line => if line.account() == account and line.due_on <= day {
     line.figures.paid_on_time.units
   } else {
     0
   })
 }
 
-spec fn late_from(lines: [Line], fund_id: Int, day: Date) -> Int {
-  lines.sum(line => if line.fund_id == fund_id and line.due_on >= day {
+spec fn late_from(lines: [Line], account: Account, day: Date) -> Int {
+  lines.sum(line => if line.account() == account and line.due_on >= day {
     line.figures.paid_late.units
   } else {
     0
   })
 }
 
-spec fn last_paid_by(lines: [Line], fund_id: Int, day: Date) -> Int {
-  lines.sum(line => if line.fund_id == fund_id and (line.last_paid_on else day) <= day {
+spec fn last_paid_by(lines: [Line], account: Account, day: Date) -> Int {
+  lines.sum(line => if line.account() == account and (line.last_paid_on else day) <= day {
     line.figures.paid_on_time.units + line.figures.paid_late.units
   } else {
     0
@@ -435,20 +545,20 @@ spec fn last_paid_by(lines: [Line], fund_id: Int, day: Date) -> Int {
 }
 
 spec fn has_real_last_day(line: Line, contributions: [Contribution], as_of: Date) -> Bool {
-  payments = own_payments(contributions, line.employee_id, line.fund_id, as_of)
+  payments = own_payments(contributions, line.employee_id, line.account(), as_of)
   line.last_paid_on is none or settlement.is_day_of_money(line.last_paid_on, payments)
 }
 
-pub spec fn overpaid_at(overpayments: [Overpayment], fund_id: Int) -> Int {
-  overpayments.sum(over => if over.fund_id == fund_id { over.amount.units } else { 0 })
+pub spec fn overpaid_at(overpayments: [Overpayment], account: Account) -> Int {
+  overpayments.sum(over => if over.account() == account { over.amount.units } else { 0 })
 }
 
-spec fn is_settled_at(lines: [Line], fund_id: Int) -> Bool {
+spec fn is_settled_at(lines: [Line], account: Account) -> Bool {
   every line in lines {
-    if line.fund_id == fund_id { line.figures.short == 0 and line.figures.not_yet_due == 0 }
+    if line.account() == account { line.figures.short == 0 and line.figures.not_yet_due == 0 }
   }
 }
 
-spec fn has_later_pay(payslips: [Payslip], fund_id: Int, as_of: Date) -> Bool {
-  any payslip in payslips { payslip.fund_id == fund_id and payslip.pay.paid_on > as_of }
+spec fn has_later_pay(payslips: [Payslip], account: Account, as_of: Date) -> Bool {
+  any payslip in payslips { owes_to(payslip, account) and payslip.pay.paid_on > as_of }
 }

@@ -5,15 +5,18 @@ import ./samples { on }
 
 const ann = 1
 
+fn all_due(day: Date) -> DueDates { DueDates { employer: day, sacrifice: day, after_tax: day } }
+
 // It's for $1,000 at 10%, under a cap of $1,500.
 fn payslip(pay_day: Str, due_on: Str, fund_id: Int = 1) -> Payslip {
   cap = Cap { amount: 1500, per: :financial_year }
   pay = Pay { paid_on: on(pay_day), eligible: 1000, rate: 10, cap }
-  Payslip { pay_run_id: 1, place: 1, fund_id, due_on: on(due_on), pay }
+  Payslip { pay_run_id: 1, place: 1, fund_id, due_on: all_due(on(due_on)), pay }
 }
 
 fn paid(day: Str, amount: Amount, employee_id: Int = ann, fund_id: Int = 1) -> Contribution {
-  Contribution { employee_id, fund_id, payment: Payment { received_on: on(day), amount } }
+  account = Account { fund_id, type: :employer }
+  Contribution { employee_id, account, payment: Payment { received_on: on(day), amount } }
 }
 
 test "a debt is short from the day after it's due, until the day that it's paid" {
@@ -33,7 +36,8 @@ test "money for another worker or at another fund pays nothing" {
   others = [paid("2027-01-02", 500, employee_id: 2), paid("2027-01-02", 100, fund_id: 2)]
   ledger = of_worker(ann, [payslip("2027-01-01", "2027-01-08")], others, on("2027-02-01"))
   expect ledger.lines[0].figures.short == 100
-  expect ledger.overpayments == [Overpayment { employee_id: ann, fund_id: 2, amount: 100 }]
+  expect ledger.overpayments
+    == [Overpayment { employee_id: ann, fund_id: 2, type: :employer, amount: 100 }]
 }
 
 test "the cap follows a worker to a new fund" {
@@ -85,7 +89,7 @@ fn payslips_of(drawn: [DrawnPayslip]) -> List<Payslip> {
       pay_run_id: at,
       place: at,
       fund_id: 1,
-      due_on: nth_day(each.day + each.days_to_pay),
+      due_on: all_due(nth_day(each.day + each.days_to_pay)),
       pay,
     }
   })
@@ -123,4 +127,48 @@ test "money for a run of pay days pays those that have come before those that ha
   lines = of_worker(ann, payslips_of(drawn_payslips), [payment], nth_day(day)).lines
   expect lines.sum(line => line.figures.paid_on_time + line.figures.paid_late)
     == min(payment.payment.amount, lines.sum(line => line.figures.owed))
+}
+
+// What one type has in a history: an amount and days to pay for each payslip, and its payments.
+data DrawnType { owed: [(Dollars?, Offset); 4], payments: List<DrawnPayment> }
+
+// There's a DrawnType for each type, in order. The employer's amounts are eligible earnings.
+fn ledger_of(pay_days: [Offset; 4], drawn: [DrawnType; 3], as_of: Offset) -> Ledger {
+  payslips = List.filled_by(4, at => {
+    day = pay_days.sorted()[at]
+    amounts = drawn.map(each => Amount(each.owed[at].0 else 0))
+    due = drawn.map(each => nth_day(day + each.owed[at].1))
+    cap = Cap { amount: 300, per: :month }
+    Payslip {
+      pay_run_id: at,
+      place: at,
+      fund_id: 1,
+      due_on: DueDates { employer: due[0], sacrifice: due[1], after_tax: due[2] },
+      pay: Pay { paid_on: nth_day(day), eligible: amounts[0], rate: 50, cap },
+      sacrifice: amounts[1],
+      after_tax: amounts[2],
+    }
+  })
+
+  contributions = Type.all.flat_map(type => drawn[Int(type)].payments.map(each => {
+    Contribution { ..each.contribution(), account: Account { fund_id: 1, type } }
+  }))
+
+  of_worker(ann, payslips, contributions, nth_day(as_of))
+}
+
+test "changing one type's amounts, deadlines and payments changes no other type's figures" (
+  pay_days: [Offset; 4],
+  drawn: [DrawnType; 3],
+  changed: Type,
+  instead: DrawnType,
+  as_of: Offset,
+) {
+  var redrawn = drawn
+  redrawn[Int(changed)] = instead
+  (was, now) = (ledger_of(pay_days, drawn, as_of), ledger_of(pay_days, redrawn, as_of))
+  expect now.lines.filter(line => line.type != changed)
+    == was.lines.filter(line => line.type != changed)
+  expect now.overpayments.filter(each => each.type != changed)
+    == was.overpayments.filter(each => each.type != changed)
 }

@@ -10,10 +10,7 @@ fn line_for(day: Few, employee_id: Few, place: Int) -> Line {
     pay_run_id: 1000 - place,  // as if the later ones were corrected first
     place,
     pay_day: on("2027-01-01"),
-    eligible: 0,
-    running_eligible: 0,
-    under_cap: 0,
-    rate_percent: 0,
+    type: :employer,
     due_on: on("2027-01-0{day}"),
     figures: Figures {},
     last_paid_on: none,

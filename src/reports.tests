@@ -17,7 +17,8 @@ test "one worker's overpayment doesn't hide another's shortfall in the same fund
     expect report.total == Figures { owed: 240, paid_on_time: 190, short: 50 }
     expect report.by_fund == [NamedTotal { id: 1, name: "Wattle Super", figures: report.total }]
     expect report.by_employee.map(each => each.figures.short) == [0, 50]
-    expect report.overpayments == [Overpayment { employee_id: ann, fund_id: 1, amount: 50 }]
+    expect report.overpayments
+      == [Overpayment { employee_id: ann, fund_id: 1, type: :employer, amount: 50 }]
     expect new_account("ann", :employee, ann).get("/totals").status() == 403
   })
 }

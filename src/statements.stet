@@ -106,10 +106,11 @@ data OwnPayslip is Json {
   employee_id: Int,
   fund_id: Int,
   pay_day: Date,
-  eligible: Money,
-  running_eligible: Money,
-  under_cap: Money,
-  rate_percent: Percent,
+  type: Type,
+  eligible: Money?,
+  running_eligible: Money?,
+  under_cap: Money?,
+  rate_percent: Percent?,
   due_on: Date,
   figures: Figures,
   last_paid_on: Date?,
@@ -132,6 +133,7 @@ fn Statement.without_ids(self) -> OwnStatement {
     employee_id: line.employee_id,
     fund_id: line.fund_id,
     pay_day: line.pay_day,
+    type: line.type,
     eligible: line.eligible,
     running_eligible: line.running_eligible,
     under_cap: line.under_cap,

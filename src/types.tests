@@ -1,7 +1,8 @@
 // Tests of salary sacrifice and after-tax contributions, beside the employer's.
-import json
+import json { Json }
 import keys
 import server/scenarios { Reply }
+import ./ledger { Line, Overpayment }
 import ./scene { admin, new_account, new_employee, new_fund }
 
 with scenarios, Keys, keys.KeyChecks = scene.test_keys()
@@ -65,6 +66,41 @@ fn returned(receipt_id: Int) -> List<Text> {
 
 fn refusal_of(reply: Reply) -> Text { "{reply.status()} {reply.text_at("code")}" }
 
+data Statement is Json { payslips: List<Line>, overpayments: List<Overpayment> }
+
+fn statement_of(id: Int, query: Str = "") -> Statement {
+  json.decode<Statement>(admin().get("/employees/{id}/statement?as_of=2026-08-01&{query}").body)
+}
+
+// Each row's type, with those of its figures that aren't 0, and then each overpayment.
+fn standing(id: Int, query: Str = "") -> List<Text> {
+  statement = statement_of(id, query)
+  rows = statement.payslips.map(row => {
+    var text = "{row.type}"
+    for (amount, words) in [
+      (row.figures.paid_on_time, "on time"),
+      (row.figures.paid_late, "late"),
+      (row.figures.short, "short"),
+      (row.figures.not_yet_due, "not yet due"),
+    ] {
+      if amount > 0 { text.add(" {amount} {words}") }
+    }
+
+    text
+  })
+
+  rows + statement.overpayments.map(each => "{each.type} {each.amount} overpaid")
+}
+
+// Each item's worker, type, amount and days overdue.
+fn ranked(path: Str) -> List<Text> {
+  page = admin().get(path)
+  List.filled_by(page.int_at("items.size"), at => {
+    (who, type) = (page.text_at("items.{at}.employee"), page.text_at("items.{at}.payslip.type"))
+    "{who} {type} {page.json_at("items.{at}.amount")} {page.int_at("items.{at}.days_overdue")}"
+  })
+}
+
 // ## Payslips
 
 fn own_money_in(pay_run_id: Int) -> List<Text> {
@@ -104,7 +140,107 @@ test "together they can be all of a payslip's earnings of every kind, and no mor
   })
 }
 
+test "a payslip has a row for each of its types, with that type's deadline" {
+  with_july(() => {
+    expect standing(ann)
+      == ["employer 360.00 short", "sacrifice 200.00 short", "after_tax 50.00 not yet due"]
+    expect standing(bob) == ["employer 240.00 short"]
+    expect statement_of(ann).payslips.map(row => "{row.due_on}")
+      == ["2026-07-15", "2026-07-15", "2026-08-28"]
+
+    path = "/employees/{ann}/statement?as_of=2026-08-01"
+    (staff, own) = (admin().get(path), new_account("ann", :employee, ann).get(path))
+    expect own.body == staff.body.replace(`"pay_run_id":1,`, "")
+    expect own.json_at("total.owed") == "610.00" and own.json_at("payslips.0.eligible") == "3000.00"
+    for name in ["eligible", "running_eligible", "under_cap", "rate_percent"] {
+      expect [0, 1, 2].map(at => own.json_at("payslips.{at}").contains(name))
+        == [true, false, false]
+    }
+  })
+}
+
+test "a sacrifice doesn't lower eligible earnings, and is owed in full above the cap" {
+  with_july(() => {
+    _ = pay_run("22", "2026-07-22", [payslip(ann, 4000, sacrifice: 3000)])
+    _ = pay_run("23", "2026-07-23", [payslip(ann, 1000, sacrifice: 1000)])
+    rows = statement_of(ann, "from=2026-07-22").payslips
+    expect rows.map(row => "{row.type} {row.figures.owed}")
+      == ["employer 240.00", "sacrifice 3000.00", "employer 0.00", "sacrifice 1000.00"]
+    expect rows[0].eligible == 4000
+      and rows[0].running_eligible == 7000
+      and rows[0].under_cap == 2000
+  })
+}
+
 // ## Receipts
+
+test "money pays only its own type, until a correction puts its line right" {
+  with_july(() => {
+    _ = admin().post(
+      "/receipts",
+      """
+        \{"fund_id": 1, "reference": "W-1", "received_on": "2026-07-10", "lines": [
+          \{"employee_id": 1, "amount": 560}, \{"employee_id": 2, "type": "sacrifice", "amount": 240}]}
+        """,
+    )
+    expect standing(ann) == [
+      "employer 360.00 on time",
+      "sacrifice 200.00 short",
+      "after_tax 50.00 not yet due",
+      "employer 200.00 overpaid",
+    ]
+    expect standing(bob) == ["employer 240.00 short", "sacrifice 240.00 overpaid"]
+
+    _ = receipt([(ann, :employer, 360), (ann, :sacrifice, 200), (bob, :employer, 240)], corrects: 1)
+    expect standing(ann)
+      == ["employer 360.00 on time", "sacrifice 200.00 on time", "after_tax 50.00 not yet due"]
+    expect standing(bob) == ["employer 240.00 on time"]
+  })
+}
+
+// Ann's pay on 22 July has $200 more of sacrifice, and $200 of sacrifice arrives on 24 July.
+fn pay_second_sacrifice(for_pay_days: Str) {
+  _ = pay_run("22", "2026-07-22", [payslip(ann, 1000, sacrifice: 200)])
+  _ = admin().post(
+    "/receipts",
+    """
+      \{"fund_id": 1, "reference": "W-1", "received_on": "2026-07-24", "lines": [
+        \{"employee_id": 1, "type": "sacrifice", "amount": 200, "for_pay_days": {for_pay_days}}]}
+      """,
+  )
+}
+
+fn with_sacrifices(first: Str, second: Str) -> List<Text> {
+  [
+    "employer 360.00 short",
+    "sacrifice 200.00 {first}",
+    "after_tax 50.00 not yet due",
+    "employer 120.00 short",
+    "sacrifice 200.00 {second}",
+  ]
+}
+
+test "a sacrifice pays the pay day that it names" {
+  with_july(() => {
+    pay_second_sacrifice(`{"from": "2026-07-22", "to": "2026-07-22"}`)
+    expect standing(ann) == with_sacrifices("short", "on time")
+  })
+}
+
+test "a sacrifice that names no day pays the oldest, and is judged by its own deadline" {
+  with_july(() => {
+    pay_second_sacrifice("null")
+    expect standing(ann) == with_sacrifices("late", "short")
+    expect ranked("/late-payments?as_of=2026-08-01") == ["Ann sacrifice 200.00 9"]
+    expect ranked("/shortfalls?as_of=2026-08-01").has("Ann sacrifice 200.00 3")
+
+    later =
+      `"sacrifice_deadline": {"days": 21, "counting": "calendar_days", "after": "pay_day"}, "cap"`
+    expect admin().put("/rules/2026-07-01", july_rules.replace(`"cap"`, later)).status() == 204
+    expect standing(ann) == with_sacrifices("on time", "not yet due")
+    expect "{statement_of(ann).payslips[4].due_on}" == "2026-08-12"
+  })
+}
 
 test "a line's type is employer if it's left out, and is shown wherever the line is" {
   with_july(() => {
@@ -139,6 +275,8 @@ test "a return stays with its own type, while lines of other types are split and
     corrected = receipt(split, corrects: 1)
     expect corrected.status() == 201
     expect returned(corrected.int_at("id")) == ["200.00", "0.00", "0.00"]
+    expect standing(ann)
+      == ["employer 360.00 on time", "sacrifice 200.00 short", "after_tax 50.00 not yet due"]
   })
 }
 
@@ -152,8 +290,10 @@ test "a correction can't add a line to a receipt that all came back" {
       expect refusal_of(receipt(lines + [line], corrects: 1)) == "422 return_unmatched"
     }
 
+    expect standing(bob) == ["employer 240.00 short"]
     id = receipt(lines, "W-2", corrects: 1).int_at("id")
-    expect returned(id) == ["360.00", "200.00"]
+    expect standing(ann)
+      == ["employer 360.00 short", "sacrifice 200.00 short", "after_tax 50.00 not yet due"]
 
     // A cent that the fund kept shows that the receipt didn't come back whole.
     _ = admin().put("/receipts/{id}/lines/2/return", in_full.replace("}", `,"amount":199.99}`))
