@@ -1,19 +1,26 @@
-// Picks one page of payslips, oldest deadline first, without holding the rest in memory.
+// Picks one page of payslips' lines, oldest deadline first, without holding the rest in memory.
 import time { Date }
 import ./ledger { Line }
+import ./types { Type }
 
-// A deadline, an employee and a pay run's place in the order of entry. No two payslips have the
-// same.
-pub type Rank = (Date, Int, Int)
+// A deadline, an employee, a pay run's place in the order of entry and a type's position. No two
+// lines have the same.
+pub type Rank = (Date, Int, Int, Int)
 
-fn rank_of(line: Line) -> Rank { (line.due_on, line.employee_id, line.place) }
+fn rank_of(line: Line) -> Rank { (line.due_on, line.employee_id, line.place, Int(line.type)) }
 
+// As in a receipt, a type that's left out is the employer's.
 pub fn read_cursor(text: Str) -> Rank? {
-  [due_on, employee_id, place] = text.split('.').list() else return none
-  (try Date.read(due_on), try employee_id.to_int(), try place.to_int())
+  (payslip, type_name) = text.cut('~')
+  [due_on, employee_id, place] = payslip.split('.').list() else return none
+  type = try Type.from_name(type_name else "employer")
+  (try Date.read(due_on), try employee_id.to_int(), try place.to_int(), Int(type))
 }
 
-fn cursor_after(line: Line) -> Text { "{line.due_on}.{line.employee_id}.{line.place}" }
+fn cursor_after(line: Line) -> Text {
+  payslip = "{line.due_on}.{line.employee_id}.{line.place}"
+  if line.type == :employer { payslip } else { "{payslip}~{line.type.name}" }
+}
 
 pub type Limit = Int where 1 <= it <= 10_000
 

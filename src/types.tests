@@ -327,3 +327,31 @@ test "only more lines, less returned and more paid all at once count as splittin
     expect returned(receipt(lines, corrects: 1).int_at("id"))[0] == "{lines[0].2}.00"
   })
 }
+
+// ## Reports
+
+test "shortfalls rank all types together, each by its own deadline, and page by row" {
+  with_july(() => {
+    path = "/shortfalls?as_of=2026-08-01"
+    items: List<Text> = [
+      "Ann employer 360.00 17",
+      "Ann sacrifice 200.00 17",
+      "Bob employer 240.00 17",
+    ]
+    expect ranked(path) == items
+    var after: Text = ""
+    for at, item in items {
+      page_path = "{path}&limit=1&after={after}"
+      page = admin().get(page_path)
+      expect ranked(page_path) == [item]
+      expect page.int_at("count") == 3 and page.json_at("amount") == "800.00"
+      if at < 2 { after = page.text_at("next") } else { expect not page.contains(`"next"`) }
+    }
+
+    expect ranked("/shortfalls?as_of=2026-08-29")[3] == "Ann after_tax 50.00 1"
+
+    // A cursor that an older build gave.
+    expect ranked("{path}&after=2026-07-15.1.1") == items[1..]
+    expect admin().get("{path}&after=2026-07-15.1.1~bonus").status() == 400
+  })
+}
