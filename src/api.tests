@@ -25,11 +25,11 @@ test "a misspelled query name is refused, and the right ones still work" {
 
 // Each report and list, with the names that README.md gives it.
 const names_taken: List<(Str, Str)> = [
-  ("/statement", "as_of from to fund_id"),
-  ("/employees/1/statement", "as_of from to fund_id"),
-  ("/totals", "as_of from to fund_id employee_id period"),
-  ("/shortfalls", "as_of from to fund_id employee_id limit after"),
-  ("/late-payments", "as_of from to fund_id employee_id limit after"),
+  ("/statement", "as_of from to fund_id type"),
+  ("/employees/1/statement", "as_of from to fund_id type"),
+  ("/totals", "as_of from to fund_id type employee_id period"),
+  ("/shortfalls", "as_of from to fund_id type employee_id limit after"),
+  ("/late-payments", "as_of from to fund_id type employee_id limit after"),
   ("/funds", "limit after"),
   ("/employees", "limit after"),
   ("/pay-runs", "limit after"),
@@ -44,6 +44,7 @@ const good_values: List<(Str, Str)> = [
   ("from", "2026-07-01"),
   ("to", "2026-07-31"),
   ("fund_id", "1"),
+  ("type", "sacrifice"),
   ("employee_id", "1"),
   ("period", "month"),
   ("limit", "1"),

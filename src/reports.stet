@@ -17,6 +17,7 @@ import ./money { Money }
 import ./ranking { Limit, Ranking }
 import ./scope { Scope }
 import ./totals { Groups, Totals }
+import ./types { Type }
 
 pub fn add_routes(edit router: http.Router<Text>) {
   router.with(api.report, group => {
@@ -64,6 +65,7 @@ data Grouping is http.Query { period: Span = :quarter }
 
 data NamedTotal is Json { id: Int, name: Text, figures: Figures }
 data PeriodTotal is Json { from: Date, to: Date, figures: Figures }
+data TypeTotal is Json { type: Type, figures: Figures }
 
 // Overpayments are listed apart, and are never taken off what's short.
 data TotalsReport is Json {
@@ -72,6 +74,7 @@ data TotalsReport is Json {
   by_employee: List<NamedTotal>,
   by_fund: List<NamedTotal>,
   by_period: List<PeriodTotal>,
+  by_type: List<TypeTotal>,
   overpayments: List<Overpayment>,
 }
 
@@ -101,6 +104,10 @@ fn show_totals(
     by_employee: named(sums.by_employee, names_of(workers)),
     by_fund: named(sums.by_fund, funds.names(edit tx, access.as_viewer(manager))),
     by_period: by_period.sorted_by(each => each.from),
+    by_type: Type.all.filter_map(type => TypeTotal {
+      type,
+      figures: try sums.by_type.get(Int(type)),
+    }),
     overpayments,
   }
 }

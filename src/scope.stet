@@ -8,6 +8,7 @@ import ./calendar { Day }
 import ./funds
 import ./ledger { Ledger }
 import ./today
+import ./types { Type }
 
 // `from` and `to` are the first and last pay days to show.
 pub data Scope is http.Query {
@@ -15,6 +16,7 @@ pub data Scope is http.Query {
   from: Day? = none,
   to: Day? = none,
   fund_id: Int? = none,
+  type: Type? = none,
 }
 
 // Returns the day that the report is for, or fails if the scope makes no sense. An empty report
@@ -31,7 +33,9 @@ pub fn Scope.checked_day(self, edit tx: Tx, viewer: Viewer) -> Date {
   @as_of else today.date()
 }
 
-pub fn Scope.has_fund(self, id: Int) -> Bool { @fund_id is none or @fund_id == id }
+pub fn Scope.has_account(self, fund_id: Int, type: Type) -> Bool {
+  (@fund_id is none or @fund_id == fund_id) and (@type is none or @type == type)
+}
 
 fn Scope.has_pay_day(self, day: Date) -> Bool { (@from else day) <= day <= (@to else day) }
 
@@ -39,21 +43,22 @@ fn Scope.has_pay_day(self, day: Date) -> Bool { (@from else day) <= day <= (@to 
 pub fn Scope.narrow(self, take ledger: Ledger) -> Ledger {
   claim @leaves(result, old ledger)
 
-  ledger.lines.retain(line => @has_fund(line.fund_id) and @has_pay_day(line.pay_day))
-  ledger.overpayments.retain(each => @has_fund(each.fund_id))
+  ledger.lines.retain(line => @has_account(line.fund_id, line.type) and @has_pay_day(line.pay_day))
+  ledger.overpayments.retain(each => @has_account(each.fund_id, each.type))
   ledger
 }
 
 // Just what was asked for is kept, unchanged and in order. Pay days don't narrow the overpayments.
 pub spec fn Scope.leaves(self, part: Ledger, whole: Ledger) -> Bool {
-  part.overpayments == whole.overpayments.filter(each => @asks_for_fund(each.fund_id))
+  part.overpayments == whole.overpayments.filter(each => @asks_for(each.fund_id, each.type))
     and part.lines == whole.lines.filter(line => {
-      @asks_for_fund(line.fund_id)
+      @asks_for(line.fund_id, line.type)
         and not (@from is some(from) and line.pay_day < from)
         and not (@to is some(to) and line.pay_day > to)
     })
 }
 
-pub spec fn Scope.asks_for_fund(self, id: Int) -> Bool {
-  if @fund_id is some(wanted) { id == wanted } else { true }
+pub spec fn Scope.asks_for(self, fund_id: Int, type: Type) -> Bool {
+  not (@fund_id is some(wanted) and fund_id != wanted)
+    and not (@type is some(only) and type != only)
 }

@@ -70,7 +70,7 @@ fn Statement.of(
 
   // It lists all the money that had arrived by `as_of`, whatever pay days it was for, and no other.
   claim result.received == received.filter(each => {
-    wanted.asks_for_fund(each.fund_id) and not (each.received_on > as_of)
+    wanted.asks_for(each.fund_id, each.type) and not (each.received_on > as_of)
   })
 
   shown = wanted.narrow(ledger)
@@ -83,7 +83,7 @@ fn Statement.of(
     total,
     payslips: shown.lines,
     received: received.filter(each => {
-      each.received_on <= as_of and wanted.has_fund(each.fund_id)
+      each.received_on <= as_of and wanted.has_account(each.fund_id, each.type)
     }),
     overpayments: shown.overpayments,
   }

@@ -1,9 +1,9 @@
-// Adds up payslips by employee, by fund and by period.
+// Adds up payslips by employee, by fund, by period and by type.
 import ./calendar { Span }
 import ./figures { Figures }
 import ./ledger { Line }
 
-// The keys are ids, or periods as `Span.period_of` numbers them.
+// The keys are ids, periods as `Span.period_of` numbers them, or types' positions.
 pub type Groups = Map<Int, Figures>
 
 pub type Totals {
@@ -12,10 +12,12 @@ pub type Totals {
   pub readonly by_employee: Groups = Map(),
   pub readonly by_fund: Groups = Map(),
   pub readonly by_period: Groups = Map(),
+  pub readonly by_type: Groups = Map(),
 }
   claim add_up_to(@by_employee.values(), @all)
   claim add_up_to(@by_fund.values(), @all)
   claim add_up_to(@by_period.values(), @all)
+  claim add_up_to(@by_type.values(), @all)
 
 pub fn Totals.new(span: Span) -> Totals { Totals { span } }
 
@@ -25,11 +27,13 @@ pub fn Totals.add(edit self, line: Line) {
   claim has_gained(@by_employee, old @by_employee, line.employee_id, line.figures)
   claim has_gained(@by_fund, old @by_fund, line.fund_id, line.figures)
   claim has_gained(@by_period, old @by_period, @span.period_of(line.pay_day), line.figures)
+  claim has_gained(@by_type, old @by_type, Int(line.type), line.figures)
 
   @all = @all.plus(line.figures)
   add_to_group(edit @by_employee, line.employee_id, line.figures)
   add_to_group(edit @by_fund, line.fund_id, line.figures)
   add_to_group(edit @by_period, @span.period_of(line.pay_day), line.figures)
+  add_to_group(edit @by_type, Int(line.type), line.figures)
 }
 
 fn add_to_group(edit groups: Groups, key: Int, more: Figures) {

@@ -190,6 +190,11 @@ test "money pays only its own type, until a correction puts its line right" {
       "employer 200.00 overpaid",
     ]
     expect standing(bob) == ["employer 240.00 short", "sacrifice 240.00 overpaid"]
+    expect standing(ann, "type=sacrifice") == ["sacrifice 200.00 short"]
+    expect standing(bob, "type=sacrifice") == ["sacrifice 240.00 overpaid"]
+    expect [ann, bob].map(id => {
+      admin().get("/employees/{id}/statement?type=sacrifice").int_at("received.size")
+    }) == [0, 1]
 
     _ = receipt([(ann, :employer, 360), (ann, :sacrifice, 200), (bob, :employer, 240)], corrects: 1)
     expect standing(ann)
@@ -353,5 +358,36 @@ test "shortfalls rank all types together, each by its own deadline, and page by 
     // A cursor that an older build gave.
     expect ranked("{path}&after=2026-07-15.1.1") == items[1..]
     expect admin().get("{path}&after=2026-07-15.1.1~bonus").status() == 400
+  })
+}
+
+// What's owed in all, and then of each type.
+fn owed(query: Str) -> List<Text> {
+  report = admin().get("/totals?as_of=2026-08-01&{query}")
+  [report.json_at("total.owed")] + List.filled_by(report.int_at("by_type.size"), at => {
+    "{report.text_at("by_type.{at}.type")} {report.json_at("by_type.{at}.figures.owed")}"
+  })
+}
+
+test "totals cover all types and list each that has a row, and a report can keep just one" {
+  with_july(() => {
+    expect owed("") == ["850.00", "employer 600.00", "sacrifice 200.00", "after_tax 50.00"]
+    expect owed("employee_id={bob}") == ["240.00", "employer 240.00"]
+    expect owed("type=after_tax") == ["50.00", "after_tax 50.00"]
+    expect ranked("/shortfalls?as_of=2026-08-01&type=sacrifice") == ["Ann sacrifice 200.00 17"]
+    expect admin().get("/totals?type=bonus").status() == 400
+  })
+}
+
+test "all of a payslip's types move with it, and stay there through a correction" {
+  with_july(() => {
+    _ = admin().put("/pay-runs/1/payslips/{ann}/fund", `{"fund_id":2}`)
+    expect owed("fund_id=2")[0] == "610.00"
+    expect owed("fund_id=2&type=sacrifice") == ["200.00", "sacrifice 200.00"]
+
+    payslips = [payslip(ann, 3000, after_tax: 50), payslip(bob, 2000)]
+    expect pay_run("July", "2026-07-08", payslips, corrects: 1).status() == 201
+    expect statement_of(ann).payslips.map(row => row.fund_id) == [2, 2]
+    expect owed("employee_id={ann}") == ["410.00", "employer 360.00", "after_tax 50.00"]
   })
 }
