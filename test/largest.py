@@ -55,21 +55,23 @@ def check_largest_requests(employees):
 
 def check_long_history(employees):
     earnings = [{"kind": kind, "amount": 1000} for kind in ["ordinary", "bonus", "overtime"]]
-    payslips = [{"employee_id": who, "earnings": earnings} for who in employees]
+    own = {"sacrifice": 100, "after_tax": 50}
+    payslips = [{"employee_id": who, "earnings": earnings, **own} for who in employees]
     days = [str(date(2010, 1, 6) + timedelta(14 * n)) for n in range(26 * YEARS)]
     for day in days:
         call("POST", "/pay-runs", {"reference": day, "paid_on": day, "payslips": payslips})
 
         # Every payment is a dollar short, which is the slowest case to match and to rank.
         named = {"from": day, "to": day}
-        lines = [{"employee_id": who, "amount": 239, "for_pay_days": named} for who in employees]
+        lines = [{"employee_id": who, "type": type, "amount": owed - 1, "for_pay_days": named}
+                 for who in employees for type, owed in {"employer": 240, **own}.items()]
         call("POST", "/receipts", {"fund_id": 1, "reference": day, "received_on": day, "lines": lines})
 
-    count = len(days) * len(employees)
+    count = 3 * len(days) * len(employees)
     assert timed("GET", "/totals")["total"]["short"] == count
     assert timed("GET", "/shortfalls?limit=10000")["count"] == count
     assert timed("GET", "/late-payments")["count"] == 0
-    assert timed("GET", f"/employees/{employees[-1]}/statement")["total"]["short"] == len(days)
+    assert timed("GET", f"/employees/{employees[-1]}/statement")["total"]["short"] == 3 * len(days)
     timed("PUT", "/rules/2000-01-01", RULES)
     with ThreadPoolExecutor(4) as pool:
         reports = pool.map(lambda _: timed("GET", "/totals"), range(4))

@@ -13,9 +13,11 @@ from service import TOKEN, call, running
 COLUMNS = ["owed", "paid_on_time", "paid_late", "short", "not_yet_due"]
 KINDS = ["ordinary", "bonus", "overtime"]
 SPANS = ["month", "quarter", "financial_year"]
+TYPES = ["employer", "sacrifice", "after_tax"]
 NOT_RETURNED = {"returned": 0, "returned_on": None, "reason": None}
 START = date(2023, 5, 1)
 rng = random.Random(1)
+seen = Counter()
 
 
 def some_day():
@@ -49,6 +51,15 @@ def due_on(day, deadline, holidays):
     return next_business_day(day - timedelta(1)) if deadline["moves_to_business_day"] else day
 
 
+def some_deadline():
+    return {
+        "days": rng.choice([0, 7, 28]),
+        "counting": rng.choice(["calendar_days", "business_days"]),
+        "after": rng.choice(["pay_day", "month_end", "quarter_end"]),
+        "moves_to_business_day": rng.random() < 0.5,
+    }
+
+
 def enter_rules():
     rules = {}
     starts = [START] + [some_day() for _ in range(12)]
@@ -60,12 +71,8 @@ def enter_rules():
             "eligible_kinds": KINDS[:eligible],
             "excluded_kinds": KINDS[eligible:],
             "cap": per and {"amount": rng.choice([3_000, 12_000, 40_000]), "per": per},
-            "deadline": {
-                "days": rng.choice([0, 7, 28]),
-                "counting": rng.choice(["calendar_days", "business_days"]),
-                "after": rng.choice(["pay_day", "month_end", "quarter_end"]),
-                "moves_to_business_day": rng.random() < 0.5,
-            },
+            "deadline": some_deadline(),
+            **{f"{type}_deadline": some_deadline() for type in TYPES[1:] if rng.random() < 0.5},
         }
         call("PUT", f"/rules/{starts_on}", rules[starts_on])
     for starts_on in rng.sample(sorted(rules)[1:], 3):
@@ -89,8 +96,9 @@ def enter(path, body, corrects):
         new = call("POST", path, body)["id"]
         return new, new
     record, parts = corrects
+    new = call("POST", f"{path}/{record['id']}/correction", {**body, "reason": "corrected"})["id"]
     record["void_reason"] = "corrected"
-    return call("POST", f"{path}/{record['id']}/correction", {**body, "reason": "corrected"})["id"], parts[0]["place"]
+    return new, parts[0]["place"]
 
 
 def enter_pay_run(reference, day, corrects=None):
@@ -101,29 +109,49 @@ def enter_pay_run(reference, day, corrects=None):
     for who in rng.sample(list(employees), len(employees) * 3 // 4):
         fund = rng.choice([None, *funds])
         earnings = {kind: rng.randrange(200_000) for kind in KINDS}
-        slips.append({"employee": who, "fund": fund or usual_funds[who], "day": day, "earnings": earnings})
-        body.append({"employee_id": who, "fund_id": fund,
+        most = sum(earnings.values()) // 20
+        own = {type: rng.choice([0, rng.randint(0, most)]) for type in TYPES[1:] if rng.random() < 0.7}
+        slips.append({"employee": who, "fund": fund or usual_funds[who], "day": day, "earnings": earnings,
+                      "own": {type: own.get(type, 0) for type in TYPES[1:]}})
+        body.append({"employee_id": who, "fund_id": fund, **{type: c / 100 for type, c in own.items()},
                      "earnings": [{"kind": k, "amount": c / 100} for k, c in earnings.items()]})
     record = {"reference": reference, "paid_on": str(day)}
     record["id"], place = enter("/pay-runs", {**record, "payslips": body}, corrects)
     return record, [{**slip, "run": record["id"], "place": place} for slip in slips]
 
 
+def key_of(line):
+    return line["employee"], line["type"]
+
+
+def would_count_returned_money(old_lines, lines):
+    def tally(lines, who):
+        own = [line for line in lines if line["employee"] == who]
+        returned = sum(line["returned"] for line in own)
+        return len(own), -returned, sum(line["paid"] for line in own) - returned
+
+    if all(line["returned"] == line["paid"] for line in old_lines) and len(lines) > len(old_lines):
+        return True
+    return any(all(now > was for was, now in zip(tally(old_lines, who), tally(lines, who))) for who in employees)
+
+
 def enter_receipt(reference, day, corrects=None):
+    """Returns None for a correction that has to be refused."""
     fund, lines, body = rng.choice(list(funds)), [], []
     old_lines = corrects[1] if corrects else []
-    have_returns = {line["employee"] for line in old_lines if line["returned"]}
-    to_match = [line for line in old_lines if line["employee"] in have_returns]
-    workers = [line["employee"] for line in to_match]
-    workers += rng.choices([who for who in employees if who not in have_returns], k=len(employees) // 2 - len(workers))
-    rng.shuffle(workers)
-    for who in workers:
+    have_returns = {key_of(line) for line in old_lines if line["returned"]}
+    to_match = [line for line in old_lines if key_of(line) in have_returns]
+    keys = [key_of(line) for line in to_match]
+    free = [(who, type) for who in employees for type in TYPES if (who, type) not in have_returns]
+    keys += rng.choices(free, k=max(0, len(employees) + rng.randint(-1, 1) - len(keys)))
+    rng.shuffle(keys)
+    for who, type in keys:
         first = day - timedelta(rng.randrange(-10, 60))
         named = rng.choice([None, (first, first + timedelta(rng.randrange(40)))])
         line = {"employee": who, "fund": fund, "day": day, "named": named, "paid": rng.randint(1, 30_000),
-                "line": len(lines) + 1, **NOT_RETURNED}
-        if who in have_returns:
-            was = next(each for each in to_match if each["employee"] == who)
+                "line": len(lines) + 1, "type": type, **NOT_RETURNED}
+        if (who, type) in have_returns:
+            was = next(each for each in to_match if key_of(each) == (who, type))
             to_match.remove(was)
             line.update({name: was[name] for name in NOT_RETURNED})
             if was["returned"] == was["paid"]:
@@ -131,9 +159,18 @@ def enter_receipt(reference, day, corrects=None):
             line["paid"] = max(line["paid"], line["returned"])
         lines.append(line)
         body.append({"employee_id": who, "amount": line["paid"] / 100,
+                     **({} if type == "employer" and rng.random() < 0.5 else {"type": type}),
                      "for_pay_days": named and {"from": str(named[0]), "to": str(named[1])}})
     record = {"fund_id": fund, "reference": reference, "received_on": str(day)}
-    record["id"], place = enter("/receipts", {**record, "lines": body}, corrects)
+    must_refuse = bool(corrects) and would_count_returned_money(old_lines, lines)
+    try:
+        record["id"], place = enter("/receipts", {**record, "lines": body}, corrects)
+    except AssertionError as refusal:
+        assert must_refuse and "return_unmatched" in str(refusal), refusal
+        seen["refused"] += 1
+        return None
+    assert not must_refuse, f"{reference} counts money that came back"
+    seen["returns carried over"] += len(have_returns)
     return record, [{**line, "receipt": record["id"], "place": place} for line in lines]
 
 
@@ -147,7 +184,8 @@ def correct_one(records, enter_record):
     day = rng.choice([parts, rng.choice(not_void(records))[1]])[0]["day"]
     if any(part.get("returned_on") and part["returned_on"] < day for part in parts):
         day = parts[0]["day"]
-    records.append(enter_record(record["reference"] + rng.choice(["", "+"]), day, corrects=old))
+    if new := enter_record(record["reference"] + rng.choice(["", "+"]), day, corrects=old):
+        records.append(new)
 
 
 def change_an_employee():
@@ -195,7 +233,8 @@ def void_some(path, records, **options):
 
 
 def assess(payslips, rules, holidays):
-    earlier = defaultdict(list)
+    """Returns each payslip's rows."""
+    earlier, rows = defaultdict(list), []
     for slip in payslips:
         rule = rules[max(start for start in rules if start <= slip["day"])]
         slip["eligible"] = counted = sum(slip["earnings"][kind] for kind in rule["eligible_kinds"])
@@ -208,16 +247,22 @@ def assess(payslips, rules, holidays):
         slip["owed"] = (counted * round(rule["rate_percent"] * 100) + 5_000) // 10_000
         slip["due"] = due_on(slip["day"], rule["deadline"], holidays)
         earlier[slip["employee"]].append(slip)
+        rows.append({**slip, "type": "employer"})
+        for type in TYPES[1:]:
+            if slip["own"][type] > 0:
+                due = due_on(slip["day"], rule.get(f"{type}_deadline", rule["deadline"]), holidays)
+                rows.append({**slip, "type": type, "owed": slip["own"][type], "due": due})
+    return rows
 
 
-def settle(payslips, payments, as_of):
-    """Returns the payslips as they stand on that day, and what each account has been overpaid."""
-    lines = [{**s, **dict.fromkeys(COLUMNS[1:], 0), "unpaid": s["owed"]} for s in payslips]
+def settle(rows, payments, as_of):
+    """Returns the rows as they stand on that day, and what each account has been overpaid."""
+    lines = [{**s, **dict.fromkeys(COLUMNS[1:], 0), "unpaid": s["owed"]} for s in rows]
     accounts, overpaid = defaultdict(list), Counter()
     for line in lines:
-        accounts[line["employee"], line["fund"]].append(line)
+        accounts[line["employee"], line["fund"], line["type"]].append(line)
     for payment in (each for each in payments if each["day"] <= as_of):
-        account, named = (payment["employee"], payment["fund"]), payment["named"]
+        account, named = (payment["employee"], payment["fund"], payment["type"]), payment["named"]
         left = payment["paid"] - payment["returned"]
         owing = [line for line in accounts[account] if line["day"] <= payment["day"]]
         to_come = [line for line in accounts[account] if line["day"] > payment["day"]]
@@ -257,17 +302,18 @@ def totals_by(key, lines):
 def shown_payslip(line):
     fields = {
         "employee_id": line["employee"], "fund_id": line["fund"], "pay_run_id": line["run"],
-        "eligible": dollars(line["eligible"]), "running_eligible": dollars(line["running"]),
-        "under_cap": dollars(line["counted"]), "rate_percent": Decimal(str(line["rate"])),
-        "figures": figures([line]),
+        "type": line["type"], "figures": figures([line]),
     }
+    if line["type"] == "employer":
+        fields.update(eligible=dollars(line["eligible"]), running_eligible=dollars(line["running"]),
+                      under_cap=dollars(line["counted"]), rate_percent=Decimal(str(line["rate"])))
     return with_dates(fields, pay_day=line["day"], due_on=line["due"], last_paid_on=line.get("last_paid_on"))
 
 
 def shown_payment(payment):
     fields = {
         "receipt_id": payment["receipt"], "line": payment["line"],
-        "employee_id": payment["employee"], "fund_id": payment["fund"],
+        "employee_id": payment["employee"], "fund_id": payment["fund"], "type": payment["type"],
         "amount": dollars(payment["paid"]), "returned": dollars(payment["returned"]),
     }
     first, last = payment["named"] or (None, None)
@@ -276,25 +322,28 @@ def shown_payment(payment):
 
 
 def shown_overpayments(overpaid):
-    return [{"employee_id": who, "fund_id": fund, "amount": dollars(cents)}
-            for (who, fund), cents in sorted(overpaid.items())]
+    return [{"employee_id": who, "fund_id": fund, "type": type, "amount": dollars(cents)}
+            for (who, fund, type), cents in sorted(overpaid.items())]
 
 
 def narrow(scope, lines, overpaid, payments):
-    def has(who, fund):
-        return scope.get("employee_id", who) == who and scope.get("fund_id", fund) == fund
+    def has(who, fund, type):
+        return (scope.get("employee_id", who), scope.get("fund_id", fund), scope.get("type", type)) == (who, fund, type)
+
+    def is_wanted(each):
+        return has(each["employee"], each["fund"], each["type"])
 
     first, last = scope.get("from", date.min), scope.get("to", date.max)
     return (
-        [line for line in lines if has(line["employee"], line["fund"]) and first <= line["day"] <= last],
+        [line for line in lines if is_wanted(line) and first <= line["day"] <= last],
         {account: cents for account, cents in overpaid.items() if has(*account)},
-        [each for each in payments if has(each["employee"], each["fund"]) and each["day"] <= scope["as_of"]],
+        [each for each in payments if is_wanted(each) and each["day"] <= scope["as_of"]],
     )
 
 
 def get(path, query, token=TOKEN):
     reply = call("GET", f"{path}?{urlencode(query)}", token=token)
-    reply.get("overpayments", []).sort(key=lambda each: (each["employee_id"], each["fund_id"]))  # in no set order
+    reply.get("overpayments", []).sort(key=lambda each: (each["employee_id"], each["fund_id"], each["type"]))  # in no set order
     return reply
 
 
@@ -313,7 +362,8 @@ def expect_same(shown, expected, where):
 def compare_records():
     def entered(slip):
         earnings = [{"kind": kind, "amount": dollars(cents)} for kind, cents in slip["earnings"].items()]
-        return {"employee_id": slip["employee"], "fund_id": slip["fund"], "earnings": earnings}
+        own = {type: dollars(cents) for type, cents in slip["own"].items()}
+        return {"employee_id": slip["employee"], "fund_id": slip["fund"], "earnings": earnings, **own}
 
     def received(line):
         fields = {name: value for name, value in shown_payment(line).items() if name not in receipt}
@@ -340,6 +390,8 @@ def compare_totals(scope, span, lines, overpaid):
         "by_fund": named("fund", funds),
         "by_period": [{"from": str(first), "to": str(period_end(span, first)), "figures": sums}
                       for first, sums in totals_by(lambda line: first_days[line["day"]], lines)],
+        "by_type": [{"type": TYPES[at], "figures": sums}
+                    for at, sums in totals_by(lambda line: TYPES.index(line["type"]), lines)],
         "overpayments": shown_overpayments(overpaid),
     }, f"/totals {scope}")
 
@@ -351,7 +403,7 @@ def compare_ranked(path, column, scope, lines):
                 "amount": dollars(line[column]), "days_overdue": (until - line["due"]).days,
                 "payslip": shown_payslip(line)}
 
-    oldest_first = sorted(lines, key=lambda line: (line["due"], line["employee"], line["place"]))
+    oldest_first = sorted(lines, key=lambda line: (line["due"], line["employee"], line["place"], TYPES.index(line["type"])))
     items = [item(line) for line in oldest_first if line[column]]
     whole = {"as_of": str(scope["as_of"]), "count": len(items), "amount": figures(lines)[column]}
     query = {**scope, "limit": 300}
@@ -418,17 +470,19 @@ with running():
     payments = void_some("/receipts", receipts, drop_returns=True)
     payments.sort(key=lambda payment: (payment["day"], payment["place"]))
     compare_records()
-    assess(payslips, rules, holidays)
+    rows = assess(payslips, rules, holidays)
 
     # A day that something happened on is the likeliest to be put on the wrong side of a limit.
-    edges = [rng.choice(payslips)["day"], rng.choice(payslips)["due"], rng.choice(payments)["day"]]
-    seen = Counter()
+    edges = [rng.choice(payslips)["day"], rng.choice(rows)["due"], rng.choice(payments)["day"]]
     for as_of in [START - timedelta(1), START + timedelta(900)] + [some_day() for _ in range(6)] + edges:
-        lines, overpaid = settle(payslips, payments, as_of)
+        lines, overpaid = settle(rows, payments, as_of)
         first, last = sorted(rng.choice(payslips)["day"] for _ in range(2))
-        for narrowed_by in [{}, {"fund_id": rng.choice(list(funds))}, {"from": first, "to": last}]:
+        for narrowed_by in [{}, {"fund_id": rng.choice(list(funds))}, {"from": first, "to": last},
+                            {"type": rng.choice(TYPES)}]:
             compare({"as_of": as_of, **narrowed_by}, lines, overpaid, payments)
-        seen.update(column for line in lines for column in COLUMNS if line[column])
+        seen.update((line["type"], column) for line in lines for column in COLUMNS if line[column])
         seen["overpaid"] += len(overpaid)
-        seen["partly capped"] += sum(0 < line["counted"] < line["eligible"] for line in lines)
-    assert all(seen[what] > 100 for what in COLUMNS + ["overpaid", "partly capped"]), seen
+        seen["partly capped"] += sum(0 < line["counted"] < line["eligible"] for line in lines if line["type"] == "employer")
+    common = [(type, column) for type in TYPES for column in COLUMNS] + ["overpaid", "partly capped"]
+    assert all(seen[what] > 100 for what in common), seen
+    assert seen["refused"] > 3 and seen["returns carried over"] > 30, seen
