@@ -2,6 +2,7 @@ import keys
 import sql
 import server/scenarios
 import server/test_db
+import ./main
 import ./scene { admin, pay_run, receipt, with_two_workers }
 
 with scenarios, Keys, keys.KeyChecks = scene.test_keys()
@@ -76,5 +77,28 @@ test "the database never counts a record beside its correction" {
     _ = pay_run("a", "2027-01-06", [(ann, "1000")])
     _ = pay_run("b", "2027-01-06", [(ann, "1000")], corrects: 1)
     expect write_directly("update pay_run set void_reason = null").contains("pay_run_counted_once")
+  })
+}
+
+const saved_before_types: Sql = """
+  insert into fund (name) values ('A');
+  insert into employee (payroll_number, name, fund_id) values ('1', 'Ann', 1);
+  insert into rule_set values
+    ('2026-07-01', 12, array['ordinary'], array['overtime'], null, null, 7, 'calendar_days', 'pay_day', false);
+  insert into pay_run (reference, paid_on, kinds) values ('July', '2026-07-08', array['ordinary']);
+  insert into payslip values (1, 1, 1, '[\{"kind": "ordinary", "amount": 3000}]');
+  insert into receipt (fund_id, reference, received_on) values (1, 'W-1', '2026-07-10');
+  insert into receipt_line (receipt_id, line, employee_id, amount, returned) values (1, 1, 1, 560, 0)
+  """
+
+test "what was saved before there were types is the employer's, and keeps its figures" {
+  test_db.run(main.main, Migrations.steps[..13], inserts: [saved_before_types], () => {
+    statement = admin().get("/employees/1/statement")
+    expect statement.int_at("payslips.size") == 1
+    expect statement.json_at("total.paid_on_time") == "360.00"
+    expect statement.json_at("overpayments.0.amount") == "200.00"
+    for list in ["payslips", "received", "overpayments"] {
+      expect statement.text_at("{list}.0.type") == "employer"
+    }
   })
 }

@@ -4,6 +4,7 @@ import server/access_test { Customer }
 import server/scenarios { Reply, anonymous, kill, start }
 import server/two_worlds
 import ./scene { admin, new_account, new_employee, new_fund, pay_run, receipt, with_two_workers }
+import ./types
 
 with scenarios, Keys, keys.KeyChecks = scene.test_keys()
 
@@ -27,6 +28,14 @@ fn set_up_employee(name: Str) -> Customer {
   for path in ["/shortfalls", "/late-payments"] { _ = manager.get("{path}?after=2027-01-01.1.1") }
   colleague = new_employee("{name} 2", 1)
   _ = pay_run(name, "2027-01-06", [(id, "1000"), (colleague, "500")], corrects: run_id)
+  _ = types.pay_run("{name} 2", "2026-07-08", [
+    types.payslip(id, 1000, sacrifice: 100, after_tax: 50),
+  ])
+  receipt_id = types.receipt([(id, :sacrifice, 10)], "{name} 2").int_at("id")
+  corrected = types.receipt([(id, :after_tax, 10)], "{name} 2", corrects: receipt_id).int_at("id")
+  for path in ["/receipts/{corrected}/lines/1/return", "/receipts/{corrected}/return"] {
+    _ = admin().put(path, `{"returned_on":"2027-01-20","reason":"closed"}`)
+  }
 
   Customer {
     people: [employee],
@@ -61,7 +70,8 @@ test "each route keeps employees apart, and each role to its job" {
 }
 
 // Ann's records are the same each time. Bo is in her pay run and ahead of her in her receipt, is
-// paid past the cap, has records of his own before hers, and has money returned.
+// paid past the cap, has records of his own before hers, has money returned, and sends the fund
+// some of his own pay.
 fn enter_with_bo(ann: Int, bo: Int) -> Reply {
   _ = pay_run("bonus", "2027-01-05", [(bo, "9000")], kind: "bonus")
   _ = receipt("bonus", "2027-01-05", [(bo, "2000")], fund_id: 2)
@@ -71,6 +81,8 @@ fn enter_with_bo(ann: Int, bo: Int) -> Reply {
     "/receipts/{id}/lines/1/return",
     `{"returned_on":"2027-01-20","reason":"closed","amount":7}`,
   )
+  _ = types.pay_run("july", "2026-07-08", [types.payslip(bo, 1000, sacrifice: 100, after_tax: 50)])
+  _ = types.receipt([(bo, :sacrifice, 300)])
   admin().put("/pay-runs/1/payslips/{bo}/fund", `{"fund_id":2}`)
 }
 
@@ -93,7 +105,10 @@ test "no reply to an employee depends on another worker's pay, payments or retur
     )
 
     expect ann.get("/statement").json_at("total.short") == "20.00"
-    for query in ["fund_id=1", "fund_id=2", "as_of=2027-01-05", "from=2027-01-05&to=2027-01-05"] {
+    for query in [
+      "fund_id=1", "fund_id=2", "type=sacrifice", "as_of=2027-01-05",
+      "from=2027-01-05&to=2027-01-05",
+    ] {
       worlds.also_get(["/statement?{query}", "/employees/{bo_id}/statement?{query}"])
     }
   })

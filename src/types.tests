@@ -1,6 +1,7 @@
 // Tests of salary sacrifice and after-tax contributions, beside the employer's.
 import json { Json }
 import keys
+import tasks
 import server/scenarios { Reply }
 import ./ledger { Line, Overpayment }
 import ./scene { admin, new_account, new_employee, new_fund }
@@ -18,7 +19,7 @@ const july_rules: Str = """
   """
 
 // An amount that's none is left out.
-fn payslip(id: Int, ordinary: Int, sacrifice: Int? = none, after_tax: Int? = none) -> Text {
+pub fn payslip(id: Int, ordinary: Int, sacrifice: Int? = none, after_tax: Int? = none) -> Text {
   earning = json.object().put("kind", "ordinary").put("amount", ordinary).finish()
   var fields = json.object().put("employee_id", id).raw("earnings", "[{earning}]")
   if sacrifice is some(dollars) { fields = fields.put("sacrifice", dollars) }
@@ -26,7 +27,7 @@ fn payslip(id: Int, ordinary: Int, sacrifice: Int? = none, after_tax: Int? = non
   fields.finish()
 }
 
-fn pay_run(reference: Str, day: Str, payslips: [Text], corrects: Int? = none) -> Reply {
+pub fn pay_run(reference: Str, day: Str, payslips: [Text], corrects: Int? = none) -> Reply {
   body = json.object().put("reference", reference).put("paid_on", day)
   scene.enter("/pay-runs", body.raw("payslips", "[{payslips.join(",")}]"), corrects)
 }
@@ -45,9 +46,9 @@ fn with_july(run_scene: fn()) {
 }
 
 // A worker, a type and a number of dollars.
-type Sent = (Int, Type, Int)
+pub type Sent = (Int, Type, Int)
 
-fn receipt(lines: [Sent], reference: Str = "W-1", corrects: Int? = none) -> Reply {
+pub fn receipt(lines: [Sent], reference: Str = "W-1", corrects: Int? = none) -> Reply {
   written = lines.map(((id, type, dollars)) => {
     json.object().put("employee_id", id).put("type", type).put("amount", dollars).finish()
   })
@@ -330,6 +331,23 @@ test "only more lines, less returned and more paid all at once count as splittin
       [(ann, :sacrifice, 180), (ann, :employer, 380)],                        // No line is added.
     )
     expect returned(receipt(lines, corrects: 1).int_at("id"))[0] == "{lines[0].2}.00"
+  })
+}
+
+test "a return that races with reordering the types stays with its own type, or is refused" {
+  with_july(() => {
+    _ = receipt([(ann, :employer, 360), (ann, :sacrifice, 200)])
+    statuses = simulate(only: [], () => tasks.map_index(2, who => {
+      if who == 0 {
+        return admin().put("/receipts/1/lines/2/return", in_full).status()
+      }
+
+      receipt([(ann, :sacrifice, 200), (ann, :employer, 360)], corrects: 1).status()
+    }))
+
+    expect statuses == [204, 201] or statuses == [409, 201]
+    sacrifice = if statuses[0] == 204 { "short" } else { "on time" }
+    expect standing(ann)[..2] == ["employer 360.00 on time", "sacrifice 200.00 {sacrifice}"]
   })
 }
 
