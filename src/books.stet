@@ -107,7 +107,17 @@ pub fn Books.ledger_of(self, employee_id: Int, records: Records, as_of: Date) ->
   }
 
   payslips = records.payslips.map(stored => @payslip(stored))
-  ledger.of_worker(employee_id, payslips, records.received.map(each => each.contribution()), as_of)
+  contributions = records.received.map(each => each.contribution())
+  prove every at in 0..contributions.size {
+    (made, each) = (contributions[at], records.received[at])
+    made.employee_id == each.employee_id
+      and made.account == Account { fund_id: each.fund_id, type: each.type }
+      and made.payment.received_on == each.received_on
+      and made.payment.amount == each.amount
+      and made.payment.returned == each.returned
+  }
+
+  ledger.of_worker(employee_id, payslips, contributions, as_of)
 }
 
 fn Books.payslip(self, stored: StoredPayslip) -> Payslip {

@@ -34,12 +34,14 @@ pub data Payslip {
 
 fn Payslip.order(self) -> (Date, Int) { (@pay.paid_on, @place) }
 
-fn Payslip.owed(self, type: Type, obligation: Obligation) -> Money {
-  match type {
+fn Payslip.debt(self, type: Type, obligation: Obligation) -> Debt {
+  owed: Money = match type {
     :employer => obligation.owed
     :sacrifice => @sacrifice
     :after_tax => @after_tax
   }
+
+  Debt { pay_day: @pay.paid_on, due_on: @due_on.of(type), owed }
 }
 
 fn Payslip.has_line(self, type: Type) -> Bool {
@@ -91,11 +93,8 @@ pub fn of_worker(
 
   // Each payslip up to `as_of` is shown once for each type that it has, with its own obligation and
   // fund, and no other is.
-  claim every id: Int, type: Type {
-    result.lines.count(line => line.pay_run_id == id and line.type == type)
-      == payslips.count(payslip => {
-        payslip.pay_run_id == id and payslip.pay.paid_on <= as_of and has_type(payslip, type)
-      })
+  claim every id: Int, account: Account {
+    lines_for(result.lines, id, account) == payslips_for(payslips, id, account, as_of)
   }
 
   claim every line in result.lines { is_one_of(line, employee_id, payslips, as_of) }
@@ -141,14 +140,9 @@ pub fn of_worker(
 
   var ledger = Ledger {}
   for account in accounts {
-    invariant every id: Int, type: Type {
-      ledger.lines.count(line => line.pay_run_id == id and line.type == type)
-        == payslips.count(payslip => {
-          payslip.pay_run_id == id
-            and payslip.pay.paid_on <= as_of
-            and has_type(payslip, type)
-            and not _rest.has(Account { fund_id: payslip.fund_id, type })
-        })
+    invariant every id: Int, each: Account {
+      lines_for(ledger.lines, id, each)
+        == if _rest.has(each) { 0 } else { payslips_for(payslips, id, each, as_of) }
     }
 
     invariant every line in ledger.lines { is_one_of(line, employee_id, payslips, as_of) }
@@ -181,6 +175,11 @@ pub fn of_worker(
       in_account(employee_id, account, payslips, obligations, contributions, as_of)
     prove every day: Date { is_unpaid_at(ledger.lines, account, day) }
     prove every each: Account, day: Date { each == account or is_unpaid_at(lines, each, day) }
+    prove every id: Int {
+      lines_for(lines, id, account) == payslips_for(payslips, id, account, as_of)
+    }
+
+    prove every id: Int, each: Account { each == account or lines_for(lines, id, each) == 0 }
     ledger.lines.append(lines)
     if overpaid > 0 {
       ledger.overpayments.push(Overpayment {
@@ -219,9 +218,7 @@ fn in_account(
   proved require are_obligations_of(obligations, payslips)
 
   claim every id: Int {
-    result.0.count(line => line.pay_run_id == id) == payslips.count(payslip => {
-      payslip.pay_run_id == id and payslip.pay.paid_on <= as_of and owes_to(payslip, account)
-    })
+    result.0.count(line => line.pay_run_id == id) == payslips_for(payslips, id, account, as_of)
   }
 
   claim every line in result.0 {
@@ -240,13 +237,7 @@ fn in_account(
   }
 
   positions = positions_by_due_date(payslips, account)
-  var debts = positions.map(at => {
-    Debt {
-      pay_day: payslips[at].pay.paid_on,
-      due_on: payslips[at].due_on.of(account.type),
-      owed: payslips[at].owed(account.type, obligations[at]),
-    }
-  })
+  var debts = positions.map(at => payslips[at].debt(account.type, obligations[at]))
 
   prove every debt in debts { debt.on_time == 0 and debt.late == 0 }
   prove settlement.total_paid(debts) == 0
@@ -434,6 +425,16 @@ spec fn has_type(payslip: Payslip, type: Type) -> Bool {
 
 spec fn owes_to(payslip: Payslip, account: Account) -> Bool {
   payslip.fund_id == account.fund_id and has_type(payslip, account.type)
+}
+
+spec fn lines_for(lines: [Line], pay_run_id: Int, account: Account) -> Int {
+  lines.count(line => line.pay_run_id == pay_run_id and line.account() == account)
+}
+
+spec fn payslips_for(payslips: [Payslip], pay_run_id: Int, account: Account, as_of: Date) -> Int {
+  payslips.count(payslip => {
+    payslip.pay_run_id == pay_run_id and payslip.pay.paid_on <= as_of and owes_to(payslip, account)
+  })
 }
 
 spec fn is_run_paid_by(payslips: [Payslip], at: Int, pay_run_id: Int, as_of: Date) -> Bool {

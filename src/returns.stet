@@ -40,12 +40,16 @@ pub fn carry_over(before: [Line], edit lines: List<Line>, received_on: Date) {
   }
 
   check_line_counts(before, lines)
-  were = before.group_by(line => key_of(line))
+  were = group_by_key(before)
   var seen = Map<Key, Int>()
   for at, edit line in lines {
     invariant every key: Key { (seen.get(key) else 0) == count_for((old lines)[..at], key) }
     invariant every done in 0..at {
       fits(match_of(before, old lines, done), (old lines)[done], received_on)
+    }
+
+    invariant every done in 0..at {
+      has_return_of(match_of(before, old lines, done), (old lines)[done], lines[done])
     }
 
     invariant every key: Key {
@@ -58,12 +62,16 @@ pub fn carry_over(before: [Line], edit lines: List<Line>, received_on: Date) {
 
     rank = seen.get(key_of(line)) else 0
     seen[key_of(line)] = rank + 1
+    prove line == (old lines)[at]
+    prove match_of(before, old lines, at)
+      == before.filter(was => is_for(was, key_of(line))).get(rank)
     if were.get(key_of(line)) is some(own) and own.get(rank) is some(was) {
       prove match_of(before, old lines, at) == was and line == (old lines)[at]
       keep_return(was, edit line, received_on)
     }
   }
 
+  proof stays_returned(before, old lines, lines)
   prove every key: Key {
     returns_for(before, key) == 0 or count_for(old lines, key) == count_for(before, key)
   }
@@ -97,6 +105,18 @@ fn check_line_counts(before: [Line], lines: [Line]) {
       code: "return_unmatched",
     )
   }
+}
+
+fn group_by_key(lines: [Line]) -> Map<Key, List<Line>> {
+  claim every key: Key {
+    if result.get(key) is some(own) {
+      own == lines.filter(line => is_for(line, key))
+    } else {
+      count_for(lines, key) == 0
+    }
+  }
+
+  lines.group_by(line => key_of(line))
 }
 
 fn count_by_key(lines: [Line]) -> Map<Key, Int> {
@@ -167,7 +187,7 @@ fn tally_by_worker(lines: [Line]) -> Map<Int, Tally> {
 
 // ## Terms for the claims
 
-spec fn is_for(line: Line, key: Key) -> Bool { line.employee_id == key.0 and line.type == key.1 }
+spec fn is_for(line: Line, key: Key) -> Bool { (line.employee_id, line.type) == key }
 
 spec fn count_for(lines: [Line], key: Key) -> Int { lines.count(line => is_for(line, key)) }
 
@@ -213,6 +233,31 @@ spec fn has_return_of(matched: Line?, sent: Line, line: Line) -> Bool {
     }
   } else {
     line == sent
+  }
+}
+
+proof fn stays_returned(before: [Line], sent: [Line], lines: [Line]) {
+  require are_matched(before, sent) and not adds_to_returned(before, sent)
+  require lines.size == sent.size
+  require every at in 0..lines.size {
+    has_return_of(match_of(before, sent, at), sent[at], lines[at])
+  }
+
+  claim if all_came_back(before) and before.all(was => was.amount > 0) { all_came_back(lines) }
+
+  prove every at in 0..sent.size {
+    key = (sent[at].employee_id, sent[at].type)
+    count_for(sent[..at], key) < count_for(sent, key)
+  }
+
+  if all_came_back(before) and before.all(was => was.amount > 0) {
+    prove every key: Key {
+      count_for(before, key) == 0 or count_for(sent, key) == count_for(before, key)
+    }
+
+    prove every at in 0..sent.size {
+      match_of(before, sent, at) is some(was) and was.returned == was.amount and was.returned > 0
+    }
   }
 }
 
