@@ -123,11 +123,7 @@ fn count_by_key(lines: [Line]) -> Map<Key, Int> {
   claim every key: Key { (result.get(key) else 0) == count_for(lines, key) }
 
   var counts = Map<Key, Int>()
-  for at, line in lines {
-    invariant every key: Key { (counts.get(key) else 0) == count_for(lines[..at], key) }
-
-    counts.increment(key_of(line))
-  }
+  for line in lines { counts.increment(key_of(line)) }
 
   counts
 }
