@@ -2,7 +2,8 @@
 
 An HTTP service on Postgres for one Australian employer. A clerk enters the rules, pay runs and fund
 receipts. It works out what each worker was owed, and reports what was short or late by employee,
-fund and period. No rate or cap is built in. NOTES.md has the choices made where SPEC.md is silent.
+fund, period and type. The types are `employer`, `sacrifice` (salary sacrifice) and `after_tax`. No
+rate or cap is built in. NOTES.md has the choices made where SPEC.md is silent.
 
 It doesn't work out the ATO's charge on a shortfall, its interest, or a longer deadline for a new
 worker.
@@ -43,87 +44,119 @@ both late and short:
     api /accounts --json '{"name": "Ann", "role": "employee", "employee_id": 1}'
     api /accounts/1/token -X POST        # Ann's bearer token, for GET /statement
 
+Now follow a sacrifice. Ann has $200 of her August pay sent to her fund, and $150 of it arrives:
+
+    api /pay-runs --json '{"reference": "August", "paid_on": "2026-08-12", "payslips": [{"employee_id": 1,
+      "earnings": [{"kind": "ordinary", "amount": 6000}], "sacrifice": 200}]}'
+    api /receipts --json '{"fund_id": 1, "reference": "W-2", "received_on": "2026-08-14", "lines": [
+      {"employee_id": 1, "type": "sacrifice", "amount": 150}]}'
+
+    api '/employees/1/statement?type=sacrifice'   # $200 is owed though she's past the cap, and $150 came on time
+    api '/shortfalls?as_of=2026-09-01'   # the employer's $60 is still short, and then $50 that was due on 21 August
+    api /totals                          # by_type owes $600 employer and $200 sacrifice
+
 ## Routes
 The roles are `employee`, `manager`, `clerk` and `admin`, and each can do what those before it can.
 Amounts are JSON numbers of dollars, with up to two places. A write may have an `Idempotency-Key`.
 
 | Role | Route | |
 |-|-|-|
-| employee | `GET /statement`, `GET /employees/:id/statement` | Each payslip with its running eligible earnings, and each payment. An employee gets only their own, without the ids of pay runs, receipts and lines |
+| employee | `GET /statement`, `GET /employees/:id/statement` | Each payslip's rows with its running eligible earnings, and each payment. An employee gets only their own, without the ids of pay runs, receipts and lines |
 | | `GET /funds`, `/rules`, `/holidays` | |
 | manager | `GET /shortfalls` | What's unpaid and overdue, oldest deadline first |
 | | `GET /late-payments` | What was paid after its deadline, in the same order |
-| | `GET /totals` | By employee, fund and `period`: `month`, `quarter` (the default) or `financial_year` |
+| | `GET /totals` | By employee, fund, type and `period`: `month`, `quarter` (the default) or `financial_year` |
 | | `GET /employees`, `/pay-runs`, `/pay-runs/:id`, `/receipts`, `/receipts/:id` | The records, including void ones |
 | clerk | `POST /funds`, `POST /employees`, `PUT /employees/:id` | |
 | | `PUT`, `DELETE /rules/:starts_on` | They apply to pay days from then until the next rules start |
 | | `PUT`, `DELETE /holidays/:day` | A weekday that isn't a business day |
-| | `POST /pay-runs`, `POST /receipts` | A payslip may name a `fund_id`. A line's `for_pay_days` is optional |
+| | `POST /pay-runs`, `POST /receipts` | A payslip may have a `fund_id`, a `sacrifice` and an `after_tax`. A line may have a `type` and `for_pay_days` |
 | | `POST /pay-runs/:id/correction`, `POST /receipts/:id/correction` | The whole body of a new record, and a `reason` |
 | | `POST /pay-runs/:id/void`, `POST /receipts/:id/void` | `{reason}`. A receipt that has a return gets 409 `has_returns`, unless the body has `"drop_returns": true` |
-| | `PUT /pay-runs/:id/payslips/:employee_id/fund` | `{fund_id}`. Moves a payslip's debt to another fund |
+| | `PUT /pay-runs/:id/payslips/:employee_id/fund` | `{fund_id}`. Moves all of a payslip's debts to another fund |
 | | `PUT /receipts/:id/return` | `{returned_on, reason}`. The whole receipt came back |
 | | `PUT`, `DELETE /receipts/:id/lines/:line/return` | The same for one line, counted from 1. An `amount` makes it partial |
 | admin | `GET`, `POST /accounts`; `POST`, `DELETE /accounts/:id/token` | A new token ends the last one |
 
 - **Rules.** A `cap` is optional, and is `per` month, quarter or financial_year. A deadline counts
   `calendar_days` or `business_days` after `pay_day`, `month_end` or `quarter_end`. With
-  `"moves_to_business_day": true`, one that falls on a weekend or a holiday moves to the next.
+  `"moves_to_business_day": true`, one that falls on a weekend or a holiday moves to the next. A
+  `sacrifice_deadline` and an `after_tax_deadline` have the same form, and follow `deadline` if left out.
+- **A payslip's `sacrifice` and `after_tax`** are 0 if left out, also in a correction. Each is owed in
+  full, with no rate or cap. Enter earnings before they're taken out. If together they're more than the
+  payslip's earnings of all kinds, the pay run gets 422 `more_than_earned`.
+- **A line's `type`** is `employer` if left out. Its money pays only debts of that type, and what's left
+  is an overpayment of that type. Lines that were saved before there were types are `employer`, so
+  correct a receipt to split them or change their type.
 - **To fix a record, send a correction.** In one step it voids the old record with your `reason`,
   enters the new one, and answers 201 with its id. It's checked like any new record, but may keep the
   old reference, and takes the old one's place in the order of entry. Correcting a void record gets
   409 `void`.
-- **A corrected receipt keeps its returns,** with their days and reasons. A worker's first line matches
-  their first in the new receipt, and so on. A line that was returned in full stays so, whatever its
-  new amount, and a partial return keeps its amount. It gets 422 if a worker who has a return would
-  have a different number of lines (`return_unmatched`), a partial return is more than its line's new
-  amount (`more_than_paid`), or `received_on` is after a return's day (`before_receipt`). If the
-  return is what's wrong, undo it first.
+- **A corrected receipt keeps its returns,** with their days and reasons. A worker's first line of a
+  type matches their first of that type in the new receipt, and so on. A line that was returned in full
+  stays so, whatever its new amount, and a partial return keeps its amount. It gets 422 in these cases,
+  and undoing the return first gets past each of them:
+  - `return_unmatched`: a worker who has a return of some type would have a different number of lines
+    of that type, or every line was returned in full and one is added.
+  - `return_unmatched` too: a worker would have more lines, less returned and more paid, as when part of
+    a returned line is split off into another type.
+  - `more_than_paid`: a partial return is more than its line's new amount.
+  - `before_receipt`: `received_on` is after a return's day.
 - **A corrected pay run keeps its funds.** A payslip that names no `fund_id` takes the one that its
   worker's payslip has in the old run, after any move. A worker who's new to the run takes their
   present fund.
 - **A plain void carries nothing over.** It's for a record that shouldn't be there at all. If you enter
   that record again, it has no returns, takes each worker's present fund, and is last in the order of
   entry.
-- **Reports** take `as_of` (today by default), `from` and `to` (pay days), and `fund_id`. A manager's
-  also take `employee_id`. Each splits `owed` into `paid_on_time`, `paid_late`, `short` and
+- **Reports** take `as_of` (today by default), `from` and `to` (pay days), `fund_id` and `type`. A
+  manager's also take `employee_id`. Each splits `owed` into `paid_on_time`, `paid_late`, `short` and
   `not_yet_due`. Overpayments are listed apart.
+- **A payslip has a row for each type,** with its own `due_on`, `figures` and `last_paid_on`. The
+  employer row is always there, and only it has `eligible`, `running_eligible`, `under_cap` and
+  `rate_percent`. Each other is there if its amount is above 0. Totals cover all types, and a ranked
+  list ranks and counts rows.
 - **Long lists** take `limit`, and `after`, which is the last page's `next`.
 - **A query name** that a report or a list doesn't take gets 400, with that name in `field`.
 - **Size.** A pay run or a receipt may be 10 MB. Reports are worked out from the whole history each
   time. On four cores, 5,000 workers with seven years of fortnightly pay took 6 s for a manager's
-  report and 10 ms for a statement, and the server stayed near 200 MB. Correcting the largest
+  report and 10 ms for a statement, and the server stayed near 200 MB. With all three types on every
+  payslip, a report took 8 s. Correcting the largest
   receipt (360,000 lines) took 8 s, and can take 2 GiB if every line has a return with a long reason.
 
 ## What's proved, and what's tested
 These are proved of the arithmetic, for every input. The proofs don't rule out an overflow, which
 would fail that request.
 - A payslip's eligible earnings are the sum of its lines whose kind the rules call eligible.
-- A payslip is owed the rate, to the nearest cent, on the part of its eligible earnings that's under
+- A payslip's employer row is owed the rate, to the nearest cent, on the part of its eligible earnings that's under
   the cap. While a period has one cap, all of its eligible pay counts up to that cap, and none above.
 - The rules that are picked for a pay day are the latest to have started by then.
-- A worker's ledger, which every report is made from, shows each payslip up to `as_of` once, and no
-  other. Each has its own fund, deadline, rate, running earnings, part under the cap and amount owed.
-  What's unpaid is short from the day after its deadline.
-- At each fund, the ledger's paid amounts and overpayments add up to what that fund had received for
-  that worker by `as_of`, less all that it has returned. So nobody else's money pays their debts.
-- Nothing is overpaid at a fund while the worker has an unpaid payslip there, unless they also have one
-  there after `as_of`. Even then, it's no more than their payments that name a pay day after `as_of`.
-- No more is called on time for the deadlines up to a day than had arrived by that day, and no more is
-  called late for the deadlines from a day on than arrived after it.
-- A payslip's `last_paid_on` is a day on which its fund received money for that worker and kept some.
-  The payslips that were last paid by a day hold no more than had arrived by then.
-- `fund_id` keeps just that fund's payslips and overpayments, and `from` and `to` just those pay days.
-- A statement lists just the payments that had arrived by `as_of`, at the fund if one is given, and its
-  total is the sum of its payslips.
-- Totals by employee, by fund and by period each add up to the overall total in every column, and a
-  payslip that's added goes to its own employee, fund and period.
-- A page of shortfalls or late payments is in order of deadline, and a payslip that's offered to it is
+- A worker's ledger, which every report is made from, has one row for each type of each payslip up to
+  `as_of`, and no other. Each has its payslip's fund and its type's deadline. An employer row has its
+  own rate, running earnings, part under the cap and amount owed, and each other row is owed just the
+  payslip's amount of its type. What's unpaid is short from the day after its deadline.
+- At each fund, the ledger's paid amounts and overpayments of a type add up to what that fund had
+  received of that type for that worker by `as_of`, less all of it that was returned. So nobody else's
+  money, and no other type's, pays their debts.
+- Nothing of a type is overpaid at a fund while the worker has an unpaid row of it there, unless they
+  also have one there after `as_of`. Even then, it's no more than their payments of that type that name
+  a pay day after `as_of`.
+- Within each fund and type, no more is called on time for the deadlines up to a day than had arrived by
+  that day, and no more is called late for the deadlines from a day on than arrived after it.
+- A row's `last_paid_on` is a day on which its fund received money of its type for that worker and kept
+  some. The rows that were last paid by a day hold no more than had arrived by then.
+- `fund_id` and `type` keep just that fund's and that type's rows and overpayments, and `from` and `to`
+  just those pay days.
+- A statement lists just the payments that had arrived by `as_of`, of the fund and the type if those are
+  given, and its total is the sum of its rows.
+- Totals by employee, by fund, by period and by type each add up to the overall total in every column,
+  and a row that's added goes to its own employee, fund, period and type.
+- A page of shortfalls or late payments is in order of deadline, and a row that's offered to it is
   left off only if it's before the cursor, or the page is full of ones that rank ahead of it.
 - Given a receipt's old lines and its new ones, each return goes to the matching line with its day and
   reason, in full or in part as described above. Nothing else in the new lines changes, and each worker
-  has as many returns as before. Carrying them over is refused only in the three cases above, and
-  always in those.
+  has as many returns of each type as before. If every old line came back in full, so does every new
+  one. The checks on returns refuse only in the cases above, and always in those. Calling them is only
+  tested.
 
 These are checked as the service runs:
 - The database refuses any write that repeats a reference, returns more than was paid, or leaves a pay
@@ -136,11 +169,14 @@ These are checked as the service runs:
 
 The proofs start from the rows that were read, and stop before the reply is written. The rest is only
 tested:
-- Counting to a deadline, and the order in which a payment pays the debts, apart from that limit on
-  overpayments.
-- Saving, correcting and reading the records, and giving each payslip its pay run's rules. That includes
-  a corrected pay run's funds, a correction's place in the order of entry, that it leaves other workers'
-  statements as they were, and refusing to void a receipt that has returns.
+- Picking each type's deadline and counting to it, and the order in which a payment pays the debts, apart
+  from that limit on overpayments.
+- That changing one type's amounts leaves every figure of the others as it was, and the order of a
+  statement's rows and of ties in a ranked list.
+- Saving, correcting and reading the records, and giving each payslip its pay run's rules and its own
+  amounts. That includes `more_than_earned`, reading what was saved before there were types, a corrected pay
+  run's funds, a correction's place in the order of entry, that it leaves other workers' statements as
+  they were, and refusing to void a receipt that has returns.
 - That each report and list refuses a query name that it doesn't take.
 - Passing each worker's ledger to the totals and the ranking, a ranked list's `count`, `amount`,
   `days_overdue` and `next`, and writing the replies. test/model.py enters and corrects two years of
@@ -153,7 +189,7 @@ tested:
   crashes too. That a correction is made whole or not at all, through all three.
 
 ## The code
-In src/, calendar, rules, obligation, settlement, ledger, figures, totals and ranking are the
+In src/, types, calendar, rules, obligation, settlement, ledger, figures, totals and ranking are the
 arithmetic, and use no database. books reads the records for it. returns matches a corrected receipt's
 lines. access says who may reach which rows, and database has the tables. Most other files are one
 group of routes each.
