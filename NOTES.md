@@ -3,11 +3,11 @@
 ## Open questions
 The spec leaves these open. Each says what the service does until the owner decides.
 
-- **May a correction split a line that was returned in full into several types?** No. Say that Ann's
-  $560 came back, and a correction makes it $360 employer and $200 sacrifice. By the ticket's matching
-  only the $360 keeps the return, so $200 that came back would count as paid, against rule 3. So a
-  correction gets 422 `return_unmatched` if it gives a worker more lines, less returned and more paid,
-  all at once. The clerk can undo the return, correct the receipt, and enter each line's return.
+- **Should a fund's `to_pay` be just what it's owed less what it has received?** No. Say that a fund is
+  owed $360 for Ann and $240 for Bob, and has $600 for Ann. It has received as much as it's owed, but
+  Bob's $240 still has to be sent, and an answer of 0 would go against rule 2. So `to_pay` adds up
+  what's unpaid on each row, and nothing is taken off for money that's held for another worker, another
+  type or a later pay day.
 
 ## Rules that must always hold
 1. My employer owes the rate on my eligible earnings, and nothing on those above the cap, even when the
@@ -30,6 +30,14 @@ The spec leaves these open. Each says what the service does until the owner deci
 11. Correcting only someone else's line or payslip changes none of my figures.
 12. Money of one type never pays or hides a debt of another. Entering, changing or returning only one
     type's amounts changes no other type's figures.
+13. A correction may not split a line that came back into several types, since part of it would then
+    count as paid. It's refused if it gives a worker more lines, less returned and more paid, all at
+    once. The clerk can undo the return, correct the receipt, and enter each line's return.
+14. A fund's `received` is, to the cent, what its workers' statements show as arrived there and not
+    returned.
+15. A fund's `to_pay` is what would settle all of its rows up to `as_of`, due yet or not. It's never
+    negative, and is 0 only when none of them is unpaid.
+16. The report's `received` and `to_pay` are each the sum of its funds'.
 
 ## Other rules
 - Pay belongs to the period of its pay day. Payslips on one day reach the cap in the order that their
@@ -77,6 +85,7 @@ The spec leaves these open. Each says what the service does until the owner deci
 - A late payment's days overdue run to the last payment on that row.
 - Shortfalls or late payments with one deadline are ranked by employee, then by their pay runs' order
   of entry, and then by type.
-- `from` and `to` narrow the payslips in a report, but not its payments or overpayments.
+- `from` and `to` narrow the payslips in a report, but not its payments or overpayments. With either,
+  `/totals` has no `received` or `to_pay`, and lists only the funds that have a row.
 - An amount is at most $1,000,000,000, a date is in the years 1990 to 2999, and a deadline is at most
   366 days.
