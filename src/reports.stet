@@ -7,6 +7,7 @@ import server/http
 import server/verbs { Verbs }
 import ./access { Manager }
 import ./api { Only }
+import ./balances { Balances }
 import ./books
 import ./calendar { Span }
 import ./employees { Employee }
@@ -64,15 +65,19 @@ fn names_of(workers: [Employee]) -> Map<Int, Text> { Map.of(workers, each => (ea
 data Grouping is http.Query { period: Span = :quarter }
 
 data NamedTotal is Json { id: Int, name: Text, figures: Figures }
+data FundTotal is Json { id: Int, name: Text, figures: Figures, received: Money?, to_pay: Money? }
 data PeriodTotal is Json { from: Date, to: Date, figures: Figures }
 data TypeTotal is Json { type: Type, figures: Figures }
 
-// Overpayments are listed apart, and are never taken off what's short.
+// Overpayments are listed apart, and are never taken off what's short. Money isn't received for a
+// range of pay days, so a report of one leaves out `received` and `to_pay`, here and in each fund.
 data TotalsReport is Json {
   as_of: Date,
   total: Figures,
+  received: Money?,
+  to_pay: Money?,
   by_employee: List<NamedTotal>,
-  by_fund: List<NamedTotal>,
+  by_fund: List<FundTotal>,
   by_period: List<PeriodTotal>,
   by_type: List<TypeTotal>,
   overpayments: List<Overpayment>,
@@ -89,9 +94,11 @@ fn show_totals(
   as_of = wanted.checked_day(edit tx, access.as_viewer(manager))
   workers = read_workers(edit tx, manager, whose)
   var sums = Totals(by.period), overpayments = List<Overpayment>()
+  var balances: Balances? = if wanted.has_all_pay_days() { Balances() } else { none }
   each_ledger(edit tx, manager, workers, wanted, as_of, ledger => {
     for line in ledger.lines { sums.add(line) }
     overpayments.extend(ledger.overpayments)
+    if edit balances is some(so_far) { so_far.add(ledger) }
   })
 
   by_period = sums.by_period.map((period, figures) => {
@@ -101,8 +108,10 @@ fn show_totals(
   TotalsReport {
     as_of,
     total: sums.all,
+    received: balances?.all.received,
+    to_pay: balances?.all.to_pay,
     by_employee: named(sums.by_employee, names_of(workers)),
-    by_fund: named(sums.by_fund, funds.names(edit tx, access.as_viewer(manager))),
+    by_fund: fund_totals(sums.by_fund, balances, funds.names(edit tx, access.as_viewer(manager))),
     by_period: by_period.sorted_by(each => each.from),
     by_type: Type.all.filter_map(type => TypeTotal {
       type,
@@ -116,6 +125,24 @@ fn named(groups: Groups, names: Map<Int, Text>) -> List<NamedTotal> {
   groups
     .map((id, figures) => NamedTotal { id, name: names[id], figures })
     .sorted_by(each => each.id)
+}
+
+fn fund_totals(groups: Groups, balances: Balances?, names: Map<Int, Text>) -> List<FundTotal> {
+  entries = if balances is some(known) {
+    known.by_fund.map((id, balance) => FundTotal {
+      id,
+      name: names[id],
+      figures: groups.get(id) else Figures {},
+      received: balance.received,
+      to_pay: balance.to_pay,
+    })
+  } else {
+    groups.map((id, figures) => {
+      FundTotal { id, name: names[id], figures, received: none, to_pay: none }
+    })
+  }
+
+  entries.sorted_by(each => each.id)
 }
 
 // ## Shortfalls and late payments

@@ -15,7 +15,9 @@ test "one worker's overpayment doesn't hide another's shortfall in the same fund
     _ = receipt("a", "2027-01-07", [(ann, "170"), (bo, "70")])
     report = totals_for("")
     expect report.total == Figures { owed: 240, paid_on_time: 190, short: 50 }
-    expect report.by_fund == [NamedTotal { id: 1, name: "Wattle Super", figures: report.total }]
+    expect report.by_fund == [
+      FundTotal { id: 1, name: "Wattle Super", figures: report.total, received: 240, to_pay: 50 },
+    ]
     expect report.by_employee.map(each => each.figures.short) == [0, 50]
     expect report.overpayments
       == [Overpayment { employee_id: ann, fund_id: 1, type: :employer, amount: 50 }]

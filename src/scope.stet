@@ -37,6 +37,8 @@ pub fn Scope.has_account(self, fund_id: Int, type: Type) -> Bool {
   (@fund_id is none or @fund_id == fund_id) and (@type is none or @type == type)
 }
 
+pub fn Scope.has_all_pay_days(self) -> Bool { @from is none and @to is none }
+
 fn Scope.has_pay_day(self, day: Date) -> Bool { (@from else day) <= day <= (@to else day) }
 
 // A ledger is narrowed only after it's worked out, since earlier pay counts toward the cap.

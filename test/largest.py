@@ -43,7 +43,9 @@ def check_largest_requests(employees):
     receipt = timed("POST", "/receipts", new)
     assert len(timed("GET", f"/receipts/{receipt['id']}")["lines"]) == len(lines)
     assert timed("GET", f"/employees/{employees[0]}/statement")["total"]["paid_on_time"] == len(lines)
-    assert timed("GET", "/totals")["total"]["short"] == len(payslips) * 12 * MOST - len(lines)
+    report = timed("GET", "/totals")
+    assert report["total"]["short"] == report["to_pay"] == len(payslips) * 12 * MOST - len(lines)
+    assert report["received"] == len(lines)
 
     timed("PUT", f"/receipts/{receipt['id']}/return", {"returned_on": "2001-01-05", "reason": "n" * 200})
     assert timed("GET", "/shortfalls")["amount"] == len(payslips) * 12 * MOST
@@ -68,7 +70,9 @@ def check_long_history(employees):
         call("POST", "/receipts", {"fund_id": 1, "reference": day, "received_on": day, "lines": lines})
 
     count = 3 * len(days) * len(employees)
-    assert timed("GET", "/totals")["total"]["short"] == count
+    report = timed("GET", "/totals")
+    assert report["total"]["short"] == report["to_pay"] == count
+    assert report["received"] == 390 * len(days) * len(employees) - count
     assert timed("GET", "/shortfalls?limit=10000")["count"] == count
     assert timed("GET", "/late-payments")["count"] == 0
     assert timed("GET", f"/employees/{employees[-1]}/statement")["total"]["short"] == 3 * len(days)

@@ -377,7 +377,25 @@ def compare_records():
         expect_same(call("GET", path), {"receipt": receipt, "lines": list(map(received, lines))}, path)
 
 
-def compare_totals(scope, span, lines, overpaid):
+def balance(lines, payments):
+    return {"received": dollars(sum(each["paid"] - each["returned"] for each in payments)),
+            "to_pay": dollars(sum(line["unpaid"] for line in lines))}
+
+
+def with_balances(lines, payments):
+    """Returns the parts of /totals that differ when it covers all pay days."""
+    by_fund = []
+    for fund in sorted(funds):
+        rows, money = ([each for each in records if each["fund"] == fund] for records in (lines, payments))
+        entry = {"id": fund, "name": funds[fund], "figures": figures(rows), **balance(rows, money)}
+        if rows or entry["received"] > 0:
+            by_fund.append(entry)
+            seen["funds with no row"] += not rows
+            seen["unpaid beside an overpayment"] += entry["to_pay"] > max(0, entry["figures"]["owed"] - entry["received"])
+    return {"by_fund": by_fund, **balance(lines, payments)}
+
+
+def compare_totals(scope, span, lines, overpaid, payments):
     def named(by, names):
         return [{"id": key, "name": names[key], "figures": sums}
                 for key, sums in totals_by(lambda line: line[by], lines)]
@@ -393,6 +411,7 @@ def compare_totals(scope, span, lines, overpaid):
         "by_type": [{"type": TYPES[at], "figures": sums}
                     for at, sums in totals_by(lambda line: TYPES.index(line["type"]), lines)],
         "overpayments": shown_overpayments(overpaid),
+        **({} if "from" in scope or "to" in scope else with_balances(lines, payments)),
     }, f"/totals {scope}")
 
 
@@ -439,9 +458,9 @@ def new_token(who):
 
 def compare(scope, *books):
     for narrower in [scope, {**scope, "employee_id": rng.choice(list(employees))}]:
-        lines, overpaid, _ = narrow(narrower, *books)
+        lines, overpaid, payments = narrow(narrower, *books)
         for span in SPANS:
-            compare_totals(narrower, span, lines, overpaid)
+            compare_totals(narrower, span, lines, overpaid, payments)
         compare_ranked("/shortfalls", "short", narrower, lines)
         compare_ranked("/late-payments", "paid_late", narrower, lines)
     for who in employees:
@@ -486,3 +505,4 @@ with running():
     common = [(type, column) for type in TYPES for column in COLUMNS] + ["overpaid", "partly capped"]
     assert all(seen[what] > 100 for what in common), seen
     assert seen["refused"] > 3 and seen["returns carried over"] > 30, seen
+    assert seen["funds with no row"] > 0 and seen["unpaid beside an overpayment"] > 100, seen

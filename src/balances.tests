@@ -1,0 +1,169 @@
+import json { Json }
+import keys
+import server/scenarios
+import ./figures { Figures }
+import ./ledger { Overpayment }
+import ./scene { admin, new_employee, new_fund }
+import ./types { Sent, pay_run, payslip, receipt }
+
+with scenarios, Keys, keys.KeyChecks = scene.test_keys()
+
+const ann = 1
+const bob = 2
+const cy = 3
+
+const no_cap: Str = """
+  \{"rate_percent": 12, "eligible_kinds": ["ordinary"], "excluded_kinds": [],
+   "deadline": \{"days": 7, "counting": "calendar_days", "after": "pay_day"}}
+  """
+
+// Pay run 1 owes fund A $360 and $200 of sacrifice for Ann, and $240 for Bob. It owes fund B $120
+// for Cy, and fund C nothing. There are no receipts.
+fn with_july(run_scene: fn()) {
+  scene.with_server(() => {
+    expect (new_fund("A"), new_fund("B"), new_fund("C")) == (1, 2, 3)
+    expect admin().put("/rules/2026-07-01", no_cap).status() == 204
+    expect (new_employee("Ann", 1), new_employee("Bob", 1), new_employee("Cy", 2)) == (ann, bob, cy)
+    payslips = [payslip(ann, 3000, sacrifice: 200), payslip(bob, 2000), payslip(cy, 1000)]
+    expect pay_run("July", "2026-07-08", payslips).int_at("id") == 1
+    run_scene()
+  })
+}
+
+// A receipt of fund A's, on 10 July.
+const w_1: List<Sent> = [(ann, :employer, 360), (ann, :sacrifice, 200), (bob, :employer, 140)]
+
+data Entry is Json { name: Text, figures: Figures, received: Money, to_pay: Money }
+
+data Report is Json {
+  received: Money,
+  to_pay: Money,
+  by_fund: List<Entry>,
+  overpayments: List<Overpayment>,
+}
+
+fn report(query: Str = "", as_of: Str = "2026-08-01") -> Report {
+  json.decode<Report>(admin().get("/totals?as_of={as_of}&{query}").body)
+}
+
+// What each fund has received and has to be paid, and then the same for all of them.
+fn amounts(query: Str = "", as_of: Str = "2026-08-01") -> List<Text> {
+  shown = report(query, as_of)
+  shown.by_fund.map(fund => "{fund.name} {fund.received} {fund.to_pay}")
+    + ["all {shown.received} {shown.to_pay}"]
+}
+
+test "all that's owed is to pay from its pay day, whether or not it's due" {
+  with_july(() => {
+    for as_of in ["2026-08-01", "2026-07-10"] {
+      expect amounts(as_of: as_of) == ["A 0.00 800.00", "B 0.00 120.00", "all 0.00 920.00"]
+    }
+
+    expect amounts(as_of: "2026-07-07") == ["all 0.00 0.00"]
+  })
+}
+
+test "a receipt counts from the day that it arrived" {
+  with_july(() => {
+    _ = receipt(w_1)
+    expect amounts() == ["A 700.00 100.00", "B 0.00 120.00", "all 700.00 220.00"]
+    expect amounts(as_of: "2026-07-09") == ["A 0.00 800.00", "B 0.00 120.00", "all 0.00 920.00"]
+  })
+}
+
+test "a type, a worker or a fund narrows both amounts" {
+  with_july(() => {
+    _ = receipt(w_1)
+    expect amounts("type=sacrifice") == ["A 200.00 0.00", "all 200.00 0.00"]
+    expect amounts("employee_id={bob}") == ["A 140.00 100.00", "all 140.00 100.00"]
+    expect amounts("fund_id=2") == ["B 0.00 120.00", "all 0.00 120.00"]
+  })
+}
+
+test "money that came back, or is on a void receipt, was never received" {
+  with_july(() => {
+    _ = receipt(w_1)
+    part = `{"returned_on":"2026-07-13","reason":"too much","amount":60}`
+    expect admin().put("/receipts/1/lines/1/return", part).status() == 204
+    expect amounts()[0] == "A 640.00 160.00"
+    expect amounts(as_of: "2026-07-11")[0] == "A 640.00 160.00"
+
+    id = receipt([w_1[0], w_1[1], (bob, :employer, 240)], corrects: 1).int_at("id")
+    expect amounts()[0] == "A 740.00 60.00"
+
+    _ = admin().post("/receipts/{id}/void", `{"reason":"never sent","drop_returns":true}`)
+    expect amounts()[0] == "A 0.00 800.00"
+  })
+}
+
+test "a fund that has had more than enough has nothing to pay" {
+  with_july(() => {
+    _ = scene.receipt("G-1", "2026-07-20", [(cy, "150")], fund_id: 2)
+    expect amounts("fund_id=2") == ["B 150.00 0.00", "all 150.00 0.00"]
+
+    shown = report("fund_id=2")
+    expect shown.by_fund[0].figures == Figures { owed: 120, paid_late: 120 }
+    expect shown.overpayments
+      == [Overpayment { employee_id: cy, fund_id: 2, type: :employer, amount: 30 }]
+  })
+}
+
+test "a fund with no row is listed while it holds some money" {
+  with_july(() => {
+    expect admin().put("/pay-runs/1/payslips/{cy}/fund", `{"fund_id":3}`).status() == 204
+    _ = scene.receipt("C-1", "2026-07-06", [(cy, "120")], fund_id: 3)
+    expect amounts(as_of: "2026-07-07") == ["C 120.00 0.00", "all 120.00 0.00"]
+    expect report(as_of: "2026-07-07").by_fund[0].figures == Figures {}
+    expect amounts() == ["A 0.00 800.00", "C 120.00 0.00", "all 120.00 800.00"]
+    expect report().by_fund[1].figures == Figures { owed: 120, paid_on_time: 120 }
+
+    _ = admin().put("/receipts/1/return", `{"returned_on":"2026-07-09","reason":"no account"}`)
+    expect amounts(as_of: "2026-07-07") == ["all 0.00 0.00"]
+    expect amounts() == ["A 0.00 800.00", "C 0.00 120.00", "all 0.00 920.00"]
+  })
+}
+
+test "a range of pay days has neither amount, and no entry for a fund with no row" {
+  with_july(() => {
+    _ = receipt(w_1)
+    _ = scene.receipt("C-1", "2026-07-10", [(cy, "5")], fund_id: 3)
+    for range in ["from=2026-07-01", "to=2026-07-31"] {
+      reply = admin().get("/totals?as_of=2026-08-01&{range}")
+      expect not reply.contains("received") and not reply.contains("to_pay")
+      expect reply.int_at("by_fund.size") == 2
+      expect json.decode<Figures>(reply.json_at("by_fund.0.figures"))
+        == Figures { owed: 800, paid_on_time: 700, short: 100 }
+    }
+  })
+}
+
+// ## An overpayment never hides what's left to pay
+
+test "too much for one worker, or of one type, leaves the rest to pay" {
+  with_july(() => {
+    _ = receipt([(ann, :employer, 900)])
+    expect amounts() == ["A 900.00 440.00", "B 0.00 120.00", "all 900.00 560.00"]
+    expect amounts("employee_id={ann}") == ["A 900.00 200.00", "all 900.00 200.00"]
+    expect amounts("type=employer&fund_id=1") == ["A 900.00 240.00", "all 900.00 240.00"]
+    expect amounts("type=sacrifice") == ["A 0.00 200.00", "all 0.00 200.00"]
+
+    _ = receipt([(ann, :sacrifice, 200), (bob, :employer, 240)], "W-2")
+    expect amounts()[0] == "A 1340.00 0.00"
+  })
+}
+
+test "money at the wrong fund is received there, and leaves the right fund to pay" {
+  with_july(() => {
+    _ = receipt([(cy, :employer, 120)])
+    expect amounts("employee_id={cy}") == ["A 120.00 0.00", "B 0.00 120.00", "all 120.00 120.00"]
+  })
+}
+
+test "money that's held for a later pay day leaves an older one to pay" {
+  with_july(() => {
+    _ = pay_run("August", "2026-08-05", [payslip(cy, 1000)])
+    august = ("2026-08-05", "2026-08-05")
+    _ = scene.receipt("G-1", "2026-07-30", [(cy, "120")], fund_id: 2, for_pay_days: august)
+    expect amounts("fund_id=2") == ["B 120.00 120.00", "all 120.00 120.00"]
+  })
+}
