@@ -1,6 +1,9 @@
 // Adds up what each fund has received, and what's left to pay it.
-import ./ledger { Ledger }
+import time { Date }
+import ./books { Books, Received, Records }
+import ./ledger { Account, Ledger, Line, Overpayment }
 import ./money { Money }
+import ./scope { Scope }
 
 pub data Balance { received: Money = 0, to_pay: Money = 0 }
 
@@ -13,22 +16,138 @@ pub type Balances {
   pub readonly all: Balance = Balance {},
   pub readonly by_fund: Map<Int, Balance> = Map(),
 }
+  claim @by_fund.values().sum(each => each.received.units) == @all.received.units
+  claim @by_fund.values().sum(each => each.to_pay.units) == @all.to_pay.units
 
 pub fn Balances.new() -> Balances { Balances {} }
 
 // Takes a ledger that has all of its pay days. Each cent that a fund kept is then either paid on a
 // row or overpaid. An overpayment can't pay any of the rows, so it's never taken off `to_pay`.
 pub fn Balances.add(edit self, worker: Ledger) {
-  for line in worker.lines {
+  claim @has_gained(old self, worker.lines, worker.overpayments)
+
+  // No money, whoever it's for, makes a fund look settled while it has a shortfall.
+  claim every line in worker.lines { @to_pay_at(line.fund_id) >= line.figures.short.units }
+  claim every id: Int { @to_pay_at(id) >= (old self).to_pay_at(id) }
+
+  for at, line in worker.lines {
+    invariant @has_gained(old self, worker.lines[..at], [])
+
     figures = line.figures
     received = figures.paid_on_time + figures.paid_late
     @add_at(line.fund_id, Balance { received, to_pay: figures.short + figures.not_yet_due })
   }
 
-  for over in worker.overpayments { @add_at(over.fund_id, Balance { received: over.amount }) }
+  for at, over in worker.overpayments {
+    invariant @has_gained(old self, worker.lines, worker.overpayments[..at])
+
+    @add_at(over.fund_id, Balance { received: over.amount })
+  }
 }
 
 fn Balances.add_at(edit self, fund_id: Int, more: Balance) {
   @all = @all.plus(more)
   @by_fund[fund_id] = (@by_fund.get(fund_id) else Balance {}).plus(more)
+}
+
+// However a report of all pay days is narrowed, a worker adds to a fund's `received` just the
+// payments that their statement lists there, less what was returned.
+pub proof fn agrees_with_statement(
+  opened: Books,
+  employee_id: Int,
+  records: Records,
+  wanted: Scope,
+  as_of: Date,
+  fund_id: Int,
+) {
+  require wanted.has_all_pay_days()
+  require every each in records.received { each.employee_id == employee_id }
+
+  claim if opened.ledger_of(employee_id, records, as_of) returns whole {
+    if wanted.narrow(whole) returns shown {
+      held_at(shown.lines, shown.overpayments, fund_id)
+        == kept_at(records.received, wanted, as_of, fund_id)
+    }
+  }
+
+  prove if opened.ledger_of(employee_id, records, as_of) returns whole {
+    if wanted.narrow(whole) returns shown {
+      every account: Account {
+        held_in(shown.lines, shown.overpayments, account)
+          == kept_in(records.received, wanted, as_of, account)
+      }
+    }
+  }
+
+  prove kept_at(records.received, wanted, as_of, fund_id)
+    == kept_in(records.received, wanted, as_of, Account { fund_id, type: :employer })
+      + kept_in(records.received, wanted, as_of, Account { fund_id, type: :sacrifice })
+      + kept_in(records.received, wanted, as_of, Account { fund_id, type: :after_tax })
+}
+
+// ## Terms for the claims, in cents
+
+spec fn Balances.received_at(self, fund_id: Int) -> Int {
+  (@by_fund.get(fund_id) else Balance {}).received.units
+}
+
+spec fn Balances.to_pay_at(self, fund_id: Int) -> Int {
+  (@by_fund.get(fund_id) else Balance {}).to_pay.units
+}
+
+// Just the funds of these rows and overpayments have been added or changed.
+spec fn Balances.has_gained(
+  self,
+  before: Balances,
+  lines: [Line],
+  overpayments: [Overpayment],
+) -> Bool {
+  every id: Int {
+    @received_at(id) == before.received_at(id) + held_at(lines, overpayments, id)
+  }
+    and every id: Int {
+      @to_pay_at(id) == before.to_pay_at(id) + unpaid_at(lines, id)
+    }
+    and every id: Int {
+      @by_fund.has(id) == (before.by_fund.has(id) or entries_at(lines, overpayments, id) > 0)
+    }
+}
+
+// `Books.ledger_of` claims that each account holds just what arrived there and wasn't returned.
+spec fn held_at(lines: [Line], overpayments: [Overpayment], fund_id: Int) -> Int {
+  held_in(lines, overpayments, Account { fund_id, type: :employer })
+    + held_in(lines, overpayments, Account { fund_id, type: :sacrifice })
+    + held_in(lines, overpayments, Account { fund_id, type: :after_tax })
+}
+
+spec fn held_in(lines: [Line], overpayments: [Overpayment], account: Account) -> Int {
+  ledger.paid_at(lines, account) + ledger.overpaid_at(overpayments, account)
+}
+
+spec fn unpaid_at(lines: [Line], fund_id: Int) -> Int {
+  lines.sum(line => if line.fund_id == fund_id {
+    line.figures.short.units + line.figures.not_yet_due.units
+  } else {
+    0
+  })
+}
+
+spec fn entries_at(lines: [Line], overpayments: [Overpayment], fund_id: Int) -> Int {
+  lines.count(line => line.fund_id == fund_id) + overpayments.count(over => over.fund_id == fund_id)
+}
+
+// What a statement shows as arrived at this fund and not returned.
+spec fn kept_at(received: [Received], wanted: Scope, as_of: Date, fund_id: Int) -> Int {
+  received.sum(each => {
+    is_listed = wanted.asks_for(each.fund_id, each.type) and each.received_on <= as_of
+    if is_listed and each.fund_id == fund_id { each.amount.units - each.returned.units } else { 0 }
+  })
+}
+
+spec fn kept_in(received: [Received], wanted: Scope, as_of: Date, account: Account) -> Int {
+  if not wanted.asks_for(account.fund_id, account.type) { return 0 }
+  received.sum(each => {
+    is_there = each.fund_id == account.fund_id and each.type == account.type
+    if is_there and each.received_on <= as_of { each.amount.units - each.returned.units } else { 0 }
+  })
 }

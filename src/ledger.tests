@@ -1,3 +1,4 @@
+import ./balances { Balance, Balances }
 import ./calendar { Days }
 import ./money { Amount }
 import ./obligation { Cap }
@@ -133,7 +134,12 @@ test "money for a run of pay days pays those that have come before those that ha
 data DrawnType { owed: [(Dollars?, Offset); 4], payments: List<DrawnPayment> }
 
 // There's a DrawnType for each type, in order. The employer's amounts are eligible earnings.
-fn ledger_of(pay_days: [Offset; 4], drawn: [DrawnType; 3], as_of: Offset) -> Ledger {
+fn ledger_of(
+  pay_days: [Offset; 4],
+  drawn: [DrawnType; 3],
+  as_of: Offset,
+  more: [Contribution] = [],
+) -> Ledger {
   payslips = List.filled_by(4, at => {
     day = pay_days.sorted()[at]
     amounts = drawn.map(each => Amount(each.owed[at].0 else 0))
@@ -154,7 +160,7 @@ fn ledger_of(pay_days: [Offset; 4], drawn: [DrawnType; 3], as_of: Offset) -> Led
     Contribution { ..each.contribution(), account: Account { fund_id: 1, type } }
   }))
 
-  of_worker(ann, payslips, contributions, nth_day(as_of))
+  of_worker(ann, payslips, contributions + more, nth_day(as_of))
 }
 
 test "changing one type's amounts, deadlines and payments changes no other type's figures" (
@@ -171,4 +177,33 @@ test "changing one type's amounts, deadlines and payments changes no other type'
     == was.lines.filter(line => line.type != changed)
   expect now.overpayments.filter(each => each.type != changed)
     == was.overpayments.filter(each => each.type != changed)
+}
+
+fn balance_of(worker: Ledger) -> Balance {
+  var sums = Balances()
+  sums.add(worker)
+  sums.all
+}
+
+test "sending what's left to pay of each type settles every row, and none of it is overpaid" (
+  pay_days: [Offset; 4],
+  drawn: [DrawnType; 3],
+  as_of: Offset,
+) {
+  was = ledger_of(pay_days, drawn, as_of)
+  sent = Type.all.map(type => {
+    left = balance_of(Ledger {
+      lines: was.lines.filter(line => line.type == type),
+      overpayments: was.overpayments.filter(each => each.type == type),
+    })
+
+    Contribution { ..paid("{nth_day(as_of)}", left.to_pay), account: Account { fund_id: 1, type } }
+  })
+
+  (before, now) = (balance_of(was), ledger_of(pay_days, drawn, as_of, sent))
+  expect balance_of(now) == Balance { received: before.received + before.to_pay, to_pay: 0 }
+  expect now.lines.all(
+    line => line.figures.paid_on_time + line.figures.paid_late == line.figures.owed
+  )
+  expect now.overpayments == was.overpayments
 }

@@ -128,6 +128,23 @@ fn named(groups: Groups, names: Map<Int, Text>) -> List<NamedTotal> {
 }
 
 fn fund_totals(groups: Groups, balances: Balances?, names: Map<Int, Text>) -> List<FundTotal> {
+  // The entries add up to the report's own amounts, and each has its own fund's.
+  claim if balances is some(known) {
+    result.sum(each => (each.received else 0).units) == known.all.received.units
+      and result.sum(each => (each.to_pay else 0).units) == known.all.to_pay.units
+  }
+
+  claim every each in result {
+    each.figures == (groups.get(each.id) else Figures {})
+      and if balances is some(known) {
+        known.by_fund.get(each.id) is some(own)
+          and each.received == some(own.received)
+          and each.to_pay == some(own.to_pay)
+      } else {
+        groups.has(each.id) and each.received is none and each.to_pay is none
+      }
+  }
+
   entries = if balances is some(known) {
     known.by_fund.map((id, balance) => FundTotal {
       id,
