@@ -54,6 +54,7 @@ Now follow a sacrifice. Ann has $200 of her August pay sent to her fund, and $15
     api '/employees/1/statement?type=sacrifice'   # $200 is owed though she's past the cap, and $150 came on time
     api '/shortfalls?as_of=2026-09-01'   # the employer's $60 is still short, and then $50 that was due on 21 August
     api /totals                          # by_type owes $600 employer and $200 sacrifice
+    api '/totals?fund_id=1'              # Wattle Super has received $690, and has $110 to pay
 
 ## Routes
 The roles are `employee`, `manager`, `clerk` and `admin`, and each can do what those before it can.
@@ -65,7 +66,7 @@ Amounts are JSON numbers of dollars, with up to two places. A write may have an 
 | | `GET /funds`, `/rules`, `/holidays` | |
 | manager | `GET /shortfalls` | What's unpaid and overdue, oldest deadline first |
 | | `GET /late-payments` | What was paid after its deadline, in the same order |
-| | `GET /totals` | By employee, fund, type and `period`: `month`, `quarter` (the default) or `financial_year` |
+| | `GET /totals` | By employee, fund, type and `period`: `month`, `quarter` (the default) or `financial_year`. Each fund also has its `received` and `to_pay` |
 | | `GET /employees`, `/pay-runs`, `/pay-runs/:id`, `/receipts`, `/receipts/:id` | The records, including void ones |
 | clerk | `POST /funds`, `POST /employees`, `PUT /employees/:id` | |
 | | `PUT`, `DELETE /rules/:starts_on` | They apply to pay days from then until the next rules start |
@@ -111,6 +112,17 @@ Amounts are JSON numbers of dollars, with up to two places. A write may have an 
 - **Reports** take `as_of` (today by default), `from` and `to` (pay days), `fund_id` and `type`. A
   manager's also take `employee_id`. Each splits `owed` into `paid_on_time`, `paid_late`, `short` and
   `not_yet_due`. Overpayments are listed apart.
+- **Where you stand with a fund** is in `/totals`. Each entry of `by_fund` has two amounts beside its
+  `figures`, and the report has their sums beside `total`.
+  - `received` is the money that the fund had from you by `as_of`, less any that was returned, even if
+    it came back after `as_of`. It includes overpayments, and void receipts don't count.
+  - `to_pay` is what you'd have to send to settle all that's owed there up to `as_of`, due yet or not.
+    That's its `short` plus its `not_yet_due`. It can be more than `owed` less `received`, since money
+    that's held for one worker, type or later pay day doesn't pay another's debt. A fund that's owed
+    $360 for Ann and $240 for Bob, and has received $600 for Ann, still has $240 to pay.
+  - A fund is listed if it has a row or its `received` is above 0. With no row, its figures are all 0.
+  - `fund_id`, `type` and `employee_id` narrow both amounts. With `from` or `to`, both are left out, and
+    only funds that have a row are listed.
 - **A payslip has a row for each type,** with its own `due_on`, `figures` and `last_paid_on`. The
   employer row is always there, and only it has `eligible`, `running_eligible`, `under_cap` and
   `rate_percent`. Each other is there if its amount is above 0. Totals cover all types, and a ranked
@@ -150,6 +162,10 @@ would fail that request.
   given, and its total is the sum of its rows.
 - Totals by employee, by fund, by period and by type each add up to the overall total in every column,
   and a row that's added goes to its own employee, fund, period and type.
+- A worker adds to a fund's `received` just the payments that their statement lists there, less what was
+  returned, with any `fund_id` and `type`. They add to its `to_pay` just what's short or not yet due on
+  their rows there, so no overpayment lowers it. Each entry of `by_fund` has its own fund's amounts, and
+  they add up to the overall `received` and `to_pay`.
 - A page of shortfalls or late payments is in order of deadline, and a row that's offered to it is
   left off only if it's before the cursor, or the page is full of ones that rank ahead of it.
 - Given a receipt's old lines and its new ones, each return goes to the matching line with its day and
@@ -177,11 +193,13 @@ tested:
   amounts. That includes `more_than_earned`, reading what was saved before there were types, a corrected pay
   run's funds, a correction's place in the order of entry, that it leaves other workers' statements as
   they were, and refusing to void a receipt that has returns.
+- Which funds `by_fund` lists and in what order, leaving out `received` and `to_pay` with `from` or `to`,
+  and that sending a worker's `to_pay` of each type settles their rows with nothing over.
 - That each report and list refuses a query name that it doesn't take.
-- Passing each worker's ledger to the totals and the ranking, a ranked list's `count`, `amount`,
-  `days_overdue` and `next`, and writing the replies. test/model.py enters and corrects two years of
-  payroll on the built server, and compares every field of its pay runs, receipts and reports with a
-  separate slow model. test/largest.py sends the largest requests.
+- Passing each worker's ledger to the totals, the funds' amounts and the ranking, a ranked list's
+  `count`, `amount`, `days_overdue` and `next`, and writing the replies. test/model.py enters and
+  corrects two years of payroll on the built server, and compares every field of its pay runs, receipts
+  and reports with a separate slow model. test/largest.py sends the largest requests.
 - Who may see and change what, on every route.
 - That an employee gets the same bytes from every route, refusals included, with and without another
   worker's pay, payments and returns. How long a reply takes isn't compared.
@@ -189,7 +207,7 @@ tested:
   crashes too. That a correction is made whole or not at all, through all three.
 
 ## The code
-In src/, types, calendar, rules, obligation, settlement, ledger, figures, totals and ranking are the
-arithmetic, and use no database. books reads the records for it. returns matches a corrected receipt's
-lines. access says who may reach which rows, and database has the tables. Most other files are one
-group of routes each.
+In src/, types, calendar, rules, obligation, settlement, ledger, figures, totals, balances and ranking
+are the arithmetic, and use no database. books reads the records for it. returns matches a corrected
+receipt's lines. access says who may reach which rows, and database has the tables. Most other files
+are one group of routes each.
