@@ -199,7 +199,8 @@ tested:
 - Passing each worker's ledger to the totals, the funds' amounts and the ranking, a ranked list's
   `count`, `amount`, `days_overdue` and `next`, and writing the replies. test/model.py enters and
   corrects two years of payroll on the built server, and compares every field of its pay runs, receipts
-  and reports with a separate slow model. test/largest.py sends the largest requests.
+  and reports with a separate slow model. test/largest.py sends the largest requests, and
+  test/long_history.py years of payroll.
 - Who may see and change what, on every route.
 - That an employee gets the same bytes from every route, refusals included, with and without another
   worker's pay, payments and returns. How long a reply takes isn't compared.

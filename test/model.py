@@ -4,6 +4,7 @@ of every record and report with a slow model that's written from README.md and N
 amounts are whole cents."""
 import random
 from collections import Counter, defaultdict
+from concurrent.futures import ThreadPoolExecutor
 from datetime import date, timedelta
 from decimal import Decimal
 from urllib.parse import urlencode
@@ -333,6 +334,8 @@ def narrow(scope, lines, overpaid, payments):
     def is_wanted(each):
         return has(each["employee"], each["fund"], each["type"])
 
+    if who := scope.get("employee_id"):  # This is only for speed.
+        lines, payments = ([each for each in records if each["employee"] == who] for records in (lines, payments))
     first, last = scope.get("from", date.min), scope.get("to", date.max)
     return (
         [line for line in lines if is_wanted(line) and first <= line["day"] <= last],
@@ -463,8 +466,8 @@ def compare(scope, *books):
             compare_totals(narrower, span, lines, overpaid, payments)
         compare_ranked("/shortfalls", "short", narrower, lines)
         compare_ranked("/late-payments", "paid_late", narrower, lines)
-    for who in employees:
-        compare_statement(who, scope, *narrow({**scope, "employee_id": who}, *books))
+    with ThreadPoolExecutor(4) as pool:
+        list(pool.map(lambda who: compare_statement(who, scope, *narrow({**scope, "employee_id": who}, *books)), employees))
 
 
 with running():
