@@ -136,76 +136,90 @@ Amounts are JSON numbers of dollars, with up to two places. A write may have an 
   receipt (360,000 lines) took 8 s, and can take 2 GiB if every line has a return with a long reason.
 
 ## What's proved, and what's tested
-These are proved of the arithmetic, for every input. The proofs don't rule out an overflow, which
-would fail that request.
-- A payslip's eligible earnings are the sum of its lines whose kind the rules call eligible.
-- A payslip's employer row is owed the rate, to the nearest cent, on the part of its eligible earnings that's under
-  the cap. While a period has one cap, all of its eligible pay counts up to that cap, and none above.
-- The rules that are picked for a pay day are the latest to have started by then.
-- A worker's ledger, which every report is made from, has one row for each type of each payslip up to
-  `as_of`, and no other. Each has its payslip's fund and its type's deadline. An employer row has its
-  own rate, running earnings, part under the cap and amount owed, and each other row is owed just the
-  payslip's amount of its type. What's unpaid is short from the day after its deadline.
-- At each fund, the ledger's paid amounts and overpayments of a type add up to what that fund had
-  received of that type for that worker by `as_of`, less all of it that was returned. So nobody else's
-  money, and no other type's, pays their debts.
-- Nothing of a type is overpaid at a fund while the worker has an unpaid row of it there, unless they
-  also have one there after `as_of`. Even then, it's no more than their payments of that type that name
-  a pay day after `as_of`.
-- Within each fund and type, no more is called on time for the deadlines up to a day than had arrived by
-  that day, and no more is called late for the deadlines from a day on than arrived after it.
-- A row's `last_paid_on` is a day on which its fund received money of its type for that worker and kept
-  some. The rows that were last paid by a day hold no more than had arrived by then.
-- `fund_id` and `type` keep just that fund's and that type's rows and overpayments, and `from` and `to`
-  just those pay days.
-- A statement lists just the payments that had arrived by `as_of`, of the fund and the type if those are
-  given, and its total is the sum of its rows.
-- Totals by employee, by fund, by period and by type each add up to the overall total in every column,
-  and a row that's added goes to its own employee, fund, period and type.
-- A worker adds to a fund's `received` just the payments that their statement lists there, less what was
-  returned, with any `fund_id` and `type`. They add to its `to_pay` just what's short or not yet due on
-  their rows there, so no overpayment lowers it. Each entry of `by_fund` has its own fund's amounts, and
-  they add up to the overall `received` and `to_pay`.
-- A page of shortfalls or late payments is in order of deadline, and a row that's offered to it is
-  left off only if it's before the cursor, or the page is full of ones that rank ahead of it.
-- Given a receipt's old lines and its new ones, each return goes to the matching line with its day and
-  reason, in full or in part as described above. Nothing else in the new lines changes, and each worker
-  has as many returns of each type as before. If every old line came back in full, so does every new
-  one. The checks on returns refuse only in the cases above, and always in those. Calling them is only
-  tested.
+### Proved
+These hold of the arithmetic, for every input. Reading the records, passing them from one step to the
+next and writing the reply are only tested. The proofs don't rule out an overflow, which would fail that
+request.
 
-These are checked as the service runs:
-- The database refuses any write that repeats a reference, returns more than was paid, or leaves a pay
-  run with no rules, or with a kind of pay that they don't list. For that last one it goes by the list
-  of kinds that's saved with the pay run, and making that list is only tested.
+**What's owed**
+- The rules for a pay day are the latest to have started by then.
+- A payslip's eligible earnings are the sum of its lines whose kind the rules call eligible.
+- The employer owes the rate, to the nearest cent, on the part of those earnings that's under the cap.
+  While a period has one cap, all of a worker's eligible pay in it counts up to that cap, and none above.
+- Sacrifice and after-tax amounts are owed in full.
+- Each payslip up to `as_of` has an employer row and a row for each other type that it has, and there are
+  no other rows. Each row has its payslip's fund and amounts, and its type's deadline.
+- What's unpaid is short from the day after its deadline. Working out that deadline is only tested.
+
+**What was paid.** Each of these is about one worker's money of one type at one fund. They limit the
+sums, and the order in which a payment pays the rows is only tested.
+- What's paid and overpaid adds up to what had arrived by `as_of`, less all of it that was returned. So
+  nobody else's money, and no other type's, pays a worker's debts.
+- Nothing is overpaid while a row is unpaid, unless a payslip after `as_of` has been entered. Even then,
+  the overpayment is no more than the money that names a pay day after `as_of`.
+- The rows that are due by any day show no more as on time than had arrived by then. Those that are due
+  on or after it show no more as late than arrived after it.
+- A row's `last_paid_on` is a day on which money arrived that wasn't all returned. The rows that were
+  last paid by any day hold no more than had arrived by then.
+
+**Reports**
+- `fund_id` and `type` keep just that fund's and that type's rows and overpayments. `from` and `to` keep
+  just the rows of those pay days.
+- A statement lists just the payments that had arrived by `as_of`, narrowed by `fund_id` and `type`. Its
+  total is the sum of its rows.
+- Totals by employee, by fund, by period and by type each add up to the overall total in every column.
+  Each row counts under its own employee, fund, period and type.
+- Each worker adds to a fund's `received` just the payments that their statement lists there, less what
+  was returned. They add to its `to_pay` just what's short or not yet due on their rows there, so no
+  overpayment lowers it.
+- Each entry of `by_fund` has its own fund's `received` and `to_pay`, and those add up to the report's.
+- A page of shortfalls or late payments is in order of deadline. It leaves a row off only if that's at
+  or before `after`, or the page is full of rows that rank ahead of it. Picking out the rows that are
+  short or late is only tested.
+
+**Correcting a receipt**
+- Each return goes to the matching line, as described above, with its day and reason. Nothing else in the
+  new lines changes, and each worker has as many returns of each type as before.
+- If every old line came back in full, so does every new one.
+- The checks on returns refuse in just the cases that are listed above.
+
+That's only part of the rule that returned money stays unpaid. The number of returns is kept, but their
+amount may not be. If a correction moves money from a returned line to another line, type or worker, and
+isn't refused, that money counts as paid. REVIEWS.md has examples.
+
+### Checked as the service runs
+- The database refuses any write that repeats a reference that's in use, returns more than was paid, or
+  leaves a pay run with no rules, or with a kind of pay that they don't list. It goes by a list of kinds
+  that's saved with the pay run, and making that list is only tested.
 - It also refuses an update to a void pay run's payslips or a void receipt's lines.
-- A correction is saved with the id of the record that was first entered, and the database lets only
-  one of those count. Saving the right id is only tested.
+- Of a record and its corrections, the database lets only one count. Linking a correction to the right
+  record is only tested.
 - A report fails if a worker's payslips weren't read in the order that they were paid.
 
-The proofs start from the rows that were read, and stop before the reply is written. The rest is only
-tested:
-- Picking each type's deadline and counting to it, and the order in which a payment pays the debts, apart
-  from that limit on overpayments.
-- That changing one type's amounts leaves every figure of the others as it was, and the order of a
-  statement's rows and of ties in a ranked list.
-- Saving, correcting and reading the records, and giving each payslip its pay run's rules and its own
-  amounts. That includes `more_than_earned`, reading what was saved before there were types, a corrected pay
-  run's funds, a correction's place in the order of entry, that it leaves other workers' statements as
-  they were, and refusing to void a receipt that has returns.
+### Only tested
+Besides the jobs that are named above:
+- Saving, correcting and reading the records. That includes calling the checks on returns,
+  `more_than_earned`, a corrected pay run's funds, a correction's place in the order of entry, refusing to
+  void a receipt that has returns, and reading what was saved before there were types.
+- Giving each payslip its own amounts and its pay run's rules, and each payment the pay days that it names.
+- That changing one type's amounts leaves the other types' figures as they were, and that correcting one
+  worker's part of a record leaves the others' statements as they were.
+- That a report covers every worker, or just the one in `employee_id`, and that an employee's copy of
+  their statement has the same figures as a manager's.
+- The order of a statement's rows and of ties in a ranked list, and a ranked list's `count`, `amount`,
+  `days_overdue` and `next`.
 - Which funds `by_fund` lists and in what order, leaving out `received` and `to_pay` with `from` or `to`,
   and that sending a worker's `to_pay` of each type settles their rows with nothing over.
 - That each report and list refuses a query name that it doesn't take.
-- Passing each worker's ledger to the totals, the funds' amounts and the ranking, a ranked list's
-  `count`, `amount`, `days_overdue` and `next`, and writing the replies. test/model.py enters and
-  corrects two years of payroll on the built server, and compares every field of its pay runs, receipts
-  and reports with a separate slow model. test/largest.py sends the largest requests, and
-  test/long_history.py years of payroll.
 - Who may see and change what, on every route.
 - That an employee gets the same bytes from every route, refusals included, with and without another
   worker's pay, payments and returns. How long a reply takes isn't compared.
 - That a pay run or a receipt is entered once, even with races and lost replies, and a pay run with
   crashes too. That a correction is made whole or not at all, through all three.
+
+test/model.py enters and corrects two years of payroll on the built server, and compares every field of
+its pay runs, receipts and reports with a separate slow model. test/largest.py sends the largest
+requests, and test/long_history.py years of payroll.
 
 ## The code
 In src/, types, calendar, rules, obligation, settlement, ledger, figures, totals, balances and ranking
