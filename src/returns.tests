@@ -1,0 +1,143 @@
+// Tests that money which came back stays unpaid.
+import json
+import keys
+import server/scenarios { Reply }
+import ./scene { admin, new_employee, new_fund }
+import ./types { Sent, pay_run, payslip, receipt }
+
+with scenarios, Keys, keys.KeyChecks = scene.test_keys()
+
+const ann = 1
+const bob = 2
+const cy = 3
+
+const no_cap: Str = """
+  \{"rate_percent": 12, "eligible_kinds": ["ordinary"],
+   "deadline": \{"days": 7, "counting": "calendar_days", "after": "pay_day"}}
+  """
+
+fn july_pay(corrects: Int? = none) -> Reply {
+  pay_run("July", "2026-07-08", [payslip(ann, 3000, sacrifice: 200), payslip(bob, 2000)], corrects)
+}
+
+// Ann, Bob and Cy are at one fund. Pay run 1 owes Ann $360 and $200 of sacrifice, and Bob $240.
+fn with_800_owed(run_scene: fn()) {
+  scene.with_server(() => {
+    expect new_fund("A") == 1 and admin().put("/rules/2026-07-01", no_cap).status() == 204
+    expect ["Ann", "Bob", "Cy"].map(name => new_employee(name, 1)) == [ann, bob, cy]
+    expect july_pay().int_at("id") == 1
+    run_scene()
+  })
+}
+
+// With no dollars, it's the whole line.
+fn send_back(id: Int, line: Int, dollars: Int? = none, day: Int = 13) -> Reply {
+  body = json.object().put("returned_on", "2026-07-{day}").put("reason", "account closed")
+  admin().put("/receipts/{id}/lines/{line}/return", body.put("amount", dollars).finish())
+}
+
+// What the fund has received, and what's left to pay it.
+fn balance() -> (Int, Int) {
+  report = admin().get("/totals?as_of=2026-08-01")
+  (in_dollars(report.json_at("received")), in_dollars(report.json_at("to_pay")))
+}
+
+fn in_dollars(amount: Str) -> Int {
+  amount.trim_suffix(".00").to_int() else panic("these amounts have no cents")
+}
+
+// ## Corrections
+
+// Each is a correction of receipt 1, which has to stay as it was.
+fn expect_unmatched(corrections: [List<Sent>]) {
+  shown = admin().get("/receipts/1").body
+  for lines in corrections {
+    refusal = receipt(lines, corrects: 1)
+    expect refusal.status() == 422 and refusal.text_at("code") == "return_unmatched"
+    expect refusal.text_at("error").contains("Undo the return first")
+    expect admin().get("/receipts/1").body == shown
+  }
+}
+
+test "a line that came back keeps its amount in a correction, until its return is undone" {
+  with_800_owed(() => {
+    for_bob: Sent = (bob, :employer, 240)
+    split: List<Sent> = [(ann, :employer, 360), (ann, :sacrifice, 200), for_bob]
+    _ = receipt([(ann, :employer, 560), for_bob])
+    expect send_back(1, 1).status() == 204 and balance() == (240, 560)
+    expect_unmatched([[(ann, :employer, 360), for_bob], [(ann, :employer, 600), for_bob], split])
+    expect balance() == (240, 560)
+
+    corrected = receipt([(ann, :employer, 560), (bob, :employer, 200)], corrects: 1)
+    expect corrected.status() == 201 and balance() == (200, 600)
+
+    id = corrected.int_at("id")
+    expect admin().delete("/receipts/{id}/lines/1/return").status() == 204
+    last = receipt(split, corrects: id).int_at("id")
+    for line in [1, 2] { expect send_back(last, line).status() == 204 }
+    expect balance() == (240, 560)
+  })
+}
+
+test "money that came back can't be moved to another of the worker's lines" {
+  with_800_owed(() => {
+    _ = receipt([(ann, :employer, 560), (ann, :sacrifice, 50)])
+    _ = send_back(1, 1)
+    expect_unmatched([[(ann, :employer, 360), (ann, :sacrifice, 250)]])
+    expect balance().0 == 50
+  })
+}
+
+test "money that came back can't be moved to another worker" {
+  with_800_owed(() => {
+    _ = receipt([(ann, :employer, 600), (cy, :employer, 120)])
+    _ = send_back(1, 1)
+    expect_unmatched([[(ann, :employer, 360), (bob, :employer, 240), (cy, :employer, 120)]])
+    expect balance().0 == 120
+  })
+}
+
+test "a line that came back can't swap places with a smaller one that was kept" {
+  with_800_owed(() => {
+    _ = receipt([(ann, :employer, 300), (ann, :employer, 60)])
+    _ = send_back(1, 1)
+    expect_unmatched([[(ann, :employer, 60), (ann, :employer, 300)]])
+    expect balance().0 == 60
+  })
+}
+
+test "a line that partly came back keeps its amount too" {
+  with_800_owed(() => {
+    _ = receipt([(ann, :employer, 560)])
+    _ = send_back(1, 1, 200)
+    expect_unmatched([
+      [(ann, :employer, 360), (ann, :sacrifice, 200)],
+      [(ann, :employer, 200)],
+      [(ann, :employer, 150)],
+      [(ann, :employer, 600)],
+    ])
+    expect balance().0 == 360
+  })
+}
+
+test "all but a returned line's amount can be corrected, and a line can be added beside it" {
+  with_800_owed(() => {
+    _ = receipt([(ann, :employer, 360), (bob, :employer, 240)])
+    _ = send_back(1, 1, 60)
+    corrected = admin().post(
+      "/receipts/1/correction",
+      """
+        \{"reason": "a typo", "fund_id": 1, "reference": "W-2", "received_on": "2026-07-10", "lines": [
+          \{"employee_id": 2, "amount": 240},
+          \{"employee_id": 1, "amount": 360, "for_pay_days": \{"from": "2026-07-08", "to": "2026-07-08"}},
+          \{"employee_id": 1, "type": "sacrifice", "amount": 200}]}
+        """,
+    )
+    expect corrected.status() == 201 and balance() == (740, 60)
+
+    shown = admin().get("/receipts/2")
+    expect shown.json_at("lines.1.returned") == "60.00"
+    expect shown.text_at("lines.1.returned_on") == "2026-07-13"
+    expect shown.text_at("lines.1.return_reason") == "account closed"
+  })
+}
