@@ -29,6 +29,11 @@ pub fn carry_over(before: [Line], edit lines: List<Line>, received_on: Date) {
     }
   }
 
+  // What came back for each worker and type is the same to the cent, so none of it becomes paid.
+  claim every key: Key {
+    if succeeds and are_as_sent(old lines) { came_back(lines, key) == came_back(before, key) }
+  }
+
   // Nobody loses a return, or gets someone else's or another type's.
   claim every key: Key {
     if succeeds and are_as_sent(old lines) { returns_for(lines, key) == returns_for(before, key) }
@@ -263,6 +268,10 @@ spec fn are_as_sent(lines: [Line]) -> Bool {
 
 spec fn returns_for(lines: [Line], key: Key) -> Int {
   lines.count(line => is_for(line, key) and line.returned > 0)
+}
+
+spec fn came_back(lines: [Line], key: Key) -> Int {
+  lines.sum(line => if is_for(line, key) { line.returned.units } else { 0 })
 }
 
 spec fn lines_of(lines: [Line], id: Int) -> Int { lines.count(line => line.employee_id == id) }
