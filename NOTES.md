@@ -1,13 +1,7 @@
 # Notes
 
 ## Open questions
-The spec leaves these open. Each says what the service does until the owner decides.
-
-- **Should a fund's `to_pay` be just what it's owed less what it has received?** No. Say that a fund is
-  owed $360 for Ann and $240 for Bob, and has $600 for Ann. It has received as much as it's owed, but
-  Bob's $240 still has to be sent, and an answer of 0 would go against rule 2. So `to_pay` adds up
-  what's unpaid on each row, and nothing is taken off for money that's held for another worker, another
-  type or a later pay day.
+None.
 
 ## Rules that must always hold
 1. My employer owes the rate on my eligible earnings, and nothing on those above the cap, even when the
@@ -30,13 +24,12 @@ The spec leaves these open. Each says what the service does until the owner deci
 11. Correcting only someone else's line or payslip changes none of my figures.
 12. Money of one type never pays or hides a debt of another. Entering, changing or returning only one
     type's amounts changes no other type's figures.
-13. A correction may not split a line that came back into several types, since part of it would then
-    count as paid. It's refused if it gives a worker more lines, less returned and more paid, all at
-    once. The clerk can undo the return, correct the receipt, and enter each line's return.
+13. While a receipt counts, what came back for each worker and type never goes down unless a clerk
+    undoes a return. No correction, or run of corrections, changes it.
 14. A fund's `received` is, to the cent, what its workers' statements show as arrived there and not
     returned.
 15. A fund's `to_pay` is what would settle all of its rows up to `as_of`, due yet or not. It's never
-    negative, and is 0 only when none of them is unpaid.
+    negative, and is 0 only when none of them is unpaid. So it isn't what's owed less `received`.
 16. The report's `received` and `to_pay` are each the sum of its funds'.
 
 ## Other rules
@@ -76,10 +69,8 @@ The spec leaves these open. Each says what the service does until the owner deci
 - A line's returned amount is its total so far, so a new one replaces the last.
 - If every line of a receipt was returned in full, a correction can't add a line, since that would
   count as paid. The clerk can undo the returns first.
-- A correction may swap a worker's lines of one type. They're matched by their order and not by amount,
-  so the return then goes to the other payment.
-- If a correction cuts a line to just its partial return, that's now a return in full. So if a later
-  correction raises the line again, all of it counts as returned.
+- A correction's lines are matched by their order and not by amount. So if it swaps two of a worker's
+  lines that have the same type and amount, a return goes to the other payment.
 - An employee's own statement has no `pay_run_id`, `receipt_id` or `line`, since those count other
   workers' records too. A manager's copy of it has them.
 - A late payment's days overdue run to the last payment on that row.

@@ -93,15 +93,14 @@ Amounts are JSON numbers of dollars, with up to two places. A write may have an 
   enters the new one, and answers 201 with its id. It's checked like any new record, but may keep the
   old reference, and takes the old one's place in the order of entry. Correcting a void record gets
   409 `void`.
-- **A corrected receipt keeps its returns,** with their days and reasons. A worker's first line of a
-  type matches their first of that type in the new receipt, and so on. A line that was returned in full
-  stays so, whatever its new amount, and a partial return keeps its amount. It gets 422 in these cases,
-  and undoing the return first gets past each of them:
-  - `return_unmatched`: a worker who has a return of some type would have a different number of lines
-    of that type, or every line was returned in full and one is added.
-  - `return_unmatched` too: a worker would have more lines, less returned and more paid, as when part of
-    a returned line is split off into another type.
-  - `more_than_paid`: a partial return is more than its line's new amount.
+- **A corrected receipt keeps its returns,** with their amounts, days and reasons. A worker's first line
+  of a type matches their first of that type in the new receipt, and so on. A line that has a return,
+  whole or partial, has to keep its amount. That rule has a limit: a line that's added or raised beside a
+  returned one is taken as money that really arrived. A correction gets 422 in these cases, and undoing
+  the return first gets past each of them:
+  - `return_unmatched`: a line that has a return would have another amount, a worker who has a return of
+    some type would have a different number of lines of that type, or every line was returned in full and
+    one is added.
   - `before_receipt`: `received_on` is after a return's day.
 - **A corrected pay run keeps its funds.** A payslip that names no `fund_id` takes the one that its
   worker's payslip has in the old run, after any move. A worker who's new to the run takes their
@@ -178,14 +177,11 @@ sums, and the order in which a payment pays the rows is only tested.
   short or late is only tested.
 
 **Correcting a receipt**
-- Each return goes to the matching line, as described above, with its day and reason. Nothing else in the
-  new lines changes, and each worker has as many returns of each type as before.
+- What came back for each worker and type is the same afterward, to the cent, and in as many returns.
+- Each return goes to the matching line, as described above, with its amount, day and reason. Nothing else
+  in the new lines changes.
 - If every old line came back in full, so does every new one.
 - The checks on returns refuse in just the cases that are listed above.
-
-That's only part of the rule that returned money stays unpaid. The number of returns is kept, but their
-amount may not be. If a correction moves money from a returned line to another line, type or worker, and
-isn't refused, that money counts as paid. REVIEWS.md has examples.
 
 ### Checked as the service runs
 - The database refuses any write that repeats a reference that's in use, returns more than was paid, or

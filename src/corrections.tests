@@ -115,20 +115,26 @@ test "a corrected receipt keeps its returns, and the old one stays on record" {
   })
 }
 
-test "a line that was returned in full stays so, whatever its new amount" {
+test "a line that was returned in full stays so, and can't be raised" {
   with_july(() => {
-    expect receipt("W-2", "2026-07-10", [(ann, "400"), (bob, "204")], corrects: 1).status() == 201
+    refusal = receipt("W-2", "2026-07-10", [(ann, "360.01"), (bob, "204")], corrects: 1)
+    expect refusal.status() == 422 and refusal.text_at("code") == "return_unmatched"
+    expect receipt("W-2", "2026-07-10", [(ann, "360"), (bob, "204")], corrects: 1).status() == 201
     expect totals_for(ann) == Totals { total: Figures { owed: 360, short: 360 }, overpayments: [] }
   })
 }
 
-test "a partial return keeps its amount, which its line has to cover" {
+test "a partial return keeps its amount, and so does its line" {
   with_july(() => {
+    _ = admin().delete("/receipts/1/lines/1/return")
     _ = admin().put("/receipts/1/lines/1/return", in_full.replace("}", `,"amount":100}`))
-    refusal = receipt("W-2", "2026-07-10", [(ann, "90"), (bob, "204")], corrects: 1)
-    expect refusal.status() == 422 and refusal.text_at("code") == "more_than_paid"
-    expect receipt("W-2", "2026-07-10", [(ann, "400"), (bob, "204")], corrects: 1).status() == 201
-    expect totals_for(ann).total == Figures { owed: 360, paid_on_time: 300, short: 60 }
+    for amount in ["90", "359.99", "400"] {
+      refusal = receipt("W-2", "2026-07-10", [(ann, amount), (bob, "204")], corrects: 1)
+      expect refusal.status() == 422 and refusal.text_at("code") == "return_unmatched"
+    }
+
+    expect receipt("W-2", "2026-07-10", [(ann, "360"), (bob, "204")], corrects: 1).status() == 201
+    expect totals_for(ann).total == Figures { owed: 360, paid_on_time: 260, short: 100 }
   })
 }
 
@@ -136,11 +142,11 @@ test "a worker's lines are matched in order, and those with no return are free t
   with_july(() => {
     _ = receipt("W-2", "2026-07-10", [(ann, "10"), (bob, "20"), (ann, "30"), (ann, "40")])
     _ = admin().put("/receipts/2/lines/3/return", in_full)
-    lines: List<(Int, Str)> = [(bob, "1"), (bob, "2"), (ann, "40"), (ann, "10"), (ann, "30")]
+    lines: List<(Int, Str)> = [(bob, "1"), (bob, "2"), (ann, "40"), (ann, "30"), (ann, "30")]
     id = receipt("W-2", "2026-07-13", lines, fund_id: 2, corrects: 2).int_at("id")
     shown = admin().get("/receipts/{id}")
     expect List.filled_by(5, at => shown.json_at("lines.{at}.returned"))
-      == ["0.00", "0.00", "0.00", "10.00", "0.00"]
+      == ["0.00", "0.00", "0.00", "30.00", "0.00"]
   })
 }
 
@@ -226,13 +232,31 @@ test "a return that races with a correction is either carried over or refused" {
   with_july(() => {
     replies = simulate(only: [], () => tasks.map_index(2, who => {
       if who == 0 { return admin().put("/receipts/1/lines/2/return", in_full) }
-      receipt("W-1", "2026-07-10", [(bob, "240"), (ann, "360")], corrects: 1)
+      receipt("W-1", "2026-07-10", [(bob, "204"), (ann, "360")], corrects: 1)
     }))
 
     expect replies[1].status() == 201
     if replies[0].status() == 204 {
       expect shortfalls() == ["Ann 360.00 at A", "Bob 240.00 at A"]
     } else {
+      expect replies[0].text_at("code") == "void"
+      expect shortfalls() == ["Ann 360.00 at A", "Bob 36.00 at A"]
+    }
+  })
+}
+
+test "of a return and a correction of its line's amount at once, just one is made" {
+  with_july(() => {
+    replies = simulate(only: [], () => tasks.map_index(2, who => {
+      if who == 0 { return admin().put("/receipts/1/lines/2/return", in_full) }
+      receipt("W-1", "2026-07-10", [(bob, "240"), (ann, "360")], corrects: 1)
+    }))
+
+    if replies[0].status() == 204 {
+      expect replies[1].text_at("code") == "return_unmatched"
+      expect shortfalls() == ["Ann 360.00 at A", "Bob 240.00 at A"]
+    } else {
+      expect replies[1].status() == 201
       expect replies[0].text_at("code") == "void" and shortfalls() == ["Ann 360.00 at A"]
     }
   })
@@ -267,8 +291,12 @@ fn Redone.lines(self) -> List<Held> {
 fn Redone.in_place_of(self, before: [Held]) -> List<Held> {
   @lines().map(line => {
     was = before.first_where(each => each.worker == line.worker) else panic("each has a line")
-    Held { ..line, returned: if was.returned == was.dollars { line.dollars } else { was.returned } }
+    Held { ..line, returned: was.returned }
   })
+}
+
+fn Redone.dollars_for(self, worker: Worker) -> Dollars {
+  if worker == ann { @for_ann } else { @for_bob }
 }
 
 fn Redone.send(self, reference: Str, corrects: Int? = none) -> Reply {
@@ -313,8 +341,8 @@ test "however a receipt is redone, money that came back isn't counted until its 
         }
         :correct(redone) => {
           reply = redone.send("r{number}", corrects: id)
-          if redone.in_place_of(held).any(line => line.returned > line.dollars) {
-            expect reply.text_at("code") == "more_than_paid"
+          if held.any(was => was.returned > 0 and redone.dollars_for(was.worker) != was.dollars) {
+            expect reply.text_at("code") == "return_unmatched"
           } else {
             id = reply.int_at("id")
             held = redone.in_place_of(held)

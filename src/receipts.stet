@@ -105,7 +105,6 @@ fn enter(edit tx: Tx, clerk: Clerk, new: NewReceipt, in_place_of: Int? = none) -
   if in_place_of is some(id) {
     before = read_lines(edit tx, lines.read_only(), id)
     returns.carry_over(before, edit rows, new.received_on)
-    returns.check_no_return_is_split(before, rows)
   }
 
   _ = tx.insert_all(lines, rows)

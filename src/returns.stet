@@ -1,7 +1,6 @@
 // How a receipt's returns pass to the receipt that corrects it.
 import error
 import time { Date }
-import ./money { Aud }
 import ./receipts { Line }
 import ./types { Type }
 
@@ -14,8 +13,8 @@ fn key_of(line: Line) -> Key { (line.employee_id, line.type) }
 pub fn carry_over(before: [Line], edit lines: List<Line>, received_on: Date) {
   claim lines.size == (old lines).size
 
-  // It's refused just when a return would have no line to go to or wouldn't fit its line, or when
-  // a line is added to a receipt that all came back.
+  // It's refused just when a return would have no line of the same amount to go to or would come
+  // before the receipt, or when a line is added to a receipt that all came back.
   claim succeeds
     == (are_matched(before, old lines)
       and not adds_to_returned(before, old lines)
@@ -65,6 +64,14 @@ pub fn carry_over(before: [Line], edit lines: List<Line>, received_on: Date) {
       }
     }
 
+    invariant every key: Key {
+      own = before.filter(was => is_for(was, key))
+      if are_as_sent(old lines) {
+        came_back(lines[..at], key)
+          == own.first_items(seen.get(key) else 0).sum(was => was.returned.units)
+      }
+    }
+
     rank = seen.get(key_of(line)) else 0
     seen[key_of(line)] = rank + 1
     prove line == (old lines)[at]
@@ -86,6 +93,11 @@ pub fn carry_over(before: [Line], edit lines: List<Line>, received_on: Date) {
     own.count(was => was.returned > 0) == returns_for(before, key)
       and own.size == count_for(before, key)
   }
+
+  prove every key: Key {
+    own = before.filter(was => is_for(was, key))
+    own.sum(was => was.returned.units) == came_back(before, key)
+  }
 }
 
 fn check_line_counts(before: [Line], lines: [Line]) {
@@ -96,7 +108,7 @@ fn check_line_counts(before: [Line], lines: [Line]) {
     if was.returned > 0 and (has.get(key_of(was)) else 0) != had[key_of(was)] {
       fail error.new(
         422,
-        "Employee {was.employee_id} has a return, so needs as many {was.type} lines as before.",
+        "Employee {was.employee_id} needs as many {was.type} lines as before. Undo the return first.",
         code: "return_unmatched",
       )
     }
@@ -106,7 +118,7 @@ fn check_line_counts(before: [Line], lines: [Line]) {
   if is_all_returned and lines.any(line => (had.get(key_of(line)) else 0) == 0) {
     fail error.new(
       422,
-      "The whole receipt was returned, so a line that's added would count as paid.",
+      "The whole receipt came back, and a new line would count as paid. Undo the return first.",
       code: "return_unmatched",
     )
   }
@@ -138,52 +150,24 @@ fn keep_return(was: Line, edit line: Line, received_on: Date) {
   claim if succeeds { has_return_of(was, old line, line) }
 
   if was.returned == 0 { return }
-  returned = if was.returned == was.amount { line.amount } else { was.returned }
-  if returned > line.amount {
-    fail error.new(422, "More was returned than line {line.line} is for.", code: "more_than_paid")
+  if line.amount != was.amount {
+    fail error.new(
+      422,
+      "Line {line.line} has a return, so it has to stay at {was.amount}. Undo the return first.",
+      code: "return_unmatched",
+    )
   }
 
   if was.returned_on is some(day) and day < received_on {
     fail error.new(422, "Line {line.line} was returned before that day.", code: "before_receipt")
   }
 
-  line = Line { ..line, returned, returned_on: was.returned_on, return_reason: was.return_reason }
-}
-
-// A return in full shrinks with its line, so any part that's split off into another type would
-// count as paid. This takes the new lines once they have their returns.
-pub fn check_no_return_is_split(before: [Line], lines: [Line]) {
-  claim succeeds == every was in before { not splits_a_return(before, lines, was.employee_id) }
-
-  (had, has) = (tally_by_worker(before), tally_by_worker(lines))
-  for line in before {
-    (was, now) = (had[line.employee_id], has.get(line.employee_id) else Tally {})
-    if now.lines > was.lines and now.returned < was.returned and now.kept > was.kept {
-      fail error.new(
-        422,
-        "Money returned for employee {line.employee_id} would count as paid. Undo the return first.",
-        code: "return_unmatched",
-      )
-    }
+  line = Line {
+    ..line,
+    returned: was.returned,
+    returned_on: was.returned_on,
+    return_reason: was.return_reason,
   }
-}
-
-data Tally { lines: Int = 0, returned: Aud = 0, kept: Aud = 0 }
-
-fn tally_by_worker(lines: [Line]) -> Map<Int, Tally> {
-  claim every id: Int { is_tally_of(result.get(id) else Tally {}, lines, id) }
-
-  var tallies = Map<Int, Tally>()
-  for at, line in lines {
-    invariant every id: Int { is_tally_of(tallies.get(id) else Tally {}, lines[..at], id) }
-
-    edit tally = tallies.get_or_insert(line.employee_id, Tally {})
-    tally.lines += 1
-    tally.returned += line.returned
-    tally.kept += Aud(line.amount) - line.returned
-  }
-
-  tallies
 }
 
 // ## Terms for the claims
@@ -218,17 +202,15 @@ spec fn match_of(before: [Line], lines: [Line], at: Int) -> Line? {
 spec fn fits(matched: Line?, line: Line, received_on: Date) -> Bool {
   was = matched else return true
   was.returned == 0
-    or ((was.returned == was.amount or was.returned <= line.amount)
-      and not (was.returned_on is some(day) and received_on > day))
+    or (line.amount == was.amount and not (was.returned_on is some(day) and received_on > day))
 }
 
 // The line is as it was sent, apart from that return.
 spec fn has_return_of(matched: Line?, sent: Line, line: Line) -> Bool {
   if matched is some(was) and was.returned > 0 {
-    is_whole = was.returned == was.amount
     line == Line {
       ..sent,
-      returned: if is_whole { sent.amount } else { was.returned },
+      returned: was.returned,
       returned_on: was.returned_on,
       return_reason: was.return_reason,
     }
@@ -272,30 +254,4 @@ spec fn returns_for(lines: [Line], key: Key) -> Int {
 
 spec fn came_back(lines: [Line], key: Key) -> Int {
   lines.sum(line => if is_for(line, key) { line.returned.units } else { 0 })
-}
-
-spec fn lines_of(lines: [Line], id: Int) -> Int { lines.count(line => line.employee_id == id) }
-
-spec fn returned_of(lines: [Line], id: Int) -> Int {
-  lines.sum(line => if line.employee_id == id { line.returned.units } else { 0 })
-}
-
-spec fn kept_of(lines: [Line], id: Int) -> Int {
-  lines.sum(line => if line.employee_id == id {
-    line.amount.units - line.returned.units
-  } else {
-    0
-  })
-}
-
-spec fn is_tally_of(tally: Tally, lines: [Line], id: Int) -> Bool {
-  tally.lines == lines_of(lines, id)
-    and tally.returned.units == returned_of(lines, id)
-    and tally.kept.units == kept_of(lines, id)
-}
-
-spec fn splits_a_return(before: [Line], lines: [Line], id: Int) -> Bool {
-  lines_of(lines, id) > lines_of(before, id)
-    and returned_of(lines, id) < returned_of(before, id)
-    and kept_of(lines, id) > kept_of(before, id)
 }

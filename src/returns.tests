@@ -106,6 +106,17 @@ test "a line that came back can't swap places with a smaller one that was kept" 
   })
 }
 
+test "a refusal for the number of lines also says to undo the return" {
+  with_800_owed(() => {
+    _ = receipt([(ann, :employer, 560)])
+    _ = send_back(1, 1)
+    expect_unmatched([
+      [(ann, :employer, 360), (ann, :sacrifice, 200)],
+      [(ann, :employer, 360), (ann, :employer, 200)],
+    ])
+  })
+}
+
 test "a line that partly came back keeps its amount too" {
   with_800_owed(() => {
     _ = receipt([(ann, :employer, 560)])

@@ -320,17 +320,19 @@ test "money that came back can't be split off into another type, where it would 
   })
 }
 
-test "only more lines, less returned and more paid all at once count as splitting a return" {
+test "a returned line can't shrink, whatever happens to the worker's other lines" {
   with_july(() => {
     _ = receipt([(ann, :employer, 360), (ann, :sacrifice, 200)])
     _ = admin().put("/receipts/1/lines/2/return", in_full)
-    lines: List<Sent> = each(
-      // The return is whole.
-      [(ann, :sacrifice, 200), (ann, :employer, 360), (ann, :after_tax, 50)],
-      [(ann, :sacrifice, 180), (ann, :employer, 300), (ann, :employer, 60)],  // No more is paid.
-      [(ann, :sacrifice, 180), (ann, :employer, 380)],                        // No line is added.
+    others: List<Sent> = each(
+      [(ann, :employer, 360), (ann, :after_tax, 50)],
+      [(ann, :employer, 300), (ann, :employer, 60)],
+      [(ann, :employer, 380)],
     )
-    expect returned(receipt(lines, corrects: 1).int_at("id"))[0] == "{lines[0].2}.00"
+    expect refusal_of(receipt(others + [(ann, :sacrifice, 180)], corrects: 1))
+      == "422 return_unmatched"
+    id = receipt(others + [(ann, :sacrifice, 200)], corrects: 1).int_at("id")
+    expect returned(id) == List<Text>.filled(others.size, "0.00") + ["200.00"]
   })
 }
 

@@ -126,14 +126,12 @@ def key_of(line):
 
 
 def would_count_returned_money(old_lines, lines):
-    def tally(lines, who):
-        own = [line for line in lines if line["employee"] == who]
-        returned = sum(line["returned"] for line in own)
-        return len(own), -returned, sum(line["paid"] for line in own) - returned
+    def amounts(lines, key):
+        return [line["paid"] for line in lines if key_of(line) == key and line["returned"]]
 
     if all(line["returned"] == line["paid"] for line in old_lines) and len(lines) > len(old_lines):
         return True
-    return any(all(now > was for was, now in zip(tally(old_lines, who), tally(lines, who))) for who in employees)
+    return any(amounts(lines, key) != amounts(old_lines, key) for key in map(key_of, old_lines))
 
 
 def enter_receipt(reference, day, corrects=None):
@@ -155,9 +153,8 @@ def enter_receipt(reference, day, corrects=None):
             was = next(each for each in to_match if key_of(each) == (who, type))
             to_match.remove(was)
             line.update({name: was[name] for name in NOT_RETURNED})
-            if was["returned"] == was["paid"]:
-                line["returned"] = line["paid"]
-            line["paid"] = max(line["paid"], line["returned"])
+            if was["returned"] and rng.random() < 0.9:
+                line["paid"] = was["paid"]
         lines.append(line)
         body.append({"employee_id": who, "amount": line["paid"] / 100,
                      **({} if type == "employer" and rng.random() < 0.5 else {"type": type}),
@@ -490,13 +487,15 @@ with running():
 
     payslips = sorted(void_some("/pay-runs", pay_runs), key=lambda slip: (slip["day"], slip["place"]))
     payments = void_some("/receipts", receipts, drop_returns=True)
+    receipts.append(enter_receipt("before any pay", START - timedelta(1)))  # so that its fund has no row
+    payments += receipts[-1][1]
     payments.sort(key=lambda payment: (payment["day"], payment["place"]))
     compare_records()
     rows = assess(payslips, rules, holidays)
 
     # A day that something happened on is the likeliest to be put on the wrong side of a limit.
     edges = [rng.choice(payslips)["day"], rng.choice(rows)["due"], rng.choice(payments)["day"]]
-    for as_of in [START - timedelta(1), START + timedelta(900)] + [some_day() for _ in range(6)] + edges:
+    for as_of in [START + timedelta(days) for days in [-2, -1, 900]] + [some_day() for _ in range(6)] + edges:
         lines, overpaid = settle(rows, payments, as_of)
         first, last = sorted(rng.choice(payslips)["day"] for _ in range(2))
         for narrowed_by in [{}, {"fund_id": rng.choice(list(funds))}, {"from": first, "to": last},
