@@ -1,6 +1,7 @@
 // Tests that money which came back stays unpaid.
 import json
 import keys
+import tasks
 import server/scenarios { Reply }
 import ./scene { admin, new_employee, new_fund }
 import ./types { Sent, pay_run, payslip, receipt }
@@ -150,5 +151,43 @@ test "all but a returned line's amount can be corrected, and a line can be added
     expect shown.json_at("lines.1.returned") == "60.00"
     expect shown.text_at("lines.1.returned_on") == "2026-07-13"
     expect shown.text_at("lines.1.return_reason") == "account closed"
+  })
+}
+
+// ## A second return
+
+test "a second partial return is refused unless it repeats the first, and one in full is taken" {
+  with_800_owed(() => {
+    _ = receipt([(ann, :employer, 360)])
+    expect send_back(1, 1, 300).status() == 204 and balance().0 == 60
+    shown = admin().get("/receipts/1").body
+    for (dollars, day) in [(60, 20), (300, 20), (310, 13)] {
+      refusal = send_back(1, 1, dollars, day)
+      expect refusal.status() == 409 and refusal.text_at("code") == "already_returned"
+      expect refusal.text_at("error")
+        == "That line has had 300.00 returned. Undo that return, and enter the total."
+      expect admin().get("/receipts/1").body == shown
+    }
+
+    expect send_back(1, 1, 361).text_at("code") == "more_than_paid"
+    expect send_back(1, 1, 300).status() == 204 and balance().0 == 60
+    expect send_back(1, 1, 360, day: 20).status() == 204 and balance().0 == 0
+    expect admin().get("/receipts/1").text_at("lines.0.returned_on") == "2026-07-20"
+
+    refusal = send_back(1, 1, 10)
+    expect refusal.status() == 409 and refusal.text_at("code") == "already_returned"
+    expect refusal.text_at("error").contains("360.00") and balance().0 == 0
+    expect admin().delete("/receipts/1/lines/1/return").status() == 204
+    expect send_back(1, 1, 10).status() == 204 and balance().0 == 350
+  })
+}
+
+test "of two partial returns on a line at once, one is taken and the other is refused" {
+  with_800_owed(() => {
+    _ = receipt([(ann, :employer, 360)])
+    statuses =
+      simulate(only: [], () => tasks.map([300, 60], part => send_back(1, 1, part).status()))
+    expect (statuses == [204, 409] and balance().0 == 60)
+      or (statuses == [409, 204] and balance().0 == 300)
   })
 }
