@@ -1,8 +1,9 @@
 // Tests that money which came back stays unpaid.
-import json
+import json { Json }
 import keys
 import tasks
 import server/scenarios { Reply }
+import ./money { Aud }
 import ./scene { admin, new_employee, new_fund }
 import ./types { Sent, pay_run, payslip, receipt }
 
@@ -189,5 +190,95 @@ test "of two partial returns on a line at once, one is taken and the other is re
       simulate(only: [], () => tasks.map([300, 60], part => send_back(1, 1, part).status()))
     expect (statuses == [204, 409] and balance().0 == 60)
       or (statuses == [409, 204] and balance().0 == 300)
+  })
+}
+
+// ## Any run of steps
+
+// These are small, so that lines often have the same worker, type or amount.
+type Worker = Int where 1 <= it <= 2
+type Dollars = Int where 1 <= it <= 4
+type Nth = Int where 0 <= it <= 3
+type DayOfReturn = Int where 13 <= it <= 14
+
+data Drawn { worker: Worker, is_sacrifice: Bool, dollars: Dollars }
+
+fn Drawn.sent(self) -> Sent {
+  (@worker, if @is_sacrifice { :sacrifice } else { :employer }, @dollars)
+}
+
+// The last four are corrections.
+type Step =
+  | return_line(Nth, Dollars?, DayOfReturn)
+  | return_receipt
+  | undo(Nth)
+  | change(Nth, Drawn)
+  | add(Drawn)
+  | drop(Nth)
+  | swap(Nth, Nth)
+
+data Shown is Json { lines: List<Line> }
+
+fn lines_of(id: Int) -> List<Line> { json.decode<Shown>(admin().get("/receipts/{id}").body).lines }
+
+// What came back for each worker and type.
+fn returned_sums(id: Int) -> List<Aud> {
+  lines = lines_of(id)
+  keys: List<Key> = [(ann, :employer), (ann, :sacrifice), (bob, :employer), (bob, :sacrifice)]
+  keys.map(key => lines.sum(line => if key_of(line) == key { Aud(line.returned) } else { 0 }))
+}
+
+// Takes the step, which may be refused, and returns the id of the receipt that then counts.
+fn take_step(id: Int, step: Step) -> Int {
+  var lines: List<Sent> =
+    lines_of(id).map(line => (line.employee_id, line.type, line.amount.units / 100))
+  size = lines.size
+  match step {
+    :return_line(at, dollars, day) => {
+      expect send_back(id, at % size + 1, dollars, day).status() is 204 | 409 | 422
+      return id
+    }
+    :return_receipt => {
+      all = `{"returned_on":"2026-07-13","reason":"bounced"}`
+      expect admin().put("/receipts/{id}/return", all).status() == 204
+      return id
+    }
+    :undo(at) => {
+      expect admin().delete("/receipts/{id}/lines/{at % size + 1}/return").status() == 204
+      return id
+    }
+    :change(at, drawn) => lines[at % size] = drawn.sent()
+    :add(drawn) => lines.push(drawn.sent())
+    :drop(at) => if size > 1 { _ = lines.remove(at % size) }
+    :swap(first, second) => lines.swap(first % size, second % size)
+  }
+
+  reply = receipt(lines, corrects: id)
+  if reply.status() == 201 { return reply.int_at("id") }
+  expect reply.text_at("code") == "return_unmatched"
+  id
+}
+
+test "what came back only goes down if a return is undone, and no correction changes it" (
+  first: [Drawn; 2],
+  rounds: [(Nth, Dollars, DayOfReturn, Step); 8],
+) {
+  set_time_limit(5m)
+  with_800_owed(() => {
+    var id = receipt(first.map(drawn => drawn.sent())).int_at("id")
+
+    // Every other step is a return, so that most of the others meet one.
+    steps =
+      rounds.flat_map(((at, dollars, day, step)) => [Step.return_line(at, dollars, day), step])
+    for step in steps {
+      before = returned_sums(id)
+      id = take_step(id, step)
+      after = returned_sums(id)
+      match step {
+        :undo(_) => {}
+        :return_line(_, _, _) | :return_receipt => for at, was in before { expect after[at] >= was }
+        else => expect after == before
+      }
+    }
   })
 }
