@@ -66,7 +66,8 @@ None.
   run's or receipt's may be used again.
 - `GET /pay-runs` and `GET /receipts` list one day's records by id, so there a correction comes last,
   though every report has it in the old record's place.
-- A line's returned amount is its total so far, so a new one replaces the last.
+- A line's return that's taken replaces the day and reason of the one before. A return of the whole
+  receipt leaves those of a line that had already come back in full.
 - If every line of a receipt was returned in full, a correction can't add a line, since that would
   count as paid. The clerk can undo the returns first.
 - A correction's lines are matched by their order and not by amount. So if it swaps two of a worker's

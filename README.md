@@ -89,6 +89,9 @@ Amounts are JSON numbers of dollars, with up to two places. A write may have an 
 - **A line's `type`** is `employer` if left out. Its money pays only debts of that type, and what's left
   is an overpayment of that type. Lines that were saved before there were types are `employer`, so
   correct a receipt to split them or change their type.
+- **A return's `amount` is the line's total so far,** and not just the latest part. Once a line has a
+  return, a partial one gets 409 `already_returned`, unless it repeats the same amount and day. Undo the
+  first, and enter the total. A return in full, of a line or a receipt, needs no undo.
 - **To fix a record, send a correction.** In one step it voids the old record with your `reason`,
   enters the new one, and answers 201 with its id. It's checked like any new record, but may keep the
   old reference, and takes the old one's place in the order of entry. Correcting a void record gets
@@ -176,6 +179,10 @@ sums, and the order in which a payment pays the rows is only tested.
   or before `after`, or the page is full of rows that rank ahead of it. Picking out the rows that are
   short or late is only tested.
 
+**Returning a line**
+- A line's return is never more than was paid, and never lowers what has come back. Its amount is refused
+  just when it's too much, or is a second partial return that doesn't repeat the first.
+
 **Correcting a receipt**
 - What came back for each worker and type is the same afterward, to the cent, and in as many returns.
 - Each return goes to the matching line, as described above, with its amount, day and reason. Nothing else
@@ -195,7 +202,7 @@ sums, and the order in which a payment pays the rows is only tested.
 ### Only tested
 Besides the jobs that are named above:
 - Saving, correcting and reading the records. That includes calling the checks on returns,
-  `more_than_earned`, a corrected pay run's funds, a correction's place in the order of entry, refusing to
+  returning a whole receipt, `more_than_earned`, a corrected pay run's funds, a correction's place in the order of entry, refusing to
   void a receipt that has returns, and reading what was saved before there were types.
 - Giving each payslip its own amounts and its pay run's rules, and each payment the pay days that it names.
 - That changing one type's amounts leaves the other types' figures as they were, and that correcting one
@@ -219,6 +226,6 @@ requests, and test/long_history.py years of payroll.
 
 ## The code
 In src/, types, calendar, rules, obligation, settlement, ledger, figures, totals, balances and ranking
-are the arithmetic, and use no database. books reads the records for it. returns matches a corrected
-receipt's lines. access says who may reach which rows, and database has the tables. Most other files
+are the arithmetic, and use no database. books reads the records for it. returns checks a line's
+return, and matches a corrected receipt's lines. access says who may reach which rows, and database has the tables. Most other files
 are one group of routes each.

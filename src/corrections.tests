@@ -324,9 +324,15 @@ test "however a receipt is redone, money that came back isn't counted until its 
       match step {
         :send_back(worker, part) => {
           at = held.find_where(line => line.worker == worker) else panic("each has a line")
-          held[at].returned = min(part else held[at].dollars, held[at].dollars)
-          body = in_full.replace("}", ",\"amount\":{held[at].returned}}")
-          expect admin().put("/receipts/{id}/lines/{at + 1}/return", body).status() == 204
+          (was, total) = (held[at], min(part else held[at].dollars, held[at].dollars))
+          body = in_full.replace("}", ",\"amount\":{total}}")
+          reply = admin().put("/receipts/{id}/lines/{at + 1}/return", body)
+          if was.returned == 0 or total == was.returned or total == was.dollars {
+            expect reply.status() == 204
+            held[at].returned = total
+          } else {
+            expect reply.text_at("code") == "already_returned"
+          }
         }
         :undo(worker) => {
           at = held.find_where(line => line.worker == worker) else panic("each has a line")

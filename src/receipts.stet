@@ -189,14 +189,9 @@ data LineReturn is Json { returned_on: Day, reason: Name, amount: Paid? = none }
 fn return_line(clerk: Clerk, edit tx: Tx, id: Int, line: Int, new: LineReturn) {
   check_can_return(edit tx, clerk, id, new.returned_on)
   lines = access.receipt_lines_to_edit(clerk)
-  paid = error.found(
-    tx.one<Amount>("select amount from {lines} where receipt_id = {id} and line = {line}")
-  )
-  returned: Amount = new.amount else paid
-  if returned > paid {
-    fail error.new(422, "That's more than was paid.", code: "more_than_paid")
-  }
-
+  was = error.found(tx.one<Line>("select * from {lines} where receipt_id = {id} and line = {line}"))
+  returned: Amount = new.amount else was.amount
+  returns.check_new_total(was, returned, new.returned_on)
   tx.must_change("""
     update {lines}
     set returned = {returned}, returned_on = {new.returned_on}, return_reason = {new.reason}

@@ -1,8 +1,32 @@
-// How a receipt's returns pass to the receipt that corrects it.
+// Which returns a line can take, and how they pass to the receipt that corrects it.
 import error
 import time { Date }
+import ./money { Amount }
 import ./receipts { Line }
 import ./types { Type }
+
+// Fails unless `total` may be saved as all that has come back of this line.
+pub fn check_new_total(line: Line, total: Amount, day: Date) {
+  claim succeeds
+    == (total == line.amount
+      or (total < line.amount
+        and (line.returned == 0 or (line.returned, line.returned_on) == (total, some(day)))))
+
+  // No return makes money that came back count as paid again.
+  claim if succeeds and line.returned <= line.amount { total >= line.returned }
+
+  if total > line.amount {
+    fail error.new(422, "That's more than was paid.", code: "more_than_paid")
+  }
+
+  is_repeat = total == line.returned and line.returned_on == some(day)
+  if line.returned > 0 and total < line.amount and not is_repeat {
+    fail error.conflict(
+      "That line has had {line.returned} returned. Undo that return, and enter the total.",
+      code: "already_returned",
+    )
+  }
+}
 
 // Lines are matched within each worker and type.
 type Key = (Int, Type)

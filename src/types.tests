@@ -302,6 +302,7 @@ test "a correction can't add a line to a receipt that all came back" {
       == ["employer 360.00 short", "sacrifice 200.00 short", "after_tax 50.00 not yet due"]
 
     // A cent that the fund kept shows that the receipt didn't come back whole.
+    _ = admin().delete("/receipts/{id}/lines/2/return")
     _ = admin().put("/receipts/{id}/lines/2/return", in_full.replace("}", `,"amount":199.99}`))
     expect returned(receipt(lines + added, corrects: id).int_at("id"))
       == ["360.00", "199.99", "0.00", "0.00"]

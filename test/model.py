@@ -198,6 +198,16 @@ def move_a_payslip():
     call("PUT", f"/pay-runs/{slip['run']}/payslips/{slip['employee']}/fund", {"fund_id": slip["fund"]})
 
 
+def expect_refusal(code, method, path, body):
+    try:
+        call(method, path, body)
+    except AssertionError as refusal:
+        assert f'"code":"{code}"' in str(refusal), refusal
+        seen[code] += 1
+    else:
+        raise AssertionError(f"{method} {path} wasn't refused with {code}")
+
+
 def change_a_return(reason):
     receipt, lines = rng.choice(not_void(receipts))
     line = rng.choice(lines[:6])  # so that a line is often changed again
@@ -206,8 +216,14 @@ def change_a_return(reason):
     body = {**returned, "returned_on": str(returned["returned_on"])}
     [kind] = rng.choices(["part", "line", "undo", "receipt"], weights=[30, 20, 20, 1])
     if kind == "part":
-        line.update(returned, returned=rng.randint(1, line["paid"]))
-        call("PUT", path, {**body, "amount": line["returned"] / 100})
+        cents = rng.choice([line["returned"], 0]) or rng.randint(1, line["paid"])
+        body["amount"] = cents / 100
+        is_repeat = (cents, returned["returned_on"]) == (line["returned"], line["returned_on"])
+        if line["returned"] and cents < line["paid"] and not is_repeat:
+            expect_refusal("already_returned", "PUT", path, body)
+        else:
+            line.update(returned, returned=cents)
+            call("PUT", path, body)
     elif kind == "line":
         line.update(returned, returned=line["paid"])
         call("PUT", path, body)
@@ -495,6 +511,10 @@ with running():
 
     # A day that something happened on is the likeliest to be put on the wrong side of a limit.
     edges = [rng.choice(payslips)["day"], rng.choice(rows)["due"], rng.choice(payments)["day"]]
+
+    # After-tax money is seldom unpaid and not yet due, so one day is chosen for that.
+    edges.append(max((slip["day"] for slip in payslips[::250]), key=lambda day: sum(
+        line["type"] == "after_tax" and line["not_yet_due"] > 0 for line in settle(rows, payments, day)[0])))
     for as_of in [START + timedelta(days) for days in [-2, -1, 900]] + [some_day() for _ in range(6)] + edges:
         lines, overpaid = settle(rows, payments, as_of)
         first, last = sorted(rng.choice(payslips)["day"] for _ in range(2))
@@ -507,4 +527,5 @@ with running():
     common = [(type, column) for type in TYPES for column in COLUMNS] + ["overpaid", "partly capped"]
     assert all(seen[what] > 100 for what in common), seen
     assert seen["refused"] > 3 and seen["returns carried over"] > 30, seen
+    assert seen["already_returned"] > 10, seen
     assert seen["funds with no row"] > 0 and seen["unpaid beside an overpayment"] > 100, seen
