@@ -18,12 +18,12 @@ const no_cap: Str = """
    "deadline": \{"days": 7, "counting": "calendar_days", "after": "pay_day"}}
   """
 
-fn july_pay(corrects: Int? = none) -> Reply {
+pub fn july_pay(corrects: Int? = none) -> Reply {
   pay_run("July", "2026-07-08", [payslip(ann, 3000, sacrifice: 200), payslip(bob, 2000)], corrects)
 }
 
 // Ann, Bob and Cy are at one fund. Pay run 1 owes Ann $360 and $200 of sacrifice, and Bob $240.
-fn with_800_owed(run_scene: fn()) {
+pub fn with_800_owed(run_scene: fn()) {
   scene.with_server(() => {
     expect new_fund("A") == 1 and admin().put("/rules/2026-07-01", no_cap).status() == 204
     expect ["Ann", "Bob", "Cy"].map(name => new_employee(name, 1)) == [ann, bob, cy]
@@ -39,7 +39,7 @@ fn send_back(id: Int, line: Int, dollars: Int? = none, day: Int = 13) -> Reply {
 }
 
 // What the fund has received, and what's left to pay it.
-fn balance() -> (Int, Int) {
+pub fn balance() -> (Int, Int) {
   report = admin().get("/totals?as_of=2026-08-01")
   (in_dollars(report.json_at("received")), in_dollars(report.json_at("to_pay")))
 }
