@@ -72,3 +72,55 @@ test "of a void and a correction of one record at once, just one is made" {
     }
   })
 }
+
+// Each step names one of the records so far, void or not.
+type Nth = Int where 0 <= it <= 5
+type Step = enter | correct(Nth) | void(Nth)
+
+fn send(path: Str, reference: Str, corrects: Int? = none) -> Reply {
+  if path == "/receipts" { return receipt([(ann, :employer, 1)], reference, corrects) }
+  types.pay_run(reference, "2026-07-08", [types.payslip(ann, 1)], corrects)
+}
+
+fn counts(path: Str, id: Int) -> Bool { not admin().get("{path}/{id}").contains("void_reason") }
+
+// `first` is the id of the record that it corrects, however many came between, or else its own.
+data Entered { id: Int, first: Int }
+
+test "once a void gets 204, neither that record nor any correction of it counts" (
+  is_receipt: Bool,
+  steps: [Step; 10],
+) {
+  set_time_limit(5m)
+  with_800_owed(() => {
+    path = if is_receipt { "/receipts" } else { "/pay-runs" }
+    first = send(path, "first").int_at("id")
+    var records: List<Entered> = [Entered { id: first, first }]
+    for number, step in steps {
+      match step {
+        :enter => {
+          id = send(path, "r{number}").int_at("id")
+          records.push(Entered { id, first: id })
+        }
+        :correct(at) => {
+          was = records[at % records.size]
+          reply = send(path, "r{number}", corrects: was.id)
+          if reply.status() == 201 { records.push(Entered { ..was, id: reply.int_at("id") }) }
+        }
+        :void(at) => {
+          named = records[at % records.size]
+          before = records.filter(each => counts(path, each.id))
+          reply = void(path, named.id)
+          after = records.filter(each => counts(path, each.id))
+          if reply.status() == 204 {
+            expect after == before.filter(each => each.first != named.first)
+          } else {
+            live = after.first_where(each => each.first == named.first) else panic("one counts")
+            expect after == before and live != named
+            expect_corrected(reply, counts: live.id)
+          }
+        }
+      }
+    }
+  })
+}
