@@ -31,6 +31,7 @@ None.
 15. A fund's `to_pay` is what would settle all of its rows up to `as_of`, due yet or not. It's never
     negative, and is 0 only when none of them is unpaid. So it isn't what's owed less `received`.
 16. The report's `received` and `to_pay` are each the sum of its funds'.
+17. When voiding a record gets 204, neither it nor any correction of it counts.
 
 ## Other rules
 - Pay belongs to the period of its pay day. Payslips on one day reach the cap in the order that their

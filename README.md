@@ -111,6 +111,9 @@ Amounts are JSON numbers of dollars, with up to two places. A write may have an 
 - **A plain void carries nothing over.** It's for a record that shouldn't be there at all. If you enter
   that record again, it has no returns, takes each worker's present fund, and is last in the order of
   entry.
+- **Void the record that counts.** While a later correction of a record counts, voiding that record gets
+  409 `corrected`, with the correction's id in the message. Voiding any other void record gets 204, and
+  changes nothing.
 - **Reports** take `as_of` (today by default), `from` and `to` (pay days), `fund_id` and `type`. A
   manager's also take `employee_id`. Each splits `owed` into `paid_on_time`, `paid_late`, `short` and
   `not_yet_due`. Overpayments are listed apart.
@@ -201,9 +204,10 @@ sums, and the order in which a payment pays the rows is only tested.
 
 ### Only tested
 Besides the jobs that are named above:
-- Saving, correcting and reading the records. That includes calling the checks on returns,
-  returning a whole receipt, `more_than_earned`, a corrected pay run's funds, a correction's place in the order of entry, refusing to
-  void a receipt that has returns, and reading what was saved before there were types.
+- Saving, correcting and reading the records. That includes calling the checks on returns, returning a
+  whole receipt, `more_than_earned`, a corrected pay run's funds, a correction's place in the order of
+  entry, refusing to void a receipt that has returns or a record whose correction counts, and reading what
+  was saved before there were types.
 - Giving each payslip its own amounts and its pay run's rules, and each payment the pay days that it names.
 - That changing one type's amounts leaves the other types' figures as they were, and that correcting one
   worker's part of a record leaves the others' statements as they were.

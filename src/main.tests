@@ -31,6 +31,8 @@ fn set_up_employee(name: Str) -> Customer {
   _ = types.pay_run("{name} 2", "2026-07-08", [
     types.payslip(id, 1000, sacrifice: 100, after_tax: 50),
   ])
+  mistake = pay_run("{name} 3", "2027-01-06", [(id, "1")]).int_at("id")
+  _ = admin().post("/pay-runs/{mistake}/void", `{"reason":"never paid"}`)
   receipt_id = types.receipt([(id, :sacrifice, 10)], "{name} 2").int_at("id")
   corrected = types.receipt([(id, :after_tax, 10)], "{name} 2", corrects: receipt_id).int_at("id")
   for path in ["/receipts/{corrected}/lines/1/return", "/receipts/{corrected}/return"] {

@@ -66,7 +66,7 @@ data Correction is Json { pay_run: Flat<NewPayRun>, reason: Name }
 // The old one is voided first, which frees its reference. A refusal undoes that.
 fn correct_pay_run(clerk: Clerk, edit tx: Tx, id: Int, new: Correction) -> Created<Added> {
   check_is_not_void(edit tx, clerk, id)
-  void_pay_run(clerk, edit tx, id, Voiding { reason: new.reason })
+  make_void(edit tx, clerk, id, new.reason)
   Created(enter(edit tx, clerk, new.pay_run.value, in_place_of: id))
 }
 
@@ -171,10 +171,29 @@ data Voiding is Json { reason: Name }
 
 // Voiding it again keeps the first reason.
 fn void_pay_run(clerk: Clerk, edit tx: Tx, id: Int, voiding: Voiding) {
-  tx.must_change("""
-    update {access.pay_runs_to_edit(clerk)}
-    set void_reason = coalesce(void_reason, {voiding.reason}) where id = {id}
+  pay_run = error.found(tx.find<PayRun>(access.pay_runs_to_edit(clerk), id))
+  if pay_run.void_reason is not none { return check_is_not_corrected(edit tx, clerk, id) }
+  make_void(edit tx, clerk, id, voiding.reason)
+}
+
+// A corrected pay run is void already, but its pay is owed for as long as its correction counts.
+fn check_is_not_corrected(edit tx: Tx, clerk: Clerk, id: Int) {
+  pay_runs = access.pay_runs_to_edit(clerk)
+  counted = tx.one<Int>("""
+    select id from {pay_runs} where void_reason is null
+    and {access.place} = (select {access.place} from {pay_runs} where id = {id})
     """)
+    else return
+  fail error.conflict(
+    "That was corrected, and pay run {counted} is the one that counts.",
+    code: "corrected",
+  )
+}
+
+fn make_void(edit tx: Tx, clerk: Clerk, id: Int, reason: Name) {
+  tx.must_change(
+    "update {access.pay_runs_to_edit(clerk)} set void_reason = {reason} where id = {id}"
+  )
 }
 
 data NewFund is Json { fund_id: Int }

@@ -145,7 +145,7 @@ data ReceiptVoiding is Json { reason: Name, drop_returns: Bool = false }
 // Voiding it again keeps the first reason.
 fn void_receipt(clerk: Clerk, edit tx: Tx, id: Int, voiding: ReceiptVoiding) {
   receipt = error.found(tx.find<Receipt>(access.receipts_to_edit(clerk), id))
-  if receipt.void_reason is not none { return }
+  if receipt.void_reason is not none { return check_is_not_corrected(edit tx, clerk, id) }
   if not voiding.drop_returns and has_returns(edit tx, clerk, id) {
     fail error.conflict(
       "That receipt has returns. To keep them, POST /receipts/{id}/correction. Or set drop_returns.",
@@ -154,6 +154,20 @@ fn void_receipt(clerk: Clerk, edit tx: Tx, id: Int, voiding: ReceiptVoiding) {
   }
 
   make_void(edit tx, clerk, id, voiding.reason)
+}
+
+// A corrected receipt is void already, but its money counts for as long as its correction does.
+fn check_is_not_corrected(edit tx: Tx, clerk: Clerk, id: Int) {
+  receipts = access.receipts_to_edit(clerk)
+  counted = tx.one<Int>("""
+    select id from {receipts} where void_reason is null
+    and {access.place} = (select {access.place} from {receipts} where id = {id})
+    """)
+    else return
+  fail error.conflict(
+    "That was corrected, and receipt {counted} is the one that counts.",
+    code: "corrected",
+  )
 }
 
 fn has_returns(edit tx: Tx, clerk: Clerk, id: Int) -> Bool {

@@ -241,8 +241,14 @@ def void_some(path, records, **options):
     """Returns the payslips or lines of the others."""
     for record, _ in rng.sample(not_void(records), len(not_void(records)) // 10):
         record["void_reason"] = "a mistake"
-        for reason in ["a mistake", "again"]:
-            call("POST", f"{path}/{record['id']}/void", {"reason": reason, **options})
+        call("POST", f"{path}/{record['id']}/void", {"reason": "a mistake", **options})
+    counted = {parts[0]["place"] for _, parts in not_void(records)}
+    for record, parts in records:
+        void = "POST", f"{path}/{record['id']}/void", {"reason": "again", **options}
+        if "void_reason" in record and parts[0]["place"] in counted:
+            expect_refusal("corrected", *void)
+        elif "void_reason" in record:
+            call(*void)
     return [part for _, parts in not_void(records) for part in parts]
 
 
@@ -527,5 +533,5 @@ with running():
     common = [(type, column) for type in TYPES for column in COLUMNS] + ["overpaid", "partly capped"]
     assert all(seen[what] > 100 for what in common), seen
     assert seen["refused"] > 3 and seen["returns carried over"] > 30, seen
-    assert seen["already_returned"] > 10, seen
+    assert seen["already_returned"] > 10 and seen["corrected"] > 10, seen
     assert seen["funds with no row"] > 0 and seen["unpaid beside an overpayment"] > 100, seen
