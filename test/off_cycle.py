@@ -1,0 +1,45 @@
+"""What the scripts share that give an employer many kinds of pay, and many one-person pay runs."""
+import os
+import subprocess
+
+from service import call
+
+QUARTERS = [f"{year}-{month:02}-01" for year in range(2020, 2027) for month in [1, 4, 7, 10]]
+AS_OF = "as_of=2027-02-01"
+
+
+def rules(kinds, rate=12):
+    deadline = {"days": 7, "counting": "calendar_days", "after": "pay_day"}
+    return {"rate_percent": rate, "eligible_kinds": kinds, "deadline": deadline}
+
+
+def allowances(count):
+    return [f"Eligible allowance code {n:03}" for n in range(1, count + 1)]
+
+
+def new_employee(number):
+    return call("POST", "/employees", {"payroll_number": str(number), "name": "w", "fund_id": 1})["id"]
+
+
+def run_sql(statements):
+    subprocess.run(["psql", os.environ["DATABASE_URL"], "-qX1", "-v", "ON_ERROR_STOP=1", "-c", statements],
+                   check=True, timeout=150)
+
+
+def enter_history(runs, kinds, workers, starts=QUARTERS):
+    """Spreads pay runs of one $1,000 line over 2020 to 2026, and returns the employees' ids. They go
+    straight into the tables, since sending them one at a time would take minutes."""
+    call("POST", "/funds", {"name": "Wattle"})
+    for starts_on in starts:
+        call("PUT", f"/rules/{starts_on}", rules(allowances(kinds)))
+    employees = [new_employee(number) for number in range(workers)]
+    run_sql(f"""
+        insert into pay_run (reference, paid_on, kinds)
+        select n, date '2020-01-01' + n * 2557 / {runs},
+          array['Eligible allowance code ' || to_char(n % {kinds} + 1, 'FM000')]
+        from generate_series(0, {runs - 1}) n;
+        insert into payslip (pay_run_id, employee_id, fund_id, earnings)
+        select id, {employees[0]} + id % {workers}, 1,
+          jsonb_build_array(jsonb_build_object('kind', kinds[1], 'amount', 1000))
+        from pay_run""")
+    return employees
