@@ -26,6 +26,11 @@ def run_sql(statements):
                    check=True, timeout=150)
 
 
+def erase_history():
+    run_sql("""set client_min_messages = warning;
+        truncate fund, pay_run restart identity cascade; delete from rule_set""")
+
+
 def enter_history(runs, kinds, workers, starts=QUARTERS):
     """Spreads pay runs of one $1,000 line over 2020 to 2026, and returns the employees' ids. They go
     straight into the tables, since sending them one at a time would take minutes."""
@@ -36,7 +41,7 @@ def enter_history(runs, kinds, workers, starts=QUARTERS):
     run_sql(f"""
         insert into pay_run (reference, paid_on, kinds)
         select n, date '2020-01-01' + n * 2557 / {runs},
-          array['Eligible allowance code ' || to_char(n % {kinds} + 1, 'FM000')]
+          array['Eligible allowance code ' || to_char(n % {kinds} + 1, 'FM9000')]
         from generate_series(0, {runs - 1}) n;
         insert into payslip (pay_run_id, employee_id, fund_id, earnings)
         select id, {employees[0]} + id % {workers}, 1,
