@@ -15,7 +15,8 @@ None.
 5. Totals by fund, by employee, by period and by type agree to the cent.
 6. No other employee sees my statement, or can tell anything about my pay, payments or returns from a
    reply. Only a clerk or an admin changes the records.
-7. No pay drops out of a report for want of a rule, and no pay run or receipt is entered twice.
+7. No pay drops out of a report for want of a rule, however long the history, and no pay run or
+   receipt is entered twice.
 8. My money is never held for a pay day that's still to come while I'm already owed some of its type
    at that fund, unless the payment names that day.
 9. A void pay run or receipt stays as it was. Correcting it, moving its payslip, or entering or

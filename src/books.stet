@@ -14,7 +14,7 @@ import ./settlement { Payment }
 import ./types { Type }
 
 // What's the same for every payslip in a pay run.
-pub data Terms { place: Int, paid_on: Date, due_on: DueDates, rules: Rules }
+pub data Terms { place: Int, paid_on: Date, due_on: DueDates, rules: Frozen<Rules> }
 
 // The terms of each pay run that isn't void, by its id.
 pub type Books { terms: Map<Int, Terms> }

@@ -60,7 +60,7 @@ fn RuleSet.dated(self) -> Dated {
     after_tax_deadline: @after_tax_deadline?.value,
   }
 
-  Dated { starts_on: @starts_on, rules }
+  Dated { starts_on: @starts_on, rules: Frozen.of(rules) }
 }
 
 pub fn read_rules(edit tx: Tx, rows: sql.Rows<RuleSets>) -> List<Dated> {

@@ -29,8 +29,9 @@ pub fn Rules.deadline_for(self, type: Type) -> Deadline {
   }
 }
 
-// Rules apply from their first day until the next ones start.
-pub data Dated { starts_on: Date, rules: Rules }
+// Rules apply from their first day until the next ones start. They can list thousands of kinds of
+// pay, so the pay runs that they apply to share one copy.
+pub data Dated { starts_on: Date, rules: Frozen<Rules> }
 pub Dated is Json
 
 pub fn in_force(all: [Dated], day: Date) -> Dated? {

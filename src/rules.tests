@@ -19,7 +19,11 @@ test "only eligible kinds of pay are added up" {
 }
 
 fn start_for(day: Str) -> Text? {
-  all = ["2026-07-01", "2025-07-01"].map(text => Dated { starts_on: on(text), rules: usual })
+  all = ["2026-07-01", "2025-07-01"].map(text => Dated {
+    starts_on: on(text),
+    rules: Frozen.of(usual),
+  })
+
   in_force(all, on(day)).map(found => "{found.starts_on}")
 }
 
