@@ -1,16 +1,22 @@
 #!/usr/bin/env python3
 """Checks that the service still works with 50,000 one-person pay runs, whatever the number of kinds
-of pay, sets of rules and workers. Set RUNS to time a longer history."""
+of pay, sets of rules, workers and lines. Set RUNS to time a longer history."""
 import os
 
 from employer import timed
-from off_cycle import AS_OF, QUARTERS, enter_history, erase_history
+from off_cycle import AS_OF, QUARTERS, allowances, enter_history, erase_history, rules
 from service import call, running
 
 RUNS = int(os.environ.get("RUNS", 50_000))
 
-# Kinds of pay, the days that rules start, and workers. 2,000 kinds fill the largest body for rules.
-SHAPES = [(300, QUARTERS, 200), (30, QUARTERS, 1), (2000, QUARTERS[:1], 1000), (2000, QUARTERS, 10)]
+# Kinds of pay, the days that rules start, workers, and lines on a payslip. 2,000 kinds fill the
+# largest body that rules can have.
+SHAPES = [
+    (300, QUARTERS, 200, 1),
+    (30, QUARTERS, 1, 1),
+    (2000, QUARTERS[:1], 1000, 1),
+    (2000, QUARTERS, 10, 10),
+]
 
 
 def check_reads(employees):
@@ -30,8 +36,9 @@ def check_reads(employees):
 
 
 with running():
-    for kinds, starts, workers in SHAPES:
-        print(f"{kinds} kinds, {len(starts)} sets of rules, {workers} workers")
+    for kinds, starts, workers, lines in SHAPES:
+        print(f"{kinds} kinds, {len(starts)} sets of rules, {workers} workers, {lines} lines")
         erase_history()
-        check_reads(enter_history(RUNS, kinds, workers, starts))
+        check_reads(enter_history(RUNS, kinds, workers, starts, lines))
         assert len(timed("GET", "/rules")["items"]) == len(starts)
+        timed("PUT", "/rules/2027-01-01", rules(allowances(kinds) + ["bonus"]))

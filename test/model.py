@@ -9,7 +9,7 @@ from datetime import date, timedelta
 from decimal import Decimal
 from urllib.parse import urlencode
 
-from service import TOKEN, call, running
+from service import TOKEN, call, expect_refusal, running
 
 COLUMNS = ["owed", "paid_on_time", "paid_late", "short", "not_yet_due"]
 KINDS = ["ordinary", "bonus", "overtime"]
@@ -198,16 +198,6 @@ def move_a_payslip():
     call("PUT", f"/pay-runs/{slip['run']}/payslips/{slip['employee']}/fund", {"fund_id": slip["fund"]})
 
 
-def expect_refusal(code, method, path, body):
-    try:
-        call(method, path, body)
-    except AssertionError as refusal:
-        assert f'"code":"{code}"' in str(refusal), refusal
-        seen[code] += 1
-    else:
-        raise AssertionError(f"{method} {path} wasn't refused with {code}")
-
-
 def change_a_return(reason):
     receipt, lines = rng.choice(not_void(receipts))
     line = rng.choice(lines[:6])  # so that a line is often changed again
@@ -221,6 +211,7 @@ def change_a_return(reason):
         is_repeat = (cents, returned["returned_on"]) == (line["returned"], line["returned_on"])
         if line["returned"] and cents < line["paid"] and not is_repeat:
             expect_refusal("already_returned", "PUT", path, body)
+            seen["already_returned"] += 1
         else:
             line.update(returned, returned=cents)
             call("PUT", path, body)
@@ -247,6 +238,7 @@ def void_some(path, records, **options):
         void = "POST", f"{path}/{record['id']}/void", {"reason": "again", **options}
         if "void_reason" in record and parts[0]["place"] in counted:
             expect_refusal("corrected", *void)
+            seen["corrected"] += 1
         elif "void_reason" in record:
             call(*void)
     return [part for _, parts in not_void(records) for part in parts]

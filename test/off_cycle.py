@@ -31,20 +31,22 @@ def erase_history():
         truncate fund, pay_run restart identity cascade; delete from rule_set""")
 
 
-def enter_history(runs, kinds, workers, starts=QUARTERS):
-    """Spreads pay runs of one $1,000 line over 2020 to 2026, and returns the employees' ids. They go
-    straight into the tables, since sending them one at a time would take minutes."""
+def enter_history(runs, kinds, workers, starts=QUARTERS, lines=1):
+    """Spreads pay runs of $1,000 over 2020 to 2026, and returns the employees' ids. They go straight
+    into the tables, since sending them one at a time would take minutes."""
     call("POST", "/funds", {"name": "Wattle"})
     for starts_on in starts:
         call("PUT", f"/rules/{starts_on}", rules(allowances(kinds)))
     employees = [new_employee(number) for number in range(workers)]
     run_sql(f"""
         insert into pay_run (reference, paid_on, kinds)
-        select n, date '2020-01-01' + n * 2557 / {runs},
-          array['Eligible allowance code ' || to_char(n % {kinds} + 1, 'FM9000')]
+        select n, date '2020-01-01' + n * 2557 / {runs}, array(
+          select 'Eligible allowance code ' || to_char((n + line) % {kinds} + 1, 'FM9000')
+          from generate_series(1, {lines}) line)
         from generate_series(0, {runs - 1}) n;
         insert into payslip (pay_run_id, employee_id, fund_id, earnings)
-        select id, {employees[0]} + id % {workers}, 1,
-          jsonb_build_array(jsonb_build_object('kind', kinds[1], 'amount', 1000))
+        select id, {employees[0]} + id % {workers}, 1, (
+          select jsonb_agg(jsonb_build_object('kind', kind, 'amount', 1000 / {lines}))
+          from unnest(kinds) kind)
         from pay_run""")
     return employees

@@ -24,6 +24,15 @@ def call(method, path, body=None, token=TOKEN):
         raise AssertionError(f"{method} {path}: {refusal.code} {refusal.read()}") from None
 
 
+def expect_refusal(code, method, path, body=None):
+    try:
+        call(method, path, body)
+    except AssertionError as refusal:
+        assert f'"code":"{code}"' in str(refusal), refusal
+    else:
+        raise AssertionError(f"{method} {path} wasn't refused with {code}")
+
+
 @contextlib.contextmanager
 def running():
     server = subprocess.Popen([os.environ["PROGRAM"]], env={**os.environ, "ADMIN_TOKEN": TOKEN})
