@@ -5,7 +5,7 @@ import os
 
 from employer import timed
 from off_cycle import AS_OF, QUARTERS, allowances, enter_history, erase_history, rules
-from service import call, running
+from service import call, expect_refusal, running
 
 RUNS = int(os.environ.get("RUNS", 50_000))
 
@@ -35,10 +35,45 @@ def check_reads(employees):
     assert len(timed("GET", "/pay-runs?limit=1000")["items"]) == 1000
 
 
+def check_changes_to_rules(kinds):
+    """Rules are only refused if they'd leave out some pay, however far back that is."""
+    timed("PUT", "/rules/2027-01-01", rules(kinds + ["bonus"]))
+    timed("PUT", "/rules/2026-08-01", rules(kinds + ["bonus"]))
+    timed("PUT", "/rules/2026-08-01", rules(kinds))
+    timed("DELETE", "/rules/2026-08-01")
+    expect_refusal("rules_needed", "PUT", "/rules/2026-12-31", rules(["bonus"]))
+    expect_refusal("rules_needed", "DELETE", f"/rules/{QUARTERS[0]}")
+    for method in ["PUT", "DELETE"]:
+        call(method, "/holidays/2020-01-27")
+
+
+def check_changes_to_records(who):
+    """It enters a pay run and a receipt, changes them in every way, and voids them."""
+    payslip = {"employee_id": who, "earnings": [{"kind": "bonus", "amount": 1000}]}
+    run = {"reference": "bonus", "paid_on": "2027-01-04", "payslips": [payslip]}
+    lines = [{"employee_id": who, "amount": 120}]
+    receipt = {"fund_id": 1, "reference": "W-1", "received_on": "2020-01-02", "lines": lines}
+    reason = {"reason": "a test"}
+    paths = []
+    for path, body in [("/pay-runs", run), ("/receipts", receipt)]:
+        first = f"{path}/{call('POST', path, body)['id']}"
+        paths.append(f"{path}/{call('POST', f'{first}/correction', {**body, **reason})['id']}")
+        expect_refusal("corrected", "POST", f"{first}/void", reason)
+
+    call("PUT", f"{paths[0]}/payslips/{who}/fund", {"fund_id": 1})
+    for path in ["lines/1/return", "return"]:
+        call("PUT", f"{paths[1]}/{path}", {"returned_on": "2020-01-03", **reason})
+    call("DELETE", f"{paths[1]}/lines/1/return")
+    for path in paths:
+        call("POST", f"{path}/void", reason)
+
+
 with running():
     for kinds, starts, workers, lines in SHAPES:
         print(f"{kinds} kinds, {len(starts)} sets of rules, {workers} workers, {lines} lines")
         erase_history()
-        check_reads(enter_history(RUNS, kinds, workers, starts, lines))
-        assert len(timed("GET", "/rules")["items"]) == len(starts)
-        timed("PUT", "/rules/2027-01-01", rules(allowances(kinds) + ["bonus"]))
+        employees = enter_history(RUNS, kinds, workers, starts, lines)
+        check_changes_to_rules(allowances(kinds))
+        check_changes_to_records(employees[0])
+        check_reads(employees)
+        assert len(timed("GET", "/rules")["items"]) == len(starts) + 1
