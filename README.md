@@ -139,6 +139,9 @@ Amounts are JSON numbers of dollars, with up to two places. A write may have an 
   report and 10 ms for a statement, and the server stayed near 200 MB. With all three types on every
   payslip, a report took 8 s. Correcting the largest
   receipt (360,000 lines) took 8 s, and can take 2 GiB if every line has a return with a long reason.
+- **Many pay runs.** With 50,000 one-person pay runs for 200 workers, 300 kinds of pay and 28 sets of
+  rules, a report took 0.2 s and a statement 50 ms. Changing the earliest rules took 0.5 s, and later ones
+  less. With 400,000 pay runs, those took 1.4 s, 0.4 s and 4 s.
 
 ## What's proved, and what's tested
 ### Proved
@@ -217,6 +220,8 @@ Besides the jobs that are named above:
   `days_overdue` and `next`.
 - Which funds `by_fund` lists and in what order, leaving out `received` and `to_pay` with `from` or `to`,
   and that sending a worker's `to_pay` of each type settles their rows with nothing over.
+- That what came back never goes down, through any run of returns and corrections that are saved, unless
+  a return is undone.
 - That each report and list refuses a query name that it doesn't take.
 - Who may see and change what, on every route.
 - That an employee gets the same bytes from every route, refusals included, with and without another
@@ -226,7 +231,8 @@ Besides the jobs that are named above:
 
 test/model.py enters and corrects two years of payroll on the built server, and compares every field of
 its pay runs, receipts and reports with a separate slow model. test/largest.py sends the largest
-requests, and test/long_history.py years of payroll.
+requests, and test/long_history.py years of payroll. test/many_pay_runs.py and test/history_shapes.py
+try the reports and the changes on up to 50,000 pay runs, which they load with `psql`.
 
 ## The code
 In src/, types, calendar, rules, obligation, settlement, ledger, figures, totals, balances and ranking

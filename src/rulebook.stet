@@ -82,33 +82,26 @@ fn set_rules(clerk: Clerk, edit tx: Tx, starts_on: Day, new: Rules) {
   rows = access.rule_sets_to_edit(clerk)
   tx.execute("delete from {rows} where starts_on = {starts_on}")
   tx.insert(rows, RuleSet.of(starts_on, new))
-  check_pay_is_covered(edit tx, clerk)
+  check_pay_is_covered(edit tx, clerk, from: starts_on)
 }
 
 fn remove_rules(clerk: Clerk, edit tx: Tx, starts_on: Day) {
   tx.must_change("delete from {access.rule_sets_to_edit(clerk)} where starts_on = {starts_on}")
-  check_pay_is_covered(edit tx, clerk)
+  check_pay_is_covered(edit tx, clerk, from: starts_on)
 }
 
-data KindsPaid is Row { id: Int, paid_on: Date, kinds: List<Text> }
-
-// Fails, and so undoes the change, if a pay run now has no rules or has pay that they don't list.
-fn check_pay_is_covered(edit tx: Tx, clerk: Clerk) {
-  all = read_rules(edit tx, access.rule_sets_to_edit(clerk).read_only())
-  pay_runs = tx.all<KindsPaid>("""
-    select id, paid_on, kinds from {access.pay_runs_to_edit(clerk)}
-    where void_reason is null order by id
+// Fails, and so undoes a change to the rules of that day, if a pay run now has no rules or has pay
+// that they don't list. The database does the search, since there may be any number of pay runs.
+fn check_pay_is_covered(edit tx: Tx, clerk: Clerk, from: Day) {
+  uncovered = tx.one<Int>("""
+    select id from {access.pay_runs_to_edit(clerk)}
+    where void_reason is null and paid_on >= {from} and (kinds <@ (
+      select eligible_kinds || excluded_kinds from {access.rule_sets_to_edit(clerk)}
+      where starts_on <= pay_run.paid_on order by starts_on desc limit 1)) is not true
+    order by id limit 1
     """)
-  for pay_run in pay_runs {
-    is_covered = rules.in_force(all, pay_run.paid_on) is some(dated)
-      and pay_run.kinds.all(kind => dated.rules.knows(kind))
-    if not is_covered {
-      fail error.conflict(
-        "Pay run {pay_run.id} has pay that no rule would cover.",
-        code: "rules_needed",
-      )
-    }
-  }
+    else return
+  fail error.conflict("Pay run {uncovered} has pay that no rule would cover.", code: "rules_needed")
 }
 
 pub fn read_holidays(edit tx: Tx, rows: sql.Rows<HolidayRows>) -> List<Date> {
