@@ -229,11 +229,12 @@ spec fn fits(matched: Line?, line: Line, received_on: Date) -> Bool {
     or (line.amount == was.amount and not (was.returned_on is some(day) and received_on > day))
 }
 
-// The line is as it was sent, apart from that return.
+// The line is as it was sent, apart from that return, which comes with its old line's amount.
 spec fn has_return_of(matched: Line?, sent: Line, line: Line) -> Bool {
   if matched is some(was) and was.returned > 0 {
     line == Line {
       ..sent,
+      amount: was.amount,
       returned: was.returned,
       returned_on: was.returned_on,
       return_reason: was.return_reason,
