@@ -237,5 +237,5 @@ try the reports and the changes on up to 50,000 pay runs, which they load with `
 ## The code
 In src/, types, calendar, rules, obligation, settlement, ledger, figures, totals, balances and ranking
 are the arithmetic, and use no database. books reads the records for it. returns checks a line's
-return, and matches a corrected receipt's lines. access says who may reach which rows, and database has the tables. Most other files
-are one group of routes each.
+return, and matches a corrected receipt's lines. access says who may reach which rows, and database has
+the tables. Most other files are one group of routes each.

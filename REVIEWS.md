@@ -1,4 +1,6 @@
 # Reviews
+The bugs below have since been fixed, and the owner has decided the questions. README.md and NOTES.md
+say what holds today.
 
 ## 7 January 2027, of eafe8b6
 A second review of the same code, which looked where the one below didn't. It found two new bugs, both
