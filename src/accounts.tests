@@ -1,6 +1,6 @@
 import keys
 import server/scenarios
-import ./scene { admin, new_account, new_employee, new_fund, with_server }
+import ./testing/scene { admin, new_account, new_employee, new_fund, with_server }
 
 with scenarios, Keys, keys.KeyChecks = scene.test_keys()
 

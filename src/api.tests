@@ -1,7 +1,7 @@
 import keys
 import server/scenarios
 import ./corrections { with_july }
-import ./scene { admin }
+import ./testing/scene { admin }
 
 with scenarios, Keys, keys.KeyChecks = scene.test_keys()
 

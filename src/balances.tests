@@ -3,7 +3,7 @@ import keys
 import server/scenarios
 import ./figures { Figures }
 import ./ledger { Overpayment }
-import ./scene { admin, new_employee, new_fund }
+import ./testing/scene { admin, new_employee, new_fund }
 import ./types { Sent, pay_run, payslip, receipt }
 
 with scenarios, Keys, keys.KeyChecks = scene.test_keys()

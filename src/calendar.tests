@@ -1,4 +1,4 @@
-import ./samples { on }
+import ./testing/samples { on }
 
 fn period_around(span: Span, day: Str) -> Text {
   period = span.period_of(on(day))

@@ -6,7 +6,7 @@ import server/scenarios { Reply, kill, start }
 import ./figures { Figures }
 import ./ledger { Overpayment }
 import ./money { Aud }
-import ./scene { admin, new_employee, new_fund, pay_run, receipt }
+import ./testing/scene { admin, new_employee, new_fund, pay_run, receipt }
 
 with scenarios, Keys, keys.KeyChecks = scene.test_keys()
 

@@ -3,7 +3,7 @@ import sql
 import server/scenarios
 import server/test_db
 import ./main
-import ./scene { admin, pay_run, receipt, with_two_workers }
+import ./testing/scene { admin, pay_run, receipt, with_two_workers }
 
 with scenarios, Keys, keys.KeyChecks = scene.test_keys()
 

@@ -1,6 +1,6 @@
 import keys
 import server/scenarios { anonymous }
-import ./scene { new_fund, admin, with_server }
+import ./testing/scene { new_fund, admin, with_server }
 
 with scenarios, Keys, keys.KeyChecks = scene.test_keys()
 

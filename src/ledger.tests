@@ -2,7 +2,7 @@ import ./balances { Balance, Balances }
 import ./calendar { Days }
 import ./money { Amount }
 import ./obligation { Cap }
-import ./samples { on }
+import ./testing/samples { on }
 
 const ann = 1
 

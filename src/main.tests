@@ -3,7 +3,9 @@ import tasks
 import server/access_test { Customer }
 import server/scenarios { Reply, anonymous, kill, start }
 import server/two_worlds
-import ./scene { admin, new_account, new_employee, new_fund, pay_run, receipt, with_two_workers }
+import ./testing/scene {
+  admin, new_account, new_employee, new_fund, pay_run, receipt, with_two_workers,
+}
 import ./types
 
 with scenarios, Keys, keys.KeyChecks = scene.test_keys()

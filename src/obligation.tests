@@ -1,4 +1,4 @@
-import ./samples { on }
+import ./testing/samples { on }
 
 fn pay(day: Str, eligible: Money, cap: Cap?, rate: Percent = 12) -> Pay {
   Pay { paid_on: on(day), eligible, rate, cap }

@@ -1,7 +1,7 @@
 import keys
 import tasks
 import server/scenarios
-import ./scene { admin, pay_run, usual_rules, with_two_workers }
+import ./testing/scene { admin, pay_run, usual_rules, with_two_workers }
 
 with scenarios, Keys, keys.KeyChecks = scene.test_keys()
 

@@ -1,5 +1,5 @@
 import ./figures { Figures }
-import ./samples { on }
+import ./testing/samples { on }
 
 type Few = Int where 1 <= it <= 4
 

@@ -1,7 +1,7 @@
 import keys
 import tasks
 import server/scenarios { wait }
-import ./scene { admin, receipt, with_two_workers }
+import ./testing/scene { admin, receipt, with_two_workers }
 
 with scenarios, Keys, keys.KeyChecks = scene.test_keys()
 

@@ -1,7 +1,7 @@
 import keys
 import server/scenarios
 import ./money { Aud }
-import ./scene { admin, new_account, new_employee, pay_run, receipt, with_two_workers }
+import ./testing/scene { admin, new_account, new_employee, pay_run, receipt, with_two_workers }
 
 with scenarios, Keys, keys.KeyChecks = scene.test_keys()
 

@@ -4,7 +4,7 @@ import keys
 import tasks
 import server/scenarios { Reply }
 import ./money { Aud }
-import ./scene { admin, new_employee, new_fund }
+import ./testing/scene { admin, new_employee, new_fund }
 import ./types { Sent, pay_run, payslip, receipt }
 
 with scenarios, Keys, keys.KeyChecks = scene.test_keys()

@@ -1,6 +1,6 @@
 import keys
 import server/scenarios
-import ./scene { admin, usual_rules, with_server }
+import ./testing/scene { admin, usual_rules, with_server }
 
 with scenarios, Keys, keys.KeyChecks = scene.test_keys()
 

@@ -1,4 +1,4 @@
-import ./samples { on }
+import ./testing/samples { on }
 
 const usual = Rules {
   rate_percent: 12,

@@ -1,4 +1,4 @@
-import ./samples { on }
+import ./testing/samples { on }
 
 // $100 is owed for each of two pay days, and is due a week later.
 fn settled(payments: [Payment]) -> Text {

@@ -1,6 +1,6 @@
 import keys
 import server/scenarios
-import ./scene { admin, new_account, pay_run, receipt, usual_rules, with_two_workers }
+import ./testing/scene { admin, new_account, pay_run, receipt, usual_rules, with_two_workers }
 
 with scenarios, Keys, keys.KeyChecks = scene.test_keys()
 

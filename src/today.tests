@@ -1,6 +1,6 @@
 import keys
 import server/scenarios { wait }
-import ./scene { admin, with_server }
+import ./testing/scene { admin, with_server }
 
 with scenarios, Keys, keys.KeyChecks = scene.test_keys()
 

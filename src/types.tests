@@ -4,7 +4,7 @@ import keys
 import tasks
 import server/scenarios { Reply }
 import ./ledger { Line, Overpayment }
-import ./scene { admin, new_account, new_employee, new_fund }
+import ./testing/scene { admin, new_account, new_employee, new_fund }
 
 with scenarios, Keys, keys.KeyChecks = scene.test_keys()
 

@@ -3,7 +3,7 @@ import keys
 import tasks
 import server/scenarios { Reply }
 import ./returns { balance, july_pay, with_800_owed }
-import ./scene { admin }
+import ./testing/scene { admin }
 import ./types { receipt }
 
 with scenarios, Keys, keys.KeyChecks = scene.test_keys()
