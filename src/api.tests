@@ -1,6 +1,7 @@
 import keys
 import server/scenarios
 import ./corrections { with_july }
+import ./testing/requests { new_account }
 import ./testing/scene { admin }
 
 with scenarios, Keys, keys.KeyChecks = scene.test_keys()
@@ -56,7 +57,7 @@ type Word = Text where 1 <= it.size <= 30
 test "every report and list takes its own query names, and refuses any other" (drawn: Word) {
   set_time_limit(5m)
   with_july(() => {
-    ann = scene.new_account("ann", :employee, 1)
+    ann = new_account("ann", :employee, 1)
     for (path, names) in names_taken {
       caller = if path == "/statement" { ann } else { admin() }
       for (name, value) in good_values + [(drawn[..], "")] {

@@ -1,10 +1,11 @@
 import json { Json }
 import keys
-import server/scenarios
+import server/scenarios { Reply }
 import ./figures { Figures }
 import ./ledger { Overpayment }
-import ./testing/scene { admin, new_employee, new_fund }
-import ./types { Sent, pay_run, payslip, receipt }
+import ./money { Aud }
+import ./testing/requests { line, new_employee, new_fund, pay_run, payslip, receipt }
+import ./testing/scene { admin }
 
 with scenarios, Keys, keys.KeyChecks = scene.test_keys()
 
@@ -30,8 +31,11 @@ fn with_july(run_scene: fn()) {
   })
 }
 
-// A receipt of fund A's, on 10 July.
-const w_1: List<Sent> = [(ann, :employer, 360), (ann, :sacrifice, 200), (bob, :employer, 140)]
+// Fund A has all of Ann's money on 10 July, and some of Bob's.
+fn pay_fund_a(for_bob: Aud = 140, corrects: Int? = none) -> Reply {
+  lines = [line(ann, 360), line(ann, 200, :sacrifice), line(bob, for_bob)]
+  receipt("W-1", "2026-07-10", lines, corrects: corrects)
+}
 
 data Entry is Json { name: Text, figures: Figures, received: Money, to_pay: Money }
 
@@ -65,7 +69,7 @@ test "all that's owed is to pay from its pay day, whether or not it's due" {
 
 test "a receipt counts from the day that it arrived" {
   with_july(() => {
-    _ = receipt(w_1)
+    _ = pay_fund_a()
     expect amounts() == ["A 700.00 100.00", "B 0.00 120.00", "all 700.00 220.00"]
     expect amounts(as_of: "2026-07-09") == ["A 0.00 800.00", "B 0.00 120.00", "all 0.00 920.00"]
   })
@@ -73,7 +77,7 @@ test "a receipt counts from the day that it arrived" {
 
 test "a type, a worker or a fund narrows both amounts" {
   with_july(() => {
-    _ = receipt(w_1)
+    _ = pay_fund_a()
     expect amounts("type=sacrifice") == ["A 200.00 0.00", "all 200.00 0.00"]
     expect amounts("employee_id={bob}") == ["A 140.00 100.00", "all 140.00 100.00"]
     expect amounts("fund_id=2") == ["B 0.00 120.00", "all 0.00 120.00"]
@@ -82,13 +86,13 @@ test "a type, a worker or a fund narrows both amounts" {
 
 test "money that came back, or is on a void receipt, was never received" {
   with_july(() => {
-    _ = receipt(w_1)
+    _ = pay_fund_a()
     part = `{"returned_on":"2026-07-13","reason":"too much","amount":60}`
     expect admin().put("/receipts/1/lines/1/return", part).status() == 204
     expect amounts()[0] == "A 640.00 160.00"
     expect amounts(as_of: "2026-07-11")[0] == "A 640.00 160.00"
 
-    id = receipt([w_1[0], w_1[1], (bob, :employer, 240)], corrects: 1).int_at("id")
+    id = pay_fund_a(for_bob: 240, corrects: 1).int_at("id")
     expect amounts()[0] == "A 740.00 60.00"
 
     _ = admin().post("/receipts/{id}/void", `{"reason":"never sent","drop_returns":true}`)
@@ -98,7 +102,7 @@ test "money that came back, or is on a void receipt, was never received" {
 
 test "a fund that has had more than enough has nothing to pay" {
   with_july(() => {
-    _ = scene.receipt("G-1", "2026-07-20", [(cy, "150")], fund_id: 2)
+    _ = receipt("G-1", "2026-07-20", [line(cy, 150)], fund_id: 2)
     expect amounts("fund_id=2") == ["B 150.00 0.00", "all 150.00 0.00"]
 
     shown = report("fund_id=2")
@@ -111,7 +115,7 @@ test "a fund that has had more than enough has nothing to pay" {
 test "a fund with no row is listed while it holds some money" {
   with_july(() => {
     expect admin().put("/pay-runs/1/payslips/{cy}/fund", `{"fund_id":3}`).status() == 204
-    _ = scene.receipt("C-1", "2026-07-06", [(cy, "120")], fund_id: 3)
+    _ = receipt("C-1", "2026-07-06", [line(cy, 120)], fund_id: 3)
     expect amounts(as_of: "2026-07-07") == ["C 120.00 0.00", "all 120.00 0.00"]
     expect report(as_of: "2026-07-07").by_fund[0].figures == Figures {}
     expect amounts() == ["A 0.00 800.00", "C 120.00 0.00", "all 120.00 800.00"]
@@ -125,8 +129,8 @@ test "a fund with no row is listed while it holds some money" {
 
 test "a range of pay days has neither amount, and no entry for a fund with no row" {
   with_july(() => {
-    _ = receipt(w_1)
-    _ = scene.receipt("C-1", "2026-07-10", [(cy, "5")], fund_id: 3)
+    _ = pay_fund_a()
+    _ = receipt("C-1", "2026-07-10", [line(cy, 5)], fund_id: 3)
     for range in ["from=2026-07-01", "to=2026-07-31"] {
       reply = admin().get("/totals?as_of=2026-08-01&{range}")
       expect not reply.contains("received") and not reply.contains("to_pay")
@@ -141,20 +145,20 @@ test "a range of pay days has neither amount, and no entry for a fund with no ro
 
 test "too much for one worker, or of one type, leaves the rest to pay" {
   with_july(() => {
-    _ = receipt([(ann, :employer, 900)])
+    _ = receipt("W-1", "2026-07-10", [line(ann, 900)])
     expect amounts() == ["A 900.00 440.00", "B 0.00 120.00", "all 900.00 560.00"]
     expect amounts("employee_id={ann}") == ["A 900.00 200.00", "all 900.00 200.00"]
     expect amounts("type=employer&fund_id=1") == ["A 900.00 240.00", "all 900.00 240.00"]
     expect amounts("type=sacrifice") == ["A 0.00 200.00", "all 0.00 200.00"]
 
-    _ = receipt([(ann, :sacrifice, 200), (bob, :employer, 240)], "W-2")
+    _ = receipt("W-2", "2026-07-10", [line(ann, 200, :sacrifice), line(bob, 240)])
     expect amounts()[0] == "A 1340.00 0.00"
   })
 }
 
 test "money at the wrong fund is received there, and leaves the right fund to pay" {
   with_july(() => {
-    _ = receipt([(cy, :employer, 120)])
+    _ = receipt("W-1", "2026-07-10", [line(cy, 120)])
     expect amounts("employee_id={cy}") == ["A 120.00 0.00", "B 0.00 120.00", "all 120.00 120.00"]
   })
 }
@@ -163,7 +167,7 @@ test "money that's held for a later pay day leaves an older one to pay" {
   with_july(() => {
     _ = pay_run("August", "2026-08-05", [payslip(cy, 1000)])
     august = ("2026-08-05", "2026-08-05")
-    _ = scene.receipt("G-1", "2026-07-30", [(cy, "120")], fund_id: 2, for_pay_days: august)
+    _ = receipt("G-1", "2026-07-30", [line(cy, 120, for_pay_days: august)], fund_id: 2)
     expect amounts("fund_id=2") == ["B 120.00 120.00", "all 120.00 120.00"]
   })
 }

@@ -6,7 +6,8 @@ import server/scenarios { Reply, kill, start }
 import ./figures { Figures }
 import ./ledger { Overpayment }
 import ./money { Aud }
-import ./testing/scene { admin, new_employee, new_fund, pay_run, receipt }
+import ./testing/requests { line, new_account, new_employee, new_fund, pay_run, payslip, receipt }
+import ./testing/scene { admin }
 
 with scenarios, Keys, keys.KeyChecks = scene.test_keys()
 
@@ -28,8 +29,8 @@ pub fn with_july(run_scene: fn()) {
     expect (new_fund("A"), new_fund("B")) == (1, 2)
     expect admin().put("/rules/2026-07-01", monthly_cap).status() == 204
     expect (new_employee("Ann", 1), new_employee("Bob", 1)) == (ann, bob)
-    expect pay_run("July", "2026-07-08", [(ann, "3000"), (bob, "2000")]).int_at("id") == 1
-    expect receipt("W-1", "2026-07-10", [(ann, "360"), (bob, "204")]).int_at("id") == 1
+    expect pay_run("July", "2026-07-08", [payslip(ann, 3000), payslip(bob, 2000)]).int_at("id") == 1
+    expect receipt("W-1", "2026-07-10", [line(ann, 360), line(bob, 204)]).int_at("id") == 1
     expect admin().put("/receipts/1/lines/1/return", in_full).status() == 204
     run_scene()
   })
@@ -54,7 +55,7 @@ fn totals_for(worker: Int) -> Totals {
 test "voiding a receipt and entering it again doesn't make a returned payment count as paid" {
   with_july(() => {
     _ = admin().post("/receipts/1/void", `{"reason":"a typo"}`)
-    _ = receipt("W-1", "2026-07-10", [(ann, "360"), (bob, "240")])
+    _ = receipt("W-1", "2026-07-10", [line(ann, 360), line(bob, 240)])
     expect shortfalls().has("Ann 360.00 at A")
   })
 }
@@ -97,7 +98,7 @@ test "a return that races with voiding its receipt either stops the void or is r
 test "a corrected receipt keeps its returns, and the old one stays on record" {
   with_july(() => {
     old_lines = admin().get("/receipts/1").json_at("lines")
-    corrected = receipt("W-1", "2026-07-10", [(bob, "240"), (ann, "360")], corrects: 1)
+    corrected = receipt("W-1", "2026-07-10", [line(bob, 240), line(ann, 360)], corrects: 1)
     expect corrected.status() == 201 and corrected.int_at("id") == 2
     expect totals_for(bob).total == Figures { owed: 240, paid_on_time: 240 }
     expect shortfalls() == ["Ann 360.00 at A"]
@@ -110,16 +111,17 @@ test "a corrected receipt keeps its returns, and the old one stays on record" {
 
     void = admin().get("/receipts/1")
     expect void.text_at("receipt.void_reason") == "a typo" and void.json_at("lines") == old_lines
-    again = receipt("W-3", "2026-07-10", [(ann, "360")], corrects: 1)
+    again = receipt("W-3", "2026-07-10", [line(ann, 360)], corrects: 1)
     expect again.status() == 409 and again.text_at("code") == "void"
   })
 }
 
 test "a line that was returned in full stays so, and can't be raised" {
   with_july(() => {
-    refusal = receipt("W-2", "2026-07-10", [(ann, "360.01"), (bob, "204")], corrects: 1)
+    refusal = receipt("W-2", "2026-07-10", [line(ann, 360.01), line(bob, 204)], corrects: 1)
     expect refusal.status() == 422 and refusal.text_at("code") == "return_unmatched"
-    expect receipt("W-2", "2026-07-10", [(ann, "360"), (bob, "204")], corrects: 1).status() == 201
+    expect receipt("W-2", "2026-07-10", [line(ann, 360), line(bob, 204)], corrects: 1).status()
+      == 201
     expect totals_for(ann) == Totals { total: Figures { owed: 360, short: 360 }, overpayments: [] }
   })
 }
@@ -128,21 +130,23 @@ test "a partial return keeps its amount, and so does its line" {
   with_july(() => {
     _ = admin().delete("/receipts/1/lines/1/return")
     _ = admin().put("/receipts/1/lines/1/return", in_full.replace("}", `,"amount":100}`))
-    for amount in ["90", "359.99", "400"] {
-      refusal = receipt("W-2", "2026-07-10", [(ann, amount), (bob, "204")], corrects: 1)
+    amounts: List<Aud> = [90, 359.99, 400]
+    for amount in amounts {
+      refusal = receipt("W-2", "2026-07-10", [line(ann, amount), line(bob, 204)], corrects: 1)
       expect refusal.status() == 422 and refusal.text_at("code") == "return_unmatched"
     }
 
-    expect receipt("W-2", "2026-07-10", [(ann, "360"), (bob, "204")], corrects: 1).status() == 201
+    expect receipt("W-2", "2026-07-10", [line(ann, 360), line(bob, 204)], corrects: 1).status()
+      == 201
     expect totals_for(ann).total == Figures { owed: 360, paid_on_time: 260, short: 100 }
   })
 }
 
 test "a worker's lines are matched in order, and those with no return are free to change" {
   with_july(() => {
-    _ = receipt("W-2", "2026-07-10", [(ann, "10"), (bob, "20"), (ann, "30"), (ann, "40")])
+    _ = receipt("W-2", "2026-07-10", [line(ann, 10), line(bob, 20), line(ann, 30), line(ann, 40)])
     _ = admin().put("/receipts/2/lines/3/return", in_full)
-    lines: List<(Int, Str)> = [(bob, "1"), (bob, "2"), (ann, "40"), (ann, "30"), (ann, "30")]
+    lines = [line(bob, 1), line(bob, 2), line(ann, 40), line(ann, 30), line(ann, 30)]
     id = receipt("W-2", "2026-07-13", lines, fund_id: 2, corrects: 2).int_at("id")
     shown = admin().get("/receipts/{id}")
     expect List.filled_by(5, at => shown.json_at("lines.{at}.returned"))
@@ -152,16 +156,16 @@ test "a worker's lines are matched in order, and those with no return are free t
 
 test "a receipt's correction that's refused changes nothing" {
   with_july(() => {
-    _ = receipt("taken", "2026-07-10", [(bob, "1")], fund_id: 2)
+    _ = receipt("taken", "2026-07-10", [line(bob, 1)], fund_id: 2)
     listed = admin().get("/receipts").body
-    same: List<(Int, Str)> = [(ann, "360"), (bob, "204")]
+    same = [line(ann, 360), line(bob, 204)]
     refusals = [
-      receipt("W-1", "2026-07-10", [(bob, "204")], corrects: 1),
-      receipt("W-1", "2026-07-10", [(ann, "180"), (ann, "180"), (bob, "204")], corrects: 1),
+      receipt("W-1", "2026-07-10", [line(bob, 204)], corrects: 1),
+      receipt("W-1", "2026-07-10", [line(ann, 180), line(ann, 180), line(bob, 204)], corrects: 1),
       receipt("W-1", "2026-07-14", same, corrects: 1),
       receipt("W-1", "2027-03-02", same, corrects: 1),
       receipt("W-1", "2026-07-10", same, fund_id: 3, corrects: 1),
-      receipt("W-1", "2026-07-10", [(ann, "360"), (9, "204")], corrects: 1),
+      receipt("W-1", "2026-07-10", [line(ann, 360), line(9, 204)], corrects: 1),
       receipt("taken", "2026-07-10", same, fund_id: 2, corrects: 1),
     ]
     expect refusals.map(each => "{each.status()} {each.text_at("code")}") == [
@@ -180,7 +184,7 @@ test "a receipt's correction that's refused changes nothing" {
        "lines": [\{"employee_id": 1, "amount": 360}]}
       """
     path = "/receipts/1/correction"
-    expect scene.new_account("manager", :manager).post(path, body).status() == 403
+    expect new_account("manager", :manager).post(path, body).status() == 403
     expect admin().post(path, body.replace("360", "0")).text_at("field") == "lines[0].amount"
     expect admin().post(path, body.replace(`"reason": "a typo",`, "")).text_at("field") == "reason"
     expect admin().post(path, body.replace(`"reason"`, `"why": 1, "reason"`)).status() == 400
@@ -192,16 +196,17 @@ test "a receipt's correction that's refused changes nothing" {
 
 test "a receipt keeps its place among that day's, however often it's corrected" {
   with_july(() => {
-    for day in ["2026-07-09", "2026-07-10"] { _ = pay_run(day, day, [(ann, "1000")]) }
+    for day in ["2026-07-09", "2026-07-10"] { _ = pay_run(day, day, [payslip(ann, 1000)]) }
 
     // The first pays 9 July, so the second goes to 8 July. The other way round, 10 July is paid.
     both_days = ("2026-07-09", "2026-07-10")
     one_day = ("2026-07-09", "2026-07-09")
-    _ = receipt("first", "2026-07-11", [(ann, "120"), (bob, "1")], for_pay_days: both_days)
-    _ = receipt("second", "2026-07-11", [(ann, "120")], for_pay_days: one_day)
+    for_ann = line(ann, 120, for_pay_days: both_days)
+    _ = receipt("first", "2026-07-11", [for_ann, line(bob, 1, for_pay_days: both_days)])
+    _ = receipt("second", "2026-07-11", [line(ann, 120, for_pay_days: one_day)])
     for id in [2, 4] {
-      lines: List<(Int, Str)> = [(ann, "120"), (bob, "36")]
-      corrected = receipt("first", "2026-07-11", lines, for_pay_days: both_days, corrects: id)
+      lines = [for_ann, line(bob, 36, for_pay_days: both_days)]
+      corrected = receipt("first", "2026-07-11", lines, corrects: id)
       expect corrected.status() == 201
       expect shortfalls() == ["Ann 240.00 at A", "Ann 120.00 at A"]
     }
@@ -219,7 +224,7 @@ test "of two corrections of a receipt at once, one is made, and a report counts 
   with_july(() => {
     outcomes = simulate(only: [], () => tasks.map_index(3, who => {
       if who == 2 { return "{totals_for(bob).total.short}" }
-      reply = receipt("W-{who + 2}", "2026-07-10", [(ann, "360"), (bob, "210")], corrects: 1)
+      reply = receipt("W-{who + 2}", "2026-07-10", [line(ann, 360), line(bob, 210)], corrects: 1)
       if reply.status() == 201 { "201" } else { "{reply.status()} {reply.text_at("code")}" }
     }))
 
@@ -232,7 +237,7 @@ test "a return that races with a correction is either carried over or refused" {
   with_july(() => {
     replies = simulate(only: [], () => tasks.map_index(2, who => {
       if who == 0 { return admin().put("/receipts/1/lines/2/return", in_full) }
-      receipt("W-1", "2026-07-10", [(bob, "204"), (ann, "360")], corrects: 1)
+      receipt("W-1", "2026-07-10", [line(bob, 204), line(ann, 360)], corrects: 1)
     }))
 
     expect replies[1].status() == 201
@@ -249,7 +254,7 @@ test "of a return and a correction of its line's amount at once, just one is mad
   with_july(() => {
     replies = simulate(only: [], () => tasks.map_index(2, who => {
       if who == 0 { return admin().put("/receipts/1/lines/2/return", in_full) }
-      receipt("W-1", "2026-07-10", [(bob, "240"), (ann, "360")], corrects: 1)
+      receipt("W-1", "2026-07-10", [line(bob, 240), line(ann, 360)], corrects: 1)
     }))
 
     if replies[0].status() == 204 {
@@ -300,8 +305,7 @@ fn Redone.dollars_for(self, worker: Worker) -> Dollars {
 }
 
 fn Redone.send(self, reference: Str, corrects: Int? = none) -> Reply {
-  amounts = @lines().map(line => "{line.dollars}")
-  lines = List.filled_by(2, at => (Int(@lines()[at].worker), amounts[at][..]))
+  lines = @lines().map(held => line(held.worker, Aud(held.dollars)))
   receipt(reference, "2026-07-10", lines, fund_id: if @is_at_b { 2 } else { 1 }, corrects: corrects)
 }
 
@@ -375,7 +379,7 @@ test "a corrected pay run keeps its funds, and someone who's new to it takes the
   with_july(() => {
     change_fund(bob, 2)
     cy = new_employee("Cy", 2)
-    payslips: List<(Int, Str)> = [(ann, "3100"), (bob, "2000"), (cy, "1000")]
+    payslips = [payslip(ann, 3100), payslip(bob, 2000), payslip(cy, 1000)]
     expect pay_run("July", "2026-07-08", payslips, corrects: 1).status() == 201
     expect shortfalls() == ["Ann 372.00 at A", "Bob 36.00 at A", "Cy 120.00 at B"]
     expect [ann, bob, cy].all(worker => totals_for(worker).overpayments.is_empty())
@@ -406,8 +410,9 @@ test "a corrected payslip that names a fund goes to that fund" {
 
 test "a corrected pay run still reaches the cap before one that was entered after it" {
   with_july(() => {
-    _ = pay_run("bonus", "2026-07-08", [(ann, "4000")])
-    expect pay_run("July", "2026-07-08", [(ann, "3000"), (bob, "1700")], corrects: 1).status()
+    _ = pay_run("bonus", "2026-07-08", [payslip(ann, 4000)])
+    expect pay_run("July", "2026-07-08", [payslip(ann, 3000), payslip(bob, 1700)], corrects: 1)
+        .status()
       == 201
     expect shortfalls() == ["Ann 360.00 at A", "Ann 240.00 at A"]
     expect totals_for(bob).total == Figures { owed: 204, paid_on_time: 204 }
@@ -416,21 +421,22 @@ test "a corrected pay run still reaches the cap before one that was entered afte
 
 test "a pay run's correction that's refused changes nothing" {
   with_july(() => {
-    _ = pay_run("taken", "2026-07-08", [(bob, "0")])
+    _ = pay_run("taken", "2026-07-08", [payslip(bob, 0)])
     listed = admin().get("/pay-runs").body
     refusals = [
-      pay_run("July", "2026-06-30", [(ann, "1")], corrects: 1),
-      pay_run("July", "2026-07-08", [(ann, "1")], kind: "tips", corrects: 1),
-      pay_run("July", "2026-07-08", [(9, "1")], corrects: 1),
+      pay_run("July", "2026-06-30", [payslip(ann, 1)], corrects: 1),
+      pay_run("July", "2026-07-08", [payslip(ann, 1, kind: "tips")], corrects: 1),
+      pay_run("July", "2026-07-08", [payslip(9, 1)], corrects: 1),
       admin().post("/pay-runs/1/correction", with_bob_at_b.replace(`"fund_id": 2`, `"fund_id": 3`)),
-      pay_run("taken", "2026-07-08", [(ann, "1")], corrects: 1),
+      pay_run("taken", "2026-07-08", [payslip(ann, 1)], corrects: 1),
     ]
     expect refusals.map(each => each.text_at("code"))
       == ["no_rules", "unknown_kind", "unknown_employee", "unknown_fund", "reference_taken"]
 
-    expect pay_run("July", "2026-07-08", [(ann, "1"), (ann, "1")], corrects: 1).status() == 400
-    expect pay_run("July", "2026-07-08", [(ann, "1")], corrects: 9).status() == 404
-    manager = scene.new_account("manager", :manager)
+    expect pay_run("July", "2026-07-08", [payslip(ann, 1), payslip(ann, 1)], corrects: 1).status()
+      == 400
+    expect pay_run("July", "2026-07-08", [payslip(ann, 1)], corrects: 9).status() == 404
+    manager = new_account("manager", :manager)
     expect manager.post("/pay-runs/1/correction", with_bob_at_b).status() == 403
 
     expect admin().get("/pay-runs").body == listed
@@ -442,7 +448,7 @@ test "a move that races with a correction is either carried over or refused" {
   with_july(() => {
     seen = simulate(only: [], () => tasks.map_index(3, who => match who {
       0 => admin().put("/pay-runs/1/payslips/{bob}/fund", `{"fund_id":2}`)
-      1 => pay_run("August", "2026-07-08", [(ann, "3100"), (bob, "2000")], corrects: 1)
+      1 => pay_run("August", "2026-07-08", [payslip(ann, 3100), payslip(bob, 2000)], corrects: 1)
       else => admin().get("/totals")
     }))
 
@@ -468,12 +474,14 @@ fn july(day: Nth) -> Text { "2026-07-0{day}" }
 data DrawnRun { day: Nth, pay: Thousands, is_moved: Bool }
 data DrawnReceipt { day: Nth, pays_for: Thousands, names: (Nth, Nth), is_returned: Bool }
 
-fn DrawnReceipt.send(self, reference: Str, for_bob: Str, corrects: Int? = none) -> Int {
+fn DrawnReceipt.send(self, reference: Str, for_bob: Aud, corrects: Int? = none) -> Int {
   (from, to) = (july(min(@names.0, @names.1)), july(max(@names.0, @names.1)))
-  for_ann = "{@pays_for * 120}"
-  lines: List<(Int, Str)> = [(bob, for_bob), (ann, for_ann)]
-  receipt(reference, july(@day), lines, for_pay_days: (from[..], to[..]), corrects: corrects)
-    .int_at("id")
+  days = (from[..], to[..])
+  lines = [
+    line(bob, for_bob, for_pay_days: days),
+    line(ann, Aud(120) * @pays_for, for_pay_days: days),
+  ]
+  receipt(reference, july(@day), lines, corrects: corrects).int_at("id")
 }
 
 test "correcting Bob's payslips and lines changes nothing on Ann's statement" (
@@ -484,26 +492,27 @@ test "correcting Bob's payslips and lines changes nothing on Ann's statement" (
   set_time_limit(5m)
   with_july(() => {
     for at, run in runs {
-      id = pay_run("r{at}", july(run.day), [(ann, "{run.pay}000"), (bob, "1000")]).int_at("id")
+      id = pay_run("r{at}", july(run.day), [payslip(ann, Aud(1000) * run.pay), payslip(bob, 1000)])
+        .int_at("id")
       if run.is_moved {
         _ = admin().put("/pay-runs/{id}/payslips/{ann}/fund", `{"fund_id":2}`)
       }
     }
 
     for at, each in receipts {
-      id = each.send("r{at}", for_bob: "1")
+      id = each.send("r{at}", for_bob: 1)
       if each.is_returned { _ = admin().put("/receipts/{id}/lines/2/return", in_full) }
     }
 
     if has_changed_funds { change_fund(ann, 2) }
-    as_ann = scene.new_account("ann", :employee, ann)
+    as_ann = new_account("ann", :employee, ann)
     statement = as_ann.get("/statement").body
 
     // Each is corrected twice, and the later ones first, so that their ids end up in reverse.
     for at in reverse 0..3 {
       var run_id = at + 2, receipt_id = at + 2
-      for for_bob in ["2", "3"] {
-        payslips: List<(Int, Str)> = [(bob, for_bob), (ann, "{runs[at].pay}000")]
+      for for_bob in [Aud(2), 3] {
+        payslips = [payslip(bob, for_bob), payslip(ann, Aud(1000) * runs[at].pay)]
         run_id = pay_run("r{at}", july(runs[at].day), payslips, corrects: run_id).int_at("id")
         receipt_id = receipts[at].send("r{at}", for_bob, corrects: receipt_id)
       }
@@ -532,8 +541,8 @@ test "a correction is whole or not made at all after any failure, and is made on
 // Either leaves Bob paid in full.
 fn correct_for_bob(is_receipt: Bool) -> Reply {
   if is_receipt {
-    return receipt("W-2", "2026-07-10", [(ann, "360"), (bob, "240")], corrects: 1)
+    return receipt("W-2", "2026-07-10", [line(ann, 360), line(bob, 240)], corrects: 1)
   }
 
-  pay_run("July 2", "2026-07-08", [(ann, "3000"), (bob, "1700")], corrects: 1)
+  pay_run("July 2", "2026-07-08", [payslip(ann, 3000), payslip(bob, 1700)], corrects: 1)
 }

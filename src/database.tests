@@ -3,7 +3,8 @@ import sql
 import server/scenarios
 import server/test_db
 import ./main
-import ./testing/scene { admin, pay_run, receipt, with_two_workers }
+import ./testing/requests { line, pay_run, payslip, receipt }
+import ./testing/scene { admin, with_two_workers }
 
 with scenarios, Keys, keys.KeyChecks = scene.test_keys()
 
@@ -17,7 +18,7 @@ fn write_directly(statement: sql.Statement) -> Text {
 
 test "the database keeps pay covered by the rules, whoever writes to it" {
   with_two_workers((ann, _) => {
-    _ = pay_run("r1", "2027-01-06", [(ann, "1000")], kind: "bonus")
+    _ = pay_run("r1", "2027-01-06", [payslip(ann, 1000, kind: "bonus")])
     refusals = [
       write_directly("delete from rule_set"),
       write_directly("update rule_set set starts_on = '2027-01-07'"),
@@ -37,8 +38,8 @@ test "the database keeps pay covered by the rules, whoever writes to it" {
 test "the database refuses a repeated reference, and a return of more than was paid" {
   with_two_workers((ann, _) => {
     for reference in ["a", "b"] {
-      _ = pay_run(reference, "2027-01-06", [(ann, "1000")])
-      _ = receipt(reference, "2027-01-07", [(ann, "120")])
+      _ = pay_run(reference, "2027-01-06", [payslip(ann, 1000)])
+      _ = receipt(reference, "2027-01-07", [line(ann, 120)])
     }
 
     expect write_directly("update pay_run set reference = 'a'").contains("pay_run_entered_once")
@@ -53,8 +54,8 @@ test "the database refuses a repeated reference, and a return of more than was p
 test "the database refuses a change to a void pay run's payslips or a void receipt's lines" {
   with_two_workers((ann, _) => {
     for reference in ["a", "b"] {
-      _ = pay_run(reference, "2027-01-06", [(ann, "1000")])
-      _ = receipt(reference, "2027-01-07", [(ann, "120")])
+      _ = pay_run(reference, "2027-01-06", [payslip(ann, 1000)])
+      _ = receipt(reference, "2027-01-07", [line(ann, 120)])
     }
 
     for path in ["/pay-runs/1/void", "/receipts/1/void"] {
@@ -70,12 +71,12 @@ test "the database refuses a change to a void pay run's payslips or a void recei
 
 test "the database never counts a record beside its correction" {
   with_two_workers((ann, _) => {
-    _ = receipt("a", "2027-01-07", [(ann, "120")])
-    _ = receipt("b", "2027-01-07", [(ann, "120")], corrects: 1)
+    _ = receipt("a", "2027-01-07", [line(ann, 120)])
+    _ = receipt("b", "2027-01-07", [line(ann, 120)], corrects: 1)
     expect write_directly("update receipt set void_reason = null").contains("receipt_counted_once")
 
-    _ = pay_run("a", "2027-01-06", [(ann, "1000")])
-    _ = pay_run("b", "2027-01-06", [(ann, "1000")], corrects: 1)
+    _ = pay_run("a", "2027-01-06", [payslip(ann, 1000)])
+    _ = pay_run("b", "2027-01-06", [payslip(ann, 1000)], corrects: 1)
     expect write_directly("update pay_run set void_reason = null").contains("pay_run_counted_once")
   })
 }

@@ -1,6 +1,7 @@
 import keys
 import server/scenarios
-import ./testing/scene { admin, new_employee, new_fund, with_server }
+import ./testing/requests { new_employee, new_fund }
+import ./testing/scene { admin, with_server }
 
 with scenarios, Keys, keys.KeyChecks = scene.test_keys()
 

@@ -1,6 +1,7 @@
 import keys
 import server/scenarios { anonymous }
-import ./testing/scene { new_fund, admin, with_server }
+import ./testing/requests { new_fund }
+import ./testing/scene { admin, with_server }
 
 with scenarios, Keys, keys.KeyChecks = scene.test_keys()
 

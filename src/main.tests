@@ -3,10 +3,8 @@ import tasks
 import server/access_test { Customer }
 import server/scenarios { Reply, anonymous, kill, start }
 import server/two_worlds
-import ./testing/scene {
-  admin, new_account, new_employee, new_fund, pay_run, receipt, with_two_workers,
-}
-import ./types
+import ./testing/requests { line, new_account, new_employee, new_fund, pay_run, payslip, receipt }
+import ./testing/scene { admin, with_two_workers }
 
 with scenarios, Keys, keys.KeyChecks = scene.test_keys()
 
@@ -21,22 +19,21 @@ fn with_rules(run_scene: fn()) {
 
 fn set_up_employee(name: Str) -> Customer {
   id = new_employee(name, 1)
-  run_id = pay_run(name, "2027-01-06", [(id, "1000")]).int_at("id")
-  _ = receipt(name, "2027-01-18", [(id, "100")])
+  run_id = pay_run(name, "2027-01-06", [payslip(id, 1000)]).int_at("id")
+  _ = receipt(name, "2027-01-18", [line(id, 100)])
   employee = new_account(name, :employee, id)
   for path in ["/statement", "/employees/{id}/statement"] { _ = employee.get(path) }
   (manager, clerk) = (new_account("manager", :manager), new_account("clerk", :clerk))
   _ = new_account("second admin", :admin)
   for path in ["/shortfalls", "/late-payments"] { _ = manager.get("{path}?after=2027-01-01.1.1") }
   colleague = new_employee("{name} 2", 1)
-  _ = pay_run(name, "2027-01-06", [(id, "1000"), (colleague, "500")], corrects: run_id)
-  _ = types.pay_run("{name} 2", "2026-07-08", [
-    types.payslip(id, 1000, sacrifice: 100, after_tax: 50),
-  ])
-  mistake = pay_run("{name} 3", "2027-01-06", [(id, "1")]).int_at("id")
+  _ = pay_run(name, "2027-01-06", [payslip(id, 1000), payslip(colleague, 500)], corrects: run_id)
+  _ = pay_run("{name} 2", "2026-07-08", [payslip(id, 1000, sacrifice: 100, after_tax: 50)])
+  mistake = pay_run("{name} 3", "2027-01-06", [payslip(id, 1)]).int_at("id")
   _ = admin().post("/pay-runs/{mistake}/void", `{"reason":"never paid"}`)
-  receipt_id = types.receipt([(id, :sacrifice, 10)], "{name} 2").int_at("id")
-  corrected = types.receipt([(id, :after_tax, 10)], "{name} 2", corrects: receipt_id).int_at("id")
+  receipt_id = receipt("{name} 2", "2026-07-10", [line(id, 10, :sacrifice)]).int_at("id")
+  corrected =
+    receipt("{name} 2", "2026-07-10", [line(id, 10, :after_tax)], corrects: receipt_id).int_at("id")
   for path in ["/receipts/{corrected}/lines/1/return", "/receipts/{corrected}/return"] {
     _ = admin().put(path, `{"returned_on":"2027-01-20","reason":"closed"}`)
   }
@@ -77,22 +74,22 @@ test "each route keeps employees apart, and each role to its job" {
 // paid past the cap, has records of his own before hers, has money returned, and sends the fund
 // some of his own pay.
 fn enter_with_bo(ann: Int, bo: Int) -> Reply {
-  _ = pay_run("bonus", "2027-01-05", [(bo, "9000")], kind: "bonus")
-  _ = receipt("bonus", "2027-01-05", [(bo, "2000")], fund_id: 2)
-  _ = pay_run("january", "2027-01-06", [(bo, "8000"), (ann, "1000")])
-  id = receipt("january", "2027-01-18", [(bo, "500"), (ann, "100")]).int_at("id")
+  _ = pay_run("bonus", "2027-01-05", [payslip(bo, 9000, kind: "bonus")])
+  _ = receipt("bonus", "2027-01-05", [line(bo, 2000)], fund_id: 2)
+  _ = pay_run("january", "2027-01-06", [payslip(bo, 8000), payslip(ann, 1000)])
+  id = receipt("january", "2027-01-18", [line(bo, 500), line(ann, 100)]).int_at("id")
   _ = admin().put(
     "/receipts/{id}/lines/1/return",
     `{"returned_on":"2027-01-20","reason":"closed","amount":7}`,
   )
-  _ = types.pay_run("july", "2026-07-08", [types.payslip(bo, 1000, sacrifice: 100, after_tax: 50)])
-  _ = types.receipt([(bo, :sacrifice, 300)])
+  _ = pay_run("july", "2026-07-08", [payslip(bo, 1000, sacrifice: 100, after_tax: 50)])
+  _ = receipt("W-1", "2026-07-10", [line(bo, 300, :sacrifice)])
   admin().put("/pay-runs/1/payslips/{bo}/fund", `{"fund_id":2}`)
 }
 
 fn enter_without_bo(ann: Int) -> Reply {
-  _ = pay_run("january", "2027-01-06", [(ann, "1000")])
-  receipt("january", "2027-01-18", [(ann, "100")])
+  _ = pay_run("january", "2027-01-06", [payslip(ann, 1000)])
+  receipt("january", "2027-01-18", [line(ann, 100)])
 }
 
 test "no reply to an employee depends on another worker's pay, payments or returns" {
@@ -122,7 +119,8 @@ test "a report that's made while pay runs arrive has each one whole or not at al
   with_two_workers((ann, bo) => {
     _ = simulate(only: [], () => tasks.map_index(4, n => {
       if n % 2 == 0 {
-        expect pay_run("r{n}", "2027-01-06", [(ann, "6000"), (bo, "6000")]).status() == 201
+        expect pay_run("r{n}", "2027-01-06", [payslip(ann, 6000), payslip(bo, 6000)]).status()
+          == 201
       } else {
         expect admin().get("/totals").json_at("total.owed") is "0.00" | "1440.00" | "2400.00"
       }
@@ -135,7 +133,7 @@ test "a report that's made while pay runs arrive has each one whole or not at al
 test "a pay run that's sent again after any failure is counted once, and outlasts a kill" {
   set_time_limit(5m)
   with_two_workers((ann, bo) => {
-    payslips: List<(Int, Str)> = [(ann, "1000"), (bo, "500")]
+    payslips = [payslip(ann, 1000), payslip(bo, 500)]
     _ = simulate(() => pay_run("r1", "2027-01-06", payslips))
     kill()
     start([])

@@ -1,13 +1,14 @@
 import keys
 import tasks
 import server/scenarios
-import ./testing/scene { admin, pay_run, usual_rules, with_two_workers }
+import ./testing/requests { pay_run, payslip }
+import ./testing/scene { admin, usual_rules, with_two_workers }
 
 with scenarios, Keys, keys.KeyChecks = scene.test_keys()
 
 test "a payslip keeps the fund that its employee had, until it's moved" {
   with_two_workers((ann, bo) => {
-    id = pay_run("r1", "2027-01-06", [(ann, "1000"), (bo, "0.10")]).int_at("id")
+    id = pay_run("r1", "2027-01-06", [payslip(ann, 1000), payslip(bo, 0.10)]).int_at("id")
     _ = admin().put("/employees/{ann}", `{"payroll_number":"ann","name":"ann","fund_id":2}`)
     expect admin().get("/pay-runs/{id}").json_at("payslips.0")
       == `{"employee_id":1,"fund_id":1,"earnings":[{"kind":"ordinary","amount":1000.00}],`
@@ -22,7 +23,7 @@ test "a payslip keeps the fund that its employee had, until it's moved" {
 
 test "a void pay run's payslip can't be moved" {
   with_two_workers((ann, _) => {
-    id = pay_run("r1", "2027-01-06", [(ann, "1000")]).int_at("id")
+    id = pay_run("r1", "2027-01-06", [payslip(ann, 1000)]).int_at("id")
     _ = admin().post("/pay-runs/{id}/void", `{"reason":"wrong hours"}`)
     refusal = admin().put("/pay-runs/{id}/payslips/{ann}/fund", `{"fund_id":2}`)
     expect refusal.status() == 409 and refusal.text_at("code") == "void"
@@ -32,7 +33,7 @@ test "a void pay run's payslip can't be moved" {
 
 test "a move that races with voiding its pay run is either made first or refused" {
   with_two_workers((ann, _) => {
-    id = pay_run("r1", "2027-01-06", [(ann, "1000")]).int_at("id")
+    id = pay_run("r1", "2027-01-06", [payslip(ann, 1000)]).int_at("id")
     statuses = simulate(only: [], () => tasks.map_index(2, who => {
       if who == 0 {
         return admin().post("/pay-runs/{id}/void", `{"reason":"no"}`).status()
@@ -48,15 +49,17 @@ test "a move that races with voiding its pay run is either made first or refused
 
 test "a pay run with a mistake is refused whole" {
   with_two_workers((ann, bo) => {
-    expect pay_run("r", "2026-06-30", [(ann, "1")]).text_at("code") == "no_rules"
-    expect pay_run("r", "2027-01-06", [(ann, "1"), (9, "1")]).text_at("code") == "unknown_employee"
-    expect pay_run("r", "2027-01-06", [(ann, "1"), (ann, "1")]).status() == 400
+    expect pay_run("r", "2026-06-30", [payslip(ann, 1)]).text_at("code") == "no_rules"
+    expect pay_run("r", "2027-01-06", [payslip(ann, 1), payslip(9, 1)]).text_at("code")
+      == "unknown_employee"
+    expect pay_run("r", "2027-01-06", [payslip(ann, 1), payslip(ann, 1)]).status() == 400
     expect pay_run("r", "2027-01-06", []).status() == 400
     for amount in ["-1", "1.001", "1000000000.01"] {
-      expect pay_run("r", "2027-01-06", [(ann, "1"), (bo, amount)]).status() == 400
+      wrong = payslip(bo, 500).replace("500", amount)
+      expect pay_run("r", "2027-01-06", [payslip(ann, 1), wrong]).status() == 400
     }
 
-    misspelled = pay_run("r", "2027-01-06", [(ann, "1")], kind: "ordnary")
+    misspelled = pay_run("r", "2027-01-06", [payslip(ann, 1, kind: "ordnary")])
     expect misspelled.status() == 422
     expect misspelled.text_at("field") == "payslips[0].earnings[0].kind"
     expect admin().get("/pay-runs").int_at("items.size") == 0
@@ -83,18 +86,18 @@ test "a payslip can have 100 lines and no more, and can only name a fund that ex
 
 test "a reference is used once, even by two clerks at once, until its pay run is voided" {
   with_two_workers((ann, _) => {
-    replies = tasks.map_index(2, _ => pay_run("r1", "2027-01-06", [(ann, "1000")]).status())
+    replies = tasks.map_index(2, _ => pay_run("r1", "2027-01-06", [payslip(ann, 1000)]).status())
     expect replies.sorted() == [201, 409]
     id = admin().get("/pay-runs").int_at("items.0.id")
     expect admin().post("/pay-runs/{id}/void", `{"reason":"wrong hours"}`).status() == 204
-    expect pay_run("r1", "2027-01-06", [(ann, "900")]).status() == 201
+    expect pay_run("r1", "2027-01-06", [payslip(ann, 900)]).status() == 201
     expect admin().get("/pay-runs").text_at("items.0.void_reason") == "wrong hours"
   })
 }
 
 test "the rules can't be changed so that they leave out pay that has been entered" {
   with_two_workers((ann, _) => {
-    id = pay_run("r1", "2027-01-06", [(ann, "1000")], kind: "bonus").int_at("id")
+    id = pay_run("r1", "2027-01-06", [payslip(ann, 1000, kind: "bonus")]).int_at("id")
     without_bonus = usual_rules.replace("bonus", "leave")
     expect admin().delete("/rules/2026-07-01").text_at("code") == "rules_needed"
     expect admin().put("/rules/2027-01-06", without_bonus).text_at("code") == "rules_needed"
@@ -125,7 +128,10 @@ test "every line of every payslip needs a rule, when it's entered and afterward"
 test "a pay run and the removal of its rules can't both succeed" {
   with_two_workers((ann, _) => {
     statuses = simulate(only: [], () => tasks.map_index(2, who => {
-      if who == 0 { return pay_run("r1", "2027-01-06", [(ann, "1000")]).status() }
+      if who == 0 {
+        return pay_run("r1", "2027-01-06", [payslip(ann, 1000)]).status()
+      }
+
       admin().delete("/rules/2026-07-01").status()
     }))
 

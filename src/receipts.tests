@@ -1,38 +1,40 @@
 import keys
 import tasks
 import server/scenarios { wait }
-import ./testing/scene { admin, receipt, with_two_workers }
+import ./testing/requests { line, receipt }
+import ./testing/scene { admin, with_two_workers }
 
 with scenarios, Keys, keys.KeyChecks = scene.test_keys()
 
 test "a receipt with a mistake is refused whole" {
   with_two_workers((ann, bo) => {
-    expect receipt("a", "2027-01-07", [(ann, "1")], fund_id: 3).text_at("code") == "unknown_fund"
-    expect receipt("a", "2027-01-07", [(ann, "1"), (9, "1")]).text_at("code") == "unknown_employee"
-    expect receipt("a", "2027-01-07", [(ann, "1"), (bo, "0")]).status() == 400
+    expect receipt("a", "2027-01-07", [line(ann, 1)], fund_id: 3).text_at("code") == "unknown_fund"
+    expect receipt("a", "2027-01-07", [line(ann, 1), line(9, 1)]).text_at("code")
+      == "unknown_employee"
+    expect receipt("a", "2027-01-07", [line(ann, 1), line(bo, 0)]).status() == 400
     expect receipt("a", "2027-01-07", []).status() == 400
     backward = ("2027-01-06", "2027-01-05")
-    expect receipt("a", "2027-01-07", [(ann, "1")], for_pay_days: backward).status() == 400
+    expect receipt("a", "2027-01-07", [line(ann, 1, for_pay_days: backward)]).status() == 400
     expect admin().get("/receipts").int_at("items.size") == 0
   })
 }
 
 test "money can't arrive tomorrow, which begins at midnight in Sydney" {
   with_two_workers((ann, _) => {
-    expect receipt("a", "2027-03-02", [(ann, "1")]).text_at("code") == "future_day"
+    expect receipt("a", "2027-03-02", [line(ann, 1)]).text_at("code") == "future_day"
     wait(4h)
-    expect receipt("a", "2027-03-02", [(ann, "1")]).status() == 201
+    expect receipt("a", "2027-03-02", [line(ann, 1)]).status() == 201
   })
 }
 
 test "a fund's reference is used once, even by two clerks at once, until its receipt is voided" {
   with_two_workers((ann, _) => {
-    replies = tasks.map_index(2, _ => receipt("a", "2027-01-07", [(ann, "1")]).status())
+    replies = tasks.map_index(2, _ => receipt("a", "2027-01-07", [line(ann, 1)]).status())
     expect replies.sorted() == [201, 409]
     id = admin().get("/receipts").int_at("items.0.id")
-    expect receipt("a", "2027-01-07", [(ann, "1")], fund_id: 2).status() == 201
+    expect receipt("a", "2027-01-07", [line(ann, 1)], fund_id: 2).status() == 201
     expect admin().post("/receipts/{id}/void", `{"reason":"wrong day"}`).status() == 204
-    expect receipt("a", "2027-01-08", [(ann, "1")]).status() == 201
+    expect receipt("a", "2027-01-08", [line(ann, 1)]).status() == 201
 
     bounced = `{"returned_on":"2027-01-09","reason":"bounced"}`
     expect admin().put("/receipts/{id}/return", bounced).text_at("code") == "void"
@@ -57,7 +59,7 @@ fn returned(id: Int) -> List<Text> {
 
 test "part of a line, a whole line or a whole receipt can be returned" {
   with_two_workers((ann, bo) => {
-    id = receipt("a", "2027-01-07", [(ann, "120"), (bo, "60")]).int_at("id")
+    id = receipt("a", "2027-01-07", [line(ann, 120), line(bo, 60)]).int_at("id")
     first = "/receipts/{id}/lines/1/return"
     part = `{"returned_on":"2027-01-09","reason":"too much","amount":20}`
     all = `{"returned_on":"2027-01-09","reason":"account closed"}`
@@ -79,7 +81,7 @@ test "part of a line, a whole line or a whole receipt can be returned" {
 
 test "a void receipt's return can't be undone" {
   with_two_workers((ann, bo) => {
-    id = receipt("a", "2027-01-07", [(ann, "120"), (bo, "60")]).int_at("id")
+    id = receipt("a", "2027-01-07", [line(ann, 120), line(bo, 60)]).int_at("id")
     first = "/receipts/{id}/lines/1/return"
     _ = admin().put(first, `{"returned_on":"2027-01-09","reason":"account closed"}`)
     _ = admin().post("/receipts/{id}/void", `{"reason":"wrong day","drop_returns":true}`)

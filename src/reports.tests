@@ -1,7 +1,8 @@
 import keys
 import server/scenarios
 import ./money { Aud }
-import ./testing/scene { admin, new_account, new_employee, pay_run, receipt, with_two_workers }
+import ./testing/requests { line, new_account, new_employee, pay_run, payslip, receipt }
+import ./testing/scene { admin, with_two_workers }
 
 with scenarios, Keys, keys.KeyChecks = scene.test_keys()
 
@@ -11,8 +12,8 @@ fn totals_for(query: Str) -> TotalsReport {
 
 test "one worker's overpayment doesn't hide another's shortfall in the same fund" {
   with_two_workers((ann, bo) => {
-    _ = pay_run("r1", "2027-01-06", [(ann, "1000"), (bo, "1000")])
-    _ = receipt("a", "2027-01-07", [(ann, "170"), (bo, "70")])
+    _ = pay_run("r1", "2027-01-06", [payslip(ann, 1000), payslip(bo, 1000)])
+    _ = receipt("a", "2027-01-07", [line(ann, 170), line(bo, 70)])
     report = totals_for("")
     expect report.total == Figures { owed: 240, paid_on_time: 190, short: 50 }
     expect report.by_fund == [
@@ -29,7 +30,7 @@ test "totals can be grouped by any kind of period, and narrowed" {
   with_two_workers((ann, _) => {
     cy = new_employee("cy", 2)
     for day in ["2026-12-31", "2027-01-01", "2027-02-26"] {
-      _ = pay_run(day, day, [(ann, "100.04"), (cy, "0.04")])
+      _ = pay_run(day, day, [payslip(ann, 100.04), payslip(cy, 0.04)])
     }
 
     periods = totals_for("").by_period.map(each => "{each.from} {each.to} {each.figures.owed}")
@@ -48,7 +49,7 @@ test "totals can be grouped by any kind of period, and narrowed" {
 test "every worker is counted once, when there are more than a batch of them" {
   with_two_workers((_, _) => {
     ids = List.filled_by(batch_size + 1, n => new_employee("worker {n}", 1))
-    _ = pay_run("r1", "2027-01-06", ids.map(id => (id, "100")))
+    _ = pay_run("r1", "2027-01-06", ids.map(id => payslip(id, 100)))
     report = totals_for("")
     expect report.by_employee.map(each => each.id) == ids
       and report.total.short == Aud(12) * ids.size
@@ -63,10 +64,10 @@ fn Ranked.summary(self) -> List<Text> {
 
 test "shortfalls are ranked by age, and leave out what's paid or not yet due" {
   with_two_workers((ann, bo) => {
-    _ = pay_run("feb", "2027-02-03", [(ann, "5000"), (bo, "100")])
-    _ = pay_run("jan", "2027-01-06", [(ann, "1000"), (bo, "1000")])
-    _ = pay_run("latest", "2027-02-18", [(ann, "1000")])  // It's due today.
-    _ = receipt("a", "2027-01-15", [(ann, "120"), (bo, "119.99")])
+    _ = pay_run("feb", "2027-02-03", [payslip(ann, 5000), payslip(bo, 100)])
+    _ = pay_run("jan", "2027-01-06", [payslip(ann, 1000), payslip(bo, 1000)])
+    _ = pay_run("latest", "2027-02-18", [payslip(ann, 1000)])  // It's due today.
+    _ = receipt("a", "2027-01-15", [line(ann, 120), line(bo, 119.99)])
     expect ranked("/shortfalls").summary() == ["bo 0.01 45", "ann 600.00 17", "bo 12.00 17"]
     expect ranked("/shortfalls?as_of=2027-03-02").count == 4
     expect ranked("/late-payments").count == 0
@@ -82,14 +83,14 @@ test "shortfalls are ranked by age, and leave out what's paid or not yet due" {
 test "a returned payment leaves its own pay day short, and is late once it's paid again" {
   with_two_workers((ann, _) => {
     for day in ["2027-01-06", "2027-02-03"] {
-      _ = pay_run(day, day, [(ann, "1000")])
-      _ = receipt(day, day, [(ann, "120")], for_pay_days: (day, day))
+      _ = pay_run(day, day, [payslip(ann, 1000)])
+      _ = receipt(day, day, [line(ann, 120, for_pay_days: (day, day))])
     }
 
     _ = admin().put("/receipts/1/return", `{"returned_on":"2027-02-10","reason":"bounced"}`)
     expect ranked("/shortfalls").summary() == ["ann 120.00 45"]
 
-    _ = receipt("again", "2027-02-15", [(ann, "120")])
+    _ = receipt("again", "2027-02-15", [line(ann, 120)])
     expect ranked("/shortfalls").count == 0
     expect ranked("/late-payments").summary() == ["ann 120.00 31"]
   })
@@ -97,9 +98,9 @@ test "a returned payment leaves its own pay day short, and is late once it's pai
 
 test "a payslip that's paid in parts is overdue until the last of them" {
   with_two_workers((ann, _) => {
-    _ = pay_run("r1", "2027-01-06", [(ann, "1000")])
-    for day in ["2027-01-25", "2027-01-14", "2027-01-18"] { _ = receipt(day, day, [(ann, "40")]) }
-    _ = receipt("surplus", "2027-02-01", [(ann, "5")])
+    _ = pay_run("r1", "2027-01-06", [payslip(ann, 1000)])
+    for day in ["2027-01-25", "2027-01-14", "2027-01-18"] { _ = receipt(day, day, [line(ann, 40)]) }
+    _ = receipt("surplus", "2027-02-01", [line(ann, 5)])
     expect ranked("/late-payments").summary() == ["ann 80.00 10"]
     expect ranked("/late-payments?as_of=2027-01-24").summary() == ["ann 40.00 3"]
   })
@@ -113,10 +114,10 @@ test "June's payment stays June's when July's pay falls due before it" {
       .replace("pay_day", "quarter_end")
     expect admin().put("/rules/2025-07-01", quarterly).status() == 204
 
-    _ = pay_run("june", "2026-06-17", [(ann, "1000")])  // It's due on 28 July.
-    _ = receipt("june", "2026-06-18", [(ann, "120")])
-    _ = pay_run("july", "2026-07-01", [(ann, "1000")])  // It's due on 10 July.
-    _ = receipt("july", "2026-07-24", [(ann, "120")])
+    _ = pay_run("june", "2026-06-17", [payslip(ann, 1000)])  // It's due on 28 July.
+    _ = receipt("june", "2026-06-18", [line(ann, 120)])
+    _ = pay_run("july", "2026-07-01", [payslip(ann, 1000)])  // It's due on 10 July.
+    _ = receipt("july", "2026-07-24", [line(ann, 120)])
 
     expect ranked("/shortfalls?as_of=2026-07-20").summary() == ["ann 120.00 10"]
     expect ranked("/late-payments").summary() == ["ann 120.00 14"]

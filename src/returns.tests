@@ -4,8 +4,8 @@ import keys
 import tasks
 import server/scenarios { Reply }
 import ./money { Aud }
-import ./testing/scene { admin, new_employee, new_fund }
-import ./types { Sent, pay_run, payslip, receipt }
+import ./testing/requests { line, new_employee, new_fund, pay_run, payslip, receipt }
+import ./testing/scene { admin }
 
 with scenarios, Keys, keys.KeyChecks = scene.test_keys()
 
@@ -51,10 +51,10 @@ fn in_dollars(amount: Str) -> Int {
 // ## Corrections
 
 // Each is a correction of receipt 1, which has to stay as it was.
-fn expect_unmatched(corrections: [List<Sent>]) {
+fn expect_unmatched(corrections: [List<Text>]) {
   shown = admin().get("/receipts/1").body
   for lines in corrections {
-    refusal = receipt(lines, corrects: 1)
+    refusal = receipt("W-1", "2026-07-10", lines, corrects: 1)
     expect refusal.status() == 422 and refusal.text_at("code") == "return_unmatched"
     expect refusal.text_at("error").contains("Undo the return first")
     expect admin().get("/receipts/1").body == shown
@@ -63,19 +63,19 @@ fn expect_unmatched(corrections: [List<Sent>]) {
 
 test "a line that came back keeps its amount in a correction, until its return is undone" {
   with_800_owed(() => {
-    for_bob: Sent = (bob, :employer, 240)
-    split: List<Sent> = [(ann, :employer, 360), (ann, :sacrifice, 200), for_bob]
-    _ = receipt([(ann, :employer, 560), for_bob])
+    for_bob = line(bob, 240)
+    split = [line(ann, 360), line(ann, 200, :sacrifice), for_bob]
+    _ = receipt("W-1", "2026-07-10", [line(ann, 560), for_bob])
     expect send_back(1, 1).status() == 204 and balance() == (240, 560)
-    expect_unmatched([[(ann, :employer, 360), for_bob], [(ann, :employer, 600), for_bob], split])
+    expect_unmatched([[line(ann, 360), for_bob], [line(ann, 600), for_bob], split])
     expect balance() == (240, 560)
 
-    corrected = receipt([(ann, :employer, 560), (bob, :employer, 200)], corrects: 1)
+    corrected = receipt("W-1", "2026-07-10", [line(ann, 560), line(bob, 200)], corrects: 1)
     expect corrected.status() == 201 and balance() == (200, 600)
 
     id = corrected.int_at("id")
     expect admin().delete("/receipts/{id}/lines/1/return").status() == 204
-    last = receipt(split, corrects: id).int_at("id")
+    last = receipt("W-1", "2026-07-10", split, corrects: id).int_at("id")
     for line in [1, 2] { expect send_back(last, line).status() == 204 }
     expect balance() == (240, 560)
   })
@@ -83,51 +83,51 @@ test "a line that came back keeps its amount in a correction, until its return i
 
 test "money that came back can't be moved to another of the worker's lines" {
   with_800_owed(() => {
-    _ = receipt([(ann, :employer, 560), (ann, :sacrifice, 50)])
+    _ = receipt("W-1", "2026-07-10", [line(ann, 560), line(ann, 50, :sacrifice)])
     _ = send_back(1, 1)
-    expect_unmatched([[(ann, :employer, 360), (ann, :sacrifice, 250)]])
+    expect_unmatched([[line(ann, 360), line(ann, 250, :sacrifice)]])
     expect balance().0 == 50
   })
 }
 
 test "money that came back can't be moved to another worker" {
   with_800_owed(() => {
-    _ = receipt([(ann, :employer, 600), (cy, :employer, 120)])
+    _ = receipt("W-1", "2026-07-10", [line(ann, 600), line(cy, 120)])
     _ = send_back(1, 1)
-    expect_unmatched([[(ann, :employer, 360), (bob, :employer, 240), (cy, :employer, 120)]])
+    expect_unmatched([[line(ann, 360), line(bob, 240), line(cy, 120)]])
     expect balance().0 == 120
   })
 }
 
 test "a line that came back can't swap places with a smaller one that was kept" {
   with_800_owed(() => {
-    _ = receipt([(ann, :employer, 300), (ann, :employer, 60)])
+    _ = receipt("W-1", "2026-07-10", [line(ann, 300), line(ann, 60)])
     _ = send_back(1, 1)
-    expect_unmatched([[(ann, :employer, 60), (ann, :employer, 300)]])
+    expect_unmatched([[line(ann, 60), line(ann, 300)]])
     expect balance().0 == 60
   })
 }
 
 test "a refusal for the number of lines also says to undo the return" {
   with_800_owed(() => {
-    _ = receipt([(ann, :employer, 560)])
+    _ = receipt("W-1", "2026-07-10", [line(ann, 560)])
     _ = send_back(1, 1)
     expect_unmatched([
-      [(ann, :employer, 360), (ann, :sacrifice, 200)],
-      [(ann, :employer, 360), (ann, :employer, 200)],
+      [line(ann, 360), line(ann, 200, :sacrifice)],
+      [line(ann, 360), line(ann, 200)],
     ])
   })
 }
 
 test "a line that partly came back keeps its amount too" {
   with_800_owed(() => {
-    _ = receipt([(ann, :employer, 560)])
+    _ = receipt("W-1", "2026-07-10", [line(ann, 560)])
     _ = send_back(1, 1, 200)
     expect_unmatched([
-      [(ann, :employer, 360), (ann, :sacrifice, 200)],
-      [(ann, :employer, 200)],
-      [(ann, :employer, 150)],
-      [(ann, :employer, 600)],
+      [line(ann, 360), line(ann, 200, :sacrifice)],
+      [line(ann, 200)],
+      [line(ann, 150)],
+      [line(ann, 600)],
     ])
     expect balance().0 == 360
   })
@@ -135,17 +135,11 @@ test "a line that partly came back keeps its amount too" {
 
 test "all but a returned line's amount can be corrected, and a line can be added beside it" {
   with_800_owed(() => {
-    _ = receipt([(ann, :employer, 360), (bob, :employer, 240)])
+    _ = receipt("W-1", "2026-07-10", [line(ann, 360), line(bob, 240)])
     _ = send_back(1, 1, 60)
-    corrected = admin().post(
-      "/receipts/1/correction",
-      """
-        \{"reason": "a typo", "fund_id": 1, "reference": "W-2", "received_on": "2026-07-10", "lines": [
-          \{"employee_id": 2, "amount": 240},
-          \{"employee_id": 1, "amount": 360, "for_pay_days": \{"from": "2026-07-08", "to": "2026-07-08"}},
-          \{"employee_id": 1, "type": "sacrifice", "amount": 200}]}
-        """,
-    )
+    named = line(ann, 360, for_pay_days: ("2026-07-08", "2026-07-08"))
+    lines = [line(bob, 240), named, line(ann, 200, :sacrifice)]
+    corrected = receipt("W-2", "2026-07-10", lines, corrects: 1)
     expect corrected.status() == 201 and balance() == (740, 60)
 
     shown = admin().get("/receipts/2")
@@ -159,7 +153,7 @@ test "all but a returned line's amount can be corrected, and a line can be added
 
 test "a second partial return is refused unless it repeats the first, and one in full is taken" {
   with_800_owed(() => {
-    _ = receipt([(ann, :employer, 360)])
+    _ = receipt("W-1", "2026-07-10", [line(ann, 360)])
     expect send_back(1, 1, 300).status() == 204 and balance().0 == 60
     shown = admin().get("/receipts/1").body
     for (dollars, day) in [(60, 20), (300, 20), (310, 13)] {
@@ -185,7 +179,7 @@ test "a second partial return is refused unless it repeats the first, and one in
 
 test "of two partial returns on a line at once, one is taken and the other is refused" {
   with_800_owed(() => {
-    _ = receipt([(ann, :employer, 360)])
+    _ = receipt("W-1", "2026-07-10", [line(ann, 360)])
     statuses =
       simulate(only: [], () => tasks.map([300, 60], part => send_back(1, 1, part).status()))
     expect (statuses == [204, 409] and balance().0 == 60)
@@ -203,8 +197,8 @@ type DayOfReturn = Int where 13 <= it <= 14
 
 data Drawn { worker: Worker, is_sacrifice: Bool, dollars: Dollars }
 
-fn Drawn.sent(self) -> Sent {
-  (@worker, if @is_sacrifice { :sacrifice } else { :employer }, @dollars)
+fn Drawn.sent(self) -> Text {
+  line(@worker, Aud(@dollars), if @is_sacrifice { :sacrifice } else { :employer })
 }
 
 // The last four are corrections.
@@ -230,8 +224,7 @@ fn returned_sums(id: Int) -> List<Aud> {
 
 // Takes the step, which may be refused, and returns the id of the receipt that then counts.
 fn take_step(id: Int, step: Step) -> Int {
-  var lines: List<Sent> =
-    lines_of(id).map(line => (line.employee_id, line.type, line.amount.units / 100))
+  var lines = lines_of(id).map(was => line(was.employee_id, was.amount, was.type))
   size = lines.size
   match step {
     :return_line(at, dollars, day) => {
@@ -253,7 +246,7 @@ fn take_step(id: Int, step: Step) -> Int {
     :swap(first, second) => lines.swap(first % size, second % size)
   }
 
-  reply = receipt(lines, corrects: id)
+  reply = receipt("W-1", "2026-07-10", lines, corrects: id)
   if reply.status() == 201 { return reply.int_at("id") }
   expect reply.text_at("code") == "return_unmatched"
   id
@@ -265,7 +258,7 @@ test "what came back only goes down if a return is undone, and no correction cha
 ) {
   set_time_limit(5m)
   with_800_owed(() => {
-    var id = receipt(first.map(drawn => drawn.sent())).int_at("id")
+    var id = receipt("W-1", "2026-07-10", first.map(drawn => drawn.sent())).int_at("id")
 
     // Every other step is a return, so that most of the others meet one.
     steps =

@@ -1,6 +1,7 @@
 import keys
 import server/scenarios
-import ./testing/scene { admin, new_account, pay_run, receipt, usual_rules, with_two_workers }
+import ./testing/requests { line, new_account, pay_run, payslip, receipt }
+import ./testing/scene { admin, usual_rules, with_two_workers }
 
 with scenarios, Keys, keys.KeyChecks = scene.test_keys()
 
@@ -14,8 +15,8 @@ fn owed(id: Int, query: Str = "") -> Text {
 
 test "an employee sees their own statement, and nobody else's" {
   with_two_workers((ann, bo) => {
-    _ = pay_run("r1", "2027-01-06", [(ann, "1000"), (bo, "2000")])
-    _ = receipt("a", "2027-01-18", [(ann, "100"), (bo, "300")])
+    _ = pay_run("r1", "2027-01-06", [payslip(ann, 1000), payslip(bo, 2000)])
+    _ = receipt("a", "2027-01-18", [line(ann, 100), line(bo, 300)])
     client = new_account("ann", :employee, ann)
     own = client.get("/statement")
     expect own.json_at("total")
@@ -34,9 +35,9 @@ test "an employee sees their own statement, and nobody else's" {
 
 test "a backdated or a voided pay run moves where the cap falls" {
   with_two_workers((ann, _) => {
-    _ = pay_run("feb", "2027-02-03", [(ann, "6000")])
-    _ = pay_run("extra", "2027-01-20", [(ann, "9000")], kind: "overtime")
-    january = pay_run("jan", "2027-01-06", [(ann, "7000")]).int_at("id")
+    _ = pay_run("feb", "2027-02-03", [payslip(ann, 6000)])
+    _ = pay_run("extra", "2027-01-20", [payslip(ann, 9000, kind: "overtime")])
+    january = pay_run("jan", "2027-01-06", [payslip(ann, 7000)]).int_at("id")
     expect owed(ann) == "840.00 0.00 360.00"
     expect owed(ann, "from=2027-02-03") == "360.00" and owed(ann, "to=2027-01-06") == "840.00"
     expect owed(ann, "as_of=2027-01-19") == "840.00" and owed(ann, "fund_id=2") == ""
@@ -48,8 +49,8 @@ test "a backdated or a voided pay run moves where the cap falls" {
 
 test "payslips on one day reach the cap in the order that they were entered, at any fund" {
   with_two_workers((ann, _) => {
-    first = pay_run("z", "2027-01-06", [(ann, "7000")]).int_at("id")
-    _ = pay_run("a", "2027-01-06", [(ann, "6000")])
+    first = pay_run("z", "2027-01-06", [payslip(ann, 7000)]).int_at("id")
+    _ = pay_run("a", "2027-01-06", [payslip(ann, 6000)])
     _ = admin().put("/pay-runs/{first}/payslips/{ann}/fund", `{"fund_id":2}`)
     expect owed(ann) == "840.00 360.00" and owed(ann, "fund_id=1") == "360.00"
   })
@@ -57,7 +58,7 @@ test "payslips on one day reach the cap in the order that they were entered, at 
 
 test "new rules and holidays apply to pay that has already been entered" {
   with_two_workers((ann, _) => {
-    for day in ["2027-01-06", "2027-01-20"] { _ = pay_run(day, day, [(ann, "1000")]) }
+    for day in ["2027-01-06", "2027-01-20"] { _ = pay_run(day, day, [payslip(ann, 1000)]) }
     _ = admin().put("/rules/2027-01-20", usual_rules.replace("12", "12.5"))
     _ = admin().put("/holidays/2027-01-26", "")
     expect owed(ann) == "120.00 125.00"
@@ -67,12 +68,12 @@ test "new rules and holidays apply to pay that has already been entered" {
 
 test "a returned payment is unpaid, until it's paid again at the fund that the payslip moves to" {
   with_two_workers((ann, _) => {
-    run = pay_run("r1", "2027-01-06", [(ann, "1000")]).int_at("id")
-    id = receipt("a", "2027-01-07", [(ann, "120")]).int_at("id")
+    run = pay_run("r1", "2027-01-06", [payslip(ann, 1000)]).int_at("id")
+    id = receipt("a", "2027-01-07", [line(ann, 120)]).int_at("id")
     expect statement_of(ann)[0].figures == Figures { owed: 120, paid_on_time: 120 }
 
     _ = admin().put("/receipts/{id}/return", `{"returned_on":"2027-01-20","reason":"closed"}`)
-    _ = receipt("b", "2027-01-22", [(ann, "120")], fund_id: 2)
+    _ = receipt("b", "2027-01-22", [line(ann, 120)], fund_id: 2)
     expect statement_of(ann)[0].figures == Figures { owed: 120, short: 120 }
     expect statement_of(ann, "as_of=2027-01-18")[0].figures == Figures { owed: 120, short: 120 }
 
@@ -83,8 +84,8 @@ test "a returned payment is unpaid, until it's paid again at the fund that the p
 
 test "a voided receipt pays nothing" {
   with_two_workers((ann, _) => {
-    _ = pay_run("r1", "2027-01-06", [(ann, "1000")])
-    id = receipt("a", "2027-01-07", [(ann, "120")]).int_at("id")
+    _ = pay_run("r1", "2027-01-06", [payslip(ann, 1000)])
+    id = receipt("a", "2027-01-07", [line(ann, 120)]).int_at("id")
     _ = admin().post("/receipts/{id}/void", `{"reason":"another employer's"}`)
     expect statement_of(ann)[0].figures == Figures { owed: 120, short: 120 }
   })
@@ -92,8 +93,8 @@ test "a voided receipt pays nothing" {
 
 test "a statement's payments and overpayments are narrowed by day and fund, but not by pay day" {
   with_two_workers((ann, _) => {
-    _ = receipt("a", "2027-01-07", [(ann, "10")])
-    _ = receipt("b", "2027-01-08", [(ann, "20")], fund_id: 2)
+    _ = receipt("a", "2027-01-07", [line(ann, 10)])
+    _ = receipt("b", "2027-01-08", [line(ann, 20)], fund_id: 2)
     for (query, amounts) in [
       ("as_of=2027-01-08", "10.00 20.00"),
       ("as_of=2027-01-07", "10.00"),

@@ -4,7 +4,8 @@ import keys
 import tasks
 import server/scenarios { Reply }
 import ./ledger { Line, Overpayment }
-import ./testing/scene { admin, new_account, new_employee, new_fund }
+import ./testing/requests { line, new_account, new_employee, new_fund, pay_run, payslip, receipt }
+import ./testing/scene { admin }
 
 with scenarios, Keys, keys.KeyChecks = scene.test_keys()
 
@@ -18,20 +19,6 @@ const july_rules: Str = """
    "after_tax_deadline": \{"days": 28, "counting": "calendar_days", "after": "month_end"}}
   """
 
-// An amount that's none is left out.
-pub fn payslip(id: Int, ordinary: Int, sacrifice: Int? = none, after_tax: Int? = none) -> Text {
-  earning = json.object().put("kind", "ordinary").put("amount", ordinary).finish()
-  var fields = json.object().put("employee_id", id).raw("earnings", "[{earning}]")
-  if sacrifice is some(dollars) { fields = fields.put("sacrifice", dollars) }
-  if after_tax is some(dollars) { fields = fields.put("after_tax", dollars) }
-  fields.finish()
-}
-
-pub fn pay_run(reference: Str, day: Str, payslips: [Text], corrects: Int? = none) -> Reply {
-  body = json.object().put("reference", reference).put("paid_on", day)
-  scene.enter("/pay-runs", body.raw("payslips", "[{payslips.join(",")}]"), corrects)
-}
-
 // Ann and Bob are at fund A. Pay run 1 owes Ann $360, with $200 of sacrifice and $50 after tax, and
 // owes Bob $240. There are no receipts.
 fn with_july(run_scene: fn()) {
@@ -43,19 +30,6 @@ fn with_july(run_scene: fn()) {
     expect pay_run("July", "2026-07-08", payslips).int_at("id") == 1
     run_scene()
   })
-}
-
-// A worker, a type and a number of dollars.
-pub type Sent = (Int, Type, Int)
-
-pub fn receipt(lines: [Sent], reference: Str = "W-1", corrects: Int? = none) -> Reply {
-  written = lines.map(((id, type, dollars)) => {
-    json.object().put("employee_id", id).put("type", type).put("amount", dollars).finish()
-  })
-
-  body =
-    json.object().put("fund_id", 1).put("reference", reference).put("received_on", "2026-07-10")
-  scene.enter("/receipts", body.raw("lines", "[{written.join(",")}]"), corrects)
 }
 
 const in_full: Str = `{"returned_on":"2026-07-13","reason":"account closed"}`
@@ -177,13 +151,7 @@ test "a sacrifice doesn't lower eligible earnings, and is owed in full above the
 
 test "money pays only its own type, until a correction puts its line right" {
   with_july(() => {
-    _ = admin().post(
-      "/receipts",
-      """
-        \{"fund_id": 1, "reference": "W-1", "received_on": "2026-07-10", "lines": [
-          \{"employee_id": 1, "amount": 560}, \{"employee_id": 2, "type": "sacrifice", "amount": 240}]}
-        """,
-    )
+    _ = receipt("W-1", "2026-07-10", [line(ann, 560), line(bob, 240, :sacrifice)])
     expect standing(ann) == [
       "employer 360.00 on time",
       "sacrifice 200.00 short",
@@ -197,7 +165,8 @@ test "money pays only its own type, until a correction puts its line right" {
       admin().get("/employees/{id}/statement?type=sacrifice").int_at("received.size")
     }) == [0, 1]
 
-    _ = receipt([(ann, :employer, 360), (ann, :sacrifice, 200), (bob, :employer, 240)], corrects: 1)
+    lines = [line(ann, 360, :employer), line(ann, 200, :sacrifice), line(bob, 240, :employer)]
+    _ = receipt("W-1", "2026-07-10", lines, corrects: 1)
     expect standing(ann)
       == ["employer 360.00 on time", "sacrifice 200.00 on time", "after_tax 50.00 not yet due"]
     expect standing(bob) == ["employer 240.00 on time"]
@@ -205,15 +174,9 @@ test "money pays only its own type, until a correction puts its line right" {
 }
 
 // Ann's pay on 22 July has $200 more of sacrifice, and $200 of sacrifice arrives on 24 July.
-fn pay_second_sacrifice(for_pay_days: Str) {
+fn pay_second_sacrifice(for_pay_days: (Str, Str)?) {
   _ = pay_run("22", "2026-07-22", [payslip(ann, 1000, sacrifice: 200)])
-  _ = admin().post(
-    "/receipts",
-    """
-      \{"fund_id": 1, "reference": "W-1", "received_on": "2026-07-24", "lines": [
-        \{"employee_id": 1, "type": "sacrifice", "amount": 200, "for_pay_days": {for_pay_days}}]}
-      """,
-  )
+  _ = receipt("W-1", "2026-07-24", [line(ann, 200, :sacrifice, for_pay_days)])
 }
 
 fn with_sacrifices(first: Str, second: Str) -> List<Text> {
@@ -228,14 +191,14 @@ fn with_sacrifices(first: Str, second: Str) -> List<Text> {
 
 test "a sacrifice pays the pay day that it names" {
   with_july(() => {
-    pay_second_sacrifice(`{"from": "2026-07-22", "to": "2026-07-22"}`)
+    pay_second_sacrifice(for_pay_days: ("2026-07-22", "2026-07-22"))
     expect standing(ann) == with_sacrifices("short", "on time")
   })
 }
 
 test "a sacrifice that names no day pays the oldest, and is judged by its own deadline" {
   with_july(() => {
-    pay_second_sacrifice("null")
+    pay_second_sacrifice(for_pay_days: none)
     expect standing(ann) == with_sacrifices("late", "short")
     expect ranked("/late-payments?as_of=2026-08-01") == ["Ann sacrifice 200.00 9"]
     expect ranked("/shortfalls?as_of=2026-08-01").has("Ann sacrifice 200.00 3")
@@ -250,8 +213,8 @@ test "a sacrifice that names no day pays the oldest, and is judged by its own de
 
 test "a line's type is employer if it's left out, and is shown wherever the line is" {
   with_july(() => {
-    _ = scene.receipt("W-0", "2026-07-10", [(ann, "360")])
-    _ = receipt([(ann, :after_tax, 50)])
+    _ = receipt("W-0", "2026-07-10", [line(ann, 360)])
+    _ = receipt("W-1", "2026-07-10", [line(ann, 50, :after_tax)])
     expect [1, 2].map(id => admin().get("/receipts/{id}").text_at("lines.0.type"))
       == ["employer", "after_tax"]
     for caller in [admin(), new_account("ann", :employee, ann)] {
@@ -272,13 +235,13 @@ test "a line's type is employer if it's left out, and is shown wherever the line
 
 test "a return stays with its own type, while lines of other types are split and reordered" {
   with_july(() => {
-    _ = receipt([(ann, :employer, 360), (ann, :sacrifice, 200)])
+    _ = receipt("W-1", "2026-07-10", [line(ann, 360), line(ann, 200, :sacrifice)])
     _ = admin().put("/receipts/1/lines/2/return", in_full)
-    expect refusal_of(receipt([(ann, :employer, 360), (ann, :employer, 200)], corrects: 1))
+    expect refusal_of(receipt("W-1", "2026-07-10", [line(ann, 360), line(ann, 200)], corrects: 1))
       == "422 return_unmatched"
 
-    split: List<Sent> = [(ann, :sacrifice, 200), (ann, :employer, 300), (ann, :employer, 60)]
-    corrected = receipt(split, corrects: 1)
+    split = [line(ann, 200, :sacrifice), line(ann, 300), line(ann, 60)]
+    corrected = receipt("W-1", "2026-07-10", split, corrects: 1)
     expect corrected.status() == 201
     expect returned(corrected.int_at("id")) == ["200.00", "0.00", "0.00"]
     expect standing(ann)
@@ -288,64 +251,67 @@ test "a return stays with its own type, while lines of other types are split and
 
 test "a correction can't add a line to a receipt that all came back" {
   with_july(() => {
-    lines: List<Sent> = [(ann, :employer, 360), (ann, :sacrifice, 200)]
-    _ = receipt(lines)
+    lines: List<Text> = [line(ann, 360), line(ann, 200, :sacrifice)]
+    _ = receipt("W-1", "2026-07-10", lines)
     _ = admin().put("/receipts/1/return", in_full)
-    added: List<Sent> = [(bob, :employer, 240), (ann, :after_tax, 50)]
-    for line in added {
-      expect refusal_of(receipt(lines + [line], corrects: 1)) == "422 return_unmatched"
+    added: List<Text> = [line(bob, 240), line(ann, 50, :after_tax)]
+    for extra in added {
+      expect refusal_of(receipt("W-1", "2026-07-10", lines + [extra], corrects: 1))
+        == "422 return_unmatched"
     }
 
     expect standing(bob) == ["employer 240.00 short"]
-    id = receipt(lines, "W-2", corrects: 1).int_at("id")
+    id = receipt("W-2", "2026-07-10", lines, corrects: 1).int_at("id")
     expect standing(ann)
       == ["employer 360.00 short", "sacrifice 200.00 short", "after_tax 50.00 not yet due"]
 
     // A cent that the fund kept shows that the receipt didn't come back whole.
     _ = admin().delete("/receipts/{id}/lines/2/return")
     _ = admin().put("/receipts/{id}/lines/2/return", in_full.replace("}", `,"amount":199.99}`))
-    expect returned(receipt(lines + added, corrects: id).int_at("id"))
+    expect returned(receipt("W-1", "2026-07-10", lines + added, corrects: id).int_at("id"))
       == ["360.00", "199.99", "0.00", "0.00"]
   })
 }
 
 test "money that came back can't be split off into another type, where it would count as paid" {
   with_july(() => {
-    _ = receipt([(ann, :employer, 560), (bob, :employer, 240)])
+    _ = receipt("W-1", "2026-07-10", [line(ann, 560), line(bob, 240)])
     _ = admin().put("/receipts/1/lines/1/return", in_full)
-    split: List<Sent> = [(ann, :employer, 360), (ann, :sacrifice, 200), (bob, :employer, 240)]
-    expect refusal_of(receipt(split, corrects: 1)) == "422 return_unmatched"
+    split = [line(ann, 360), line(ann, 200, :sacrifice), line(bob, 240)]
+    expect refusal_of(receipt("W-1", "2026-07-10", split, corrects: 1)) == "422 return_unmatched"
 
     _ = admin().delete("/receipts/1/lines/1/return")
-    expect receipt(split, corrects: 1).status() == 201
+    expect receipt("W-1", "2026-07-10", split, corrects: 1).status() == 201
   })
 }
 
 test "a returned line can't shrink, whatever happens to the worker's other lines" {
   with_july(() => {
-    _ = receipt([(ann, :employer, 360), (ann, :sacrifice, 200)])
+    _ = receipt("W-1", "2026-07-10", [line(ann, 360), line(ann, 200, :sacrifice)])
     _ = admin().put("/receipts/1/lines/2/return", in_full)
-    others: List<Sent> = each(
-      [(ann, :employer, 360), (ann, :after_tax, 50)],
-      [(ann, :employer, 300), (ann, :employer, 60)],
-      [(ann, :employer, 380)],
+    others: List<Text> = each(
+      [line(ann, 360), line(ann, 50, :after_tax)],
+      [line(ann, 300), line(ann, 60)],
+      [line(ann, 380)],
     )
-    expect refusal_of(receipt(others + [(ann, :sacrifice, 180)], corrects: 1))
-      == "422 return_unmatched"
-    id = receipt(others + [(ann, :sacrifice, 200)], corrects: 1).int_at("id")
+    refusal = receipt("W-1", "2026-07-10", others + [line(ann, 180, :sacrifice)], corrects: 1)
+    expect refusal_of(refusal) == "422 return_unmatched"
+    id = receipt("W-1", "2026-07-10", others + [line(ann, 200, :sacrifice)], corrects: 1)
+      .int_at("id")
     expect returned(id) == List<Text>.filled(others.size, "0.00") + ["200.00"]
   })
 }
 
 test "a return that races with reordering the types stays with its own type, or is refused" {
   with_july(() => {
-    _ = receipt([(ann, :employer, 360), (ann, :sacrifice, 200)])
+    _ = receipt("W-1", "2026-07-10", [line(ann, 360), line(ann, 200, :sacrifice)])
     statuses = simulate(only: [], () => tasks.map_index(2, who => {
       if who == 0 {
         return admin().put("/receipts/1/lines/2/return", in_full).status()
       }
 
-      receipt([(ann, :sacrifice, 200), (ann, :employer, 360)], corrects: 1).status()
+      receipt("W-1", "2026-07-10", [line(ann, 200, :sacrifice), line(ann, 360)], corrects: 1)
+        .status()
     }))
 
     expect statuses == [204, 201] or statuses == [409, 201]

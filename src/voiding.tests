@@ -3,8 +3,8 @@ import keys
 import tasks
 import server/scenarios { Reply }
 import ./returns { balance, july_pay, with_800_owed }
+import ./testing/requests { line, pay_run, payslip, receipt }
 import ./testing/scene { admin }
-import ./types { receipt }
 
 with scenarios, Keys, keys.KeyChecks = scene.test_keys()
 
@@ -19,9 +19,9 @@ fn expect_corrected(refusal: Reply, counts: Int) {
 
 test "a corrected receipt is only voided by the id of the one that counts" {
   with_800_owed(() => {
-    _ = receipt([(ann, :employer, 300)])
-    _ = receipt([(ann, :employer, 330)], corrects: 1)
-    expect receipt([(ann, :employer, 360)], corrects: 2).int_at("id") == 3
+    _ = receipt("W-1", "2026-07-10", [line(ann, 300)])
+    _ = receipt("W-1", "2026-07-10", [line(ann, 330)], corrects: 1)
+    expect receipt("W-1", "2026-07-10", [line(ann, 360)], corrects: 2).int_at("id") == 3
     listed = admin().get("/receipts").body
     for id in [1, 2] {
       expect_corrected(void("/receipts", id), counts: 3)
@@ -53,14 +53,18 @@ test "a corrected pay run is only voided by the id of the one that counts" {
 
 test "of a void and a correction of one record at once, just one is made" {
   with_800_owed(() => {
-    _ = receipt([(ann, :employer, 300)])
+    _ = receipt("W-1", "2026-07-10", [line(ann, 300)])
     is_receipt = each(true, false)
     replies = simulate(only: [], () => tasks.map_index(2, who => {
       if who == 0 {
         return void(if is_receipt { "/receipts" } else { "/pay-runs" }, 1)
       }
 
-      if is_receipt { receipt([(ann, :employer, 360)], corrects: 1) } else { july_pay(corrects: 1) }
+      if is_receipt {
+        receipt("W-1", "2026-07-10", [line(ann, 360)], corrects: 1)
+      } else {
+        july_pay(corrects: 1)
+      }
     }))
 
     counts = if is_receipt { balance().0 > 0 } else { owed() != "0.00" }
@@ -78,8 +82,11 @@ type Nth = Int where 0 <= it <= 5
 type Step = enter | correct(Nth) | void(Nth)
 
 fn send(path: Str, reference: Str, corrects: Int? = none) -> Reply {
-  if path == "/receipts" { return receipt([(ann, :employer, 1)], reference, corrects) }
-  types.pay_run(reference, "2026-07-08", [types.payslip(ann, 1)], corrects)
+  if path == "/receipts" {
+    return receipt(reference, "2026-07-10", [line(ann, 1)], corrects: corrects)
+  }
+
+  pay_run(reference, "2026-07-08", [payslip(ann, 1)], corrects)
 }
 
 fn counts(path: Str, id: Int) -> Bool { not admin().get("{path}/{id}").contains("void_reason") }
