@@ -1,6 +1,7 @@
 import keys
 import server/scenarios
 import ./corrections { with_july }
+import ./testing/replies { august }
 import ./testing/requests { new_account }
 import ./testing/scene { admin }
 
@@ -17,7 +18,7 @@ test "a misspelled query name is refused, and the right ones still work" {
       expect refusal.status() == 400 and refusal.text_at("field") == name
     }
 
-    path = "/shortfalls?as_of=2026-08-01&fund_id=1&limit=1"
+    path = "/shortfalls?{august}&fund_id=1&limit=1"
     first = admin().get(path)
     expect first.int_at("count") == 2 and first.json_at("amount") == "396.00"
     expect admin().get("{path}&after={first.text_at("next")}").text_at("items.0.employee") == "Bob"

@@ -1,10 +1,13 @@
-import json { Json }
+import json
 import keys
 import server/scenarios { Reply }
 import ./figures { Figures }
 import ./ledger { Overpayment }
 import ./money { Aud }
-import ./testing/requests { line, new_employee, new_fund, pay_run, payslip, receipt }
+import ./testing/replies { august, totals_for }
+import ./testing/requests {
+  line, new_employee, new_fund, pay_run, payslip, receipt, send_all_back, send_back,
+}
 import ./testing/scene { admin }
 
 with scenarios, Keys, keys.KeyChecks = scene.test_keys()
@@ -37,24 +40,15 @@ fn pay_fund_a(for_bob: Aud = 140, corrects: Int? = none) -> Reply {
   receipt("W-1", "2026-07-10", lines, corrects: corrects)
 }
 
-data Entry is Json { name: Text, figures: Figures, received: Money, to_pay: Money }
-
-data Report is Json {
-  received: Money,
-  to_pay: Money,
-  by_fund: List<Entry>,
-  overpayments: List<Overpayment>,
-}
-
-fn report(query: Str = "", as_of: Str = "2026-08-01") -> Report {
-  json.decode<Report>(admin().get("/totals?as_of={as_of}&{query}").body)
-}
-
 // What each fund has received and has to be paid, and then the same for all of them.
 fn amounts(query: Str = "", as_of: Str = "2026-08-01") -> List<Text> {
-  shown = report(query, as_of)
-  shown.by_fund.map(fund => "{fund.name} {fund.received} {fund.to_pay}")
-    + ["all {shown.received} {shown.to_pay}"]
+  shown = totals_for("as_of={as_of}&{query}")
+  shown.by_fund.map(fund => describe(fund.name, fund.received, fund.to_pay))
+    + [describe("all", shown.received, shown.to_pay)]
+}
+
+fn describe(name: Str, received: Money?, to_pay: Money?) -> Text {
+  "{name} {received else panic("it has `received`")} {to_pay else panic("it has `to_pay`")}"
 }
 
 test "all that's owed is to pay from its pay day, whether or not it's due" {
@@ -87,8 +81,7 @@ test "a type, a worker or a fund narrows both amounts" {
 test "money that came back, or is on a void receipt, was never received" {
   with_july(() => {
     _ = pay_fund_a()
-    part = `{"returned_on":"2026-07-13","reason":"too much","amount":60}`
-    expect admin().put("/receipts/1/lines/1/return", part).status() == 204
+    expect send_back(1, 1, amount: 60).status() == 204
     expect amounts()[0] == "A 640.00 160.00"
     expect amounts(as_of: "2026-07-11")[0] == "A 640.00 160.00"
 
@@ -105,7 +98,7 @@ test "a fund that has had more than enough has nothing to pay" {
     _ = receipt("G-1", "2026-07-20", [line(cy, 150)], fund_id: 2)
     expect amounts("fund_id=2") == ["B 150.00 0.00", "all 150.00 0.00"]
 
-    shown = report("fund_id=2")
+    shown = totals_for("{august}&fund_id=2")
     expect shown.by_fund[0].figures == Figures { owed: 120, paid_late: 120 }
     expect shown.overpayments
       == [Overpayment { employee_id: cy, fund_id: 2, type: :employer, amount: 30 }]
@@ -117,11 +110,11 @@ test "a fund with no row is listed while it holds some money" {
     expect admin().put("/pay-runs/1/payslips/{cy}/fund", `{"fund_id":3}`).status() == 204
     _ = receipt("C-1", "2026-07-06", [line(cy, 120)], fund_id: 3)
     expect amounts(as_of: "2026-07-07") == ["C 120.00 0.00", "all 120.00 0.00"]
-    expect report(as_of: "2026-07-07").by_fund[0].figures == Figures {}
+    expect totals_for("as_of=2026-07-07").by_fund[0].figures == Figures {}
     expect amounts() == ["A 0.00 800.00", "C 120.00 0.00", "all 120.00 800.00"]
-    expect report().by_fund[1].figures == Figures { owed: 120, paid_on_time: 120 }
+    expect totals_for(august).by_fund[1].figures == Figures { owed: 120, paid_on_time: 120 }
 
-    _ = admin().put("/receipts/1/return", `{"returned_on":"2026-07-09","reason":"no account"}`)
+    _ = send_all_back(1, "2026-07-09")
     expect amounts(as_of: "2026-07-07") == ["all 0.00 0.00"]
     expect amounts() == ["A 0.00 800.00", "C 0.00 120.00", "all 0.00 920.00"]
   })
@@ -132,7 +125,7 @@ test "a range of pay days has neither amount, and no entry for a fund with no ro
     _ = pay_fund_a()
     _ = receipt("C-1", "2026-07-10", [line(cy, 5)], fund_id: 3)
     for range in ["from=2026-07-01", "to=2026-07-31"] {
-      reply = admin().get("/totals?as_of=2026-08-01&{range}")
+      reply = admin().get("/totals?{august}&{range}")
       expect not reply.contains("received") and not reply.contains("to_pay")
       expect reply.int_at("by_fund.size") == 2
       expect json.decode<Figures>(reply.json_at("by_fund.0.figures"))
@@ -166,8 +159,8 @@ test "money at the wrong fund is received there, and leaves the right fund to pa
 test "money that's held for a later pay day leaves an older one to pay" {
   with_july(() => {
     _ = pay_run("August", "2026-08-05", [payslip(cy, 1000)])
-    august = ("2026-08-05", "2026-08-05")
-    _ = receipt("G-1", "2026-07-30", [line(cy, 120, for_pay_days: august)], fund_id: 2)
+    later = ("2026-08-05", "2026-08-05")
+    _ = receipt("G-1", "2026-07-30", [line(cy, 120, for_pay_days: later)], fund_id: 2)
     expect amounts("fund_id=2") == ["B 120.00 120.00", "all 120.00 120.00"]
   })
 }

@@ -1,12 +1,15 @@
 // Tests of fixing a pay run or a receipt that was entered wrongly.
-import json { Json }
+import json
 import keys
 import tasks
 import server/scenarios { Reply, kill, start }
 import ./figures { Figures }
 import ./ledger { Overpayment }
 import ./money { Aud }
-import ./testing/requests { line, new_account, new_employee, new_fund, pay_run, payslip, receipt }
+import ./testing/replies { august, ranked, refusal_of, totals_for }
+import ./testing/requests {
+  line, new_account, new_employee, new_fund, pay_run, payslip, receipt, send_back,
+}
 import ./testing/scene { admin }
 
 with scenarios, Keys, keys.KeyChecks = scene.test_keys()
@@ -20,8 +23,6 @@ const monthly_cap: Str = """
    "deadline": \{"days": 7, "counting": "calendar_days", "after": "pay_day"}}
   """
 
-const in_full: Str = `{"returned_on":"2026-07-13","reason":"account closed"}`
-
 // Ann and Bob are at fund A. Pay run 1 owes them $360 and $240. Receipt 1 has $360 for Ann, which
 // came back, and $204 for Bob.
 pub fn with_july(run_scene: fn()) {
@@ -31,23 +32,14 @@ pub fn with_july(run_scene: fn()) {
     expect (new_employee("Ann", 1), new_employee("Bob", 1)) == (ann, bob)
     expect pay_run("July", "2026-07-08", [payslip(ann, 3000), payslip(bob, 2000)]).int_at("id") == 1
     expect receipt("W-1", "2026-07-10", [line(ann, 360), line(bob, 204)]).int_at("id") == 1
-    expect admin().put("/receipts/1/lines/1/return", in_full).status() == 204
+    expect send_back(1, 1).status() == 204
     run_scene()
   })
 }
 
+// Who is short, by how much and where.
 fn shortfalls() -> List<Text> {
-  report = admin().get("/shortfalls?as_of=2026-08-01")
-  List.filled_by(report.int_at("items.size"), at => {
-    (who, fund) = (report.text_at("items.{at}.employee"), report.text_at("items.{at}.fund"))
-    "{who} {report.json_at("items.{at}.amount")} at {fund}"
-  })
-}
-
-data Totals is Json { total: Figures, overpayments: List<Overpayment> }
-
-fn totals_for(worker: Int) -> Totals {
-  json.decode<Totals>(admin().get("/totals?as_of=2026-08-01&employee_id={worker}").body)
+  ranked("/shortfalls?{august}").items.map(item => "{item.employee} {item.amount} at {item.fund}")
 }
 
 // ## Receipts
@@ -64,7 +56,7 @@ test "a receipt that has a return is only voided if the clerk drops its returns"
   with_july(() => {
     for body in [`{"reason":"a typo"}`, `{"reason":"a typo","drop_returns":false}`] {
       refusal = admin().post("/receipts/1/void", body)
-      expect refusal.status() == 409 and refusal.text_at("code") == "has_returns"
+      expect refusal_of(refusal) == "409 has_returns"
       expect refusal.text_at("error").contains("POST /receipts/1/correction")
       expect shortfalls() == ["Ann 360.00 at A", "Bob 36.00 at A"]
     }
@@ -88,7 +80,7 @@ test "a return that races with voiding its receipt either stops the void or is r
         return admin().post("/receipts/1/void", `{"reason":"a typo"}`).status()
       }
 
-      admin().put("/receipts/1/lines/2/return", in_full).status()
+      send_back(1, 2).status()
     }))
 
     expect statuses.sorted() == [204, 409]
@@ -100,9 +92,10 @@ test "a corrected receipt keeps its returns, and the old one stays on record" {
     old_lines = admin().get("/receipts/1").json_at("lines")
     corrected = receipt("W-1", "2026-07-10", [line(bob, 240), line(ann, 360)], corrects: 1)
     expect corrected.status() == 201 and corrected.int_at("id") == 2
-    expect totals_for(bob).total == Figures { owed: 240, paid_on_time: 240 }
+    expect totals_for("{august}&employee_id={bob}").total
+      == Figures { owed: 240, paid_on_time: 240 }
     expect shortfalls() == ["Ann 360.00 at A"]
-    expect admin().get("/shortfalls?as_of=2026-08-01").int_at("items.0.days_overdue") == 17
+    expect admin().get("/shortfalls?{august}").int_at("items.0.days_overdue") == 17
 
     new = admin().get("/receipts/2")
     expect new.json_at("lines.0.returned") == "0.00" and new.json_at("lines.1.returned") == "360.00"
@@ -112,40 +105,42 @@ test "a corrected receipt keeps its returns, and the old one stays on record" {
     void = admin().get("/receipts/1")
     expect void.text_at("receipt.void_reason") == "a typo" and void.json_at("lines") == old_lines
     again = receipt("W-3", "2026-07-10", [line(ann, 360)], corrects: 1)
-    expect again.status() == 409 and again.text_at("code") == "void"
+    expect refusal_of(again) == "409 void"
   })
 }
 
 test "a line that was returned in full stays so, and can't be raised" {
   with_july(() => {
     refusal = receipt("W-2", "2026-07-10", [line(ann, 360.01), line(bob, 204)], corrects: 1)
-    expect refusal.status() == 422 and refusal.text_at("code") == "return_unmatched"
+    expect refusal_of(refusal) == "422 return_unmatched"
     expect receipt("W-2", "2026-07-10", [line(ann, 360), line(bob, 204)], corrects: 1).status()
       == 201
-    expect totals_for(ann) == Totals { total: Figures { owed: 360, short: 360 }, overpayments: [] }
+    report = totals_for("{august}&employee_id={ann}")
+    expect report.total == Figures { owed: 360, short: 360 } and report.overpayments == []
   })
 }
 
 test "a partial return keeps its amount, and so does its line" {
   with_july(() => {
     _ = admin().delete("/receipts/1/lines/1/return")
-    _ = admin().put("/receipts/1/lines/1/return", in_full.replace("}", `,"amount":100}`))
+    _ = send_back(1, 1, amount: 100)
     amounts: List<Aud> = [90, 359.99, 400]
     for amount in amounts {
       refusal = receipt("W-2", "2026-07-10", [line(ann, amount), line(bob, 204)], corrects: 1)
-      expect refusal.status() == 422 and refusal.text_at("code") == "return_unmatched"
+      expect refusal_of(refusal) == "422 return_unmatched"
     }
 
     expect receipt("W-2", "2026-07-10", [line(ann, 360), line(bob, 204)], corrects: 1).status()
       == 201
-    expect totals_for(ann).total == Figures { owed: 360, paid_on_time: 260, short: 100 }
+    expect totals_for("{august}&employee_id={ann}").total
+      == Figures { owed: 360, paid_on_time: 260, short: 100 }
   })
 }
 
 test "a worker's lines are matched in order, and those with no return are free to change" {
   with_july(() => {
     _ = receipt("W-2", "2026-07-10", [line(ann, 10), line(bob, 20), line(ann, 30), line(ann, 40)])
-    _ = admin().put("/receipts/2/lines/3/return", in_full)
+    _ = send_back(2, 3)
     lines = [line(bob, 1), line(bob, 2), line(ann, 40), line(ann, 30), line(ann, 30)]
     id = receipt("W-2", "2026-07-13", lines, fund_id: 2, corrects: 2).int_at("id")
     shown = admin().get("/receipts/{id}")
@@ -223,7 +218,10 @@ fn receipts_not_void() -> Int {
 test "of two corrections of a receipt at once, one is made, and a report counts just one receipt" {
   with_july(() => {
     outcomes = simulate(only: [], () => tasks.map_index(3, who => {
-      if who == 2 { return "{totals_for(bob).total.short}" }
+      if who == 2 {
+        return "{totals_for("{august}&employee_id={bob}").total.short}"
+      }
+
       reply = receipt("W-{who + 2}", "2026-07-10", [line(ann, 360), line(bob, 210)], corrects: 1)
       if reply.status() == 201 { "201" } else { "{reply.status()} {reply.text_at("code")}" }
     }))
@@ -236,7 +234,7 @@ test "of two corrections of a receipt at once, one is made, and a report counts 
 test "a return that races with a correction is either carried over or refused" {
   with_july(() => {
     replies = simulate(only: [], () => tasks.map_index(2, who => {
-      if who == 0 { return admin().put("/receipts/1/lines/2/return", in_full) }
+      if who == 0 { return send_back(1, 2) }
       receipt("W-1", "2026-07-10", [line(bob, 204), line(ann, 360)], corrects: 1)
     }))
 
@@ -253,7 +251,7 @@ test "a return that races with a correction is either carried over or refused" {
 test "of a return and a correction of its line's amount at once, just one is made" {
   with_july(() => {
     replies = simulate(only: [], () => tasks.map_index(2, who => {
-      if who == 0 { return admin().put("/receipts/1/lines/2/return", in_full) }
+      if who == 0 { return send_back(1, 2) }
       receipt("W-1", "2026-07-10", [line(bob, 240), line(ann, 360)], corrects: 1)
     }))
 
@@ -311,7 +309,7 @@ fn Redone.send(self, reference: Str, corrects: Int? = none) -> Reply {
 
 // All that's counted as paid or as overpaid for the worker, at any fund.
 fn counted_for(worker: Int) -> Aud {
-  report = totals_for(worker)
+  report = totals_for("{august}&employee_id={worker}")
   report.total.paid_on_time + report.total.paid_late + report.overpayments.sum(each => each.amount)
 }
 
@@ -329,8 +327,7 @@ test "however a receipt is redone, money that came back isn't counted until its 
         :send_back(worker, part) => {
           at = held.find_where(line => line.worker == worker) else panic("each has a line")
           (was, total) = (held[at], min(part else held[at].dollars, held[at].dollars))
-          body = in_full.replace("}", ",\"amount\":{total}}")
-          reply = admin().put("/receipts/{id}/lines/{at + 1}/return", body)
+          reply = send_back(id, at + 1, Aud(total))
           if was.returned == 0 or total == was.returned or total == was.dollars {
             expect reply.status() == 204
             held[at].returned = total
@@ -382,7 +379,9 @@ test "a corrected pay run keeps its funds, and someone who's new to it takes the
     payslips = [payslip(ann, 3100), payslip(bob, 2000), payslip(cy, 1000)]
     expect pay_run("July", "2026-07-08", payslips, corrects: 1).status() == 201
     expect shortfalls() == ["Ann 372.00 at A", "Bob 36.00 at A", "Cy 120.00 at B"]
-    expect [ann, bob, cy].all(worker => totals_for(worker).overpayments.is_empty())
+    expect [ann, bob, cy].all(
+      worker => totals_for("{august}&employee_id={worker}").overpayments.is_empty()
+    )
   })
 }
 
@@ -397,14 +396,14 @@ test "a corrected payslip that names a fund goes to that fund" {
     old_payslips = admin().get("/pay-runs/1").json_at("payslips")
     expect admin().post("/pay-runs/1/correction", with_bob_at_b).int_at("id") == 2
     expect shortfalls() == ["Ann 372.00 at A", "Bob 240.00 at B"]
-    expect totals_for(bob).overpayments
+    expect totals_for("{august}&employee_id={bob}").overpayments
       == [Overpayment { employee_id: bob, fund_id: 1, type: :employer, amount: 204 }]
 
     void = admin().get("/pay-runs/1")
     expect void.text_at("pay_run.void_reason") == "wrong fund"
     expect void.json_at("payslips") == old_payslips
     again = admin().post("/pay-runs/1/correction", with_bob_at_b)
-    expect again.status() == 409 and again.text_at("code") == "void"
+    expect refusal_of(again) == "409 void"
   })
 }
 
@@ -415,7 +414,8 @@ test "a corrected pay run still reaches the cap before one that was entered afte
         .status()
       == 201
     expect shortfalls() == ["Ann 360.00 at A", "Ann 240.00 at A"]
-    expect totals_for(bob).total == Figures { owed: 204, paid_on_time: 204 }
+    expect totals_for("{august}&employee_id={bob}").total
+      == Figures { owed: 204, paid_on_time: 204 }
   })
 }
 
@@ -501,7 +501,7 @@ test "correcting Bob's payslips and lines changes nothing on Ann's statement" (
 
     for at, each in receipts {
       id = each.send("r{at}", for_bob: 1)
-      if each.is_returned { _ = admin().put("/receipts/{id}/lines/2/return", in_full) }
+      if each.is_returned { _ = send_back(id, 2) }
     }
 
     if has_changed_funds { change_fund(ann, 2) }
@@ -534,7 +534,8 @@ test "a correction is whole or not made at all after any failure, and is made on
     was_made = shortfalls() == corrected
     expect was_made or shortfalls() == ["Ann 360.00 at A", "Bob 36.00 at A"]
     expect correct_for_bob(is_receipt).status() == if was_made { 409 } else { 201 }
-    expect shortfalls() == corrected and totals_for(bob).overpayments.is_empty()
+    expect shortfalls() == corrected
+      and totals_for("{august}&employee_id={bob}").overpayments.is_empty()
   })
 }
 

@@ -1,5 +1,6 @@
 import keys
 import server/scenarios
+import ./testing/replies { refusal_of }
 import ./testing/requests { new_employee, new_fund }
 import ./testing/scene { admin, with_server }
 
@@ -11,7 +12,7 @@ test "an employee needs a fund that exists, and a payroll number of their own" {
     twin = admin().post("/employees", `{"payroll_number":"ann","name":"Anne","fund_id":1}`)
     expect twin.text_at("code") == "number_taken"
     lost = admin().post("/employees", `{"payroll_number":"bo","name":"Bo","fund_id":2}`)
-    expect lost.status() == 422 and lost.text_at("code") == "unknown_fund"
+    expect refusal_of(lost) == "422 unknown_fund"
     expect admin().get("/employees").int_at("items.size") == 1
   })
 }

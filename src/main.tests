@@ -3,7 +3,9 @@ import tasks
 import server/access_test { Customer }
 import server/scenarios { Reply, anonymous, kill, start }
 import server/two_worlds
-import ./testing/requests { line, new_account, new_employee, new_fund, pay_run, payslip, receipt }
+import ./testing/requests {
+  line, new_account, new_employee, new_fund, pay_run, payslip, receipt, send_all_back, send_back,
+}
 import ./testing/scene { admin, with_two_workers }
 
 with scenarios, Keys, keys.KeyChecks = scene.test_keys()
@@ -34,9 +36,8 @@ fn set_up_employee(name: Str) -> Customer {
   receipt_id = receipt("{name} 2", "2026-07-10", [line(id, 10, :sacrifice)]).int_at("id")
   corrected =
     receipt("{name} 2", "2026-07-10", [line(id, 10, :after_tax)], corrects: receipt_id).int_at("id")
-  for path in ["/receipts/{corrected}/lines/1/return", "/receipts/{corrected}/return"] {
-    _ = admin().put(path, `{"returned_on":"2027-01-20","reason":"closed"}`)
-  }
+  _ = send_back(corrected, 1, day: "2027-01-20")
+  _ = send_all_back(corrected, "2027-01-20")
 
   Customer {
     people: [employee],
@@ -78,10 +79,7 @@ fn enter_with_bo(ann: Int, bo: Int) -> Reply {
   _ = receipt("bonus", "2027-01-05", [line(bo, 2000)], fund_id: 2)
   _ = pay_run("january", "2027-01-06", [payslip(bo, 8000), payslip(ann, 1000)])
   id = receipt("january", "2027-01-18", [line(bo, 500), line(ann, 100)]).int_at("id")
-  _ = admin().put(
-    "/receipts/{id}/lines/1/return",
-    `{"returned_on":"2027-01-20","reason":"closed","amount":7}`,
-  )
+  _ = send_back(id, 1, amount: 7, day: "2027-01-20")
   _ = pay_run("july", "2026-07-08", [payslip(bo, 1000, sacrifice: 100, after_tax: 50)])
   _ = receipt("W-1", "2026-07-10", [line(bo, 300, :sacrifice)])
   admin().put("/pay-runs/1/payslips/{bo}/fund", `{"fund_id":2}`)

@@ -1,6 +1,7 @@
 import keys
 import tasks
 import server/scenarios
+import ./testing/replies { refusal_of }
 import ./testing/requests { pay_run, payslip }
 import ./testing/scene { admin, usual_rules, with_two_workers }
 
@@ -26,7 +27,7 @@ test "a void pay run's payslip can't be moved" {
     id = pay_run("r1", "2027-01-06", [payslip(ann, 1000)]).int_at("id")
     _ = admin().post("/pay-runs/{id}/void", `{"reason":"wrong hours"}`)
     refusal = admin().put("/pay-runs/{id}/payslips/{ann}/fund", `{"fund_id":2}`)
-    expect refusal.status() == 409 and refusal.text_at("code") == "void"
+    expect refusal_of(refusal) == "409 void"
     expect admin().get("/pay-runs/{id}").int_at("payslips.0.fund_id") == 1
   })
 }

@@ -1,6 +1,7 @@
 import keys
 import tasks
 import server/scenarios { wait }
+import ./testing/replies { refusal_of, returned }
 import ./testing/requests { line, receipt }
 import ./testing/scene { admin, with_two_workers }
 
@@ -52,11 +53,6 @@ test "a retry enters one receipt, even if a reply is lost" {
   })
 }
 
-fn returned(id: Int) -> List<Text> {
-  shown = admin().get("/receipts/{id}")
-  [0, 1].map(at => shown.json_at("lines.{at}.returned"))
-}
-
 test "part of a line, a whole line or a whole receipt can be returned" {
   with_two_workers((ann, bo) => {
     id = receipt("a", "2027-01-07", [line(ann, 120), line(bo, 60)]).int_at("id")
@@ -86,7 +82,7 @@ test "a void receipt's return can't be undone" {
     _ = admin().put(first, `{"returned_on":"2027-01-09","reason":"account closed"}`)
     _ = admin().post("/receipts/{id}/void", `{"reason":"wrong day","drop_returns":true}`)
     refusal = admin().delete(first)
-    expect refusal.status() == 409 and refusal.text_at("code") == "void"
+    expect refusal_of(refusal) == "409 void"
     expect returned(id) == ["120.00", "0.00"]
   })
 }

@@ -64,14 +64,22 @@ fn names_of(workers: [Employee]) -> Map<Int, Text> { Map.of(workers, each => (ea
 
 data Grouping is http.Query { period: Span = :quarter }
 
-data NamedTotal is Json { id: Int, name: Text, figures: Figures }
-data FundTotal is Json { id: Int, name: Text, figures: Figures, received: Money?, to_pay: Money? }
-data PeriodTotal is Json { from: Date, to: Date, figures: Figures }
-data TypeTotal is Json { type: Type, figures: Figures }
+pub data NamedTotal is Json { id: Int, name: Text, figures: Figures }
+
+pub data FundTotal is Json {
+  id: Int,
+  name: Text,
+  figures: Figures,
+  received: Money?,
+  to_pay: Money?,
+}
+
+pub data PeriodTotal is Json { from: Date, to: Date, figures: Figures }
+pub data TypeTotal is Json { type: Type, figures: Figures }
 
 // Overpayments are listed apart, and are never taken off what's short. Money isn't received for a
 // range of pay days, so a report of one leaves out `received` and `to_pay`, here and in each fund.
-data TotalsReport is Json {
+pub data TotalsReport is Json {
   as_of: Date,
   total: Figures,
   received: Money?,
@@ -184,10 +192,16 @@ fn Trouble.days_overdue(self, line: Line, as_of: Date) -> Int {
 
 data PageWanted is http.Query { after: Text? = none, limit: Limit = 1000 }
 
-data Item is Json { employee: Text, fund: Text, amount: Money, days_overdue: Int, payslip: Line }
+pub data Item is Json {
+  employee: Text,
+  fund: Text,
+  amount: Money,
+  days_overdue: Int,
+  payslip: Line,
+}
 
 // The count and the amount are of all the pages.
-data Ranked is Json { as_of: Date, count: Int, amount: Money, items: List<Item>, next: Text? }
+pub data Ranked is Json { as_of: Date, count: Int, amount: Money, items: List<Item>, next: Text? }
 
 fn list_shortfalls(
   manager: Manager,

@@ -1,20 +1,19 @@
 import keys
 import server/scenarios
 import ./money { Aud }
-import ./testing/requests { line, new_account, new_employee, pay_run, payslip, receipt }
+import ./testing/replies { ranked, summary, totals_for }
+import ./testing/requests {
+  line, new_account, new_employee, pay_run, payslip, receipt, send_all_back,
+}
 import ./testing/scene { admin, with_two_workers }
 
 with scenarios, Keys, keys.KeyChecks = scene.test_keys()
-
-fn totals_for(query: Str) -> TotalsReport {
-  json.decode<TotalsReport>(admin().get("/totals?{query}").body)
-}
 
 test "one worker's overpayment doesn't hide another's shortfall in the same fund" {
   with_two_workers((ann, bo) => {
     _ = pay_run("r1", "2027-01-06", [payslip(ann, 1000), payslip(bo, 1000)])
     _ = receipt("a", "2027-01-07", [line(ann, 170), line(bo, 70)])
-    report = totals_for("")
+    report = totals_for()
     expect report.total == Figures { owed: 240, paid_on_time: 190, short: 50 }
     expect report.by_fund == [
       FundTotal { id: 1, name: "Wattle Super", figures: report.total, received: 240, to_pay: 50 },
@@ -33,7 +32,7 @@ test "totals can be grouped by any kind of period, and narrowed" {
       _ = pay_run(day, day, [payslip(ann, 100.04), payslip(cy, 0.04)])
     }
 
-    periods = totals_for("").by_period.map(each => "{each.from} {each.to} {each.figures.owed}")
+    periods = totals_for().by_period.map(each => "{each.from} {each.to} {each.figures.owed}")
     expect periods == ["2026-10-01 2026-12-31 12.00", "2027-01-01 2027-03-31 24.00"]
     expect totals_for("period=month").by_period.size == 3
     expect totals_for("period=financial_year").by_period.size == 1
@@ -50,16 +49,10 @@ test "every worker is counted once, when there are more than a batch of them" {
   with_two_workers((_, _) => {
     ids = List.filled_by(batch_size + 1, n => new_employee("worker {n}", 1))
     _ = pay_run("r1", "2027-01-06", ids.map(id => payslip(id, 100)))
-    report = totals_for("")
+    report = totals_for()
     expect report.by_employee.map(each => each.id) == ids
       and report.total.short == Aud(12) * ids.size
   })
-}
-
-fn ranked(path: Str) -> Ranked { json.decode<Ranked>(admin().get(path).body) }
-
-fn Ranked.summary(self) -> List<Text> {
-  @items.map(item => "{item.employee} {item.amount} {item.days_overdue}")
 }
 
 test "shortfalls are ranked by age, and leave out what's paid or not yet due" {
@@ -68,14 +61,15 @@ test "shortfalls are ranked by age, and leave out what's paid or not yet due" {
     _ = pay_run("jan", "2027-01-06", [payslip(ann, 1000), payslip(bo, 1000)])
     _ = pay_run("latest", "2027-02-18", [payslip(ann, 1000)])  // It's due today.
     _ = receipt("a", "2027-01-15", [line(ann, 120), line(bo, 119.99)])
-    expect ranked("/shortfalls").summary() == ["bo 0.01 45", "ann 600.00 17", "bo 12.00 17"]
+    expect summary(ranked("/shortfalls"))
+      == ["bo employer 0.01 45", "ann employer 600.00 17", "bo employer 12.00 17"]
     expect ranked("/shortfalls?as_of=2027-03-02").count == 4
     expect ranked("/late-payments").count == 0
 
     first = ranked("/shortfalls?limit=2")
     expect first.items.size == 2 and first.count == 3 and first.amount == 612.01
     rest = ranked("/shortfalls?limit=2&after={first.next else ""}")
-    expect rest.summary() == ["bo 12.00 17"] and rest.next is none
+    expect summary(rest) == ["bo employer 12.00 17"] and rest.next is none
     expect admin().get("/shortfalls?after=soon").status() == 400
   })
 }
@@ -87,12 +81,12 @@ test "a returned payment leaves its own pay day short, and is late once it's pai
       _ = receipt(day, day, [line(ann, 120, for_pay_days: (day, day))])
     }
 
-    _ = admin().put("/receipts/1/return", `{"returned_on":"2027-02-10","reason":"bounced"}`)
-    expect ranked("/shortfalls").summary() == ["ann 120.00 45"]
+    _ = send_all_back(1, "2027-02-10")
+    expect summary(ranked("/shortfalls")) == ["ann employer 120.00 45"]
 
     _ = receipt("again", "2027-02-15", [line(ann, 120)])
     expect ranked("/shortfalls").count == 0
-    expect ranked("/late-payments").summary() == ["ann 120.00 31"]
+    expect summary(ranked("/late-payments")) == ["ann employer 120.00 31"]
   })
 }
 
@@ -101,8 +95,8 @@ test "a payslip that's paid in parts is overdue until the last of them" {
     _ = pay_run("r1", "2027-01-06", [payslip(ann, 1000)])
     for day in ["2027-01-25", "2027-01-14", "2027-01-18"] { _ = receipt(day, day, [line(ann, 40)]) }
     _ = receipt("surplus", "2027-02-01", [line(ann, 5)])
-    expect ranked("/late-payments").summary() == ["ann 80.00 10"]
-    expect ranked("/late-payments?as_of=2027-01-24").summary() == ["ann 40.00 3"]
+    expect summary(ranked("/late-payments")) == ["ann employer 80.00 10"]
+    expect summary(ranked("/late-payments?as_of=2027-01-24")) == ["ann employer 40.00 3"]
   })
 }
 
@@ -119,8 +113,8 @@ test "June's payment stays June's when July's pay falls due before it" {
     _ = pay_run("july", "2026-07-01", [payslip(ann, 1000)])  // It's due on 10 July.
     _ = receipt("july", "2026-07-24", [line(ann, 120)])
 
-    expect ranked("/shortfalls?as_of=2026-07-20").summary() == ["ann 120.00 10"]
-    expect ranked("/late-payments").summary() == ["ann 120.00 14"]
+    expect summary(ranked("/shortfalls?as_of=2026-07-20")) == ["ann employer 120.00 10"]
+    expect summary(ranked("/late-payments")) == ["ann employer 120.00 14"]
     in_june = totals_for("as_of=2026-06-30")
     expect in_june.total == Figures { owed: 120, paid_on_time: 120 } and in_june.overpayments == []
   })

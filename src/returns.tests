@@ -4,7 +4,10 @@ import keys
 import tasks
 import server/scenarios { Reply }
 import ./money { Aud }
-import ./testing/requests { line, new_employee, new_fund, pay_run, payslip, receipt }
+import ./testing/replies { balance, refusal_of }
+import ./testing/requests {
+  line, new_employee, new_fund, pay_run, payslip, receipt, send_all_back, send_back,
+}
 import ./testing/scene { admin }
 
 with scenarios, Keys, keys.KeyChecks = scene.test_keys()
@@ -32,22 +35,6 @@ pub fn with_800_owed(run_scene: fn()) {
   })
 }
 
-// With no dollars, it's the whole line.
-fn send_back(id: Int, line: Int, dollars: Int? = none, day: Int = 13) -> Reply {
-  body = json.object().put("returned_on", "2026-07-{day}").put("reason", "account closed")
-  admin().put("/receipts/{id}/lines/{line}/return", body.put("amount", dollars).finish())
-}
-
-// What the fund has received, and what's left to pay it.
-pub fn balance() -> (Int, Int) {
-  report = admin().get("/totals?as_of=2026-08-01")
-  (in_dollars(report.json_at("received")), in_dollars(report.json_at("to_pay")))
-}
-
-fn in_dollars(amount: Str) -> Int {
-  amount.trim_suffix(".00").to_int() else panic("these amounts have no cents")
-}
-
 // ## Corrections
 
 // Each is a correction of receipt 1, which has to stay as it was.
@@ -55,7 +42,7 @@ fn expect_unmatched(corrections: [List<Text>]) {
   shown = admin().get("/receipts/1").body
   for lines in corrections {
     refusal = receipt("W-1", "2026-07-10", lines, corrects: 1)
-    expect refusal.status() == 422 and refusal.text_at("code") == "return_unmatched"
+    expect refusal_of(refusal) == "422 return_unmatched"
     expect refusal.text_at("error").contains("Undo the return first")
     expect admin().get("/receipts/1").body == shown
   }
@@ -122,7 +109,7 @@ test "a refusal for the number of lines also says to undo the return" {
 test "a line that partly came back keeps its amount too" {
   with_800_owed(() => {
     _ = receipt("W-1", "2026-07-10", [line(ann, 560)])
-    _ = send_back(1, 1, 200)
+    _ = send_back(1, 1, amount: 200)
     expect_unmatched([
       [line(ann, 360), line(ann, 200, :sacrifice)],
       [line(ann, 200)],
@@ -136,7 +123,7 @@ test "a line that partly came back keeps its amount too" {
 test "all but a returned line's amount can be corrected, and a line can be added beside it" {
   with_800_owed(() => {
     _ = receipt("W-1", "2026-07-10", [line(ann, 360), line(bob, 240)])
-    _ = send_back(1, 1, 60)
+    _ = send_back(1, 1, amount: 60)
     named = line(ann, 360, for_pay_days: ("2026-07-08", "2026-07-08"))
     lines = [line(bob, 240), named, line(ann, 200, :sacrifice)]
     corrected = receipt("W-2", "2026-07-10", lines, corrects: 1)
@@ -154,26 +141,26 @@ test "all but a returned line's amount can be corrected, and a line can be added
 test "a second partial return is refused unless it repeats the first, and one in full is taken" {
   with_800_owed(() => {
     _ = receipt("W-1", "2026-07-10", [line(ann, 360)])
-    expect send_back(1, 1, 300).status() == 204 and balance().0 == 60
+    expect send_back(1, 1, amount: 300).status() == 204 and balance().0 == 60
     shown = admin().get("/receipts/1").body
     for (dollars, day) in [(60, 20), (300, 20), (310, 13)] {
-      refusal = send_back(1, 1, dollars, day)
-      expect refusal.status() == 409 and refusal.text_at("code") == "already_returned"
+      refusal = send_back(1, 1, Aud(dollars), "2026-07-{day}")
+      expect refusal_of(refusal) == "409 already_returned"
       expect refusal.text_at("error")
         == "That line has had 300.00 returned. Undo that return, and enter the total."
       expect admin().get("/receipts/1").body == shown
     }
 
-    expect send_back(1, 1, 361).text_at("code") == "more_than_paid"
-    expect send_back(1, 1, 300).status() == 204 and balance().0 == 60
-    expect send_back(1, 1, 360, day: 20).status() == 204 and balance().0 == 0
+    expect send_back(1, 1, amount: 361).text_at("code") == "more_than_paid"
+    expect send_back(1, 1, amount: 300).status() == 204 and balance().0 == 60
+    expect send_back(1, 1, amount: 360, day: "2026-07-20").status() == 204 and balance().0 == 0
     expect admin().get("/receipts/1").text_at("lines.0.returned_on") == "2026-07-20"
 
-    refusal = send_back(1, 1, 10)
-    expect refusal.status() == 409 and refusal.text_at("code") == "already_returned"
+    refusal = send_back(1, 1, amount: 10)
+    expect refusal_of(refusal) == "409 already_returned"
     expect refusal.text_at("error").contains("360.00") and balance().0 == 0
     expect admin().delete("/receipts/1/lines/1/return").status() == 204
-    expect send_back(1, 1, 10).status() == 204 and balance().0 == 350
+    expect send_back(1, 1, amount: 10).status() == 204 and balance().0 == 350
   })
 }
 
@@ -181,7 +168,7 @@ test "of two partial returns on a line at once, one is taken and the other is re
   with_800_owed(() => {
     _ = receipt("W-1", "2026-07-10", [line(ann, 360)])
     statuses =
-      simulate(only: [], () => tasks.map([300, 60], part => send_back(1, 1, part).status()))
+      simulate(only: [], () => tasks.map([300, 60], part => send_back(1, 1, Aud(part)).status()))
     expect (statuses == [204, 409] and balance().0 == 60)
       or (statuses == [409, 204] and balance().0 == 300)
   })
@@ -228,12 +215,12 @@ fn take_step(id: Int, step: Step) -> Int {
   size = lines.size
   match step {
     :return_line(at, dollars, day) => {
-      expect send_back(id, at % size + 1, dollars, day).status() is 204 | 409 | 422
+      reply = send_back(id, at % size + 1, dollars.map(part => Aud(part)), "2026-07-{day}")
+      expect reply.status() is 204 | 409 | 422
       return id
     }
     :return_receipt => {
-      all = `{"returned_on":"2026-07-13","reason":"bounced"}`
-      expect admin().put("/receipts/{id}/return", all).status() == 204
+      expect send_all_back(id).status() == 204
       return id
     }
     :undo(at) => {

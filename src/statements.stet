@@ -23,7 +23,7 @@ pub fn add_routes(edit router: http.Router<Text>) {
   })
 }
 
-data Statement is Json {
+pub data Statement is Json {
   employee: Employee,
   as_of: Date,
   total: Figures,

@@ -1,16 +1,14 @@
 import keys
 import server/scenarios
-import ./testing/requests { line, new_account, pay_run, payslip, receipt }
+import ./testing/replies { statement_of }
+import ./testing/requests { line, new_account, pay_run, payslip, receipt, send_all_back }
 import ./testing/scene { admin, usual_rules, with_two_workers }
 
 with scenarios, Keys, keys.KeyChecks = scene.test_keys()
 
-fn statement_of(id: Int, query: Str = "") -> List<Line> {
-  json.decode<Statement>(admin().get("/employees/{id}/statement?{query}").body).payslips
-}
-
-fn owed(id: Int, query: Str = "") -> Text {
-  statement_of(id, query).map(line => "{line.figures.owed}").join(" ")
+// What's owed on each row of the worker's statement.
+fn owed_by_row(id: Int, query: Str = "") -> Text {
+  statement_of(id, query).payslips.map(line => "{line.figures.owed}").join(" ")
 }
 
 test "an employee sees their own statement, and nobody else's" {
@@ -38,12 +36,13 @@ test "a backdated or a voided pay run moves where the cap falls" {
     _ = pay_run("feb", "2027-02-03", [payslip(ann, 6000)])
     _ = pay_run("extra", "2027-01-20", [payslip(ann, 9000, kind: "overtime")])
     january = pay_run("jan", "2027-01-06", [payslip(ann, 7000)]).int_at("id")
-    expect owed(ann) == "840.00 0.00 360.00"
-    expect owed(ann, "from=2027-02-03") == "360.00" and owed(ann, "to=2027-01-06") == "840.00"
-    expect owed(ann, "as_of=2027-01-19") == "840.00" and owed(ann, "fund_id=2") == ""
+    expect owed_by_row(ann) == "840.00 0.00 360.00"
+    expect owed_by_row(ann, "from=2027-02-03") == "360.00"
+      and owed_by_row(ann, "to=2027-01-06") == "840.00"
+    expect owed_by_row(ann, "as_of=2027-01-19") == "840.00" and owed_by_row(ann, "fund_id=2") == ""
 
     _ = admin().post("/pay-runs/{january}/void", `{"reason":"never paid"}`)
-    expect owed(ann) == "0.00 720.00"
+    expect owed_by_row(ann) == "0.00 720.00"
   })
 }
 
@@ -52,7 +51,7 @@ test "payslips on one day reach the cap in the order that they were entered, at 
     first = pay_run("z", "2027-01-06", [payslip(ann, 7000)]).int_at("id")
     _ = pay_run("a", "2027-01-06", [payslip(ann, 6000)])
     _ = admin().put("/pay-runs/{first}/payslips/{ann}/fund", `{"fund_id":2}`)
-    expect owed(ann) == "840.00 360.00" and owed(ann, "fund_id=1") == "360.00"
+    expect owed_by_row(ann) == "840.00 360.00" and owed_by_row(ann, "fund_id=1") == "360.00"
   })
 }
 
@@ -61,8 +60,8 @@ test "new rules and holidays apply to pay that has already been entered" {
     for day in ["2027-01-06", "2027-01-20"] { _ = pay_run(day, day, [payslip(ann, 1000)]) }
     _ = admin().put("/rules/2027-01-20", usual_rules.replace("12", "12.5"))
     _ = admin().put("/holidays/2027-01-26", "")
-    expect owed(ann) == "120.00 125.00"
-    expect statement_of(ann).map(line => "{line.due_on}") == ["2027-01-15", "2027-02-01"]
+    expect owed_by_row(ann) == "120.00 125.00"
+    expect statement_of(ann).payslips.map(line => "{line.due_on}") == ["2027-01-15", "2027-02-01"]
   })
 }
 
@@ -70,15 +69,16 @@ test "a returned payment is unpaid, until it's paid again at the fund that the p
   with_two_workers((ann, _) => {
     run = pay_run("r1", "2027-01-06", [payslip(ann, 1000)]).int_at("id")
     id = receipt("a", "2027-01-07", [line(ann, 120)]).int_at("id")
-    expect statement_of(ann)[0].figures == Figures { owed: 120, paid_on_time: 120 }
+    expect statement_of(ann).payslips[0].figures == Figures { owed: 120, paid_on_time: 120 }
 
-    _ = admin().put("/receipts/{id}/return", `{"returned_on":"2027-01-20","reason":"closed"}`)
+    _ = send_all_back(id, "2027-01-20")
     _ = receipt("b", "2027-01-22", [line(ann, 120)], fund_id: 2)
-    expect statement_of(ann)[0].figures == Figures { owed: 120, short: 120 }
-    expect statement_of(ann, "as_of=2027-01-18")[0].figures == Figures { owed: 120, short: 120 }
+    expect statement_of(ann).payslips[0].figures == Figures { owed: 120, short: 120 }
+    expect statement_of(ann, "as_of=2027-01-18").payslips[0].figures
+      == Figures { owed: 120, short: 120 }
 
     _ = admin().put("/pay-runs/{run}/payslips/{ann}/fund", `{"fund_id":2}`)
-    expect statement_of(ann)[0].figures == Figures { owed: 120, paid_late: 120 }
+    expect statement_of(ann).payslips[0].figures == Figures { owed: 120, paid_late: 120 }
   })
 }
 
@@ -87,7 +87,7 @@ test "a voided receipt pays nothing" {
     _ = pay_run("r1", "2027-01-06", [payslip(ann, 1000)])
     id = receipt("a", "2027-01-07", [line(ann, 120)]).int_at("id")
     _ = admin().post("/receipts/{id}/void", `{"reason":"another employer's"}`)
-    expect statement_of(ann)[0].figures == Figures { owed: 120, short: 120 }
+    expect statement_of(ann).payslips[0].figures == Figures { owed: 120, short: 120 }
   })
 }
 
@@ -101,7 +101,7 @@ test "a statement's payments and overpayments are narrowed by day and fund, but 
       ("fund_id=2", "20.00"),
       ("from=2027-02-01", "10.00 20.00"),
     ] {
-      shown = json.decode<Statement>(admin().get("/employees/{ann}/statement?{query}").body)
+      shown = statement_of(ann, query)
       expect shown.received.map(each => "{each.amount}").join(" ") == amounts
       expect shown.overpayments.map(each => "{each.amount}").join(" ") == amounts
     }

@@ -1,10 +1,11 @@
 // Tests of salary sacrifice and after-tax contributions, beside the employer's.
-import json { Json }
 import keys
 import tasks
 import server/scenarios { Reply }
-import ./ledger { Line, Overpayment }
-import ./testing/requests { line, new_account, new_employee, new_fund, pay_run, payslip, receipt }
+import ./testing/replies { august, ranked, refusal_of, returned, statement_of, summary, totals_for }
+import ./testing/requests {
+  line, new_account, new_employee, new_fund, pay_run, payslip, receipt, send_all_back, send_back,
+}
 import ./testing/scene { admin }
 
 with scenarios, Keys, keys.KeyChecks = scene.test_keys()
@@ -32,24 +33,9 @@ fn with_july(run_scene: fn()) {
   })
 }
 
-const in_full: Str = `{"returned_on":"2026-07-13","reason":"account closed"}`
-
-fn returned(receipt_id: Int) -> List<Text> {
-  shown = admin().get("/receipts/{receipt_id}")
-  List.filled_by(shown.int_at("lines.size"), at => shown.json_at("lines.{at}.returned"))
-}
-
-fn refusal_of(reply: Reply) -> Text { "{reply.status()} {reply.text_at("code")}" }
-
-data Statement is Json { payslips: List<Line>, overpayments: List<Overpayment> }
-
-fn statement_of(id: Int, query: Str = "") -> Statement {
-  json.decode<Statement>(admin().get("/employees/{id}/statement?as_of=2026-08-01&{query}").body)
-}
-
 // Each row's type, with those of its figures that aren't 0, and then each overpayment.
 fn standing(id: Int, query: Str = "") -> List<Text> {
-  statement = statement_of(id, query)
+  statement = statement_of(id, "{august}&{query}")
   rows = statement.payslips.map(row => {
     var text = "{row.type}"
     for (amount, words) in [
@@ -65,15 +51,6 @@ fn standing(id: Int, query: Str = "") -> List<Text> {
   })
 
   rows + statement.overpayments.map(each => "{each.type} {each.amount} overpaid")
-}
-
-// Each item's worker, type, amount and days overdue.
-fn ranked(path: Str) -> List<Text> {
-  page = admin().get(path)
-  List.filled_by(page.int_at("items.size"), at => {
-    (who, type) = (page.text_at("items.{at}.employee"), page.text_at("items.{at}.payslip.type"))
-    "{who} {type} {page.json_at("items.{at}.amount")} {page.int_at("items.{at}.days_overdue")}"
-  })
 }
 
 // ## Payslips
@@ -120,10 +97,10 @@ test "a payslip has a row for each of its types, with that type's deadline" {
     expect standing(ann)
       == ["employer 360.00 short", "sacrifice 200.00 short", "after_tax 50.00 not yet due"]
     expect standing(bob) == ["employer 240.00 short"]
-    expect statement_of(ann).payslips.map(row => "{row.due_on}")
+    expect statement_of(ann, august).payslips.map(row => "{row.due_on}")
       == ["2026-07-15", "2026-07-15", "2026-08-28"]
 
-    path = "/employees/{ann}/statement?as_of=2026-08-01"
+    path = "/employees/{ann}/statement?{august}"
     (staff, own) = (admin().get(path), new_account("ann", :employee, ann).get(path))
     expect own.body == staff.body.replace(`"pay_run_id":1,`, "")
     expect own.json_at("total.owed") == "610.00" and own.json_at("payslips.0.eligible") == "3000.00"
@@ -138,7 +115,7 @@ test "a sacrifice doesn't lower eligible earnings, and is owed in full above the
   with_july(() => {
     _ = pay_run("22", "2026-07-22", [payslip(ann, 4000, sacrifice: 3000)])
     _ = pay_run("23", "2026-07-23", [payslip(ann, 1000, sacrifice: 1000)])
-    rows = statement_of(ann, "from=2026-07-22").payslips
+    rows = statement_of(ann, "{august}&from=2026-07-22").payslips
     expect rows.map(row => "{row.type} {row.figures.owed}")
       == ["employer 240.00", "sacrifice 3000.00", "employer 0.00", "sacrifice 1000.00"]
     expect rows[0].eligible == 4000
@@ -200,14 +177,14 @@ test "a sacrifice that names no day pays the oldest, and is judged by its own de
   with_july(() => {
     pay_second_sacrifice(for_pay_days: none)
     expect standing(ann) == with_sacrifices("late", "short")
-    expect ranked("/late-payments?as_of=2026-08-01") == ["Ann sacrifice 200.00 9"]
-    expect ranked("/shortfalls?as_of=2026-08-01").has("Ann sacrifice 200.00 3")
+    expect summary(ranked("/late-payments?{august}")) == ["Ann sacrifice 200.00 9"]
+    expect summary(ranked("/shortfalls?{august}")).has("Ann sacrifice 200.00 3")
 
     later =
       `"sacrifice_deadline": {"days": 21, "counting": "calendar_days", "after": "pay_day"}, "cap"`
     expect admin().put("/rules/2026-07-01", july_rules.replace(`"cap"`, later)).status() == 204
     expect standing(ann) == with_sacrifices("on time", "not yet due")
-    expect "{statement_of(ann).payslips[4].due_on}" == "2026-08-12"
+    expect "{statement_of(ann, august).payslips[4].due_on}" == "2026-08-12"
   })
 }
 
@@ -236,7 +213,7 @@ test "a line's type is employer if it's left out, and is shown wherever the line
 test "a return stays with its own type, while lines of other types are split and reordered" {
   with_july(() => {
     _ = receipt("W-1", "2026-07-10", [line(ann, 360), line(ann, 200, :sacrifice)])
-    _ = admin().put("/receipts/1/lines/2/return", in_full)
+    _ = send_back(1, 2)
     expect refusal_of(receipt("W-1", "2026-07-10", [line(ann, 360), line(ann, 200)], corrects: 1))
       == "422 return_unmatched"
 
@@ -253,7 +230,7 @@ test "a correction can't add a line to a receipt that all came back" {
   with_july(() => {
     lines: List<Text> = [line(ann, 360), line(ann, 200, :sacrifice)]
     _ = receipt("W-1", "2026-07-10", lines)
-    _ = admin().put("/receipts/1/return", in_full)
+    _ = send_all_back(1)
     added: List<Text> = [line(bob, 240), line(ann, 50, :after_tax)]
     for extra in added {
       expect refusal_of(receipt("W-1", "2026-07-10", lines + [extra], corrects: 1))
@@ -267,7 +244,7 @@ test "a correction can't add a line to a receipt that all came back" {
 
     // A cent that the fund kept shows that the receipt didn't come back whole.
     _ = admin().delete("/receipts/{id}/lines/2/return")
-    _ = admin().put("/receipts/{id}/lines/2/return", in_full.replace("}", `,"amount":199.99}`))
+    _ = send_back(id, 2, amount: 199.99)
     expect returned(receipt("W-1", "2026-07-10", lines + added, corrects: id).int_at("id"))
       == ["360.00", "199.99", "0.00", "0.00"]
   })
@@ -276,7 +253,7 @@ test "a correction can't add a line to a receipt that all came back" {
 test "money that came back can't be split off into another type, where it would count as paid" {
   with_july(() => {
     _ = receipt("W-1", "2026-07-10", [line(ann, 560), line(bob, 240)])
-    _ = admin().put("/receipts/1/lines/1/return", in_full)
+    _ = send_back(1, 1)
     split = [line(ann, 360), line(ann, 200, :sacrifice), line(bob, 240)]
     expect refusal_of(receipt("W-1", "2026-07-10", split, corrects: 1)) == "422 return_unmatched"
 
@@ -288,7 +265,7 @@ test "money that came back can't be split off into another type, where it would 
 test "a returned line can't shrink, whatever happens to the worker's other lines" {
   with_july(() => {
     _ = receipt("W-1", "2026-07-10", [line(ann, 360), line(ann, 200, :sacrifice)])
-    _ = admin().put("/receipts/1/lines/2/return", in_full)
+    _ = send_back(1, 2)
     others: List<Text> = each(
       [line(ann, 360), line(ann, 50, :after_tax)],
       [line(ann, 300), line(ann, 60)],
@@ -306,9 +283,7 @@ test "a return that races with reordering the types stays with its own type, or 
   with_july(() => {
     _ = receipt("W-1", "2026-07-10", [line(ann, 360), line(ann, 200, :sacrifice)])
     statuses = simulate(only: [], () => tasks.map_index(2, who => {
-      if who == 0 {
-        return admin().put("/receipts/1/lines/2/return", in_full).status()
-      }
+      if who == 0 { return send_back(1, 2).status() }
 
       receipt("W-1", "2026-07-10", [line(ann, 200, :sacrifice), line(ann, 360)], corrects: 1)
         .status()
@@ -324,44 +299,42 @@ test "a return that races with reordering the types stays with its own type, or 
 
 test "shortfalls rank all types together, each by its own deadline, and page by row" {
   with_july(() => {
-    path = "/shortfalls?as_of=2026-08-01"
+    path = "/shortfalls?{august}"
     items: List<Text> = [
       "Ann employer 360.00 17",
       "Ann sacrifice 200.00 17",
       "Bob employer 240.00 17",
     ]
-    expect ranked(path) == items
+    expect summary(ranked(path)) == items
     var after: Text = ""
     for at, item in items {
       page_path = "{path}&limit=1&after={after}"
       page = admin().get(page_path)
-      expect ranked(page_path) == [item]
+      expect summary(ranked(page_path)) == [item]
       expect page.int_at("count") == 3 and page.json_at("amount") == "800.00"
       if at < 2 { after = page.text_at("next") } else { expect not page.contains(`"next"`) }
     }
 
-    expect ranked("/shortfalls?as_of=2026-08-29")[3] == "Ann after_tax 50.00 1"
+    expect summary(ranked("/shortfalls?as_of=2026-08-29"))[3] == "Ann after_tax 50.00 1"
 
     // A cursor that an older build gave.
-    expect ranked("{path}&after=2026-07-15.1.1") == items[1..]
+    expect summary(ranked("{path}&after=2026-07-15.1.1")) == items[1..]
     expect admin().get("{path}&after=2026-07-15.1.1~bonus").status() == 400
   })
 }
 
 // What's owed in all, and then of each type.
-fn owed(query: Str) -> List<Text> {
-  report = admin().get("/totals?as_of=2026-08-01&{query}")
-  [report.json_at("total.owed")] + List.filled_by(report.int_at("by_type.size"), at => {
-    "{report.text_at("by_type.{at}.type")} {report.json_at("by_type.{at}.figures.owed")}"
-  })
+fn owed_by_type(query: Str) -> List<Text> {
+  report = totals_for("{august}&{query}")
+  ["{report.total.owed}"] + report.by_type.map(each => "{each.type} {each.figures.owed}")
 }
 
 test "totals cover all types and list each that has a row, and a report can keep just one" {
   with_july(() => {
-    expect owed("") == ["850.00", "employer 600.00", "sacrifice 200.00", "after_tax 50.00"]
-    expect owed("employee_id={bob}") == ["240.00", "employer 240.00"]
-    expect owed("type=after_tax") == ["50.00", "after_tax 50.00"]
-    expect ranked("/shortfalls?as_of=2026-08-01&type=sacrifice") == ["Ann sacrifice 200.00 17"]
+    expect owed_by_type("") == ["850.00", "employer 600.00", "sacrifice 200.00", "after_tax 50.00"]
+    expect owed_by_type("employee_id={bob}") == ["240.00", "employer 240.00"]
+    expect owed_by_type("type=after_tax") == ["50.00", "after_tax 50.00"]
+    expect summary(ranked("/shortfalls?{august}&type=sacrifice")) == ["Ann sacrifice 200.00 17"]
     expect admin().get("/totals?type=bonus").status() == 400
   })
 }
@@ -369,12 +342,12 @@ test "totals cover all types and list each that has a row, and a report can keep
 test "all of a payslip's types move with it, and stay there through a correction" {
   with_july(() => {
     _ = admin().put("/pay-runs/1/payslips/{ann}/fund", `{"fund_id":2}`)
-    expect owed("fund_id=2")[0] == "610.00"
-    expect owed("fund_id=2&type=sacrifice") == ["200.00", "sacrifice 200.00"]
+    expect owed_by_type("fund_id=2")[0] == "610.00"
+    expect owed_by_type("fund_id=2&type=sacrifice") == ["200.00", "sacrifice 200.00"]
 
     payslips = [payslip(ann, 3000, after_tax: 50), payslip(bob, 2000)]
     expect pay_run("July", "2026-07-08", payslips, corrects: 1).status() == 201
-    expect statement_of(ann).payslips.map(row => row.fund_id) == [2, 2]
-    expect owed("employee_id={ann}") == ["410.00", "employer 360.00", "after_tax 50.00"]
+    expect statement_of(ann, august).payslips.map(row => row.fund_id) == [2, 2]
+    expect owed_by_type("employee_id={ann}") == ["410.00", "employer 360.00", "after_tax 50.00"]
   })
 }

@@ -2,7 +2,8 @@
 import keys
 import tasks
 import server/scenarios { Reply }
-import ./returns { balance, july_pay, with_800_owed }
+import ./returns { july_pay, with_800_owed }
+import ./testing/replies { august, balance, refusal_of, totals_for }
 import ./testing/requests { line, pay_run, payslip, receipt }
 import ./testing/scene { admin }
 
@@ -13,7 +14,7 @@ const ann = 1
 fn void(path: Str, id: Int) -> Reply { admin().post("{path}/{id}/void", `{"reason":"never came"}`) }
 
 fn expect_corrected(refusal: Reply, counts: Int) {
-  expect refusal.status() == 409 and refusal.text_at("code") == "corrected"
+  expect refusal_of(refusal) == "409 corrected"
   expect refusal.text_at("error").contains(" {counts} ")
 }
 
@@ -36,16 +37,12 @@ test "a corrected receipt is only voided by the id of the one that counts" {
   })
 }
 
-fn owed() -> Text {
-  admin().get("/totals?as_of=2026-08-01").json_at("total.owed")
-}
-
 test "a corrected pay run is only voided by the id of the one that counts" {
   with_800_owed(() => {
     expect july_pay(corrects: 1).int_at("id") == 2
     expect_corrected(void("/pay-runs", 1), counts: 2)
-    expect owed() == "800.00"
-    expect void("/pay-runs", 2).status() == 204 and owed() == "0.00"
+    expect totals_for(august).total.owed == 800
+    expect void("/pay-runs", 2).status() == 204 and totals_for(august).total.owed == 0
     expect void("/pay-runs", 1).status() == 204 and void("/pay-runs", 3).status() == 404
     expect admin().get("/pay-runs/1").text_at("pay_run.void_reason") == "a typo"
   })
@@ -67,7 +64,7 @@ test "of a void and a correction of one record at once, just one is made" {
       }
     }))
 
-    counts = if is_receipt { balance().0 > 0 } else { owed() != "0.00" }
+    counts = if is_receipt { balance().0 > 0 } else { totals_for(august).total.owed != 0 }
     if replies[0].status() == 204 {
       expect replies[1].text_at("code") == "void" and not counts
     } else {

@@ -76,5 +76,25 @@ fn enter(path: Str, take body: json.Writer, corrects: Int?) -> Reply {
   admin().post("{path}/{id}/correction", body.put("reason", "a typo").finish())
 }
 
+// ## Returns
+
+// With no amount, it's the whole line.
+pub fn send_back(
+  receipt_id: Int,
+  line_number: Int,
+  amount: Aud? = none,
+  day: Str = "2026-07-13",
+  reason: Str = "account closed",
+) -> Reply {
+  var body = json.object().put("returned_on", day).put("reason", reason)
+  if amount is some(given) { body = body.raw("amount", as_typed(given)) }
+  admin().put("/receipts/{receipt_id}/lines/{line_number}/return", body.finish())
+}
+
+pub fn send_all_back(receipt_id: Int, day: Str = "2026-07-13", reason: Str = "bounced") -> Reply {
+  body = json.object().put("returned_on", day).put("reason", reason)
+  admin().put("/receipts/{receipt_id}/return", body.finish())
+}
+
 // A clerk writes 360, and not 360.00.
 fn as_typed(amount: Aud) -> Text { amount.text().without_trailing_zeros() }
