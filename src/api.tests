@@ -1,14 +1,14 @@
 import keys
 import server/scenarios
-import ./corrections { with_july }
 import ./testing/replies { august }
 import ./testing/requests { new_account }
 import ./testing/scene { admin }
+import ./testing/starts { ann, with_a_return }
 
 with scenarios, Keys, keys.KeyChecks = scene.test_keys()
 
 test "a misspelled query name is refused, and the right ones still work" {
-  with_july(() => {
+  with_a_return(() => {
     for (path, name) in [
       ("/shortfalls?asof=2026-07-09", "asof"),
       ("/totals?fund=2", "fund"),
@@ -57,10 +57,10 @@ type Word = Text where 1 <= it.size <= 30
 
 test "every report and list takes its own query names, and refuses any other" (drawn: Word) {
   set_time_limit(5m)
-  with_july(() => {
-    ann = new_account("ann", :employee, 1)
+  with_a_return(() => {
+    as_ann = new_account("ann", :employee, ann)
     for (path, names) in names_taken {
-      caller = if path == "/statement" { ann } else { admin() }
+      caller = if path == "/statement" { as_ann } else { admin() }
       for (name, value) in good_values + [(drawn[..], "")] {
         reply = caller.get("{path}?{name.percent_encode()}={value}")
         if names.words().has(name) {

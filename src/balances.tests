@@ -5,32 +5,18 @@ import ./figures { Figures }
 import ./ledger { Overpayment }
 import ./money { Aud }
 import ./testing/replies { august, totals_for }
-import ./testing/requests {
-  line, new_employee, new_fund, pay_run, payslip, receipt, send_all_back, send_back,
-}
+import ./testing/requests { line, new_fund, pay_run, payslip, receipt, send_all_back, send_back }
 import ./testing/scene { admin }
+import ./testing/starts { ann, bob, cy, july_payslips, no_cap, with_july }
 
 with scenarios, Keys, keys.KeyChecks = scene.test_keys()
 
-const ann = 1
-const bob = 2
-const cy = 3
-
-const no_cap: Str = """
-  \{"rate_percent": 12, "eligible_kinds": ["ordinary"], "excluded_kinds": [],
-   "deadline": \{"days": 7, "counting": "calendar_days", "after": "pay_day"}}
-  """
-
 // Pay run 1 owes fund A $360 and $200 of sacrifice for Ann, and $240 for Bob. It owes fund B $120
 // for Cy, and fund C nothing. There are no receipts.
-fn with_july(run_scene: fn()) {
-  scene.with_server(() => {
-    expect (new_fund("A"), new_fund("B"), new_fund("C")) == (1, 2, 3)
-    expect admin().put("/rules/2026-07-01", no_cap).status() == 204
-    expect (new_employee("Ann", 1), new_employee("Bob", 1), new_employee("Cy", 2)) == (ann, bob, cy)
-    payslips = [payslip(ann, 3000, sacrifice: 200), payslip(bob, 2000), payslip(cy, 1000)]
-    expect pay_run("July", "2026-07-08", payslips).int_at("id") == 1
-    run_scene()
+fn with_three_funds(scene: fn()) {
+  with_july(no_cap, july_payslips() + [payslip(cy, 1000, fund_id: 2)], () => {
+    expect new_fund("C") == 3
+    scene()
   })
 }
 
@@ -52,7 +38,7 @@ fn describe(name: Str, received: Money?, to_pay: Money?) -> Text {
 }
 
 test "all that's owed is to pay from its pay day, whether or not it's due" {
-  with_july(() => {
+  with_three_funds(() => {
     for as_of in ["2026-08-01", "2026-07-10"] {
       expect amounts(as_of: as_of) == ["A 0.00 800.00", "B 0.00 120.00", "all 0.00 920.00"]
     }
@@ -62,7 +48,7 @@ test "all that's owed is to pay from its pay day, whether or not it's due" {
 }
 
 test "a receipt counts from the day that it arrived" {
-  with_july(() => {
+  with_three_funds(() => {
     _ = pay_fund_a()
     expect amounts() == ["A 700.00 100.00", "B 0.00 120.00", "all 700.00 220.00"]
     expect amounts(as_of: "2026-07-09") == ["A 0.00 800.00", "B 0.00 120.00", "all 0.00 920.00"]
@@ -70,7 +56,7 @@ test "a receipt counts from the day that it arrived" {
 }
 
 test "a type, a worker or a fund narrows both amounts" {
-  with_july(() => {
+  with_three_funds(() => {
     _ = pay_fund_a()
     expect amounts("type=sacrifice") == ["A 200.00 0.00", "all 200.00 0.00"]
     expect amounts("employee_id={bob}") == ["A 140.00 100.00", "all 140.00 100.00"]
@@ -79,7 +65,7 @@ test "a type, a worker or a fund narrows both amounts" {
 }
 
 test "money that came back, or is on a void receipt, was never received" {
-  with_july(() => {
+  with_three_funds(() => {
     _ = pay_fund_a()
     expect send_back(1, 1, amount: 60).status() == 204
     expect amounts()[0] == "A 640.00 160.00"
@@ -94,7 +80,7 @@ test "money that came back, or is on a void receipt, was never received" {
 }
 
 test "a fund that has had more than enough has nothing to pay" {
-  with_july(() => {
+  with_three_funds(() => {
     _ = receipt("G-1", "2026-07-20", [line(cy, 150)], fund_id: 2)
     expect amounts("fund_id=2") == ["B 150.00 0.00", "all 150.00 0.00"]
 
@@ -106,7 +92,7 @@ test "a fund that has had more than enough has nothing to pay" {
 }
 
 test "a fund with no row is listed while it holds some money" {
-  with_july(() => {
+  with_three_funds(() => {
     expect admin().put("/pay-runs/1/payslips/{cy}/fund", `{"fund_id":3}`).status() == 204
     _ = receipt("C-1", "2026-07-06", [line(cy, 120)], fund_id: 3)
     expect amounts(as_of: "2026-07-07") == ["C 120.00 0.00", "all 120.00 0.00"]
@@ -121,7 +107,7 @@ test "a fund with no row is listed while it holds some money" {
 }
 
 test "a range of pay days has neither amount, and no entry for a fund with no row" {
-  with_july(() => {
+  with_three_funds(() => {
     _ = pay_fund_a()
     _ = receipt("C-1", "2026-07-10", [line(cy, 5)], fund_id: 3)
     for range in ["from=2026-07-01", "to=2026-07-31"] {
@@ -137,7 +123,7 @@ test "a range of pay days has neither amount, and no entry for a fund with no ro
 // ## An overpayment never hides what's left to pay
 
 test "too much for one worker, or of one type, leaves the rest to pay" {
-  with_july(() => {
+  with_three_funds(() => {
     _ = receipt("W-1", "2026-07-10", [line(ann, 900)])
     expect amounts() == ["A 900.00 440.00", "B 0.00 120.00", "all 900.00 560.00"]
     expect amounts("employee_id={ann}") == ["A 900.00 200.00", "all 900.00 200.00"]
@@ -150,15 +136,15 @@ test "too much for one worker, or of one type, leaves the rest to pay" {
 }
 
 test "money at the wrong fund is received there, and leaves the right fund to pay" {
-  with_july(() => {
+  with_three_funds(() => {
     _ = receipt("W-1", "2026-07-10", [line(cy, 120)])
     expect amounts("employee_id={cy}") == ["A 120.00 0.00", "B 0.00 120.00", "all 120.00 120.00"]
   })
 }
 
 test "money that's held for a later pay day leaves an older one to pay" {
-  with_july(() => {
-    _ = pay_run("August", "2026-08-05", [payslip(cy, 1000)])
+  with_three_funds(() => {
+    _ = pay_run("August", "2026-08-05", [payslip(cy, 1000, fund_id: 2)])
     later = ("2026-08-05", "2026-08-05")
     _ = receipt("G-1", "2026-07-30", [line(cy, 120, for_pay_days: later)], fund_id: 2)
     expect amounts("fund_id=2") == ["B 120.00 120.00", "all 120.00 120.00"]

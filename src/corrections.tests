@@ -1,5 +1,4 @@
 // Tests of fixing a pay run or a receipt that was entered wrongly.
-import json
 import keys
 import tasks
 import server/scenarios { Reply, kill, start }
@@ -7,35 +6,11 @@ import ./figures { Figures }
 import ./ledger { Overpayment }
 import ./money { Aud }
 import ./testing/replies { august, ranked, refusal_of, totals_for }
-import ./testing/requests {
-  line, new_account, new_employee, new_fund, pay_run, payslip, receipt, send_back,
-}
+import ./testing/requests { change_fund, line, new_account, pay_run, payslip, receipt, send_back }
 import ./testing/scene { admin }
+import ./testing/starts { ann, bob, cy, with_a_return }
 
 with scenarios, Keys, keys.KeyChecks = scene.test_keys()
-
-const ann = 1
-const bob = 2
-
-const monthly_cap: Str = """
-  \{"rate_percent": 12, "eligible_kinds": ["ordinary"], "excluded_kinds": [],
-   "cap": \{"amount": 5000, "per": "month"},
-   "deadline": \{"days": 7, "counting": "calendar_days", "after": "pay_day"}}
-  """
-
-// Ann and Bob are at fund A. Pay run 1 owes them $360 and $240. Receipt 1 has $360 for Ann, which
-// came back, and $204 for Bob.
-pub fn with_july(run_scene: fn()) {
-  scene.with_server(() => {
-    expect (new_fund("A"), new_fund("B")) == (1, 2)
-    expect admin().put("/rules/2026-07-01", monthly_cap).status() == 204
-    expect (new_employee("Ann", 1), new_employee("Bob", 1)) == (ann, bob)
-    expect pay_run("July", "2026-07-08", [payslip(ann, 3000), payslip(bob, 2000)]).int_at("id") == 1
-    expect receipt("W-1", "2026-07-10", [line(ann, 360), line(bob, 204)]).int_at("id") == 1
-    expect send_back(1, 1).status() == 204
-    run_scene()
-  })
-}
 
 // Who is short, by how much and where.
 fn shortfalls() -> List<Text> {
@@ -45,7 +20,7 @@ fn shortfalls() -> List<Text> {
 // ## Receipts
 
 test "voiding a receipt and entering it again doesn't make a returned payment count as paid" {
-  with_july(() => {
+  with_a_return(() => {
     _ = admin().post("/receipts/1/void", `{"reason":"a typo"}`)
     _ = receipt("W-1", "2026-07-10", [line(ann, 360), line(bob, 240)])
     expect shortfalls().has("Ann 360.00 at A")
@@ -53,7 +28,7 @@ test "voiding a receipt and entering it again doesn't make a returned payment co
 }
 
 test "a receipt that has a return is only voided if the clerk drops its returns" {
-  with_july(() => {
+  with_a_return(() => {
     for body in [`{"reason":"a typo"}`, `{"reason":"a typo","drop_returns":false}`] {
       refusal = admin().post("/receipts/1/void", body)
       expect refusal_of(refusal) == "409 has_returns"
@@ -73,7 +48,7 @@ test "a receipt that has a return is only voided if the clerk drops its returns"
 }
 
 test "a return that races with voiding its receipt either stops the void or is refused" {
-  with_july(() => {
+  with_a_return(() => {
     _ = admin().delete("/receipts/1/lines/1/return")
     statuses = simulate(only: [], () => tasks.map_index(2, who => {
       if who == 0 {
@@ -88,7 +63,7 @@ test "a return that races with voiding its receipt either stops the void or is r
 }
 
 test "a corrected receipt keeps its returns, and the old one stays on record" {
-  with_july(() => {
+  with_a_return(() => {
     old_lines = admin().get("/receipts/1").json_at("lines")
     corrected = receipt("W-1", "2026-07-10", [line(bob, 240), line(ann, 360)], corrects: 1)
     expect corrected.status() == 201 and corrected.int_at("id") == 2
@@ -110,7 +85,7 @@ test "a corrected receipt keeps its returns, and the old one stays on record" {
 }
 
 test "a line that was returned in full stays so, and can't be raised" {
-  with_july(() => {
+  with_a_return(() => {
     refusal = receipt("W-2", "2026-07-10", [line(ann, 360.01), line(bob, 204)], corrects: 1)
     expect refusal_of(refusal) == "422 return_unmatched"
     expect receipt("W-2", "2026-07-10", [line(ann, 360), line(bob, 204)], corrects: 1).status()
@@ -121,7 +96,7 @@ test "a line that was returned in full stays so, and can't be raised" {
 }
 
 test "a partial return keeps its amount, and so does its line" {
-  with_july(() => {
+  with_a_return(() => {
     _ = admin().delete("/receipts/1/lines/1/return")
     _ = send_back(1, 1, amount: 100)
     amounts: List<Aud> = [90, 359.99, 400]
@@ -138,7 +113,7 @@ test "a partial return keeps its amount, and so does its line" {
 }
 
 test "a worker's lines are matched in order, and those with no return are free to change" {
-  with_july(() => {
+  with_a_return(() => {
     _ = receipt("W-2", "2026-07-10", [line(ann, 10), line(bob, 20), line(ann, 30), line(ann, 40)])
     _ = send_back(2, 3)
     lines = [line(bob, 1), line(bob, 2), line(ann, 40), line(ann, 30), line(ann, 30)]
@@ -150,7 +125,7 @@ test "a worker's lines are matched in order, and those with no return are free t
 }
 
 test "a receipt's correction that's refused changes nothing" {
-  with_july(() => {
+  with_a_return(() => {
     _ = receipt("taken", "2026-07-10", [line(bob, 1)], fund_id: 2)
     listed = admin().get("/receipts").body
     same = [line(ann, 360), line(bob, 204)]
@@ -190,7 +165,7 @@ test "a receipt's correction that's refused changes nothing" {
 }
 
 test "a receipt keeps its place among that day's, however often it's corrected" {
-  with_july(() => {
+  with_a_return(() => {
     for day in ["2026-07-09", "2026-07-10"] { _ = pay_run(day, day, [payslip(ann, 1000)]) }
 
     // The first pays 9 July, so the second goes to 8 July. The other way round, 10 July is paid.
@@ -216,7 +191,7 @@ fn receipts_not_void() -> Int {
 }
 
 test "of two corrections of a receipt at once, one is made, and a report counts just one receipt" {
-  with_july(() => {
+  with_a_return(() => {
     outcomes = simulate(only: [], () => tasks.map_index(3, who => {
       if who == 2 {
         return "{totals_for("{august}&employee_id={bob}").total.short}"
@@ -232,7 +207,7 @@ test "of two corrections of a receipt at once, one is made, and a report counts 
 }
 
 test "a return that races with a correction is either carried over or refused" {
-  with_july(() => {
+  with_a_return(() => {
     replies = simulate(only: [], () => tasks.map_index(2, who => {
       if who == 0 { return send_back(1, 2) }
       receipt("W-1", "2026-07-10", [line(bob, 204), line(ann, 360)], corrects: 1)
@@ -249,7 +224,7 @@ test "a return that races with a correction is either carried over or refused" {
 }
 
 test "of a return and a correction of its line's amount at once, just one is made" {
-  with_july(() => {
+  with_a_return(() => {
     replies = simulate(only: [], () => tasks.map_index(2, who => {
       if who == 0 { return send_back(1, 2) }
       receipt("W-1", "2026-07-10", [line(bob, 240), line(ann, 360)], corrects: 1)
@@ -318,7 +293,7 @@ test "however a receipt is redone, money that came back isn't counted until its 
   steps: ReceiptSteps,
 ) {
   set_time_limit(5m)
-  with_july(() => {
+  with_a_return(() => {
     _ = admin().delete("/receipts/1/lines/1/return")
     _ = admin().post("/receipts/1/void", `{"reason":"a fresh start"}`)
     var id = first.send("first").int_at("id"), held = first.lines()
@@ -366,16 +341,10 @@ test "however a receipt is redone, money that came back isn't counted until its 
 
 // ## Pay runs
 
-fn change_fund(worker: Int, fund_id: Int) {
-  name = if worker == ann { "Ann" } else { "Bob" }
-  body = json.object().put("payroll_number", name).put("name", name).put("fund_id", fund_id)
-  expect admin().put("/employees/{worker}", body.finish()).status() == 204
-}
-
 test "a corrected pay run keeps its funds, and someone who's new to it takes their present one" {
-  with_july(() => {
+  with_a_return(() => {
     change_fund(bob, 2)
-    cy = new_employee("Cy", 2)
+    change_fund(cy, 2)
     payslips = [payslip(ann, 3100), payslip(bob, 2000), payslip(cy, 1000)]
     expect pay_run("July", "2026-07-08", payslips, corrects: 1).status() == 201
     expect shortfalls() == ["Ann 372.00 at A", "Bob 36.00 at A", "Cy 120.00 at B"]
@@ -392,7 +361,7 @@ const with_bob_at_b: Str = """
   """
 
 test "a corrected payslip that names a fund goes to that fund" {
-  with_july(() => {
+  with_a_return(() => {
     old_payslips = admin().get("/pay-runs/1").json_at("payslips")
     expect admin().post("/pay-runs/1/correction", with_bob_at_b).int_at("id") == 2
     expect shortfalls() == ["Ann 372.00 at A", "Bob 240.00 at B"]
@@ -408,7 +377,7 @@ test "a corrected payslip that names a fund goes to that fund" {
 }
 
 test "a corrected pay run still reaches the cap before one that was entered after it" {
-  with_july(() => {
+  with_a_return(() => {
     _ = pay_run("bonus", "2026-07-08", [payslip(ann, 4000)])
     expect pay_run("July", "2026-07-08", [payslip(ann, 3000), payslip(bob, 1700)], corrects: 1)
         .status()
@@ -420,7 +389,7 @@ test "a corrected pay run still reaches the cap before one that was entered afte
 }
 
 test "a pay run's correction that's refused changes nothing" {
-  with_july(() => {
+  with_a_return(() => {
     _ = pay_run("taken", "2026-07-08", [payslip(bob, 0)])
     listed = admin().get("/pay-runs").body
     refusals = [
@@ -445,7 +414,7 @@ test "a pay run's correction that's refused changes nothing" {
 }
 
 test "a move that races with a correction is either carried over or refused" {
-  with_july(() => {
+  with_a_return(() => {
     seen = simulate(only: [], () => tasks.map_index(3, who => match who {
       0 => admin().put("/pay-runs/1/payslips/{bob}/fund", `{"fund_id":2}`)
       1 => pay_run("August", "2026-07-08", [payslip(ann, 3100), payslip(bob, 2000)], corrects: 1)
@@ -490,7 +459,7 @@ test "correcting Bob's payslips and lines changes nothing on Ann's statement" (
   has_changed_funds: Bool,
 ) {
   set_time_limit(5m)
-  with_july(() => {
+  with_a_return(() => {
     for at, run in runs {
       id = pay_run("r{at}", july(run.day), [payslip(ann, Aud(1000) * run.pay), payslip(bob, 1000)])
         .int_at("id")
@@ -524,7 +493,7 @@ test "correcting Bob's payslips and lines changes nothing on Ann's statement" (
 
 test "a correction is whole or not made at all after any failure, and is made once if it's resent" {
   set_time_limit(5m)
-  with_july(() => {
+  with_a_return(() => {
     is_receipt = each(true, false)
     _ = simulate(() => correct_for_bob(is_receipt))
     kill()

@@ -4,7 +4,8 @@ import server/scenarios
 import server/test_db
 import ./main
 import ./testing/requests { line, pay_run, payslip, receipt }
-import ./testing/scene { admin, with_two_workers }
+import ./testing/scene { admin }
+import ./testing/starts { ann, with_workers }
 
 with scenarios, Keys, keys.KeyChecks = scene.test_keys()
 
@@ -17,7 +18,7 @@ fn write_directly(statement: sql.Statement) -> Text {
 }
 
 test "the database keeps pay covered by the rules, whoever writes to it" {
-  with_two_workers((ann, _) => {
+  with_workers(() => {
     _ = pay_run("r1", "2027-01-06", [payslip(ann, 1000, kind: "bonus")])
     refusals = [
       write_directly("delete from rule_set"),
@@ -36,7 +37,7 @@ test "the database keeps pay covered by the rules, whoever writes to it" {
 }
 
 test "the database refuses a repeated reference, and a return of more than was paid" {
-  with_two_workers((ann, _) => {
+  with_workers(() => {
     for reference in ["a", "b"] {
       _ = pay_run(reference, "2027-01-06", [payslip(ann, 1000)])
       _ = receipt(reference, "2027-01-07", [line(ann, 120)])
@@ -52,7 +53,7 @@ test "the database refuses a repeated reference, and a return of more than was p
 }
 
 test "the database refuses a change to a void pay run's payslips or a void receipt's lines" {
-  with_two_workers((ann, _) => {
+  with_workers(() => {
     for reference in ["a", "b"] {
       _ = pay_run(reference, "2027-01-06", [payslip(ann, 1000)])
       _ = receipt(reference, "2027-01-07", [line(ann, 120)])
@@ -70,7 +71,7 @@ test "the database refuses a change to a void pay run's payslips or a void recei
 }
 
 test "the database never counts a record beside its correction" {
-  with_two_workers((ann, _) => {
+  with_workers(() => {
     _ = receipt("a", "2027-01-07", [line(ann, 120)])
     _ = receipt("b", "2027-01-07", [line(ann, 120)], corrects: 1)
     expect write_directly("update receipt set void_reason = null").contains("receipt_counted_once")

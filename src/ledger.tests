@@ -8,20 +8,20 @@ const ann = 1
 
 fn all_due(day: Date) -> DueDates { DueDates { employer: day, sacrifice: day, after_tax: day } }
 
-// It's for $1,000 at 10%, under a cap of $1,500.
-fn payslip(pay_day: Str, due_on: Str, fund_id: Int = 1) -> Payslip {
+// A payslip of $1,000 at 10%, under a cap of $1,500.
+fn payslip_on(pay_day: Str, due_on: Str, fund_id: Int = 1) -> Payslip {
   cap = Cap { amount: 1500, per: :financial_year }
   pay = Pay { paid_on: on(pay_day), eligible: 1000, rate: 10, cap }
   Payslip { pay_run_id: 1, place: 1, fund_id, due_on: all_due(on(due_on)), pay }
 }
 
-fn paid(day: Str, amount: Amount, employee_id: Int = ann, fund_id: Int = 1) -> Contribution {
+fn arrived(day: Str, amount: Amount, employee_id: Int = ann, fund_id: Int = 1) -> Contribution {
   account = Account { fund_id, type: :employer }
   Contribution { employee_id, account, payment: Payment { received_on: on(day), amount } }
 }
 
 test "a debt is short from the day after it's due, until the day that it's paid" {
-  (payslips, late) = ([payslip("2027-01-01", "2027-01-08")], [paid("2027-01-10", 100)])
+  (payslips, late) = ([payslip_on("2027-01-01", "2027-01-08")], [arrived("2027-01-10", 100)])
   seen = ["2027-01-08", "2027-01-09", "2027-01-10"].map(day => {
     of_worker(ann, payslips, late, on(day)).lines[0].figures
   })
@@ -34,35 +34,38 @@ test "a debt is short from the day after it's due, until the day that it's paid"
 }
 
 test "money for another worker or at another fund pays nothing" {
-  others = [paid("2027-01-02", 500, employee_id: 2), paid("2027-01-02", 100, fund_id: 2)]
-  ledger = of_worker(ann, [payslip("2027-01-01", "2027-01-08")], others, on("2027-02-01"))
+  others = [arrived("2027-01-02", 500, employee_id: 2), arrived("2027-01-02", 100, fund_id: 2)]
+  ledger = of_worker(ann, [payslip_on("2027-01-01", "2027-01-08")], others, on("2027-02-01"))
   expect ledger.lines[0].figures.short == 100
   expect ledger.overpayments
     == [Overpayment { employee_id: ann, fund_id: 2, type: :employer, amount: 100 }]
 }
 
 test "the cap follows a worker to a new fund" {
-  payslips = [payslip("2027-01-01", "2027-01-08"), payslip("2027-02-01", "2027-02-08", fund_id: 2)]
+  payslips = [
+    payslip_on("2027-01-01", "2027-01-08"),
+    payslip_on("2027-02-01", "2027-02-08", fund_id: 2),
+  ]
   lines = of_worker(ann, payslips, [], on("2027-03-01")).lines
   expect lines.map(line => (line.fund_id, line.figures.owed)) == [(1, 100), (2, 50)]
 }
 
 test "a line has the running earnings, and the part of its own that's under the cap" {
-  payslips = ["01", "02", "03"].map(month => payslip("2027-{month}-01", "2027-{month}-08"))
+  payslips = ["01", "02", "03"].map(month => payslip_on("2027-{month}-01", "2027-{month}-08"))
   lines = of_worker(ann, payslips, [], on("2027-03-01")).lines
   expect lines.map(line => (line.eligible, line.running_eligible, line.under_cap))
     == [(1000, 1000, 1000), (1000, 2000, 500), (1000, 3000, 0)]
 }
 
 test "the debt that's due first is paid first, even if its pay day is later" {
-  payslips = [payslip("2027-01-01", "2027-04-28"), payslip("2027-02-01", "2027-02-08")]
-  lines = of_worker(ann, payslips, [paid("2027-02-02", 50)], on("2027-03-01")).lines
+  payslips = [payslip_on("2027-01-01", "2027-04-28"), payslip_on("2027-02-01", "2027-02-08")]
+  lines = of_worker(ann, payslips, [arrived("2027-02-02", 50)], on("2027-03-01")).lines
   expect lines.map(line => line.figures.paid_on_time) == [0, 50]
 }
 
 test "money that's sent ahead of a pay day doesn't hide an older shortfall" {
-  payslips = [payslip("2027-01-01", "2027-01-08"), payslip("2027-02-01", "2027-02-08")]
-  var ahead = paid("2027-01-30", 50)
+  payslips = [payslip_on("2027-01-01", "2027-01-08"), payslip_on("2027-02-01", "2027-02-08")]
+  var ahead = arrived("2027-01-30", 50)
   ahead.payment.for_pay_days = Days { from: on("2027-02-01"), to: on("2027-02-01") }
   ledger = of_worker(ann, payslips, [ahead], on("2027-01-31"))
   expect ledger.lines.map(line => line.figures.short) == [100]
@@ -97,7 +100,7 @@ fn payslips_of(drawn: [DrawnPayslip]) -> List<Payslip> {
 }
 
 fn DrawnPayment.contribution(self) -> Contribution {
-  var made = paid("{nth_day(@day)}", Amount(@dollars))
+  var made = arrived("{nth_day(@day)}", Amount(@dollars))
   made.payment.for_pay_days =
     @names.map(((a, b)) => { Days { from: nth_day(min(a, b)), to: nth_day(max(a, b)) } })
 
@@ -197,7 +200,10 @@ test "sending what's left to pay of each type settles every row, and none of it 
       overpayments: was.overpayments.filter(each => each.type == type),
     })
 
-    Contribution { ..paid("{nth_day(as_of)}", left.to_pay), account: Account { fund_id: 1, type } }
+    Contribution {
+      ..arrived("{nth_day(as_of)}", left.to_pay),
+      account: Account { fund_id: 1, type },
+    }
   })
 
   (before, now) = (balance_of(was), ledger_of(pay_days, drawn, as_of, sent))

@@ -2,15 +2,16 @@ import keys
 import tasks
 import server/scenarios
 import ./testing/replies { refusal_of }
-import ./testing/requests { pay_run, payslip }
-import ./testing/scene { admin, usual_rules, with_two_workers }
+import ./testing/requests { change_fund, pay_run, payslip }
+import ./testing/scene { admin }
+import ./testing/starts { ann, bob, with_workers, yearly_cap }
 
 with scenarios, Keys, keys.KeyChecks = scene.test_keys()
 
 test "a payslip keeps the fund that its employee had, until it's moved" {
-  with_two_workers((ann, bo) => {
-    id = pay_run("r1", "2027-01-06", [payslip(ann, 1000), payslip(bo, 0.10)]).int_at("id")
-    _ = admin().put("/employees/{ann}", `{"payroll_number":"ann","name":"ann","fund_id":2}`)
+  with_workers(() => {
+    id = pay_run("r1", "2027-01-06", [payslip(ann, 1000), payslip(bob, 0.10)]).int_at("id")
+    change_fund(ann, 2)
     expect admin().get("/pay-runs/{id}").json_at("payslips.0")
       == `{"employee_id":1,"fund_id":1,"earnings":[{"kind":"ordinary","amount":1000.00}],`
         + `"sacrifice":0.00,"after_tax":0.00}`
@@ -23,7 +24,7 @@ test "a payslip keeps the fund that its employee had, until it's moved" {
 }
 
 test "a void pay run's payslip can't be moved" {
-  with_two_workers((ann, _) => {
+  with_workers(() => {
     id = pay_run("r1", "2027-01-06", [payslip(ann, 1000)]).int_at("id")
     _ = admin().post("/pay-runs/{id}/void", `{"reason":"wrong hours"}`)
     refusal = admin().put("/pay-runs/{id}/payslips/{ann}/fund", `{"fund_id":2}`)
@@ -33,7 +34,7 @@ test "a void pay run's payslip can't be moved" {
 }
 
 test "a move that races with voiding its pay run is either made first or refused" {
-  with_two_workers((ann, _) => {
+  with_workers(() => {
     id = pay_run("r1", "2027-01-06", [payslip(ann, 1000)]).int_at("id")
     statuses = simulate(only: [], () => tasks.map_index(2, who => {
       if who == 0 {
@@ -49,14 +50,14 @@ test "a move that races with voiding its pay run is either made first or refused
 }
 
 test "a pay run with a mistake is refused whole" {
-  with_two_workers((ann, bo) => {
+  with_workers(() => {
     expect pay_run("r", "2026-06-30", [payslip(ann, 1)]).text_at("code") == "no_rules"
     expect pay_run("r", "2027-01-06", [payslip(ann, 1), payslip(9, 1)]).text_at("code")
       == "unknown_employee"
     expect pay_run("r", "2027-01-06", [payslip(ann, 1), payslip(ann, 1)]).status() == 400
     expect pay_run("r", "2027-01-06", []).status() == 400
     for amount in ["-1", "1.001", "1000000000.01"] {
-      wrong = payslip(bo, 500).replace("500", amount)
+      wrong = payslip(bob, 500).replace("500", amount)
       expect pay_run("r", "2027-01-06", [payslip(ann, 1), wrong]).status() == 400
     }
 
@@ -68,7 +69,7 @@ test "a pay run with a mistake is refused whole" {
 }
 
 test "a payslip can have 100 lines and no more, and can only name a fund that exists" {
-  with_two_workers((_, _) => {
+  with_workers(() => {
     outcomes = [(101, 1), (1, 3), (100, 2)].map(((lines, fund_id)) => {
       earnings = List.filled(lines, `{"kind":"ordinary","amount":1}`).join(",")
       payslip = json.object()
@@ -86,7 +87,7 @@ test "a payslip can have 100 lines and no more, and can only name a fund that ex
 }
 
 test "a reference is used once, even by two clerks at once, until its pay run is voided" {
-  with_two_workers((ann, _) => {
+  with_workers(() => {
     replies = tasks.map_index(2, _ => pay_run("r1", "2027-01-06", [payslip(ann, 1000)]).status())
     expect replies.sorted() == [201, 409]
     id = admin().get("/pay-runs").int_at("items.0.id")
@@ -97,9 +98,9 @@ test "a reference is used once, even by two clerks at once, until its pay run is
 }
 
 test "the rules can't be changed so that they leave out pay that has been entered" {
-  with_two_workers((ann, _) => {
+  with_workers(() => {
     id = pay_run("r1", "2027-01-06", [payslip(ann, 1000, kind: "bonus")]).int_at("id")
-    without_bonus = usual_rules.replace("bonus", "leave")
+    without_bonus = yearly_cap.replace("bonus", "leave")
     expect admin().delete("/rules/2026-07-01").text_at("code") == "rules_needed"
     expect admin().put("/rules/2027-01-06", without_bonus).text_at("code") == "rules_needed"
     expect admin().put("/rules/2027-01-07", without_bonus).status() == 204
@@ -110,7 +111,7 @@ test "the rules can't be changed so that they leave out pay that has been entere
 }
 
 test "every line of every payslip needs a rule, when it's entered and afterward" {
-  with_two_workers((_, _) => {
+  with_workers(() => {
     body = """
       \{"reference": "r1", "paid_on": "2027-01-06", "payslips": [
         \{"employee_id": 1, "earnings": [\{"kind": "ordinary", "amount": 1}]},
@@ -121,13 +122,13 @@ test "every line of every payslip needs a rule, when it's entered and afterward"
     expect misspelled.text_at("field") == "payslips[1].earnings[1].kind"
     expect admin().post("/pay-runs", body).status() == 201
 
-    without_bonus = usual_rules.replace("bonus", "leave")
+    without_bonus = yearly_cap.replace("bonus", "leave")
     expect admin().put("/rules/2026-07-01", without_bonus).text_at("code") == "rules_needed"
   })
 }
 
 test "a pay run and the removal of its rules can't both succeed" {
-  with_two_workers((ann, _) => {
+  with_workers(() => {
     statuses = simulate(only: [], () => tasks.map_index(2, who => {
       if who == 0 {
         return pay_run("r1", "2027-01-06", [payslip(ann, 1000)]).status()

@@ -3,16 +3,17 @@ import tasks
 import server/scenarios { wait }
 import ./testing/replies { refusal_of, returned }
 import ./testing/requests { line, receipt }
-import ./testing/scene { admin, with_two_workers }
+import ./testing/scene { admin }
+import ./testing/starts { ann, bob, with_workers }
 
 with scenarios, Keys, keys.KeyChecks = scene.test_keys()
 
 test "a receipt with a mistake is refused whole" {
-  with_two_workers((ann, bo) => {
+  with_workers(() => {
     expect receipt("a", "2027-01-07", [line(ann, 1)], fund_id: 3).text_at("code") == "unknown_fund"
     expect receipt("a", "2027-01-07", [line(ann, 1), line(9, 1)]).text_at("code")
       == "unknown_employee"
-    expect receipt("a", "2027-01-07", [line(ann, 1), line(bo, 0)]).status() == 400
+    expect receipt("a", "2027-01-07", [line(ann, 1), line(bob, 0)]).status() == 400
     expect receipt("a", "2027-01-07", []).status() == 400
     backward = ("2027-01-06", "2027-01-05")
     expect receipt("a", "2027-01-07", [line(ann, 1, for_pay_days: backward)]).status() == 400
@@ -21,7 +22,7 @@ test "a receipt with a mistake is refused whole" {
 }
 
 test "money can't arrive tomorrow, which begins at midnight in Sydney" {
-  with_two_workers((ann, _) => {
+  with_workers(() => {
     expect receipt("a", "2027-03-02", [line(ann, 1)]).text_at("code") == "future_day"
     wait(4h)
     expect receipt("a", "2027-03-02", [line(ann, 1)]).status() == 201
@@ -29,7 +30,7 @@ test "money can't arrive tomorrow, which begins at midnight in Sydney" {
 }
 
 test "a fund's reference is used once, even by two clerks at once, until its receipt is voided" {
-  with_two_workers((ann, _) => {
+  with_workers(() => {
     replies = tasks.map_index(2, _ => receipt("a", "2027-01-07", [line(ann, 1)]).status())
     expect replies.sorted() == [201, 409]
     id = admin().get("/receipts").int_at("items.0.id")
@@ -43,7 +44,7 @@ test "a fund's reference is used once, even by two clerks at once, until its rec
 }
 
 test "a retry enters one receipt, even if a reply is lost" {
-  with_two_workers((_, _) => {
+  with_workers(() => {
     clerk = admin().with_header("idempotency-key", "k")
     body = `{"fund_id":1,"reference":"a","received_on":"2027-01-07","lines":[{"employee_id":1,"amount":5}]}`
     _ = simulate(only: [:lost_reply], () => clerk.post("/receipts", body))
@@ -54,8 +55,8 @@ test "a retry enters one receipt, even if a reply is lost" {
 }
 
 test "part of a line, a whole line or a whole receipt can be returned" {
-  with_two_workers((ann, bo) => {
-    id = receipt("a", "2027-01-07", [line(ann, 120), line(bo, 60)]).int_at("id")
+  with_workers(() => {
+    id = receipt("a", "2027-01-07", [line(ann, 120), line(bob, 60)]).int_at("id")
     first = "/receipts/{id}/lines/1/return"
     part = `{"returned_on":"2027-01-09","reason":"too much","amount":20}`
     all = `{"returned_on":"2027-01-09","reason":"account closed"}`
@@ -76,8 +77,8 @@ test "part of a line, a whole line or a whole receipt can be returned" {
 }
 
 test "a void receipt's return can't be undone" {
-  with_two_workers((ann, bo) => {
-    id = receipt("a", "2027-01-07", [line(ann, 120), line(bo, 60)]).int_at("id")
+  with_workers(() => {
+    id = receipt("a", "2027-01-07", [line(ann, 120), line(bob, 60)]).int_at("id")
     first = "/receipts/{id}/lines/1/return"
     _ = admin().put(first, `{"returned_on":"2027-01-09","reason":"account closed"}`)
     _ = admin().post("/receipts/{id}/void", `{"reason":"wrong day","drop_returns":true}`)

@@ -5,35 +5,11 @@ import tasks
 import server/scenarios { Reply }
 import ./money { Aud }
 import ./testing/replies { balance, refusal_of }
-import ./testing/requests {
-  line, new_employee, new_fund, pay_run, payslip, receipt, send_all_back, send_back,
-}
+import ./testing/requests { line, receipt, send_all_back, send_back }
 import ./testing/scene { admin }
+import ./testing/starts { ann, bob, cy, with_july }
 
 with scenarios, Keys, keys.KeyChecks = scene.test_keys()
-
-const ann = 1
-const bob = 2
-const cy = 3
-
-const no_cap: Str = """
-  \{"rate_percent": 12, "eligible_kinds": ["ordinary"],
-   "deadline": \{"days": 7, "counting": "calendar_days", "after": "pay_day"}}
-  """
-
-pub fn july_pay(corrects: Int? = none) -> Reply {
-  pay_run("July", "2026-07-08", [payslip(ann, 3000, sacrifice: 200), payslip(bob, 2000)], corrects)
-}
-
-// Ann, Bob and Cy are at one fund. Pay run 1 owes Ann $360 and $200 of sacrifice, and Bob $240.
-pub fn with_800_owed(run_scene: fn()) {
-  scene.with_server(() => {
-    expect new_fund("A") == 1 and admin().put("/rules/2026-07-01", no_cap).status() == 204
-    expect ["Ann", "Bob", "Cy"].map(name => new_employee(name, 1)) == [ann, bob, cy]
-    expect july_pay().int_at("id") == 1
-    run_scene()
-  })
-}
 
 // ## Corrections
 
@@ -49,7 +25,7 @@ fn expect_unmatched(corrections: [List<Text>]) {
 }
 
 test "a line that came back keeps its amount in a correction, until its return is undone" {
-  with_800_owed(() => {
+  with_july(() => {
     for_bob = line(bob, 240)
     split = [line(ann, 360), line(ann, 200, :sacrifice), for_bob]
     _ = receipt("W-1", "2026-07-10", [line(ann, 560), for_bob])
@@ -69,7 +45,7 @@ test "a line that came back keeps its amount in a correction, until its return i
 }
 
 test "money that came back can't be moved to another of the worker's lines" {
-  with_800_owed(() => {
+  with_july(() => {
     _ = receipt("W-1", "2026-07-10", [line(ann, 560), line(ann, 50, :sacrifice)])
     _ = send_back(1, 1)
     expect_unmatched([[line(ann, 360), line(ann, 250, :sacrifice)]])
@@ -78,7 +54,7 @@ test "money that came back can't be moved to another of the worker's lines" {
 }
 
 test "money that came back can't be moved to another worker" {
-  with_800_owed(() => {
+  with_july(() => {
     _ = receipt("W-1", "2026-07-10", [line(ann, 600), line(cy, 120)])
     _ = send_back(1, 1)
     expect_unmatched([[line(ann, 360), line(bob, 240), line(cy, 120)]])
@@ -87,7 +63,7 @@ test "money that came back can't be moved to another worker" {
 }
 
 test "a line that came back can't swap places with a smaller one that was kept" {
-  with_800_owed(() => {
+  with_july(() => {
     _ = receipt("W-1", "2026-07-10", [line(ann, 300), line(ann, 60)])
     _ = send_back(1, 1)
     expect_unmatched([[line(ann, 60), line(ann, 300)]])
@@ -96,7 +72,7 @@ test "a line that came back can't swap places with a smaller one that was kept" 
 }
 
 test "a refusal for the number of lines also says to undo the return" {
-  with_800_owed(() => {
+  with_july(() => {
     _ = receipt("W-1", "2026-07-10", [line(ann, 560)])
     _ = send_back(1, 1)
     expect_unmatched([
@@ -107,7 +83,7 @@ test "a refusal for the number of lines also says to undo the return" {
 }
 
 test "a line that partly came back keeps its amount too" {
-  with_800_owed(() => {
+  with_july(() => {
     _ = receipt("W-1", "2026-07-10", [line(ann, 560)])
     _ = send_back(1, 1, amount: 200)
     expect_unmatched([
@@ -121,7 +97,7 @@ test "a line that partly came back keeps its amount too" {
 }
 
 test "all but a returned line's amount can be corrected, and a line can be added beside it" {
-  with_800_owed(() => {
+  with_july(() => {
     _ = receipt("W-1", "2026-07-10", [line(ann, 360), line(bob, 240)])
     _ = send_back(1, 1, amount: 60)
     named = line(ann, 360, for_pay_days: ("2026-07-08", "2026-07-08"))
@@ -139,7 +115,7 @@ test "all but a returned line's amount can be corrected, and a line can be added
 // ## A second return
 
 test "a second partial return is refused unless it repeats the first, and one in full is taken" {
-  with_800_owed(() => {
+  with_july(() => {
     _ = receipt("W-1", "2026-07-10", [line(ann, 360)])
     expect send_back(1, 1, amount: 300).status() == 204 and balance().0 == 60
     shown = admin().get("/receipts/1").body
@@ -165,7 +141,7 @@ test "a second partial return is refused unless it repeats the first, and one in
 }
 
 test "of two partial returns on a line at once, one is taken and the other is refused" {
-  with_800_owed(() => {
+  with_july(() => {
     _ = receipt("W-1", "2026-07-10", [line(ann, 360)])
     statuses =
       simulate(only: [], () => tasks.map([300, 60], part => send_back(1, 1, Aud(part)).status()))
@@ -244,7 +220,7 @@ test "what came back only goes down if a return is undone, and no correction cha
   rounds: [(Nth, Dollars, DayOfReturn, Step); 8],
 ) {
   set_time_limit(5m)
-  with_800_owed(() => {
+  with_july(() => {
     var id = receipt("W-1", "2026-07-10", first.map(drawn => drawn.sent())).int_at("id")
 
     // Every other step is a return, so that most of the others meet one.

@@ -1,18 +1,19 @@
 import keys
 import server/scenarios
-import ./testing/scene { admin, usual_rules, with_server }
+import ./testing/scene { admin, with_server }
+import ./testing/starts { yearly_cap }
 
 with scenarios, Keys, keys.KeyChecks = scene.test_keys()
 
 test "rules are kept by their first day, and can be replaced or removed" {
   with_server(() => {
-    expect admin().put("/rules/2026-07-01", usual_rules).status() == 204
-    expect admin().put("/rules/2025-07-01", usual_rules).status() == 204
-    expect admin().put("/rules/2025-07-01", usual_rules.replace("12", "11.5")).status() == 204
+    expect admin().put("/rules/2026-07-01", yearly_cap).status() == 204
+    expect admin().put("/rules/2025-07-01", yearly_cap).status() == 204
+    expect admin().put("/rules/2025-07-01", yearly_cap.replace("12", "11.5")).status() == 204
     listed = admin().get("/rules")
     expect listed.int_at("items.size") == 2 and listed.text_at("items.0.starts_on") == "2025-07-01"
     expect listed.json_at("items.0.rules.rate_percent") == "11.5000"
-    expect json.decode<Rules>(listed.json_at("items.1.rules")) == json.decode<Rules>(usual_rules)
+    expect json.decode<Rules>(listed.json_at("items.1.rules")) == json.decode<Rules>(yearly_cap)
     expect admin().delete("/rules/2025-07-01").status() == 204
     expect admin().delete("/rules/2025-07-01").status() == 404
   })
@@ -23,7 +24,7 @@ test "a deadline for sacrifice or after-tax money is listed only if it was given
     (name, other) = each(("sacrifice", "after_tax"), ("after_tax", "sacrifice"))
     deadline =
       `{"days":28,"counting":"calendar_days","after":"month_end","moves_to_business_day":true}`
-    given = usual_rules.replace(`"cap"`, "\"{name}_deadline\": {deadline}, \"cap\"")
+    given = yearly_cap.replace(`"cap"`, "\"{name}_deadline\": {deadline}, \"cap\"")
     expect admin().put("/rules/2026-07-01", given.replace("28", "367")).status() == 400
     expect admin().put("/rules/2026-07-01", given).status() == 204
     listed = admin().get("/rules")
@@ -35,10 +36,10 @@ test "a deadline for sacrifice or after-tax money is listed only if it was given
 test "rules that make no sense are refused" {
   with_server(() => {
     for (good, bad) in [("12", "101"), ("12", "-1"), ("overtime", "bonus"), ("10000", "0.001")] {
-      expect admin().put("/rules/2026-07-01", usual_rules.replace(good, bad)).status() == 400
+      expect admin().put("/rules/2026-07-01", yearly_cap.replace(good, bad)).status() == 400
     }
 
-    expect admin().put("/rules/0026-07-01", usual_rules).status() == 404
+    expect admin().put("/rules/0026-07-01", yearly_cap).status() == 404
   })
 }
 

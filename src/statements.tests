@@ -2,7 +2,8 @@ import keys
 import server/scenarios
 import ./testing/replies { statement_of }
 import ./testing/requests { line, new_account, pay_run, payslip, receipt, send_all_back }
-import ./testing/scene { admin, usual_rules, with_two_workers }
+import ./testing/scene { admin }
+import ./testing/starts { ann, bob, with_workers, yearly_cap }
 
 with scenarios, Keys, keys.KeyChecks = scene.test_keys()
 
@@ -12,16 +13,16 @@ fn owed_by_row(id: Int, query: Str = "") -> Text {
 }
 
 test "an employee sees their own statement, and nobody else's" {
-  with_two_workers((ann, bo) => {
-    _ = pay_run("r1", "2027-01-06", [payslip(ann, 1000), payslip(bo, 2000)])
-    _ = receipt("a", "2027-01-18", [line(ann, 100), line(bo, 300)])
+  with_workers(() => {
+    _ = pay_run("r1", "2027-01-06", [payslip(ann, 1000), payslip(bob, 2000)])
+    _ = receipt("a", "2027-01-18", [line(ann, 100), line(bob, 300)])
     client = new_account("ann", :employee, ann)
     own = client.get("/statement")
     expect own.json_at("total")
       == `{"owed":120.00,"paid_on_time":0.00,"paid_late":100.00,"short":20.00,"not_yet_due":0.00}`
     expect own.text_at("payslips.0.due_on") == "2027-01-15" and own.int_at("received.size") == 1
     expect client.get("/employees/{ann}/statement").body == own.body
-    expect client.get("/employees/{bo}/statement").status() == 404
+    expect client.get("/employees/{bob}/statement").status() == 404
 
     with_ids = own.body
       .replace(`"pay_day"`, `"pay_run_id":1,"pay_day"`)
@@ -32,7 +33,7 @@ test "an employee sees their own statement, and nobody else's" {
 }
 
 test "a backdated or a voided pay run moves where the cap falls" {
-  with_two_workers((ann, _) => {
+  with_workers(() => {
     _ = pay_run("feb", "2027-02-03", [payslip(ann, 6000)])
     _ = pay_run("extra", "2027-01-20", [payslip(ann, 9000, kind: "overtime")])
     january = pay_run("jan", "2027-01-06", [payslip(ann, 7000)]).int_at("id")
@@ -47,7 +48,7 @@ test "a backdated or a voided pay run moves where the cap falls" {
 }
 
 test "payslips on one day reach the cap in the order that they were entered, at any fund" {
-  with_two_workers((ann, _) => {
+  with_workers(() => {
     first = pay_run("z", "2027-01-06", [payslip(ann, 7000)]).int_at("id")
     _ = pay_run("a", "2027-01-06", [payslip(ann, 6000)])
     _ = admin().put("/pay-runs/{first}/payslips/{ann}/fund", `{"fund_id":2}`)
@@ -56,9 +57,9 @@ test "payslips on one day reach the cap in the order that they were entered, at 
 }
 
 test "new rules and holidays apply to pay that has already been entered" {
-  with_two_workers((ann, _) => {
+  with_workers(() => {
     for day in ["2027-01-06", "2027-01-20"] { _ = pay_run(day, day, [payslip(ann, 1000)]) }
-    _ = admin().put("/rules/2027-01-20", usual_rules.replace("12", "12.5"))
+    _ = admin().put("/rules/2027-01-20", yearly_cap.replace("12", "12.5"))
     _ = admin().put("/holidays/2027-01-26", "")
     expect owed_by_row(ann) == "120.00 125.00"
     expect statement_of(ann).payslips.map(line => "{line.due_on}") == ["2027-01-15", "2027-02-01"]
@@ -66,7 +67,7 @@ test "new rules and holidays apply to pay that has already been entered" {
 }
 
 test "a returned payment is unpaid, until it's paid again at the fund that the payslip moves to" {
-  with_two_workers((ann, _) => {
+  with_workers(() => {
     run = pay_run("r1", "2027-01-06", [payslip(ann, 1000)]).int_at("id")
     id = receipt("a", "2027-01-07", [line(ann, 120)]).int_at("id")
     expect statement_of(ann).payslips[0].figures == Figures { owed: 120, paid_on_time: 120 }
@@ -83,7 +84,7 @@ test "a returned payment is unpaid, until it's paid again at the fund that the p
 }
 
 test "a voided receipt pays nothing" {
-  with_two_workers((ann, _) => {
+  with_workers(() => {
     _ = pay_run("r1", "2027-01-06", [payslip(ann, 1000)])
     id = receipt("a", "2027-01-07", [line(ann, 120)]).int_at("id")
     _ = admin().post("/receipts/{id}/void", `{"reason":"another employer's"}`)
@@ -92,7 +93,7 @@ test "a voided receipt pays nothing" {
 }
 
 test "a statement's payments and overpayments are narrowed by day and fund, but not by pay day" {
-  with_two_workers((ann, _) => {
+  with_workers(() => {
     _ = receipt("a", "2027-01-07", [line(ann, 10)])
     _ = receipt("b", "2027-01-08", [line(ann, 20)], fund_id: 2)
     for (query, amounts) in [

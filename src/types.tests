@@ -3,34 +3,19 @@ import keys
 import tasks
 import server/scenarios { Reply }
 import ./testing/replies { august, ranked, refusal_of, returned, statement_of, summary, totals_for }
-import ./testing/requests {
-  line, new_account, new_employee, new_fund, pay_run, payslip, receipt, send_all_back, send_back,
-}
+import ./testing/requests { line, new_account, pay_run, payslip, receipt, send_all_back, send_back }
 import ./testing/scene { admin }
+import ./testing/starts { ann, bob, monthly_cap, with_july }
 
 with scenarios, Keys, keys.KeyChecks = scene.test_keys()
 
-const ann = 1
-const bob = 2
-
-const july_rules: Str = """
-  \{"rate_percent": 12, "eligible_kinds": ["ordinary"], "excluded_kinds": ["overtime"],
-   "cap": \{"amount": 5000, "per": "month"},
-   "deadline": \{"days": 7, "counting": "calendar_days", "after": "pay_day"},
-   "after_tax_deadline": \{"days": 28, "counting": "calendar_days", "after": "month_end"}}
-  """
-
-// Ann and Bob are at fund A. Pay run 1 owes Ann $360, with $200 of sacrifice and $50 after tax, and
-// owes Bob $240. There are no receipts.
-fn with_july(run_scene: fn()) {
-  scene.with_server(() => {
-    expect (new_fund("A"), new_fund("B")) == (1, 2)
-    expect admin().put("/rules/2026-07-01", july_rules).status() == 204
-    expect (new_employee("Ann", 1), new_employee("Bob", 1)) == (ann, bob)
-    payslips = [payslip(ann, 3000, sacrifice: 200, after_tax: 50), payslip(bob, 2000)]
-    expect pay_run("July", "2026-07-08", payslips).int_at("id") == 1
-    run_scene()
-  })
+// Ann is owed $360, with $200 of sacrifice and $50 after tax, and Bob is owed $240.
+fn with_all_types(scene: fn()) {
+  with_july(
+    monthly_cap,
+    [payslip(ann, 3000, sacrifice: 200, after_tax: 50), payslip(bob, 2000)],
+    scene,
+  )
 }
 
 // Each row's type, with those of its figures that aren't 0, and then each overpayment.
@@ -63,7 +48,7 @@ fn own_money_in(pay_run_id: Int) -> List<Text> {
 }
 
 test "a payslip's sacrifice and after-tax amounts are 0 if left out, also in a correction" {
-  with_july(() => {
+  with_all_types(() => {
     expect own_money_in(1) == ["200.00 50.00", "0.00 0.00"]
     corrected = pay_run("July", "2026-07-08", [payslip(ann, 3000, after_tax: 50)], corrects: 1)
     expect own_money_in(corrected.int_at("id")) == ["0.00 50.00"]
@@ -71,7 +56,7 @@ test "a payslip's sacrifice and after-tax amounts are 0 if left out, also in a c
 }
 
 test "together they can be all of a payslip's earnings of every kind, and no more" {
-  with_july(() => {
+  with_all_types(() => {
     all: Text = """
       \{"employee_id": 1, "sacrifice": 100, "after_tax": 50, "earnings": [
         \{"kind": "ordinary", "amount": 100}, \{"kind": "overtime", "amount": 50}]}
@@ -93,7 +78,7 @@ test "together they can be all of a payslip's earnings of every kind, and no mor
 }
 
 test "a payslip has a row for each of its types, with that type's deadline" {
-  with_july(() => {
+  with_all_types(() => {
     expect standing(ann)
       == ["employer 360.00 short", "sacrifice 200.00 short", "after_tax 50.00 not yet due"]
     expect standing(bob) == ["employer 240.00 short"]
@@ -112,7 +97,7 @@ test "a payslip has a row for each of its types, with that type's deadline" {
 }
 
 test "a sacrifice doesn't lower eligible earnings, and is owed in full above the cap" {
-  with_july(() => {
+  with_all_types(() => {
     _ = pay_run("22", "2026-07-22", [payslip(ann, 4000, sacrifice: 3000)])
     _ = pay_run("23", "2026-07-23", [payslip(ann, 1000, sacrifice: 1000)])
     rows = statement_of(ann, "{august}&from=2026-07-22").payslips
@@ -127,7 +112,7 @@ test "a sacrifice doesn't lower eligible earnings, and is owed in full above the
 // ## Receipts
 
 test "money pays only its own type, until a correction puts its line right" {
-  with_july(() => {
+  with_all_types(() => {
     _ = receipt("W-1", "2026-07-10", [line(ann, 560), line(bob, 240, :sacrifice)])
     expect standing(ann) == [
       "employer 360.00 on time",
@@ -167,14 +152,14 @@ fn with_sacrifices(first: Str, second: Str) -> List<Text> {
 }
 
 test "a sacrifice pays the pay day that it names" {
-  with_july(() => {
+  with_all_types(() => {
     pay_second_sacrifice(for_pay_days: ("2026-07-22", "2026-07-22"))
     expect standing(ann) == with_sacrifices("short", "on time")
   })
 }
 
 test "a sacrifice that names no day pays the oldest, and is judged by its own deadline" {
-  with_july(() => {
+  with_all_types(() => {
     pay_second_sacrifice(for_pay_days: none)
     expect standing(ann) == with_sacrifices("late", "short")
     expect summary(ranked("/late-payments?{august}")) == ["Ann sacrifice 200.00 9"]
@@ -182,14 +167,14 @@ test "a sacrifice that names no day pays the oldest, and is judged by its own de
 
     later =
       `"sacrifice_deadline": {"days": 21, "counting": "calendar_days", "after": "pay_day"}, "cap"`
-    expect admin().put("/rules/2026-07-01", july_rules.replace(`"cap"`, later)).status() == 204
+    expect admin().put("/rules/2026-07-01", monthly_cap.replace(`"cap"`, later)).status() == 204
     expect standing(ann) == with_sacrifices("on time", "not yet due")
     expect "{statement_of(ann, august).payslips[4].due_on}" == "2026-08-12"
   })
 }
 
 test "a line's type is employer if it's left out, and is shown wherever the line is" {
-  with_july(() => {
+  with_all_types(() => {
     _ = receipt("W-0", "2026-07-10", [line(ann, 360)])
     _ = receipt("W-1", "2026-07-10", [line(ann, 50, :after_tax)])
     expect [1, 2].map(id => admin().get("/receipts/{id}").text_at("lines.0.type"))
@@ -211,7 +196,7 @@ test "a line's type is employer if it's left out, and is shown wherever the line
 }
 
 test "a return stays with its own type, while lines of other types are split and reordered" {
-  with_july(() => {
+  with_all_types(() => {
     _ = receipt("W-1", "2026-07-10", [line(ann, 360), line(ann, 200, :sacrifice)])
     _ = send_back(1, 2)
     expect refusal_of(receipt("W-1", "2026-07-10", [line(ann, 360), line(ann, 200)], corrects: 1))
@@ -227,7 +212,7 @@ test "a return stays with its own type, while lines of other types are split and
 }
 
 test "a correction can't add a line to a receipt that all came back" {
-  with_july(() => {
+  with_all_types(() => {
     lines: List<Text> = [line(ann, 360), line(ann, 200, :sacrifice)]
     _ = receipt("W-1", "2026-07-10", lines)
     _ = send_all_back(1)
@@ -251,7 +236,7 @@ test "a correction can't add a line to a receipt that all came back" {
 }
 
 test "money that came back can't be split off into another type, where it would count as paid" {
-  with_july(() => {
+  with_all_types(() => {
     _ = receipt("W-1", "2026-07-10", [line(ann, 560), line(bob, 240)])
     _ = send_back(1, 1)
     split = [line(ann, 360), line(ann, 200, :sacrifice), line(bob, 240)]
@@ -263,7 +248,7 @@ test "money that came back can't be split off into another type, where it would 
 }
 
 test "a returned line can't shrink, whatever happens to the worker's other lines" {
-  with_july(() => {
+  with_all_types(() => {
     _ = receipt("W-1", "2026-07-10", [line(ann, 360), line(ann, 200, :sacrifice)])
     _ = send_back(1, 2)
     others: List<Text> = each(
@@ -280,7 +265,7 @@ test "a returned line can't shrink, whatever happens to the worker's other lines
 }
 
 test "a return that races with reordering the types stays with its own type, or is refused" {
-  with_july(() => {
+  with_all_types(() => {
     _ = receipt("W-1", "2026-07-10", [line(ann, 360), line(ann, 200, :sacrifice)])
     statuses = simulate(only: [], () => tasks.map_index(2, who => {
       if who == 0 { return send_back(1, 2).status() }
@@ -298,7 +283,7 @@ test "a return that races with reordering the types stays with its own type, or 
 // ## Reports
 
 test "shortfalls rank all types together, each by its own deadline, and page by row" {
-  with_july(() => {
+  with_all_types(() => {
     path = "/shortfalls?{august}"
     items: List<Text> = [
       "Ann employer 360.00 17",
@@ -330,7 +315,7 @@ fn owed_by_type(query: Str) -> List<Text> {
 }
 
 test "totals cover all types and list each that has a row, and a report can keep just one" {
-  with_july(() => {
+  with_all_types(() => {
     expect owed_by_type("") == ["850.00", "employer 600.00", "sacrifice 200.00", "after_tax 50.00"]
     expect owed_by_type("employee_id={bob}") == ["240.00", "employer 240.00"]
     expect owed_by_type("type=after_tax") == ["50.00", "after_tax 50.00"]
@@ -340,7 +325,7 @@ test "totals cover all types and list each that has a row, and a report can keep
 }
 
 test "all of a payslip's types move with it, and stay there through a correction" {
-  with_july(() => {
+  with_all_types(() => {
     _ = admin().put("/pay-runs/1/payslips/{ann}/fund", `{"fund_id":2}`)
     expect owed_by_type("fund_id=2")[0] == "610.00"
     expect owed_by_type("fund_id=2&type=sacrifice") == ["200.00", "sacrifice 200.00"]

@@ -2,14 +2,12 @@
 import keys
 import tasks
 import server/scenarios { Reply }
-import ./returns { july_pay, with_800_owed }
 import ./testing/replies { august, balance, refusal_of, totals_for }
 import ./testing/requests { line, pay_run, payslip, receipt }
 import ./testing/scene { admin }
+import ./testing/starts { ann, july_payslips, with_july }
 
 with scenarios, Keys, keys.KeyChecks = scene.test_keys()
-
-const ann = 1
 
 fn void(path: Str, id: Int) -> Reply { admin().post("{path}/{id}/void", `{"reason":"never came"}`) }
 
@@ -19,7 +17,7 @@ fn expect_corrected(refusal: Reply, counts: Int) {
 }
 
 test "a corrected receipt is only voided by the id of the one that counts" {
-  with_800_owed(() => {
+  with_july(() => {
     _ = receipt("W-1", "2026-07-10", [line(ann, 300)])
     _ = receipt("W-1", "2026-07-10", [line(ann, 330)], corrects: 1)
     expect receipt("W-1", "2026-07-10", [line(ann, 360)], corrects: 2).int_at("id") == 3
@@ -38,8 +36,8 @@ test "a corrected receipt is only voided by the id of the one that counts" {
 }
 
 test "a corrected pay run is only voided by the id of the one that counts" {
-  with_800_owed(() => {
-    expect july_pay(corrects: 1).int_at("id") == 2
+  with_july(() => {
+    expect pay_run("July", "2026-07-08", july_payslips(), corrects: 1).int_at("id") == 2
     expect_corrected(void("/pay-runs", 1), counts: 2)
     expect totals_for(august).total.owed == 800
     expect void("/pay-runs", 2).status() == 204 and totals_for(august).total.owed == 0
@@ -49,7 +47,7 @@ test "a corrected pay run is only voided by the id of the one that counts" {
 }
 
 test "of a void and a correction of one record at once, just one is made" {
-  with_800_owed(() => {
+  with_july(() => {
     _ = receipt("W-1", "2026-07-10", [line(ann, 300)])
     is_receipt = each(true, false)
     replies = simulate(only: [], () => tasks.map_index(2, who => {
@@ -60,7 +58,7 @@ test "of a void and a correction of one record at once, just one is made" {
       if is_receipt {
         receipt("W-1", "2026-07-10", [line(ann, 360)], corrects: 1)
       } else {
-        july_pay(corrects: 1)
+        pay_run("July", "2026-07-08", july_payslips(), corrects: 1)
       }
     }))
 
@@ -96,7 +94,7 @@ test "once a void gets 204, neither that record nor any correction of it counts"
   steps: [Step; 10],
 ) {
   set_time_limit(5m)
-  with_800_owed(() => {
+  with_july(() => {
     path = if is_receipt { "/receipts" } else { "/pay-runs" }
     first = send(path, "first").int_at("id")
     var records: List<Entered> = [Entered { id: first, first }]

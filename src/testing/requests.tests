@@ -4,6 +4,7 @@ import server/scenarios { Reply, TestClient }
 import ../access { Role }
 import ../money { Aud }
 import ../types { Type }
+import ./replies { statement_of }
 import ./scene { admin, with_token }
 
 pub fn new_fund(name: Str) -> Int {
@@ -13,6 +14,13 @@ pub fn new_fund(name: Str) -> Int {
 pub fn new_employee(name: Str, fund_id: Int) -> Int {
   body = json.object().put("payroll_number", name).put("name", name).put("fund_id", fund_id)
   admin().post("/employees", body.finish()).int_at("id")
+}
+
+pub fn change_fund(employee_id: Int, fund_id: Int) {
+  was = statement_of(employee_id).employee
+  body = json.object().put("payroll_number", was.payroll_number).put("name", was.name)
+  reply = admin().put("/employees/{employee_id}", body.put("fund_id", fund_id).finish())
+  expect reply.status() == 204
 }
 
 pub fn new_account(name: Str, role: Role, employee_id: Int? = none) -> TestClient {
@@ -30,11 +38,13 @@ pub fn payslip(
   kind: Str = "ordinary",
   sacrifice: Aud? = none,
   after_tax: Aud? = none,
+  fund_id: Int? = none,
 ) -> Text {
   earning = json.object().put("kind", kind).raw("amount", as_typed(amount)).finish()
   var fields = json.object().put("employee_id", employee_id).raw_list("earnings", [earning])
   if sacrifice is some(given) { fields = fields.raw("sacrifice", as_typed(given)) }
   if after_tax is some(given) { fields = fields.raw("after_tax", as_typed(given)) }
+  if fund_id is some(id) { fields = fields.put("fund_id", id) }
   fields.finish()
 }
 
