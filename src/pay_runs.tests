@@ -1,10 +1,10 @@
 import keys
 import tasks
 import server/scenarios
-import ./testing/replies { refusal_of }
-import ./testing/requests { change_fund, pay_run, payslip }
+import ./testing/replies { balance, refusal_of }
+import ./testing/requests { change_fund, line, pay_run, payslip, receipt }
 import ./testing/scene { admin }
-import ./testing/starts { ann, bob, with_workers, yearly_cap }
+import ./testing/starts { ann, bob, cy, with_july, with_workers, yearly_cap }
 
 with scenarios, Keys, keys.KeyChecks = scene.test_keys()
 
@@ -138,5 +138,31 @@ test "a pay run and the removal of its rules can't both succeed" {
     }))
 
     expect statuses == [201, 409] or statuses == [422, 204]
+  })
+}
+
+test "a pay run with several mistakes is refused for the one that's checked first" {
+  with_july(() => {
+    payslips = [
+      payslip(ann, 100, fund_id: 99),
+      payslip(99, 100),
+      payslip(bob, 100, sacrifice: 101),
+      payslip(ann, 100),
+      payslip(cy, 100, kind: "tips"),
+    ]
+    expect refusal_of(pay_run("July", "2026-07-08", payslips)) == "422 unknown_kind"
+    expect pay_run("July", "2026-07-08", payslips[..4]).status() == 400
+    expect [3, 2, 1].map(count => refusal_of(pay_run("July", "2026-07-08", payslips[..count])))
+      == ["422 more_than_earned", "422 unknown_employee", "422 unknown_fund"]
+    expect refusal_of(pay_run("July", "2026-07-08", [payslip(ann, 100)])) == "409 reference_taken"
+    expect admin().get("/pay-runs").int_at("items.size") == 1
+  })
+}
+
+test "a payslip that isn't in the pay run can't be moved" {
+  with_july(() => {
+    _ = receipt("W-1", "2026-07-10", [line(ann, 360)])
+    expect admin().put("/pay-runs/1/payslips/{cy}/fund", `{"fund_id":1}`).status() == 404
+    expect balance() == (360, 440)
   })
 }

@@ -1,12 +1,12 @@
 import keys
 import server/scenarios
 import ./money { Aud }
-import ./testing/replies { ranked, summary, totals_for }
+import ./testing/replies { august, ranked, summary, totals_for }
 import ./testing/requests {
   change_fund, line, new_account, new_employee, pay_run, payslip, receipt, send_all_back,
 }
 import ./testing/scene { admin }
-import ./testing/starts { ann, bob, cy, with_workers, yearly_cap }
+import ./testing/starts { ann, bob, cy, july_payslips, with_july, with_workers, yearly_cap }
 
 with scenarios, Keys, keys.KeyChecks = scene.test_keys()
 
@@ -117,5 +117,28 @@ test "June's payment stays June's when July's pay falls due before it" {
     expect summary(ranked("/late-payments")) == ["Ann employer 120.00 14"]
     in_june = totals_for("as_of=2026-06-30")
     expect in_june.total == Figures { owed: 120, paid_on_time: 120 } and in_june.overpayments == []
+  })
+}
+
+test "a correction is listed last, but is ranked and paged in the old pay run's place" {
+  with_july(() => {
+    _ = pay_run("bonus", "2026-07-08", [payslip(ann, 1000, kind: "bonus")])
+    expect pay_run("July", "2026-07-08", july_payslips(), corrects: 1).int_at("id") == 3
+    expect [0, 1, 2].map(at => admin().get("/pay-runs").int_at("items.{at}.id")) == [1, 2, 3]
+
+    var after: Text? = none
+    pages: List<(Text, Text?)> = [
+      ("Ann 360.00 of run 3", "2026-07-15.1.1"),
+      ("Ann 200.00 of run 3", "2026-07-15.1.1~sacrifice"),
+      ("Ann 120.00 of run 2", "2026-07-15.1.2"),
+      ("Bob 240.00 of run 3", none),
+    ]
+    for (item, next) in pages {
+      page = ranked("/shortfalls?{august}&limit=1&after={after else ""}")
+      shown =
+        page.items.map(each => "{each.employee} {each.amount} of run {each.payslip.pay_run_id}")
+      expect shown == [item] and page.next == next
+      after = page.next
+    }
   })
 }

@@ -6,6 +6,7 @@ import server/scenarios { Reply }
 import ./money { Aud }
 import ./testing/replies { balance, refusal_of }
 import ./testing/requests { line, receipt, send_all_back, send_back }
+import ./testing/samples { on }
 import ./testing/scene { admin }
 import ./testing/starts { ann, bob, cy, with_july }
 
@@ -112,7 +113,52 @@ test "all but a returned line's amount can be corrected, and a line can be added
   })
 }
 
-// ## A second return
+test "a correction is refused for its number of lines first, and then for its first wrong line" {
+  with_july(() => {
+    _ = receipt("W-1", "2026-07-10", [line(ann, 360), line(bob, 240)])
+    _ = send_all_back(1)
+    fewer = receipt("W-1", "2026-07-14", [line(ann, 360)], corrects: 1)
+    expect refusal_of(fewer) == "422 return_unmatched"
+    expect fewer.text_at("error")
+      == "Employee 2 needs as many employer lines as before. Undo the return first."
+
+    smaller = receipt("W-1", "2026-07-14", [line(bob, 200), line(ann, 360)], corrects: 1)
+    expect refusal_of(smaller) == "422 return_unmatched"
+    expect smaller.text_at("error")
+      == "Line 1 has a return, so it has to stay at 240.00. Undo the return first."
+
+    later = receipt("W-1", "2026-07-14", [line(ann, 360), line(bob, 200)], corrects: 1)
+    expect refusal_of(later) == "422 before_receipt"
+    expect later.text_at("error") == "Line 1 was returned before that day."
+  })
+}
+
+// ## A second return, and an undo
+
+test "a return of the whole receipt leaves alone a line that had all come back" {
+  with_july(() => {
+    _ = receipt("W-1", "2026-07-10", [line(ann, 360), line(ann, 200, :sacrifice), line(bob, 240)])
+    expect send_back(1, 1, reason: "closed").status() == 204
+    expect send_back(1, 2, amount: 50, day: "2026-07-14", reason: "too much").status() == 204
+    for day in ["2026-07-20", "2026-07-21"] {
+      expect send_all_back(1, day, "bounced").status() == 204 and balance() == (0, 800)
+      expect lines_of(1).map(each => (each.returned, each.returned_on, each.return_reason)) == [
+        (360, on("2026-07-13"), "closed"),
+        (200, on("2026-07-20"), "bounced"),
+        (240, on("2026-07-20"), "bounced"),
+      ]
+    }
+  })
+}
+
+test "an undo changes nothing on a line with no return, and gets 404 if there's no such line" {
+  with_july(() => {
+    _ = receipt("W-1", "2026-07-10", [line(ann, 360)])
+    expect [1, 2].map(number => admin().delete("/receipts/1/lines/{number}/return").status())
+      == [204, 404]
+    expect balance() == (360, 440)
+  })
+}
 
 test "a second partial return is refused unless it repeats the first, and one in full is taken" {
   with_july(() => {

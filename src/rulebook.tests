@@ -1,7 +1,9 @@
 import keys
 import server/scenarios
+import ./testing/replies { august, balance, refusal_of, totals_for }
+import ./testing/requests { line, pay_run, payslip, receipt }
 import ./testing/scene { admin, with_server }
-import ./testing/starts { yearly_cap }
+import ./testing/starts { ann, cy, no_cap, with_july, yearly_cap }
 
 with scenarios, Keys, keys.KeyChecks = scene.test_keys()
 
@@ -52,5 +54,32 @@ test "a holiday is listed once" {
     expect admin().get("/holidays").json_at("items") == `["2027-01-26"]`
     expect admin().delete("/holidays/2027-01-26").status() == 204
     expect admin().get("/holidays").int_at("items.size") == 0
+  })
+}
+
+test "a holiday that was never entered can't be removed" {
+  with_july(() => {
+    _ = receipt("W-1", "2026-07-10", [line(ann, 360)])
+    expect admin().delete("/holidays/2026-07-09").status() == 404 and balance() == (360, 440)
+  })
+}
+
+test "rules that would leave out pay are refused with the lowest id of those pay runs" {
+  with_july(() => {
+    for day in ["2026-07-29", "2026-07-15"] {
+      _ = pay_run(day, day, [payslip(cy, 100, kind: "bonus")])
+    }
+
+    without_bonus = no_cap.replace(`, "bonus"`, "")
+    first = admin().put("/rules/2026-07-10", without_bonus)
+    expect refusal_of(first) == "409 rules_needed" and first.contains("Pay run 2 ")
+
+    expect admin().put("/rules/2026-07-20", no_cap).status() == 204
+    second = admin().put("/rules/2026-07-10", without_bonus)
+    expect refusal_of(second) == "409 rules_needed" and second.contains("Pay run 3 ")
+
+    expect admin().post("/pay-runs/3/void", `{"reason":"never paid"}`).status() == 204
+    expect admin().put("/rules/2026-07-10", without_bonus).status() == 204
+    expect totals_for(august).total.owed == 812
   })
 }

@@ -1,9 +1,9 @@
 import keys
 import server/scenarios
-import ./testing/replies { statement_of }
+import ./testing/replies { august, statement_of }
 import ./testing/requests { line, new_account, pay_run, payslip, receipt, send_all_back }
 import ./testing/scene { admin }
-import ./testing/starts { ann, bob, with_workers, yearly_cap }
+import ./testing/starts { ann, bob, with_july, with_workers, yearly_cap }
 
 with scenarios, Keys, keys.KeyChecks = scene.test_keys()
 
@@ -106,5 +106,18 @@ test "a statement's payments and overpayments are narrowed by day and fund, but 
       expect shown.received.map(each => "{each.amount}").join(" ") == amounts
       expect shown.overpayments.map(each => "{each.amount}").join(" ") == amounts
     }
+  })
+}
+
+test "a payment goes to an older row until the pay day that it names is entered" {
+  with_july(() => {
+    named = ("2026-07-22", "2026-07-22")
+    _ = receipt("W-1", "2026-07-23", [line(bob, 240, for_pay_days: named)])
+    expect statement_of(bob, august).payslips.map(row => row.figures)
+      == [Figures { owed: 240, paid_late: 240 }]
+
+    _ = pay_run("22", "2026-07-22", [payslip(bob, 2000)])
+    expect statement_of(bob, august).payslips.map(row => row.figures)
+      == [Figures { owed: 240, short: 240 }, Figures { owed: 240, paid_on_time: 240 }]
   })
 }
