@@ -1,26 +1,28 @@
-"""What the scripts that time a large employer share."""
-import time
-
+"""Sets up an employer for a script: its fund, rules, workers and their tokens."""
 from service import call
 
-RULES = {
-    "rate_percent": 12,
-    "eligible_kinds": ["ordinary", "bonus"],
-    "excluded_kinds": ["overtime"],
-    "deadline": {"days": 7, "counting": "business_days", "after": "pay_day"},
-}
+
+def rules(eligible, excluded=(), rate=12, counting="calendar_days"):
+    deadline = {"days": 7, "counting": counting, "after": "pay_day"}
+    return {"rate_percent": rate, "eligible_kinds": eligible, "excluded_kinds": excluded, "deadline": deadline}
 
 
-def timed(method, path, body=None):
-    began = time.monotonic()
-    reply = call(method, path, body)
-    print(f"{time.monotonic() - began:6.2f} s  {method} {path}")
-    return reply
+def new_employee(number):
+    return call("POST", "/employees", {"payroll_number": str(number), "name": "w", "fund_id": 1})["id"]
 
 
-def set_up(workers):
-    """Enters a fund, the rules and this many employees, and returns the employees' ids."""
+def new_token(who):
+    account = call("POST", "/accounts", {"name": "w", "role": "employee", "employee_id": who})
+    return call("POST", f"/accounts/{account['id']}/token")["token"]
+
+
+USUAL_RULES = rules(["ordinary", "bonus"], excluded=["overtime"], counting="business_days")
+
+
+def set_up(workers, rule_set=USUAL_RULES, starts=("2000-01-01",)):
+    """Enters a fund, the rules from each of those days and this many employees, and returns the
+    employees' ids."""
     call("POST", "/funds", {"name": "Wattle"})
-    call("PUT", "/rules/2000-01-01", RULES)
-    people = [{"payroll_number": str(n), "name": "w", "fund_id": 1} for n in range(workers)]
-    return [call("POST", "/employees", person)["id"] for person in people]
+    for starts_on in starts:
+        call("PUT", f"/rules/{starts_on}", rule_set)
+    return [new_employee(number) for number in range(workers)]

@@ -3,9 +3,9 @@
 of pay, sets of rules, workers and lines. Set RUNS to time a longer history."""
 import os
 
-from employer import timed
-from off_cycle import AS_OF, QUARTERS, allowances, enter_history, erase_history, rules
-from service import call, expect_refusal, running
+from employer import new_token, rules
+from off_cycle import AS_OF, QUARTERS, allowances, enter_history, erase_history
+from service import call, expect_refusal, running, timed
 
 RUNS = int(os.environ.get("RUNS", 50_000))
 
@@ -29,9 +29,7 @@ def check_reads(employees):
     who, owed = employees[-1], 120 * (RUNS // len(employees))
     assert timed("GET", f"/totals?{AS_OF}&employee_id={who}")["total"]["owed"] == owed
     assert timed("GET", f"/employees/{who}/statement?{AS_OF}")["total"]["owed"] == owed
-    account = call("POST", "/accounts", {"name": "w", "role": "employee", "employee_id": who})
-    token = call("POST", f"/accounts/{account['id']}/token")["token"]
-    assert call("GET", f"/statement?{AS_OF}", token=token)["total"]["owed"] == owed
+    assert call("GET", f"/statement?{AS_OF}", token=new_token(who))["total"]["owed"] == owed
     assert len(timed("GET", "/pay-runs?limit=1000")["items"]) == 1000
 
 

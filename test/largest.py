@@ -1,7 +1,7 @@
 #!/usr/bin/env python3
 """Sends a pay run and a receipt that fill the 10 MB limit, and their corrections."""
-from employer import set_up, timed
-from service import call, running
+from employer import set_up
+from service import call, running, timed
 
 MOST = 1_000_000_000
 

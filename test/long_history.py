@@ -5,8 +5,8 @@ import os
 from concurrent.futures import ThreadPoolExecutor
 from datetime import date, timedelta
 
-from employer import RULES, set_up, timed
-from service import call, running
+from employer import USUAL_RULES, set_up
+from service import call, running, timed
 
 WORKERS = int(os.environ.get("WORKERS", 1000))
 YEARS = int(os.environ.get("YEARS", 2))
@@ -33,7 +33,7 @@ def check_long_history(employees):
     assert timed("GET", "/shortfalls?limit=10000")["count"] == count
     assert timed("GET", "/late-payments")["count"] == 0
     assert timed("GET", f"/employees/{employees[-1]}/statement")["total"]["short"] == 3 * len(days)
-    timed("PUT", "/rules/2000-01-01", RULES)
+    timed("PUT", "/rules/2000-01-01", USUAL_RULES)
     with ThreadPoolExecutor(4) as pool:
         reports = pool.map(lambda _: timed("GET", "/totals"), range(4))
         assert all(report["total"]["short"] == count for report in reports)

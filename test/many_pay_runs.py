@@ -1,9 +1,9 @@
 #!/usr/bin/env python3
 """Asks for every report on 20,000 one-person pay runs, with 300 kinds of pay and 28 sets of rules,
 and then changes the rules."""
-from employer import timed
-from off_cycle import AS_OF, allowances, enter_history, new_employee, rules
-from service import call, expect_refusal, running
+from employer import new_employee, rules
+from off_cycle import AS_OF, allowances, enter_history
+from service import call, expect_refusal, running, timed
 
 
 def check_reports(employees):

@@ -9,6 +9,7 @@ from datetime import date, timedelta
 from decimal import Decimal
 from urllib.parse import urlencode
 
+from employer import new_token
 from service import TOKEN, call, expect_refusal, running
 
 COLUMNS = ["owed", "paid_on_time", "paid_late", "short", "not_yet_due"]
@@ -463,11 +464,6 @@ def compare_statement(who, scope, lines, overpaid, payments):
     for each in expected["received"]:
         del each["receipt_id"], each["line"]
     expect_same(get("/statement", scope, tokens[who]), expected, f"{who}'s own statement {scope}")
-
-
-def new_token(who):
-    account = call("POST", "/accounts", {"name": "w", "role": "employee", "employee_id": who})
-    return call("POST", f"/accounts/{account['id']}/token")["token"]
 
 
 def compare(scope, *books):

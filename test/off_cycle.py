@@ -1,24 +1,15 @@
-"""What the scripts share that give an employer many kinds of pay, and many one-person pay runs."""
+"""Loads a long history of one-person pay runs with many kinds of pay, using psql."""
 import os
 import subprocess
 
-from service import call
+from employer import rules, set_up
 
 QUARTERS = [f"{year}-{month:02}-01" for year in range(2020, 2027) for month in [1, 4, 7, 10]]
 AS_OF = "as_of=2027-02-01"
 
 
-def rules(kinds, rate=12):
-    deadline = {"days": 7, "counting": "calendar_days", "after": "pay_day"}
-    return {"rate_percent": rate, "eligible_kinds": kinds, "deadline": deadline}
-
-
 def allowances(count):
     return [f"Eligible allowance code {n:03}" for n in range(1, count + 1)]
-
-
-def new_employee(number):
-    return call("POST", "/employees", {"payroll_number": str(number), "name": "w", "fund_id": 1})["id"]
 
 
 def run_sql(statements):
@@ -34,10 +25,7 @@ def erase_history():
 def enter_history(runs, kinds, workers, starts=QUARTERS, lines=1):
     """Spreads pay runs of $1,000 over 2020 to 2026, and returns the employees' ids. They go straight
     into the tables, since sending them one at a time would take minutes."""
-    call("POST", "/funds", {"name": "Wattle"})
-    for starts_on in starts:
-        call("PUT", f"/rules/{starts_on}", rules(allowances(kinds)))
-    employees = [new_employee(number) for number in range(workers)]
+    employees = set_up(workers, rules(allowances(kinds)), starts)
     run_sql(f"""
         insert into pay_run (reference, paid_on, kinds)
         select n, date '2020-01-01' + n * 2557 / {runs}, array(

@@ -24,6 +24,13 @@ def call(method, path, body=None, token=TOKEN):
         raise AssertionError(f"{method} {path}: {refusal.code} {refusal.read()}") from None
 
 
+def timed(method, path, body=None):
+    began = time.monotonic()
+    reply = call(method, path, body)
+    print(f"{time.monotonic() - began:6.2f} s  {method} {path}")
+    return reply
+
+
 def expect_refusal(code, method, path, body=None):
     try:
         call(method, path, body)
