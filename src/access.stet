@@ -3,7 +3,7 @@
 
 import json { Json }
 import keys
-import sql { Row }
+import sql
 import server/auth
 import server/db { Tx }
 import server/http { SignedIn }
@@ -18,7 +18,7 @@ import ./calendar { Day }
 // clerk also keeps the records, and an admin also hands out accounts.
 pub type Role = employee | manager | clerk | admin
 pub Role is Json
-pub Role is Row
+pub Role is sql.Row
 
 // Each of these admits its role and those above it.
 pub type Manager = verbs.HasRole<Text, 1>
@@ -45,7 +45,7 @@ pub Viewer is verbs.Caller<Text> {
 
 pub fn as_viewer(_: Manager) -> Viewer { Viewer { employee_id: none } }
 
-data TokenOwner is Row { id: Int, role: Role }
+data TokenOwner is sql.Row { id: Int, role: Role }
 
 // The first admin's token is a setting. Every other is stored, as its hash.
 pub fn sign_in(request: http.SignInRequest, admin_token: keys.Key) -> auth.SignIn<Text> {
@@ -119,7 +119,7 @@ PayRuns is tables.Shared {
 pub fn pay_runs(_: Manager) -> sql.Rows<PayRuns> { PayRuns.rows().read_only() }
 pub fn pay_runs_to_edit(_: Clerk) -> Editable<PayRuns> { PayRuns.rows() }
 
-pub data PayDay is Row { id: Int, place: Int, paid_on: Day }
+pub data PayDay is sql.Row { id: Int, place: Int, paid_on: Day }
 
 // What anyone may know of the pay runs that aren't void.
 pub fn pay_days(_: Viewer) -> sql.Rows<PayDay> {
@@ -151,7 +151,7 @@ Receipts is tables.Shared {
 pub fn receipts(_: Manager) -> sql.Rows<Receipts> { Receipts.rows().read_only() }
 pub fn receipts_to_edit(_: Clerk) -> Editable<Receipts> { Receipts.rows() }
 
-pub data ReceiptDay is Row { id: Int, place: Int, fund_id: Int, received_on: Day }
+pub data ReceiptDay is sql.Row { id: Int, place: Int, fund_id: Int, received_on: Day }
 
 // What anyone may know of the receipts that aren't void.
 pub fn receipt_days(_: Viewer) -> sql.Rows<ReceiptDay> {

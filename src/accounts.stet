@@ -1,7 +1,7 @@
 // An admin adds accounts, and hands out and revokes their tokens.
 import error
 import json { Json }
-import sql { Row }
+import sql
 import server/auth
 import server/db { Page, Tx }
 import server/http { Created }
@@ -19,7 +19,13 @@ pub fn add_routes(edit router: http.Router<Text>) {
   router.change("DELETE /accounts/:id/token", revoke_token, key: :ignored)
 }
 
-data Account is Json, Row { id: Int, name: Text, role: Role, employee_id: Int?, has_token: Bool }
+data Account is Json, sql.Row {
+  id: Int,
+  name: Text,
+  role: Role,
+  employee_id: Int?,
+  has_token: Bool,
+}
 
 fn list_accounts(admin: Admin, _: Only<Paging>, paging: Paging) -> Page<Account> {
   rows: sql.Rows<Account> = """

@@ -2,14 +2,14 @@
 import error
 import format
 import json { Json }
-import sql { Row }
+import sql
 import url
 import server/http
 import server/owned
 
 pub type Name = Text where 1 <= it.char_count() <= 200 and not it.is_blank()
 
-pub data Added is Json, Row { id: Int }
+pub data Added is Json, sql.Row { id: Int }
 
 // Reads a list's `after` and `limit` from the query string.
 pub type Paging = owned.Wanted<1000>

@@ -1,7 +1,7 @@
 // Adds up what each fund has received, and what's left to pay it.
 import time { Date }
 import ./books { Books, Received, Records }
-import ./ledger { Account, Ledger, Line, Overpayment }
+import ./ledger { Account, Ledger, Overpayment, Row }
 import ./money { Money }
 import ./scope { Scope }
 
@@ -24,22 +24,22 @@ pub fn Balances.new() -> Balances { Balances {} }
 // Takes a ledger that has all of its pay days. Each cent that a fund kept is then either paid on a
 // row or overpaid. An overpayment can't pay any of the rows, so it's never taken off `to_pay`.
 pub fn Balances.add(edit self, worker: Ledger) {
-  claim @has_gained(old self, worker.lines, worker.overpayments)
+  claim @has_gained(old self, worker.rows, worker.overpayments)
 
   // No money, whoever it's for, makes a fund look settled while it has a shortfall.
-  claim every line in worker.lines { @to_pay_at(line.fund_id) >= line.figures.short.units }
+  claim every row in worker.rows { @to_pay_at(row.fund_id) >= row.figures.short.units }
   claim every id: Int { @to_pay_at(id) >= (old self).to_pay_at(id) }
 
-  for at, line in worker.lines {
-    invariant @has_gained(old self, worker.lines[..at], [])
+  for at, row in worker.rows {
+    invariant @has_gained(old self, worker.rows[..at], [])
 
-    figures = line.figures
+    figures = row.figures
     received = figures.paid_on_time + figures.paid_late
-    @add_at(line.fund_id, Balance { received, to_pay: figures.short + figures.not_yet_due })
+    @add_at(row.fund_id, Balance { received, to_pay: figures.short + figures.not_yet_due })
   }
 
   for at, over in worker.overpayments {
-    invariant @has_gained(old self, worker.lines, worker.overpayments[..at])
+    invariant @has_gained(old self, worker.rows, worker.overpayments[..at])
 
     @add_at(over.fund_id, Balance { received: over.amount })
   }
@@ -65,7 +65,7 @@ pub proof fn agrees_with_statement(
 
   claim if opened.ledger_of(employee_id, records, as_of) returns whole {
     if wanted.narrow(whole) returns shown {
-      held_at(shown.lines, shown.overpayments, fund_id)
+      held_at(shown.rows, shown.overpayments, fund_id)
         == kept_at(records.received, wanted, as_of, fund_id)
     }
   }
@@ -73,7 +73,7 @@ pub proof fn agrees_with_statement(
   prove if opened.ledger_of(employee_id, records, as_of) returns whole {
     if wanted.narrow(whole) returns shown {
       every account: Account {
-        held_in(shown.lines, shown.overpayments, account)
+        held_in(shown.rows, shown.overpayments, account)
           == kept_in(records.received, wanted, as_of, account)
       }
     }
@@ -99,41 +99,39 @@ spec fn Balances.to_pay_at(self, fund_id: Int) -> Int {
 spec fn Balances.has_gained(
   self,
   before: Balances,
-  lines: [Line],
+  rows: [Row],
   overpayments: [Overpayment],
 ) -> Bool {
   every id: Int {
-    @received_at(id) == before.received_at(id) + held_at(lines, overpayments, id)
+    @received_at(id) == before.received_at(id) + held_at(rows, overpayments, id)
   }
+    and every id: Int { @to_pay_at(id) == before.to_pay_at(id) + unpaid_at(rows, id) }
     and every id: Int {
-      @to_pay_at(id) == before.to_pay_at(id) + unpaid_at(lines, id)
-    }
-    and every id: Int {
-      @by_fund.has(id) == (before.by_fund.has(id) or entries_at(lines, overpayments, id) > 0)
+      @by_fund.has(id) == (before.by_fund.has(id) or entries_at(rows, overpayments, id) > 0)
     }
 }
 
 // `Books.ledger_of` claims that each account holds just what arrived there and wasn't returned.
-spec fn held_at(lines: [Line], overpayments: [Overpayment], fund_id: Int) -> Int {
-  held_in(lines, overpayments, Account { fund_id, type: :employer })
-    + held_in(lines, overpayments, Account { fund_id, type: :sacrifice })
-    + held_in(lines, overpayments, Account { fund_id, type: :after_tax })
+spec fn held_at(rows: [Row], overpayments: [Overpayment], fund_id: Int) -> Int {
+  held_in(rows, overpayments, Account { fund_id, type: :employer })
+    + held_in(rows, overpayments, Account { fund_id, type: :sacrifice })
+    + held_in(rows, overpayments, Account { fund_id, type: :after_tax })
 }
 
-spec fn held_in(lines: [Line], overpayments: [Overpayment], account: Account) -> Int {
-  ledger.paid_at(lines, account) + ledger.overpaid_at(overpayments, account)
+spec fn held_in(rows: [Row], overpayments: [Overpayment], account: Account) -> Int {
+  ledger.paid_at(rows, account) + ledger.overpaid_at(overpayments, account)
 }
 
-spec fn unpaid_at(lines: [Line], fund_id: Int) -> Int {
-  lines.sum(line => if line.fund_id == fund_id {
-    line.figures.short.units + line.figures.not_yet_due.units
+spec fn unpaid_at(rows: [Row], fund_id: Int) -> Int {
+  rows.sum(row => if row.fund_id == fund_id {
+    row.figures.short.units + row.figures.not_yet_due.units
   } else {
     0
   })
 }
 
-spec fn entries_at(lines: [Line], overpayments: [Overpayment], fund_id: Int) -> Int {
-  lines.count(line => line.fund_id == fund_id) + overpayments.count(over => over.fund_id == fund_id)
+spec fn entries_at(rows: [Row], overpayments: [Overpayment], fund_id: Int) -> Int {
+  rows.count(row => row.fund_id == fund_id) + overpayments.count(over => over.fund_id == fund_id)
 }
 
 // What a statement shows as arrived at this fund and not returned.

@@ -1,6 +1,6 @@
 // Reads the records that a viewer may see, and turns them into workers' ledgers.
 import json { AsText, Json }
-import sql { Row }
+import sql
 import time { Date }
 import server/db { Tx }
 import ./access { PayDay, Viewer }
@@ -42,7 +42,7 @@ fn due_dates(rules: Rules, pay_day: Day, holidays: Holidays) -> DueDates {
   }
 }
 
-pub data StoredPayslip is Row {
+pub data StoredPayslip is sql.Row {
   employee_id: Int,
   pay_run_id: Int,
   fund_id: Int,
@@ -51,7 +51,7 @@ pub data StoredPayslip is Row {
   after_tax: Amount,
 }
 
-pub data Received is Json, Row {
+pub data Received is Json, sql.Row {
   receipt_id: Int,
   line: Int,
   employee_id: Int,
@@ -93,7 +93,7 @@ pub fn read_records(edit tx: Tx, viewer: Viewer, ids: [Int]) -> Map<Int, Records
 pub fn Books.ledger_of(self, employee_id: Int, records: Records, as_of: Date) -> Ledger {
   // The ledger accounts for each stored payment that had arrived, less all that was ever returned.
   claim every account: Account {
-    ledger.paid_at(result.lines, account) + ledger.overpaid_at(result.overpayments, account)
+    ledger.paid_at(result.rows, account) + ledger.overpaid_at(result.overpayments, account)
       == records.received.sum(each => {
         is_own = each.employee_id == employee_id
           and each.fund_id == account.fund_id

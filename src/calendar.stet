@@ -1,6 +1,6 @@
 // Australian reporting periods, and the day that a contribution falls due.
 import json { Json }
-import sql { Row }
+import sql
 import time { Date, YearMonth }
 
 // The range catches a mistyped year, and leaves room to count to any deadline.
@@ -21,7 +21,7 @@ pub table Span   | months: Int {
 }
 
 pub Span is Json
-pub Span is Row
+pub Span is sql.Row
 
 // A period is known by its first month, counted from January of the year 0. Every kind of period
 // begins afresh on 1 July.
@@ -57,11 +57,11 @@ pub type DayCount = Int where 0 <= it <= 366
 
 pub type Counting = calendar_days | business_days
 pub Counting is Json
-pub Counting is Row
+pub Counting is sql.Row
 
 pub type Anchor = pay_day | month_end | quarter_end
 pub Anchor is Json
-pub Anchor is Row
+pub Anchor is sql.Row
 
 // For example, 7 business days after pay day, or 28 calendar days after the quarter's end.
 pub data Deadline {
@@ -73,7 +73,7 @@ pub data Deadline {
 
 pub Deadline is Json
 
-pub Deadline is Row {
+pub Deadline is sql.Row {
   days as "deadline_days"
   counting as "deadline_counting"
   after as "deadline_after"

@@ -1,7 +1,7 @@
 // The employer's workers, and the fund that each has chosen.
 import error
 import json { Json }
-import sql { Row }
+import sql
 import server/db { Page, Tx }
 import server/http { Created }
 import server/verbs { Verbs }
@@ -15,7 +15,7 @@ pub fn add_routes(edit router: http.Router<Text>) {
   router.change("PUT /employees/:id", change_employee)
 }
 
-pub data Employee is Json, Row { id: Int, payroll_number: Text, name: Text, fund_id: Int }
+pub data Employee is Json, sql.Row { id: Int, payroll_number: Text, name: Text, fund_id: Int }
 
 fn list_employees(manager: Manager, _: Only<Paging>, paging: Paging) -> Page<Employee> {
   db.page<Employee>(access.employees(manager), "id", paging.page())
@@ -43,7 +43,7 @@ fn change_employee(clerk: Clerk, edit tx: Tx, id: Int, new: Details) {
     """)
 }
 
-data Choice is Row { id: Int, fund_id: Int }
+data Choice is sql.Row { id: Int, fund_id: Int }
 
 // Returns each employee's fund, and fails if one of them doesn't exist.
 pub fn funds_of(edit tx: Tx, clerk: Clerk, ids: [Int]) -> Map<Int, Int> {

@@ -1,4 +1,4 @@
-// The five amounts that every report shows, for one payslip or for many.
+// The five amounts that every report shows, for one row or for many.
 import json { Json }
 import time { Date }
 import ./money { Money }

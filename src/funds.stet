@@ -1,7 +1,7 @@
 // The funds that contributions are paid to.
 import error
 import json { Json }
-import sql { Row }
+import sql
 import server/db { Page, Tx }
 import server/http { Created }
 import server/verbs { Verbs }
@@ -13,7 +13,7 @@ pub fn add_routes(edit router: http.Router<Text>) {
   router.change("POST /funds", add_fund)
 }
 
-data Fund is Json, Row { id: Int, name: Text }
+data Fund is Json, sql.Row { id: Int, name: Text }
 
 fn list_funds(viewer: Viewer, edit tx: Tx, _: Only<Paging>, paging: Paging) -> Page<Fund> {
   tx.page<Fund>(access.funds(viewer), "id", paging.page())

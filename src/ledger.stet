@@ -44,7 +44,7 @@ fn Payslip.debt(self, type: Type, obligation: Obligation) -> Debt {
   Debt { pay_day: @pay.paid_on, due_on: @due_on.of(type), owed }
 }
 
-fn Payslip.has_line(self, type: Type) -> Bool {
+fn Payslip.has_row(self, type: Type) -> Bool {
   match type {
     :employer => true
     :sacrifice => @sacrifice > 0
@@ -57,7 +57,7 @@ pub data Contribution { employee_id: Int, account: Account, payment: Payment }
 
 // How one type of contribution stands on one payslip. Only the employer's has the earnings and the
 // rate that it was worked out from.
-pub data Line {
+pub data Row {
   employee_id: Int,
   fund_id: Int,
   pay_run_id: Int,
@@ -73,12 +73,12 @@ pub data Line {
   last_paid_on: Date?,
 }
 
-pub Line is Json { skip place }
+pub Row is Json { skip place }
 
 // What a fund holds for a worker beyond all of that type that they've been owed there so far.
 pub data Overpayment is Json { employee_id: Int, fund_id: Int, type: Type, amount: Money }
 
-pub data Ledger { lines: List<Line> = [], overpayments: List<Overpayment> = [] }
+pub data Ledger { rows: List<Row> = [], overpayments: List<Overpayment> = [] }
 
 // Takes all of the worker's payslips, in the order that they were paid. Those after `as_of` aren't
 // shown, but money that was sent ahead for them stays theirs, and doesn't hide an older shortfall.
@@ -94,29 +94,29 @@ pub fn of_worker(
   // Each payslip up to `as_of` is shown once for each type that it has, with its own obligation and
   // fund, and no other is.
   claim every id: Int, account: Account {
-    lines_for(result.lines, id, account) == payslips_for(payslips, id, account, as_of)
+    rows_for(result.rows, id, account) == payslips_for(payslips, id, account, as_of)
   }
 
-  claim every line in result.lines { is_one_of(line, employee_id, payslips, as_of) }
+  claim every row in result.rows { is_one_of(row, employee_id, payslips, as_of) }
 
   // At each fund, what's shown as paid and as overpaid of a type adds up to what it kept of that
   // type for this worker.
   claim every account: Account {
-    paid_at(result.lines, account) + overpaid_at(result.overpayments, account)
+    paid_at(result.rows, account) + overpaid_at(result.overpayments, account)
       == own_money(contributions, employee_id, account, as_of)
   }
 
-  // Nothing is called overpaid while it could pay a line, unless a later payslip may have taken it.
+  // Nothing is called overpaid while it could pay a row, unless a later payslip may have taken it.
   claim every over in result.overpayments {
     over.employee_id == employee_id
       and over.amount > 0
-      and (is_settled_at(result.lines, over.account())
+      and (is_settled_at(result.rows, over.account())
         or has_later_pay(payslips, over.account(), as_of))
   }
 
-  // A later payslip only ever takes money from an unpaid line if that money names a later pay day.
+  // A later payslip only ever takes money from an unpaid row if that money names a later pay day.
   claim every account: Account {
-    is_settled_at(result.lines, account)
+    is_settled_at(result.rows, account)
       or overpaid_at(result.overpayments, account)
         <= settlement.sent_ahead(own_payments(contributions, employee_id, account, as_of), as_of)
   }
@@ -124,14 +124,14 @@ pub fn of_worker(
   // What's shown as on time, as late and as last paid fits the days that the worker's money came.
   claim every account: Account, day: Date {
     fits_payments(
-      result.lines,
+      result.rows,
       account,
       own_payments(contributions, employee_id, account, as_of),
       day,
     )
   }
 
-  claim every line in result.lines { has_real_last_day(line, contributions, as_of) }
+  claim every row in result.rows { has_real_last_day(row, contributions, as_of) }
 
   obligations = obligation.assess(payslips.map(payslip => payslip.pay))
   fund_ids =
@@ -141,13 +141,13 @@ pub fn of_worker(
   var ledger = Ledger {}
   for account in accounts {
     invariant every id: Int, each: Account {
-      lines_for(ledger.lines, id, each)
+      rows_for(ledger.rows, id, each)
         == if _rest.has(each) { 0 } else { payslips_for(payslips, id, each, as_of) }
     }
 
-    invariant every line in ledger.lines { is_one_of(line, employee_id, payslips, as_of) }
+    invariant every row in ledger.rows { is_one_of(row, employee_id, payslips, as_of) }
     invariant every each: Account {
-      paid_at(ledger.lines, each) + overpaid_at(ledger.overpayments, each)
+      paid_at(ledger.rows, each) + overpaid_at(ledger.overpayments, each)
         == if _rest.has(each) { 0 } else { own_money(contributions, employee_id, each, as_of) }
     }
 
@@ -155,32 +155,31 @@ pub fn of_worker(
       over.employee_id == employee_id
         and over.amount > 0
         and not _rest.has(over.account())
-        and (is_settled_at(ledger.lines, over.account())
+        and (is_settled_at(ledger.rows, over.account())
           or has_later_pay(payslips, over.account(), as_of))
     }
 
     invariant every each: Account {
-      is_settled_at(ledger.lines, each)
+      is_settled_at(ledger.rows, each)
         or overpaid_at(ledger.overpayments, each)
           <= settlement.sent_ahead(own_payments(contributions, employee_id, each, as_of), as_of)
     }
 
-    invariant every line in ledger.lines { not _rest.has(line.account()) }
-    invariant every line in ledger.lines { has_real_last_day(line, contributions, as_of) }
+    invariant every row in ledger.rows { not _rest.has(row.account()) }
+    invariant every row in ledger.rows { has_real_last_day(row, contributions, as_of) }
     invariant every each: Account, day: Date {
-      fits_payments(ledger.lines, each, own_payments(contributions, employee_id, each, as_of), day)
+      fits_payments(ledger.rows, each, own_payments(contributions, employee_id, each, as_of), day)
     }
 
-    (lines, overpaid) =
-      in_account(employee_id, account, payslips, obligations, contributions, as_of)
-    prove every day: Date { is_unpaid_at(ledger.lines, account, day) }
-    prove every each: Account, day: Date { each == account or is_unpaid_at(lines, each, day) }
+    (rows, overpaid) = in_account(employee_id, account, payslips, obligations, contributions, as_of)
+    prove every day: Date { is_unpaid_at(ledger.rows, account, day) }
+    prove every each: Account, day: Date { each == account or is_unpaid_at(rows, each, day) }
     prove every id: Int {
-      lines_for(lines, id, account) == payslips_for(payslips, id, account, as_of)
+      rows_for(rows, id, account) == payslips_for(payslips, id, account, as_of)
     }
 
-    prove every id: Int, each: Account { each == account or lines_for(lines, id, each) == 0 }
-    ledger.lines.append(lines)
+    prove every id: Int, each: Account { each == account or rows_for(rows, id, each) == 0 }
+    ledger.rows.append(rows)
     if overpaid > 0 {
       ledger.overpayments.push(Overpayment {
         employee_id,
@@ -191,7 +190,7 @@ pub fn of_worker(
     }
   }
 
-  ledger.lines.sort_by(line => (line.pay_day, line.place, Int(line.type)))
+  ledger.rows.sort_by(row => (row.pay_day, row.place, Int(row.type)))
   ledger
 }
 
@@ -206,7 +205,7 @@ fn accounts_at(fund_ids: Set<Int>) -> Set<Account> {
   accounts
 }
 
-// Returns the worker's lines in one account, and what it holds for them beyond those.
+// Returns the worker's rows in one account, and what it holds for them beyond those.
 fn in_account(
   employee_id: Int,
   account: Account,
@@ -214,15 +213,15 @@ fn in_account(
   obligations: [Obligation],
   contributions: [Contribution],
   as_of: Date,
-) -> (List<Line>, Money) {
+) -> (List<Row>, Money) {
   proved require are_obligations_of(obligations, payslips)
 
   claim every id: Int {
-    result.0.count(line => line.pay_run_id == id) == payslips_for(payslips, id, account, as_of)
+    result.0.count(row => row.pay_run_id == id) == payslips_for(payslips, id, account, as_of)
   }
 
-  claim every line in result.0 {
-    line.account() == account and is_one_of(line, employee_id, payslips, as_of)
+  claim every row in result.0 {
+    row.account() == account and is_one_of(row, employee_id, payslips, as_of)
   }
 
   claim paid_at(result.0, account) + result.1.units
@@ -231,7 +230,7 @@ fn in_account(
   claim is_settled_at(result.0, account)
     or result.1.units
       <= settlement.sent_ahead(own_payments(contributions, employee_id, account, as_of), as_of)
-  claim every line in result.0 { has_real_last_day(line, contributions, as_of) }
+  claim every row in result.0 { has_real_last_day(row, contributions, as_of) }
   claim every day: Date {
     fits_payments(result.0, account, own_payments(contributions, employee_id, account, as_of), day)
   }
@@ -247,43 +246,43 @@ fn in_account(
   }
 
   var overpaid = settle_account(edit debts, employee_id, account, contributions, as_of)
-  var lines = List<Line>()
+  var rows = List<Row>()
   for rank, debt in debts {
     invariant every id: Int {
-      lines.count(line => line.pay_run_id == id)
+      rows.count(row => row.pay_run_id == id)
         == positions[..rank].count(at => is_run_paid_by(payslips, at, id, as_of))
     }
 
-    invariant every line in lines {
-      line.account() == account and is_one_of(line, employee_id, payslips, as_of)
+    invariant every row in rows {
+      row.account() == account and is_one_of(row, employee_id, payslips, as_of)
     }
 
-    invariant paid_at(lines, account) + overpaid.units + settlement.total_paid(debts[rank..])
+    invariant paid_at(rows, account) + overpaid.units + settlement.total_paid(debts[rank..])
       == own_money(contributions, employee_id, account, as_of)
     invariant overpaid == 0
-      or (settlement.are_paid(debts) and is_settled_at(lines, account))
+      or (settlement.are_paid(debts) and is_settled_at(rows, account))
       or has_later_pay(payslips, account, as_of)
-    invariant if settlement.are_paid_up_to(debts, as_of) { is_settled_at(lines, account) }
+    invariant if settlement.are_paid_up_to(debts, as_of) { is_settled_at(rows, account) }
     invariant settlement.are_paid(debts)
       or overpaid.units == settlement.paid_for_later(debts[..rank], as_of)
-    invariant every line in lines { has_real_last_day(line, contributions, as_of) }
+    invariant every row in rows { has_real_last_day(row, contributions, as_of) }
     invariant every day: Date {
-      on_time_by(lines, account, day) <= settlement.on_time_by(debts[..rank], day)
-        and late_from(lines, account, day) <= settlement.late_from(debts[..rank], day)
-        and last_paid_by(lines, account, day) <= settlement.last_paid_by(debts[..rank], day)
+      on_time_by(rows, account, day) <= settlement.on_time_by(debts[..rank], day)
+        and late_from(rows, account, day) <= settlement.late_from(debts[..rank], day)
+        and last_paid_by(rows, account, day) <= settlement.last_paid_by(debts[..rank], day)
     }
 
     at = positions[rank]
     if debt.pay_day > as_of {
       overpaid += debt.on_time + debt.late
     } else {
-      line = Line.of(employee_id, account.type, payslips[at], obligations[at], debt, as_of)
-      prove shows(line, payslips, at, as_of)
-      lines.push(line)
+      row = Row.of(employee_id, account.type, payslips[at], obligations[at], debt, as_of)
+      prove shows(row, payslips, at, as_of)
+      rows.push(row)
     }
   }
 
-  (lines, overpaid)
+  (rows, overpaid)
 }
 
 fn positions_by_due_date(payslips: [Payslip], account: Account) -> List<Int> {
@@ -303,7 +302,7 @@ fn positions_by_due_date(payslips: [Payslip], account: Account) -> List<Int> {
         })
     }
 
-    if payslip.fund_id == account.fund_id and payslip.has_line(account.type) { positions.push(at) }
+    if payslip.fund_id == account.fund_id and payslip.has_row(account.type) { positions.push(at) }
   }
 
   positions.sort_by(at => payslips[at].due_on.of(account.type))
@@ -383,15 +382,15 @@ spec fn own_payments(
     .map(each => each.payment)
 }
 
-fn Line.of(
+fn Row.of(
   employee_id: Int,
   type: Type,
   payslip: Payslip,
   obligation: Obligation,
   debt: Debt,
   as_of: Date,
-) -> Line {
-  line = Line {
+) -> Row {
+  row = Row {
     employee_id,
     fund_id: payslip.fund_id,
     pay_run_id: payslip.pay_run_id,
@@ -403,9 +402,9 @@ fn Line.of(
     last_paid_on: debt.last_paid_on,
   }
 
-  if type != :employer { return line }
-  Line {
-    ..line,
+  if type != :employer { return row }
+  Row {
+    ..row,
     eligible: payslip.pay.eligible,
     running_eligible: obligation.running,
     under_cap: obligation.counted,
@@ -415,7 +414,7 @@ fn Line.of(
 
 // ## Terms for the claims
 
-spec fn Line.account(self) -> Account { Account { fund_id: @fund_id, type: @type } }
+spec fn Row.account(self) -> Account { Account { fund_id: @fund_id, type: @type } }
 spec fn Overpayment.account(self) -> Account { Account { fund_id: @fund_id, type: @type } }
 
 spec fn has_type(payslip: Payslip, type: Type) -> Bool {
@@ -427,8 +426,8 @@ spec fn owes_to(payslip: Payslip, account: Account) -> Bool {
   payslip.fund_id == account.fund_id and has_type(payslip, account.type)
 }
 
-spec fn lines_for(lines: [Line], pay_run_id: Int, account: Account) -> Int {
-  lines.count(line => line.pay_run_id == pay_run_id and line.account() == account)
+spec fn rows_for(rows: [Row], pay_run_id: Int, account: Account) -> Int {
+  rows.count(row => row.pay_run_id == pay_run_id and row.account() == account)
 }
 
 spec fn payslips_for(payslips: [Payslip], pay_run_id: Int, account: Account, as_of: Date) -> Int {
@@ -450,57 +449,56 @@ spec fn are_obligations_of(obligations: [Obligation], payslips: [Payslip]) -> Bo
     and every at in 0..payslips.size { obligation.is_right(obligations[at], pays_of(payslips), at) }
 }
 
-spec fn is_one_of(line: Line, employee_id: Int, payslips: [Payslip], as_of: Date) -> Bool {
-  line.employee_id == employee_id
-    and any at in 0..payslips.size { shows(line, payslips, at, as_of) }
+spec fn is_one_of(row: Row, employee_id: Int, payslips: [Payslip], as_of: Date) -> Bool {
+  row.employee_id == employee_id and any at in 0..payslips.size { shows(row, payslips, at, as_of) }
 }
 
-// The line has that payslip's details, and what it's owed of the line's type.
-spec fn shows(line: Line, payslips: [Payslip], at: Int, as_of: Date) -> Bool {
+// The row has that payslip's details, and what it's owed of the row's type.
+spec fn shows(row: Row, payslips: [Payslip], at: Int, as_of: Date) -> Bool {
   payslip = payslips.get(at) else return false
-  figures = line.figures
-  (due_on, is_owed) = match line.type {
-    :employer => (payslip.due_on.employer, shows_obligation(line, payslips, at))
-    :sacrifice => (payslip.due_on.sacrifice, shows_in_full(line, payslip.sacrifice))
-    :after_tax => (payslip.due_on.after_tax, shows_in_full(line, payslip.after_tax))
+  figures = row.figures
+  (due_on, is_owed) = match row.type {
+    :employer => (payslip.due_on.employer, shows_obligation(row, payslips, at))
+    :sacrifice => (payslip.due_on.sacrifice, shows_in_full(row, payslip.sacrifice))
+    :after_tax => (payslip.due_on.after_tax, shows_in_full(row, payslip.after_tax))
   }
 
   unpaid = figures.owed.units - figures.paid_on_time.units - figures.paid_late.units
 
-  line.pay_run_id == payslip.pay_run_id
-    and line.place == payslip.place
-    and line.fund_id == payslip.fund_id
-    and line.pay_day == payslip.pay.paid_on
-    and line.due_on == due_on
+  row.pay_run_id == payslip.pay_run_id
+    and row.place == payslip.place
+    and row.fund_id == payslip.fund_id
+    and row.pay_day == payslip.pay.paid_on
+    and row.due_on == due_on
     and is_owed
     and figures.short.units == (if as_of > due_on { unpaid } else { 0 })
     and figures.not_yet_due.units == (if as_of > due_on { 0 } else { unpaid })
 }
 
-// The employer's line is owed what its payslip is, after all the earlier ones at any fund.
-spec fn shows_obligation(line: Line, payslips: [Payslip], at: Int) -> Bool {
+// The employer's row is owed what its payslip is, after all the earlier ones at any fund.
+spec fn shows_obligation(row: Row, payslips: [Payslip], at: Int) -> Bool {
   payslip = payslips.get(at) else return false
-  running = line.running_eligible else return false
-  counted = line.under_cap else return false
-  assessed = Obligation { running, counted, owed: line.figures.owed }
+  running = row.running_eligible else return false
+  counted = row.under_cap else return false
+  assessed = Obligation { running, counted, owed: row.figures.owed }
 
-  line.eligible == some(payslip.pay.eligible)
-    and line.rate_percent == some(payslip.pay.rate)
+  row.eligible == some(payslip.pay.eligible)
+    and row.rate_percent == some(payslip.pay.rate)
     and obligation.is_right(assessed, pays_of(payslips), at)
 }
 
-spec fn shows_in_full(line: Line, amount: Amount) -> Bool {
-  line.figures.owed == amount
-    and line.eligible is none
-    and line.running_eligible is none
-    and line.under_cap is none
-    and line.rate_percent is none
+spec fn shows_in_full(row: Row, amount: Amount) -> Bool {
+  row.figures.owed == amount
+    and row.eligible is none
+    and row.running_eligible is none
+    and row.under_cap is none
+    and row.rate_percent is none
 }
 
-pub spec fn paid_at(lines: [Line], account: Account) -> Int {
-  lines.sum(line => {
-    if line.account() == account {
-      line.figures.paid_on_time.units + line.figures.paid_late.units
+pub spec fn paid_at(rows: [Row], account: Account) -> Int {
+  rows.sum(row => {
+    if row.account() == account {
+      row.figures.paid_on_time.units + row.figures.paid_late.units
     } else {
       0
     }
@@ -508,55 +506,55 @@ pub spec fn paid_at(lines: [Line], account: Account) -> Int {
 }
 
 // Only money that had arrived by this day is on time for the deadlines up to it, and only later
-// money is late for those from it on. The lines that were last paid by then hold no later money.
-spec fn fits_payments(lines: [Line], account: Account, payments: [Payment], day: Date) -> Bool {
-  on_time_by(lines, account, day) <= kept_by(payments, day)
-    and late_from(lines, account, day) <= kept_after(payments, day)
-    and last_paid_by(lines, account, day) <= kept_by(payments, day)
+// money is late for those from it on. The rows that were last paid by then hold no later money.
+spec fn fits_payments(rows: [Row], account: Account, payments: [Payment], day: Date) -> Bool {
+  on_time_by(rows, account, day) <= kept_by(payments, day)
+    and late_from(rows, account, day) <= kept_after(payments, day)
+    and last_paid_by(rows, account, day) <= kept_by(payments, day)
 }
 
-spec fn is_unpaid_at(lines: [Line], account: Account, day: Date) -> Bool {
-  on_time_by(lines, account, day) == 0
-    and late_from(lines, account, day) == 0
-    and last_paid_by(lines, account, day) == 0
+spec fn is_unpaid_at(rows: [Row], account: Account, day: Date) -> Bool {
+  on_time_by(rows, account, day) == 0
+    and late_from(rows, account, day) == 0
+    and last_paid_by(rows, account, day) == 0
 }
 
-spec fn on_time_by(lines: [Line], account: Account, day: Date) -> Int {
-  lines.sum(line => if line.account() == account and line.due_on <= day {
-    line.figures.paid_on_time.units
+spec fn on_time_by(rows: [Row], account: Account, day: Date) -> Int {
+  rows.sum(row => if row.account() == account and row.due_on <= day {
+    row.figures.paid_on_time.units
   } else {
     0
   })
 }
 
-spec fn late_from(lines: [Line], account: Account, day: Date) -> Int {
-  lines.sum(line => if line.account() == account and line.due_on >= day {
-    line.figures.paid_late.units
+spec fn late_from(rows: [Row], account: Account, day: Date) -> Int {
+  rows.sum(row => if row.account() == account and row.due_on >= day {
+    row.figures.paid_late.units
   } else {
     0
   })
 }
 
-spec fn last_paid_by(lines: [Line], account: Account, day: Date) -> Int {
-  lines.sum(line => if line.account() == account and (line.last_paid_on else day) <= day {
-    line.figures.paid_on_time.units + line.figures.paid_late.units
+spec fn last_paid_by(rows: [Row], account: Account, day: Date) -> Int {
+  rows.sum(row => if row.account() == account and (row.last_paid_on else day) <= day {
+    row.figures.paid_on_time.units + row.figures.paid_late.units
   } else {
     0
   })
 }
 
-spec fn has_real_last_day(line: Line, contributions: [Contribution], as_of: Date) -> Bool {
-  payments = own_payments(contributions, line.employee_id, line.account(), as_of)
-  line.last_paid_on is none or settlement.is_day_of_money(line.last_paid_on, payments)
+spec fn has_real_last_day(row: Row, contributions: [Contribution], as_of: Date) -> Bool {
+  payments = own_payments(contributions, row.employee_id, row.account(), as_of)
+  row.last_paid_on is none or settlement.is_day_of_money(row.last_paid_on, payments)
 }
 
 pub spec fn overpaid_at(overpayments: [Overpayment], account: Account) -> Int {
   overpayments.sum(over => if over.account() == account { over.amount.units } else { 0 })
 }
 
-spec fn is_settled_at(lines: [Line], account: Account) -> Bool {
-  every line in lines {
-    if line.account() == account { line.figures.short == 0 and line.figures.not_yet_due == 0 }
+spec fn is_settled_at(rows: [Row], account: Account) -> Bool {
+  every row in rows {
+    if row.account() == account { row.figures.short == 0 and row.figures.not_yet_due == 0 }
   }
 }
 

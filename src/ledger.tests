@@ -23,7 +23,7 @@ fn arrived(day: Str, amount: Amount, employee_id: Int = ann, fund_id: Int = 1) -
 test "a debt is short from the day after it's due, until the day that it's paid" {
   (payslips, late) = ([payslip_on("2027-01-01", "2027-01-08")], [arrived("2027-01-10", 100)])
   seen = ["2027-01-08", "2027-01-09", "2027-01-10"].map(day => {
-    of_worker(ann, payslips, late, on(day)).lines[0].figures
+    of_worker(ann, payslips, late, on(day)).rows[0].figures
   })
 
   expect seen == [
@@ -36,7 +36,7 @@ test "a debt is short from the day after it's due, until the day that it's paid"
 test "money for another worker or at another fund pays nothing" {
   others = [arrived("2027-01-02", 500, employee_id: 2), arrived("2027-01-02", 100, fund_id: 2)]
   ledger = of_worker(ann, [payslip_on("2027-01-01", "2027-01-08")], others, on("2027-02-01"))
-  expect ledger.lines[0].figures.short == 100
+  expect ledger.rows[0].figures.short == 100
   expect ledger.overpayments
     == [Overpayment { employee_id: ann, fund_id: 2, type: :employer, amount: 100 }]
 }
@@ -46,21 +46,21 @@ test "the cap follows a worker to a new fund" {
     payslip_on("2027-01-01", "2027-01-08"),
     payslip_on("2027-02-01", "2027-02-08", fund_id: 2),
   ]
-  lines = of_worker(ann, payslips, [], on("2027-03-01")).lines
-  expect lines.map(line => (line.fund_id, line.figures.owed)) == [(1, 100), (2, 50)]
+  rows = of_worker(ann, payslips, [], on("2027-03-01")).rows
+  expect rows.map(row => (row.fund_id, row.figures.owed)) == [(1, 100), (2, 50)]
 }
 
-test "a line has the running earnings, and the part of its own that's under the cap" {
+test "a row has the running earnings, and the part of its own that's under the cap" {
   payslips = ["01", "02", "03"].map(month => payslip_on("2027-{month}-01", "2027-{month}-08"))
-  lines = of_worker(ann, payslips, [], on("2027-03-01")).lines
-  expect lines.map(line => (line.eligible, line.running_eligible, line.under_cap))
+  rows = of_worker(ann, payslips, [], on("2027-03-01")).rows
+  expect rows.map(row => (row.eligible, row.running_eligible, row.under_cap))
     == [(1000, 1000, 1000), (1000, 2000, 500), (1000, 3000, 0)]
 }
 
 test "the debt that's due first is paid first, even if its pay day is later" {
   payslips = [payslip_on("2027-01-01", "2027-04-28"), payslip_on("2027-02-01", "2027-02-08")]
-  lines = of_worker(ann, payslips, [arrived("2027-02-02", 50)], on("2027-03-01")).lines
-  expect lines.map(line => line.figures.paid_on_time) == [0, 50]
+  rows = of_worker(ann, payslips, [arrived("2027-02-02", 50)], on("2027-03-01")).rows
+  expect rows.map(row => row.figures.paid_on_time) == [0, 50]
 }
 
 test "money that's sent ahead of a pay day doesn't hide an older shortfall" {
@@ -68,7 +68,7 @@ test "money that's sent ahead of a pay day doesn't hide an older shortfall" {
   var ahead = arrived("2027-01-30", 50)
   ahead.payment.for_pay_days = Days { from: on("2027-02-01"), to: on("2027-02-01") }
   ledger = of_worker(ann, payslips, [ahead], on("2027-01-31"))
-  expect ledger.lines.map(line => line.figures.short) == [100]
+  expect ledger.rows.map(row => row.figures.short) == [100]
   expect ledger.overpayments.map(each => each.amount) == [50]
 }
 
@@ -117,8 +117,8 @@ test "a later pay run doesn't change how a day stood, unless money names a pay d
     payments = drawn_payments
       .map(each => each.contribution())
       .filter(each => (each.payment.for_pay_days?.to else as_of) <= as_of)
-    expect of_worker(ann, payslips, payments, as_of).lines
-      == of_worker(ann, so_far, payments, as_of).lines
+    expect of_worker(ann, payslips, payments, as_of).rows
+      == of_worker(ann, so_far, payments, as_of).rows
   }
 }
 
@@ -128,9 +128,9 @@ test "money for a run of pay days pays those that have come before those that ha
   dollars: Dollars,
 ) {
   payment = DrawnPayment { day, dollars, names: (0, 12) }.contribution()
-  lines = of_worker(ann, payslips_of(drawn_payslips), [payment], nth_day(day)).lines
-  expect lines.sum(line => line.figures.paid_on_time + line.figures.paid_late)
-    == min(payment.payment.amount, lines.sum(line => line.figures.owed))
+  rows = of_worker(ann, payslips_of(drawn_payslips), [payment], nth_day(day)).rows
+  expect rows.sum(row => row.figures.paid_on_time + row.figures.paid_late)
+    == min(payment.payment.amount, rows.sum(row => row.figures.owed))
 }
 
 // What one type has in a history: an amount and days to pay for each payslip, and its payments.
@@ -176,8 +176,7 @@ test "changing one type's amounts, deadlines and payments changes no other type'
   var redrawn = drawn
   redrawn[Int(changed)] = instead
   (was, now) = (ledger_of(pay_days, drawn, as_of), ledger_of(pay_days, redrawn, as_of))
-  expect now.lines.filter(line => line.type != changed)
-    == was.lines.filter(line => line.type != changed)
+  expect now.rows.filter(row => row.type != changed) == was.rows.filter(row => row.type != changed)
   expect now.overpayments.filter(each => each.type != changed)
     == was.overpayments.filter(each => each.type != changed)
 }
@@ -196,7 +195,7 @@ test "sending what's left to pay of each type settles every row, and none of it 
   was = ledger_of(pay_days, drawn, as_of)
   sent = Type.all.map(type => {
     left = balance_of(Ledger {
-      lines: was.lines.filter(line => line.type == type),
+      rows: was.rows.filter(row => row.type == type),
       overpayments: was.overpayments.filter(each => each.type == type),
     })
 
@@ -208,8 +207,6 @@ test "sending what's left to pay of each type settles every row, and none of it 
 
   (before, now) = (balance_of(was), ledger_of(pay_days, drawn, as_of, sent))
   expect balance_of(now) == Balance { received: before.received + before.to_pay, to_pay: 0 }
-  expect now.lines.all(
-    line => line.figures.paid_on_time + line.figures.paid_late == line.figures.owed
-  )
+  expect now.rows.all(row => row.figures.paid_on_time + row.figures.paid_late == row.figures.owed)
   expect now.overpayments == was.overpayments
 }

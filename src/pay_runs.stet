@@ -3,7 +3,7 @@
 import error
 import format { Flat }
 import json { AsText, Json }
-import sql { Row }
+import sql
 import time { Date }
 import server/db { Page, Tx }
 import server/http { Created }
@@ -48,7 +48,7 @@ fn NewPayslip.takes_more_than_earned(self) -> Bool {
 type NewPayslips = List<NewPayslip> where not it.is_empty(), "can't be empty"
 data NewPayRun is Json { reference: Name, paid_on: Day, payslips: NewPayslips }
 
-data PayslipRow is Row {
+data PayslipRow is sql.Row {
   pay_run_id: Int,
   employee_id: Int,
   fund_id: Int,
@@ -114,7 +114,7 @@ fn enter(edit tx: Tx, clerk: Clerk, new: NewPayRun, in_place_of: Int? = none) ->
   added
 }
 
-data PayslipFund is Row { employee_id: Int, fund_id: Int }
+data PayslipFund is sql.Row { employee_id: Int, fund_id: Int }
 
 fn payslip_funds(edit tx: Tx, clerk: Clerk, id: Int) -> List<PayslipFund> {
   tx.all<PayslipFund>(
@@ -128,14 +128,14 @@ fn check_kinds(edit tx: Tx, clerk: Clerk, new: NewPayRun) {
     else fail error.new(422, "No rules are in force on that pay day.", code: "no_rules")
 
   for at, payslip in new.payslips {
-    if payslip.earnings.find_where(earning => not dated.rules.knows(earning.kind)) is some(line) {
+    if payslip.earnings.find_where(earning => not dated.rules.knows(earning.kind)) is some(nth) {
       refusal = error.new(422, "The rules don't list that kind of pay.", code: "unknown_kind")
-      fail error.with_field(refusal, "payslips[{at}].earnings[{line}].kind")
+      fail error.with_field(refusal, "payslips[{at}].earnings[{nth}].kind")
     }
   }
 }
 
-data PayRun is Json, Row { id: Int, reference: Text, paid_on: Date, void_reason: Text? }
+data PayRun is Json, sql.Row { id: Int, reference: Text, paid_on: Date, void_reason: Text? }
 
 fn list_pay_runs(manager: Manager, _: Only<Paging>, paging: Paging) -> Page<PayRun> {
   db.page<PayRun>(access.pay_runs(manager), "paid_on, id", paging.page())

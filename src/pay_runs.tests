@@ -68,10 +68,10 @@ test "a pay run with a mistake is refused whole" {
   })
 }
 
-test "a payslip can have 100 lines and no more, and can only name a fund that exists" {
+test "a payslip can have 100 earnings and no more, and can only name a fund that exists" {
   with_workers(() => {
-    outcomes = [(101, 1), (1, 3), (100, 2)].map(((lines, fund_id)) => {
-      earnings = List.filled(lines, `{"kind":"ordinary","amount":1}`).join(",")
+    outcomes = [(101, 1), (1, 3), (100, 2)].map(((count, fund_id)) => {
+      earnings = List.filled(count, `{"kind":"ordinary","amount":1}`).join(",")
       payslip = json.object()
         .put("employee_id", 1)
         .put("fund_id", fund_id)
@@ -110,7 +110,7 @@ test "the rules can't be changed so that they leave out pay that has been entere
   })
 }
 
-test "every line of every payslip needs a rule, when it's entered and afterward" {
+test "every kind of pay on every payslip needs a rule, when it's entered and afterward" {
   with_workers(() => {
     body = """
       \{"reference": "r1", "paid_on": "2027-01-06", "payslips": [

@@ -1,13 +1,13 @@
-// Picks one page of payslips' lines, oldest deadline first, without holding the rest in memory.
+// Picks one page of rows, oldest deadline first, without holding the rest in memory.
 import time { Date }
-import ./ledger { Line }
+import ./ledger { Row }
 import ./types { Type }
 
 // A deadline, an employee, a pay run's place in the order of entry and a type's position. No two
-// lines have the same.
+// rows have the same.
 pub type Rank = (Date, Int, Int, Int)
 
-fn rank_of(line: Line) -> Rank { (line.due_on, line.employee_id, line.place, Int(line.type)) }
+fn rank_of(row: Row) -> Rank { (row.due_on, row.employee_id, row.place, Int(row.type)) }
 
 // As in a receipt, a type that's left out is the employer's.
 pub fn read_cursor(text: Str) -> Rank? {
@@ -17,65 +17,65 @@ pub fn read_cursor(text: Str) -> Rank? {
   (try Date.read(due_on), try employee_id.to_int(), try place.to_int(), Int(type))
 }
 
-fn cursor_after(line: Line) -> Text {
-  payslip = "{line.due_on}.{line.employee_id}.{line.place}"
-  if line.type == :employer { payslip } else { "{payslip}~{line.type.name}" }
+fn cursor_after(row: Row) -> Text {
+  payslip = "{row.due_on}.{row.employee_id}.{row.place}"
+  if row.type == :employer { payslip } else { "{payslip}~{row.type.name}" }
 }
 
 pub type Limit = Int where 1 <= it <= 10_000
 
-pub type Ranking { after: Rank?, limit: Limit, lines: List<Line> = [], has_more: Bool = false }
+pub type Ranking { after: Rank?, limit: Limit, rows: List<Row> = [], has_more: Bool = false }
 
 pub fn Ranking.new(after: Rank?, limit: Limit) -> Ranking { Ranking { after, limit } }
 
-pub fn Ranking.offer(edit self, line: Line) {
+pub fn Ranking.offer(edit self, row: Row) {
   claim @after == old @after and @limit == old @limit
-  claim every kept in @lines { kept == line or (old @lines).has(kept) }
+  claim every kept in @rows { kept == row or (old @rows).has(kept) }
 
-  // A line that's past the cursor is only ever dropped for a full page of older ones.
+  // A row that's past the cursor is only ever dropped for a full page of older ones.
   claim every rank: Rank {
-    is_wanted = not (@after is some(after) and rank_of(line) <= after) and rank_of(line) <= rank
-    min(count_up_to(@lines, rank), @limit)
-      == min(count_up_to(old @lines, rank) + if is_wanted { 1 } else { 0 }, @limit)
+    is_wanted = not (@after is some(after) and rank_of(row) <= after) and rank_of(row) <= rank
+    min(count_up_to(@rows, rank), @limit)
+      == min(count_up_to(old @rows, rank) + if is_wanted { 1 } else { 0 }, @limit)
   }
 
-  if @after is some(after) and rank_of(line) <= after { return }
-  @lines.push(line)
-  if @lines.size >= 2 * @limit { @keep_oldest() }
+  if @after is some(after) and rank_of(row) <= after { return }
+  @rows.push(row)
+  if @rows.size >= 2 * @limit { @keep_oldest() }
 }
 
 fn Ranking.keep_oldest(edit self) {
-  claim is_oldest_first(@lines) and every kept in @lines { (old @lines).has(kept) }
+  claim is_oldest_first(@rows) and every kept in @rows { (old @rows).has(kept) }
   claim every rank: Rank {
-    count_up_to(@lines, rank) == min(count_up_to(old @lines, rank), @limit)
+    count_up_to(@rows, rank) == min(count_up_to(old @rows, rank), @limit)
   }
 
-  @lines.sort_by(line => rank_of(line))
-  prove every rank: Rank { count_up_to(@lines, rank) == count_up_to(old @lines, rank) }
+  @rows.sort_by(row => rank_of(row))
+  prove every rank: Rank { count_up_to(@rows, rank) == count_up_to(old @rows, rank) }
 
-  if @lines.size > @limit { @has_more = true }
-  @lines.truncate(@limit)
+  if @rows.size > @limit { @has_more = true }
+  @rows.truncate(@limit)
 }
 
 // Returns the page, and the cursor for the next one if there are more.
-pub fn Ranking.finish(edit self) -> (List<Line>, Text?) {
-  claim is_oldest_first(result.0) and every line in result.0 { (old @lines).has(line) }
+pub fn Ranking.finish(edit self) -> (List<Row>, Text?) {
+  claim is_oldest_first(result.0) and every row in result.0 { (old @rows).has(row) }
   claim every rank: Rank {
-    count_up_to(result.0, rank) == min(count_up_to(old @lines, rank), @limit)
+    count_up_to(result.0, rank) == min(count_up_to(old @rows, rank), @limit)
   }
 
   @keep_oldest()
-  (@lines, if @has_more { cursor_after(@lines[@limit - 1]) } else { none })
+  (@rows, if @has_more { cursor_after(@rows[@limit - 1]) } else { none })
 }
 
 // ## Terms for the claims
 
-spec fn is_oldest_first(lines: [Line]) -> Bool {
-  every later in 0..lines.size {
+spec fn is_oldest_first(rows: [Row]) -> Bool {
+  every later in 0..rows.size {
     every at in 0..later {
-      lines[at].due_on <= lines[later].due_on and rank_of(lines[at]) <= rank_of(lines[later])
+      rows[at].due_on <= rows[later].due_on and rank_of(rows[at]) <= rank_of(rows[later])
     }
   }
 }
 
-spec fn count_up_to(lines: [Line], rank: Rank) -> Int { lines.count(line => rank_of(line) <= rank) }
+spec fn count_up_to(rows: [Row], rank: Rank) -> Int { rows.count(row => rank_of(row) <= rank) }

@@ -3,8 +3,8 @@ import ./testing/samples { on }
 
 type Few = Int where 1 <= it <= 4
 
-fn line_for(day: Few, employee_id: Few, place: Int, type: Type) -> Line {
-  Line {
+fn row_for(day: Few, employee_id: Few, place: Int, type: Type) -> Row {
+  Row {
     employee_id,
     fund_id: 1,
     pay_run_id: 1000 - place,  // as if the later ones were corrected first
@@ -17,24 +17,24 @@ fn line_for(day: Few, employee_id: Few, place: Int, type: Type) -> Line {
   }
 }
 
-test "the pages have every line once, oldest first" (drawn: List<(Few, Few)>, limit: Few) {
+test "the pages have every row once, oldest first" (drawn: List<(Few, Few)>, limit: Few) {
   some_drawn = drawn.first_items(100)
 
-  // Each three are in one pay run, so lines often differ only by type.
-  lines = List.filled_by(some_drawn.size, at => {
-    line_for(some_drawn[at].0, some_drawn[at].1, at / 3, Type.all[at % 3])
+  // Each three are in one pay run, so rows often differ only by type.
+  rows = List.filled_by(some_drawn.size, at => {
+    row_for(some_drawn[at].0, some_drawn[at].1, at / 3, Type.all[at % 3])
   })
 
-  var seen = List<Line>(), after: Rank? = none
+  var seen = List<Row>(), after: Rank? = none
   loop {
     var ranking = Ranking(after, limit)
-    for line in reverse lines { ranking.offer(line) }
+    for row in reverse rows { ranking.offer(row) }
     (page, next) = ranking.finish()
-    expect page.size == min(limit, lines.size - seen.size)
+    expect page.size == min(limit, rows.size - seen.size)
     seen.extend(page)
-    expect (next is none) == (seen.size == lines.size)
+    expect (next is none) == (seen.size == rows.size)
     after = read_cursor(next else break)
   }
 
-  expect seen == lines.sorted_by(line => (line.due_on, line.employee_id))
+  expect seen == rows.sorted_by(row => (row.due_on, row.employee_id))
 }

@@ -3,7 +3,7 @@
 import error
 import format { Flat }
 import json { Json }
-import sql { Row }
+import sql
 import time { Date }
 import server/db { Page, Tx }
 import server/http { Created }
@@ -48,7 +48,7 @@ type NewLines = List<NewLine> where not it.is_empty(), "can't be empty"
 data NewReceipt is Json { fund_id: Int, reference: Name, received_on: Day, lines: NewLines }
 
 // A receipt's lines are numbered from 1.
-pub data Line is Json, Row {
+pub data Line is Json, sql.Row {
   receipt_id: Int,
   line: Int,
   employee_id: Int,
@@ -117,7 +117,7 @@ fn check_has_happened(day: Date) {
   }
 }
 
-data Receipt is Json, Row {
+data Receipt is Json, sql.Row {
   id: Int,
   fund_id: Int,
   reference: Text,

@@ -13,7 +13,7 @@ import ./calendar { Span }
 import ./employees { Employee }
 import ./figures { Figures }
 import ./funds
-import ./ledger { Ledger, Line, Overpayment }
+import ./ledger { Ledger, Overpayment, Row }
 import ./money { Money }
 import ./ranking { Limit, Ranking }
 import ./scope { Scope }
@@ -53,9 +53,9 @@ fn each_ledger(
 }
 
 fn read_workers(edit tx: Tx, manager: Manager, whose: Whose) -> List<Employee> {
-  rows = access.employees(manager)
-  id = whose.employee_id else return tx.all<Employee>("select * from {rows} order by id")
-  [error.found(tx.find<Employee>(rows, id))]
+  everyone = access.employees(manager)
+  id = whose.employee_id else return tx.all<Employee>("select * from {everyone} order by id")
+  [error.found(tx.find<Employee>(everyone, id))]
 }
 
 fn names_of(workers: [Employee]) -> Map<Int, Text> { Map.of(workers, each => (each.id, each.name)) }
@@ -104,7 +104,7 @@ fn show_totals(
   var sums = Totals(by.period), overpayments = List<Overpayment>()
   var balances: Balances? = if wanted.has_all_pay_days() { Balances() } else { none }
   each_ledger(edit tx, manager, workers, wanted, as_of, ledger => {
-    for line in ledger.lines { sums.add(line) }
+    for row in ledger.rows { sums.add(row) }
     overpayments.extend(ledger.overpayments)
     if edit balances is some(so_far) { so_far.add(ledger) }
   })
@@ -174,31 +174,25 @@ fn fund_totals(groups: Groups, balances: Balances?, names: Map<Int, Text>) -> Li
 
 type Trouble = short | late
 
-fn Trouble.amount(self, line: Line) -> Money {
+fn Trouble.amount(self, row: Row) -> Money {
   match self {
-    :short => line.figures.short
-    :late => line.figures.paid_late
+    :short => row.figures.short
+    :late => row.figures.paid_late
   }
 }
 
-fn Trouble.days_overdue(self, line: Line, as_of: Date) -> Int {
+fn Trouble.days_overdue(self, row: Row, as_of: Date) -> Int {
   until = match self {
     :short => as_of
-    :late => line.last_paid_on else panic("a late payment has a day")
+    :late => row.last_paid_on else panic("a late payment has a day")
   }
 
-  time.days_between(line.due_on, until)
+  time.days_between(row.due_on, until)
 }
 
 data PageWanted is http.Query { after: Text? = none, limit: Limit = 1000 }
 
-pub data Item is Json {
-  employee: Text,
-  fund: Text,
-  amount: Money,
-  days_overdue: Int,
-  payslip: Line,
-}
+pub data Item is Json { employee: Text, fund: Text, amount: Money, days_overdue: Int, payslip: Row }
 
 // The count and the amount are of all the pages.
 pub data Ranked is Json { as_of: Date, count: Int, amount: Money, items: List<Item>, next: Text? }
@@ -242,22 +236,22 @@ fn rank(
 
   var oldest = Ranking(after, page.limit), count = 0, amount: Money = 0
   each_ledger(edit tx, manager, workers, wanted, as_of, ledger => {
-    for line in ledger.lines {
-      if trouble.amount(line) == 0 { continue }
-      oldest.offer(line)
+    for row in ledger.rows {
+      if trouble.amount(row) == 0 { continue }
+      oldest.offer(row)
       count += 1
-      amount += trouble.amount(line)
+      amount += trouble.amount(row)
     }
   })
 
-  (lines, next) = oldest.finish()
+  (rows, next) = oldest.finish()
   (worker_names, fund_names) = (names_of(workers), funds.names(edit tx, access.as_viewer(manager)))
-  items = lines.map(line => Item {
-    employee: worker_names[line.employee_id],
-    fund: fund_names[line.fund_id],
-    amount: trouble.amount(line),
-    days_overdue: trouble.days_overdue(line, as_of),
-    payslip: line,
+  items = rows.map(row => Item {
+    employee: worker_names[row.employee_id],
+    fund: fund_names[row.fund_id],
+    amount: trouble.amount(row),
+    days_overdue: trouble.days_overdue(row, as_of),
+    payslip: row,
   })
 
   Ranked { as_of, count, amount, items, next }

@@ -90,7 +90,7 @@ test "a returned payment leaves its own pay day short, and is late once it's pai
   })
 }
 
-test "a payslip that's paid in parts is overdue until the last of them" {
+test "a row that's paid in parts is overdue until the last of them" {
   with_workers(() => {
     _ = pay_run("r1", "2027-01-06", [payslip(ann, 1000)])
     for day in ["2027-01-25", "2027-01-14", "2027-01-18"] { _ = receipt(day, day, [line(ann, 40)]) }

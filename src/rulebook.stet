@@ -1,7 +1,7 @@
 // The routes for the rules, and for the holidays that aren't business days.
 import error
 import json { AsText, Json }
-import sql { Row }
+import sql
 import time { Date }
 import server/db { Tx }
 import server/http
@@ -22,7 +22,7 @@ pub fn add_routes(edit router: http.Router<Text>) {
   router.change("DELETE /holidays/:day", remove_holiday)
 }
 
-data RuleSet is Row {
+data RuleSet is sql.Row {
   starts_on: Date,
   rate_percent: Percent,
   eligible_kinds: List<Name>,

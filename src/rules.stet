@@ -49,7 +49,7 @@ pub fn Rules.knows(self, kind: Str) -> Bool {
   @eligible_kinds.any(each => each == kind) or @excluded_kinds.any(each => each == kind)
 }
 
-// One line of a payslip.
+// One entry in a payslip's earnings.
 pub data Earning { kind: Name, amount: Amount }
 pub Earning is Json { is_saved = true }
 

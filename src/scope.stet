@@ -45,7 +45,7 @@ fn Scope.has_pay_day(self, day: Date) -> Bool { (@from else day) <= day <= (@to 
 pub fn Scope.narrow(self, take ledger: Ledger) -> Ledger {
   claim @leaves(result, old ledger)
 
-  ledger.lines.retain(line => @has_account(line.fund_id, line.type) and @has_pay_day(line.pay_day))
+  ledger.rows.retain(row => @has_account(row.fund_id, row.type) and @has_pay_day(row.pay_day))
   ledger.overpayments.retain(each => @has_account(each.fund_id, each.type))
   ledger
 }
@@ -53,10 +53,10 @@ pub fn Scope.narrow(self, take ledger: Ledger) -> Ledger {
 // Just what was asked for is kept, unchanged and in order. Pay days don't narrow the overpayments.
 pub spec fn Scope.leaves(self, part: Ledger, whole: Ledger) -> Bool {
   part.overpayments == whole.overpayments.filter(each => @asks_for(each.fund_id, each.type))
-    and part.lines == whole.lines.filter(line => {
-      @asks_for(line.fund_id, line.type)
-        and not (@from is some(from) and line.pay_day < from)
-        and not (@to is some(to) and line.pay_day > to)
+    and part.rows == whole.rows.filter(row => {
+      @asks_for(row.fund_id, row.type)
+        and not (@from is some(from) and row.pay_day < from)
+        and not (@to is some(to) and row.pay_day > to)
     })
 }
 

@@ -1,9 +1,9 @@
-// Matches what one fund received for one worker against what it was owed for them.
+// Matches one worker's payments of one type at one fund against their rows of that type there.
 import time { Date }
 import ./calendar { Days }
 import ./money { Amount, Money }
 
-// What's owed on one payslip, and how much of that has been paid.
+// What's owed on one row, and how much of that has been paid.
 pub data Debt {
   pay_day: Date,
   due_on: Date,

@@ -21,7 +21,7 @@ test "a payment is on time on the day that it's due, and late on the next" {
     == "60 + 30 late, 0 + 0 late, 0 over"
 }
 
-test "an overpayment is held for the next payslip, and the rest is left over" {
+test "an overpayment is held for the next row, and the rest is left over" {
   expect settled([paid("2027-01-02", 250)]) == "100 + 0 late, 100 + 0 late, 50 over"
 }
 

@@ -1,4 +1,4 @@
-// One worker's statement: each payslip, what it was owed, and what arrived.
+// One worker's statement: each payslip's rows, and the payments that arrived.
 import error
 import json { Json }
 import time { Date }
@@ -10,7 +10,7 @@ import ./api { Only }
 import ./books { Received }
 import ./employees { Employee }
 import ./figures { Figures }
-import ./ledger { Ledger, Line, Overpayment }
+import ./ledger { Ledger, Overpayment, Row }
 import ./money { Amount, Money, Percent }
 import ./scope { Scope }
 import ./totals
@@ -27,7 +27,7 @@ pub data Statement is Json {
   employee: Employee,
   as_of: Date,
   total: Figures,
-  payslips: List<Line>,
+  payslips: List<Row>,
   received: List<Received>,
   overpayments: List<Overpayment>,
 }
@@ -63,10 +63,10 @@ fn Statement.of(
   received: [Received],
 ) -> Statement {
   claim wanted.leaves(
-    Ledger { lines: result.payslips, overpayments: result.overpayments },
+    Ledger { rows: result.payslips, overpayments: result.overpayments },
     old ledger,
   )
-  claim totals.add_up_to(result.payslips.map(line => line.figures), result.total)
+  claim totals.add_up_to(result.payslips.map(row => row.figures), result.total)
 
   // It lists all the money that had arrived by `as_of`, whatever pay days it was for, and no other.
   claim result.received == received.filter(each => {
@@ -75,13 +75,13 @@ fn Statement.of(
 
   shown = wanted.narrow(ledger)
   var total = Figures {}
-  for line in shown.lines { total = total.plus(line.figures) }
+  for row in shown.rows { total = total.plus(row.figures) }
 
   Statement {
     employee,
     as_of,
     total,
-    payslips: shown.lines,
+    payslips: shown.rows,
     received: received.filter(each => {
       each.received_on <= as_of and wanted.has_account(each.fund_id, each.type)
     }),
@@ -97,12 +97,12 @@ data OwnStatement is Json {
   employee: Employee,
   as_of: Date,
   total: Figures,
-  payslips: List<OwnPayslip>,
+  payslips: List<OwnRow>,
   received: List<OwnPayment>,
   overpayments: List<Overpayment>,
 }
 
-data OwnPayslip is Json {
+data OwnRow is Json {
   employee_id: Int,
   fund_id: Int,
   pay_day: Date,
@@ -129,18 +129,18 @@ data OwnPayment is Json {
 }
 
 fn Statement.without_ids(self) -> OwnStatement {
-  payslips = @payslips.map(line => OwnPayslip {
-    employee_id: line.employee_id,
-    fund_id: line.fund_id,
-    pay_day: line.pay_day,
-    type: line.type,
-    eligible: line.eligible,
-    running_eligible: line.running_eligible,
-    under_cap: line.under_cap,
-    rate_percent: line.rate_percent,
-    due_on: line.due_on,
-    figures: line.figures,
-    last_paid_on: line.last_paid_on,
+  payslips = @payslips.map(row => OwnRow {
+    employee_id: row.employee_id,
+    fund_id: row.fund_id,
+    pay_day: row.pay_day,
+    type: row.type,
+    eligible: row.eligible,
+    running_eligible: row.running_eligible,
+    under_cap: row.under_cap,
+    rate_percent: row.rate_percent,
+    due_on: row.due_on,
+    figures: row.figures,
+    last_paid_on: row.last_paid_on,
   })
 
   received = @received.map(each => OwnPayment {

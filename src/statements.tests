@@ -9,7 +9,7 @@ with scenarios, Keys, keys.KeyChecks = scene.test_keys()
 
 // What's owed on each row of the worker's statement.
 fn owed_by_row(id: Int, query: Str = "") -> Text {
-  statement_of(id, query).payslips.map(line => "{line.figures.owed}").join(" ")
+  statement_of(id, query).payslips.map(row => "{row.figures.owed}").join(" ")
 }
 
 test "an employee sees their own statement, and nobody else's" {
@@ -62,7 +62,7 @@ test "new rules and holidays apply to pay that has already been entered" {
     _ = admin().put("/rules/2027-01-20", yearly_cap.replace("12", "12.5"))
     _ = admin().put("/holidays/2027-01-26", "")
     expect owed_by_row(ann) == "120.00 125.00"
-    expect statement_of(ann).payslips.map(line => "{line.due_on}") == ["2027-01-15", "2027-02-01"]
+    expect statement_of(ann).payslips.map(row => "{row.due_on}") == ["2027-01-15", "2027-02-01"]
   })
 }
 

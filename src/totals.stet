@@ -1,7 +1,7 @@
-// Adds up payslips by employee, by fund, by period and by type.
+// Adds up rows by employee, by fund, by period and by type.
 import ./calendar { Span }
 import ./figures { Figures }
-import ./ledger { Line }
+import ./ledger { Row }
 
 // The keys are ids, periods as `Span.period_of` numbers them, or types' positions.
 pub type Groups = Map<Int, Figures>
@@ -21,19 +21,19 @@ pub type Totals {
 
 pub fn Totals.new(span: Span) -> Totals { Totals { span } }
 
-pub fn Totals.add(edit self, line: Line) {
+pub fn Totals.add(edit self, row: Row) {
   // Each amount goes into its own column, so nothing is set off against a shortfall.
-  claim is_sum(@all, old @all, line.figures)
-  claim has_gained(@by_employee, old @by_employee, line.employee_id, line.figures)
-  claim has_gained(@by_fund, old @by_fund, line.fund_id, line.figures)
-  claim has_gained(@by_period, old @by_period, @span.period_of(line.pay_day), line.figures)
-  claim has_gained(@by_type, old @by_type, Int(line.type), line.figures)
+  claim is_sum(@all, old @all, row.figures)
+  claim has_gained(@by_employee, old @by_employee, row.employee_id, row.figures)
+  claim has_gained(@by_fund, old @by_fund, row.fund_id, row.figures)
+  claim has_gained(@by_period, old @by_period, @span.period_of(row.pay_day), row.figures)
+  claim has_gained(@by_type, old @by_type, Int(row.type), row.figures)
 
-  @all = @all.plus(line.figures)
-  add_to_group(edit @by_employee, line.employee_id, line.figures)
-  add_to_group(edit @by_fund, line.fund_id, line.figures)
-  add_to_group(edit @by_period, @span.period_of(line.pay_day), line.figures)
-  add_to_group(edit @by_type, Int(line.type), line.figures)
+  @all = @all.plus(row.figures)
+  add_to_group(edit @by_employee, row.employee_id, row.figures)
+  add_to_group(edit @by_fund, row.fund_id, row.figures)
+  add_to_group(edit @by_period, @span.period_of(row.pay_day), row.figures)
+  add_to_group(edit @by_type, Int(row.type), row.figures)
 }
 
 fn add_to_group(edit groups: Groups, key: Int, more: Figures) {
