@@ -1,7 +1,7 @@
 // Adds up what each fund has received, and what's left to pay it.
 import time { Date }
 import ./books { Books, Received, Records }
-import ./ledger { Account, Ledger, Overpayment, Row }
+import ./ledger { Ledger, Overpayment, Pot, Row }
 import ./money { Money }
 import ./scope { Scope }
 
@@ -72,17 +72,17 @@ pub proof fn agrees_with_statement(
 
   prove if opened.ledger_of(employee_id, records, as_of) returns whole {
     if wanted.narrow(whole) returns shown {
-      every account: Account {
-        held_in(shown.rows, shown.overpayments, account)
-          == kept_in(records.received, wanted, as_of, account)
+      every pot: Pot {
+        held_in(shown.rows, shown.overpayments, pot)
+          == kept_in(records.received, wanted, as_of, pot)
       }
     }
   }
 
   prove kept_at(records.received, wanted, as_of, fund_id)
-    == kept_in(records.received, wanted, as_of, Account { fund_id, type: :employer })
-      + kept_in(records.received, wanted, as_of, Account { fund_id, type: :sacrifice })
-      + kept_in(records.received, wanted, as_of, Account { fund_id, type: :after_tax })
+    == kept_in(records.received, wanted, as_of, Pot { fund_id, type: :employer })
+      + kept_in(records.received, wanted, as_of, Pot { fund_id, type: :sacrifice })
+      + kept_in(records.received, wanted, as_of, Pot { fund_id, type: :after_tax })
 }
 
 // ## Terms for the claims, in cents
@@ -111,15 +111,15 @@ spec fn Balances.has_gained(
     }
 }
 
-// `Books.ledger_of` claims that each account holds just what arrived there and wasn't returned.
+// `Books.ledger_of` claims that each pot holds just what arrived there and wasn't returned.
 spec fn held_at(rows: [Row], overpayments: [Overpayment], fund_id: Int) -> Int {
-  held_in(rows, overpayments, Account { fund_id, type: :employer })
-    + held_in(rows, overpayments, Account { fund_id, type: :sacrifice })
-    + held_in(rows, overpayments, Account { fund_id, type: :after_tax })
+  held_in(rows, overpayments, Pot { fund_id, type: :employer })
+    + held_in(rows, overpayments, Pot { fund_id, type: :sacrifice })
+    + held_in(rows, overpayments, Pot { fund_id, type: :after_tax })
 }
 
-spec fn held_in(rows: [Row], overpayments: [Overpayment], account: Account) -> Int {
-  ledger.paid_at(rows, account) + ledger.overpaid_at(overpayments, account)
+spec fn held_in(rows: [Row], overpayments: [Overpayment], pot: Pot) -> Int {
+  ledger.paid_at(rows, pot) + ledger.overpaid_at(overpayments, pot)
 }
 
 spec fn unpaid_at(rows: [Row], fund_id: Int) -> Int {
@@ -142,10 +142,10 @@ spec fn kept_at(received: [Received], wanted: Scope, as_of: Date, fund_id: Int) 
   })
 }
 
-spec fn kept_in(received: [Received], wanted: Scope, as_of: Date, account: Account) -> Int {
-  if not wanted.asks_for(account.fund_id, account.type) { return 0 }
+spec fn kept_in(received: [Received], wanted: Scope, as_of: Date, pot: Pot) -> Int {
+  if not wanted.asks_for(pot.fund_id, pot.type) { return 0 }
   received.sum(each => {
-    is_there = each.fund_id == account.fund_id and each.type == account.type
+    is_there = each.fund_id == pot.fund_id and each.type == pot.type
     if is_there and each.received_on <= as_of { each.amount.units - each.returned.units } else { 0 }
   })
 }

@@ -5,7 +5,7 @@ import time { Date }
 import server/db { Tx }
 import ./access { PayDay, Viewer }
 import ./calendar { Day, Days, Holidays }
-import ./ledger { Account, Contribution, DueDates, Ledger, Payslip }
+import ./ledger { Contribution, DueDates, Ledger, Payslip, Pot }
 import ./money { Amount }
 import ./obligation { Pay }
 import ./rulebook
@@ -92,12 +92,11 @@ pub fn read_records(edit tx: Tx, viewer: Viewer, ids: [Int]) -> Map<Int, Records
 
 pub fn Books.ledger_of(self, employee_id: Int, records: Records, as_of: Date) -> Ledger {
   // The ledger accounts for each stored payment that had arrived, less all that was ever returned.
-  claim every account: Account {
-    ledger.paid_at(result.rows, account) + ledger.overpaid_at(result.overpayments, account)
+  claim every pot: Pot {
+    ledger.paid_at(result.rows, pot) + ledger.overpaid_at(result.overpayments, pot)
       == records.received.sum(each => {
-        is_own = each.employee_id == employee_id
-          and each.fund_id == account.fund_id
-          and each.type == account.type
+        is_own =
+          each.employee_id == employee_id and each.fund_id == pot.fund_id and each.type == pot.type
         if is_own and each.received_on <= as_of {
           each.amount.units - each.returned.units
         } else {
@@ -111,7 +110,7 @@ pub fn Books.ledger_of(self, employee_id: Int, records: Records, as_of: Date) ->
   prove every at in 0..contributions.size {
     (made, each) = (contributions[at], records.received[at])
     made.employee_id == each.employee_id
-      and made.account == Account { fund_id: each.fund_id, type: each.type }
+      and made.pot == Pot { fund_id: each.fund_id, type: each.type }
       and made.payment.received_on == each.received_on
       and made.payment.amount == each.amount
       and made.payment.returned == each.returned
@@ -152,6 +151,6 @@ fn Received.contribution(self) -> Contribution {
     for_pay_days,
   }
 
-  account = Account { fund_id: @fund_id, type: @type }
-  Contribution { employee_id: @employee_id, account, payment }
+  pot = Pot { fund_id: @fund_id, type: @type }
+  Contribution { employee_id: @employee_id, pot, payment }
 }

@@ -8,8 +8,8 @@ import ./obligation { Obligation, Pay }
 import ./settlement { Debt, Payment, kept_after, kept_by }
 import ./types { Type }
 
-// What a fund is owed and holds of one type. Money never passes from one account to another.
-pub data Account { fund_id: Int, type: Type }
+// What a fund is owed and holds of one type. Money never passes from one pot to another.
+pub data Pot { fund_id: Int, type: Type }
 
 pub data DueDates { employer: Date, sacrifice: Date, after_tax: Date }
 
@@ -53,7 +53,7 @@ fn Payslip.has_row(self, type: Type) -> Bool {
 }
 
 // One line of a fund's receipt.
-pub data Contribution { employee_id: Int, account: Account, payment: Payment }
+pub data Contribution { employee_id: Int, pot: Pot, payment: Payment }
 
 // How one type of contribution stands on one payslip. Only the employer's has the earnings and the
 // rate that it was worked out from.
@@ -93,60 +93,54 @@ pub fn of_worker(
 
   // Each payslip up to `as_of` is shown once for each type that it has, with its own obligation and
   // fund, and no other is.
-  claim every id: Int, account: Account {
-    rows_for(result.rows, id, account) == payslips_for(payslips, id, account, as_of)
+  claim every id: Int, pot: Pot {
+    rows_for(result.rows, id, pot) == payslips_for(payslips, id, pot, as_of)
   }
 
   claim every row in result.rows { is_one_of(row, employee_id, payslips, as_of) }
 
   // At each fund, what's shown as paid and as overpaid of a type adds up to what it kept of that
   // type for this worker.
-  claim every account: Account {
-    paid_at(result.rows, account) + overpaid_at(result.overpayments, account)
-      == own_money(contributions, employee_id, account, as_of)
+  claim every pot: Pot {
+    paid_at(result.rows, pot) + overpaid_at(result.overpayments, pot)
+      == own_money(contributions, employee_id, pot, as_of)
   }
 
   // Nothing is called overpaid while it could pay a row, unless a later payslip may have taken it.
   claim every over in result.overpayments {
     over.employee_id == employee_id
       and over.amount > 0
-      and (is_settled_at(result.rows, over.account())
-        or has_later_pay(payslips, over.account(), as_of))
+      and (is_settled_at(result.rows, over.pot()) or has_later_pay(payslips, over.pot(), as_of))
   }
 
   // A later payslip only ever takes money from an unpaid row if that money names a later pay day.
-  claim every account: Account {
-    is_settled_at(result.rows, account)
-      or overpaid_at(result.overpayments, account)
-        <= settlement.sent_ahead(own_payments(contributions, employee_id, account, as_of), as_of)
+  claim every pot: Pot {
+    is_settled_at(result.rows, pot)
+      or overpaid_at(result.overpayments, pot)
+        <= settlement.sent_ahead(own_payments(contributions, employee_id, pot, as_of), as_of)
   }
 
   // What's shown as on time, as late and as last paid fits the days that the worker's money came.
-  claim every account: Account, day: Date {
-    fits_payments(
-      result.rows,
-      account,
-      own_payments(contributions, employee_id, account, as_of),
-      day,
-    )
+  claim every pot: Pot, day: Date {
+    fits_payments(result.rows, pot, own_payments(contributions, employee_id, pot, as_of), day)
   }
 
   claim every row in result.rows { has_real_last_day(row, contributions, as_of) }
 
   obligations = obligation.assess(payslips.map(payslip => payslip.pay))
   fund_ids =
-    Set.of(payslips.map(each => each.fund_id) + contributions.map(each => each.account.fund_id))
-  accounts = accounts_at(fund_ids)
+    Set.of(payslips.map(each => each.fund_id) + contributions.map(each => each.pot.fund_id))
+  pots = pots_at(fund_ids)
 
   var ledger = Ledger {}
-  for account in accounts {
-    invariant every id: Int, each: Account {
+  for pot in pots {
+    invariant every id: Int, each: Pot {
       rows_for(ledger.rows, id, each)
         == if _rest.has(each) { 0 } else { payslips_for(payslips, id, each, as_of) }
     }
 
     invariant every row in ledger.rows { is_one_of(row, employee_id, payslips, as_of) }
-    invariant every each: Account {
+    invariant every each: Pot {
       paid_at(ledger.rows, each) + overpaid_at(ledger.overpayments, each)
         == if _rest.has(each) { 0 } else { own_money(contributions, employee_id, each, as_of) }
     }
@@ -154,37 +148,36 @@ pub fn of_worker(
     invariant every over in ledger.overpayments {
       over.employee_id == employee_id
         and over.amount > 0
-        and not _rest.has(over.account())
-        and (is_settled_at(ledger.rows, over.account())
-          or has_later_pay(payslips, over.account(), as_of))
+        and not _rest.has(over.pot())
+        and (is_settled_at(ledger.rows, over.pot()) or has_later_pay(payslips, over.pot(), as_of))
     }
 
-    invariant every each: Account {
+    invariant every each: Pot {
       is_settled_at(ledger.rows, each)
         or overpaid_at(ledger.overpayments, each)
           <= settlement.sent_ahead(own_payments(contributions, employee_id, each, as_of), as_of)
     }
 
-    invariant every row in ledger.rows { not _rest.has(row.account()) }
+    invariant every row in ledger.rows { not _rest.has(row.pot()) }
     invariant every row in ledger.rows { has_real_last_day(row, contributions, as_of) }
-    invariant every each: Account, day: Date {
+    invariant every each: Pot, day: Date {
       fits_payments(ledger.rows, each, own_payments(contributions, employee_id, each, as_of), day)
     }
 
-    (rows, overpaid) = in_account(employee_id, account, payslips, obligations, contributions, as_of)
-    prove every day: Date { is_unpaid_at(ledger.rows, account, day) }
-    prove every each: Account, day: Date { each == account or is_unpaid_at(rows, each, day) }
+    (rows, overpaid) = in_pot(employee_id, pot, payslips, obligations, contributions, as_of)
+    prove every day: Date { is_unpaid_at(ledger.rows, pot, day) }
+    prove every each: Pot, day: Date { each == pot or is_unpaid_at(rows, each, day) }
     prove every id: Int {
-      rows_for(rows, id, account) == payslips_for(payslips, id, account, as_of)
+      rows_for(rows, id, pot) == payslips_for(payslips, id, pot, as_of)
     }
 
-    prove every id: Int, each: Account { each == account or rows_for(rows, id, each) == 0 }
+    prove every id: Int, each: Pot { each == pot or rows_for(rows, id, each) == 0 }
     ledger.rows.append(rows)
     if overpaid > 0 {
       ledger.overpayments.push(Overpayment {
         employee_id,
-        fund_id: account.fund_id,
-        type: account.type,
+        fund_id: pot.fund_id,
+        type: pot.type,
         amount: overpaid,
       })
     }
@@ -194,21 +187,21 @@ pub fn of_worker(
   ledger
 }
 
-fn accounts_at(fund_ids: Set<Int>) -> Set<Account> {
-  claim every account: Account { result.has(account) == fund_ids.has(account.fund_id) }
+fn pots_at(fund_ids: Set<Int>) -> Set<Pot> {
+  claim every pot: Pot { result.has(pot) == fund_ids.has(pot.fund_id) }
 
-  var accounts = Set<Account>()
+  var pots = Set<Pot>()
   for fund_id in fund_ids {
-    for type in Type.all { accounts.add(Account { fund_id, type }) }
+    for type in Type.all { pots.add(Pot { fund_id, type }) }
   }
 
-  accounts
+  pots
 }
 
-// Returns the worker's rows in one account, and what it holds for them beyond those.
-fn in_account(
+// Returns the worker's rows in one pot, and what it holds for them beyond those.
+fn in_pot(
   employee_id: Int,
-  account: Account,
+  pot: Pot,
   payslips: [Payslip],
   obligations: [Obligation],
   contributions: [Contribution],
@@ -217,26 +210,25 @@ fn in_account(
   proved require are_obligations_of(obligations, payslips)
 
   claim every id: Int {
-    result.0.count(row => row.pay_run_id == id) == payslips_for(payslips, id, account, as_of)
+    result.0.count(row => row.pay_run_id == id) == payslips_for(payslips, id, pot, as_of)
   }
 
   claim every row in result.0 {
-    row.account() == account and is_one_of(row, employee_id, payslips, as_of)
+    row.pot() == pot and is_one_of(row, employee_id, payslips, as_of)
   }
 
-  claim paid_at(result.0, account) + result.1.units
-    == own_money(contributions, employee_id, account, as_of)
-  claim result.1 == 0 or is_settled_at(result.0, account) or has_later_pay(payslips, account, as_of)
-  claim is_settled_at(result.0, account)
+  claim paid_at(result.0, pot) + result.1.units == own_money(contributions, employee_id, pot, as_of)
+  claim result.1 == 0 or is_settled_at(result.0, pot) or has_later_pay(payslips, pot, as_of)
+  claim is_settled_at(result.0, pot)
     or result.1.units
-      <= settlement.sent_ahead(own_payments(contributions, employee_id, account, as_of), as_of)
+      <= settlement.sent_ahead(own_payments(contributions, employee_id, pot, as_of), as_of)
   claim every row in result.0 { has_real_last_day(row, contributions, as_of) }
   claim every day: Date {
-    fits_payments(result.0, account, own_payments(contributions, employee_id, account, as_of), day)
+    fits_payments(result.0, pot, own_payments(contributions, employee_id, pot, as_of), day)
   }
 
-  positions = positions_by_due_date(payslips, account)
-  var debts = positions.map(at => payslips[at].debt(account.type, obligations[at]))
+  positions = positions_by_due_date(payslips, pot)
+  var debts = positions.map(at => payslips[at].debt(pot.type, obligations[at]))
 
   prove every debt in debts { debt.on_time == 0 and debt.late == 0 }
   prove settlement.total_paid(debts) == 0
@@ -245,7 +237,7 @@ fn in_account(
     settlement.late_from(debts, day) == 0 and settlement.on_time_by(debts, day) == 0
   }
 
-  var overpaid = settle_account(edit debts, employee_id, account, contributions, as_of)
+  var overpaid = settle_pot(edit debts, employee_id, pot, contributions, as_of)
   var rows = List<Row>()
   for rank, debt in debts {
     invariant every id: Int {
@@ -254,29 +246,29 @@ fn in_account(
     }
 
     invariant every row in rows {
-      row.account() == account and is_one_of(row, employee_id, payslips, as_of)
+      row.pot() == pot and is_one_of(row, employee_id, payslips, as_of)
     }
 
-    invariant paid_at(rows, account) + overpaid.units + settlement.total_paid(debts[rank..])
-      == own_money(contributions, employee_id, account, as_of)
+    invariant paid_at(rows, pot) + overpaid.units + settlement.total_paid(debts[rank..])
+      == own_money(contributions, employee_id, pot, as_of)
     invariant overpaid == 0
-      or (settlement.are_paid(debts) and is_settled_at(rows, account))
-      or has_later_pay(payslips, account, as_of)
-    invariant if settlement.are_paid_up_to(debts, as_of) { is_settled_at(rows, account) }
+      or (settlement.are_paid(debts) and is_settled_at(rows, pot))
+      or has_later_pay(payslips, pot, as_of)
+    invariant if settlement.are_paid_up_to(debts, as_of) { is_settled_at(rows, pot) }
     invariant settlement.are_paid(debts)
       or overpaid.units == settlement.paid_for_later(debts[..rank], as_of)
     invariant every row in rows { has_real_last_day(row, contributions, as_of) }
     invariant every day: Date {
-      on_time_by(rows, account, day) <= settlement.on_time_by(debts[..rank], day)
-        and late_from(rows, account, day) <= settlement.late_from(debts[..rank], day)
-        and last_paid_by(rows, account, day) <= settlement.last_paid_by(debts[..rank], day)
+      on_time_by(rows, pot, day) <= settlement.on_time_by(debts[..rank], day)
+        and late_from(rows, pot, day) <= settlement.late_from(debts[..rank], day)
+        and last_paid_by(rows, pot, day) <= settlement.last_paid_by(debts[..rank], day)
     }
 
     at = positions[rank]
     if debt.pay_day > as_of {
       overpaid += debt.on_time + debt.late
     } else {
-      row = Row.of(employee_id, account.type, payslips[at], obligations[at], debt, as_of)
+      row = Row.of(employee_id, pot.type, payslips[at], obligations[at], debt, as_of)
       prove shows(row, payslips, at, as_of)
       rows.push(row)
     }
@@ -285,11 +277,11 @@ fn in_account(
   (rows, overpaid)
 }
 
-fn positions_by_due_date(payslips: [Payslip], account: Account) -> List<Int> {
-  claim every at in result { 0 <= at < payslips.size and owes_to(payslips[at], account) }
+fn positions_by_due_date(payslips: [Payslip], pot: Pot) -> List<Int> {
+  claim every at in result { 0 <= at < payslips.size and owes_to(payslips[at], pot) }
   claim every id: Int, as_of: Date {
     result.count(at => is_run_paid_by(payslips, at, id, as_of)) == payslips.count(payslip => {
-      payslip.pay_run_id == id and payslip.pay.paid_on <= as_of and owes_to(payslip, account)
+      payslip.pay_run_id == id and payslip.pay.paid_on <= as_of and owes_to(payslip, pot)
     })
   }
 
@@ -298,31 +290,31 @@ fn positions_by_due_date(payslips: [Payslip], account: Account) -> List<Int> {
     invariant every id: Int, as_of: Date {
       positions.count(each => is_run_paid_by(payslips, each, id, as_of))
         == payslips[..at].count(each => {
-          each.pay_run_id == id and each.pay.paid_on <= as_of and owes_to(each, account)
+          each.pay_run_id == id and each.pay.paid_on <= as_of and owes_to(each, pot)
         })
     }
 
-    if payslip.fund_id == account.fund_id and payslip.has_row(account.type) { positions.push(at) }
+    if payslip.fund_id == pot.fund_id and payslip.has_row(pot.type) { positions.push(at) }
   }
 
-  positions.sort_by(at => payslips[at].due_on.of(account.type))
+  positions.sort_by(at => payslips[at].due_on.of(pot.type))
   positions
 }
 
-// Pays one worker's debts in one account, and returns what's left over.
-fn settle_account(
+// Pays one worker's debts in one pot, and returns what's left over.
+fn settle_pot(
   edit debts: List<Debt>,
   employee_id: Int,
-  account: Account,
+  pot: Pot,
   contributions: [Contribution],
   as_of: Date,
 ) -> Money {
-  // Only the worker's own money in this account pays these debts, and all of it that's needed does.
+  // Only the worker's own money in this pot pays these debts, and all of it that's needed does.
   claim settlement.total_paid(debts) + result.units
-    == settlement.total_paid(old debts) + own_money(contributions, employee_id, account, as_of)
+    == settlement.total_paid(old debts) + own_money(contributions, employee_id, pot, as_of)
   claim settlement.are_same_debts(debts, old debts) and (result == 0 or settlement.are_paid(debts))
 
-  spec own = own_payments(contributions, employee_id, account, as_of)
+  spec own = own_payments(contributions, employee_id, pot, as_of)
   claim every day: Date {
     settlement.on_time_by(debts, day) <= settlement.on_time_by(old debts, day) + kept_by(own, day)
       and settlement.late_from(debts, day)
@@ -339,7 +331,7 @@ fn settle_account(
 
   var payments = List<Payment>()
   for each in contributions {
-    is_own = each.employee_id == employee_id and each.account == account
+    is_own = each.employee_id == employee_id and each.pot == pot
     if is_own and each.payment.received_on <= as_of { payments.push(each.payment) }
   }
 
@@ -348,18 +340,11 @@ fn settle_account(
   settlement.settle(edit debts, payments)
 }
 
-// The cents that the account had received for this worker by that day, less any that it has
+// The cents that the pot had received for this worker by that day, less any that it has
 // returned.
-spec fn own_money(
-  contributions: [Contribution],
-  employee_id: Int,
-  account: Account,
-  day: Date,
-) -> Int {
+spec fn own_money(contributions: [Contribution], employee_id: Int, pot: Pot, day: Date) -> Int {
   contributions.sum(each => {
-    if each.employee_id != employee_id
-        or each.account != account
-        or each.payment.received_on > day {
+    if each.employee_id != employee_id or each.pot != pot or each.payment.received_on > day {
       0
     } else {
       each.payment.amount.units - each.payment.returned.units
@@ -370,13 +355,13 @@ spec fn own_money(
 spec fn own_payments(
   contributions: [Contribution],
   employee_id: Int,
-  account: Account,
+  pot: Pot,
   as_of: Date,
 ) -> [Payment] {
   contributions
     .filter(
       each => each.employee_id == employee_id
-        and each.account == account
+        and each.pot == pot
         and each.payment.received_on <= as_of
     )
     .map(each => each.payment)
@@ -414,25 +399,25 @@ fn Row.of(
 
 // ## Terms for the claims
 
-spec fn Row.account(self) -> Account { Account { fund_id: @fund_id, type: @type } }
-spec fn Overpayment.account(self) -> Account { Account { fund_id: @fund_id, type: @type } }
+spec fn Row.pot(self) -> Pot { Pot { fund_id: @fund_id, type: @type } }
+spec fn Overpayment.pot(self) -> Pot { Pot { fund_id: @fund_id, type: @type } }
 
 spec fn has_type(payslip: Payslip, type: Type) -> Bool {
   not (type == :sacrifice and payslip.sacrifice == 0)
     and not (type == :after_tax and payslip.after_tax == 0)
 }
 
-spec fn owes_to(payslip: Payslip, account: Account) -> Bool {
-  payslip.fund_id == account.fund_id and has_type(payslip, account.type)
+spec fn owes_to(payslip: Payslip, pot: Pot) -> Bool {
+  payslip.fund_id == pot.fund_id and has_type(payslip, pot.type)
 }
 
-spec fn rows_for(rows: [Row], pay_run_id: Int, account: Account) -> Int {
-  rows.count(row => row.pay_run_id == pay_run_id and row.account() == account)
+spec fn rows_for(rows: [Row], pay_run_id: Int, pot: Pot) -> Int {
+  rows.count(row => row.pay_run_id == pay_run_id and row.pot() == pot)
 }
 
-spec fn payslips_for(payslips: [Payslip], pay_run_id: Int, account: Account, as_of: Date) -> Int {
+spec fn payslips_for(payslips: [Payslip], pay_run_id: Int, pot: Pot, as_of: Date) -> Int {
   payslips.count(payslip => {
-    payslip.pay_run_id == pay_run_id and payslip.pay.paid_on <= as_of and owes_to(payslip, account)
+    payslip.pay_run_id == pay_run_id and payslip.pay.paid_on <= as_of and owes_to(payslip, pot)
   })
 }
 
@@ -495,48 +480,44 @@ spec fn shows_in_full(row: Row, amount: Amount) -> Bool {
     and row.rate_percent is none
 }
 
-pub spec fn paid_at(rows: [Row], account: Account) -> Int {
+pub spec fn paid_at(rows: [Row], pot: Pot) -> Int {
   rows.sum(row => {
-    if row.account() == account {
-      row.figures.paid_on_time.units + row.figures.paid_late.units
-    } else {
-      0
-    }
+    if row.pot() == pot { row.figures.paid_on_time.units + row.figures.paid_late.units } else { 0 }
   })
 }
 
 // Only money that had arrived by this day is on time for the deadlines up to it, and only later
 // money is late for those from it on. The rows that were last paid by then hold no later money.
-spec fn fits_payments(rows: [Row], account: Account, payments: [Payment], day: Date) -> Bool {
-  on_time_by(rows, account, day) <= kept_by(payments, day)
-    and late_from(rows, account, day) <= kept_after(payments, day)
-    and last_paid_by(rows, account, day) <= kept_by(payments, day)
+spec fn fits_payments(rows: [Row], pot: Pot, payments: [Payment], day: Date) -> Bool {
+  on_time_by(rows, pot, day) <= kept_by(payments, day)
+    and late_from(rows, pot, day) <= kept_after(payments, day)
+    and last_paid_by(rows, pot, day) <= kept_by(payments, day)
 }
 
-spec fn is_unpaid_at(rows: [Row], account: Account, day: Date) -> Bool {
-  on_time_by(rows, account, day) == 0
-    and late_from(rows, account, day) == 0
-    and last_paid_by(rows, account, day) == 0
+spec fn is_unpaid_at(rows: [Row], pot: Pot, day: Date) -> Bool {
+  on_time_by(rows, pot, day) == 0
+    and late_from(rows, pot, day) == 0
+    and last_paid_by(rows, pot, day) == 0
 }
 
-spec fn on_time_by(rows: [Row], account: Account, day: Date) -> Int {
-  rows.sum(row => if row.account() == account and row.due_on <= day {
+spec fn on_time_by(rows: [Row], pot: Pot, day: Date) -> Int {
+  rows.sum(row => if row.pot() == pot and row.due_on <= day {
     row.figures.paid_on_time.units
   } else {
     0
   })
 }
 
-spec fn late_from(rows: [Row], account: Account, day: Date) -> Int {
-  rows.sum(row => if row.account() == account and row.due_on >= day {
+spec fn late_from(rows: [Row], pot: Pot, day: Date) -> Int {
+  rows.sum(row => if row.pot() == pot and row.due_on >= day {
     row.figures.paid_late.units
   } else {
     0
   })
 }
 
-spec fn last_paid_by(rows: [Row], account: Account, day: Date) -> Int {
-  rows.sum(row => if row.account() == account and (row.last_paid_on else day) <= day {
+spec fn last_paid_by(rows: [Row], pot: Pot, day: Date) -> Int {
+  rows.sum(row => if row.pot() == pot and (row.last_paid_on else day) <= day {
     row.figures.paid_on_time.units + row.figures.paid_late.units
   } else {
     0
@@ -544,20 +525,20 @@ spec fn last_paid_by(rows: [Row], account: Account, day: Date) -> Int {
 }
 
 spec fn has_real_last_day(row: Row, contributions: [Contribution], as_of: Date) -> Bool {
-  payments = own_payments(contributions, row.employee_id, row.account(), as_of)
+  payments = own_payments(contributions, row.employee_id, row.pot(), as_of)
   row.last_paid_on is none or settlement.is_day_of_money(row.last_paid_on, payments)
 }
 
-pub spec fn overpaid_at(overpayments: [Overpayment], account: Account) -> Int {
-  overpayments.sum(over => if over.account() == account { over.amount.units } else { 0 })
+pub spec fn overpaid_at(overpayments: [Overpayment], pot: Pot) -> Int {
+  overpayments.sum(over => if over.pot() == pot { over.amount.units } else { 0 })
 }
 
-spec fn is_settled_at(rows: [Row], account: Account) -> Bool {
+spec fn is_settled_at(rows: [Row], pot: Pot) -> Bool {
   every row in rows {
-    if row.account() == account { row.figures.short == 0 and row.figures.not_yet_due == 0 }
+    if row.pot() == pot { row.figures.short == 0 and row.figures.not_yet_due == 0 }
   }
 }
 
-spec fn has_later_pay(payslips: [Payslip], account: Account, as_of: Date) -> Bool {
-  any payslip in payslips { owes_to(payslip, account) and payslip.pay.paid_on > as_of }
+spec fn has_later_pay(payslips: [Payslip], pot: Pot, as_of: Date) -> Bool {
+  any payslip in payslips { owes_to(payslip, pot) and payslip.pay.paid_on > as_of }
 }

@@ -16,8 +16,8 @@ fn payslip_on(pay_day: Str, due_on: Str, fund_id: Int = 1) -> Payslip {
 }
 
 fn arrived(day: Str, amount: Amount, employee_id: Int = ann, fund_id: Int = 1) -> Contribution {
-  account = Account { fund_id, type: :employer }
-  Contribution { employee_id, account, payment: Payment { received_on: on(day), amount } }
+  pot = Pot { fund_id, type: :employer }
+  Contribution { employee_id, pot, payment: Payment { received_on: on(day), amount } }
 }
 
 test "a debt is short from the day after it's due, until the day that it's paid" {
@@ -160,7 +160,7 @@ fn ledger_of(
   })
 
   contributions = Type.all.flat_map(type => drawn[Int(type)].payments.map(each => {
-    Contribution { ..each.contribution(), account: Account { fund_id: 1, type } }
+    Contribution { ..each.contribution(), pot: Pot { fund_id: 1, type } }
   }))
 
   of_worker(ann, payslips, contributions + more, nth_day(as_of))
@@ -199,10 +199,7 @@ test "sending what's left to pay of each type settles every row, and none of it 
       overpayments: was.overpayments.filter(each => each.type == type),
     })
 
-    Contribution {
-      ..arrived("{nth_day(as_of)}", left.to_pay),
-      account: Account { fund_id: 1, type },
-    }
+    Contribution { ..arrived("{nth_day(as_of)}", left.to_pay), pot: Pot { fund_id: 1, type } }
   })
 
   (before, now) = (balance_of(was), ledger_of(pay_days, drawn, as_of, sent))

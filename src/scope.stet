@@ -33,7 +33,7 @@ pub fn Scope.checked_day(self, edit tx: Tx, viewer: Viewer) -> Date {
   @as_of else today.date()
 }
 
-pub fn Scope.has_account(self, fund_id: Int, type: Type) -> Bool {
+pub fn Scope.has_pot(self, fund_id: Int, type: Type) -> Bool {
   (@fund_id is none or @fund_id == fund_id) and (@type is none or @type == type)
 }
 
@@ -45,8 +45,8 @@ fn Scope.has_pay_day(self, day: Date) -> Bool { (@from else day) <= day <= (@to 
 pub fn Scope.narrow(self, take ledger: Ledger) -> Ledger {
   claim @leaves(result, old ledger)
 
-  ledger.rows.retain(row => @has_account(row.fund_id, row.type) and @has_pay_day(row.pay_day))
-  ledger.overpayments.retain(each => @has_account(each.fund_id, each.type))
+  ledger.rows.retain(row => @has_pot(row.fund_id, row.type) and @has_pay_day(row.pay_day))
+  ledger.overpayments.retain(each => @has_pot(each.fund_id, each.type))
   ledger
 }
 

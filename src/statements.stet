@@ -83,7 +83,7 @@ fn Statement.of(
     total,
     payslips: shown.rows,
     received: received.filter(each => {
-      each.received_on <= as_of and wanted.has_account(each.fund_id, each.type)
+      each.received_on <= as_of and wanted.has_pot(each.fund_id, each.type)
     }),
     overpayments: shown.overpayments,
   }
