@@ -12,6 +12,7 @@ import ./rulebook
 import ./rules { Earning, Rules }
 import ./settlement { Payment }
 import ./types { Type }
+import ./stored { StoredPayslip }
 
 // What's the same for every payslip in a pay run.
 pub data Terms { place: Int, paid_on: Date, due_on: DueDates, rules: Frozen<Rules> }
@@ -40,15 +41,6 @@ fn due_dates(rules: Rules, pay_day: Day, holidays: Holidays) -> DueDates {
     sacrifice: rules.deadline_for(:sacrifice).due_on(pay_day, holidays),
     after_tax: rules.deadline_for(:after_tax).due_on(pay_day, holidays),
   }
-}
-
-pub data StoredPayslip is sql.Row {
-  employee_id: Int,
-  pay_run_id: Int,
-  fund_id: Int,
-  earnings: AsText<List<Earning>>,
-  sacrifice: Amount,
-  after_tax: Amount,
 }
 
 pub data Received is Json, sql.Row {
@@ -105,7 +97,7 @@ pub fn Books.ledger_of(self, employee_id: Int, records: Records, as_of: Date) ->
       })
   }
 
-  payslips = records.payslips.map(stored => @payslip(stored))
+  payslips = records.payslips.map(payslip => @payslip(payslip))
   contributions = records.received.map(each => each.contribution())
   prove every at in 0..contributions.size {
     (made, each) = (contributions[at], records.received[at])
@@ -119,23 +111,23 @@ pub fn Books.ledger_of(self, employee_id: Int, records: Records, as_of: Date) ->
   ledger.of_worker(employee_id, payslips, contributions, as_of)
 }
 
-fn Books.payslip(self, stored: StoredPayslip) -> Payslip {
-  terms = @terms[stored.pay_run_id]
+fn Books.payslip(self, payslip: StoredPayslip) -> Payslip {
+  terms = @terms[payslip.pay_run_id]
   pay = Pay {
     paid_on: terms.paid_on,
-    eligible: terms.rules.eligible_part(stored.earnings.value),
+    eligible: terms.rules.eligible_part(payslip.earnings.value),
     rate: terms.rules.rate_percent,
     cap: terms.rules.cap,
   }
 
   Payslip {
-    pay_run_id: stored.pay_run_id,
+    pay_run_id: payslip.pay_run_id,
     place: terms.place,
-    fund_id: stored.fund_id,
+    fund_id: payslip.fund_id,
     due_on: terms.due_on,
     pay,
-    sacrifice: stored.sacrifice,
-    after_tax: stored.after_tax,
+    sacrifice: payslip.sacrifice,
+    after_tax: payslip.after_tax,
   }
 }
 

@@ -4,7 +4,6 @@ import error
 import format { Flat }
 import json { AsText, Json }
 import sql
-import time { Date }
 import server/db { Page, Tx }
 import server/http { Created }
 import server/verbs { Verbs }
@@ -16,6 +15,7 @@ import ./funds
 import ./money { Amount, Aud }
 import ./rulebook
 import ./rules { Earning }
+import ./stored { PayRun, StoredPayslip }
 
 pub fn add_routes(edit router: http.Router<Text>) {
   router.read("GET /pay-runs", list_pay_runs)
@@ -47,15 +47,6 @@ fn NewPayslip.takes_more_than_earned(self) -> Bool {
 
 type NewPayslips = List<NewPayslip> where not it.is_empty(), "can't be empty"
 data NewPayRun is Json { reference: Name, paid_on: Day, payslips: NewPayslips }
-
-data PayslipRow is sql.Row {
-  pay_run_id: Int,
-  employee_id: Int,
-  fund_id: Int,
-  earnings: AsText<List<Earning>>,
-  sacrifice: Amount,
-  after_tax: Amount,
-}
 
 fn add_pay_run(clerk: Clerk, edit tx: Tx, new: NewPayRun) -> Created<Added> {
   Created(enter(edit tx, clerk, new))
@@ -101,7 +92,7 @@ fn enter(edit tx: Tx, clerk: Clerk, new: NewPayRun, in_place_of: Int? = none) ->
     """)
     else fail error.conflict("Another pay run has that reference.", code: "reference_taken")
 
-  rows = new.payslips.map(payslip => PayslipRow {
+  saved = new.payslips.map(payslip => StoredPayslip {
     pay_run_id: added.id,
     employee_id: payslip.employee_id,
     fund_id: payslip.fund_id else usual_funds[payslip.employee_id],
@@ -110,7 +101,7 @@ fn enter(edit tx: Tx, clerk: Clerk, new: NewPayRun, in_place_of: Int? = none) ->
     after_tax: payslip.after_tax,
   })
 
-  _ = tx.insert_all(access.payslips_to_edit(clerk), rows)
+  _ = tx.insert_all(access.payslips_to_edit(clerk), saved)
   added
 }
 
@@ -135,13 +126,11 @@ fn check_kinds(edit tx: Tx, clerk: Clerk, new: NewPayRun) {
   }
 }
 
-data PayRun is Json, sql.Row { id: Int, reference: Text, paid_on: Date, void_reason: Text? }
-
 fn list_pay_runs(manager: Manager, _: Only<Paging>, paging: Paging) -> Page<PayRun> {
   db.page<PayRun>(access.pay_runs(manager), "paid_on, id", paging.page())
 }
 
-data Payslip is Json {
+data ShownPayslip is Json {
   employee_id: Int,
   fund_id: Int,
   earnings: List<Earning>,
@@ -149,19 +138,19 @@ data Payslip is Json {
   after_tax: Amount,
 }
 
-data WholePayRun is Json { pay_run: PayRun, payslips: List<Payslip> }
+data WholePayRun is Json { pay_run: PayRun, payslips: List<ShownPayslip> }
 
 fn show_pay_run(manager: Manager, edit tx: Tx, id: Int) -> WholePayRun {
   pay_run = error.found(tx.find<PayRun>(access.pay_runs(manager), id))
-  rows = tx.all<PayslipRow>(
+  saved = tx.all<StoredPayslip>(
     "select * from {access.payslips(manager)} where pay_run_id = {id} order by employee_id"
   )
-  payslips = rows.map(row => Payslip {
-    employee_id: row.employee_id,
-    fund_id: row.fund_id,
-    earnings: row.earnings.value,
-    sacrifice: row.sacrifice,
-    after_tax: row.after_tax,
+  payslips = saved.map(payslip => ShownPayslip {
+    employee_id: payslip.employee_id,
+    fund_id: payslip.fund_id,
+    earnings: payslip.earnings.value,
+    sacrifice: payslip.sacrifice,
+    after_tax: payslip.after_tax,
   })
 
   WholePayRun { pay_run, payslips }
@@ -196,10 +185,10 @@ fn make_void(edit tx: Tx, clerk: Clerk, id: Int, reason: Name) {
   )
 }
 
-data NewFund is Json { fund_id: Int }
+data Move is Json { fund_id: Int }
 
 // For when a fund has returned a payment, and it has to be paid to another.
-fn move_payslip(clerk: Clerk, edit tx: Tx, id: Int, employee_id: Int, new: NewFund) {
+fn move_payslip(clerk: Clerk, edit tx: Tx, id: Int, employee_id: Int, new: Move) {
   funds.must_exist(edit tx, clerk, new.fund_id)
   check_is_not_void(edit tx, clerk, id)
   tx.must_change("""

@@ -3,7 +3,6 @@
 import error
 import format { Flat }
 import json { Json }
-import sql
 import time { Date }
 import server/db { Page, Tx }
 import server/http { Created }
@@ -17,6 +16,7 @@ import ./money { Amount }
 import ./returns
 import ./today
 import ./types { Type }
+import ./stored { Line, Receipt }
 
 pub fn add_routes(edit router: http.Router<Text>) {
   router.read("GET /receipts", list_receipts)
@@ -46,20 +46,6 @@ data NewLine is Json {
 
 type NewLines = List<NewLine> where not it.is_empty(), "can't be empty"
 data NewReceipt is Json { fund_id: Int, reference: Name, received_on: Day, lines: NewLines }
-
-// A receipt's lines are numbered from 1.
-pub data Line is Json, sql.Row {
-  receipt_id: Int,
-  line: Int,
-  employee_id: Int,
-  type: Type,
-  amount: Amount,
-  first_pay_day: Day?,
-  last_pay_day: Day?,
-  returned: Amount = 0,
-  returned_on: Date? = none,
-  return_reason: Text? = none,
-}
 
 fn add_receipt(clerk: Clerk, edit tx: Tx, new: NewReceipt) -> Created<Added> {
   Created(enter(edit tx, clerk, new))
@@ -91,7 +77,7 @@ fn enter(edit tx: Tx, clerk: Clerk, new: NewReceipt, in_place_of: Int? = none) -
       code: "reference_taken",
     )
 
-  var rows = List.filled_by(new.lines.size, at => Line {
+  var lines = List.filled_by(new.lines.size, at => Line {
     receipt_id: added.id,
     line: at + 1,
     employee_id: new.lines[at].employee_id,
@@ -101,13 +87,13 @@ fn enter(edit tx: Tx, clerk: Clerk, new: NewReceipt, in_place_of: Int? = none) -
     last_pay_day: new.lines[at].for_pay_days?.to,
   })
 
-  lines = access.receipt_lines_to_edit(clerk)
+  table = access.receipt_lines_to_edit(clerk)
   if in_place_of is some(id) {
-    before = read_lines(edit tx, lines.read_only(), id)
-    returns.carry_over(before, edit rows, new.received_on)
+    before = stored.read_lines(edit tx, table.read_only(), id)
+    returns.carry_over(before, edit lines, new.received_on)
   }
 
-  _ = tx.insert_all(lines, rows)
+  _ = tx.insert_all(table, lines)
   added
 }
 
@@ -115,14 +101,6 @@ fn check_has_happened(day: Date) {
   if day > today.date() {
     fail error.new(422, "That day hasn't come yet.", code: "future_day")
   }
-}
-
-data Receipt is Json, sql.Row {
-  id: Int,
-  fund_id: Int,
-  reference: Text,
-  received_on: Date,
-  void_reason: Text?,
 }
 
 fn list_receipts(manager: Manager, _: Only<Paging>, paging: Paging) -> Page<Receipt> {
@@ -133,11 +111,7 @@ data WholeReceipt is Json { receipt: Receipt, lines: List<Line> }
 
 fn show_receipt(manager: Manager, edit tx: Tx, id: Int) -> WholeReceipt {
   receipt = error.found(tx.find<Receipt>(access.receipts(manager), id))
-  WholeReceipt { receipt, lines: read_lines(edit tx, access.receipt_lines(manager), id) }
-}
-
-fn read_lines(edit tx: Tx, lines: sql.Rows<ReceiptLines>, id: Int) -> List<Line> {
-  tx.all<Line>("select * from {lines} where receipt_id = {id} order by line")
+  WholeReceipt { receipt, lines: stored.read_lines(edit tx, access.receipt_lines(manager), id) }
 }
 
 data ReceiptVoiding is Json { reason: Name, drop_returns: Bool = false }

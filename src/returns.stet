@@ -2,8 +2,8 @@
 import error
 import time { Date }
 import ./money { Amount }
-import ./receipts { Line }
 import ./types { Type }
+import ./stored { Line }
 
 // Fails unless `total` may be saved as all that has come back of this line.
 pub fn check_new_total(line: Line, total: Amount, day: Date) {
