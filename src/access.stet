@@ -65,7 +65,7 @@ pub fn sign_in(request: http.SignInRequest, admin_token: keys.Key) -> auth.SignI
 
 // ## Tables
 
-type Editable<T> = sql.Writable<T, sql.Everyone>
+pub type Editable<T> = sql.Writable<T, sql.Everyone>
 
 // Where a pay run or a receipt comes in the order of entry, which a correction doesn't change.
 pub const place: Sql = "coalesce(original_id, id)"

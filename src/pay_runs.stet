@@ -16,6 +16,7 @@ import ./money { Amount, Aud }
 import ./rulebook
 import ./rules { Earning }
 import ./stored { PayRun, StoredPayslip }
+import ./voiding
 
 pub fn add_routes(edit router: http.Router<Text>) {
   router.read("GET /pay-runs", list_pay_runs)
@@ -54,10 +55,8 @@ fn add_pay_run(clerk: Clerk, edit tx: Tx, new: NewPayRun) -> Created<Added> {
 
 data Correction is Json { pay_run: Flat<NewPayRun>, reason: Name }
 
-// The old one is voided first, which frees its reference. A refusal undoes that.
 fn correct_pay_run(clerk: Clerk, edit tx: Tx, id: Int, new: Correction) -> Created<Added> {
-  check_is_not_void(edit tx, clerk, id)
-  make_void(edit tx, clerk, id, new.reason)
+  voiding.void_for_correction<PayRun>(edit tx, clerk, id, new.reason)
   Created(enter(edit tx, clerk, new.pay_run.value, in_place_of: id))
 }
 
@@ -158,31 +157,8 @@ fn show_pay_run(manager: Manager, edit tx: Tx, id: Int) -> WholePayRun {
 
 data Voiding is Json { reason: Name }
 
-// Voiding it again keeps the first reason.
-fn void_pay_run(clerk: Clerk, edit tx: Tx, id: Int, voiding: Voiding) {
-  pay_run = error.found(tx.find<PayRun>(access.pay_runs_to_edit(clerk), id))
-  if pay_run.void_reason is not none { return check_is_not_corrected(edit tx, clerk, id) }
-  make_void(edit tx, clerk, id, voiding.reason)
-}
-
-// A corrected pay run is void already, but its pay is owed for as long as its correction counts.
-fn check_is_not_corrected(edit tx: Tx, clerk: Clerk, id: Int) {
-  pay_runs = access.pay_runs_to_edit(clerk)
-  counted = tx.one<Int>("""
-    select id from {pay_runs} where void_reason is null
-    and {access.place} = (select {access.place} from {pay_runs} where id = {id})
-    """)
-    else return
-  fail error.conflict(
-    "That was corrected, and pay run {counted} is the one that counts.",
-    code: "corrected",
-  )
-}
-
-fn make_void(edit tx: Tx, clerk: Clerk, id: Int, reason: Name) {
-  tx.must_change(
-    "update {access.pay_runs_to_edit(clerk)} set void_reason = {reason} where id = {id}"
-  )
+fn void_pay_run(clerk: Clerk, edit tx: Tx, id: Int, asked: Voiding) {
+  voiding.void<PayRun>(edit tx, clerk, id, asked.reason, check_first: _ => {})
 }
 
 data Move is Json { fund_id: Int }
@@ -190,14 +166,9 @@ data Move is Json { fund_id: Int }
 // For when a fund has returned a payment, and it has to be paid to another.
 fn move_payslip(clerk: Clerk, edit tx: Tx, id: Int, employee_id: Int, new: Move) {
   funds.must_exist(edit tx, clerk, new.fund_id)
-  check_is_not_void(edit tx, clerk, id)
+  _ = voiding.find_unless_void<PayRun>(edit tx, clerk, id)
   tx.must_change("""
     update {access.payslips_to_edit(clerk)} set fund_id = {new.fund_id}
     where pay_run_id = {id} and employee_id = {employee_id}
     """)
-}
-
-fn check_is_not_void(edit tx: Tx, clerk: Clerk, id: Int) {
-  pay_run = error.found(tx.find<PayRun>(access.pay_runs_to_edit(clerk), id))
-  if pay_run.void_reason is not none { fail error.conflict("That pay run is void.", code: "void") }
 }

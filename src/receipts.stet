@@ -17,6 +17,7 @@ import ./returns
 import ./today
 import ./types { Type }
 import ./stored { Line, Receipt }
+import ./voiding
 
 pub fn add_routes(edit router: http.Router<Text>) {
   router.read("GET /receipts", list_receipts)
@@ -53,10 +54,8 @@ fn add_receipt(clerk: Clerk, edit tx: Tx, new: NewReceipt) -> Created<Added> {
 
 data Correction is Json { receipt: Flat<NewReceipt>, reason: Name }
 
-// The old one is voided first, which frees its reference. A refusal undoes that.
 fn correct_receipt(clerk: Clerk, edit tx: Tx, id: Int, new: Correction) -> Created<Added> {
-  _ = receipt_to_correct(edit tx, clerk, id)
-  make_void(edit tx, clerk, id, new.reason)
+  voiding.void_for_correction<Receipt>(edit tx, clerk, id, new.reason)
   Created(enter(edit tx, clerk, new.receipt.value, in_place_of: id))
 }
 
@@ -116,44 +115,22 @@ fn show_receipt(manager: Manager, edit tx: Tx, id: Int) -> WholeReceipt {
 
 data ReceiptVoiding is Json { reason: Name, drop_returns: Bool = false }
 
-// Voiding it again keeps the first reason.
-fn void_receipt(clerk: Clerk, edit tx: Tx, id: Int, voiding: ReceiptVoiding) {
-  receipt = error.found(tx.find<Receipt>(access.receipts_to_edit(clerk), id))
-  if receipt.void_reason is not none { return check_is_not_corrected(edit tx, clerk, id) }
-  if not voiding.drop_returns and has_returns(edit tx, clerk, id) {
+fn void_receipt(clerk: Clerk, edit tx: Tx, id: Int, asked: ReceiptVoiding) {
+  voiding.void<Receipt>(edit tx, clerk, id, asked.reason, check_first: same => {
+    if not asked.drop_returns { check_has_no_returns(edit same, clerk, id) }
+  })
+}
+
+fn check_has_no_returns(edit tx: Tx, clerk: Clerk, id: Int) {
+  lines = access.receipt_lines_to_edit(clerk)
+  returned =
+    tx.one<Int>("select line from {lines} where receipt_id = {id} and returned > 0 limit 1")
+  if returned is not none {
     fail error.conflict(
       "That receipt has returns. To keep them, POST /receipts/{id}/correction. Or set drop_returns.",
       code: "has_returns",
     )
   }
-
-  make_void(edit tx, clerk, id, voiding.reason)
-}
-
-// A corrected receipt is void already, but its money counts for as long as its correction does.
-fn check_is_not_corrected(edit tx: Tx, clerk: Clerk, id: Int) {
-  receipts = access.receipts_to_edit(clerk)
-  counted = tx.one<Int>("""
-    select id from {receipts} where void_reason is null
-    and {access.place} = (select {access.place} from {receipts} where id = {id})
-    """)
-    else return
-  fail error.conflict(
-    "That was corrected, and receipt {counted} is the one that counts.",
-    code: "corrected",
-  )
-}
-
-fn has_returns(edit tx: Tx, clerk: Clerk, id: Int) -> Bool {
-  lines = access.receipt_lines_to_edit(clerk)
-  tx.one<Int>("select line from {lines} where receipt_id = {id} and returned > 0 limit 1")
-    is not none
-}
-
-fn make_void(edit tx: Tx, clerk: Clerk, id: Int, reason: Name) {
-  tx.must_change(
-    "update {access.receipts_to_edit(clerk)} set void_reason = {reason} where id = {id}"
-  )
 }
 
 // ## Returns
@@ -189,7 +166,7 @@ fn return_line(clerk: Clerk, edit tx: Tx, id: Int, line: Int, new: LineReturn) {
 
 // For a return that was entered by mistake. Money that's paid again is a new receipt.
 fn undo_return(clerk: Clerk, edit tx: Tx, id: Int, line: Int) {
-  _ = receipt_to_correct(edit tx, clerk, id)
+  _ = voiding.find_unless_void<Receipt>(edit tx, clerk, id)
   tx.must_change("""
     update {access.receipt_lines_to_edit(clerk)}
     set returned = 0, returned_on = null, return_reason = null
@@ -197,15 +174,8 @@ fn undo_return(clerk: Clerk, edit tx: Tx, id: Int, line: Int) {
     """)
 }
 
-// A correction to a void receipt would be lost, while the one that replaced it stayed as it was.
-fn receipt_to_correct(edit tx: Tx, clerk: Clerk, id: Int) -> Receipt {
-  receipt = error.found(tx.find<Receipt>(access.receipts_to_edit(clerk), id))
-  if receipt.void_reason is not none { fail error.conflict("That receipt is void.", code: "void") }
-  receipt
-}
-
 fn check_can_return(edit tx: Tx, clerk: Clerk, id: Int, day: Date) {
-  receipt = receipt_to_correct(edit tx, clerk, id)
+  receipt = voiding.find_unless_void<Receipt>(edit tx, clerk, id)
   check_has_happened(day)
   if day < receipt.received_on {
     fail error.new(422, "That's before the fund received it.", code: "before_receipt")

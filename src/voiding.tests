@@ -9,7 +9,9 @@ import ./testing/starts { ann, july_payslips, with_july }
 
 with scenarios, Keys, keys.KeyChecks = scene.test_keys()
 
-fn void(path: Str, id: Int) -> Reply { admin().post("{path}/{id}/void", `{"reason":"never came"}`) }
+fn send_void(path: Str, id: Int) -> Reply {
+  admin().post("{path}/{id}/void", `{"reason":"never came"}`)
+}
 
 fn expect_corrected(refusal: Reply, counts: Int) {
   expect refusal_of(refusal) == "409 corrected"
@@ -23,14 +25,14 @@ test "a corrected receipt is only voided by the id of the one that counts" {
     expect receipt("W-1", "2026-07-10", [line(ann, 360)], corrects: 2).int_at("id") == 3
     listed = admin().get("/receipts").body
     for id in [1, 2] {
-      expect_corrected(void("/receipts", id), counts: 3)
+      expect_corrected(send_void("/receipts", id), counts: 3)
       dropping = `{"reason":"never came","drop_returns":true}`
       expect_corrected(admin().post("/receipts/{id}/void", dropping), counts: 3)
     }
 
     expect balance().0 == 360 and admin().get("/receipts").body == listed
-    expect void("/receipts", 3).status() == 204 and balance().0 == 0
-    for id in [1, 2, 3] { expect void("/receipts", id).status() == 204 }
+    expect send_void("/receipts", 3).status() == 204 and balance().0 == 0
+    for id in [1, 2, 3] { expect send_void("/receipts", id).status() == 204 }
     expect admin().get("/receipts/1").text_at("receipt.void_reason") == "a typo"
   })
 }
@@ -38,11 +40,22 @@ test "a corrected receipt is only voided by the id of the one that counts" {
 test "a corrected pay run is only voided by the id of the one that counts" {
   with_july(() => {
     expect pay_run("July", "2026-07-08", july_payslips(), corrects: 1).int_at("id") == 2
-    expect_corrected(void("/pay-runs", 1), counts: 2)
+    expect_corrected(send_void("/pay-runs", 1), counts: 2)
     expect totals_for(august).total.owed == 800
-    expect void("/pay-runs", 2).status() == 204 and totals_for(august).total.owed == 0
-    expect void("/pay-runs", 1).status() == 204 and void("/pay-runs", 3).status() == 404
+    expect send_void("/pay-runs", 2).status() == 204 and totals_for(august).total.owed == 0
+    expect send_void("/pay-runs", 1).status() == 204 and send_void("/pay-runs", 3).status() == 404
     expect admin().get("/pay-runs/1").text_at("pay_run.void_reason") == "a typo"
+  })
+}
+
+test "a refusal says which kind of record is void, or was corrected" {
+  with_july(() => {
+    (path, noun) = each(("/pay-runs", "pay run"), ("/receipts", "receipt"))
+    _ = receipt("W-1", "2026-07-10", [line(ann, 300)])
+    expect send(path, "right", corrects: 1).int_at("id") == 2
+    expect send(path, "again", corrects: 1).text_at("error") == "That {noun} is void."
+    expect send_void(path, 1).text_at("error")
+      == "That was corrected, and {noun} 2 is the one that counts."
   })
 }
 
@@ -52,7 +65,7 @@ test "of a void and a correction of one record at once, just one is made" {
     is_receipt = each(true, false)
     replies = simulate(only: [], () => tasks.map_index(2, who => {
       if who == 0 {
-        return void(if is_receipt { "/receipts" } else { "/pay-runs" }, 1)
+        return send_void(if is_receipt { "/receipts" } else { "/pay-runs" }, 1)
       }
 
       if is_receipt {
@@ -112,7 +125,7 @@ test "once a void gets 204, neither that record nor any correction of it counts"
         :void(at) => {
           named = records[at % records.size]
           before = records.filter(each => counts(path, each.id))
-          reply = void(path, named.id)
+          reply = send_void(path, named.id)
           after = records.filter(each => counts(path, each.id))
           if reply.status() == 204 {
             expect after == before.filter(each => each.first != named.first)
