@@ -1,5 +1,5 @@
 // Reads the records that a viewer may see, and turns them into workers' ledgers.
-import json { AsText, Json }
+import json { Json }
 import sql
 import time { Date }
 import server/db { Tx }
@@ -9,10 +9,10 @@ import ./ledger { Contribution, DueDates, Ledger, Payslip, Pot }
 import ./money { Amount }
 import ./obligation { Pay }
 import ./rulebook
-import ./rules { Earning, Rules }
+import ./rules { Rules }
 import ./settlement { Payment }
-import ./types { Type }
 import ./stored { StoredPayslip }
+import ./types { Type }
 
 // What's the same for every payslip in a pay run.
 pub data Terms { place: Int, paid_on: Date, due_on: DueDates, rules: Frozen<Rules> }

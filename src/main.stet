@@ -16,6 +16,7 @@ import ./funds
 import ./pay_runs
 import ./receipts
 import ./reports
+import ./returns
 import ./rulebook
 import ./statements
 import ./today
@@ -27,6 +28,7 @@ fn add_routes(edit router: http.Router<Text>) {
   rulebook.add_routes(edit router)
   pay_runs.add_routes(edit router)
   receipts.add_routes(edit router)
+  returns.add_routes(edit router)
   statements.add_routes(edit router)
   reports.add_routes(edit router)
   router.health("/healthz", () => true)

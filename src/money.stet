@@ -8,6 +8,9 @@ pub type Money = Aud where it >= 0
 // One amount that a clerk enters. Millions of the largest can be added up without an overflow.
 pub type Amount = Aud where 0 <= it <= 1_000_000_000
 
+// What's sent to a fund, or sent back.
+pub type Paid = Amount where it > 0
+
 pub type FourPlaces = Decimal(4)
 pub type Percent = FourPlaces where 0 <= it <= 100
 

@@ -1,30 +1,26 @@
-// What funds have received, and what they've sent back. Like a pay run, a wrong receipt is voided,
-// and a correction enters another in its place.
+// What funds have received. Like a pay run, a wrong receipt is voided, and a correction
+// enters another in its place.
 import error
 import format { Flat }
 import json { Json }
-import time { Date }
 import server/db { Page, Tx }
 import server/http { Created }
 import server/verbs { Verbs }
-import ./access { Clerk, Manager, ReceiptLines }
+import ./access { Clerk, Manager }
 import ./api { Added, Name, Only, Paging }
 import ./calendar { Day, Days }
 import ./employees
 import ./funds
-import ./money { Amount }
+import ./money { Paid }
 import ./returns
+import ./stored { Line, Receipt }
 import ./today
 import ./types { Type }
-import ./stored { Line, Receipt }
 import ./voiding
 
 pub fn add_routes(edit router: http.Router<Text>) {
   router.read("GET /receipts", list_receipts)
   router.change("POST /receipts/:id/void", void_receipt)
-  router.change("PUT /receipts/:id/return", return_receipt)
-  router.change("PUT /receipts/:id/lines/:line/return", return_line)
-  router.change("DELETE /receipts/:id/lines/:line/return", undo_return)
   router.with(api.bulk, group => {
     group.change("POST /receipts", add_receipt)
     group.query("GET /receipts/:id", show_receipt)
@@ -35,8 +31,6 @@ pub fn add_routes(edit router: http.Router<Text>) {
     })
   })
 }
-
-type Paid = Amount where it > 0
 
 data NewLine is Json {
   employee_id: Int,
@@ -60,7 +54,7 @@ fn correct_receipt(clerk: Clerk, edit tx: Tx, id: Int, new: Correction) -> Creat
 }
 
 fn enter(edit tx: Tx, clerk: Clerk, new: NewReceipt, in_place_of: Int? = none) -> Added {
-  check_has_happened(new.received_on)
+  today.check_has_happened(new.received_on)
   funds.must_exist(edit tx, clerk, new.fund_id)
   _ = employees.funds_of(edit tx, clerk, new.lines.map(line => line.employee_id))
 
@@ -96,12 +90,6 @@ fn enter(edit tx: Tx, clerk: Clerk, new: NewReceipt, in_place_of: Int? = none) -
   added
 }
 
-fn check_has_happened(day: Date) {
-  if day > today.date() {
-    fail error.new(422, "That day hasn't come yet.", code: "future_day")
-  }
-}
-
 fn list_receipts(manager: Manager, _: Only<Paging>, paging: Paging) -> Page<Receipt> {
   db.page<Receipt>(access.receipts(manager), "received_on, id", paging.page())
 }
@@ -117,67 +105,6 @@ data ReceiptVoiding is Json { reason: Name, drop_returns: Bool = false }
 
 fn void_receipt(clerk: Clerk, edit tx: Tx, id: Int, asked: ReceiptVoiding) {
   voiding.void<Receipt>(edit tx, clerk, id, asked.reason, check_first: same => {
-    if not asked.drop_returns { check_has_no_returns(edit same, clerk, id) }
+    if not asked.drop_returns { returns.check_has_none(edit same, clerk, id) }
   })
-}
-
-fn check_has_no_returns(edit tx: Tx, clerk: Clerk, id: Int) {
-  lines = access.receipt_lines_to_edit(clerk)
-  returned =
-    tx.one<Int>("select line from {lines} where receipt_id = {id} and returned > 0 limit 1")
-  if returned is not none {
-    fail error.conflict(
-      "That receipt has returns. To keep them, POST /receipts/{id}/correction. Or set drop_returns.",
-      code: "has_returns",
-    )
-  }
-}
-
-// ## Returns
-
-data WholeReturn is Json { returned_on: Day, reason: Name }
-
-// A line that has already come back in full keeps its own day and reason.
-fn return_receipt(clerk: Clerk, edit tx: Tx, id: Int, new: WholeReturn) {
-  check_can_return(edit tx, clerk, id, new.returned_on)
-  tx.execute("""
-    update {access.receipt_lines_to_edit(clerk)}
-    set returned = amount, returned_on = {new.returned_on}, return_reason = {new.reason}
-    where receipt_id = {id} and returned < amount
-    """)
-}
-
-// The amount is all that has come back so far, so sending it twice does no harm. If it's left out,
-// it's the whole line.
-data LineReturn is Json { returned_on: Day, reason: Name, amount: Paid? = none }
-
-fn return_line(clerk: Clerk, edit tx: Tx, id: Int, line: Int, new: LineReturn) {
-  check_can_return(edit tx, clerk, id, new.returned_on)
-  lines = access.receipt_lines_to_edit(clerk)
-  was = error.found(tx.one<Line>("select * from {lines} where receipt_id = {id} and line = {line}"))
-  returned: Amount = new.amount else was.amount
-  returns.check_new_total(was, returned, new.returned_on)
-  tx.must_change("""
-    update {lines}
-    set returned = {returned}, returned_on = {new.returned_on}, return_reason = {new.reason}
-    where receipt_id = {id} and line = {line}
-    """)
-}
-
-// For a return that was entered by mistake. Money that's paid again is a new receipt.
-fn undo_return(clerk: Clerk, edit tx: Tx, id: Int, line: Int) {
-  _ = voiding.find_unless_void<Receipt>(edit tx, clerk, id)
-  tx.must_change("""
-    update {access.receipt_lines_to_edit(clerk)}
-    set returned = 0, returned_on = null, return_reason = null
-    where receipt_id = {id} and line = {line}
-    """)
-}
-
-fn check_can_return(edit tx: Tx, clerk: Clerk, id: Int, day: Date) {
-  receipt = voiding.find_unless_void<Receipt>(edit tx, clerk, id)
-  check_has_happened(day)
-  if day < receipt.received_on {
-    fail error.new(422, "That's before the fund received it.", code: "before_receipt")
-  }
 }

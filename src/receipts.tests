@@ -1,7 +1,6 @@
 import keys
 import tasks
 import server/scenarios { wait }
-import ./testing/replies { refusal_of, returned }
 import ./testing/requests { line, receipt }
 import ./testing/scene { admin }
 import ./testing/starts { ann, bob, with_workers }
@@ -51,39 +50,5 @@ test "a retry enters one receipt, even if a reply is lost" {
     id = clerk.post("/receipts", body).int_at("id")
     expect admin().get("/receipts").int_at("items.size") == 1
     expect admin().get("/receipts/{id}").int_at("lines.size") == 1
-  })
-}
-
-test "part of a line, a whole line or a whole receipt can be returned" {
-  with_workers(() => {
-    id = receipt("a", "2027-01-07", [line(ann, 120), line(bob, 60)]).int_at("id")
-    first = "/receipts/{id}/lines/1/return"
-    part = `{"returned_on":"2027-01-09","reason":"too much","amount":20}`
-    all = `{"returned_on":"2027-01-09","reason":"account closed"}`
-
-    for _ in 0..2 { expect admin().put(first, part).status() == 204 }
-    expect returned(id) == ["20.00", "0.00"]
-    expect admin().put(first, all).status() == 204 and returned(id) == ["120.00", "0.00"]
-    expect admin().delete(first).status() == 204 and returned(id) == ["0.00", "0.00"]
-
-    expect admin().put(first, part.replace(":20", ":120.01")).text_at("code") == "more_than_paid"
-    expect admin().put(first, all.replace("01-09", "01-06")).text_at("code") == "before_receipt"
-    expect admin().put(first, all.replace("01-09", "03-09")).text_at("code") == "future_day"
-    expect admin().put("/receipts/{id}/lines/3/return", all).status() == 404
-
-    expect admin().put("/receipts/{id}/return", all).status() == 204
-    expect returned(id) == ["120.00", "60.00"]
-  })
-}
-
-test "a void receipt's return can't be undone" {
-  with_workers(() => {
-    id = receipt("a", "2027-01-07", [line(ann, 120), line(bob, 60)]).int_at("id")
-    first = "/receipts/{id}/lines/1/return"
-    _ = admin().put(first, `{"returned_on":"2027-01-09","reason":"account closed"}`)
-    _ = admin().post("/receipts/{id}/void", `{"reason":"wrong day","drop_returns":true}`)
-    refusal = admin().delete(first)
-    expect refusal_of(refusal) == "409 void"
-    expect returned(id) == ["120.00", "0.00"]
   })
 }

@@ -1,12 +1,77 @@
-// Which returns a line can take, and how they pass to the receipt that corrects it.
+// Money that a fund has sent back: entering and undoing a return, and keeping it when its receipt
+// is voided or corrected.
 import error
+import json { Json }
 import time { Date }
-import ./money { Amount }
+import server/db { Tx }
+import server/http
+import server/verbs { Verbs }
+import ./access { Clerk }
+import ./api { Name }
+import ./calendar { Day }
+import ./money { Amount, Paid }
+import ./stored { Line, Receipt }
+import ./today
 import ./types { Type }
-import ./stored { Line }
+import ./voiding
+
+pub fn add_routes(edit router: http.Router<Text>) {
+  router.change("PUT /receipts/:id/return", return_receipt)
+  router.change("PUT /receipts/:id/lines/:line/return", return_line)
+  router.change("DELETE /receipts/:id/lines/:line/return", undo_return)
+}
+
+// ## Entering and undoing a return
+
+data WholeReturn is Json { returned_on: Day, reason: Name }
+
+// A line that has already come back in full keeps its own day and reason.
+fn return_receipt(clerk: Clerk, edit tx: Tx, id: Int, new: WholeReturn) {
+  check_can_return(edit tx, clerk, id, new.returned_on)
+  tx.execute("""
+    update {access.receipt_lines_to_edit(clerk)}
+    set returned = amount, returned_on = {new.returned_on}, return_reason = {new.reason}
+    where receipt_id = {id} and returned < amount
+    """)
+}
+
+// The amount is all that has come back so far, so sending it twice does no harm. If it's left out,
+// it's the whole line.
+data LineReturn is Json { returned_on: Day, reason: Name, amount: Paid? = none }
+
+fn return_line(clerk: Clerk, edit tx: Tx, id: Int, line: Int, new: LineReturn) {
+  check_can_return(edit tx, clerk, id, new.returned_on)
+  lines = access.receipt_lines_to_edit(clerk)
+  was = error.found(tx.one<Line>("select * from {lines} where receipt_id = {id} and line = {line}"))
+  returned: Amount = new.amount else was.amount
+  check_new_total(was, returned, new.returned_on)
+  tx.must_change("""
+    update {lines}
+    set returned = {returned}, returned_on = {new.returned_on}, return_reason = {new.reason}
+    where receipt_id = {id} and line = {line}
+    """)
+}
+
+// For a return that was entered by mistake. Money that's paid again is a new receipt.
+fn undo_return(clerk: Clerk, edit tx: Tx, id: Int, line: Int) {
+  _ = voiding.find_unless_void<Receipt>(edit tx, clerk, id)
+  tx.must_change("""
+    update {access.receipt_lines_to_edit(clerk)}
+    set returned = 0, returned_on = null, return_reason = null
+    where receipt_id = {id} and line = {line}
+    """)
+}
+
+fn check_can_return(edit tx: Tx, clerk: Clerk, id: Int, day: Date) {
+  receipt = voiding.find_unless_void<Receipt>(edit tx, clerk, id)
+  today.check_has_happened(day)
+  if day < receipt.received_on {
+    fail error.new(422, "That's before the fund received it.", code: "before_receipt")
+  }
+}
 
 // Fails unless `total` may be saved as all that has come back of this line.
-pub fn check_new_total(line: Line, total: Amount, day: Date) {
+fn check_new_total(line: Line, total: Amount, day: Date) {
   claim succeeds
     == (total == line.amount
       or (total < line.amount
@@ -27,6 +92,23 @@ pub fn check_new_total(line: Line, total: Amount, day: Date) {
     )
   }
 }
+
+// ## Voiding a receipt
+
+// If it were voided and entered again, what came back would count as paid.
+pub fn check_has_none(edit tx: Tx, clerk: Clerk, id: Int) {
+  lines = access.receipt_lines_to_edit(clerk)
+  returned =
+    tx.one<Int>("select line from {lines} where receipt_id = {id} and returned > 0 limit 1")
+  if returned is not none {
+    fail error.conflict(
+      "That receipt has returns. To keep them, POST /receipts/{id}/correction. Or set drop_returns.",
+      code: "has_returns",
+    )
+  }
+}
+
+// ## Correcting a receipt
 
 // Lines are matched within each worker and type.
 type Key = (Int, Type)
@@ -130,21 +212,13 @@ fn check_line_counts(before: [Line], lines: [Line]) {
   (had, has) = (count_by_key(before), count_by_key(lines))
   for was in before {
     if was.returned > 0 and (has.get(key_of(was)) else 0) != had[key_of(was)] {
-      fail error.new(
-        422,
-        "Employee {was.employee_id} needs as many {was.type} lines as before. Undo the return first.",
-        code: "return_unmatched",
-      )
+      fail unmatched("Employee {was.employee_id} needs as many {was.type} lines as before.")
     }
   }
 
   is_all_returned = before.all(was => was.returned == was.amount)
   if is_all_returned and lines.any(line => (had.get(key_of(line)) else 0) == 0) {
-    fail error.new(
-      422,
-      "The whole receipt came back, and a new line would count as paid. Undo the return first.",
-      code: "return_unmatched",
-    )
+    fail unmatched("The whole receipt came back, and a new line would count as paid.")
   }
 }
 
@@ -175,11 +249,7 @@ fn keep_return(was: Line, edit line: Line, received_on: Date) {
 
   if was.returned == 0 { return }
   if line.amount != was.amount {
-    fail error.new(
-      422,
-      "Line {line.line} has a return, so it has to stay at {was.amount}. Undo the return first.",
-      code: "return_unmatched",
-    )
+    fail unmatched("Line {line.line} has a return, so it has to stay at {was.amount}.")
   }
 
   if was.returned_on is some(day) and day < received_on {
@@ -192,6 +262,10 @@ fn keep_return(was: Line, edit line: Line, received_on: Date) {
     returned_on: was.returned_on,
     return_reason: was.return_reason,
   }
+}
+
+fn unmatched(why: error.Sentence) -> error.Error {
+  error.new(422, "{why} Undo the return first.", code: "return_unmatched")
 }
 
 // ## Terms for the claims

@@ -4,13 +4,110 @@ import keys
 import tasks
 import server/scenarios { Reply }
 import ./money { Aud }
-import ./testing/replies { balance, refusal_of }
+import ./testing/replies { balance, refusal_of, returned }
 import ./testing/requests { line, receipt, send_all_back, send_back }
 import ./testing/samples { on }
 import ./testing/scene { admin }
-import ./testing/starts { ann, bob, cy, with_july }
+import ./testing/starts { ann, bob, cy, with_july, with_workers }
 
 with scenarios, Keys, keys.KeyChecks = scene.test_keys()
+
+// ## Entering and undoing a return
+
+test "part of a line, a whole line or a whole receipt can be returned" {
+  with_workers(() => {
+    id = receipt("a", "2027-01-07", [line(ann, 120), line(bob, 60)]).int_at("id")
+    first = "/receipts/{id}/lines/1/return"
+    part = `{"returned_on":"2027-01-09","reason":"too much","amount":20}`
+    all = `{"returned_on":"2027-01-09","reason":"account closed"}`
+
+    for _ in 0..2 { expect admin().put(first, part).status() == 204 }
+    expect returned(id) == ["20.00", "0.00"]
+    expect admin().put(first, all).status() == 204 and returned(id) == ["120.00", "0.00"]
+    expect admin().delete(first).status() == 204 and returned(id) == ["0.00", "0.00"]
+
+    expect admin().put(first, part.replace(":20", ":120.01")).text_at("code") == "more_than_paid"
+    expect admin().put(first, all.replace("01-09", "01-06")).text_at("code") == "before_receipt"
+    expect admin().put(first, all.replace("01-09", "03-09")).text_at("code") == "future_day"
+    expect admin().put("/receipts/{id}/lines/3/return", all).status() == 404
+
+    expect admin().put("/receipts/{id}/return", all).status() == 204
+    expect returned(id) == ["120.00", "60.00"]
+  })
+}
+
+test "a void receipt's return can't be undone" {
+  with_workers(() => {
+    id = receipt("a", "2027-01-07", [line(ann, 120), line(bob, 60)]).int_at("id")
+    first = "/receipts/{id}/lines/1/return"
+    _ = admin().put(first, `{"returned_on":"2027-01-09","reason":"account closed"}`)
+    _ = admin().post("/receipts/{id}/void", `{"reason":"wrong day","drop_returns":true}`)
+    refusal = admin().delete(first)
+    expect refusal_of(refusal) == "409 void"
+    expect returned(id) == ["120.00", "0.00"]
+  })
+}
+
+test "a return of the whole receipt leaves alone a line that had all come back" {
+  with_july(() => {
+    _ = receipt("W-1", "2026-07-10", [line(ann, 360), line(ann, 200, :sacrifice), line(bob, 240)])
+    expect send_back(1, 1, reason: "closed").status() == 204
+    expect send_back(1, 2, amount: 50, day: "2026-07-14", reason: "too much").status() == 204
+    for day in ["2026-07-20", "2026-07-21"] {
+      expect send_all_back(1, day, "bounced").status() == 204 and balance() == (0, 800)
+      expect lines_of(1).map(each => (each.returned, each.returned_on, each.return_reason)) == [
+        (360, on("2026-07-13"), "closed"),
+        (200, on("2026-07-20"), "bounced"),
+        (240, on("2026-07-20"), "bounced"),
+      ]
+    }
+  })
+}
+
+test "an undo changes nothing on a line with no return, and gets 404 if there's no such line" {
+  with_july(() => {
+    _ = receipt("W-1", "2026-07-10", [line(ann, 360)])
+    expect [1, 2].map(number => admin().delete("/receipts/1/lines/{number}/return").status())
+      == [204, 404]
+    expect balance() == (360, 440)
+  })
+}
+
+test "a second partial return is refused unless it repeats the first, and one in full is taken" {
+  with_july(() => {
+    _ = receipt("W-1", "2026-07-10", [line(ann, 360)])
+    expect send_back(1, 1, amount: 300).status() == 204 and balance().0 == 60
+    shown = admin().get("/receipts/1").body
+    for (dollars, day) in [(60, 20), (300, 20), (310, 13)] {
+      refusal = send_back(1, 1, Aud(dollars), "2026-07-{day}")
+      expect refusal_of(refusal) == "409 already_returned"
+      expect refusal.text_at("error")
+        == "That line has had 300.00 returned. Undo that return, and enter the total."
+      expect admin().get("/receipts/1").body == shown
+    }
+
+    expect send_back(1, 1, amount: 361).text_at("code") == "more_than_paid"
+    expect send_back(1, 1, amount: 300).status() == 204 and balance().0 == 60
+    expect send_back(1, 1, amount: 360, day: "2026-07-20").status() == 204 and balance().0 == 0
+    expect admin().get("/receipts/1").text_at("lines.0.returned_on") == "2026-07-20"
+
+    refusal = send_back(1, 1, amount: 10)
+    expect refusal_of(refusal) == "409 already_returned"
+    expect refusal.text_at("error").contains("360.00") and balance().0 == 0
+    expect admin().delete("/receipts/1/lines/1/return").status() == 204
+    expect send_back(1, 1, amount: 10).status() == 204 and balance().0 == 350
+  })
+}
+
+test "of two partial returns on a line at once, one is taken and the other is refused" {
+  with_july(() => {
+    _ = receipt("W-1", "2026-07-10", [line(ann, 360)])
+    statuses =
+      simulate(only: [], () => tasks.map([300, 60], part => send_back(1, 1, Aud(part)).status()))
+    expect (statuses == [204, 409] and balance().0 == 60)
+      or (statuses == [409, 204] and balance().0 == 300)
+  })
+}
 
 // ## Corrections
 
@@ -130,69 +227,6 @@ test "a correction is refused for its number of lines first, and then for its fi
     later = receipt("W-1", "2026-07-14", [line(ann, 360), line(bob, 200)], corrects: 1)
     expect refusal_of(later) == "422 before_receipt"
     expect later.text_at("error") == "Line 1 was returned before that day."
-  })
-}
-
-// ## A second return, and an undo
-
-test "a return of the whole receipt leaves alone a line that had all come back" {
-  with_july(() => {
-    _ = receipt("W-1", "2026-07-10", [line(ann, 360), line(ann, 200, :sacrifice), line(bob, 240)])
-    expect send_back(1, 1, reason: "closed").status() == 204
-    expect send_back(1, 2, amount: 50, day: "2026-07-14", reason: "too much").status() == 204
-    for day in ["2026-07-20", "2026-07-21"] {
-      expect send_all_back(1, day, "bounced").status() == 204 and balance() == (0, 800)
-      expect lines_of(1).map(each => (each.returned, each.returned_on, each.return_reason)) == [
-        (360, on("2026-07-13"), "closed"),
-        (200, on("2026-07-20"), "bounced"),
-        (240, on("2026-07-20"), "bounced"),
-      ]
-    }
-  })
-}
-
-test "an undo changes nothing on a line with no return, and gets 404 if there's no such line" {
-  with_july(() => {
-    _ = receipt("W-1", "2026-07-10", [line(ann, 360)])
-    expect [1, 2].map(number => admin().delete("/receipts/1/lines/{number}/return").status())
-      == [204, 404]
-    expect balance() == (360, 440)
-  })
-}
-
-test "a second partial return is refused unless it repeats the first, and one in full is taken" {
-  with_july(() => {
-    _ = receipt("W-1", "2026-07-10", [line(ann, 360)])
-    expect send_back(1, 1, amount: 300).status() == 204 and balance().0 == 60
-    shown = admin().get("/receipts/1").body
-    for (dollars, day) in [(60, 20), (300, 20), (310, 13)] {
-      refusal = send_back(1, 1, Aud(dollars), "2026-07-{day}")
-      expect refusal_of(refusal) == "409 already_returned"
-      expect refusal.text_at("error")
-        == "That line has had 300.00 returned. Undo that return, and enter the total."
-      expect admin().get("/receipts/1").body == shown
-    }
-
-    expect send_back(1, 1, amount: 361).text_at("code") == "more_than_paid"
-    expect send_back(1, 1, amount: 300).status() == 204 and balance().0 == 60
-    expect send_back(1, 1, amount: 360, day: "2026-07-20").status() == 204 and balance().0 == 0
-    expect admin().get("/receipts/1").text_at("lines.0.returned_on") == "2026-07-20"
-
-    refusal = send_back(1, 1, amount: 10)
-    expect refusal_of(refusal) == "409 already_returned"
-    expect refusal.text_at("error").contains("360.00") and balance().0 == 0
-    expect admin().delete("/receipts/1/lines/1/return").status() == 204
-    expect send_back(1, 1, amount: 10).status() == 204 and balance().0 == 350
-  })
-}
-
-test "of two partial returns on a line at once, one is taken and the other is refused" {
-  with_july(() => {
-    _ = receipt("W-1", "2026-07-10", [line(ann, 360)])
-    statuses =
-      simulate(only: [], () => tasks.map([300, 60], part => send_back(1, 1, Aud(part)).status()))
-    expect (statuses == [204, 409] and balance().0 == 60)
-      or (statuses == [409, 204] and balance().0 == 300)
   })
 }
 

@@ -1,4 +1,5 @@
 // The date where the employer is, which decides when a deadline has passed.
+import error
 import settings
 import time { Date }
 import tzdata
@@ -10,3 +11,9 @@ pub fn zone_from_settings() -> Zone {
 }
 
 pub fn date() -> Date { settings.Given<Zone>.get().to_local(Clock.now()).date }
+
+pub fn check_has_happened(day: Date) {
+  if day > date() {
+    fail error.new(422, "That day hasn't come yet.", code: "future_day")
+  }
+}
