@@ -150,6 +150,19 @@ pub fn carry_over(before: [Line], edit lines: List<Line>, received_on: Date) {
   }
 
   check_line_counts(before, lines)
+  keep_returns(before, edit lines, received_on)
+  proof keeps_what_came_back(before, old lines, lines)
+  proof stays_returned(before, old lines, lines)
+}
+
+fn keep_returns(before: [Line], edit lines: List<Line>, received_on: Date) {
+  claim lines.size == (old lines).size
+  claim succeeds == every at in 0..lines.size {
+    fits(match_of(before, old lines, at), (old lines)[at], received_on)
+  }
+
+  claim if succeeds { are_carried_over(before, old lines, lines) }
+
   were = group_by_key(before)
   var seen = Map<Key, Int>()
   for at, edit line in lines {
@@ -162,22 +175,6 @@ pub fn carry_over(before: [Line], edit lines: List<Line>, received_on: Date) {
       has_return_of(match_of(before, old lines, done), (old lines)[done], lines[done])
     }
 
-    invariant every key: Key {
-      own = before.filter(was => is_for(was, key))
-      if are_as_sent(old lines) {
-        returns_for(lines[..at], key)
-          == own.first_items(seen.get(key) else 0).count(was => was.returned > 0)
-      }
-    }
-
-    invariant every key: Key {
-      own = before.filter(was => is_for(was, key))
-      if are_as_sent(old lines) {
-        came_back(lines[..at], key)
-          == own.first_items(seen.get(key) else 0).sum(was => was.returned.units)
-      }
-    }
-
     rank = seen.get(key_of(line)) else 0
     seen[key_of(line)] = rank + 1
     prove line == (old lines)[at]
@@ -187,22 +184,6 @@ pub fn carry_over(before: [Line], edit lines: List<Line>, received_on: Date) {
       prove match_of(before, old lines, at) == was and line == (old lines)[at]
       keep_return(was, edit line, received_on)
     }
-  }
-
-  proof stays_returned(before, old lines, lines)
-  prove every key: Key {
-    returns_for(before, key) == 0 or count_for(old lines, key) == count_for(before, key)
-  }
-
-  prove every key: Key {
-    own = before.filter(was => is_for(was, key))
-    own.count(was => was.returned > 0) == returns_for(before, key)
-      and own.size == count_for(before, key)
-  }
-
-  prove every key: Key {
-    own = before.filter(was => is_for(was, key))
-    own.sum(was => was.returned.units) == came_back(before, key)
   }
 }
 
@@ -318,12 +299,61 @@ spec fn has_return_of(matched: Line?, sent: Line, line: Line) -> Bool {
   }
 }
 
-proof fn stays_returned(before: [Line], sent: [Line], lines: [Line]) {
-  require are_matched(before, sent) and not adds_to_returned(before, sent)
-  require lines.size == sent.size
-  require every at in 0..lines.size {
+spec fn are_carried_over(before: [Line], sent: [Line], lines: [Line]) -> Bool {
+  lines.size == sent.size and every at in 0..lines.size {
     has_return_of(match_of(before, sent, at), sent[at], lines[at])
   }
+}
+
+spec fn are_as_sent(lines: [Line]) -> Bool {
+  every line in lines { line.amount > 0 and line.returned == 0 }
+}
+
+spec fn returns_for(lines: [Line], key: Key) -> Int {
+  lines.count(line => is_for(line, key) and line.returned > 0)
+}
+
+spec fn came_back(lines: [Line], key: Key) -> Int {
+  lines.sum(line => if is_for(line, key) { line.returned.units } else { 0 })
+}
+
+// ## What follows from each line having its match's return
+
+proof fn keeps_what_came_back(before: [Line], sent: [Line], lines: [Line]) {
+  require are_matched(before, sent) and are_carried_over(before, sent, lines)
+
+  claim every key: Key {
+    if are_as_sent(sent) {
+      came_back(lines, key) == came_back(before, key)
+        and returns_for(lines, key) == returns_for(before, key)
+    }
+  } by {
+    keeps_so_far(before, sent, lines, key, lines.size)
+    own = before.filter(was => is_for(was, key))
+    prove own.size == count_for(before, key)
+    prove own.sum(was => was.returned.units) == came_back(before, key)
+    prove own.count(was => was.returned > 0) == returns_for(before, key)
+    prove returns_for(before, key) == 0 or count_for(sent, key) == count_for(before, key)
+    prove came_back(before, key) == 0 or count_for(sent, key) == count_for(before, key)
+  }
+}
+
+proof fn keeps_so_far(before: [Line], sent: [Line], lines: [Line], key: Key, done: Int) {
+  require are_carried_over(before, sent, lines) and are_as_sent(sent) and 0 <= done <= lines.size
+
+  spec matches = before.filter(was => is_for(was, key)).first_items(count_for(sent[..done], key))
+  claim came_back(lines[..done], key) == matches.sum(was => was.returned.units)
+  claim returns_for(lines[..done], key) == matches.count(was => was.returned > 0)
+
+  if done > 0 {
+    keeps_so_far(before, sent, lines, key, done - 1)
+    prove has_return_of(match_of(before, sent, done - 1), sent[done - 1], lines[done - 1])
+  }
+}
+
+proof fn stays_returned(before: [Line], sent: [Line], lines: [Line]) {
+  require are_matched(before, sent) and not adds_to_returned(before, sent)
+  require are_carried_over(before, sent, lines)
 
   claim if all_came_back(before) and before.all(was => was.amount > 0) { all_came_back(lines) }
 
@@ -341,16 +371,4 @@ proof fn stays_returned(before: [Line], sent: [Line], lines: [Line]) {
       match_of(before, sent, at) is some(was) and was.returned == was.amount and was.returned > 0
     }
   }
-}
-
-spec fn are_as_sent(lines: [Line]) -> Bool {
-  every line in lines { line.amount > 0 and line.returned == 0 }
-}
-
-spec fn returns_for(lines: [Line], key: Key) -> Int {
-  lines.count(line => is_for(line, key) and line.returned > 0)
-}
-
-spec fn came_back(lines: [Line], key: Key) -> Int {
-  lines.sum(line => if is_for(line, key) { line.returned.units } else { 0 })
 }
