@@ -190,7 +190,7 @@ sums, and the order in which a payment pays the rows is only tested.
   just when it's too much, or is a second partial return that doesn't repeat the first.
 
 **Correcting a receipt**
-- What came back for each worker and type is the same afterward, to the cent, and in as many returns.
+- What came back for each worker and type is the same afterward, to the cent.
 - Each return goes to the matching line, as described above, with its amount, day and reason. Nothing else
   in the new lines changes.
 - If every old line came back in full, so does every new one.

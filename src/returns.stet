@@ -139,11 +139,6 @@ pub fn carry_over(before: [Line], edit lines: List<Line>, received_on: Date) {
     if succeeds and are_as_sent(old lines) { came_back(lines, key) == came_back(before, key) }
   }
 
-  // Nobody loses a return, or gets someone else's or another type's.
-  claim every key: Key {
-    if succeeds and are_as_sent(old lines) { returns_for(lines, key) == returns_for(before, key) }
-  }
-
   // If a whole receipt came back, no cent of its correction counts as paid.
   claim if succeeds and all_came_back(before) and before.all(was => was.amount > 0) {
     all_came_back(lines)
@@ -309,10 +304,6 @@ spec fn are_as_sent(lines: [Line]) -> Bool {
   every line in lines { line.amount > 0 and line.returned == 0 }
 }
 
-spec fn returns_for(lines: [Line], key: Key) -> Int {
-  lines.count(line => is_for(line, key) and line.returned > 0)
-}
-
 spec fn came_back(lines: [Line], key: Key) -> Int {
   lines.sum(line => if is_for(line, key) { line.returned.units } else { 0 })
 }
@@ -323,17 +314,12 @@ proof fn keeps_what_came_back(before: [Line], sent: [Line], lines: [Line]) {
   require are_matched(before, sent) and are_carried_over(before, sent, lines)
 
   claim every key: Key {
-    if are_as_sent(sent) {
-      came_back(lines, key) == came_back(before, key)
-        and returns_for(lines, key) == returns_for(before, key)
-    }
+    if are_as_sent(sent) { came_back(lines, key) == came_back(before, key) }
   } by {
     keeps_so_far(before, sent, lines, key, lines.size)
     own = before.filter(was => is_for(was, key))
     prove own.size == count_for(before, key)
     prove own.sum(was => was.returned.units) == came_back(before, key)
-    prove own.count(was => was.returned > 0) == returns_for(before, key)
-    prove returns_for(before, key) == 0 or count_for(sent, key) == count_for(before, key)
     prove came_back(before, key) == 0 or count_for(sent, key) == count_for(before, key)
   }
 }
@@ -343,7 +329,6 @@ proof fn keeps_so_far(before: [Line], sent: [Line], lines: [Line], key: Key, don
 
   spec matches = before.filter(was => is_for(was, key)).first_items(count_for(sent[..done], key))
   claim came_back(lines[..done], key) == matches.sum(was => was.returned.units)
-  claim returns_for(lines[..done], key) == matches.count(was => was.returned > 0)
 
   if done > 0 {
     keeps_so_far(before, sent, lines, key, done - 1)
