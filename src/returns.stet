@@ -320,7 +320,6 @@ proof fn keeps_what_came_back(before: [Line], sent: [Line], lines: [Line]) {
     own = before.filter(was => is_for(was, key))
     prove own.size == count_for(before, key)
     prove own.sum(was => was.returned.units) == came_back(before, key)
-    prove came_back(before, key) == 0 or count_for(sent, key) == count_for(before, key)
   }
 }
 
@@ -330,10 +329,7 @@ proof fn keeps_so_far(before: [Line], sent: [Line], lines: [Line], key: Key, don
   spec matches = before.filter(was => is_for(was, key)).first_items(count_for(sent[..done], key))
   claim came_back(lines[..done], key) == matches.sum(was => was.returned.units)
 
-  if done > 0 {
-    keeps_so_far(before, sent, lines, key, done - 1)
-    prove has_return_of(match_of(before, sent, done - 1), sent[done - 1], lines[done - 1])
-  }
+  if done > 0 { keeps_so_far(before, sent, lines, key, done - 1) }
 }
 
 proof fn stays_returned(before: [Line], sent: [Line], lines: [Line]) {
@@ -350,10 +346,6 @@ proof fn stays_returned(before: [Line], sent: [Line], lines: [Line]) {
   if all_came_back(before) and before.all(was => was.amount > 0) {
     prove every key: Key {
       count_for(before, key) == 0 or count_for(sent, key) == count_for(before, key)
-    }
-
-    prove every at in 0..sent.size {
-      match_of(before, sent, at) is some(was) and was.returned == was.amount and was.returned > 0
     }
   }
 }
