@@ -29,21 +29,16 @@ pub fn add_routes(edit router: http.Router<Text>) {
   })
 }
 
+// ## Entering and correcting
+
 type Earnings = List<Earning> where 1 <= it.size <= 100
 
-// Unless a fund is given, it's the one on the payslip that this corrects, or else the employee's
-// present one.
 data NewPayslip is Json {
   employee_id: Int,
   fund_id: Int? = none,
   earnings: Earnings,
   sacrifice: Amount = 0,
   after_tax: Amount = 0,
-}
-
-// Earnings are entered before the worker's own contributions are taken out of them.
-fn NewPayslip.takes_more_than_earned(self) -> Bool {
-  Aud(@sacrifice) + @after_tax > @earnings.sum(earning => Aud(earning.amount))
 }
 
 type NewPayslips = List<NewPayslip> where not it.is_empty(), "can't be empty"
@@ -60,56 +55,13 @@ fn correct_pay_run(clerk: Clerk, edit tx: Tx, id: Int, new: Correction) -> Creat
   Created(enter(edit tx, clerk, new.pay_run.value, in_place_of: id))
 }
 
+// Each step may refuse the pay run, so their order decides which of several mistakes is reported.
 fn enter(edit tx: Tx, clerk: Clerk, new: NewPayRun, in_place_of: Int? = none) -> Added {
   check_kinds(edit tx, clerk, new)
-  employee_ids = new.payslips.map(payslip => payslip.employee_id)
-  if Set.of(employee_ids).size < employee_ids.size {
-    fail error.bad_request("An employee can only have one payslip in a pay run.")
-  }
-
-  if new.payslips.find_where(payslip => payslip.takes_more_than_earned()) is some(at) {
-    refusal = error.new(422, "That takes out more than was earned.", code: "more_than_earned")
-    fail error.with_field(refusal, "payslips[{at}]")
-  }
-
-  var usual_funds = employees.funds_of(edit tx, clerk, employee_ids)
-  if in_place_of is some(id) {
-    for kept in payslip_funds(edit tx, clerk, id) { usual_funds[kept.employee_id] = kept.fund_id }
-  }
-
-  for fund_id in Set.of(new.payslips.filter_map(payslip => payslip.fund_id)) {
-    funds.must_exist(edit tx, clerk, fund_id)
-  }
-
-  kinds = Set.of(new.payslips.flat_map(payslip => payslip.earnings.map(earning => earning.kind)))
-  pay_runs = access.pay_runs_to_edit(clerk)
-  added = tx.execute_one<Added>("""
-    insert into {pay_runs} (reference, paid_on, kinds, original_id)
-    values ({new.reference}, {new.paid_on}, {kinds}::text[],
-      (select {access.place} from {pay_runs} where id = {in_place_of}))
-    on conflict do nothing returning id
-    """)
-    else fail error.conflict("Another pay run has that reference.", code: "reference_taken")
-
-  saved = new.payslips.map(payslip => StoredPayslip {
-    pay_run_id: added.id,
-    employee_id: payslip.employee_id,
-    fund_id: payslip.fund_id else usual_funds[payslip.employee_id],
-    earnings: AsText(payslip.earnings),
-    sacrifice: payslip.sacrifice,
-    after_tax: payslip.after_tax,
-  })
-
-  _ = tx.insert_all(access.payslips_to_edit(clerk), saved)
-  added
-}
-
-data PayslipFund is sql.Row { employee_id: Int, fund_id: Int }
-
-fn payslip_funds(edit tx: Tx, clerk: Clerk, id: Int) -> List<PayslipFund> {
-  tx.all<PayslipFund>(
-    "select employee_id, fund_id from {access.payslips_to_edit(clerk)} where pay_run_id = {id}"
-  )
+  check_one_per_employee(new.payslips)
+  check_within_earnings(new.payslips)
+  fund_ids = choose_funds(edit tx, clerk, new.payslips, in_place_of)
+  save(edit tx, clerk, new, fund_ids, in_place_of)
 }
 
 fn check_kinds(edit tx: Tx, clerk: Clerk, new: NewPayRun) {
@@ -124,6 +76,89 @@ fn check_kinds(edit tx: Tx, clerk: Clerk, new: NewPayRun) {
     }
   }
 }
+
+fn check_one_per_employee(payslips: [NewPayslip]) {
+  if Set.of(payslips.map(payslip => payslip.employee_id)).size < payslips.size {
+    fail error.bad_request("An employee can only have one payslip in a pay run.")
+  }
+}
+
+fn check_within_earnings(payslips: [NewPayslip]) {
+  if payslips.find_where(payslip => payslip.takes_more_than_earned()) is some(at) {
+    refusal = error.new(422, "That takes out more than was earned.", code: "more_than_earned")
+    fail error.with_field(refusal, "payslips[{at}]")
+  }
+}
+
+// Earnings are entered before the worker's own contributions are taken out of them.
+fn NewPayslip.takes_more_than_earned(self) -> Bool {
+  Aud(@sacrifice) + @after_tax > @earnings.sum(earning => Aud(earning.amount))
+}
+
+// Returns the fund for each employee's payslip. It's the one that the payslip names, or else the
+// one in the pay run that this corrects, or else their present one. An unknown employee is refused
+// before an unknown fund.
+fn choose_funds(
+  edit tx: Tx,
+  clerk: Clerk,
+  payslips: [NewPayslip],
+  in_place_of: Int?,
+) -> Map<Int, Int> {
+  var chosen = employees.funds_of(edit tx, clerk, payslips.map(payslip => payslip.employee_id))
+  for fund_id in Set.of(payslips.filter_map(payslip => payslip.fund_id)) {
+    funds.must_exist(edit tx, clerk, fund_id)
+  }
+
+  if in_place_of is some(id) {
+    for kept in payslip_funds(edit tx, clerk, id) { chosen[kept.employee_id] = kept.fund_id }
+  }
+
+  for payslip in payslips {
+    if payslip.fund_id is some(named) { chosen[payslip.employee_id] = named }
+  }
+
+  chosen
+}
+
+data PayslipFund is sql.Row { employee_id: Int, fund_id: Int }
+
+fn payslip_funds(edit tx: Tx, clerk: Clerk, id: Int) -> List<PayslipFund> {
+  tx.all<PayslipFund>(
+    "select employee_id, fund_id from {access.payslips_to_edit(clerk)} where pay_run_id = {id}"
+  )
+}
+
+fn save(
+  edit tx: Tx,
+  clerk: Clerk,
+  new: NewPayRun,
+  fund_ids: Map<Int, Int>,
+  in_place_of: Int?,
+) -> Added {
+  kinds = Set.of(new.payslips.flat_map(payslip => payslip.earnings.map(earning => earning.kind)))
+  pay_runs = access.pay_runs_to_edit(clerk)
+  added = tx.execute_one<Added>("""
+    insert into {pay_runs} (reference, paid_on, kinds, original_id)
+    values ({new.reference}, {new.paid_on}, {kinds}::text[],
+      (select {access.place} from {pay_runs} where id = {in_place_of}))
+    on conflict do nothing returning id
+    """)
+    else fail error.conflict("Another pay run has that reference.", code: "reference_taken")
+
+  payslips = new.payslips.map(payslip => StoredPayslip {
+    pay_run_id: added.id,
+    employee_id: payslip.employee_id,
+    fund_id: fund_ids[payslip.employee_id],
+    earnings: AsText(payslip.earnings),
+    sacrifice: payslip.sacrifice,
+    after_tax: payslip.after_tax,
+  })
+
+  _ = tx.insert_all(access.payslips_to_edit(clerk), payslips)
+  added
+}
+
+// ## Reading, voiding and moving
 
 fn list_pay_runs(manager: Manager, _: Only<Paging>, paging: Paging) -> Page<PayRun> {
   db.page<PayRun>(access.pay_runs(manager), "paid_on, id", paging.page())
