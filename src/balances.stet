@@ -21,8 +21,9 @@ pub type Balances {
 
 pub fn Balances.new() -> Balances { Balances {} }
 
-// Takes a ledger that has all of its pay days. Each cent that a fund kept is then either paid on a
-// row or overpaid. An overpayment can't pay any of the rows, so it's never taken off `to_pay`.
+// Each cent that a fund kept is either paid on a row or overpaid, so the sums are only the fund's
+// balance if the ledger has all of its pay days. An overpayment can't pay any of the rows, so it's
+// never taken off `to_pay`.
 pub fn Balances.add(edit self, worker: Ledger) {
   claim @has_gained(old self, worker.rows, worker.overpayments)
 

@@ -120,6 +120,14 @@ test "a range of pay days has neither amount, and no entry for a fund with no ro
   })
 }
 
+test "a range of pay days lists a fund whose only row is owed nothing" {
+  with_three_funds(() => {
+    _ = pay_run("unpaid leave", "2026-07-15", [payslip(cy, 0, fund_id: 3)])
+    expect totals_for("{august}&from=2026-07-15").by_fund.map(fund => (fund.id, fund.figures))
+      == [(3, Figures {})]
+  })
+}
+
 // ## An overpayment never hides what's left to pay
 
 test "too much for one worker, or of one type, leaves the rest to pay" {

@@ -64,7 +64,7 @@ fn names_of(workers: [Employee]) -> Map<Int, Text> { Map.of(workers, each => (ea
 
 data Grouping is http.Query { period: Span = :quarter }
 
-pub data NamedTotal is Json { id: Int, name: Text, figures: Figures }
+pub data EmployeeTotal is Json { id: Int, name: Text, figures: Figures }
 
 pub data FundTotal is Json {
   id: Int,
@@ -77,14 +77,13 @@ pub data FundTotal is Json {
 pub data PeriodTotal is Json { from: Date, to: Date, figures: Figures }
 pub data TypeTotal is Json { type: Type, figures: Figures }
 
-// Overpayments are listed apart, and are never taken off what's short. Money isn't received for a
-// range of pay days, so a report of one leaves out `received` and `to_pay`, here and in each fund.
+// Overpayments are listed apart, and are never taken off what's short.
 pub data TotalsReport is Json {
   as_of: Date,
   total: Figures,
   received: Money?,
   to_pay: Money?,
-  by_employee: List<NamedTotal>,
+  by_employee: List<EmployeeTotal>,
   by_fund: List<FundTotal>,
   by_period: List<PeriodTotal>,
   by_type: List<TypeTotal>,
@@ -101,73 +100,86 @@ fn show_totals(
 ) -> TotalsReport {
   as_of = wanted.checked_day(edit tx, access.as_viewer(manager))
   workers = read_workers(edit tx, manager, whose)
-  var sums = Totals(by.period), overpayments = List<Overpayment>()
-  var balances: Balances? = if wanted.has_all_pay_days() { Balances() } else { none }
+  var sums = Totals(by.period), balances = Balances(), overpayments = List<Overpayment>()
   each_ledger(edit tx, manager, workers, wanted, as_of, ledger => {
     for row in ledger.rows { sums.add(row) }
+    balances.add(ledger)
     overpayments.extend(ledger.overpayments)
-    if edit balances is some(so_far) { so_far.add(ledger) }
   })
 
-  by_period = sums.by_period.map((period, figures) => {
-    PeriodTotal { from: by.period.first_day(period), to: by.period.last_day(period), figures }
-  })
-
-  TotalsReport {
+  var report = TotalsReport {
     as_of,
     total: sums.all,
-    received: balances?.all.received,
-    to_pay: balances?.all.to_pay,
-    by_employee: named(sums.by_employee, names_of(workers)),
+    received: balances.all.received,
+    to_pay: balances.all.to_pay,
+    by_employee: employee_totals(sums.by_employee, names_of(workers)),
     by_fund: fund_totals(sums.by_fund, balances, funds.names(edit tx, access.as_viewer(manager))),
-    by_period: by_period.sorted_by(each => each.from),
-    by_type: Type.all.filter_map(type => TypeTotal {
-      type,
-      figures: try sums.by_type.get(Int(type)),
-    }),
+    by_period: period_totals(sums.by_period, by.period),
+    by_type: type_totals(sums.by_type),
     overpayments,
   }
+
+  if not wanted.has_all_pay_days() { report.leave_out_balances(funds_with_rows: sums.by_fund) }
+  report
 }
 
-fn named(groups: Groups, names: Map<Int, Text>) -> List<NamedTotal> {
+// Money isn't received for a range of pay days, so a report of one has no `received` or `to_pay`,
+// and no entry for a fund that only holds money.
+fn TotalsReport.leave_out_balances(edit self, funds_with_rows: Groups) {
+  claim @received is none and @to_pay is none
+  claim every each in @by_fund {
+    funds_with_rows.has(each.id)
+      and each.received is none
+      and each.to_pay is none
+      and any was in old @by_fund { was.id == each.id and was.figures == each.figures }
+  }
+
+  @received = none
+  @to_pay = none
+  @by_fund = @by_fund
+    .filter(each => funds_with_rows.has(each.id))
+    .map(each => FundTotal { ..each, received: none, to_pay: none })
+}
+
+fn employee_totals(groups: Groups, names: Map<Int, Text>) -> List<EmployeeTotal> {
   groups
-    .map((id, figures) => NamedTotal { id, name: names[id], figures })
+    .map((id, figures) => EmployeeTotal { id, name: names[id], figures })
     .sorted_by(each => each.id)
 }
 
-fn fund_totals(groups: Groups, balances: Balances?, names: Map<Int, Text>) -> List<FundTotal> {
+fn fund_totals(groups: Groups, balances: Balances, names: Map<Int, Text>) -> List<FundTotal> {
   // The entries add up to the report's own amounts, and each has its own fund's.
-  claim if balances is some(known) {
-    result.sum(each => (each.received else 0).units) == known.all.received.units
-      and result.sum(each => (each.to_pay else 0).units) == known.all.to_pay.units
-  }
+  claim result.sum(each => (each.received else 0).units) == balances.all.received.units
+    and result.sum(each => (each.to_pay else 0).units) == balances.all.to_pay.units
 
   claim every each in result {
     each.figures == (groups.get(each.id) else Figures {})
-      and if balances is some(known) {
-        known.by_fund.get(each.id) is some(own)
-          and each.received == some(own.received)
-          and each.to_pay == some(own.to_pay)
-      } else {
-        groups.has(each.id) and each.received is none and each.to_pay is none
-      }
+      and balances.by_fund.get(each.id) is some(own)
+      and each.received == some(own.received)
+      and each.to_pay == some(own.to_pay)
   }
 
-  entries = if balances is some(known) {
-    known.by_fund.map((id, balance) => FundTotal {
-      id,
-      name: names[id],
-      figures: groups.get(id) else Figures {},
-      received: balance.received,
-      to_pay: balance.to_pay,
-    })
-  } else {
-    groups.map((id, figures) => {
-      FundTotal { id, name: names[id], figures, received: none, to_pay: none }
-    })
-  }
+  entries = balances.by_fund.map((id, balance) => FundTotal {
+    id,
+    name: names[id],
+    figures: groups.get(id) else Figures {},
+    received: balance.received,
+    to_pay: balance.to_pay,
+  })
 
   entries.sorted_by(each => each.id)
+}
+
+fn period_totals(groups: Groups, span: Span) -> List<PeriodTotal> {
+  entries = groups.map((period, figures) => {
+    PeriodTotal { from: span.first_day(period), to: span.last_day(period), figures }
+  })
+
+  entries.sorted_by(each => each.from)
+}
+
+fn type_totals(groups: Groups) -> List<TypeTotal> {
+  Type.all.filter_map(type => TypeTotal { type, figures: try groups.get(Int(type)) })
 }
 
 // ## Shortfalls and late payments
