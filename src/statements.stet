@@ -32,18 +32,15 @@ pub data Statement is Json {
   overpayments: List<Overpayment>,
 }
 
-fn show_own(viewer: Viewer, edit tx: Tx, _: Only<Scope>, wanted: Scope) -> OwnStatement {
+fn show_own(viewer: Viewer, edit tx: Tx, only: Only<Scope>, wanted: Scope) -> http.Response {
   id = viewer.employee_id else fail error.not_found("Only an employee has a statement.")
-  read_statement(viewer, edit tx, id, wanted).without_ids()
+  show(viewer, edit tx, id, only, wanted)
 }
 
 fn show(viewer: Viewer, edit tx: Tx, id: Int, _: Only<Scope>, wanted: Scope) -> http.Response {
   statement = read_statement(viewer, edit tx, id, wanted)
   is_staff = viewer.employee_id is none
-  http.json(
-    200,
-    if is_staff { json.encode(statement) } else { json.encode(statement.without_ids()) },
-  )
+  http.json(200, if is_staff { json.encode(statement) } else { json.encode(statement.own_copy()) })
 }
 
 // Someone else's gets 404, as if they didn't exist.
@@ -92,7 +89,9 @@ fn Statement.of(
 // ## What an employee is sent
 
 // Pay runs, receipts and their lines are numbered across all workers, so those numbers would tell
-// an employee that someone else was paid, or was left out. These records have the other fields.
+// an employee that someone else was paid, or was left out. These records list the other fields one
+// by one, so that a field that's added to a statement, a row or a payment stays with the staff
+// until it's added here too.
 data OwnStatement is Json {
   employee: Employee,
   as_of: Date,
@@ -128,7 +127,7 @@ data OwnPayment is Json {
   returned_on: Date?,
 }
 
-fn Statement.without_ids(self) -> OwnStatement {
+fn Statement.own_copy(self) -> OwnStatement {
   payslips = @payslips.map(row => OwnRow {
     employee_id: row.employee_id,
     fund_id: row.fund_id,
