@@ -9,17 +9,21 @@ pub type Rank = (Date, Int, Int, Int)
 
 fn rank_of(row: Row) -> Rank { (row.due_on, row.employee_id, row.place, Int(row.type)) }
 
-// As in a receipt, a type that's left out is the employer's.
+// A cursor is the rank of a page's last row, as in 2026-07-15.1.1~sacrifice. Those that were given
+// out before there were types name none, and clients may still hold them. So this type's name is
+// always left out.
+const unnamed_type = Type.employer
+
 pub fn read_cursor(text: Str) -> Rank? {
   (payslip, type_name) = text.cut('~')
   [due_on, employee_id, place] = payslip.split('.').list() else return none
-  type = try Type.from_name(type_name else "employer")
+  type = try Type.from_name(type_name else unnamed_type.name)
   (try Date.read(due_on), try employee_id.to_int(), try place.to_int(), Int(type))
 }
 
 fn cursor_after(row: Row) -> Text {
   payslip = "{row.due_on}.{row.employee_id}.{row.place}"
-  if row.type == :employer { payslip } else { "{payslip}~{row.type.name}" }
+  if row.type == unnamed_type { payslip } else { "{payslip}~{row.type.name}" }
 }
 
 pub type Limit = Int where 1 <= it <= 10_000

@@ -38,3 +38,10 @@ test "the pages have every row once, oldest first" (drawn: List<(Few, Few)>, lim
 
   expect seen == rows.sorted_by(row => (row.due_on, row.employee_id))
 }
+
+test "a cursor names every type but the employer's, and reads back as its row's rank" {
+  rows = Type.all.map(type => row_for(2, 3, 4, type))
+  expect rows.map(row => cursor_after(row))
+    == ["2027-01-02.3.4", "2027-01-02.3.4~sacrifice", "2027-01-02.3.4~after_tax"]
+  for row in rows { expect read_cursor(cursor_after(row)) == rank_of(row) }
+}
