@@ -3,8 +3,7 @@ import ./calendar { Days }
 import ./money { Amount }
 import ./obligation { Cap }
 import ./testing/samples { on }
-
-const ann = 1
+import ./testing/starts { ann }
 
 fn all_due(day: Date) -> DueDates { DueDates { employer: day, sacrifice: day, after_tax: day } }
 

@@ -145,12 +145,12 @@ pub fn carry_over(before: [Line], edit lines: List<Line>, received_on: Date) {
   }
 
   check_line_counts(before, lines)
-  keep_returns(before, edit lines, received_on)
+  match_lines(before, edit lines, received_on)
   proof keeps_what_came_back(before, old lines, lines)
   proof stays_returned(before, old lines, lines)
 }
 
-fn keep_returns(before: [Line], edit lines: List<Line>, received_on: Date) {
+fn match_lines(before: [Line], edit lines: List<Line>, received_on: Date) {
   claim lines.size == (old lines).size
   claim succeeds == every at in 0..lines.size {
     fits(match_of(before, old lines, at), (old lines)[at], received_on)

@@ -2,7 +2,7 @@
 import json { Json }
 import keys
 import tasks
-import server/scenarios { Reply }
+import server/scenarios
 import ./money { Aud }
 import ./testing/replies { balance, refusal_of, returned }
 import ./testing/requests { line, receipt, send_all_back, send_back }

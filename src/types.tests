@@ -1,7 +1,7 @@
 // Tests of salary sacrifice and after-tax contributions, beside the employer's.
 import keys
 import tasks
-import server/scenarios { Reply }
+import server/scenarios
 import ./testing/replies { august, ranked, refusal_of, returned, statement_of, summary, totals_for }
 import ./testing/requests { line, new_account, pay_run, payslip, receipt, send_all_back, send_back }
 import ./testing/scene { admin }

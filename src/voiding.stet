@@ -26,8 +26,7 @@ pub Receipt is Voidable {
   fn is_void(self) -> Bool { @void_reason is not none }
 }
 
-// Every change to a record begins here. A change to a void one is refused, since it would reach no
-// report.
+// For a record that's about to be changed. A change to a void one would reach no report.
 pub fn find_unless_void<R: Voidable>(edit tx: Tx, clerk: Clerk, id: Int) -> R {
   record = error.found(tx.find<R>(R.table(clerk), id))
   if record.is_void() { fail error.conflict("That {R.noun} is void.", code: "void") }
